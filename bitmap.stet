@@ -1,0 +1,94 @@
+// A grid of pixels that are either set or clear, at one bit each.
+
+// Within this limit, the square of any offset along a row or a column fits in an Int.
+pub const max_long_side = 1 << 31
+
+// Within this limit, no pixel is more than 65,535 from the edge, so a squared distance fits in a
+// u32.
+pub const max_short_side = 131_070
+
+pub type Side = Int where 0 <= it <= max_long_side
+
+// Pixel (x, y) is bit `y * width + x`. Rows aren't padded, so a narrow bitmap wastes no memory. The
+// bits past the last pixel are clear, which `count` and `==` rely on.
+pub type Bitmap { pub readonly width: Side, pub readonly height: Side, internal words: List<u64> }
+  where min(width, height) <= max_short_side and words.size == words_for(width * height)
+
+pub data BadSize { width: Int, height: Int }
+
+BadSize is Shown {
+  fn text(self) -> Text {
+    "a bitmap can't be {@width} by {@height}: its long side has to be from 0 to {max_long_side}, "
+      + "and its short side from 0 to {max_short_side}"
+  }
+}
+
+// The row and the column count from 0.
+pub type BadPicture = uneven_row(Int) | unknown_symbol(Int, Int)
+
+BadPicture is Shown {
+  fn text(self) -> Text {
+    match self {
+      :uneven_row(y) => "row {y} of the picture isn't as long as row 0"
+      :unknown_symbol(x, y) => "pixel ({x}, {y}) of the picture is neither '#' nor '.'"
+    }
+  }
+}
+
+internal fn words_for(pixels: Int) -> Int { (pixels + 63) / 64 }
+
+// Returns a bitmap with no pixel set. Either side may be 0.
+pub fn Bitmap.new(width: Int, height: Int) -> Bitmap fails BadSize {
+  short = min(width, height)
+  if short < 0 or short > max_short_side or max(width, height) > max_long_side {
+    fail BadSize { width, height }
+  }
+
+  Bitmap { width, height, words: List.filled(words_for(width * height), u64(0)) }
+}
+
+// Returns a bitmap with the pixels set for which `is_set(x, y)` is true. It asks row by row.
+pub fn Bitmap.filled_by(width: Int, height: Int, is_set: fn(Int, Int) -> Bool) -> Bitmap
+    fails BadSize {
+  var bitmap = Bitmap.new(width, height)
+  edit words = bitmap.words[..]
+  for y in 0..height {
+    for x in 0..width { add_bit_if(edit words, y * width + x, is_set(x, y)) }
+  }
+
+  bitmap
+}
+
+// Reads a picture with a line for each row, in which '#' is a set pixel and '.' is a clear one.
+pub fn Bitmap.parse(picture: Str) -> Bitmap fails BadPicture | BadSize {
+  rows = picture.lines()
+  width = rows.first()?.size else 0
+  for y, row in rows {
+    if row.bytes.find_where(symbol => symbol != '#' and symbol != '.') is some(x) {
+      fail BadPicture.unknown_symbol(x, y)
+    }
+
+    if row.size != width { fail BadPicture.uneven_row(y) }
+  }
+
+  Bitmap.filled_by(width, rows.size, (x, y) => rows[y][x] == '#')
+}
+
+// Whether (x, y) is a pixel of the bitmap. (0, 0) is at the top left.
+pub fn Bitmap.is_inside(self, x: Int, y: Int) -> Bool { 0 <= x < @width and 0 <= y < @height }
+
+// Whether the pixel is set. No pixel outside the bitmap is.
+pub fn Bitmap.has(self, x: Int, y: Int) -> Bool {
+  @is_inside(x, y) and bit_at(@words, y * @width + x)
+}
+
+// Returns the number of pixels that are set.
+pub fn Bitmap.count(self) -> Int { @words.sum(word => word.count_ones()) }
+
+internal inline fn bit_at(words: [u64], at: Int) -> Bool {
+  ((words[at >> 6] >> (at & 63)) & 1) == 1
+}
+
+internal inline fn add_bit_if(edit words: [u64], at: Int, is_set: Bool) {
+  words[at >> 6] |= u64(Int(is_set)) << (at & 63)
+}

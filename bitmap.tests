@@ -1,0 +1,44 @@
+test "a picture is read row by row from the top left" {
+  bitmap = Bitmap.parse("#..\n.##\n")
+  expect bitmap.width == 3 and bitmap.height == 2 and bitmap.count() == 3
+  expect bitmap.has(0, 0) and bitmap.has(2, 1) and not bitmap.has(0, 1)
+  expect Bitmap.parse("#..\r\n.##") == bitmap
+  expect Bitmap.parse("") == Bitmap.new(0, 0)
+}
+
+test "a bad picture is refused, with the place" {
+  expect Bitmap.parse("##\n#") fails BadPicture.uneven_row(1)
+  expect Bitmap.parse("###\n#.é") fails BadPicture.unknown_symbol(2, 1)
+  expect "{BadPicture.uneven_row(1)}" == "row 1 of the picture isn't as long as row 0"
+}
+
+test "a size is refused if it's negative, or if distances could overflow" {
+  expect Bitmap.new(-1, 5) fails BadSize { width: -1, height: 5 }
+  expect Bitmap.new(5, -1) fails BadSize { .. }
+  expect Bitmap.new(131_071, 131_071) fails BadSize { .. }
+  expect Bitmap.new(1, (1 << 31) + 1) fails BadSize { .. }
+  expect Bitmap.new(Int.max_value(), Int.max_value()) fails BadSize { .. }
+  expect Bitmap.new(1 << 31, 0) succeeds
+}
+
+type Short = Int where 0 <= it <= 70
+
+fn speckle(x: Int, y: Int, seed: u8) -> Bool { (x * x + 7 * y + seed) % 5 < 2 }
+
+test "a bitmap holds what it was given, and nothing outside" (
+  width: Short,
+  height: Short,
+  seed: u8,
+) {
+  bitmap = Bitmap.filled_by(width, height, (x, y) => speckle(x, y, seed))
+  var count = 0
+  for y in -1..=height {
+    for x in -1..=width {
+      is_set = 0 <= x < width and 0 <= y < height and speckle(x, y, seed)
+      expect bitmap.has(x, y) == is_set
+      count += Int(is_set)
+    }
+  }
+
+  expect bitmap.count() == count
+}
