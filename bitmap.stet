@@ -92,3 +92,14 @@ internal inline fn bit_at(words: [u64], at: Int) -> Bool {
 internal inline fn add_bit_if(edit words: [u64], at: Int, is_set: Bool) {
   words[at >> 6] |= u64(Int(is_set)) << (at & 63)
 }
+
+// Returns the 64 bits that begin at any bit `at`. Those past the last word are clear.
+internal inline fn bits_from(words: [u64], at: Int) -> u64 {
+  (index, shift) = (at >> 6, at & 63)
+  low = words[index] >> shift
+  if shift == 0 or index + 1 == words.size {
+    low
+  } else {
+    low | (words[index + 1] <<% (64 - shift))
+  }
+}
