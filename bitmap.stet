@@ -85,6 +85,41 @@ pub fn Bitmap.has(self, x: Int, y: Int) -> Bool {
 // Returns the number of pixels that are set.
 pub fn Bitmap.count(self) -> Int { @words.sum(word => word.count_ones()) }
 
+// Returns a bitmap with just the other pixels set. For raised letters, this is what's cut away.
+pub fn Bitmap.inverted(self) -> Bitmap {
+  var words = @words.map(word => ~word)
+  used = (@width * @height) & 63
+  if used != 0 { words[words.size - 1] &= (u64(1) << used) - 1 }
+  Bitmap { width: @width, height: @height, words }
+}
+
+// Calls `visit(from, to)` for each run `from..to` of set pixels in row y, from left to right.
+pub inline fn Bitmap.each_run(self, y: Int, visit: fn(Int, Int)) {
+  require 0 <= y < @height
+
+  start = y * @width
+  end = start + @width
+  var from = find_bit(@words, true, start, end)
+  while from < end {
+    to = find_bit(@words, false, from, end)
+    visit(from - start, to - start)
+    from = find_bit(@words, true, to, end)
+  }
+}
+
+// Returns the first bit in `start..end` that has this value, or else `end`.
+inline fn find_bit(words: [u64], value: Bool, start: Int, end: Int) -> Int {
+  var at = start
+  while at < end {
+    word = if value { words[at >> 6] } else { ~words[at >> 6] }
+    found = word >> (at & 63)
+    if found != 0 { return min(at + found.trailing_zeros(), end) }
+    at = (at | 63) + 1
+  }
+
+  end
+}
+
 internal inline fn bit_at(words: [u64], at: Int) -> Bool {
   ((words[at >> 6] >> (at & 63)) & 1) == 1
 }

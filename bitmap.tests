@@ -42,3 +42,15 @@ test "a bitmap holds what it was given, and nothing outside" (
 
   expect bitmap.count() == count
 }
+
+test "inverting flips every pixel, and sets no spare bit" (width: Short, height: Short, seed: u8) {
+  bitmap = Bitmap.filled_by(width, height, (x, y) => speckle(x, y, seed))
+  expect bitmap.inverted() == Bitmap.filled_by(width, height, (x, y) => not speckle(x, y, seed))
+}
+
+test "a run may cross words, but ends with its row" {
+  bitmap = Bitmap.filled_by(150, 3, (x, y) => y < 2 and (x == 0 or x >= 10 + 139 * y))
+  var runs = List<(Int, Int, Int)>()
+  for y in 0..3 { bitmap.each_run(y, (from, to) => runs.push((y, from, to))) }
+  expect runs == [(0, 0, 1), (0, 10, 150), (1, 0, 1), (1, 149, 150)]
+}
