@@ -11,8 +11,11 @@ pub type Side = Int where 0 <= it <= max_long_side
 
 // Pixel (x, y) is bit `y * width + x`. Rows aren't padded, so a narrow bitmap wastes no memory. The
 // bits past the last pixel are clear, which `count` and `==` rely on.
-pub type Bitmap { pub readonly width: Side, pub readonly height: Side, internal words: List<u64> }
-  where min(width, height) <= max_short_side and words.size == words_for(width * height)
+pub type Bitmap {
+  pub readonly width: Side,
+  pub readonly height: Side,
+  internal readonly words: List<u64>,
+} where min(width, height) <= max_short_side and words.size == words_for(width * height)
 
 pub data BadSize { width: Int, height: Int }
 
@@ -74,6 +77,13 @@ pub fn Bitmap.parse(picture: Str) -> Bitmap fails BadPicture | BadSize {
   Bitmap.filled_by(width, rows.size, (x, y) => rows[y][x] == '#')
 }
 
+// Returns a bitmap of the same size with other pixels. The bits past the last pixel must be clear.
+internal fn Bitmap.with_words(self, take words: List<u64>) -> Bitmap {
+  require words.size == @words.size
+
+  Bitmap { width: @width, height: @height, words }
+}
+
 // Whether (x, y) is a pixel of the bitmap. (0, 0) is at the top left.
 pub fn Bitmap.is_inside(self, x: Int, y: Int) -> Bool { 0 <= x < @width and 0 <= y < @height }
 
@@ -90,7 +100,14 @@ pub fn Bitmap.inverted(self) -> Bitmap {
   var words = @words.map(word => ~word)
   used = (@width * @height) & 63
   if used != 0 { words[words.size - 1] &= (u64(1) << used) - 1 }
-  Bitmap { width: @width, height: @height, words }
+  @with_words(words)
+}
+
+// Returns the pixels that are set here and not in `other`.
+pub fn Bitmap.without(self, other: Bitmap) -> Bitmap {
+  require other.width == @width, other.height == @height
+
+  @with_words(List.filled_by(@words.size, i => @words[i] & ~other.words[i]))
 }
 
 // Calls `visit(from, to)` for each run `from..to` of set pixels in row y, from left to right.

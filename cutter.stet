@@ -30,3 +30,34 @@ pub fn Plate.squared_distance(self, x: Int, y: Int) -> Int {
 
 // Returns every pixel's squared distance. That of (x, y) is at `y * width + x`.
 pub fn Plate.squared_distances(self) -> [u32] { @distances }
+
+// A length in any unit, such as pixels or micrometres.
+pub type Length = Int where it > 0
+
+// What one cutter does to a plate. Each bitmap is the size of the lettering.
+pub type Cut {
+  pub readonly centres: Bitmap,  // Where its centre can go without touching what has to stay.
+  pub readonly swept: Bitmap,    // What it cuts by going to all of those places.
+  pub readonly missed: Bitmap,   // The rest of the lettering, which it can't reach.
+}
+
+// Works out what a round cutter can reach, if its centre may be put down on any pixel. It covers
+// the pixels that are at most half its diameter from there.
+//
+// `pixel_size` is the width of a pixel in the diameter's unit, so `cut(25, pixel_size: 2)` is for a
+// cutter that's exactly 12.5 pixels wide.
+pub fn Plate.cut(self, diameter: Length, pixel_size: Length = 1) -> Cut {
+  // No distance is more than a u32 holds, so a longer reach leaves no centres either.
+  reach = u32(min(squared_reach(diameter, pixel_size), i128(u32.max_value())))
+  centres = transform.farther_than(@lettering, @distances, reach)
+
+  // A centre cuts itself, so only the lettering around the centres needs the second transform.
+  rim = @lettering.without(centres)
+  missed = rim.without(transform.within_reach(centres, reach, rim))
+  Cut { centres, swept: @lettering.without(missed), missed }
+}
+
+// Returns the greatest squared distance, in whole pixels, that a cutter covers from its centre.
+fn squared_reach(diameter: Length, pixel_size: Length) -> i128 {
+  i128(diameter) * i128(diameter) / (i128(pixel_size) * i128(pixel_size)) / 4
+}

@@ -15,3 +15,33 @@ pub fn squared_distance(lettering: Bitmap, x: Int, y: Int) -> Int {
 
   best
 }
+
+pub data Cut { centres: Bitmap, swept: Bitmap, missed: Bitmap }
+
+// Tries the cutter on every pixel, and stamps its disc wherever all of that lands on lettering. It
+// uses no distance transform.
+pub fn cut(lettering: Bitmap, diameter: Int, pixel_size: Int) -> Cut {
+  (width, height) = (lettering.width, lettering.height)
+  var disc = List<(Int, Int)>()
+  for v in -diameter..=diameter {
+    for u in -diameter..=diameter {
+      if (2 * u * pixel_size).pow(2) + (2 * v * pixel_size).pow(2) <= diameter.pow(2) {
+        disc.push((u, v))
+      }
+    }
+  }
+
+  var is_swept = List.filled(width * height, false)
+  centres = Bitmap.filled_by(width, height, (x, y) => {
+    fits = disc.all(((u, v)) => lettering.has(x + u, y + v))
+    if fits {
+      for (u, v) in disc { is_swept[(y + v) * width + x + u] = true }
+    }
+
+    fits
+  })
+
+  swept = Bitmap.filled_by(width, height, (x, y) => is_swept[y * width + x])
+  missed = Bitmap.filled_by(width, height, (x, y) => lettering.has(x, y) and not swept.has(x, y))
+  Cut { centres, swept, missed }
+}

@@ -1,0 +1,76 @@
+import cutter { Bitmap, Plate }
+import ./plain
+import ./samples
+
+fn expect_plain_cut(lettering: Bitmap, diameter: Int, pixel_size: Int = 1) {
+  cut = Plate.new(lettering).cut(diameter, pixel_size)
+  expected = plain.cut(lettering, diameter, pixel_size)
+  expect cut.centres == expected.centres
+  expect cut.swept == expected.swept
+  expect cut.missed == expected.missed
+}
+
+fn pocket(width: Int, height: Int) -> Plate { Plate.new(Bitmap.new(width, height).inverted()) }
+
+test "a round cutter misses the corners of a square pocket" {
+  cut = pocket(6, 5).cut(5)
+  expect cut.centres == Bitmap.parse("......\n......\n..##..\n......\n......")
+  expect cut.missed == Bitmap.parse("#....#\n......\n......\n......\n#....#")
+  expect cut.swept == cut.missed.inverted()
+}
+
+test "a cutter never fits in a stroke that's narrower than it" {
+  stroke = each(1..=12)
+  expect pocket(stroke, 30).cut(stroke + 1).swept.count() == 0
+
+  // An even stroke has no middle pixel, so its cutter has to be a little narrower.
+  expect (pocket(stroke, 30).cut(stroke).centres.count() > 0) == (stroke % 2 == 1)
+  expect pocket(stroke, 30).cut(1000 * stroke - 1, pixel_size: 1000).centres.count() > 0
+}
+
+test "the finest cutter misses nothing, and the widest misses everything" {
+  lettering = samples.scattered(20, 70, 1)
+  plate = Plate.new(lettering)
+  expect plate.cut(1).swept == lettering
+  expect plate.cut(1, pixel_size: Int.max_value()).swept == lettering
+  expect plate.cut(Int.max_value(), pixel_size: Int.max_value()).swept == lettering
+  for diameter in [131_071, 131_072, 1 << 32, Int.max_value()] {
+    expect plate.cut(diameter).missed == lettering
+  }
+}
+
+test "a blank plate has nothing to cut or to miss" {
+  (width, height) = each((9, 70), (0, 0), (0, 1 << 31), (1 << 31, 0))
+  blank = Bitmap.new(width, height)
+  cut = Plate.new(blank).cut(each(1, 4))
+  expect cut.centres == blank and cut.swept == blank and cut.missed == blank
+}
+
+test "every 4 by 3 bitmap matches stamping the cutter" {
+  diameter = each(1..=4)
+  for code in 0..1 << 12 { expect_plain_cut(samples.numbered(4, 3, code), diameter) }
+}
+
+type Short = Int where 0 <= it <= 40
+type Quarters = Int where 1 <= it <= 60
+
+test "any cutter matches stamping it" (width: Short, height: Short, seed: u32, diameter: Quarters) {
+  expect_plain_cut(samples.scattered(width, height, seed), diameter, 4)
+}
+
+test "a bitmap of several words and bands matches stamping the cutter" {
+  (width, height) = each((130, 21), (21, 130), (67, 67))
+  expect_plain_cut(samples.scattered(width, height, u32(each(0..6))), each(2, 3, 7, 18))
+}
+
+test "a cutter reaches across a whole band that has no centre" {
+  cut = pocket(201, 201).cut(201)
+  expect cut.centres == Bitmap.filled_by(201, 201, (x, y) => x == 100 and y == 100)
+  expect cut.swept == Bitmap.filled_by(201, 201, (x, y) => {
+    4 * ((x - 100).pow(2) + (y - 100).pow(2)) <= 201 * 201
+  })
+}
+
+test "a bitmap that's marked in several parts matches stamping the cutter" {
+  expect_plain_cut(samples.scattered(601, 450, 2), 3)
+}
