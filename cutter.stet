@@ -61,3 +61,17 @@ pub fn Plate.cut(self, diameter: Length, pixel_size: Length = 1) -> Cut {
 fn squared_reach(diameter: Length, pixel_size: Length) -> i128 {
   i128(diameter) * i128(diameter) / (i128(pixel_size) * i128(pixel_size)) / 4
 }
+
+// Draws the cut with a line for each row: '#' is cut, 'x' is missed, and '.' is meant to stay.
+pub fn Cut.picture(self) -> Text {
+  var picture = ""
+  for y in 0..@swept.height {
+    for x in 0..@swept.width {
+      picture.push(if @swept.has(x, y) { '#' } else if @missed.has(x, y) { 'x' } else { '.' })
+    }
+
+    picture.push('\n')
+  }
+
+  picture
+}

@@ -74,3 +74,22 @@ test "a cutter reaches across a whole band that has no centre" {
 test "a bitmap that's marked in several parts matches stamping the cutter" {
   expect_plain_cut(samples.scattered(601, 450, 2), 3)
 }
+
+test "a picture shows the corners that are missed" {
+  plate = Plate.new(Bitmap.parse("""
+    ###....
+    ###....
+    #######
+    #######
+    #######
+    """))
+
+  expect plate.cut(5, pixel_size: 2).picture() == """
+    x#x....
+    ###....
+    ######x
+    #######
+    x#####x
+
+    """
+}
