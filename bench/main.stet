@@ -1,8 +1,8 @@
 // Times the package on ten million pixels of several shapes.
 
-import ../demo/lettering
 import cutter { Bitmap, Plate }
 import random
+import ../demo/lettering
 
 fn time(name: Str, take bitmap: Bitmap) {
   var line = "{name}, {bitmap.width} by {bitmap.height}:".pad_end(30)
