@@ -1,0 +1,68 @@
+// Checks answers at the size that the spec speaks of, on all cores, which tests don't use.
+
+import cutter { Bitmap, Plate }
+import random
+
+fn check(holds: Bool, what: Str, x: Int, y: Int) {
+  if not holds { panic("{what} is wrong at ({x}, {y})") }
+}
+
+// Whether any pixel within a squared distance of `reach` from (x, y) passes the test.
+fn any_near(x: Int, y: Int, reach: Int, passes: fn(Int, Int) -> Bool) -> Bool {
+  if reach < 0 { return false }
+  radius = reach.isqrt()
+  for v in -radius..=radius {
+    for u in -radius..=radius {
+      if u * u + v * v <= reach and passes(x + u, y + v) { return true }
+    }
+  }
+
+  false
+}
+
+// In a rectangle that's all lettering, the nearest thing that stays is straight across an edge.
+fn check_pocket(width: Int, height: Int) {
+  plate = Plate.new(Bitmap.new(width, height).inverted())
+  for y in 0..height {
+    for x in 0..width {
+      gap = min(min(x + 1, width - x), min(y + 1, height - y))
+      check(plate.squared_distance(x, y) == gap * gap, "a pocket's distance", x, y)
+    }
+  }
+
+  // This cutter covers 3 by 3 pixels without their corners.
+  missed = if min(width, height) >= 3 { 4 } else { width * height }
+  check(plate.cut(2).missed.count() == missed, "the count of missed pixels", width, height)
+}
+
+// Searches around a sample of the pixels, since searching around them all would take too long.
+fn check_specks(width: Int, height: Int) {
+  var rng = random.new(1)
+  plate = Plate.new(Bitmap.filled_by(width, height, (_, _) => rng.below(2000) != 0))
+  sample = List.filled_by(5000, _ => (rng.below(width), rng.below(height)))
+  for (x, y) in sample {
+    distance = plate.squared_distance(x, y)
+    is_enough = any_near(x, y, distance, (u, v) => not plate.lettering.has(u, v))
+    is_too_much = any_near(x, y, distance - 1, (u, v) => not plate.lettering.has(u, v))
+    check(is_enough and not is_too_much, "a distance", x, y)
+  }
+
+  for diameter in [5, 24, 61, 110] {
+    cut = plate.cut(diameter)
+    reach = diameter * diameter / 4
+    for (x, y) in sample {
+      check(cut.centres.has(x, y) == (plate.squared_distance(x, y) > reach), "a centre", x, y)
+      is_swept = any_near(x, y, reach, (u, v) => cut.centres.has(u, v))
+      check(cut.swept.has(x, y) == is_swept, "the sweep", x, y)
+      check(cut.missed.has(x, y) == (plate.lettering.has(x, y) and not is_swept), "a miss", x, y)
+    }
+  }
+}
+
+fn main() {
+  check_pocket(3163, 3163)
+  check_pocket(10_000_000, 1)
+  check_pocket(1, 10_000_000)
+  check_pocket(2_000_000, 5)
+  check_specks(4001, 2500)
+}
