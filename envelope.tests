@@ -41,7 +41,7 @@ test "the tallest column and the widest row don't overflow" {
   gaps = [tall, tall - 1, tall, each(0, tall), tall]
   expect lowest(edit envelope, gaps) == searched(gaps)
 
-  left = Parabola { site: 0, gap: 1 << 17 }
-  right = Parabola { site: (1 << 31) + 1, gap: 0 }
-  expect takeover(left, right) == (1 << 30) - 3
+  last = (1 << 31) + 1
+  expect takeover(Piece { site: 0, from: 1, at_zero: 1 << 34 }, last, last * last) == (1 << 30) - 3
+  expect takeover(Piece { site: 0, from: 1 << 31, at_zero: 0 }, last, last * last) is none
 }

@@ -54,7 +54,7 @@ internal fn within_reach(centres: Bitmap, reach: u32, wanted: Bitmap) -> Bitmap 
   require centres.width == wanted.width, centres.height == wanted.height
 
   var words = List.filled(wanted.words.size, u64(0))
-  if not words.is_empty() {
+  if centres.words.any(word => word != 0) {
     columns = Columns.new(centres, out_of_reach)
     parallel.each_index(band_count(wanted), band => {
       edit part = words.chunk_up_to(band, wanted.width)
