@@ -106,6 +106,10 @@ pub fn Bitmap.inverted(self) -> Bitmap {
 // Returns the pixels that are set here and not in `other`.
 pub fn Bitmap.without(self, other: Bitmap) -> Bitmap {
   require other.width == @width, other.height == @height
+  claim result.width == @width and result.height == @height
+  claim every x: Int {
+    every y: Int { result.has(x, y) == (@has(x, y) and not other.has(x, y)) }
+  }
 
   @with_words(List.filled_by(@words.size, i => @words[i] & ~other.words[i]))
 }
@@ -118,7 +122,9 @@ pub inline fn Bitmap.each_run(self, y: Int, visit: fn(Int, Int)) {
   end = start + @width
   var from = find_bit(@words, true, start, end)
   while from < end {
-    to = find_bit(@words, false, from, end)
+    decreases end - from
+
+    to = find_bit(@words, false, from + 1, end)
     visit(from - start, to - start)
     from = find_bit(@words, true, to, end)
   }
@@ -126,6 +132,8 @@ pub inline fn Bitmap.each_run(self, y: Int, visit: fn(Int, Int)) {
 
 // Returns the first bit in `start..end` that has this value, or else `end`.
 inline fn find_bit(words: [u64], value: Bool, start: Int, end: Int) -> Int {
+  claim min(start, end) <= result <= end
+
   var at = start
   while at < end {
     word = if value { words[at >> 6] } else { ~words[at >> 6] }

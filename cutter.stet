@@ -47,6 +47,20 @@ pub type Cut {
 // `pixel_size` is the width of a pixel in the diameter's unit, so `cut(25, pixel_size: 2)` is for a
 // cutter that's exactly 12.5 pixels wide.
 pub fn Plate.cut(self, diameter: Length, pixel_size: Length = 1) -> Cut {
+  // Nothing that has to stay is reported as cut, or as missed.
+  claim every x: Int {
+    every y: Int {
+      if not @lettering.has(x, y) { not result.swept.has(x, y) and not result.missed.has(x, y) }
+    }
+  }
+
+  // Each lettering pixel is either cut or missed, and not both.
+  claim every x: Int {
+    every y: Int {
+      if @lettering.has(x, y) { result.swept.has(x, y) != result.missed.has(x, y) }
+    }
+  }
+
   // No distance is more than a u32 holds, so a longer reach leaves no centres either.
   reach = u32(min(squared_reach(diameter, pixel_size), i128(u32.max_value())))
   centres = transform.farther_than(@lettering, @distances, reach)
@@ -59,6 +73,11 @@ pub fn Plate.cut(self, diameter: Length, pixel_size: Length = 1) -> Cut {
 
 // Returns the greatest squared distance, in whole pixels, that a cutter covers from its centre.
 fn squared_reach(diameter: Length, pixel_size: Length) -> i128 {
+  // A pixel is covered when twice its distance, in the diameter's unit, is at most the diameter.
+  claim every squared: Int {
+    (squared <= result) == (4 * squared * pixel_size * pixel_size <= diameter * diameter)
+  }
+
   i128(diameter) * i128(diameter) / (i128(pixel_size) * i128(pixel_size)) / 4
 }
 
