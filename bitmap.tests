@@ -19,6 +19,7 @@ test "a size is refused if it's negative, or if distances could overflow" {
   expect Bitmap.new(1, (1 << 31) + 1) fails BadSize { .. }
   expect Bitmap.new(Int.max_value(), Int.max_value()) fails BadSize { .. }
   expect Bitmap.new(1 << 31, 0) succeeds
+  expect "{BadSize { width: -1, height: 5 }}".starts_with("a bitmap can't be -1 by 5")
 }
 
 type Short = Int where 0 <= it <= 70

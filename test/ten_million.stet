@@ -35,6 +35,18 @@ fn check_pocket(width: Int, height: Int) {
   check(plate.cut(2).missed.count() == missed, "the count of missed pixels", width, height)
 }
 
+// The widest cutter that fits has one centre, and sweeps one disc.
+fn check_widest_cutter(side: Int) {
+  cut = Plate.new(Bitmap.new(side, side).inverted()).cut(side)
+  for y in 0..side {
+    for x in 0..side {
+      distance = (x - side / 2).pow(2) + (y - side / 2).pow(2)
+      check(cut.centres.has(x, y) == (distance == 0), "the widest cutter's centre", x, y)
+      check(cut.swept.has(x, y) == (4 * distance <= side * side), "the widest sweep", x, y)
+    }
+  }
+}
+
 // Searches around a sample of the pixels, since searching around them all would take too long.
 fn check_specks(width: Int, height: Int) {
   var rng = random.new(1)
@@ -64,5 +76,6 @@ fn main() {
   check_pocket(10_000_000, 1)
   check_pocket(1, 10_000_000)
   check_pocket(2_000_000, 5)
+  check_widest_cutter(3163)
   check_specks(4001, 2500)
 }
