@@ -1,4 +1,4 @@
-// Times the package on ten million pixels of several shapes.
+// Times the package on ten million pixels of several shapes, and on a tiny plate.
 
 import cutter { Bitmap, Plate }
 import random
@@ -18,12 +18,26 @@ fn time(name: Str, take bitmap: Bitmap) {
   Console.print(line)
 }
 
+fn time_tiny() {
+  bitmap = lettering.oak(1)
+  corner = Bitmap.filled_by(16, 16, (x, y) => bitmap.has(x + 204, y + 10))
+  start = Clock.monotonic()
+  var missed = 0
+  for i in 0..10_000 { missed += Plate.new(corner).cut(3 + i % 4).missed.count() }
+  nanoseconds = (Clock.monotonic() - start).micros() / 10
+  Console.print("tiny, 16 by 16: distances and a cutter {nanoseconds} ns (misses {missed})")
+}
+
+fn is_in_disc(x: Int, y: Int) -> Bool { (x - 1581).pow(2) + (y - 1581).pow(2) < 1580 * 1580 }
+
 fn main() {
   var rng = random.new(1)
   time("sign", lettering.oak(17))
   time("pocket", Bitmap.new(3163, 3163).inverted())
+  time("disc", Bitmap.filled_by(3163, 3163, is_in_disc))
   time("specks", Bitmap.filled_by(3163, 3163, (_, _) => rng.below(1000) != 0))
   time("noise", Bitmap.filled_by(3163, 3163, (_, _) => rng.below(2) != 0))
   time("row", Bitmap.new(10_000_000, 1).inverted())
   time("column", Bitmap.new(1, 10_000_000).inverted())
+  time_tiny()
 }
