@@ -1,0 +1,101 @@
+// Compares every answer on whole plates with a plain transform's, on all cores. A search of the
+// grid would take too long at this size, so the plain one is the textbook's.
+
+import cutter { Bitmap, Plate }
+import parallel
+import ../bench/signs
+
+const far = 1 << 40
+
+// Returns the least (x - site)² + heights[site] for each x.
+fn lowest(heights: [Int]) -> List<Int> {
+  var stack = List<(Int, Int)>()  // A site, and the first x at which it's the lowest.
+  for site, height in heights {
+    var from = 0
+    while stack.last() is some((top, top_from)) {
+      from = (site * site + height - top * top - heights[top]).floor_div(2 * (site - top)) + 1
+      if from > top_from { break }
+      stack.pop()
+      from = 0
+    }
+
+    stack.push((site, from))
+  }
+
+  var at = 0
+  List.filled_by(heights.size, x => {
+    while at + 1 < stack.size and stack[at + 1].1 <= x { at += 1 }
+    (x - stack[at].0).pow(2) + heights[stack[at].0]
+  })
+}
+
+// Returns the squared distance from (x, y) to the nearest pixel of `bitmap`, or of the ring around
+// it, for which `has` gives `target`. It's at `[y + 1][x + 1]`.
+fn plain_distances(bitmap: Bitmap, target: Bool) -> List<List<Int>> {
+  columns = parallel.filled_by(bitmap.width + 2, x => {
+    lowest(List.filled_by(bitmap.height + 2, y => Int(bitmap.has(x - 1, y - 1) != target) * far))
+  })
+
+  parallel.filled_by(bitmap.height + 2, y => lowest(columns.map(column => column[y])))
+}
+
+fn check(holds: Bool, what: Str, x: Int, y: Int) {
+  if not holds { panic("{what} is wrong at ({x}, {y})") }
+}
+
+// The runs and the count have to tell the same story as `has`.
+fn check_runs(bitmap: Bitmap) {
+  var count = 0
+  for y in 0..bitmap.height {
+    var walked = List.filled(bitmap.width, false), last_end = -1
+    bitmap.each_run(y, (from, to) => {
+      check(last_end < from < to, "a run", from, y)
+      walked[from..to].fill(true)
+      count += to - from
+      last_end = to
+    })
+
+    for x, is_set in walked { check(bitmap.has(x, y) == is_set, "a run's pixel", x, y) }
+  }
+
+  check(bitmap.count() == count, "a count", bitmap.width, bitmap.height)
+}
+
+fn check_sign(number: Int, diameters: [Int]) {
+  sign = signs.sign(number)
+  (width, height) = (sign.width, sign.height)
+  letters = Bitmap.filled_by(width, height, (x, y) => sign.gray[y * width + x] < 128)
+  plate = Plate.new(if sign.is_raised { letters.inverted() } else { letters })
+  distances = plain_distances(plate.lettering, false)
+  for y in 0..height {
+    for x, distance in plate.squared_distances().chunk(y, width) {
+      is_lettering = (sign.gray[y * width + x] < 128) != sign.is_raised
+      check(plate.lettering.has(x, y) == is_lettering, "the lettering", x, y)
+      check(distance == distances[y + 1][x + 1], "a distance", x, y)
+    }
+  }
+
+  for diameter in diameters {
+    cut = plate.cut(diameter, signs.pixel_micrometres)
+    reach = diameter.pow(2) / (2 * signs.pixel_micrometres).pow(2)
+    to_centre = plain_distances(cut.centres, true)
+    parallel.each_index(height, y => {
+      for x in 0..width {
+        is_swept = to_centre[y + 1][x + 1] <= reach
+        check(cut.centres.has(x, y) == (distances[y + 1][x + 1] > reach), "a centre", x, y)
+        check(cut.swept.has(x, y) == is_swept, "the sweep", x, y)
+        check(cut.missed.has(x, y) == (plate.lettering.has(x, y) and not is_swept), "a miss", x, y)
+      }
+    })
+
+    for bitmap in [cut.centres, cut.swept, cut.missed] { check_runs(bitmap) }
+  }
+}
+
+// A plate and a nameplate of each kind, sunk and raised, with the shop's cutters and wider ones.
+fn main() {
+  check_sign(1, [500, 1588, 3175])
+  check_sign(2, [1000, 6350, 6500, 30_000, 80_000])
+  check_sign(9, [500, 2000])
+  check_sign(14, [1588, 6350, 12_700])
+}
