@@ -1,5 +1,7 @@
 // A grid of pixels that are either set or clear, at one bit each.
 
+import masks
+
 // Within this limit, the square of any offset along a row or a column fits in an Int.
 pub const max_long_side = 1 << 31
 
@@ -51,15 +53,46 @@ pub fn Bitmap.new(width: Int, height: Int) -> Bitmap fails BadSize {
 }
 
 // Returns a bitmap with the pixels set for which `is_set(x, y)` is true. It asks row by row.
-pub fn Bitmap.filled_by(width: Int, height: Int, is_set: fn(Int, Int) -> Bool) -> Bitmap
+pub simd fn Bitmap.filled_by(width: Int, height: Int, is_set: fn(Int, Int) -> Bool) -> Bitmap
     fails BadSize {
   var bitmap = Bitmap.new(width, height)
-  edit words = bitmap.words[..]
-  for y in 0..height {
-    for x in 0..width { add_bit_if(edit words, y * width + x, is_set(x, y)) }
+  fill_words(edit bitmap.words, width, 0, height, is_set)
+  bitmap
+}
+
+const batch_pixels = 2048
+
+// Fills `words` with the rows `top..bottom`. The answers are gathered as bytes, a batch at a time,
+// so that a simple `is_set` becomes vector code wherever its rows begin in a word.
+inline fn fill_words(
+  edit words: [u64],
+  width: Int,
+  top: Int,
+  bottom: Int,
+  is_set: fn(Int, Int) -> Bool,
+) {
+  var batch = [u8(0); batch_pixels], filled = 0, batches = 0
+  for y in top..bottom {
+    var x = 0
+    while x < width {
+      edit part = batch[filled..min(filled + width - x, batch_pixels)]
+      for i in 0..part.size { part[i] = u8(Int(is_set(x + i, y))) }
+      (x, filled) = (x + part.size, filled + part.size)
+      if filled == batch_pixels {
+        pack(batch, edit words.chunk(batches, batch_pixels / 64))
+        (filled, batches) = (0, batches + 1)
+      }
+    }
   }
 
-  bitmap
+  batch[filled..filled.round_up(64)].fill(0)
+  pack(batch, edit words[batches * (batch_pixels / 64)..])
+}
+
+simd fn pack(bytes: [u8], edit words: [u64]) {
+  require bytes.size >= 64 * words.size
+
+  for i, edit word in words { word = masks.bitmask_x64(k => bytes[64 * i + k] != 0) }
 }
 
 // Reads a picture with a line for each row, in which '#' is a set pixel and '.' is a clear one.

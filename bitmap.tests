@@ -55,3 +55,18 @@ test "a run may cross words, but ends with its row" {
   for y in 0..3 { bitmap.each_run(y, (from, to) => runs.push((y, from, to))) }
   expect runs == [(0, 0, 1), (0, 10, 150), (1, 0, 1), (1, 149, 150)]
 }
+
+test "each pixel is asked about once, row by row" {
+  (width, height) = each((1, 5000), (70, 70), (2048, 2), (5000, 3))
+  var asked = 0
+  bitmap = Bitmap.filled_by(width, height, (x, y) => {
+    expect y * width + x == asked
+    asked += 1
+    speckle(x, y, 1)
+  })
+
+  expect asked == width * height
+  for at in 0..asked {
+    expect bitmap.has(at % width, at / width) == speckle(at % width, at / width, 1)
+  }
+}

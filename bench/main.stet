@@ -23,7 +23,10 @@ fn time_tiny() {
   corner = Bitmap.filled_by(16, 16, (x, y) => bitmap.has(x + 204, y + 10))
   start = Clock.monotonic()
   var missed = 0
-  for i in 0..10_000 { missed += Plate.new(copy corner).cut(3 + i % 4).missed.count() }
+  for i in 0..10_000 {
+    missed += Plate.new(copy corner).cut(3 + i % 4).missed.count()
+  }
+
   nanoseconds = (Clock.monotonic() - start).micros() / 10
   Console.print("tiny, 16 by 16: distances and a cutter {nanoseconds} ns (misses {missed})")
 }
