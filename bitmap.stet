@@ -117,6 +117,17 @@ internal fn Bitmap.with_words(self, take words: List<u64>) -> Bitmap {
   Bitmap { width: @width, height: @height, words }
 }
 
+// Work is shared among cores in bands of this many rows. With 64, a band begins on a word of the
+// bitmap and is exactly `width` words long.
+internal fn Bitmap.band_rows(self) -> Int { 64 }
+
+internal fn Bitmap.band_count(self) -> Int { @height.ceil_div(@band_rows()) }
+
+// Returns the band's first row, and the row after its last.
+internal fn Bitmap.rows_of(self, band: Int) -> (Int, Int) {
+  (band * @band_rows(), min((band + 1) * @band_rows(), @height))
+}
+
 // Whether (x, y) is a pixel of the bitmap. (0, 0) is at the top left.
 pub fn Bitmap.is_inside(self, x: Int, y: Int) -> Bool { 0 <= x < @width and 0 <= y < @height }
 
@@ -177,6 +188,8 @@ inline fn find_bit(words: [u64], value: Bool, start: Int, end: Int) -> Int {
 
   end
 }
+
+internal inline fn has_bit(word: u64, k: Int) -> Bool { ((word >> k) & 1) != 0 }
 
 internal inline fn bit_at(words: [u64], at: Int) -> Bool {
   ((words[at >> 6] >> (at & 63)) & 1) == 1

@@ -6,6 +6,7 @@
 pub module
 
 import ./bitmap
+import ./distances { Distances }
 import ./transform
 
 pub type Bitmap = bitmap.Bitmap
@@ -14,22 +15,22 @@ pub type BadSize = bitmap.BadSize
 pub type BadPicture = bitmap.BadPicture
 
 // Lettering whose distances have been measured. They serve for any number of cutters.
-pub type Plate { pub readonly lettering: Bitmap, distances: List<u32> }
+pub type Plate { pub readonly lettering: Bitmap, distances: Distances }
   where distances.size == lettering.width * lettering.height
 
 pub fn Plate.new(take lettering: Bitmap) -> Plate {
-  distances = transform.distances_to_clear(lettering)
+  distances = Distances.new(lettering)
   Plate { lettering, distances }
 }
 
 // Returns the squared distance in pixels from (x, y) to the nearest material that has to stay. It's
 // 0 on such material, which includes everything outside the bitmap.
 pub fn Plate.squared_distance(self, x: Int, y: Int) -> Int {
-  if @lettering.is_inside(x, y) { @distances[y * @lettering.width + x] } else { 0 }
+  if @lettering.is_inside(x, y) { @distances.all()[y * @lettering.width + x] } else { 0 }
 }
 
 // Returns every pixel's squared distance. That of (x, y) is at `y * width + x`.
-pub fn Plate.squared_distances(self) -> [u32] { @distances }
+pub fn Plate.squared_distances(self) -> [u32] { @distances.all() }
 
 // A length in any unit, such as pixels or micrometres.
 pub type Length = Int where it > 0
@@ -63,7 +64,7 @@ pub fn Plate.cut(self, diameter: Length, pixel_size: Length = 1) -> Cut {
 
   // No distance is more than a u32 holds, so a longer reach leaves no centres either.
   reach = u32(min(squared_reach(diameter, pixel_size), i128(u32.max_value())))
-  centres = transform.farther_than(@lettering, @distances, reach)
+  centres = transform.farther_than(@lettering, @distances.all(), reach)
 
   // A centre cuts itself, so only the lettering around the centres needs the second transform.
   rim = @lettering.without(centres)

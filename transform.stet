@@ -6,21 +6,6 @@ import ./bitmap { Bitmap, add_bit_if }
 import ./columns { Columns, band_count, band_rows }
 import ./envelope { Envelope }
 
-// Returns each pixel's squared distance to the nearest that's clear or outside, row by row.
-internal fn distances_to_clear(bitmap: Bitmap) -> List<u32> {
-  var distances = List.filled(bitmap.width * bitmap.height, u32(0))
-  if distances.is_empty() { return distances }
-
-  clear = bitmap.inverted()
-  columns = Columns.new(clear, 0)
-  parallel.each_index(band_count(bitmap), band => {
-    edit part = distances.chunk_up_to(band, band_rows * bitmap.width)
-    each_distance(columns, band, bitmap, (at, distance) => { part[at] = u32(distance) })
-  })
-
-  distances
-}
-
 // Returns the pixels whose distance is more than `limit`, in a bitmap of the same size as `shape`.
 internal fn farther_than(shape: Bitmap, distances: [u32], limit: u32) -> Bitmap {
   require distances.size == shape.width * shape.height

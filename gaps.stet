@@ -1,0 +1,107 @@
+// The pass down the columns, which finds each pixel's gap: how many rows away the nearest clear
+// pixel in its column is.
+//
+// In a column every clear pixel's parabola has height 0, so the lowest one is that of the nearest
+// above or below, and two counters find it. A strip of 64 columns counts side by side.
+//
+// A counter stops at 65,535. No pixel is farther than that from the bitmap's edge, so a longer gap
+// never gives its distance.
+
+import ./bitmap { Bitmap, bits_from, has_bit }
+import ./rows { Rows, strip_count }
+
+type Counters = [u16; 64]
+
+// The gaps upward from the row before a band's first, and downward from the row after its last.
+type Outside { above: Counters = [0; 64], below: Counters = [0; 64] }
+
+// The gaps just outside each band, from which a band can work out its own without the others. That
+// way the gaps of a whole bitmap are never in memory at once.
+internal type Seams { bands: Size, by_strip: List<Outside> }
+
+internal fn Seams.new(bitmap: Bitmap) -> Seams {
+  bands = bitmap.band_count()
+  if bands < 2 { return Seams { bands, by_strip: [] } }
+
+  var by_strip = List.filled(strip_count(bitmap.width) * bands, Outside {})
+  by_strip.parallel_chunks(bands, (start, edit part) => {
+    cross_bands(bitmap, 64 * (start / bands), edit part)
+  })
+
+  Seams { bands, by_strip }
+}
+
+inline fn Seams.outside(self, band: Int, strip: Int) -> Outside {
+  if @bands < 2 { Outside {} } else { @by_strip[strip * @bands + band] }
+}
+
+// Fills in the seams of the strip whose first column is x.
+simd fn cross_bands(bitmap: Bitmap, x: Int, edit seams: [Outside]) {
+  if x == bitmap.width { return }
+  for band in 1..seams.size {
+    seams[band].above = cross_band(bitmap, x, band - 1, -1, seams[band - 1].above)
+  }
+
+  for band in reverse 1..seams.size {
+    seams[band - 1].below = cross_band(bitmap, x, band, 1, seams[band].below)
+  }
+}
+
+// Returns the gaps from the band's first row downward if `step` is 1, or from its last row upward
+// if it's -1. `beyond` has the same for the next band in that direction.
+inline fn cross_band(bitmap: Bitmap, x: Int, band: Int, step: Int, beyond: Counters) -> Counters {
+  (top, bottom) = bitmap.rows_of(band)
+  var at = (if step > 0 { top } else { bottom - 1 }) * bitmap.width + x
+  var gaps = [u16(0); 64], unbroken = u64.max_value() >> max(0, x + 64 - bitmap.width)
+  for _ in top..bottom {
+    unbroken &= bits_from(bitmap.words, at)
+    if unbroken == 0 { break }
+    for k in 0..64 {
+      gaps[k] = if has_bit(unbroken, k) { gaps[k].saturating_add(1) } else { gaps[k] }
+    }
+
+    at += step * bitmap.width
+  }
+
+  for k in 0..64 {
+    gaps[k] = if has_bit(unbroken, k) { gaps[k].saturating_add(beyond[k]) } else { gaps[k] }
+  }
+
+  gaps
+}
+
+// A row of gaps has this many zeros on each side, which stand for what's outside the bitmap.
+internal const margin = 32
+
+// The gaps of one band.
+internal type Gaps { stride: Size, values: List<u16> }
+
+// Returns the gaps of a row of the band. That of column x is at `margin + x`.
+internal fn Gaps.row(self, y: Int) -> [u16] { @values[y * @stride..(y + 1) * @stride + margin] }
+
+internal simd fn Gaps.new(rows: Rows, seams: Seams, band: Int) -> Gaps {
+  stride = 64 * rows.strips + margin
+  var values = List.filled(rows.count * stride + margin, u16(0))
+  for strip in 0..rows.strips {
+    outside = seams.outside(band, strip)
+    var gaps = copy outside.above
+    for y in 0..rows.count {
+      word = rows.words[y * rows.strips + strip]
+      edit part = values[y * stride + margin + 64 * strip..][..64]
+      for k in 0..64 {
+        gaps[k] = if has_bit(word, k) { gaps[k].saturating_add(1) } else { 0 }
+      }
+
+      for k in 0..64 { part[k] = gaps[k] }
+    }
+
+    gaps = copy outside.below
+    for y in reverse 0..rows.count {
+      edit part = values[y * stride + margin + 64 * strip..][..64]
+      for k in 0..64 { gaps[k] = min(gaps[k].saturating_add(1), part[k]) }
+      for k in 0..64 { part[k] = gaps[k] }
+    }
+  }
+
+  Gaps { stride, values }
+}
