@@ -5,6 +5,7 @@ import ./bitmap { Bitmap }
 import ./gaps { Gaps, Seams }
 import ./parabolas { Envelope }
 import ./rows { Rows }
+import ./tiles { Measured, Tiles, max_tiled_width, tile_rows }
 
 // Each pixel's squared distance to the nearest that's clear or outside.
 internal type Distances { internal readonly size: Size, padding: Size, values: List<u32> }
@@ -27,12 +28,13 @@ internal fn Distances.new(bitmap: Bitmap) -> Distances {
   edit all = values[padding..padding + size]
   if padding > 0 { bring_in_pages(bitmap, edit all) }
   seams = Seams.new(bitmap)
+  spacing = if bitmap.width <= max_tiled_width { tile_rows + 1 } else { 1 }
   band_size = bitmap.band_rows() * bitmap.width
   parallel.each_index(bitmap.band_count(), band => {
     edit part = all.chunk_up_to(band, band_size)
     rows = Rows.new(bitmap, band)
     if rows.words.any(word => word != 0) {
-      measure_band(Gaps.new(rows, seams, band), rows.count, bitmap.width, edit part)
+      measure_band(rows, Gaps.new(rows, seams, band, spacing), bitmap.width, edit part)
     }
   })
 
@@ -49,25 +51,41 @@ fn bring_in_pages(bitmap: Bitmap, edit distances: [u32]) {
   })
 }
 
-fn measure_band(gaps: Gaps, count: Int, width: Int, edit distances: [u32]) {
-  var envelopes = List.filled(count, Envelope {})
+// Measures the key rows from their envelopes, and the rows between them in tiles.
+fn measure_band(rows: Rows, gaps: Gaps, width: Int, edit distances: [u32]) {
+  last = gaps.keys - 1
+  var envelopes = List.filled(gaps.keys, Envelope {})
   envelopes[0] = Envelope.of_row(gaps.row(0))
-  if count > 1 { envelopes[count - 1] = Envelope.of_row(gaps.row(count - 1)) }
-  stack_between(gaps, 0, count - 1, edit envelopes)
-  for y, envelope in envelopes {
-    envelope.measure(gaps.row(y), edit distances.chunk(y, width))
+  if last > 0 { envelopes[last] = Envelope.of_row(gaps.row(last)) }
+  stack_between(gaps, 0, last, edit envelopes)
+  for key, envelope in envelopes {
+    envelope.measure(gaps.row(key), edit distances.chunk(gaps.y(key), width))
+  }
+
+  if gaps.keys == rows.count { return }
+  var tiles = Tiles.new(width, rows.strips)
+  for key in 1..gaps.keys {
+    (top, bottom) = (gaps.y(key - 1), gaps.y(key))
+    if bottom - top < 2 { continue }
+    tiles.gather(
+      rows,
+      Measured.new(gaps, envelopes, key - 1, distances.chunk(top, width)),
+      Measured.new(gaps, envelopes, key, distances.chunk(bottom, width)),
+    )
+
+    tiles.measure(bottom - top - 1, edit distances[(top + 1) * width..bottom * width])
   }
 }
 
-// Finds the envelopes between two rows that have theirs. The middle row goes first, since the
+// Finds the envelopes between two key rows that have theirs. The middle one goes first, since the
 // nearer those two are, the fewer columns they leave to try.
 fn stack_between(gaps: Gaps, above: Int, below: Int, edit envelopes: [Envelope]) {
   decreases below - above
 
   if below - above < 2 { return }
-  y = (above + below) / 2
-  envelopes[y] =
-    Envelope.between(gaps.row(y), envelopes[above], envelopes[below], u16(below - y - 1))
-  stack_between(gaps, above, y, edit envelopes)
-  stack_between(gaps, y, below, edit envelopes)
+  key = (above + below) / 2
+  near = u16(max(gaps.y(key) - gaps.y(above), gaps.y(below) - gaps.y(key)) - 1)
+  envelopes[key] = Envelope.between(gaps.row(key), envelopes[above], envelopes[below], near)
+  stack_between(gaps, above, key, edit envelopes)
+  stack_between(gaps, key, below, edit envelopes)
 }

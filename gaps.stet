@@ -73,35 +73,57 @@ inline fn cross_band(bitmap: Bitmap, x: Int, band: Int, step: Int, beyond: Count
 // A row of gaps has this many zeros on each side, which stand for what's outside the bitmap.
 internal const margin = 32
 
-// The gaps of one band.
-internal type Gaps { stride: Size, values: List<u16> }
+// The gaps of a band's key rows, which are its first, its last, and those at each multiple of
+// `spacing`.
+internal type Gaps {
+  internal readonly keys: Size,
+  spacing: Size,
+  last_row: Size,
+  stride: Size,
+  values: List<u16>,
+}
 
-// Returns the gaps of a row of the band. That of column x is at `margin + x`.
-internal fn Gaps.row(self, y: Int) -> [u16] { @values[y * @stride..(y + 1) * @stride + margin] }
+// Returns which row of the band a key row is.
+internal fn Gaps.y(self, key: Int) -> Int { min(key * @spacing, @last_row) }
 
-internal simd fn Gaps.new(rows: Rows, seams: Seams, band: Int) -> Gaps {
-  stride = 64 * rows.strips + margin
-  var values = List.filled(rows.count * stride + margin, u16(0))
+// Returns the gaps of a key row. That of column x is at `margin + x`.
+internal fn Gaps.row(self, key: Int) -> [u16] { @values[key * @stride..][..@stride + margin] }
+
+internal simd fn Gaps.new(rows: Rows, seams: Seams, band: Int, spacing: Size) -> Gaps {
+  last_row = rows.count - 1
+  (keys, stride) = (last_row.ceil_div(spacing) + 1, 64 * rows.strips + margin)
+  var values = List.filled(keys * stride + margin, u16(0))
   for strip in 0..rows.strips {
     outside = seams.outside(band, strip)
-    var gaps = copy outside.above
-    for y in 0..rows.count {
-      word = rows.words[y * rows.strips + strip]
-      edit part = values[y * stride + margin + 64 * strip..][..64]
-      for k in 0..64 {
-        gaps[k] = if has_bit(word, k) { gaps[k].saturating_add(1) } else { 0 }
+    var gaps = copy outside.above, y = 0
+    for key in 0..keys {
+      while y <= min(key * spacing, last_row) {
+        advance(edit gaps, rows.words[y * rows.strips + strip])
+        y += 1
       }
 
+      edit part = values[key * stride + margin + 64 * strip..][..64]
       for k in 0..64 { part[k] = gaps[k] }
     }
 
     gaps = copy outside.below
-    for y in reverse 0..rows.count {
-      edit part = values[y * stride + margin + 64 * strip..][..64]
-      for k in 0..64 { gaps[k] = min(gaps[k].saturating_add(1), part[k]) }
-      for k in 0..64 { part[k] = gaps[k] }
+    for key in reverse 0..keys {
+      while y > min(key * spacing, last_row) {
+        y -= 1
+        advance(edit gaps, rows.words[y * rows.strips + strip])
+      }
+
+      edit part = values[key * stride + margin + 64 * strip..][..64]
+      for k in 0..64 { part[k] = min(part[k], gaps[k]) }
     }
   }
 
-  Gaps { stride, values }
+  Gaps { keys, spacing, last_row, stride, values }
+}
+
+// Moves one-way gaps on to a row with these pixels.
+internal inline fn advance(edit gaps: [u16; 64], word: u64) {
+  for k in 0..64 {
+    gaps[k] = if has_bit(word, k) { gaps[k].saturating_add(1) } else { 0 }
+  }
 }

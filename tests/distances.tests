@@ -60,3 +60,24 @@ test "a row whose offsets squared pass 32 bits is still exact" {
     expect plate.squared_distance(x, 1) == if x == 0 or x == width - 1 { 1 } else { 4 }
   }
 }
+
+type Long = Int where 1 <= it <= 200
+
+test "curves and slanted strokes match a search" (width: Long, height: Long, seed: u32) {
+  lettering = samples.shapes(width, height, seed)
+  distances = Plate.new(lettering).squared_distances().map(distance => Int(distance))
+  expect distances == plain.squared_distances(lettering, false)
+}
+
+test "the widest bitmap that's measured in tiles agrees with the next, which isn't" {
+  width = each(46_000, 46_001)
+  lettering = Bitmap.filled_by(width, 9, (x, y) => (x, y) != (width - 20, 5))
+  plate = Plate.new(lettering)
+  for y in 0..9 {
+    for x in 0..width {
+      to_edge = min(min(x + 1, width - x), min(y + 1, 9 - y))
+      to_speck = (x - width + 20).pow(2) + (y - 5).pow(2)
+      expect plate.squared_distance(x, y) == min(to_edge * to_edge, to_speck)
+    }
+  }
+}

@@ -16,6 +16,32 @@ pub fn squared_distance(lettering: Bitmap, x: Int, y: Int) -> Int {
   best
 }
 
+// Returns each pixel's squared distance to the nearest for which `has` gives `target`, in the grid
+// or the ring around it. It searches each column and then each row, which is quick enough for
+// larger bitmaps. If there's no such pixel, the answer is at least 2^40.
+pub fn squared_distances(bitmap: Bitmap, target: Bool) -> List<Int> {
+  var distances = List<Int>()
+  for y in 0..bitmap.height {
+    gaps = List.filled_by(bitmap.width + 2, i => {
+      for gap in 0..=max(y + 1, bitmap.height - y) {
+        if bitmap.has(i - 1, y - gap) == target or bitmap.has(i - 1, y + gap) == target {
+          return gap
+        }
+      }
+
+      1 << 20
+    })
+
+    for x in 0..bitmap.width {
+      var best = Int.max_value()
+      for i, gap in gaps { best = min(best, (i - 1 - x) * (i - 1 - x) + gap * gap) }
+      distances.push(best)
+    }
+  }
+
+  distances
+}
+
 pub data Cut { centres: Bitmap, swept: Bitmap, missed: Bitmap }
 
 // Tries the cutter on every pixel, and stamps its disc wherever all of that lands on lettering. It

@@ -17,3 +17,29 @@ pub fn scattered(width: Int, height: Int, seed: u32) -> Bitmap {
     rng.below(one_in) != 0 and not blocks.any(((u, v)) => u <= x < u + 7 and v <= y < v + 4)
   })
 }
+
+data Shape { x: Int, y: Int, across: Int, down: Int, size: Int, is_round: Bool }
+
+fn Shape.has(self, x: Int, y: Int) -> Bool {
+  (u, v) = (x - @x, y - @y)
+  if @is_round { return u * u + v * v <= @size * @size }
+  0 <= u * @across + v * @down <= 8 * @size and (u * @down - v * @across).abs() <= 40 * @size
+}
+
+// A few discs and slanted strokes, either sunk or raised. Where two overlap, they cancel.
+pub fn shapes(width: Int, height: Int, seed: u32) -> Bitmap {
+  var rng = random.new(seed)
+  is_raised = rng.below(2) == 0
+  drawn = List.filled_by(1 + rng.below(6), _ => Shape {
+    x: rng.below(width + 1),
+    y: rng.below(height + 1),
+    across: rng.below(41) - 20,
+    down: rng.below(41) - 20,
+    size: rng.below([3, 20, 90][rng.below(3)]),
+    is_round: rng.below(3) == 0,
+  })
+
+  Bitmap.filled_by(width, height, (x, y) => {
+    (drawn.count(shape => shape.has(x, y)) % 2 == 1) != is_raised
+  })
+}
