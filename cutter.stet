@@ -7,6 +7,7 @@ pub module
 
 import ./bitmap
 import ./distances { Distances }
+import ./sweep
 import ./transform
 
 pub type Bitmap = bitmap.Bitmap
@@ -49,26 +50,29 @@ pub type Cut {
 // cutter that's exactly 12.5 pixels wide.
 pub fn Plate.cut(self, diameter: Length, pixel_size: Length = 1) -> Cut {
   // Nothing that has to stay is reported as cut, or as missed.
-  claim every x: Int {
+  tested claim every x: Int {
     every y: Int {
       if not @lettering.has(x, y) { not result.swept.has(x, y) and not result.missed.has(x, y) }
     }
   }
 
   // Each lettering pixel is either cut or missed, and not both.
-  claim every x: Int {
+  tested claim every x: Int {
     every y: Int {
       if @lettering.has(x, y) { result.swept.has(x, y) != result.missed.has(x, y) }
     }
   }
 
-  // No distance is more than a u32 holds, so a longer reach leaves no centres either.
-  reach = u32(min(squared_reach(diameter, pixel_size), i128(u32.max_value())))
-  centres = transform.farther_than(@lettering, @distances.all(), reach)
+  // A cutter that's wider than the bitmap has no centres.
+  reach = squared_reach(diameter, pixel_size)
+  to_edge = (min(@lettering.width, @lettering.height) + 1) / 2
+  if reach >= to_edge * to_edge {
+    blank = @lettering.without(@lettering)
+    return Cut { centres: blank, swept: blank, missed: @lettering }
+  }
 
-  // A centre cuts itself, so only the lettering around the centres needs the second transform.
-  rim = @lettering.without(centres)
-  missed = rim.without(transform.within_reach(centres, reach, rim))
+  centres = transform.farther_than(@lettering, @distances.all(), u32(reach))
+  missed = sweep.missed(@lettering, centres, u32(reach))
   Cut { centres, swept: @lettering.without(missed), missed }
 }
 

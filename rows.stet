@@ -36,3 +36,20 @@ inline fn copy_bits(from: [u64], start: Int, edit to: [u64]) {
     }
   }
 }
+
+// Adds the pixels to `words`, in which the rows follow each other with no padding.
+internal simd fn Rows.pack(self, width: Int, edit words: [u64]) {
+  for y in 0..@count {
+    row = @words.chunk(y, @strips)
+    (index, shift) = ((y * width) >> 6, (y * width) & 63)
+    edit part = words[index..min(index + row.size, words.size)]
+    part[0] |= row[0] <<% shift
+    for i in 1..part.size {
+      part[i] = (row[i] <<% shift) | ((row[i - 1] >> 1) >> (63 - shift))
+    }
+
+    if index + row.size < words.size {
+      words[index + row.size] = (row[row.size - 1] >> 1) >> (63 - shift)
+    }
+  }
+}

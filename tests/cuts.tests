@@ -93,3 +93,29 @@ test "a picture shows the corners that are missed" {
 
     """
 }
+
+// For larger cutters and bitmaps than can be stamped in good time.
+fn expect_searched_cut(lettering: Bitmap, diameter: Int) {
+  (width, height, reach) = (lettering.width, lettering.height, diameter * diameter / 4)
+  cut = Plate.new(lettering).cut(diameter)
+  to_kept = plain.squared_distances(lettering, false)
+  expect cut.centres == Bitmap.filled_by(width, height, (x, y) => to_kept[y * width + x] > reach)
+  to_centre = plain.squared_distances(cut.centres, true)
+  expect cut.swept == Bitmap.filled_by(width, height, (x, y) => to_centre[y * width + x] <= reach)
+  expect cut.missed == Bitmap.filled_by(width, height, (x, y) => {
+    lettering.has(x, y) and not cut.swept.has(x, y)
+  })
+}
+
+type Long = Int where 1 <= it <= 160
+
+test "curves and slanted strokes match a search" (width: Long, height: Long, seed: u32) {
+  expect_searched_cut(samples.shapes(width, height, seed), 1 + Int(seed) % 50)
+}
+
+// A radius of 64 is the last that's counted in bytes, and that stays within the next word and band.
+test "cutters on both sides of a radius of 64 match a search" {
+  lettering =
+    Bitmap.filled_by(each(192, 205), 210, (x, y) => x + 2 * y > 70 and (x, y) != (170, 150))
+  expect_searched_cut(lettering, each(127, 129, 130, 151))
+}
