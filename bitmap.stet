@@ -1,6 +1,7 @@
 // A grid of pixels that are either set or clear, at one bit each.
 
 import masks
+import parallel
 
 // Within this limit, the square of any offset along a row or a column fits in an Int.
 pub const max_long_side = 1 << 31
@@ -11,13 +12,17 @@ pub const max_short_side = 131_070
 
 pub type Side = Int where 0 <= it <= max_long_side
 
-// Pixel (x, y) is bit `y * width + x`. Rows aren't padded, so a narrow bitmap wastes no memory. The
-// bits past the last pixel are clear, which `count` and `==` rely on.
-pub type Bitmap {
-  pub readonly width: Side,
-  pub readonly height: Side,
-  internal readonly words: List<u64>,
-} where min(width, height) <= max_short_side and words.size == words_for(width * height)
+// The rows are kept in bands, so that each core can allocate and fill its own. Pixel x of a band's
+// row y is bit `y * width + x`. Rows aren't padded, so a narrow bitmap wastes no memory.
+//
+// A band with no pixel set has no words, and the bits past a band's last pixel are clear. `count`
+// and `==` rely on that.
+pub type Bitmap { pub readonly width: Side, pub readonly height: Side, bands: List<List<u64>> }
+  where min(width, height) <= max_short_side
+    and bands.size == band_count(width, height)
+    and every band in 0..bands.size {
+      bands[band].is_empty() or bands[band].size == words_for(band_pixels(width, height, band))
+    }
 
 pub data BadSize { width: Int, height: Int }
 
@@ -42,6 +47,17 @@ BadPicture is Shown {
 
 internal fn words_for(pixels: Int) -> Int { (pixels + 63) / 64 }
 
+// A band has 2 to this power of rows. That's 64, or more if it would have under 4,096 pixels.
+fn band_shift(width: Side) -> Int { 6 + max(0, 7 - width.bit_width()) }
+
+fn band_count(width: Side, height: Side) -> Int {
+  if width == 0 { 0 } else { (height + (1 << band_shift(width)) - 1) >> band_shift(width) }
+}
+
+fn band_pixels(width: Side, height: Side, band: Int) -> Int {
+  min(1 << band_shift(width), height - (band << band_shift(width))) * width
+}
+
 // Returns a bitmap with no pixel set. Either side may be 0.
 pub fn Bitmap.new(width: Int, height: Int) -> Bitmap fails BadSize {
   short = min(width, height)
@@ -49,15 +65,22 @@ pub fn Bitmap.new(width: Int, height: Int) -> Bitmap fails BadSize {
     fail BadSize { width, height }
   }
 
-  Bitmap { width, height, words: List.filled(words_for(width * height), u64(0)) }
+  Bitmap { width, height, bands: List.filled(band_count(width, height), List<u64>()) }
 }
 
 // Returns a bitmap with the pixels set for which `is_set(x, y)` is true. It asks row by row.
 pub simd fn Bitmap.filled_by(width: Int, height: Int, is_set: fn(Int, Int) -> Bool) -> Bitmap
     fails BadSize {
-  var bitmap = Bitmap.new(width, height)
-  fill_words(edit bitmap.words, width, 0, height, is_set)
-  bitmap
+  blank = Bitmap.new(width, height)
+  var bands = List<List<u64>>()
+  for band in 0..blank.band_count() {
+    (top, bottom) = blank.rows_of(band)
+    var words = List.filled(words_for((bottom - top) * width), u64(0))
+    fill_words(edit words, width, top, bottom, is_set)
+    bands.push(unless_blank(words))
+  }
+
+  blank.with_bands(bands)
 }
 
 const batch_pixels = 2048
@@ -110,18 +133,23 @@ pub fn Bitmap.parse(picture: Str) -> Bitmap fails BadPicture | BadSize {
   Bitmap.filled_by(width, rows.size, (x, y) => rows[y][x] == '#')
 }
 
-// Returns a bitmap of the same size with other pixels. The bits past the last pixel must be clear.
-internal fn Bitmap.with_words(self, take words: List<u64>) -> Bitmap {
-  require words.size == @words.size
+// Returns a bitmap of the same size with other pixels. Each band has to come from `unless_blank`.
+internal fn Bitmap.with_bands(self, take bands: List<List<u64>>) -> Bitmap {
+  require bands.size == @bands.size
 
-  Bitmap { width: @width, height: @height, words }
+  Bitmap { width: @width, height: @height, bands }
 }
 
-// Work is shared among cores in bands of this many rows. With 64, a band begins on a word of the
-// bitmap and is exactly `width` words long.
-internal fn Bitmap.band_rows(self) -> Int { 64 }
+internal simd fn unless_blank(take words: List<u64>) -> List<u64> {
+  if words.any(word => word != 0) { words } else { [] }
+}
 
-internal fn Bitmap.band_count(self) -> Int { @height.ceil_div(@band_rows()) }
+// Returns a band's words, which are none if it's blank.
+internal fn Bitmap.band(self, band: Int) -> [u64] { @bands[band] }
+
+internal fn Bitmap.band_rows(self) -> Int { 1 << band_shift(@width) }
+
+internal fn Bitmap.band_count(self) -> Int { @bands.size }
 
 // Returns the band's first row, and the row after its last.
 internal fn Bitmap.rows_of(self, band: Int) -> (Int, Int) {
@@ -133,44 +161,64 @@ pub fn Bitmap.is_inside(self, x: Int, y: Int) -> Bool { 0 <= x < @width and 0 <=
 
 // Whether the pixel is set. No pixel outside the bitmap is.
 pub fn Bitmap.has(self, x: Int, y: Int) -> Bool {
-  @is_inside(x, y) and bit_at(@words, y * @width + x)
+  if not @is_inside(x, y) { return false }
+  (words, start) = @row(y)
+  not words.is_empty() and bit_at(words, start + x)
+}
+
+// Returns the words of a row's band, and the bit at which the row begins.
+inline fn Bitmap.row(self, y: Int) -> ([u64], Int) {
+  (@bands[y >> band_shift(@width)], (y & (@band_rows() - 1)) * @width)
 }
 
 // Returns the number of pixels that are set.
-pub fn Bitmap.count(self) -> Int { @words.sum(word => word.count_ones()) }
+pub simd fn Bitmap.count(self) -> Int { @bands.sum(words => words.sum(word => word.count_ones())) }
 
 // Returns a bitmap with just the other pixels set. For raised letters, this is what's cut away.
 pub fn Bitmap.inverted(self) -> Bitmap {
-  var words = @words.map(word => ~word)
-  used = (@width * @height) & 63
-  if used != 0 { words[words.size - 1] &= (u64(1) << used) - 1 }
-  @with_words(words)
+  @with_bands(parallel.filled_by(@bands.size, band => {
+    invert(@bands[band], band_pixels(@width, @height, band))
+  }))
+}
+
+simd fn invert(band: [u64], pixels: Int) -> List<u64> {
+  var words = List.filled(words_for(pixels), u64.max_value())
+  for i, word in band { words[i] = ~word }
+  words[words.size - 1] &= u64.max_value() >> (-pixels & 63)
+  unless_blank(words)
 }
 
 // Returns the pixels that are set here and not in `other`.
 pub fn Bitmap.without(self, other: Bitmap) -> Bitmap {
   require other.width == @width, other.height == @height
   claim result.width == @width and result.height == @height
-  claim every x: Int {
+  tested claim every x: Int {
     every y: Int { result.has(x, y) == (@has(x, y) and not other.has(x, y)) }
   }
 
-  @with_words(List.filled_by(@words.size, i => @words[i] & ~other.words[i]))
+  @with_bands(parallel.filled_by(@bands.size, band => subtract(@bands[band], other.bands[band])))
+}
+
+simd fn subtract(band: [u64], other: [u64]) -> List<u64> {
+  if band.is_empty() or other.is_empty() { return copy band }
+  unless_blank(List.filled_by(band.size, i => band[i] & ~other[i]))
 }
 
 // Calls `visit(from, to)` for each run `from..to` of set pixels in row y, from left to right.
 pub inline fn Bitmap.each_run(self, y: Int, visit: fn(Int, Int)) {
   require 0 <= y < @height
 
-  start = y * @width
+  if @width == 0 { return }
+  (words, start) = @row(y)
+  if words.is_empty() { return }
   end = start + @width
-  var from = find_bit(@words, true, start, end)
+  var from = find_bit(words, true, start, end)
   while from < end {
     decreases end - from
 
-    to = find_bit(@words, false, from + 1, end)
+    to = find_bit(words, false, from + 1, end)
     visit(from - start, to - start)
-    from = find_bit(@words, true, to, end)
+    from = find_bit(words, true, to, end)
   }
 }
 
@@ -193,10 +241,6 @@ internal inline fn has_bit(word: u64, k: Int) -> Bool { ((word >> k) & 1) != 0 }
 
 internal inline fn bit_at(words: [u64], at: Int) -> Bool {
   ((words[at >> 6] >> (at & 63)) & 1) == 1
-}
-
-internal inline fn add_bit_if(edit words: [u64], at: Int, is_set: Bool) {
-  words[at >> 6] |= u64(Int(is_set)) << (at & 63)
 }
 
 // Returns the 64 bits that begin at any bit `at`. Those past the last word are clear.

@@ -70,3 +70,17 @@ test "each pixel is asked about once, row by row" {
     expect bitmap.has(at % width, at / width) == speckle(at % width, at / width, 1)
   }
 }
+
+test "blank bands are like any others" {
+  (width, height) = each((70, 200), (3, 7000))
+  lower = Bitmap.filled_by(width, height, (_, y) => y >= height - 10)
+  upper = lower.inverted()
+  expect lower.band_count() == 4 and lower.band(0).is_empty()
+  expect lower.count() == 10 * width and not lower.has(0, 0)
+  expect upper == Bitmap.filled_by(width, height, (_, y) => y < height - 10)
+  expect upper.inverted() == lower
+  expect upper.without(lower) == upper and lower.without(upper) == lower
+  expect upper.without(upper) == Bitmap.new(width, height)
+  lower.each_run(0, (_, _) => panic("a blank row has no runs"))
+  Bitmap.new(0, 5).each_run(4, (_, _) => panic("an empty row has no runs"))
+}

@@ -32,8 +32,8 @@ internal fn Distances.new(bitmap: Bitmap) -> Distances {
   band_size = bitmap.band_rows() * bitmap.width
   parallel.each_index(bitmap.band_count(), band => {
     edit part = all.chunk_up_to(band, band_size)
-    rows = Rows.new(bitmap, band)
-    if rows.words.any(word => word != 0) {
+    if not bitmap.band(band).is_empty() {
+      rows = Rows.new(bitmap, band)
       measure_band(rows, Gaps.new(rows, seams, band, spacing), bitmap.width, edit part)
     }
   })
@@ -44,9 +44,10 @@ internal fn Distances.new(bitmap: Bitmap) -> Distances {
 // Writes to each page that will be needed. Otherwise two cores whose bands share a page would often
 // reach it together, and the system would clear one for each.
 fn bring_in_pages(bitmap: Bitmap, edit distances: [u32]) {
+  band_size = bitmap.band_rows() * bitmap.width
   distances.parallel_chunks(page, (start, edit part) => {
-    if bitmap.words[start / 64..(start + part.size) / 64].any(word => word != 0) {
-      part[part.size / 2] = 0
+    for band in start / band_size..(start + part.size).ceil_div(band_size) {
+      if not bitmap.band(band).is_empty() { part[part.size / 2] = 0 }
     }
   })
 }

@@ -51,10 +51,12 @@ simd fn cross_bands(bitmap: Bitmap, x: Int, edit seams: [Outside]) {
 // if it's -1. `beyond` has the same for the next band in that direction.
 inline fn cross_band(bitmap: Bitmap, x: Int, band: Int, step: Int, beyond: Counters) -> Counters {
   (top, bottom) = bitmap.rows_of(band)
-  var at = (if step > 0 { top } else { bottom - 1 }) * bitmap.width + x
+  words = bitmap.band(band)
+  if words.is_empty() { return [0; 64] }
+  var at = if step > 0 { x } else { (bottom - top - 1) * bitmap.width + x }
   var gaps = [u16(0); 64], unbroken = u64.max_value() >> max(0, x + 64 - bitmap.width)
   for _ in top..bottom {
-    unbroken &= bits_from(bitmap.words, at)
+    unbroken &= bits_from(words, at)
     if unbroken == 0 { break }
     for k in 0..64 {
       gaps[k] = if has_bit(unbroken, k) { gaps[k].saturating_add(1) } else { gaps[k] }

@@ -8,7 +8,7 @@ fn searched_gap(bitmap: Bitmap, x: Int, y: Int) -> Int {
 
 // The sizes are on both sides of a strip's width and of a band's height.
 test "every key row gets the gaps that a search of its columns gives" {
-  (width, height) = each((1, 200), (5, 128), (63, 1), (64, 64), (65, 65), (70, 200))
+  (width, height) = each((1, 9000), (5, 2048), (63, 1), (64, 64), (65, 65), (70, 200))
   (one_in, spacing) = (each(3, 150), each(1, 8))
   var rng = random.new(7)
   bitmap = Bitmap.filled_by(width, height, (_, _) => rng.below(one_in) != 0)

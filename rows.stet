@@ -1,6 +1,6 @@
 // A working copy of one band of a bitmap, in which each row begins on a word.
 
-import ./bitmap { Bitmap, bits_from }
+import ./bitmap { Bitmap, Side, bits_from, unless_blank, words_for }
 
 // Word `strip` of a row has its pixels from x = 64·strip on. Each row has room for a clear pixel
 // past its end.
@@ -8,20 +8,26 @@ internal data Rows { strips: Size, count: Size, words: List<u64> }
 
 internal fn strip_count(width: Int) -> Int { width / 64 + 1 }
 
-internal simd fn Rows.new(bitmap: Bitmap, band: Int) -> Rows {
+internal fn Rows.new(bitmap: Bitmap, band: Int) -> Rows {
   (top, bottom) = bitmap.rows_of(band)
-  (width, strips) = (bitmap.width, strip_count(bitmap.width))
-  var words = List.filled((bottom - top) * strips, u64(0))
-  for y in top..bottom {
-    edit row = words.chunk(y - top, strips)
-    copy_bits(bitmap.words, y * width, edit row[..strips - 1])
+  Rows.unpack(bitmap.band(band), bitmap.width, bottom - top)
+}
+
+// Copies the words of a band that has `count` rows.
+internal simd fn Rows.unpack(band: [u64], width: Side, count: Size) -> Rows {
+  strips = strip_count(width)
+  var words = List.filled(count * strips, u64(0))
+  if band.is_empty() { return Rows { strips, count, words } }
+  for y in 0..count {
+    edit row = words.chunk(y, strips)
+    copy_bits(band, y * width, edit row[..strips - 1])
     if width % 64 != 0 {
-      last = bits_from(bitmap.words, y * width + 64 * (strips - 1))
+      last = bits_from(band, y * width + 64 * (strips - 1))
       row[strips - 1] = last & ((u64(1) << (width % 64)) - 1)
     }
   }
 
-  Rows { strips, count: bottom - top, words }
+  Rows { strips, count, words }
 }
 
 // Fills `to` with the bits of `from` that begin at bit `start`.
@@ -37,8 +43,9 @@ inline fn copy_bits(from: [u64], start: Int, edit to: [u64]) {
   }
 }
 
-// Adds the pixels to `words`, in which the rows follow each other with no padding.
-internal simd fn Rows.pack(self, width: Int, edit words: [u64]) {
+// Returns the pixels as a band of a bitmap.
+internal simd fn Rows.pack(self, width: Side) -> List<u64> {
+  var words = List.filled(words_for(@count * width), u64(0))
   for y in 0..@count {
     row = @words.chunk(y, @strips)
     (index, shift) = ((y * width) >> 6, (y * width) & 63)
@@ -52,4 +59,6 @@ internal simd fn Rows.pack(self, width: Int, edit words: [u64]) {
       words[index + row.size] = (row[row.size - 1] >> 1) >> (63 - shift)
     }
   }
+
+  unless_blank(words)
 }

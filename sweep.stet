@@ -82,12 +82,7 @@ fn missed_by<T: Cover>(lettering: Bitmap, centres: Bitmap, cutter: Cutter<T>) ->
     }
   })
 
-  var words = List.filled(lettering.words.size, u64(0))
-  parallel.each_index(count, band => {
-    bands[band].missed.pack(lettering.width, edit words.chunk_up_to(band, lettering.width))
-  })
-
-  lettering.with_words(words)
+  lettering.with_bands(parallel.map(bands, swept => swept.missed.pack(lettering.width)))
 }
 
 simd fn sweep_band<T: Cover>(take lettering: Rows, centres: Rows, cutter: Cutter<T>) -> Swept<T> {

@@ -1,18 +1,18 @@
 // Finds where a cutter's centre can go.
 
 import masks
-import ./bitmap { Bitmap }
+import parallel
+import ./bitmap { Bitmap, unless_blank }
 
 // Returns the pixels whose distance is more than `limit`, in a bitmap of the same size as `shape`.
 internal fn farther_than(shape: Bitmap, distances: [u32], limit: u32) -> Bitmap {
   require distances.size == shape.width * shape.height
 
-  var words = List.filled(shape.words.size, u64(0))
-  words.parallel_chunks(4096, (start, edit part) => {
-    mark_farther(distances[start * 64..], limit, edit part)
-  })
-
-  shape.with_words(words)
+  shape.with_bands(parallel.filled_by(shape.band_count(), band => {
+    var words = List.filled(shape.band(band).size, u64(0))
+    mark_farther(distances.chunk_up_to(band, shape.band_rows() * shape.width), limit, edit words)
+    unless_blank(words)
+  }))
 }
 
 simd fn mark_farther(distances: [u32], limit: u32, edit words: [u64]) {

@@ -119,3 +119,8 @@ test "cutters on both sides of a radius of 64 match a search" {
     Bitmap.filled_by(each(192, 205), 210, (x, y) => x + 2 * y > 70 and (x, y) != (170, 150))
   expect_searched_cut(lettering, each(127, 129, 130, 151))
 }
+
+test "a narrow bitmap of several bands matches a search" {
+  (width, height) = each((5, 2100), (21, 530), (40, 270))
+  expect_searched_cut(samples.scattered(width, height, u32(each(0..4))), each(3, 18))
+}
