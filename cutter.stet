@@ -5,10 +5,10 @@
 
 pub module
 
+import parallel
 import ./bitmap
 import ./distances { Distances }
 import ./sweep
-import ./transform
 
 pub type Bitmap = bitmap.Bitmap
 pub type Side = bitmap.Side
@@ -71,7 +71,10 @@ pub fn Plate.cut(self, diameter: Length, pixel_size: Length = 1) -> Cut {
     return Cut { centres: blank, swept: blank, missed: @lettering }
   }
 
-  centres = transform.farther_than(@lettering, @distances.all(), u32(reach))
+  centres = @lettering.with_bands(parallel.filled_by(@lettering.band_count(), band => {
+    @distances.farther_than(band, u32(reach))
+  }))
+
   missed = sweep.missed(@lettering, centres, u32(reach))
   Cut { centres, swept: @lettering.without(missed), missed }
 }

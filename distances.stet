@@ -1,18 +1,31 @@
 // The exact squared distance transform: a pass down the columns, and then one along the rows.
 
 import parallel
-import ./bitmap { Bitmap }
+import ./bitmap { Bitmap, unless_blank }
 import ./gaps { Gaps, Seams }
 import ./parabolas { Envelope }
 import ./rows { Rows }
+import ./spans { Spans }
 import ./tiles { Measured, Tiles, max_tiled_width, tile_rows }
 
-// Each pixel's squared distance to the nearest that's clear or outside.
-internal type Distances { internal readonly size: Size, padding: Size, values: List<u32> }
-  where values.size == size + 2 * padding
+// Each pixel's squared distance to the nearest that's clear or outside. They begin after `padding`,
+// and are followed by zeros up to a whole word of pixels.
+internal type Distances {
+  internal readonly size: Size,
+  padding: Size,
+  band_size: Size,
+  values: List<u32>,
+  spans: List<Spans>,
+} where values.size == size.round_up(64) + 2 * padding
 
 // Returns the distances row by row.
 internal fn Distances.all(self) -> [u32] { @values[@padding..@padding + @size] }
+
+// Returns the pixels of a band whose squared distance is more than `limit`.
+internal fn Distances.farther_than(self, band: Int, limit: u32) -> List<u64> {
+  part = @values[@padding..@values.size - @padding].chunk_up_to(band, @band_size)
+  unless_blank(@spans[band].farther_than(part, limit))
+}
 
 // The number of distances in a huge page of 2 MB.
 const page = 1 << 19
@@ -22,23 +35,24 @@ internal fn Distances.new(bitmap: Bitmap) -> Distances {
   // are much slower to bring in than huge ones, so they're left unused.
   size = bitmap.width * bitmap.height
   padding = if size >= 4 * page { page } else { 0 }
-  var values = List.filled(size + 2 * padding, u32(0))
-  if size == 0 { return Distances { size, padding, values } }
-
-  edit all = values[padding..padding + size]
+  var values = List.filled(size.round_up(64) + 2 * padding, u32(0))
+  edit all = values[padding..padding + size.round_up(64)]
   if padding > 0 { bring_in_pages(bitmap, edit all) }
+
   seams = Seams.new(bitmap)
   spacing = if bitmap.width <= max_tiled_width { tile_rows + 1 } else { 1 }
   band_size = bitmap.band_rows() * bitmap.width
-  parallel.each_index(bitmap.band_count(), band => {
+  var spans = List.filled(bitmap.band_count(), Spans {})
+  parallel.each_index(spans.size, band => {
     edit part = all.chunk_up_to(band, band_size)
     if not bitmap.band(band).is_empty() {
       rows = Rows.new(bitmap, band)
       measure_band(rows, Gaps.new(rows, seams, band, spacing), bitmap.width, edit part)
+      spans[band] = Spans.new(bitmap.band(band), part)
     }
   })
 
-  Distances { size, padding, values }
+  Distances { size, padding, band_size, values, spans }
 }
 
 // Writes to each page that will be needed. Otherwise two cores whose bands share a page would often
