@@ -1,7 +1,9 @@
-// A grid of pixels that are either set or clear, at one bit each.
+// A grid of pixels that are either set or clear, in at most one bit each.
 
 import masks
 import parallel
+import ./band { Band }
+import ./bits { words_for }
 
 // Within this limit, the square of any offset along a row or a column fits in an Int.
 pub const max_long_side = 1 << 31
@@ -12,17 +14,24 @@ pub const max_short_side = 131_070
 
 pub type Side = Int where 0 <= it <= max_long_side
 
-// The rows are kept in bands, so that each core can allocate and fill its own. Pixel x of a band's
-// row y is bit `y * width + x`. Rows aren't padded, so a narrow bitmap wastes no memory.
-//
-// A band with no pixel set has no words, and the bits past a band's last pixel are clear. `count`
-// and `==` rely on that.
-pub type Bitmap { pub readonly width: Side, pub readonly height: Side, bands: List<List<u64>> }
+// The rows are kept in bands, so that each core can allocate and fill its own.
+pub type Bitmap { pub readonly width: Side, pub readonly height: Side, bands: List<Band> }
   where min(width, height) <= max_short_side
     and bands.size == band_count(width, height)
-    and every band in 0..bands.size {
-      bands[band].is_empty() or bands[band].size == words_for(band_pixels(width, height, band))
+    and every i in 0..bands.size { bands[i].fits(width, band_height(width, height, i)) }
+
+// The same pixels may be kept as bits in one bitmap, and as runs in another.
+Bitmap is Equal {
+  fn equals(self, other: Bitmap) -> Bool {
+    if @width != other.width or @height != other.height { return false }
+    for i, band in @bands {
+      rows = @rows_in(i)
+      if band.words(@width, rows) != other.bands[i].words(@width, rows) { return false }
     }
+
+    true
+  }
+}
 
 pub data BadSize { width: Int, height: Int }
 
@@ -45,8 +54,6 @@ BadPicture is Shown {
   }
 }
 
-internal fn words_for(pixels: Int) -> Int { (pixels + 63) / 64 }
-
 // A band has 2 to this power of rows. That's 64, or more if it would have under 4,096 pixels.
 fn band_shift(width: Side) -> Int { 6 + max(0, 7 - width.bit_width()) }
 
@@ -54,8 +61,8 @@ fn band_count(width: Side, height: Side) -> Int {
   if width == 0 { 0 } else { (height + (1 << band_shift(width)) - 1) >> band_shift(width) }
 }
 
-fn band_pixels(width: Side, height: Side, band: Int) -> Int {
-  min(1 << band_shift(width), height - (band << band_shift(width))) * width
+fn band_height(width: Side, height: Side, band: Int) -> Int {
+  min(1 << band_shift(width), height - (band << band_shift(width)))
 }
 
 // Returns a bitmap with no pixel set. Either side may be 0.
@@ -65,19 +72,19 @@ pub fn Bitmap.new(width: Int, height: Int) -> Bitmap fails BadSize {
     fail BadSize { width, height }
   }
 
-  Bitmap { width, height, bands: List.filled(band_count(width, height), List<u64>()) }
+  Bitmap { width, height, bands: List.filled(band_count(width, height), Band.blank) }
 }
 
 // Returns a bitmap with the pixels set for which `is_set(x, y)` is true. It asks row by row.
 pub simd fn Bitmap.filled_by(width: Int, height: Int, is_set: fn(Int, Int) -> Bool) -> Bitmap
     fails BadSize {
   blank = Bitmap.new(width, height)
-  var bands = List<List<u64>>()
+  var bands = List<Band>()
   for band in 0..blank.band_count() {
     (top, bottom) = blank.rows_of(band)
     var words = List.filled(words_for((bottom - top) * width), u64(0))
     fill_words(edit words, width, top, bottom, is_set)
-    bands.push(unless_blank(words))
+    bands.push(Band.of(words))
   }
 
   blank.with_bands(bands)
@@ -133,19 +140,29 @@ pub fn Bitmap.parse(picture: Str) -> Bitmap fails BadPicture | BadSize {
   Bitmap.filled_by(width, rows.size, (x, y) => rows[y][x] == '#')
 }
 
-// Returns a bitmap of the same size with other pixels. Each band has to come from `unless_blank`.
-internal fn Bitmap.with_bands(self, take bands: List<List<u64>>) -> Bitmap {
+// Returns a bitmap of the same size with other pixels.
+internal fn Bitmap.with_bands(self, take bands: List<Band>) -> Bitmap {
   require bands.size == @bands.size
 
   Bitmap { width: @width, height: @height, bands }
 }
 
-internal simd fn unless_blank(take words: List<u64>) -> List<u64> {
-  if words.any(word => word != 0) { words } else { [] }
+// Returns the same pixels with no band kept as runs.
+internal fn Bitmap.in_bits(take self) -> Bitmap {
+  if not @bands.any(band => band is :runs(_)) { return self }
+  @with_bands(parallel.filled_by(@bands.size, i => Band.of(@bands[i].words(@width, @rows_in(i)))))
 }
 
-// Returns a band's words, which are none if it's blank.
-internal fn Bitmap.band(self, band: Int) -> [u64] { @bands[band] }
+internal fn Bitmap.band(self, band: Int) -> read Band { @bands[band] }
+
+// Returns the words of a band, in a bitmap that came from `in_bits`. A blank band has none.
+internal fn Bitmap.words(self, band: Int) -> [u64] {
+  match @bands[band] {
+    :blank => []
+    :bits(words) => words
+    :runs(_) => panic("the bitmap has a band of runs")
+  }
+}
 
 internal fn Bitmap.band_rows(self) -> Int { 1 << band_shift(@width) }
 
@@ -156,36 +173,22 @@ internal fn Bitmap.rows_of(self, band: Int) -> (Int, Int) {
   (band * @band_rows(), min((band + 1) * @band_rows(), @height))
 }
 
+internal fn Bitmap.rows_in(self, band: Int) -> Int { band_height(@width, @height, band) }
+
 // Whether (x, y) is a pixel of the bitmap. (0, 0) is at the top left.
 pub fn Bitmap.is_inside(self, x: Int, y: Int) -> Bool { 0 <= x < @width and 0 <= y < @height }
 
 // Whether the pixel is set. No pixel outside the bitmap is.
 pub fn Bitmap.has(self, x: Int, y: Int) -> Bool {
-  if not @is_inside(x, y) { return false }
-  (words, start) = @row(y)
-  not words.is_empty() and bit_at(words, start + x)
-}
-
-// Returns the words of a row's band, and the bit at which the row begins.
-inline fn Bitmap.row(self, y: Int) -> ([u64], Int) {
-  (@bands[y >> band_shift(@width)], (y & (@band_rows() - 1)) * @width)
+  @is_inside(x, y) and @bands[y >> band_shift(@width)].has(@width, x, y & (@band_rows() - 1))
 }
 
 // Returns the number of pixels that are set.
-pub simd fn Bitmap.count(self) -> Int { @bands.sum(words => words.sum(word => word.count_ones())) }
+pub fn Bitmap.count(self) -> Int { @bands.sum(band => band.count()) }
 
 // Returns a bitmap with just the other pixels set. For raised letters, this is what's cut away.
 pub fn Bitmap.inverted(self) -> Bitmap {
-  @with_bands(parallel.filled_by(@bands.size, band => {
-    invert(@bands[band], band_pixels(@width, @height, band))
-  }))
-}
-
-simd fn invert(band: [u64], pixels: Int) -> List<u64> {
-  var words = List.filled(words_for(pixels), u64.max_value())
-  for i, word in band { words[i] = ~word }
-  words[words.size - 1] &= u64.max_value() >> (-pixels & 63)
-  unless_blank(words)
+  @with_bands(parallel.filled_by(@bands.size, i => @bands[i].inverted(@width, @rows_in(i))))
 }
 
 // Returns the pixels that are set here and not in `other`.
@@ -196,12 +199,9 @@ pub fn Bitmap.without(self, other: Bitmap) -> Bitmap {
     every y: Int { result.has(x, y) == (@has(x, y) and not other.has(x, y)) }
   }
 
-  @with_bands(parallel.filled_by(@bands.size, band => subtract(@bands[band], other.bands[band])))
-}
-
-simd fn subtract(band: [u64], other: [u64]) -> List<u64> {
-  if band.is_empty() or other.is_empty() { return copy band }
-  unless_blank(List.filled_by(band.size, i => band[i] & ~other[i]))
+  @with_bands(parallel.filled_by(@bands.size, i => {
+    @bands[i].without(other.bands[i], @width, @rows_in(i))
+  }))
 }
 
 // Calls `visit(from, to)` for each run `from..to` of set pixels in row y, from left to right.
@@ -209,47 +209,5 @@ pub inline fn Bitmap.each_run(self, y: Int, visit: fn(Int, Int)) {
   require 0 <= y < @height
 
   if @width == 0 { return }
-  (words, start) = @row(y)
-  if words.is_empty() { return }
-  end = start + @width
-  var from = find_bit(words, true, start, end)
-  while from < end {
-    decreases end - from
-
-    to = find_bit(words, false, from + 1, end)
-    visit(from - start, to - start)
-    from = find_bit(words, true, to, end)
-  }
-}
-
-// Returns the first bit in `start..end` that has this value, or else `end`.
-inline fn find_bit(words: [u64], value: Bool, start: Int, end: Int) -> Int {
-  claim min(start, end) <= result <= end
-
-  var at = start
-  while at < end {
-    word = if value { words[at >> 6] } else { ~words[at >> 6] }
-    found = word >> (at & 63)
-    if found != 0 { return min(at + found.trailing_zeros(), end) }
-    at = (at | 63) + 1
-  }
-
-  end
-}
-
-internal inline fn has_bit(word: u64, k: Int) -> Bool { ((word >> k) & 1) != 0 }
-
-internal inline fn bit_at(words: [u64], at: Int) -> Bool {
-  ((words[at >> 6] >> (at & 63)) & 1) == 1
-}
-
-// Returns the 64 bits that begin at any bit `at`. Those past the last word are clear.
-internal inline fn bits_from(words: [u64], at: Int) -> u64 {
-  (index, shift) = (at >> 6, at & 63)
-  low = words[index] >> shift
-  if shift == 0 or index + 1 == words.size {
-    low
-  } else {
-    low | (words[index + 1] <<% (64 - shift))
-  }
+  @bands[y >> band_shift(@width)].each_run(@width, y & (@band_rows() - 1), visit)
 }

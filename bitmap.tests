@@ -75,7 +75,7 @@ test "blank bands are like any others" {
   (width, height) = each((70, 200), (3, 7000))
   lower = Bitmap.filled_by(width, height, (_, y) => y >= height - 10)
   upper = lower.inverted()
-  expect lower.band_count() == 4 and lower.band(0).is_empty()
+  expect lower.band_count() == 4 and lower.band(0) is :blank
   expect lower.count() == 10 * width and not lower.has(0, 0)
   expect upper == Bitmap.filled_by(width, height, (_, y) => y < height - 10)
   expect upper.inverted() == lower

@@ -20,8 +20,9 @@ pub type Plate { pub readonly lettering: Bitmap, distances: Distances }
   where distances.size == lettering.width * lettering.height
 
 pub fn Plate.new(take lettering: Bitmap) -> Plate {
-  distances = Distances.new(lettering)
-  Plate { lettering, distances }
+  in_bits = lettering.in_bits()
+  distances = Distances.new(in_bits)
+  Plate { lettering: in_bits, distances }
 }
 
 // Returns the squared distance in pixels from (x, y) to the nearest material that has to stay. It's

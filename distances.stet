@@ -1,7 +1,8 @@
 // The exact squared distance transform: a pass down the columns, and then one along the rows.
 
 import parallel
-import ./bitmap { Bitmap, unless_blank }
+import ./band { Band }
+import ./bitmap { Bitmap }
 import ./gaps { Gaps, Seams }
 import ./parabolas { Envelope }
 import ./rows { Rows }
@@ -22,9 +23,9 @@ internal type Distances {
 internal fn Distances.all(self) -> [u32] { @values[@padding..@padding + @size] }
 
 // Returns the pixels of a band whose squared distance is more than `limit`.
-internal fn Distances.farther_than(self, band: Int, limit: u32) -> List<u64> {
+internal fn Distances.farther_than(self, band: Int, limit: u32) -> Band {
   part = @values[@padding..@values.size - @padding].chunk_up_to(band, @band_size)
-  unless_blank(@spans[band].farther_than(part, limit))
+  Band.of(@spans[band].farther_than(part, limit))
 }
 
 // The number of distances in a huge page of 2 MB.
@@ -45,10 +46,10 @@ internal fn Distances.new(bitmap: Bitmap) -> Distances {
   var spans = List.filled(bitmap.band_count(), Spans {})
   parallel.each_index(spans.size, band => {
     edit part = all.chunk_up_to(band, band_size)
-    if not bitmap.band(band).is_empty() {
+    if not bitmap.words(band).is_empty() {
       rows = Rows.new(bitmap, band)
       measure_band(rows, Gaps.new(rows, seams, band, spacing), bitmap.width, edit part)
-      spans[band] = Spans.new(bitmap.band(band), part)
+      spans[band] = Spans.new(bitmap.words(band), part)
     }
   })
 
@@ -61,7 +62,7 @@ fn bring_in_pages(bitmap: Bitmap, edit distances: [u32]) {
   band_size = bitmap.band_rows() * bitmap.width
   distances.parallel_chunks(page, (start, edit part) => {
     for band in start / band_size..(start + part.size).ceil_div(band_size) {
-      if not bitmap.band(band).is_empty() { part[part.size / 2] = 0 }
+      if not bitmap.words(band).is_empty() { part[part.size / 2] = 0 }
     }
   })
 }

@@ -7,7 +7,8 @@
 // A counter stops at 65,535. No pixel is farther than that from the bitmap's edge, so a longer gap
 // never gives its distance.
 
-import ./bitmap { Bitmap, bits_from, has_bit }
+import ./bitmap { Bitmap }
+import ./bits { bits_from, has_bit }
 import ./rows { Rows, strip_count }
 
 type Counters = [u16; 64]
@@ -51,7 +52,7 @@ simd fn cross_bands(bitmap: Bitmap, x: Int, edit seams: [Outside]) {
 // if it's -1. `beyond` has the same for the next band in that direction.
 inline fn cross_band(bitmap: Bitmap, x: Int, band: Int, step: Int, beyond: Counters) -> Counters {
   (top, bottom) = bitmap.rows_of(band)
-  words = bitmap.band(band)
+  words = bitmap.words(band)
   if words.is_empty() { return [0; 64] }
   var at = if step > 0 { x } else { (bottom - top - 1) * bitmap.width + x }
   var gaps = [u16(0); 64], unbroken = u64.max_value() >> max(0, x + 64 - bitmap.width)

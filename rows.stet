@@ -1,6 +1,9 @@
 // A working copy of one band of a bitmap, in which each row begins on a word.
 
-import ./bitmap { Bitmap, Side, bits_from, unless_blank, words_for }
+import masks
+import ./band { Band, Runs }
+import ./bitmap { Bitmap, Side }
+import ./bits { bits_from, used_words, words_for }
 
 // Word `strip` of a row has its pixels from x = 64·strip on. Each row has room for a clear pixel
 // past its end.
@@ -9,8 +12,7 @@ internal data Rows { strips: Size, count: Size, words: List<u64> }
 internal fn strip_count(width: Int) -> Int { width / 64 + 1 }
 
 internal fn Rows.new(bitmap: Bitmap, band: Int) -> Rows {
-  (top, bottom) = bitmap.rows_of(band)
-  Rows.unpack(bitmap.band(band), bitmap.width, bottom - top)
+  Rows.unpack(bitmap.words(band), bitmap.width, bitmap.rows_in(band))
 }
 
 // Copies the words of a band that has `count` rows.
@@ -43,8 +45,47 @@ inline fn copy_bits(from: [u64], start: Int, edit to: [u64]) {
   }
 }
 
-// Returns the pixels as a band of a bitmap.
-internal simd fn Rows.pack(self, width: Side) -> List<u64> {
+// Returns the pixels as a band of a bitmap, in runs unless those would take more room than bits.
+internal simd fn Rows.to_band(self, width: Side) -> Band {
+  // A bit changes where a run begins or ends. The clear pixel past each row ends its last run.
+  words = @words[..]
+  if words.all(word => word == 0) { return :blank }
+  var changes = List.filled_by(words.size, i => words[i] ^ (words[i] <<% 1))
+  for i in 1..words.size { changes[i] ^= words[i - 1] >> 63 }
+
+  used = used_words(changes)
+  edge_count = used.sum(i => changes[i].count_ones())
+  if 32 * edge_count + 64 * @count > width * @count { return Band.of(@pack(width)) }
+
+  var edges = List.filled(edge_count + 2, u32(0)), starts = List.filled(@count + 1, edge_count)
+  var found = 0, y = 0, row_end = 0
+  for i in used {
+    while i >= row_end {
+      starts[y] = found
+      (y, row_end) = (y + 1, row_end + @strips)
+    }
+
+    x = 64 * (i + @strips - row_end)
+    var rest = changes[i]
+    while rest != 0 {
+      decreases rest
+
+      edit pair = edges[found..found + 2]
+      found += min(rest.count_ones(), 2)
+      for k in 0..2 {
+        pair[k] = u32(x + masks.first_set_bit(rest))
+        rest = masks.clear_first_set_bit(rest)
+      }
+    }
+  }
+
+  edges.truncate(edge_count)
+  var count = 0
+  for i in 0..edges.size / 2 { count += Int(edges[2 * i + 1]) - Int(edges[2 * i]) }
+  :runs(Runs { width, edges, starts, count })
+}
+
+simd fn Rows.pack(self, width: Side) -> List<u64> {
   var words = List.filled(words_for(@count * width), u64(0))
   for y in 0..@count {
     row = @words.chunk(y, @strips)
@@ -60,5 +101,5 @@ internal simd fn Rows.pack(self, width: Side) -> List<u64> {
     }
   }
 
-  unless_blank(words)
+  words
 }

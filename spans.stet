@@ -2,6 +2,7 @@
 // only has to read the distances of the few blocks whose span has its radius in it.
 
 import masks
+import ./bits { set_bits }
 
 // The least and greatest distance in each of a band's blocks, in whole pixels and at most 255.
 // Blocks past the band's end, up to a multiple of 64, are clear.
@@ -108,26 +109,4 @@ internal simd fn Spans.farther_than(self, distances: [u32], limit: u32) -> List<
 
   words.truncate(distances.size / 64)
   words
-}
-
-// Returns the position of each bit that's set, in order.
-internal simd fn set_bits(words: [u64]) -> List<Int> {
-  // Eight are written at a time, so that the loop's length is easier to predict.
-  var positions = List.filled(words.sum(word => word.count_ones()) + 8, 0), count = 0
-  for i, word in words {
-    var rest = word
-    while rest != 0 {
-      decreases rest
-
-      edit part = positions[count..count + 8]
-      count += min(rest.count_ones(), 8)
-      for k in 0..8 {
-        part[k] = 64 * i + masks.first_set_bit(rest)
-        rest = masks.clear_first_set_bit(rest)
-      }
-    }
-  }
-
-  positions.truncate(count)
-  positions
 }

@@ -10,7 +10,8 @@
 
 import masks
 import parallel
-import ./bitmap { Bitmap, has_bit }
+import ./bitmap { Bitmap }
+import ./bits { has_bit }
 import ./rows { Rows }
 
 // A number of rows, in the narrowest type that the cutter allows.
@@ -82,7 +83,7 @@ fn missed_by<T: Cover>(lettering: Bitmap, centres: Bitmap, cutter: Cutter<T>) ->
     }
   })
 
-  lettering.with_bands(parallel.map(bands, swept => swept.missed.pack(lettering.width)))
+  lettering.with_bands(parallel.map(bands, swept => swept.missed.to_band(lettering.width)))
 }
 
 simd fn sweep_band<T: Cover>(take lettering: Rows, centres: Rows, cutter: Cutter<T>) -> Swept<T> {

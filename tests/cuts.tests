@@ -124,3 +124,9 @@ test "a narrow bitmap of several bands matches a search" {
   (width, height) = each((5, 2100), (21, 530), (40, 270))
   expect_searched_cut(samples.scattered(width, height, u32(each(0..4))), each(3, 18))
 }
+
+test "what one cutter misses can be a plate for the next" {
+  missed = pocket(400, 70).cut(69).missed
+  expect Plate.new(missed).lettering == missed
+  expect_plain_cut(missed, 5)
+}
