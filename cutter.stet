@@ -5,7 +5,6 @@
 
 pub module
 
-import parallel
 import ./bitmap
 import ./distances { Distances }
 import ./sweep
@@ -72,12 +71,8 @@ pub fn Plate.cut(self, diameter: Length, pixel_size: Length = 1) -> Cut {
     return Cut { centres: blank, swept: blank, missed: @lettering }
   }
 
-  centres = @lettering.with_bands(parallel.filled_by(@lettering.band_count(), band => {
-    @distances.farther_than(band, u32(reach))
-  }))
-
-  missed = sweep.missed(@lettering, centres, u32(reach))
-  Cut { centres, swept: @lettering.without(missed), missed }
+  sweep.Outcome { centres, swept, missed } = take sweep.cut(@lettering, @distances, u32(reach))
+  Cut { centres, swept, missed }
 }
 
 // Returns the greatest squared distance, in whole pixels, that a cutter covers from its centre.
