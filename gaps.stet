@@ -8,7 +8,7 @@
 // never gives its distance.
 
 import ./bitmap { Bitmap }
-import ./bits { bits_from, has_bit }
+import ./bits { bits_from, has_bit, words_for }
 import ./rows { Rows, strip_count }
 
 type Counters = [u16; 64]
@@ -25,7 +25,9 @@ internal fn Seams.new(bitmap: Bitmap) -> Seams {
   if bands < 2 { return Seams { bands, by_strip: [] } }
 
   var by_strip = List.filled(strip_count(bitmap.width) * bands, Outside {})
-  by_strip.parallel_chunks(bands, (start, edit part) => {
+
+  // A core takes eight strips at a time, which is a cache line of each row.
+  by_strip.parallel_chunks(8 * bands, (start, edit part) => {
     cross_bands(bitmap, 64 * (start / bands), edit part)
   })
 
@@ -36,15 +38,22 @@ inline fn Seams.outside(self, band: Int, strip: Int) -> Outside {
   if @bands < 2 { Outside {} } else { @by_strip[strip * @bands + band] }
 }
 
-// Fills in the seams of the strip whose first column is x.
-simd fn cross_bands(bitmap: Bitmap, x: Int, edit seams: [Outside]) {
-  if x == bitmap.width { return }
-  for band in 1..seams.size {
-    seams[band].above = cross_band(bitmap, x, band - 1, -1, seams[band - 1].above)
+// Fills in the seams of some strips, which begin at column `left`.
+simd fn cross_bands(bitmap: Bitmap, left: Int, edit seams: [Outside]) {
+  bands = bitmap.band_count()
+  strips = min(seams.size / bands, words_for(bitmap.width - left))
+  for band in 1..bands {
+    for strip in 0..strips {
+      (x, at) = (left + 64 * strip, strip * bands + band)
+      seams[at].above = cross_band(bitmap, x, band - 1, -1, seams[at - 1].above)
+    }
   }
 
-  for band in reverse 1..seams.size {
-    seams[band - 1].below = cross_band(bitmap, x, band, 1, seams[band].below)
+  for band in reverse 1..bands {
+    for strip in 0..strips {
+      (x, at) = (left + 64 * strip, strip * bands + band)
+      seams[at - 1].below = cross_band(bitmap, x, band, 1, seams[at].below)
+    }
   }
 }
 

@@ -21,68 +21,81 @@ internal simd fn Rows.unpack(band: [u64], width: Side, count: Size) -> Rows {
   var words = List.filled(count * strips, u64(0))
   if band.is_empty() { return Rows { strips, count, words } }
   for y in 0..count {
-    edit row = words.chunk(y, strips)
-    copy_bits(band, y * width, edit row[..strips - 1])
-    if width % 64 != 0 {
-      last = bits_from(band, y * width + 64 * (strips - 1))
-      row[strips - 1] = last & ((u64(1) << (width % 64)) - 1)
+    (index, shift) = ((y * width) >> 6, (y * width) & 63)
+
+    // Eight words are copied at a time. What spills into the next row is written again.
+    padded = strips.round_up(8)
+    if index + padded < band.size and y * strips + padded <= words.size {
+      from = band[index..][..padded + 1]
+      edit to = words[y * strips..][..padded]
+      for at in 0..padded by 8 {
+        part = from[at..at + 9]
+        var row = [u64(0); 8]
+        for k in 0..8 {
+          row[k] = (part[k] >> shift) | ((part[k + 1] <<% 1) <<% (63 - shift))
+        }
+
+        to[at..at + 8].copy_from(row)
+      }
+    } else {
+      for strip in 0..words_for(width) {
+        words[y * strips + strip] = bits_from(band, y * width + 64 * strip)
+      }
     }
+
+    words[(y + 1) * strips - 1] &= (u64(1) << (width & 63)) - 1
   }
 
   Rows { strips, count, words }
 }
 
-// Fills `to` with the bits of `from` that begin at bit `start`.
-inline fn copy_bits(from: [u64], start: Int, edit to: [u64]) {
-  (index, shift) = (start >> 6, start & 63)
-  if shift == 0 {
-    to.copy_from(from[index..index + to.size])
-  } else {
-    source = from[index..index + to.size + 1]
-    for i in 0..to.size {
-      to[i] = (source[i] >> shift) | (source[i + 1] <<% (64 - shift))
-    }
-  }
-}
-
 // Returns the pixels as a band of a bitmap, in runs unless those would take more room than bits.
 internal simd fn Rows.to_band(self, width: Side) -> Band {
-  // A bit changes where a run begins or ends. The clear pixel past each row ends its last run.
   words = @words[..]
-  if words.all(word => word == 0) { return :blank }
-  var changes = List.filled_by(words.size, i => words[i] ^ (words[i] <<% 1))
-  for i in 1..words.size { changes[i] ^= words[i - 1] >> 63 }
+  used = used_words(words)
+  if used.is_empty() { return :blank }
 
-  used = used_words(changes)
-  edge_count = used.sum(i => changes[i].count_ones())
-  if 32 * edge_count + 64 * @count > width * @count { return Band.of(@pack(width)) }
+  var runs = 0, count = 0
+  for i in used {
+    runs += firsts(words, i).count_ones()
+    count += words[i].count_ones()
+  }
 
-  var edges = List.filled(edge_count + 2, u32(0)), starts = List.filled(@count + 1, edge_count)
-  var found = 0, y = 0, row_end = 0
+  if 64 * (runs + @count) > width * @count { return :bits(@pack(width)) }
+
+  var edges = List.filled(2 * runs + 2, u32(0)), starts = List.filled(@count + 1, 2 * runs)
+  var begun = 0, ended = 0, y = 0, row_end = 0
   for i in used {
     while i >= row_end {
-      starts[y] = found
+      starts[y] = 2 * begun
       (y, row_end) = (y + 1, row_end + @strips)
     }
 
+    // Each pass writes both edges, even if only one is left. A later word then writes the other.
     x = 64 * (i + @strips - row_end)
-    var rest = changes[i]
-    while rest != 0 {
-      decreases rest
-
-      edit pair = edges[found..found + 2]
-      found += min(rest.count_ones(), 2)
-      for k in 0..2 {
-        pair[k] = u32(x + masks.first_set_bit(rest))
-        rest = masks.clear_first_set_bit(rest)
-      }
+    var first = firsts(words, i), last = lasts(words, i)
+    while (first | last) != 0 {
+      edges[2 * begun] = u32(x + masks.first_set_bit(first))
+      edges[2 * ended + 1] = u32(x + masks.first_set_bit(last) + 1)
+      (begun, ended) = (begun + Int(first != 0), ended + Int(last != 0))
+      (first, last) = (masks.clear_first_set_bit(first), masks.clear_first_set_bit(last))
     }
   }
 
-  edges.truncate(edge_count)
-  var count = 0
-  for i in 0..edges.size / 2 { count += Int(edges[2 * i + 1]) - Int(edges[2 * i]) }
+  edges.truncate(2 * runs)
   :runs(Runs { width, edges, starts, count })
+}
+
+// Returns the pixels of word i that are the first of a run. The clear pixel past each row keeps its
+// runs apart from the next row's.
+inline fn firsts(words: [u64], i: Int) -> u64 {
+  before = if i > 0 { words[i - 1] } else { 0 }
+  words[i] & ~((words[i] <<% 1) | (before >> 63))
+}
+
+inline fn lasts(words: [u64], i: Int) -> u64 {
+  after = if i + 1 < words.size { words[i + 1] } else { 0 }
+  words[i] & ~((words[i] >> 1) | (after <<% 63))
 }
 
 simd fn Rows.pack(self, width: Side) -> List<u64> {
