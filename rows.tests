@@ -29,18 +29,30 @@ test "a band is kept as runs only if that takes no more room" {
   expect repacked(Bitmap.new(300, 9)).band(0) is :blank
 }
 
+fn expect_same(bitmap: Bitmap, in_bits: Bitmap) {
+  (width, height) = (bitmap.width, bitmap.height)
+  expect bitmap == in_bits and bitmap.in_bits() == in_bits and bitmap != in_bits.inverted()
+  expect bitmap.count() == in_bits.count() and runs_of(bitmap) == runs_of(in_bits)
+  for y in -1..=height {
+    for x in -1..=width { expect bitmap.has(x, y) == in_bits.has(x, y) }
+  }
+
+  expect bitmap.inverted() == in_bits.inverted()
+  other = striped(width, height, 40)
+  expect bitmap.without(other) == difference(in_bits, other)
+  expect other.without(bitmap) == difference(other, in_bits)
+}
+
+fn difference(a: Bitmap, b: Bitmap) -> Bitmap {
+  Bitmap.filled_by(a.width, a.height, (x, y) => a.has(x, y) and not b.has(x, y))
+}
+
 test "a bitmap gives the same answers however its bands are kept" {
   (width, height) = each((1, 70), (63, 130), (128, 65), (191, 20), (300, 70))
   bitmap = striped(width, height, each(2, 90, 700))
-  other = striped(width, height, 150)
-  same = repacked(bitmap)
-  expect same == bitmap and same.in_bits() == bitmap and same != bitmap.inverted()
-  expect same.count() == bitmap.count() and runs_of(same) == runs_of(bitmap)
-  for y in -1..=height {
-    for x in -1..=width { expect same.has(x, y) == bitmap.has(x, y) }
-  }
+  expect_same(repacked(bitmap), bitmap)
 
-  expect same.inverted() == bitmap.inverted()
-  difference = Bitmap.filled_by(width, height, (x, y) => bitmap.has(x, y) and not other.has(x, y))
-  expect same.without(other) == difference and bitmap.without(repacked(other)) == difference
+  other = striped(width, height, 150)
+  expect_same(bitmap.without(repacked(other)), difference(bitmap, other))
+  expect_same(bitmap.without(repacked(bitmap)), Bitmap.new(width, height))
 }
