@@ -103,8 +103,13 @@ inline fn fill_words(
 ) {
   var batch = [u8(0); batch_pixels], filled = 0, batches = 0
   for y in top..bottom {
+    invariant 0 <= filled < batch_pixels
+
     var x = 0
     while x < width {
+      invariant 0 <= filled < batch_pixels
+      decreases width - x
+
       edit part = batch[filled..min(filled + width - x, batch_pixels)]
       for i in 0..part.size { part[i] = u8(Int(is_set(x + i, y))) }
       (x, filled) = (x + part.size, filled + part.size)

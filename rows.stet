@@ -49,6 +49,17 @@ internal simd fn Rows.unpack(band: [u64], width: Side, count: Size) -> Rows {
   Rows { strips, count, words }
 }
 
+// Returns the words to keep while other bands are worked on. Narrow rows are packed, since their
+// padding could take more room than their distances do.
+internal fn Rows.stow(take self, width: Side) -> List<u64> {
+  if @strips == 1 { @pack(width) } else { take @words }
+}
+
+internal fn Rows.unstow(take words: List<u64>, width: Side, count: Size) -> Rows {
+  strips = strip_count(width)
+  if strips == 1 { Rows.unpack(words, width, count) } else { Rows { strips, count, words } }
+}
+
 // Returns the pixels as a band of a bitmap, in runs unless those would take more room than bits.
 internal simd fn Rows.to_band(self, width: Side) -> Band {
   words = @words[..]
@@ -75,6 +86,8 @@ internal simd fn Rows.to_band(self, width: Side) -> Band {
     x = 64 * (i + @strips - row_end)
     var first = firsts(words, i), last = lasts(words, i)
     while (first | last) != 0 {
+      decreases first + last
+
       edges[2 * begun] = u32(x + masks.first_set_bit(first))
       edges[2 * ended + 1] = u32(x + masks.first_set_bit(last) + 1)
       (begun, ended) = (begun + Int(first != 0), ended + Int(last != 0))
@@ -98,6 +111,7 @@ inline fn lasts(words: [u64], i: Int) -> u64 {
   words[i] & ~((words[i] >> 1) | (after <<% 63))
 }
 
+// Returns the pixels with no padding between the rows.
 simd fn Rows.pack(self, width: Side) -> List<u64> {
   var words = List.filled(words_for(@count * width), u64(0))
   for y in 0..@count {

@@ -71,7 +71,7 @@ type Borders<T: Cover> { top: Border<T> = Border {}, bottom: Border<T> = Border 
 fn cut_with<T: Cover>(lettering: Bitmap, distances: Distances, cutter: Cutter<T>) -> Outcome {
   (width, count) = (lettering.width, lettering.band_count())
   var centres = List.filled(count, Band.blank), borders = List.filled(count, Borders<T> {})
-  var unswept = List<Rows?>.filled(count, none)
+  var unswept = List.filled(count, List<u64>())
   parallel.each_index(count, band => {
     if lettering.band(band) is not :blank {
       found = distances.farther_than(band, cutter.reach)
@@ -81,7 +81,7 @@ fn cut_with<T: Cover>(lettering: Bitmap, distances: Distances, cutter: Cutter<T>
       }
 
       centres[band] = found
-      unswept[band] = rows
+      unswept[band] = rows.stow(width)
     }
   })
 
@@ -91,8 +91,8 @@ fn cut_with<T: Cover>(lettering: Bitmap, distances: Distances, cutter: Cutter<T>
 
   var swept = List.filled(count, Band.blank), missed = List.filled(count, Band.blank)
   parallel.each_index(count, band => {
-    if unswept[band].take() is some(left) {
-      var rows = left
+    if lettering.band(band) is not :blank {
+      var rows = Rows.unstow(unswept[band].take(), width, lettering.rows_in(band))
       (top, bottom) = (borders[band].top, borders[band].bottom)
       if band > 0 { sweep_from(borders[band - 1].bottom, top, 0, 1, edit rows) }
       if band + 1 < count {

@@ -226,47 +226,57 @@ internal simd fn Tiles.measure(self, count: Int, edit out: [u32]) {
       if u16.wrap(word >> (16 * quarter)) == 0 { continue }
       x: Column = i32(64 * strip + 16 * quarter)
       for y in 0..tile_rows { out.prefetch(y * width + x + 48) }
-      var lowest = [[u32(0); 16]; tile_rows]
+      lowest = @lowest(strip, quarter, x)
       for y in 0..tile_rows {
-        for k in 0..16 {
-          own = u32(@gaps[strip][y][16 * quarter + k])
-          lowest[y][k] = own * own
-        }
-      }
-
-      var link = @first_links[4 * strip + quarter]
-      while link != 0 {
-        parabolas = @parabolas[@links[link].parabolas]
-        link = @links[link].next
-        var across = [u32(0); 16]
-        for k in 0..16 {
-          offset = x - parabolas.column + i32(k)
-          across[k] = u32(offset * offset)
-        }
-
-        for y in 0..tile_rows {
-          for k in 0..16 {
-            lowest[y][k] = min(lowest[y][k], across[k] + parabolas.heights[y])
-          }
-        }
-      }
-
-      if x + 16 <= width {
-        for y in 0..tile_rows {
-          if y < count {
-            edit part = out[y * width + x..][..16]
-            for k in 0..16 { part[k] = lowest[y][k] }
-          }
-        }
-      } else {
-        for y in 0..tile_rows {
-          if y < count {
-            var row = [u32(0); 16]
-            for k in 0..16 { row[k] = lowest[y][k] }
-            out[y * width + x..(y + 1) * width].copy_from(row[..width - x])
-          }
-        }
+        if y < count { store(lowest[y], edit out[y * width + x..(y + 1) * width]) }
       }
     }
+  }
+}
+
+// Returns the distances of the tile that's this quarter of a strip, and begins at x.
+inline fn Tiles.lowest(self, strip: Int, quarter: Int, x: Column) -> [[u32; 16]; tile_rows] {
+  var lowest = [[u32(0); 16]; tile_rows]
+  for y in 0..tile_rows {
+    for k in 0..16 {
+      own = u32(@gaps[strip][y][16 * quarter + k])
+      lowest[y][k] = own * own
+    }
+  }
+
+  var link = @first_links[4 * strip + quarter]
+  while link != 0 {
+    decreases link
+
+    Link { parabolas: index, next } = @links[link]
+    if next >= link { panic("a link always leads to an earlier one") }
+    link = next
+
+    parabolas = @parabolas[index]
+    var across = [u32(0); 16]
+    for k in 0..16 {
+      offset = x - parabolas.column + i32(k)
+      across[k] = u32(offset * offset)
+    }
+
+    for y in 0..tile_rows {
+      for k in 0..16 {
+        lowest[y][k] = min(lowest[y][k], across[k] + parabolas.heights[y])
+      }
+    }
+  }
+
+  lowest
+}
+
+// Writes as many of the values as fit.
+inline fn store(values: [u32; 16], edit out: [u32]) {
+  if out.size >= 16 {
+    for k in 0..16 { out[k] = values[k] }
+  } else {
+    // Slicing `values` itself would keep the whole tile out of registers.
+    var spilled = [u32(0); 16]
+    for k in 0..16 { spilled[k] = values[k] }
+    out.copy_from(spilled[..out.size])
   }
 }
