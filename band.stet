@@ -2,19 +2,12 @@
 
 import ./bits { change_run, has_bit, words_for }
 
-// A band never changes, so bitmaps share what they have in common.
-//
 // In `bits`, pixel x of row y is bit `y * width + x`. Rows aren't padded, so a narrow bitmap wastes
 // no memory, and the bits past the last pixel are clear.
 //
 // What a cutter misses is kept as `runs` where that's no larger, since they're quicker to walk.
-// What it sweeps is then the `rest` of the lettering's bits without those runs, which takes no
-// copy.
-internal type Band =
-  | blank
-  | bits(Frozen<List<u64>>)
-  | runs(Frozen<Runs>)
-  | rest(Frozen<List<u64>>, Frozen<Runs>)
+// Only a `blank` band has no pixel set.
+internal type Band = blank | bits(List<u64>) | runs(Runs)
 
 // The runs of row y are `edges[starts[y]..starts[y + 1]]`, in pairs: the first pixel of each, and
 // the pixel after its last. `count` is the number of pixels in all of them.
@@ -33,11 +26,16 @@ fn are_runs(width: Int, edges: [u32], starts: [Int]) -> Bool {
   true
 }
 
-fn Runs.fits(self, width: Int, rows: Int) -> Bool { @width == width and @starts.size - 1 == rows }
+// Whether the band has this size.
+internal fn Band.fits(self, width: Int, rows: Int) -> Bool {
+  match self {
+    :blank => true
+    :bits(words) => words.size == words_for(width * rows)
+    :runs(runs) => runs.width == width and runs.starts.size - 1 == rows
+  }
+}
 
 inline fn Runs.row(self, y: Int) -> [u32] { @edges[@starts[y]..@starts[y + 1]] }
-
-fn Runs.has(self, x: Int, y: Int) -> Bool { @row(y).partition_point(edge => edge <= x) % 2 == 1 }
 
 // Applies `change_run` to the bits of every run.
 inline fn Runs.change(self, edit words: [u64], change: fn(u64, u64) -> u64) {
@@ -50,69 +48,52 @@ inline fn Runs.change(self, edit words: [u64], change: fn(u64, u64) -> u64) {
 }
 
 internal simd fn Band.of(take words: List<u64>) -> Band {
-  if words.any(word => word != 0) { :bits(Frozen.of(words)) } else { :blank }
+  if words.any(word => word != 0) { :bits(words) } else { :blank }
 }
 
-// Whether the band has this size.
-internal fn Band.fits(self, width: Int, rows: Int) -> Bool {
+// Returns the pixels as `bits` would hold them. They go in `spare`, which saves allocating a list.
+internal fn Band.words(self, width: Int, rows: Int, take spare: List<u64> = []) -> List<u64> {
+  var words = spare
+  words.clear()
   match self {
-    :blank => true
-    :bits(words) => words.size == words_for(width * rows)
-    :runs(runs) => runs.fits(width, rows)
-    :rest(words, runs) => words.size == words_for(width * rows) and runs.fits(width, rows)
-  }
-}
-
-// Returns the pixels as `bits` would hold them.
-internal fn Band.words(self, width: Int, rows: Int) -> List<u64> {
-  var words = match self {
-    :blank | :runs(_) => List.filled(words_for(width * rows), u64(0))
-    :bits(own) | :rest(own, _) => copy own.value
+    :blank => words.grow_to(words_for(width * rows), 0)
+    :bits(own) => words.extend(own)
+    :runs(runs) => {
+      words.grow_to(words_for(width * rows), 0)
+      runs.change(edit words, (word, run) => word | run)
+    }
   }
 
-  if self is :runs(runs) { runs.change(edit words, (word, run) => word | run) }
-  if self is :rest(_, runs) { runs.change(edit words, (word, run) => word & ~run) }
   words
 }
 
 internal inline fn Band.has(self, width: Int, x: Int, y: Int) -> Bool {
-  at = y * width + x
   match self {
     :blank => false
-    :bits(words) => has_bit(words[at >> 6], at & 63)
-    :runs(runs) => runs.has(x, y)
-    :rest(words, runs) => has_bit(words[at >> 6], at & 63) and not runs.has(x, y)
+    :bits(words) => has_bit(words[(y * width + x) >> 6], (y * width + x) & 63)
+    :runs(runs) => runs.row(y).partition_point(edge => edge <= x) % 2 == 1
   }
 }
 
-internal simd fn Band.count(self, width: Int, rows: Int) -> Int {
+internal simd fn Band.count(self) -> Int {
   match self {
     :blank => 0
     :bits(words) => words.sum(word => word.count_ones())
     :runs(runs) => runs.count
-    :rest(_, _) => @words(width, rows).sum(word => word.count_ones())
   }
 }
 
 internal inline fn Band.each_run(self, width: Int, y: Int, visit: fn(Int, Int)) {
   match self {
     :blank => {}
-    :bits(words) => each_run_outside(words.value, [], width, y, visit)
+    :bits(words) => {
+      start = y * width
+      bits.each_run(words, start, start + width, (from, to) => visit(from - start, to - start))
+    }
     :runs(runs) => {
       edges = runs.row(y)
       for i in 0..edges.size / 2 { visit(edges[2 * i], edges[2 * i + 1]) }
     }
-    :rest(words, runs) => each_run_outside(words.value, runs.row(y), width, y, visit)
-  }
-}
-
-// Visits the runs of bits in row y, before, between and after the runs that `edges` gives.
-inline fn each_run_outside(words: [u64], edges: [u32], width: Int, y: Int, visit: fn(Int, Int)) {
-  start = y * width
-  for i in 0..=edges.size / 2 {
-    left = if i > 0 { Int(edges[2 * i - 1]) } else { 0 }
-    right = if 2 * i < edges.size { Int(edges[2 * i]) } else { width }
-    bits.each_run(words, start + left, start + right, (from, to) => visit(from - start, to - start))
   }
 }
 
@@ -123,12 +104,20 @@ internal simd fn Band.inverted(self, width: Int, rows: Int) -> Band {
   Band.of(words)
 }
 
-internal simd fn Band.without(self, other: Band, width: Int, rows: Int) -> Band {
-  if self is :blank or other is :blank { return self }
-  if self is :bits(words) and other is :runs(runs) { return :rest(words, runs) }
+internal simd fn Band.without(
+  self,
+  other: Band,
+  width: Int,
+  rows: Int,
+  take spare: List<u64> = [],
+) -> Band {
+  if self is :blank { return :blank }
+  var words = @words(width, rows, spare)
+  match other {
+    :blank => {}
+    :bits(others) => for i, edit word in words { word &= ~others[i] }
+    :runs(runs) => runs.change(edit words, (word, run) => word & ~run)
+  }
 
-  var words = @words(width, rows)
-  others = other.words(width, rows)
-  for i, edit word in words { word &= ~others[i] }
   Band.of(words)
 }

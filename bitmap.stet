@@ -154,7 +154,7 @@ internal fn Bitmap.with_bands(self, take bands: List<Band>) -> Bitmap {
 
 // Returns the same pixels with no band kept as runs.
 internal fn Bitmap.in_bits(take self) -> Bitmap {
-  if @bands.all(band => band is :blank | :bits(_)) { return self }
+  if not @bands.any(band => band is :runs(_)) { return self }
   @with_bands(parallel.filled_by(@bands.size, i => Band.of(@bands[i].words(@width, @rows_in(i)))))
 }
 
@@ -164,8 +164,8 @@ internal fn Bitmap.band(self, band: Int) -> read Band { @bands[band] }
 internal fn Bitmap.words(self, band: Int) -> [u64] {
   match @bands[band] {
     :blank => []
-    :bits(words) => words.value
-    :runs(_) | :rest(_, _) => panic("the bitmap has a band of runs")
+    :bits(words) => words
+    :runs(_) => panic("the bitmap has a band of runs")
   }
 }
 
@@ -189,11 +189,7 @@ pub fn Bitmap.has(self, x: Int, y: Int) -> Bool {
 }
 
 // Returns the number of pixels that are set.
-pub fn Bitmap.count(self) -> Int {
-  var count = 0
-  for i, band in @bands { count += band.count(@width, @rows_in(i)) }
-  count
-}
+pub fn Bitmap.count(self) -> Int { @bands.sum(band => band.count()) }
 
 // Returns a bitmap with just the other pixels set. For raised letters, this is what's cut away.
 pub fn Bitmap.inverted(self) -> Bitmap {

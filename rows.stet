@@ -72,7 +72,7 @@ internal simd fn Rows.to_band(self, width: Side) -> Band {
     count += words[i].count_ones()
   }
 
-  if 64 * (runs + @count) > width * @count { return Band.of(@pack(width)) }
+  if 64 * (runs + @count) > width * @count { return :bits(@pack(width)) }
 
   var edges = List.filled(2 * runs + 2, u32(0)), starts = List.filled(@count + 1, 2 * runs)
   var begun = 0, ended = 0, y = 0, row_end = 0
@@ -96,7 +96,7 @@ internal simd fn Rows.to_band(self, width: Side) -> Band {
   }
 
   edges.truncate(2 * runs)
-  :runs(Frozen.of(Runs { width, edges, starts, count }))
+  :runs(Runs { width, edges, starts, count })
 }
 
 // Returns the pixels of word i that are the first of a run. The clear pixel past each row keeps its

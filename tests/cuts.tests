@@ -1,4 +1,4 @@
-import cutter { Bitmap, Plate }
+import cutter { Bitmap, Cut, Plate }
 import ./plain
 import ./samples
 
@@ -130,3 +130,12 @@ test "what one cutter misses can be a plate for the next" {
   expect Plate.new(missed).lettering == missed
   expect_plain_cut(missed, 5)
 }
+
+const built_in: Cut = small_pocket_cut()
+
+fn small_pocket_cut() -> Cut {
+  lettering = Bitmap.parse("#####\n#####\n#####") catch _ { panic("the picture is valid") }
+  Plate.new(lettering.inverted().inverted()).cut(2)
+}
+
+test "a caller can keep a cut and its bitmaps in a constant" { expect built_in.missed.count() == 4 }
