@@ -51,19 +51,11 @@ internal simd fn Band.of(take words: List<u64>) -> Band {
   if words.any(word => word != 0) { :bits(words) } else { :blank }
 }
 
-// Returns the pixels as `bits` would hold them. They go in `spare`, which saves allocating a list.
-internal fn Band.words(self, width: Int, rows: Int, take spare: List<u64> = []) -> List<u64> {
-  var words = spare
-  words.clear()
-  match self {
-    :blank => words.grow_to(words_for(width * rows), 0)
-    :bits(own) => words.extend(own)
-    :runs(runs) => {
-      words.grow_to(words_for(width * rows), 0)
-      runs.change(edit words, (word, run) => word | run)
-    }
-  }
-
+// Returns the pixels as `bits` would hold them.
+internal fn Band.words(self, width: Int, rows: Int) -> List<u64> {
+  if self is :bits(words) { return words }
+  var words = List.filled(words_for(width * rows), u64(0))
+  if self is :runs(runs) { runs.change(edit words, (word, run) => word | run) }
   words
 }
 
@@ -104,15 +96,9 @@ internal simd fn Band.inverted(self, width: Int, rows: Int) -> Band {
   Band.of(words)
 }
 
-internal simd fn Band.without(
-  self,
-  other: Band,
-  width: Int,
-  rows: Int,
-  take spare: List<u64> = [],
-) -> Band {
+internal simd fn Band.without(self, other: Band, width: Int, rows: Int) -> Band {
   if self is :blank { return :blank }
-  var words = @words(width, rows, spare)
+  var words = @words(width, rows)
   match other {
     :blank => {}
     :bits(others) => for i, edit word in words { word &= ~others[i] }

@@ -100,7 +100,7 @@ fn cut_with<T: Cover>(lettering: Bitmap, distances: Distances, cutter: Cutter<T>
       }
 
       missed[band] = rows.to_band(width)
-      swept[band] = lettering.band(band).without(missed[band], width, rows.count, take rows.words)
+      swept[band] = lettering.band(band).without(missed[band], width, rows.count)
     }
   })
 
