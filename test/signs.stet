@@ -3,6 +3,7 @@
 
 import cutter { Bitmap, Plate }
 import parallel
+import random
 import ../bench/signs
 
 const far = 1 << 40
@@ -61,16 +62,12 @@ fn check_runs(bitmap: Bitmap) {
   check(bitmap.count() == count, "a count", bitmap.width, bitmap.height)
 }
 
-fn check_sign(number: Int, diameters: [Int]) {
-  sign = signs.sign(number)
-  (width, height) = (sign.width, sign.height)
-  letters = Bitmap.filled_by(width, height, (x, y) => sign.gray[y * width + x] < 128)
-  plate = Plate.new(if sign.is_raised { letters.inverted() } else { letters })
+fn check_plate(take lettering: Bitmap, diameters: [Int]) {
+  (width, height) = (lettering.width, lettering.height)
+  plate = Plate.new(lettering)
   distances = plain_distances(plate.lettering, false)
   for y in 0..height {
     for x, distance in plate.squared_distances().chunk(y, width) {
-      is_lettering = (sign.gray[y * width + x] < 128) != sign.is_raised
-      check(plate.lettering.has(x, y) == is_lettering, "the lettering", x, y)
       check(distance == distances[y + 1][x + 1], "a distance", x, y)
     }
   }
@@ -92,10 +89,32 @@ fn check_sign(number: Int, diameters: [Int]) {
   }
 }
 
-// A plate and a nameplate of each kind, sunk and raised, with the shop's cutters and wider ones.
+fn check_sign(number: Int, diameters: [Int]) {
+  sign = signs.sign(number)
+  letters = Bitmap.filled_by(sign.width, sign.height, (x, y) => sign.gray[y * sign.width + x] < 128)
+  lettering = if sign.is_raised { letters.inverted() } else { letters }
+  for at, gray in sign.gray {
+    (x, y) = (at % sign.width, at / sign.width)
+    check(lettering.has(x, y) == ((gray < 128) != sign.is_raised), "the lettering", x, y)
+  }
+
+  check_plate(lettering, diameters)
+}
+
+// Lettering with no shape, apart from a few specks and a slanted scratch at its start.
+fn scratched(width: Int, height: Int) -> Bitmap {
+  var rng = random.new(1)
+  Bitmap.filled_by(width, height, (x, y) => rng.below(100_000) != 0 and x + 3 * y != 500)
+}
+
 fn main() {
+  // A plate and a nameplate of each kind, sunk and raised, with the shop's cutters and wider ones.
   check_sign(1, [500, 1588, 3175])
   check_sign(2, [1000, 6350, 6500, 30_000, 80_000])
   check_sign(9, [500, 2000])
   check_sign(14, [1588, 6350, 12_700])
+
+  // One that's too wide for tiles, and one whose columns are longer than a gap can count.
+  check_plate(scratched(46_100, 140), [1000, 6700])
+  check_plate(scratched(20, 140_000), [800])
 }
