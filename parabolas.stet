@@ -101,8 +101,8 @@ internal simd fn sites_of(columns: [u64]) -> List<Site> {
 // one is already lower at the piece's `after`.
 inline fn takeover(piece: Piece, site: Site, gap: u16) -> u32? {
   require site > piece.site
-  tested claim if result is some(last) { last >= piece.after }
-  tested claim every x: Int {
+  claim if result is some(last) { last >= piece.after }
+  claim every x: Int {
     if x >= piece.after {
       is_lower = height(site, gap, x) < height(piece.site, piece.gap, x)
       is_lower == (result is none or x > (result else 0))
