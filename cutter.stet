@@ -87,14 +87,14 @@ fn squared_reach(diameter: Length, pixel_size: Length) -> i128 {
 
 // Draws the cut with a line for each row: '#' is cut, 'x' is missed, and '.' is meant to stay.
 pub fn Cut.picture(self) -> Text {
-  var picture = ""
+  width = @swept.width
+  var picture = List<u8>.filled((width + 1) * @swept.height, '.')
   for y in 0..@swept.height {
-    for x in 0..@swept.width {
-      picture.push(if @swept.has(x, y) { '#' } else if @missed.has(x, y) { 'x' } else { '.' })
-    }
-
-    picture.push('\n')
+    edit line = picture.chunk(y, width + 1)
+    @swept.each_run(y, (from, to) => line[from..to].fill('#'))
+    @missed.each_run(y, (from, to) => line[from..to].fill('x'))
+    line[width] = '\n'
   }
 
-  picture
+  picture.into_text() else panic("the picture is all ASCII")
 }
