@@ -36,8 +36,8 @@ x###xxxxxx
 | Call | What it gives |
 |-|-|
 | `Bitmap.filled_by(width, height, (x, y) => …)` | A bitmap from any source, as in `gray[y * width + x] < 128`. There are also `parse` and `new`, which is blank. |
-| `bitmap.has(x, y)`, `count()`, `each_run(y, (from, to) => …)` | The pixels that are set |
-| `bitmap.inverted()`, `a.without(b)` | The background, for raised letters, and a difference, such as what a finer cutter adds |
+| `bitmap.has(x, y)`, `count()`, `each_run(y, (from, to) => …)` | The pixels that are set. To visit many, runs are much quicker than `has`. |
+| `bitmap.inverted()`, `a.without(b)` | The background, for raised letters, and a difference, such as what a finer cutter adds. Bitmaps can be compared with `==`. |
 | `Plate.new(lettering)` | The distances, which are measured once for all cutters |
 | `plate.squared_distance(x, y)`, `squared_distances()` | One distance, or all of them row by row |
 | `plate.cut(diameter, pixel_size: 1)` | The bitmaps `centres`, `swept` and `missed`. Both lengths are positive whole numbers in one unit, so a 3.175 mm cutter on pixels of 0.05 mm is `cut(3175, pixel_size: 50)`. |
@@ -54,24 +54,33 @@ x###xxxxxx
 
 ## Speed
 Each transform is one pass down the columns and one along the rows, so the time is linear in the
-pixel count for any diameter. A plate keeps 4 bytes and a bit for each pixel, and a cut keeps 3 bits.
-Bands of 64 rows are shared among the cores. While a core works on a band, it needs another 4 bytes
-for each of the band's pixels, and about 30 for each column.
+pixel count for any diameter. Bands of rows are shared among the cores.
+- **Distances** (distances.stet). Every eighth row stacks its lower envelope of parabolas. Two such
+  envelopes show which few parabolas can be the lowest in the rows between, and vector code takes
+  the least of those.
+- **Centres** (spans.stet). A cutter reads only the distances that are near its radius.
+- **The sweep** (sweep.stet). The second transform only asks whether a distance is within reach, so
+  it counts down in bytes, and only around the centres.
 
-These times are for ten million pixels on four cores, and diameters from 3 to 3,000 pixels. For your
-own, run `stet build bench/main.stet -o tmp/bench && tmp/bench`.
+A plate keeps a little over 4 bytes for each pixel, and a cut keeps at most about 3 bits. Large
+blank areas above and below the lettering take no memory.
+
+A sign shop's batch of 60 plates of ten million pixels, with six cutters tried on each, takes about
+0.4 s and 70 MB on four cores. That includes making the bitmaps from gray, and walking what's
+missed. To time it, run `stet build bench/batch.stet -o tmp/batch && tmp/batch`.
+
+These times, from bench/main.stet, are for ten million pixels and diameters from 3 to 3,000.
 
 | Lettering | Distances | Each cutter |
 |-|-:|-:|
-| The demo's sign | 15 ms | up to 10 ms |
-| One square pocket | 30 ms | up to 30 ms |
-| Random noise | 40 ms | up to 50 ms |
-| A single row or column | 160 ms | 2 ms |
+| The demo's sign | 5 ms | up to 1 ms |
+| One square pocket | 5 ms | up to 1.5 ms |
+| Random noise | 25 ms | up to 2.5 ms |
+| A single row | 20 ms | up to 0.5 ms |
+| A single column | 170 ms | up to 1 ms |
 
 ## What's proved, and what's tested
 Proved, for calls that return:
-- `swept` and `missed` never include a pixel that has to stay, and each lettering pixel is in exactly
-  one of them. Which of the two it's in is only tested.
 - A diameter is turned into a squared radius in pixels without misjudging any pixel.
 - The place where one parabola takes over from another is exact. The rest of the transform is only
   tested.
@@ -79,6 +88,9 @@ Proved, for calls that return:
 Tested, against a brute-force search and against stamping the cutter's disc on every pixel:
 - Each squared distance, and `centres`, `swept` and `missed`. That includes that a cutter on a centre
   touches nothing that has to stay.
-- The tests try every 4 by 3 bitmap, generated larger ones, and a sample of ten million pixels.
+- `swept` and `missed` never include a pixel that has to stay, and each lettering pixel is in exactly
+  one of them. These are stated as claims, as is what `without` gives, but aren't proved.
+- The tests try every 4 by 3 bitmap, and generated larger ones with specks, curves and slanted
+  strokes. Whole signs of ten million pixels are compared with a plain transform.
 
-Linear time is only measured. Some indexes and sums aren't proved to fit, and are checked at run time.
+Linear time is only measured. Many indexes and sums aren't proved to fit, and are checked at run time.

@@ -5,6 +5,10 @@
 // - Straight above or below it, which its own gap covers.
 // - Beyond one of the two rows. Then the way there crosses that row within the clear pixel's piece.
 // - At the end of a run, on those rows or between them.
+//
+// The time stays linear in the width. A run's end is tried only to about the middle of its run. A
+// piece spreads far only if it's seen at a shallow angle, and the shallower that is, the fewer such
+// pieces fit beside each other.
 
 import ./gaps { Gaps, advance, margin }
 import ./parabolas { Envelope, sites_of }

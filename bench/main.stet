@@ -4,15 +4,19 @@ import cutter { Bitmap, Plate }
 import random
 import ../demo/lettering
 
+fn since(start: MonotonicTime) -> Text {
+  "{(F64((Clock.monotonic() - start).micros()) / 1000.0).to_fixed(1)} ms"
+}
+
 fn time(name: Str, take bitmap: Bitmap) {
   var line = "{name}, {bitmap.width} by {bitmap.height}:".pad_end(30)
   var start = Clock.monotonic()
   plate = Plate.new(bitmap)
-  line.add("distances {(Clock.monotonic() - start).ms()} ms")
+  line.add("distances {since(start)}")
   for diameter in [3, 30, 150, 3000] {
     start = Clock.monotonic()
     missed = plate.cut(diameter).missed.count()
-    line.add(", ⌀{diameter} {(Clock.monotonic() - start).ms()} ms (misses {missed})")
+    line.add(", ⌀{diameter} {since(start)} (misses {missed})")
   }
 
   Console.print(line)
