@@ -103,11 +103,8 @@ inline fn fill_words(
 ) {
   var batch = [u8(0); batch_pixels], filled = 0, batches = 0
   for y in top..bottom {
-    invariant 0 <= filled < batch_pixels
-
     var x = 0
     while x < width {
-      invariant 0 <= filled < batch_pixels
       decreases width - x
 
       edit part = batch[filled..min(filled + width - x, batch_pixels)]
