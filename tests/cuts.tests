@@ -71,6 +71,18 @@ test "a cutter reaches across a whole band that has no centre" {
   })
 }
 
+// The lettering is the cutter's own disc, so each pixel hangs on the one centre. Bands have 64
+// rows here. The centre is on a band's first or last row, and the disc ends around a later border.
+test "a cutter that just reaches across a band misses nothing of its own disc" {
+  radius = each(63, 64, 65, 66, 128, 129)
+  (x, y) = (radius + 5, 64 * (radius / 64 + 1) - each(0, 1))
+  (width, height) = (2 * radius + 11, y + radius + 8)
+  disc = Bitmap.filled_by(width, height, (u, v) => (u - x).pow(2) + (v - y).pow(2) <= radius.pow(2))
+  cut = Plate.new(disc).cut(2 * radius)
+  expect cut.centres == Bitmap.filled_by(width, height, (u, v) => (u, v) == (x, y))
+  expect cut.swept == disc and cut.missed.count() == 0
+}
+
 test "a bitmap that's marked in several parts matches stamping the cutter" {
   expect_plain_cut(samples.scattered(601, 450, 2), 3)
 }
