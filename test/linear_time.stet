@@ -1,0 +1,94 @@
+// Checks that time grows in step with the pixel count, whatever the diameter.
+//
+// It only compares times with each other, so the machine's speed doesn't matter. Each plate is made
+// at least 32 times as wide or as tall, so work that grew with that side would pass the limit
+// several times over.
+
+import cutter { Bitmap, Plate }
+import random
+
+// How many times as long a pixel may take on the larger plate, where the caches help less.
+const max_slowdown = 6.0
+
+type Pattern = checkerboard | stripes | noise | specks | slanted | pocket
+
+fn drawn(pattern: Pattern, width: Int, height: Int) -> Bitmap {
+  var rng = random.new(1)
+  Bitmap.filled_by(width, height, (x, y) => match pattern {
+    :checkerboard => (x + y) % 2 == 0
+    :stripes => x % 3 != 0
+    :noise => rng.below(2) != 0
+    :specks => rng.below(1000) != 0
+    :slanted => (x + y / 9) % 200 > 5
+    :pocket => true
+  })
+}
+
+// Other scripts run beside this one, so only the best of several runs counts.
+fn best_seconds(work: fn()) -> F64 {
+  var best = F64.infinity()
+  for _ in 0..7 {
+    start = Clock.monotonic()
+    work()
+    best = min(best, (Clock.monotonic() - start).float_seconds())
+    if best > 1.0 { break }  // It's far too slow, and there's no need to wait for more.
+  }
+
+  best
+}
+
+// Returns the time for each pixel, to measure a plate and try a fine and a broad cutter on it.
+fn seconds_per_pixel(lettering: Bitmap) -> F64 {
+  seconds = best_seconds(() => {
+    plate = Plate.new(copy lettering)
+    for diameter in [2, 150] { _ = plate.cut(diameter) }
+  })
+
+  seconds / F64(lettering.width * lettering.height)
+}
+
+// A busy machine can spoil a few measurements, but work that isn't linear is too slow every time.
+fn check_ratio(what: Str, limit: F64, measure: fn() -> F64) {
+  var ratio = 0.0
+  for _ in 0..4 {
+    ratio = measure()
+    if ratio <= limit { break }
+  }
+
+  Console.print("{what}: {ratio.to_fixed(1)} times as long")
+  if ratio > limit {
+    panic("{what} takes {ratio.to_fixed(1)} times as long, and not {limit}")
+  }
+}
+
+fn check_growth(pattern: Pattern, small: (Int, Int), large: (Int, Int)) {
+  (before, after) = (drawn(pattern, small.0, small.1), drawn(pattern, large.0, large.1))
+  check_ratio("a pixel of {pattern} at {large} and not {small}", max_slowdown, () => {
+    seconds_per_pixel(after) / seconds_per_pixel(before)
+  })
+}
+
+// A broad cutter has more rim to count than a fine one, but it never needs more than a few passes
+// over the pixels, as the distances do.
+fn check_diameters(side: Int) {
+  lettering = drawn(:pocket, side, side)
+  plate = Plate.new(copy lettering)
+  for diameter in [3, 30, 129, 130, side / 4, side / 2, side - 1] {
+    check_ratio("a cutter of {diameter} and not the distances", 3.0, () => {
+      cutting = best_seconds(() => { _ = plate.cut(diameter) })
+      cutting / best_seconds(() => { _ = Plate.new(copy lettering) })
+    })
+  }
+}
+
+fn main() {
+  for pattern in Pattern.all {
+    check_growth(pattern, (1000, 192), (46_000, 192))
+    check_growth(pattern, (192, 1000), (192, 46_000))
+
+    // These are too wide for tiles.
+    check_growth(pattern, (46_001, 8), (1_500_000, 8))
+  }
+
+  check_diameters(3163)
+}

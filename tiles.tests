@@ -1,0 +1,48 @@
+import random
+import ./bitmap { Bitmap }
+import ./gaps { Seams }
+
+type Pattern = checkerboard | stripes | noise | specks | steep_wall | saw
+
+fn drawn(pattern: Pattern, width: Int, height: Int) -> Bitmap {
+  var rng = random.new(1)
+  Bitmap.filled_by(width, height, (x, y) => match pattern {
+    :checkerboard => (x + y) % 2 == 0
+    :stripes => x % 3 != 0
+    :noise => rng.below(2) != 0
+    :specks => rng.below(200) != 0
+    :steep_wall => (x + y / 9) % 100 > 5
+    :saw => y > x % 40
+  })
+}
+
+// Returns the most parabolas that any row of tiles has to try, in a bitmap of one band.
+fn most_links(bitmap: Bitmap) -> Int {
+  (rows, width) = (Rows.new(bitmap, 0), bitmap.width)
+  gaps = Gaps.new(rows, Seams.new(bitmap), 0, tile_rows + 1)
+  envelopes = List.filled_by(gaps.keys, key => Envelope.of_row(gaps.row(key)))
+  var distances = List.filled(gaps.keys * width, u32(0))
+  for key, envelope in envelopes {
+    envelope.measure(gaps.row(key), edit distances.chunk(key, width))
+  }
+
+  var tiles = Tiles.new(width, rows.strips), most = 0
+  for key in 1..gaps.keys {
+    tiles.gather(
+      rows,
+      Measured.new(gaps, envelopes, key - 1, distances.chunk(key - 1, width)),
+      Measured.new(gaps, envelopes, key, distances.chunk(key, width)),
+    )
+
+    most = max(most, tiles.links.size)
+  }
+
+  most
+}
+
+// This is what keeps the time linear, and trying too many gives no wrong answer to notice. A column
+// can have a piece on both rows and end runs on both sides, and each reaches a tile or two.
+test "a row of tiles tries only a few parabolas for each column, however wide it is" {
+  width = each(300, 3000)
+  expect most_links(drawn(each(Pattern.all), width, 64)) <= 4 * width
+}
