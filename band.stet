@@ -1,6 +1,9 @@
 // Some rows of a bitmap. A band doesn't know its own size, so that's passed in.
 
-import ./bits { change_run, has_bit, words_for }
+must only panic explicitly
+
+import ./bitmap { Side }
+import ./bits { bit_at, fill_bits, is_bit_set, words_for }
 
 // In `bits`, pixel x of row y is bit `y * width + x`. Rows aren't padded, so a narrow bitmap wastes
 // no memory, and the bits past the last pixel are clear.
@@ -9,65 +12,171 @@ import ./bits { change_run, has_bit, words_for }
 // Only a `blank` band has no pixel set.
 internal type Band = blank | bits(List<u64>) | runs(Runs)
 
+// A number of rows in a band.
+internal type RowCount = Int where 1 <= it <= 8192
+
+// No band has more words than this, even if each row is padded.
+internal const max_words = 64 * ((1 << 25) + 1)
+
 // The runs of row y are `edges[starts[y]..starts[y + 1]]`, in pairs: the first pixel of each, and
 // the pixel after its last. `count` is the number of pixels in all of them.
-internal data Runs { width: Int, edges: List<u32>, starts: List<Int>, count: Int }
-  where are_runs(width, edges, starts)
+internal type Runs { width: Side, edges: List<u32>, starts: List<Int>, count: Int }
+  where 0 <= count <= 64 * max_words
+  claim are_runs(@width, @edges, @starts)
 
-fn are_runs(width: Int, edges: [u32], starts: [Int]) -> Bool {
-  for y in 1..starts.size {
-    row = edges.slice(starts[y - 1], starts[y]) else return false
-    if row.size % 2 != 0 or (row.last() else 0) > width { return false }
-    for i in 1..row.size {
-      if row[i - 1] >= row[i] { return false }
-    }
+internal fn Runs.new(
+  width: Side,
+  take edges: List<u32>,
+  take starts: List<Int>,
+  count: Int,
+) -> Runs {
+  proved require are_runs(width, edges, starts) and 0 <= count <= 64 * max_words
+
+  Runs { width, edges, starts, count }
+}
+
+internal spec fn are_runs(width: Int, edges: [u32], starts: [Int]) -> Bool {
+  every y in 0..starts.size - 1 {
+    0 <= starts[y] <= starts[y + 1] <= edges.size and is_row(width, edges[starts[y]..starts[y + 1]])
   }
+}
 
-  true
+internal spec fn is_row(width: Int, edges: [u32]) -> Bool {
+  edges.size % 2 == 0 and every j in 0..edges.size {
+    edges[j] <= width and every i in 0..j { edges[i] < edges[j] }
+  }
+}
+
+internal spec fn is_in_a_run(edges: [u32], x: Int) -> Bool {
+  any i in 0..edges.size / 2 { edges[2 * i] <= x < edges[2 * i + 1] }
+}
+
+// Whether a pixel is set in the words of a `bits` band.
+internal spec fn packed(words: [u64], width: Int, x: Int, y: Int) -> Bool {
+  bit_at(words, y * width + x)
+}
+
+// Whether a pixel is set, if it's within the band. The claims on bands all speak of this.
+internal spec fn Band.pixel(self, width: Int, x: Int, y: Int) -> Bool {
+  match self {
+    :blank => false
+    :bits(words) => packed(words, width, x, y)
+    :runs(runs) => runs.pixel(x, y)
+  }
+}
+
+spec fn Runs.pixel(self, x: Int, y: Int) -> Bool {
+  0 <= y < @starts.size - 1 and is_in_a_run(@edges[@starts[y]..@starts[y + 1]], x)
 }
 
 // Whether the band has this size.
-internal fn Band.fits(self, width: Int, rows: Int) -> Bool {
+internal spec fn Band.fits(self, width: Int, rows: Int) -> Bool {
   match self {
     :blank => true
-    :bits(words) => words.size == words_for(width * rows)
+    :bits(words) => words.size == (width * rows + 63) / 64
     :runs(runs) => runs.width == width and runs.starts.size - 1 == rows
   }
 }
 
-inline fn Runs.row(self, y: Int) -> [u32] { @edges[@starts[y]..@starts[y + 1]] }
+internal spec fn Band.has_row(self, width: Int, y: Int) -> Bool {
+  0 <= y < 8192 and match self {
+    :blank => true
+    :bits(words) => (y + 1) * width <= 64 * words.size
+    :runs(runs) => runs.width == width and y < runs.starts.size - 1
+  }
+}
 
-// Applies `change_run` to the bits of every run.
-inline fn Runs.change(self, edit words: [u64], change: fn(u64, u64) -> u64) {
-  for y in 0..@starts.size - 1 {
-    edges = @row(y)
-    for i in 0..edges.size / 2 {
-      change_run(edit words, y * @width + edges[2 * i], y * @width + edges[2 * i + 1], change)
+inline fn Runs.row(self, y: Int) -> [u32] {
+  proved require 0 <= y < @starts.size - 1
+
+  @edges[@starts[y]..@starts[y + 1]]
+}
+
+// Sets or clears the bits of every run.
+inline fn Runs.fill(self, edit words: [u64], value: Bool) {
+  proved require @width * (@starts.size - 1) <= 64 * words.size and @starts.size <= 8193
+  claim every y in 0..@starts.size - 1 {
+    every x in 0..@width {
+      packed(words, @width, x, y)
+        == if @pixel(x, y) { value } else { packed(old words, @width, x, y) }
     }
+  }
+
+  for y in 0..@starts.size - 1 {
+    invariant every v in 0..@starts.size - 1 {
+      every x in 0..@width {
+        packed(words, @width, x, v)
+          == if v < y and @pixel(x, v) { value } else { packed(old words, @width, x, v) }
+      }
+    }
+
+    fill_row(edit words, @width, y, @row(y), value)
+  }
+}
+
+inline fn fill_row(edit words: [u64], width: Side, y: Int, edges: [u32], value: Bool) {
+  proved require 0 <= y < 8192 and (y + 1) * width <= 64 * words.size and is_row(width, edges)
+  claim every v: Int {
+    every x in 0..width {
+      packed(words, width, x, v)
+        == if v == y and is_in_a_run(edges, x) { value } else { packed(old words, width, x, v) }
+    }
+  }
+
+  for i in 0..edges.size / 2 {
+    invariant every at: Int {
+      bit_at(words, at)
+        == if is_in_a_run(edges[..2 * i], at - y * width) { value } else { bit_at(old words, at) }
+    }
+
+    fill_bits(edit words, y * width + edges[2 * i], y * width + edges[2 * i + 1], value)
   }
 }
 
 internal simd fn Band.of(take words: List<u64>) -> Band {
+  claim result == :bits(words) or result is :blank and every at: Int { not bit_at(words, at) }
+
   if words.any(word => word != 0) { :bits(words) } else { :blank }
 }
 
 // Returns the pixels as `bits` would hold them.
-internal fn Band.words(self, width: Int, rows: Int) -> List<u64> {
+internal fn Band.words(self, width: Side, rows: RowCount) -> List<u64> {
+  proved require @fits(width, rows)
+  claim result.size == (width * rows + 63) / 64
+  claim every y in 0..rows {
+    every x in 0..width { packed(result, width, x, y) == @pixel(width, x, y) }
+  }
+
   if self is :bits(words) { return words }
   var words = List.filled(words_for(width * rows), u64(0))
-  if self is :runs(runs) { runs.change(edit words, (word, run) => word | run) }
+  if self is :runs(runs) { runs.fill(edit words, true) }
   words
 }
 
-internal inline fn Band.has(self, width: Int, x: Int, y: Int) -> Bool {
+internal inline fn Band.has(self, width: Side, x: Int, y: Int) -> Bool {
+  proved require @has_row(width, y) and 0 <= x < width
+  claim result == @pixel(width, x, y)
+
   match self {
     :blank => false
-    :bits(words) => has_bit(words[(y * width + x) >> 6], (y * width + x) & 63)
-    :runs(runs) => runs.row(y).partition_point(edge => edge <= x) % 2 == 1
+    :bits(words) => is_bit_set(words[(y * width + x) >> 6], (y * width + x) & 63)
+    :runs(runs) => is_past_odd_edges(runs.row(y), x)
   }
 }
 
+inline fn is_past_odd_edges(edges: [u32], x: Int) -> Bool {
+  proved require is_row(1 << 31, edges)
+  claim result == is_in_a_run(edges, x)
+
+  passed = edges.partition_point(edge => edge <= x)
+  prove passed % 2 == 0 or edges[2 * (passed / 2)] <= x < edges[2 * (passed / 2) + 1]
+  passed % 2 == 1
+}
+
 internal simd fn Band.count(self) -> Int {
+  proved require if self is :bits(words) { words.size <= max_words }
+  claim 0 <= result <= 64 * max_words
+
   match self {
     :blank => 0
     :bits(words) => words.sum(word => word.count_ones())
@@ -75,7 +184,9 @@ internal simd fn Band.count(self) -> Int {
   }
 }
 
-internal inline fn Band.each_run(self, width: Int, y: Int, visit: fn(Int, Int)) {
+internal inline fn Band.each_run(self, width: Side, y: Int, visit: fn(Int, Int)) {
+  proved require @has_row(width, y)
+
   match self {
     :blank => {}
     :bits(words) => {
@@ -89,20 +200,36 @@ internal inline fn Band.each_run(self, width: Int, y: Int, visit: fn(Int, Int)) 
   }
 }
 
-internal simd fn Band.inverted(self, width: Int, rows: Int) -> Band {
+internal simd fn Band.inverted(self, width: Side, rows: RowCount) -> Band {
+  proved require @fits(width, rows) and width > 0
+  claim result.fits(width, rows)
+  claim every y in 0..rows {
+    every x in 0..width { result.pixel(width, x, y) != @pixel(width, x, y) }
+  }
+
   var words = @words(width, rows)
+  spec before = words
   for edit word in words { word = ~word }
   words[words.size - 1] &= u64.max_value() >> (-(width * rows) & 63)
+  prove every at in 0..width * rows { bit_at(words, at) != bit_at(before, at) }
   Band.of(words)
 }
 
-internal simd fn Band.without(self, other: Band, width: Int, rows: Int) -> Band {
+internal simd fn Band.without(self, other: Band, width: Side, rows: RowCount) -> Band {
+  proved require @fits(width, rows) and other.fits(width, rows)
+  claim result.fits(width, rows)
+  claim every y in 0..rows {
+    every x in 0..width {
+      result.pixel(width, x, y) == (@pixel(width, x, y) and not other.pixel(width, x, y))
+    }
+  }
+
   if self is :blank { return :blank }
   var words = @words(width, rows)
   match other {
     :blank => {}
     :bits(others) => for i, edit word in words { word &= ~others[i] }
-    :runs(runs) => runs.change(edit words, (word, run) => word & ~run)
+    :runs(runs) => runs.fill(edit words, false)
   }
 
   Band.of(words)

@@ -1,8 +1,10 @@
 // A grid of pixels that are either set or clear, in at most one bit each.
 
+must only panic explicitly
+
 import masks
 import parallel
-import ./band { Band }
+import ./band { Band, RowCount, max_words, packed }
 import ./bits { words_for }
 
 // Within this limit, the square of any offset along a row or a column fits in an Int.
@@ -16,9 +18,8 @@ pub type Side = Int where 0 <= it <= max_long_side
 
 // The rows are kept in bands, so that each core can allocate and fill its own.
 pub type Bitmap { pub readonly width: Side, pub readonly height: Side, bands: List<Band> }
-  where min(width, height) <= max_short_side
-    and bands.size == band_count(width, height)
-    and every i in 0..bands.size { bands[i].fits(width, band_height(width, height, i)) }
+  where min(width, height) <= max_short_side and bands.size == band_count(width, height)
+  claim every i in 0..@bands.size { @bands[i].fits(@width, rows_in_band(@width, @height, i)) }
 
 // The same pixels may be kept as bits in one bitmap, and as runs in another.
 Bitmap is Equal {
@@ -61,8 +62,16 @@ fn band_count(width: Side, height: Side) -> Int {
   if width == 0 { 0 } else { (height + (1 << band_shift(width)) - 1) >> band_shift(width) }
 }
 
-fn band_height(width: Side, height: Side, band: Int) -> Int {
-  min(1 << band_shift(width), height - (band << band_shift(width)))
+spec fn rows_per_band(width: Side) -> Int {
+  opaque
+
+  claim 64 <= result <= 8192 and result % 64 == 0 and (width < 64 or result == 64)
+
+  1 << band_shift(width)
+}
+
+spec fn rows_in_band(width: Side, height: Side, band: Int) -> Int {
+  min(rows_per_band(width), height - band * rows_per_band(width))
 }
 
 // Returns a bitmap with no pixel set. Either side may be 0.
@@ -81,6 +90,8 @@ pub simd fn Bitmap.filled_by(width: Int, height: Int, is_set: fn(Int, Int) -> Bo
   blank = Bitmap.new(width, height)
   var bands = List<Band>()
   for band in 0..blank.band_count() {
+    invariant bands.size == band and every i in 0..band { blank.fits(i, bands[i]) }
+
     (top, bottom) = blank.rows_of(band)
     var words = List.filled(words_for((bottom - top) * width), u64(0))
     fill_words(edit words, width, top, bottom, is_set)
@@ -101,10 +112,18 @@ inline fn fill_words(
   bottom: Int,
   is_set: fn(Int, Int) -> Bool,
 ) {
+  proved require 0 <= width <= max_long_side and 0 <= top <= bottom <= max_long_side
+  proved require words.size == ((bottom - top) * width + 63) / 64
+
   var batch = [u8(0); batch_pixels], filled = 0, batches = 0
   for y in top..bottom {
+    invariant batches >= 0 and batches * batch_pixels + filled == (y - top) * width
+    invariant 0 <= filled < batch_pixels
+
     var x = 0
     while x < width {
+      invariant batches >= 0 and batches * batch_pixels + filled == (y - top) * width + x
+      invariant 0 <= filled < batch_pixels and 0 <= x <= width
       decreases width - x
 
       edit part = batch[filled..min(filled + width - x, batch_pixels)]
@@ -132,6 +151,8 @@ pub fn Bitmap.parse(picture: Str) -> Bitmap fails BadPicture | BadSize {
   rows = picture.lines()
   width = rows.first()?.size else 0
   for y, row in rows {
+    invariant every v in 0..y { rows[v].size == width }
+
     if row.bytes.find_where(symbol => symbol != '#' and symbol != '.') is some(x) {
       fail BadPicture.unknown_symbol(x, y)
     }
@@ -142,54 +163,197 @@ pub fn Bitmap.parse(picture: Str) -> Bitmap fails BadPicture | BadSize {
   Bitmap.filled_by(width, rows.size, (x, y) => rows[y][x] == '#')
 }
 
+// Whether the pixel is set. `has` is proved to agree with this, and other claims speak of it.
+internal spec fn Bitmap.pixel(self, x: Int, y: Int) -> Bool {
+  opaque
+
+  claim if result { 0 <= x < @width and 0 <= y < @height }
+
+  0 <= x < @width
+    and 0 <= y < @height
+    and 0 <= @band_of(y) < @bands.size
+    and @bands[@band_of(y)].pixel(@width, x, y - @top(@band_of(y)))
+}
+
+internal spec fn Bitmap.full_rows(self) -> Int { rows_per_band(@width) }
+
+internal spec fn Bitmap.band_of(self, y: Int) -> Int { y / @full_rows() }
+
+internal spec fn Bitmap.top(self, band: Int) -> Int { band * @full_rows() }
+
+internal spec fn Bitmap.bottom(self, band: Int) -> Int { min(@top(band) + @full_rows(), @height) }
+
+// Whether some pixels are the size of this band.
+internal spec fn Bitmap.fits(self, band: Int, pixels: Band) -> Bool {
+  pixels.fits(@width, @bottom(band) - @top(band))
+}
+
+internal spec fn Bitmap.is_in_bits(self) -> Bool {
+  every i in 0..@bands.size { @bands[i] is not :runs(_) }
+}
+
+// The bands are those that have a row.
+internal proof fn band_has_rows(bitmap: Bitmap, band: Int) {
+  require 0 <= band
+  claim (band < bitmap.band_count()) == (bitmap.width > 0 and bitmap.top(band) < bitmap.height)
+  claim band >= bitmap.band_count() or band < 1 << 25
+  claim 0 <= bitmap.top(band) and bitmap.top(band + 1) == bitmap.top(band) + bitmap.full_rows()
+
+  unfold rows_per_band(bitmap.width)
+  cases band_shift(bitmap.width)
+}
+
+// Each row is in just one band.
+internal proof fn row_has_band(bitmap: Bitmap, y: Int) {
+  spec band = bitmap.band_of(y)
+
+  require 0 <= y < bitmap.height, bitmap.width > 0
+
+  claim 0 <= band < bitmap.band_count() and bitmap.top(band) <= y < bitmap.bottom(band)
+
+  band_has_rows(bitmap, band)
+}
+
+proof fn shifts_find_band(bitmap: Bitmap, y: Int) {
+  require 0 <= y < bitmap.height
+  claim y >> band_shift(bitmap.width) == bitmap.band_of(y)
+  claim y & (bitmap.band_rows() - 1) == y - bitmap.top(bitmap.band_of(y))
+
+  unfold rows_per_band(bitmap.width)
+  cases band_shift(bitmap.width)
+}
+
+internal proof fn pixel_in_band(bitmap: Bitmap, band: Int, x: Int, y: Int) {
+  require 0 <= band < bitmap.bands.size, 0 <= x < bitmap.width
+  require bitmap.top(band) <= y < bitmap.bottom(band)
+  claim bitmap.pixel(x, y) == bitmap.bands[band].pixel(bitmap.width, x, y - bitmap.top(band))
+
+  division_is_unique(y, bitmap.full_rows(), band, y - bitmap.top(band))
+  unfold bitmap.pixel(x, y)
+}
+
 // Returns a bitmap of the same size with other pixels.
 internal fn Bitmap.with_bands(self, take bands: List<Band>) -> Bitmap {
-  require bands.size == @bands.size
+  proved require bands.size == @band_count() and every i in 0..bands.size { @fits(i, bands[i]) }
+  claim result.width == @width and result.height == @height
+  claim every y in 0..@height {
+    every x in 0..@width {
+      0 <= @band_of(y) < bands.size
+        and 0 <= y - @top(@band_of(y)) < @bottom(@band_of(y)) - @top(@band_of(y))
+        and result.pixel(x, y) == bands[@band_of(y)].pixel(@width, x, y - @top(@band_of(y)))
+    }
+  }
+
+  prove every y in 0..@height {
+    @width == 0 or 0 <= @band_of(y) < bands.size and @top(@band_of(y)) <= y < @bottom(@band_of(y))
+  } by {
+    if @width > 0 { row_has_band(self, y) }
+  }
 
   Bitmap { width: @width, height: @height, bands }
 }
 
 // Returns the same pixels with no band kept as runs.
 internal fn Bitmap.in_bits(take self) -> Bitmap {
+  claim result.width == @width and result.height == @height and result.is_in_bits()
+  claim every x: Int {
+    every y: Int { result.pixel(x, y) == @pixel(x, y) }
+  }
+
   if not @bands.any(band => band is :runs(_)) { return self }
   @with_bands(parallel.filled_by(@bands.size, i => Band.of(@bands[i].words(@width, @rows_in(i)))))
 }
 
-internal fn Bitmap.band(self, band: Int) -> read Band { @bands[band] }
+internal fn Bitmap.band(self, band: Int) -> read Band {
+  require 0 <= band < @band_count()
+  claim @fits(band, result)
+  claim every y in @top(band)..@bottom(band) {
+    every x in 0..@width { @pixel(x, y) == result.pixel(@width, x, y - @top(band)) }
+  } by {
+    pixel_in_band(self, band, x, y)
+  }
+
+  @bands[band]
+}
 
 // Returns the words of a band, in a bitmap that came from `in_bits`. A blank band has none.
 internal fn Bitmap.words(self, band: Int) -> [u64] {
-  match @bands[band] {
+  require 0 <= band < @band_count()
+  proved require @is_in_bits()
+  claim result.size == 0 or result.size == (@width * (@bottom(band) - @top(band)) + 63) / 64
+  claim every y in @top(band)..@bottom(band) {
+    every x in 0..@width { @pixel(x, y) == packed(result, @width, x, y - @top(band)) }
+  }
+
+  match @band(band) {
     :blank => []
     :bits(words) => words
-    :runs(_) => panic("the bitmap has a band of runs")
+    :runs(_) => never
   }
 }
 
-internal fn Bitmap.band_rows(self) -> Int { 1 << band_shift(@width) }
+internal fn Bitmap.band_rows(self) -> RowCount {
+  claim result == @full_rows()
+
+  1 << band_shift(@width)
+}
 
 internal fn Bitmap.band_count(self) -> Int { @bands.size }
 
 // Returns the band's first row, and the row after its last.
-internal fn Bitmap.rows_of(self, band: Int) -> (Int, Int) {
-  (band * @band_rows(), min((band + 1) * @band_rows(), @height))
+internal fn Bitmap.rows_of(self, band: Int) -> (Side, Side) {
+  require 0 <= band < @band_count()
+  claim result.0 == @top(band) and result.1 == @bottom(band) and result.0 < result.1 and @width > 0
+
+  proof band_has_rows(self, band)
+  top = band * @band_rows()
+  (top, min(top + @band_rows(), @height))
 }
 
-internal fn Bitmap.rows_in(self, band: Int) -> Int { band_height(@width, @height, band) }
+internal fn Bitmap.rows_in(self, band: Int) -> RowCount {
+  require 0 <= band < @band_count()
+  claim result == @bottom(band) - @top(band) and @width > 0
+
+  (top, bottom) = @rows_of(band)
+  bottom - top
+}
 
 // Whether (x, y) is a pixel of the bitmap. (0, 0) is at the top left.
 pub fn Bitmap.is_inside(self, x: Int, y: Int) -> Bool { 0 <= x < @width and 0 <= y < @height }
 
 // Whether the pixel is set. No pixel outside the bitmap is.
 pub fn Bitmap.has(self, x: Int, y: Int) -> Bool {
-  @is_inside(x, y) and @bands[y >> band_shift(@width)].has(@width, x, y & (@band_rows() - 1))
+  claim result == @pixel(x, y)
+
+  if not @is_inside(x, y) { return false }
+  proof {
+    shifts_find_band(self, y)
+    row_has_band(self, y)
+  }
+
+  @bands[y >> band_shift(@width)].has(@width, x, y & (@band_rows() - 1))
 }
 
 // Returns the number of pixels that are set.
-pub fn Bitmap.count(self) -> Int { @bands.sum(band => band.count()) }
+pub fn Bitmap.count(self) -> Int {
+  proof band_has_rows(self, 1 << 25)
+  var count = 0
+  for i, band in @bands {
+    invariant 0 <= count <= i * 64 * max_words
+
+    count += band.count()
+  }
+
+  count
+}
 
 // Returns a bitmap with just the other pixels set. For raised letters, this is what's cut away.
 pub fn Bitmap.inverted(self) -> Bitmap {
+  claim result.width == @width and result.height == @height
+  claim every x: Int {
+    every y: Int { result.has(x, y) == (@is_inside(x, y) and not @has(x, y)) }
+  }
+
   @with_bands(parallel.filled_by(@bands.size, i => @bands[i].inverted(@width, @rows_in(i))))
 }
 
@@ -197,7 +361,7 @@ pub fn Bitmap.inverted(self) -> Bitmap {
 pub fn Bitmap.without(self, other: Bitmap) -> Bitmap {
   require other.width == @width, other.height == @height
   claim result.width == @width and result.height == @height
-  tested claim every x: Int {
+  claim every x: Int {
     every y: Int { result.has(x, y) == (@has(x, y) and not other.has(x, y)) }
   }
 
@@ -211,5 +375,10 @@ pub inline fn Bitmap.each_run(self, y: Int, visit: fn(Int, Int)) {
   require 0 <= y < @height
 
   if @width == 0 { return }
+  proof {
+    shifts_find_band(self, y)
+    row_has_band(self, y)
+  }
+
   @bands[y >> band_shift(@width)].each_run(@width, y & (@band_rows() - 1), visit)
 }

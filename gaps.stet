@@ -8,7 +8,7 @@
 // never gives its distance.
 
 import ./bitmap { Bitmap }
-import ./bits { bits_from, has_bit, words_for }
+import ./bits { bits_from, is_bit_set, words_for }
 import ./rows { Rows, strip_count }
 
 type Counters = [u16; 64]
@@ -69,14 +69,14 @@ inline fn cross_band(bitmap: Bitmap, x: Int, band: Int, step: Int, beyond: Count
     unbroken &= bits_from(words, at)
     if unbroken == 0 { break }
     for k in 0..64 {
-      gaps[k] = if has_bit(unbroken, k) { gaps[k].saturating_add(1) } else { gaps[k] }
+      gaps[k] = if is_bit_set(unbroken, k) { gaps[k].saturating_add(1) } else { gaps[k] }
     }
 
     at += step * bitmap.width
   }
 
   for k in 0..64 {
-    gaps[k] = if has_bit(unbroken, k) { gaps[k].saturating_add(beyond[k]) } else { gaps[k] }
+    gaps[k] = if is_bit_set(unbroken, k) { gaps[k].saturating_add(beyond[k]) } else { gaps[k] }
   }
 
   gaps
@@ -136,6 +136,6 @@ internal simd fn Gaps.new(rows: Rows, seams: Seams, band: Int, spacing: Size) ->
 // Moves one-way gaps on to a row with these pixels.
 internal inline fn advance(edit gaps: [u16; 64], word: u64) {
   for k in 0..64 {
-    gaps[k] = if has_bit(word, k) { gaps[k].saturating_add(1) } else { 0 }
+    gaps[k] = if is_bit_set(word, k) { gaps[k].saturating_add(1) } else { 0 }
   }
 }

@@ -12,7 +12,7 @@ import masks
 import parallel
 import ./band { Band }
 import ./bitmap { Bitmap }
-import ./bits { each_run, has_bit, words_for }
+import ./bits { each_run, is_bit_set, words_for }
 import ./distances { Distances }
 import ./rows { Rows }
 
@@ -231,7 +231,7 @@ inline fn sweep_strips<T: Cover>(
 inline fn of_centres<T: Cover>(word: u64, full: T) -> [T; 64] {
   var covers: [T; 64] = [0; 64]
   for k in 0..64 {
-    covers[k] = if has_bit(word, k) { full } else { 0 }
+    covers[k] = if is_bit_set(word, k) { full } else { 0 }
   }
 
   covers
