@@ -40,6 +40,7 @@ internal fn Distances.new(bitmap: Bitmap) -> Distances {
   edit all = values[padding..padding + size.round_up(64)]
   if padding > 0 { bring_in_pages(bitmap, edit all) }
 
+  lettering: ProofOnly<Bitmap> = proof_only(bitmap)
   seams = Seams.new(bitmap)
   spacing = if bitmap.width <= max_tiled_width { tile_rows + 1 } else { 1 }
   band_size = bitmap.band_rows() * bitmap.width
@@ -48,7 +49,7 @@ internal fn Distances.new(bitmap: Bitmap) -> Distances {
     edit part = all.chunk_up_to(band, band_size)
     if not bitmap.words(band).is_empty() {
       rows = Rows.new(bitmap, band)
-      measure_band(rows, Gaps.new(rows, seams, band, spacing), bitmap.width, edit part)
+      measure_band(rows, Gaps.new(lettering, rows, seams, band, spacing), bitmap.width, edit part)
       spans[band] = Spans.new(bitmap.words(band), part)
     }
   })

@@ -15,7 +15,7 @@ test "every key row gets the gaps that a search of its columns gives" {
 
   seams = Seams.new(bitmap)
   for band in 0..bitmap.band_count() {
-    gaps = Gaps.new(Rows.new(bitmap, band), seams, band, spacing)
+    gaps = Gaps.new(proof_only(bitmap), Rows.new(bitmap, band), seams, band, spacing)
     (top, bottom) = bitmap.rows_of(band)
     expect gaps.y(0) == 0 and top + gaps.y(gaps.keys - 1) == bottom - 1
     for key in 0..gaps.keys {
@@ -30,7 +30,7 @@ test "a gap stops at 65,535" {
   seams = Seams.new(bitmap)
   for y in [0, 65_533, 65_534, 65_535, 70_000, 74_466] {
     band = y / bitmap.band_rows()
-    gaps = Gaps.new(Rows.new(bitmap, band), seams, band, 1)
+    gaps = Gaps.new(proof_only(bitmap), Rows.new(bitmap, band), seams, band, 1)
     expect gaps.row(y % bitmap.band_rows())[margin] == min(min(y + 1, 140_000 - y), 65_535)
   }
 }

@@ -19,7 +19,7 @@ fn drawn(pattern: Pattern, width: Int, height: Int) -> Bitmap {
 // Returns the most parabolas that any row of tiles has to try, in a bitmap of one band.
 fn most_links(bitmap: Bitmap) -> Int {
   (rows, width) = (Rows.new(bitmap, 0), bitmap.width)
-  gaps = Gaps.new(rows, Seams.new(bitmap), 0, tile_rows + 1)
+  gaps = Gaps.new(proof_only(bitmap), rows, Seams.new(bitmap), 0, tile_rows + 1)
   envelopes = List.filled_by(gaps.keys, key => Envelope.of_row(gaps.row(key)))
   var distances = List.filled(gaps.keys * width, u32(0))
   for key, envelope in envelopes {
