@@ -10,8 +10,9 @@
 // piece spreads far only if it's seen at a shallow angle, and the shallower that is, the fewer such
 // pieces fit beside each other.
 
+import ./bits { set_bits }
 import ./gaps { Gaps, advance, margin }
-import ./parabolas { Envelope, sites_of }
+import ./parabolas { Envelope }
 import ./rows { Rows }
 
 // A tile is 16 pixels wide, and up to this many rows tall.
@@ -165,9 +166,9 @@ simd fn Tiles.add_left_ends(edit self, words: [u64], above: [u32], below: [u32])
     ~row[strip] & ((row[strip] >> 1) | (next <<% 63))
   })
 
-  for site in sites_of(@bits) {
-    @add_column(Int(site) - margin)
-    @link_rightward(Int(site) - margin, above, below)
+  for column in set_bits(@bits) {
+    @add_column(column)
+    @link_rightward(column, above, below)
   }
 }
 
@@ -189,8 +190,7 @@ simd fn Tiles.add_right_ends(edit self, words: [u64], above: [u32], below: [u32]
     ~row[strip] & ((row[strip] <<% 1) | (previous >> 63))
   })
 
-  for site in sites_of(@bits) {
-    column = Int(site) - margin
+  for column in set_bits(@bits) {
     @add_column(column)
     var x = (column - 1) | 15
     loop {
