@@ -4,6 +4,7 @@ import parallel
 import ./band { Band }
 import ./bitmap { Bitmap }
 import ./gaps { Gaps, Seams }
+import ./nearest { Stacked, corners_serve, has_shape, neighbours_serve, serves }
 import ./parabolas { Envelope }
 import ./rows { Rows }
 import ./spans { Spans }
@@ -49,7 +50,14 @@ internal fn Distances.new(bitmap: Bitmap) -> Distances {
     edit part = all.chunk_up_to(band, band_size)
     if not bitmap.words(band).is_empty() {
       rows = Rows.new(bitmap, band)
-      measure_band(rows, Gaps.new(lettering, rows, seams, band, spacing), bitmap.width, edit part)
+      measure_band(
+        lettering,
+        band,
+        rows,
+        Gaps.new(lettering, rows, seams, band, spacing),
+        bitmap.width,
+        edit part,
+      )
       spans[band] = Spans.new(bitmap.words(band), part)
     }
   })
@@ -69,12 +77,15 @@ fn bring_in_pages(bitmap: Bitmap, edit distances: [u32]) {
 }
 
 // Measures the key rows from their envelopes, and the rows between them in tiles.
-fn measure_band(rows: Rows, gaps: Gaps, width: Int, edit distances: [u32]) {
-  last = gaps.keys - 1
-  var envelopes = List.filled(gaps.keys, Envelope {})
-  envelopes[0] = Envelope.of_row(gaps.row(0))
-  if last > 0 { envelopes[last] = Envelope.of_row(gaps.row(last)) }
-  stack_between(gaps, 0, last, edit envelopes)
+fn measure_band(
+  bitmap: ProofOnly<Bitmap>,
+  band: Int,
+  rows: Rows,
+  gaps: Gaps,
+  width: Int,
+  edit distances: [u32],
+) {
+  envelopes = stack_keys(bitmap, proof_only(bitmap.top(band)), gaps)
   for key, envelope in envelopes {
     envelope.measure(gaps.row(key), edit distances.chunk(gaps.y(key), width))
   }
@@ -94,15 +105,88 @@ fn measure_band(rows: Rows, gaps: Gaps, width: Int, edit distances: [u32]) {
   }
 }
 
+spec fn is_stacked(bitmap: Bitmap, top: Int, gaps: Gaps, envelopes: [Envelope], key: Int) -> Bool {
+  0 <= key < gaps.keys
+    and key < envelopes.size
+    and serves(envelopes[key], gaps.row(key), bitmap, top + gaps.y(key))
+}
+
+// Returns the envelope of each key row, in a band that begins at row `top`.
+fn stack_keys(bitmap: ProofOnly<Bitmap>, top: ProofOnly<Int>, gaps: Gaps) -> List<Envelope> {
+  proved require gaps.are_of(bitmap, top) and 0 <= top and top + gaps.last_row < bitmap.height
+  claim result.size == gaps.keys
+  claim every key in 0..gaps.keys { is_stacked(bitmap, top, gaps, result, key) }
+
+  last = gaps.keys - 1
+  var envelopes = List.filled(gaps.keys, Envelope {})
+  envelopes[0] = stack_alone(bitmap, top, gaps, 0)
+  if last > 0 { envelopes[last] = stack_alone(bitmap, top, gaps, last) }
+  stack_between(bitmap, top, gaps, 0, last, edit envelopes)
+  envelopes
+}
+
+fn stack_alone(bitmap: ProofOnly<Bitmap>, top: ProofOnly<Int>, gaps: Gaps, key: Int) -> Envelope {
+  require 0 <= key < gaps.keys
+  proved require gaps.are_of(bitmap, top) and 0 <= top and top + gaps.last_row < bitmap.height
+  claim serves(result, gaps.row(key), bitmap, top + gaps.y(key))
+
+  proof {
+    gaps.has_row(bitmap, top, key)
+    has_shape(gaps.row(key), bitmap, top + gaps.y(key))
+  }
+
+  envelope = Envelope.of_row(gaps.row(key))
+  proof corners_serve(envelope, gaps.row(key), bitmap, top + gaps.y(key))
+  envelope
+}
+
 // Finds the envelopes between two key rows that have theirs. The middle one goes first, since the
 // nearer those two are, the fewer columns they leave to try.
-fn stack_between(gaps: Gaps, above: Int, below: Int, edit envelopes: [Envelope]) {
+fn stack_between(
+  bitmap: ProofOnly<Bitmap>,
+  top: ProofOnly<Int>,
+  gaps: Gaps,
+  above: Int,
+  below: Int,
+  edit envelopes: [Envelope],
+) {
+  require 0 <= above <= below < gaps.keys and envelopes.size == gaps.keys
+  proved require gaps.are_of(bitmap, top) and 0 <= top and top + gaps.last_row < bitmap.height
+  proved require is_stacked(bitmap, top, gaps, envelopes, above)
+    and is_stacked(bitmap, top, gaps, envelopes, below)
   decreases below - above
+  claim every key in 0..gaps.keys {
+    above < key < below or identical(envelopes[key], (old envelopes)[key])
+  }
+
+  claim every key in above..below + 1 { is_stacked(bitmap, top, gaps, envelopes, key) }
 
   if below - above < 2 { return }
   key = (above + below) / 2
+  prove gaps.y(above) < gaps.y(key) < gaps.y(below)
   near = u16(max(gaps.y(key) - gaps.y(above), gaps.y(below) - gaps.y(key)) - 1)
+  spec upper = Stacked {
+    envelope: envelopes[above],
+    gaps: gaps.row(above),
+    row: top + gaps.y(above),
+  }
+
+  spec lower = Stacked {
+    envelope: envelopes[below],
+    gaps: gaps.row(below),
+    row: top + gaps.y(below),
+  }
+
+  proof {
+    gaps.has_row(bitmap, top, key)
+    has_shape(gaps.row(key), bitmap, top + gaps.y(key))
+    unfold serves(upper.envelope, upper.gaps, bitmap, upper.row)
+    unfold serves(lower.envelope, lower.gaps, bitmap, lower.row)
+  }
+
   envelopes[key] = Envelope.between(gaps.row(key), envelopes[above], envelopes[below], near)
-  stack_between(gaps, above, key, edit envelopes)
-  stack_between(gaps, key, below, edit envelopes)
+  spec middle = Stacked { envelope: envelopes[key], gaps: gaps.row(key), row: top + gaps.y(key) }
+  proof neighbours_serve(bitmap, middle, upper, lower, near)
+  stack_between(bitmap, top, gaps, above, key, edit envelopes)
+  stack_between(bitmap, top, gaps, key, below, edit envelopes)
 }

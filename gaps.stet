@@ -241,6 +241,8 @@ internal const margin = 32
 
 // `gaps` is row y of the bitmap's, with its margins.
 internal spec fn is_gap_row(gaps: [u16], bitmap: Bitmap, y: Int) -> Bool {
+  opaque
+
   gaps.size == 64 * strip_count(bitmap.width) + 2 * margin
     and every site in 0..gaps.size { gaps[site] == gap_at(bitmap, site - margin, y) }
 }
@@ -275,6 +277,8 @@ internal fn Gaps.row(self, key: Int) -> [u16] {
 
 // These are the key rows of the band that begins at row `top`.
 internal spec fn Gaps.are_of(self, bitmap: Bitmap, top: Int) -> Bool {
+  opaque
+
   every key in 0..@keys { is_gap_row(@row(key), bitmap, top + @y(key)) }
 }
 

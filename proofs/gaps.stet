@@ -62,6 +62,13 @@ internal proof fn gap_changes_slowly(bitmap: Bitmap, x: Int, y: Int, v: Int) {
   if not bitmap.pixel(x, v + gap) { gap_is_least(bitmap, x, y, v + gap) }
 }
 
+internal proof fn Gaps.has_row(self, bitmap: Bitmap, top: Int, key: Int) {
+  require @are_of(bitmap, top), 0 <= key < @keys
+  claim is_gap_row(@row(key), bitmap, top + @y(key))
+
+  unfold @are_of(bitmap, top)
+}
+
 spec fn has_above(seams: [Outside], bitmap: Bitmap, left: Int, at: Int) -> Bool {
   bands = bitmap.band_count()
   bands > 0
