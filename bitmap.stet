@@ -192,6 +192,8 @@ internal spec fn Bitmap.is_in_bits(self) -> Bool {
   every i in 0..@bands.size { @bands[i] is not :runs(_) }
 }
 
+internal spec fn Bitmap.sample() -> Bitmap { Bitmap { width: 1, height: 3, bands: [Band.blank] } }
+
 // The bands are those that have a row.
 internal proof fn band_has_rows(bitmap: Bitmap, band: Int) {
   require 0 <= band

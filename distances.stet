@@ -3,12 +3,13 @@
 import parallel
 import ./band { Band }
 import ./bitmap { Bitmap }
+import ./candidates { max_tiled_width }
 import ./gaps { Gaps, Seams }
 import ./nearest { Stacked, corners_serve, has_shape, neighbours_serve, serves }
 import ./parabolas { Envelope }
 import ./rows { Rows }
 import ./spans { Spans }
-import ./tiles { Measured, Tiles, max_tiled_width, tile_rows }
+import ./tiles { Measured, Scene, Tiles, tile_rows }
 
 // Each pixel's squared distance to the nearest that's clear or outside. They begin after `padding`,
 // and are followed by zeros up to a whole word of pixels.
@@ -91,17 +92,23 @@ fn measure_band(
   }
 
   if gaps.keys == rows.count { return }
-  var tiles = Tiles.new(width, rows.strips)
+  var tiles = Tiles.new(width)
   for key in 1..gaps.keys {
     (top, bottom) = (gaps.y(key - 1), gaps.y(key))
     if bottom - top < 2 { continue }
+    spec scene = Scene { bitmap, above: bitmap.top(band) + top, below: bitmap.top(band) + bottom }
     tiles.gather(
+      proof_only(scene),
       rows,
       Measured.new(gaps, envelopes, key - 1, distances.chunk(top, width)),
       Measured.new(gaps, envelopes, key, distances.chunk(bottom, width)),
     )
 
-    tiles.measure(bottom - top - 1, edit distances[(top + 1) * width..bottom * width])
+    tiles.measure(
+      proof_only(scene),
+      bottom - top - 1,
+      edit distances[(top + 1) * width..bottom * width],
+    )
   }
 }
 

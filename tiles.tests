@@ -1,5 +1,4 @@
 import random
-import ./bitmap { Bitmap }
 import ./gaps { Seams }
 
 type Pattern = checkerboard | stripes | noise | specks | steep_wall | saw
@@ -26,15 +25,16 @@ fn most_links(bitmap: Bitmap) -> Int {
     envelope.measure(gaps.row(key), edit distances.chunk(key, width))
   }
 
-  var tiles = Tiles.new(width, rows.strips), most = 0
+  var tiles = Tiles.new(width), most = 0
   for key in 1..gaps.keys {
     tiles.gather(
+      proof_only(Scene { bitmap, above: gaps.y(key - 1), below: gaps.y(key) }),
       rows,
       Measured.new(gaps, envelopes, key - 1, distances.chunk(key - 1, width)),
       Measured.new(gaps, envelopes, key, distances.chunk(key, width)),
     )
 
-    most = max(most, tiles.links.size)
+    most = max(most, tiles.candidates.links.size)
   }
 
   most

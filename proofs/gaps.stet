@@ -32,6 +32,12 @@ proof fn one_way_gap_is_a_run(bitmap: Bitmap, x: Int, y: Int, step: Int) {
   if bitmap.pixel(x, y) { one_way_gap_is_a_run(bitmap, x, y + step, step) }
 }
 
+internal proof fn gap_is_shorter_way(bitmap: Bitmap, x: Int, y: Int) {
+  claim gap_at(bitmap, x, y) == min(one_way_gap(bitmap, x, y, -1), one_way_gap(bitmap, x, y, 1))
+
+  unfold gap_at(bitmap, x, y)
+}
+
 // Unless it's cut off, a gap ends at a clear pixel.
 internal proof fn gap_ends(bitmap: Bitmap, x: Int, y: Int) {
   spec gap = gap_at(bitmap, x, y)

@@ -180,6 +180,15 @@ proof fn unmarks(pieces: [Piece], before: [u64], after: [u64], end: Int) {
   claim are_marked(pieces[..pieces.size - 1], after, end)
 }
 
+internal proof fn Envelope.sites_grow(self, gaps: [u16], i: Int) {
+  require @is_of(gaps), 0 <= i < @pieces.size
+  decreases i
+  claim @pieces[i].site >= margin - 1 + i
+
+  unfold is_chain(gaps, @pieces)
+  if i > 0 { @sites_grow(gaps, i - 1) }
+}
+
 // The piece that has this site, if there is one.
 internal spec fn Envelope.piece_of(self, site: Int) -> Int {
   @pieces.find_where(piece => piece.site == site) else 0

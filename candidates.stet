@@ -1,0 +1,138 @@
+// The parabolas that each tile in a row of tiles has to try.
+
+must only panic explicitly
+
+import ./parabolas { height }
+
+// In a bitmap up to this wide, a squared offset and a squared gap add up within a u32. No pixel of
+// it is this far from the edge, so a longer gap can be cut off here.
+internal const max_tiled_width = 46_000
+
+internal type Column = i32 where -1 <= it <= max_tiled_width + 64
+internal type Height = u32 where it <= max_tiled_width * max_tiled_width
+
+// One column's parabola in each row. There's room for one more row, to fill a vector.
+internal data Parabolas { column: Column, heights: [Height; 8] }
+
+internal spec fn Parabolas.at(self, x: Int, y: Int) -> Int {
+  opaque
+
+  height(@column, 0, x) + @heights[y.clamp(0, 7)]
+}
+
+// Each tile has a linked list of the parabolas to try, which ends at link 0.
+internal data Link { parabolas: u32, next: u32 }
+
+internal type Candidates {
+  internal readonly parabolas: List<Parabolas> = [],
+  internal readonly links: List<Link> = [Link { parabolas: 0, next: 0 }],
+  internal readonly first_links: List<u32>,
+}
+  claim @links.size > 0 and every tile in 0..@first_links.size { @first_links[tile] < @links.size }
+  claim every link in 1..@links.size {
+    @links[link].next < link and @links[link].parabolas < @parabolas.size
+  }
+
+// The least height at (x, y) among a list's parabolas, which is huge if it's empty.
+internal spec fn least_from(
+  links: [Link],
+  parabolas: [Parabolas],
+  link: Int,
+  x: Int,
+  y: Int,
+) -> Int {
+  opaque
+
+  decreases link
+
+  if link <= 0 or link >= links.size { return 1 << 40 }
+  (index, next) = (links[link].parabolas, links[link].next)
+  if next >= link or index >= parabolas.size { return 1 << 40 }
+  min(parabolas[index].at(x, y), least_from(links, parabolas, next, x, y))
+}
+
+// The least height at (x, y) among the parabolas of its tile.
+internal spec fn Candidates.least(self, x: Int, y: Int) -> Int {
+  opaque
+
+  if 0 <= x < 16 * @first_links.size {
+    least_from(@links, @parabolas, @first_links[x / 16], x, y)
+  } else {
+    1 << 40
+  }
+}
+
+// How much is stored, which has to stay within what a link can name.
+internal spec fn Candidates.load(self) -> Int { @links.size + @parabolas.size }
+
+internal fn Candidates.new(tiles: Size) -> Candidates {
+  claim result.first_links.size == tiles
+
+  Candidates { first_links: List.filled(tiles, u32(0)) }
+}
+
+internal fn Candidates.clear(edit self) {
+  claim @parabolas.is_empty() and @load() == 1 and @first_links.size == (old @first_links).size
+
+  @parabolas.clear()
+  @links.truncate(1)
+  @first_links.fill(0)
+}
+
+internal inline fn Candidates.add(edit self, added: Parabolas) {
+  claim @parabolas == old @parabolas + [added]
+    and @links == old @links
+    and @first_links == old @first_links
+  claim every x: Int {
+    every y: Int { @least(x, y) == (old self).least(x, y) }
+  } by {
+    unfold @least(x, y)
+    unfold (old self).least(x, y)
+    if 0 <= x < 16 * @first_links.size {
+      lists_are_kept(old self, self, @first_links[x / 16], x, y)
+    }
+  }
+
+  @parabolas.push(added)
+}
+
+// Has the tile try the parabolas that were added last.
+internal inline fn Candidates.link(edit self, tile: Int) {
+  spec last = (old @parabolas)[(old @parabolas).size - 1]
+  proved require 0 <= tile < @first_links.size and @parabolas.size > 0 and @load() < 1 << 32
+  claim @parabolas == old @parabolas
+    and @load() == (old self).load() + 1
+    and @first_links.size == (old @first_links).size
+  claim every x: Int {
+    every y: Int {
+      @least(x, y)
+        == if 16 * tile <= x < 16 * tile + 16 {
+          min((old self).least(x, y), last.at(x, y))
+        } else {
+          (old self).least(x, y)
+        }
+    }
+  } by {
+    unfold @least(x, y)
+    unfold (old self).least(x, y)
+    unfold least_from(@links, @parabolas, @links.size - 1, x, y)
+    if 0 <= x < 16 * @first_links.size {
+      lists_are_kept(old self, self, (old @first_links)[x / 16], x, y)
+    }
+  }
+
+  next = replace(edit @first_links[tile], u32(@links.size))
+  @links.push(Link { parabolas: u32(@parabolas.size - 1), next })
+}
+
+proof fn lists_are_kept(before: Candidates, after: Candidates, link: Int, x: Int, y: Int) {
+  require before.links.is_prefix_of(after.links), before.parabolas.is_prefix_of(after.parabolas)
+  require 0 <= link < before.links.size
+  decreases link
+  claim least_from(after.links, after.parabolas, link, x, y)
+    == least_from(before.links, before.parabolas, link, x, y)
+
+  unfold least_from(after.links, after.parabolas, link, x, y)
+  unfold least_from(before.links, before.parabolas, link, x, y)
+  if link > 0 { lists_are_kept(before, after, before.links[link].next, x, y) }
+}
