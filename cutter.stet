@@ -5,8 +5,11 @@
 
 pub module
 
+must only panic explicitly
+
 import ./bitmap
 import ./distances { Distances }
+import ./nearest { distance_at, distance_is_least, nearest_pixel, none_is_nearer }
 import ./sweep
 
 pub type Bitmap = bitmap.Bitmap
@@ -17,8 +20,14 @@ pub type BadPicture = bitmap.BadPicture
 // Lettering whose distances have been measured. They serve for any number of cutters.
 pub type Plate { pub readonly lettering: Bitmap, distances: Distances }
   where distances.size == lettering.width * lettering.height
+  claim @lettering.is_in_bits() and @distances.are_of(@lettering)
 
 pub fn Plate.new(take lettering: Bitmap) -> Plate {
+  claim result.lettering.width == lettering.width and result.lettering.height == lettering.height
+  claim every x: Int {
+    every y: Int { result.lettering.has(x, y) == lettering.has(x, y) }
+  }
+
   in_bits = lettering.in_bits()
   distances = Distances.new(in_bits)
   Plate { lettering: in_bits, distances }
@@ -27,11 +36,42 @@ pub fn Plate.new(take lettering: Bitmap) -> Plate {
 // Returns the squared distance in pixels from (x, y) to the nearest material that has to stay. It's
 // 0 on such material, which includes everything outside the bitmap.
 pub fn Plate.squared_distance(self, x: Int, y: Int) -> Int {
-  if @lettering.is_inside(x, y) { @distances.all()[y * @lettering.width + x] } else { 0 }
+  claim result == distance_at(@lettering, x, y)
+
+  // It's what a brute-force search gives: nothing that stays is nearer, and something is that near.
+  claim every u: Int {
+    every v: Int {
+      @lettering.has(u, v) or result <= (x - u) * (x - u) + (y - v) * (y - v)
+    }
+  } by {
+    none_is_nearer(@lettering, x, y, u, v)
+  }
+
+  claim any u: Int {
+    any v: Int {
+      not @lettering.has(u, v) and result == (x - u) * (x - u) + (y - v) * (y - v)
+    }
+  } by {
+    distance_is_least(@lettering, x, y)
+    prove not @lettering.has(nearest_pixel(@lettering, x, y).0, nearest_pixel(@lettering, x, y).1)
+  }
+
+  if not @lettering.is_inside(x, y) { return 0 }
+  proof @distances.has_pixel(@lettering, x, y)
+  @distances.all()[y * @lettering.width + x]
 }
 
 // Returns every pixel's squared distance. That of (x, y) is at `y * width + x`.
-pub fn Plate.squared_distances(self) -> [u32] { @distances.all() }
+pub fn Plate.squared_distances(self) -> [u32] {
+  claim result.size == @lettering.width * @lettering.height
+  claim every y in 0..@lettering.height {
+    every x in 0..@lettering.width { result[y * @lettering.width + x] == @squared_distance(x, y) }
+  } by {
+    @distances.has_pixel(@lettering, x, y)
+  }
+
+  @distances.all()
+}
 
 // A length in any unit, such as pixels or micrometres.
 pub type Length = Int where it > 0

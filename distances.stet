@@ -1,15 +1,23 @@
 // The exact squared distance transform: a pass down the columns, and then one along the rows.
 
+must only panic explicitly
+
 import parallel
-import ./band { Band }
-import ./bitmap { Bitmap }
+import ./band { Band, packed }
+import ./bitmap { Bitmap, band_has_rows }
+import ./bits { bit_at }
 import ./candidates { max_tiled_width }
-import ./gaps { Gaps, Seams }
-import ./nearest { Stacked, corners_serve, has_shape, neighbours_serve, serves }
-import ./parabolas { Envelope }
+import ./gaps { Gaps, Seams, is_gap_row, margin }
+import ./nearest {
+  Stacked, corners_serve, distance_at, distance_is_least, has_shape, neighbours_serve,
+  row_gives_distance, serves,
+}
+import ./parabolas { Envelope, has_margins, lowest_height }
 import ./rows { Rows }
 import ./spans { Spans }
-import ./tiles { Measured, Scene, Tiles, tile_rows }
+import ./tiles { Measured, Scene, Tiles, are_distances, are_rows, tile_rows }
+
+part proofs/distances
 
 // Each pixel's squared distance to the nearest that's clear or outside. They begin after `padding`,
 // and are followed by zeros up to a whole word of pixels.
@@ -20,6 +28,28 @@ internal type Distances {
   values: List<u32>,
   spans: List<Spans>,
 } where values.size == size.round_up(64) + 2 * padding
+
+// The distance of pixel `at`, counting row by row from the start of row `top`.
+internal spec fn distance_of(bitmap: Bitmap, top: Int, at: Int) -> Int {
+  opaque
+
+  if bitmap.width == 0 {
+    0
+  } else {
+    distance_at(bitmap, at % bitmap.width, top + at / bitmap.width)
+  }
+}
+
+internal spec fn Distances.are_of(self, bitmap: Bitmap) -> Bool {
+  opaque
+
+  all = @values[@padding..@values.size - @padding]
+  @size == bitmap.width * bitmap.height
+    and @band_size == bitmap.full_rows() * bitmap.width
+    and @spans.size == bitmap.band_count()
+    and (every at in 0..all.size { all[at] == distance_of(bitmap, 0, at) })
+    and every band in 0..@spans.size { @spans[band].are_of(band_distances(bitmap, band)) }
+}
 
 // Returns the distances row by row.
 internal fn Distances.all(self) -> [u32] { @values[@padding..@padding + @size] }
@@ -34,95 +64,177 @@ internal fn Distances.farther_than(self, band: Int, limit: u32) -> Band {
 const page = 1 << 19
 
 internal fn Distances.new(bitmap: Bitmap) -> Distances {
+  proved require bitmap.is_in_bits()
+  claim result.size == bitmap.width * bitmap.height and result.are_of(bitmap)
+
   // A large list of zeros only takes memory where it's written. Its two ends get small pages, which
   // are much slower to bring in than huge ones, so they're left unused.
+  proof has_few_pixels(bitmap)
   size = bitmap.width * bitmap.height
   padding = if size >= 4 * page { page } else { 0 }
   var values = List.filled(size.round_up(64) + 2 * padding, u32(0))
   edit all = values[padding..padding + size.round_up(64)]
   if padding > 0 { bring_in_pages(bitmap, edit all) }
 
-  lettering: ProofOnly<Bitmap> = proof_only(bitmap)
-  seams = Seams.new(bitmap)
-  spacing = if bitmap.width <= max_tiled_width { tile_rows + 1 } else { 1 }
   band_size = bitmap.band_rows() * bitmap.width
+  spans = measure_bands(bitmap, band_size, edit all)
+  Distances { size, padding, band_size, values, spans }
+}
+
+// Writes the distances over zeros, and returns each band's spans.
+fn measure_bands(bitmap: Bitmap, band_size: Size, edit all: [u32]) -> List<Spans> {
+  proved require bitmap.is_in_bits() and has_sizes(bitmap, band_size, all.size)
+  proved require every at in 0..all.size { all[at] == 0 }
+  claim every at in 0..all.size { all[at] == distance_of(bitmap, 0, at) }
+  claim result.size == bitmap.band_count()
+  claim every band in 0..result.size { result[band].are_of(band_distances(bitmap, band)) }
+
+  seams = Seams.new(bitmap)
   var spans = List.filled(bitmap.band_count(), Spans {})
   parallel.each_index(spans.size, band => {
-    edit part = all.chunk_up_to(band, band_size)
-    if not bitmap.words(band).is_empty() {
-      rows = Rows.new(bitmap, band)
-      measure_band(
-        lettering,
-        band,
-        rows,
-        Gaps.new(lettering, rows, seams, band, spacing),
-        bitmap.width,
-        edit part,
-      )
-      spans[band] = Spans.new(bitmap.words(band), part)
+    invariant every at in band * band_size..all.size { all[at] == 0 }
+    invariant every at in 0..min(band * band_size, all.size) {
+      all[at] == distance_of(bitmap, 0, at)
     }
+
+    invariant every done in 0..band { spans[done].are_of(band_distances(bitmap, done)) }
+
+    proof has_chunk(bitmap, band_size, all.size, band)
+    spans[band] = measure_band(bitmap, seams, band, edit all.chunk_up_to(band, band_size))
   })
 
-  Distances { size, padding, band_size, values, spans }
+  proof {
+    unfold has_sizes(bitmap, band_size, all.size)
+    has_all_bands(bitmap)
+  }
+
+  spans
 }
 
 // Writes to each page that will be needed. Otherwise two cores whose bands share a page would often
 // reach it together, and the system would clear one for each.
 fn bring_in_pages(bitmap: Bitmap, edit distances: [u32]) {
+  require bitmap.width > 0
+  proved require bitmap.is_in_bits() and every at in 0..distances.size { distances[at] == 0 }
+  claim every at in 0..distances.size { distances[at] == 0 }
+
   band_size = bitmap.band_rows() * bitmap.width
   distances.parallel_chunks(page, (start, edit part) => {
-    for band in start / band_size..(start + part.size).ceil_div(band_size) {
+    for band in start / band_size
+        ..min((start + part.size).ceil_div(band_size), bitmap.band_count()) {
       if not bitmap.words(band).is_empty() { part[part.size / 2] = 0 }
     }
   })
 }
 
-// Measures the key rows from their envelopes, and the rows between them in tiles.
-fn measure_band(
-  bitmap: ProofOnly<Bitmap>,
-  band: Int,
-  rows: Rows,
-  gaps: Gaps,
-  width: Int,
-  edit distances: [u32],
-) {
-  envelopes = stack_keys(bitmap, proof_only(bitmap.top(band)), gaps)
-  for key, envelope in envelopes {
-    envelope.measure(gaps.row(key), edit distances.chunk(gaps.y(key), width))
+// Writes a band's distances over zeros, and returns their spans.
+fn measure_band(bitmap: Bitmap, seams: Seams, band: Int, edit distances: [u32]) -> Spans {
+  spec top = bitmap.top(band)
+  spec wanted = band_distances(bitmap, band)
+  require 0 <= band < bitmap.band_count()
+  proved require bitmap.is_in_bits() and seams.are_of(bitmap) and distances.size == wanted.size
+  proved require every at in 0..distances.size { distances[at] == 0 }
+  claim distances == wanted and result.are_of(wanted)
+
+  proof is_zero_where_clear(bitmap, band, bitmap.words(band))
+  if bitmap.words(band).is_empty() { return Spans {} }
+
+  rows = Rows.new(bitmap, band)
+  spacing = if bitmap.width <= max_tiled_width { tile_rows + 1 } else { 1 }
+  gaps = Gaps.new(proof_only(bitmap), rows, seams, band, spacing)
+  envelopes = stack_keys(proof_only(bitmap), proof_only(top), gaps)
+  measure_keys(bitmap, proof_only(top), gaps, envelopes, edit distances)
+  if gaps.keys < rows.count {
+    proof unfold are_rows(rows.words, bitmap, top, rows.count)
+    measure_between(bitmap, proof_only(top), rows, gaps, envelopes, edit distances)
   }
 
-  if gaps.keys == rows.count { return }
-  var tiles = Tiles.new(width)
-  for key in 1..gaps.keys {
-    (top, bottom) = (gaps.y(key - 1), gaps.y(key))
-    if bottom - top < 2 { continue }
-    spec scene = Scene { bitmap, above: bitmap.top(band) + top, below: bitmap.top(band) + bottom }
-    tiles.gather(
-      proof_only(scene),
-      rows,
-      Measured.new(gaps, envelopes, key - 1, distances.chunk(top, width)),
-      Measured.new(gaps, envelopes, key, distances.chunk(bottom, width)),
+  proof is_finished(bitmap, band, gaps, distances)
+  Spans.new(bitmap.words(band), distances)
+}
+
+// Measures the key rows from their envelopes.
+fn measure_keys(
+  bitmap: Bitmap,
+  top: ProofOnly<Int>,
+  gaps: Gaps,
+  envelopes: [Envelope],
+  edit distances: [u32],
+) {
+  proved require are_stacked(bitmap, top, gaps, envelopes) and bitmap.width > 0
+  proved require distances.size >= (gaps.last_row + 1) * bitmap.width
+    and distances.all(distance => distance == 0)
+  claim has_progress(bitmap, top, gaps, distances, gaps.last_row + 1, 0)
+
+  for key, envelope in envelopes {
+    invariant has_progress(
+      bitmap,
+      top,
+      gaps,
+      distances,
+      if key == 0 { 0 } else { gaps.y(key - 1) + 1 },
+      0,
     )
 
-    tiles.measure(
-      proof_only(scene),
-      bottom - top - 1,
-      edit distances[(top + 1) * width..bottom * width],
-    )
+    spec before = distances
+    proof starts_key(bitmap, top, gaps, envelope, distances, key)
+    envelope.measure(gaps.row(key), edit distances.chunk(gaps.y(key), bitmap.width))
+    proof ends_key(bitmap, top, gaps, before, distances, key)
   }
 }
 
-spec fn is_stacked(bitmap: Bitmap, top: Int, gaps: Gaps, envelopes: [Envelope], key: Int) -> Bool {
-  0 <= key < gaps.keys
-    and key < envelopes.size
-    and serves(envelopes[key], gaps.row(key), bitmap, top + gaps.y(key))
+// Measures the rows between the key rows, in tiles.
+fn measure_between(
+  bitmap: Bitmap,
+  top: ProofOnly<Int>,
+  rows: Rows,
+  gaps: Gaps,
+  envelopes: [Envelope],
+  edit distances: [u32],
+) {
+  proved require are_stacked(bitmap, top, gaps, envelopes) and 0 < bitmap.width <= max_tiled_width
+  proved require rows.count == gaps.last_row + 1
+    and rows.strips == bitmap.width / 64 + 1
+    and are_rows(rows.words, bitmap, top, rows.count)
+  proved require distances.size >= rows.count * bitmap.width
+    and has_progress(bitmap, top, gaps, distances, rows.count, 0)
+  claim has_progress(bitmap, top, gaps, distances, rows.count, gaps.last_row)
+
+  width = bitmap.width
+  var tiles = Tiles.new(width)
+  for key in 1..gaps.keys {
+    invariant tiles.width == width
+      and has_progress(bitmap, top, gaps, distances, rows.count, gaps.y(key - 1))
+
+    (above, below) = (gaps.y(key - 1), gaps.y(key))
+    spec before = distances
+    proof starts_tiles(bitmap, top, gaps, distances, key)
+    if below - above >= 2 {
+      spec scene = Scene { bitmap, above: top + above, below: top + below }
+      prove is_stacked(bitmap, top, gaps, envelopes, key - 1)
+        and is_stacked(bitmap, top, gaps, envelopes, key)
+      tiles.gather(
+        proof_only(scene),
+        rows,
+        Measured.new(gaps, envelopes, key - 1, distances.chunk(above, width)),
+        Measured.new(gaps, envelopes, key, distances.chunk(below, width)),
+      )
+
+      tiles.measure(
+        proof_only(scene),
+        below - above - 1,
+        edit distances[(above + 1) * width..below * width],
+      )
+    }
+
+    proof ends_tiles(bitmap, top, gaps, before, distances, key)
+  }
 }
 
 // Returns the envelope of each key row, in a band that begins at row `top`.
 fn stack_keys(bitmap: ProofOnly<Bitmap>, top: ProofOnly<Int>, gaps: Gaps) -> List<Envelope> {
   proved require gaps.are_of(bitmap, top) and 0 <= top and top + gaps.last_row < bitmap.height
-  claim result.size == gaps.keys
-  claim every key in 0..gaps.keys { is_stacked(bitmap, top, gaps, result, key) }
+  claim are_stacked(bitmap, top, gaps, result)
 
   last = gaps.keys - 1
   var envelopes = List.filled(gaps.keys, Envelope {})

@@ -1,0 +1,385 @@
+// Why the bands' rows, each written in its turn, add up to the distances of the whole bitmap.
+
+part of distances
+
+spec fn is_stacked(bitmap: Bitmap, top: Int, gaps: Gaps, envelopes: [Envelope], key: Int) -> Bool {
+  0 <= key < gaps.keys
+    and key < envelopes.size
+    and serves(envelopes[key], gaps.row(key), bitmap, top + gaps.y(key))
+}
+
+spec fn are_stacked(bitmap: Bitmap, top: Int, gaps: Gaps, envelopes: [Envelope]) -> Bool {
+  0 <= top
+    and top + gaps.last_row < bitmap.height
+    and envelopes.size == gaps.keys
+    and every key in 0..gaps.keys { is_stacked(bitmap, top, gaps, envelopes, key) }
+}
+
+spec fn band_pixels(bitmap: Bitmap, band: Int) -> Int {
+  (bitmap.bottom(band) - bitmap.top(band)) * bitmap.width
+}
+
+// A band's distances, with zeros up to a whole word of pixels.
+spec fn band_distances(bitmap: Bitmap, band: Int) -> [u32] {
+  opaque
+
+  claim result.size == (max(band_pixels(bitmap, band), 0) + 63) / 64 * 64
+  claim every at in 0..result.size { result[at] == distance_of(bitmap, bitmap.top(band), at) } by {
+    fits_in_32_bits(bitmap, bitmap.top(band), at)
+  }
+
+  range_list(0, (max(band_pixels(bitmap, band), 0) + 63) / 64 * 64).map(at => {
+    u32(distance_of(bitmap, bitmap.top(band), at).clamp(0, (1 << 32) - 1))
+  })
+}
+
+proof fn fits_in_32_bits(bitmap: Bitmap, top: Int, at: Int) {
+  claim 0 <= distance_of(bitmap, top, at) < 1 << 32
+
+  unfold distance_of(bitmap, top, at)
+  if bitmap.width > 0 {
+    distance_is_least(bitmap, at % bitmap.width, top + at / bitmap.width)
+  }
+}
+
+proof fn distance_of_pixel(bitmap: Bitmap, top: Int, x: Int, y: Int) {
+  require 0 <= x < bitmap.width, 0 <= y
+  claim distance_of(bitmap, top, y * bitmap.width + x) == distance_at(bitmap, x, top + y)
+
+  unfold distance_of(bitmap, top, y * bitmap.width + x)
+  index_splits(y, x, bitmap.width)
+}
+
+internal proof fn Distances.has_pixel(self, bitmap: Bitmap, x: Int, y: Int) {
+  require @are_of(bitmap), 0 <= x < bitmap.width, 0 <= y < bitmap.height
+  claim 0 <= y * bitmap.width + x < @size
+    and @all()[y * bitmap.width + x] == distance_at(bitmap, x, y)
+
+  unfold @are_of(bitmap)
+  distance_of_pixel(bitmap, 0, x, y)
+}
+
+proof fn counts_from_row(bitmap: Bitmap, top: Int, rows: Int, at: Int) {
+  require bitmap.width > 0, rows >= 0, at >= 0
+  claim distance_of(bitmap, top, rows * bitmap.width + at) == distance_of(bitmap, top + rows, at)
+
+  unfold distance_of(bitmap, top + rows, at)
+  distance_of_pixel(bitmap, top, at % bitmap.width, rows + at / bitmap.width)
+}
+
+proof fn has_few_pixels(bitmap: Bitmap) {
+  claim 0 <= bitmap.width * bitmap.height <= 131_070 << 31
+  claim 0 <= bitmap.full_rows() * bitmap.width <= 1 << 44
+
+  cases bitmap.width <= bitmap.height
+}
+
+// A band's distances are a chunk of the whole bitmap's.
+proof fn has_band(bitmap: Bitmap, band: Int) {
+  spec band_size = bitmap.full_rows() * bitmap.width
+  spec (start, size) = (band * band_size, (bitmap.width * bitmap.height + 63) / 64 * 64)
+  spec wanted = band_distances(bitmap, band)
+
+  require 0 <= band < bitmap.band_count()
+
+  claim band <= start < size and wanted.size == min(band_size, size - start)
+  claim every at in start..start + wanted.size {
+    distance_of(bitmap, 0, at) == wanted[at - start]
+  } by {
+    band_has_rows(bitmap, band)
+    counts_from_row(bitmap, 0, bitmap.top(band), at - start)
+  }
+
+  band_has_rows(bitmap, band)
+  sixty_fourth = bitmap.full_rows() / 64 * bitmap.width
+  prove band_size == 64 * sixty_fourth and sixty_fourth > 0
+  prove start == 64 * (band * sixty_fourth) and start == bitmap.top(band) * bitmap.width
+  prove band_pixels(bitmap, band) == min(band_size, bitmap.width * bitmap.height - start) > 0
+}
+
+// These are the sizes of a whole band's distances, and of all the bands'.
+spec fn has_sizes(bitmap: Bitmap, band_size: Int, size: Int) -> Bool {
+  opaque
+
+  band_size == bitmap.full_rows() * bitmap.width
+    and size == (bitmap.width * bitmap.height + 63) / 64 * 64
+}
+
+proof fn has_chunk(bitmap: Bitmap, band_size: Int, size: Int, band: Int) {
+  spec (start, wanted) = (band * band_size, band_distances(bitmap, band))
+
+  require has_sizes(bitmap, band_size, size), 0 <= band < bitmap.band_count()
+
+  claim band <= start < size and wanted.size == min(band_size, size - start)
+  claim every at in start..start + wanted.size { distance_of(bitmap, 0, at) == wanted[at - start] }
+
+  unfold has_sizes(bitmap, band_size, size)
+  has_band(bitmap, band)
+}
+
+proof fn has_all_bands(bitmap: Bitmap) {
+  spec (count, band_size) = (bitmap.band_count(), bitmap.full_rows() * bitmap.width)
+  claim count * band_size >= (bitmap.width * bitmap.height + 63) / 64 * 64
+
+  band_has_rows(bitmap, count)
+  sixty_fourth = bitmap.full_rows() / 64 * bitmap.width
+  prove band_size == 64 * sixty_fourth
+  prove count * band_size == 64 * (count * sixty_fourth)
+    and count * band_size == bitmap.top(count) * bitmap.width
+  prove bitmap.top(count) * bitmap.width >= bitmap.height * bitmap.width
+}
+
+// Only the last band has spare pixels in its last word, and they're past the bitmap.
+proof fn spare_pixels_are_zero(bitmap: Bitmap, band: Int, at: Int) {
+  spec rows = bitmap.bottom(band) - bitmap.top(band)
+
+  require 0 <= band < bitmap.band_count(), 0 <= at < band_distances(bitmap, band).size
+
+  claim bitmap.width > 0
+    and (at / bitmap.width < rows or distance_of(bitmap, bitmap.top(band), at) == 0)
+
+  band_has_rows(bitmap, band)
+  has_band(bitmap, band)
+  quotient_bound(at, bitmap.width, bitmap.full_rows())
+  unfold distance_of(bitmap, bitmap.top(band), at)
+}
+
+proof fn is_zero_where_clear(bitmap: Bitmap, band: Int, words: [u64]) {
+  spec wanted = band_distances(bitmap, band)
+
+  require 0 <= band < bitmap.band_count()
+  require every y in bitmap.top(band)..bitmap.bottom(band) {
+    every x in 0..bitmap.width {
+      bitmap.pixel(x, y) == packed(words, bitmap.width, x, y - bitmap.top(band))
+    }
+  }
+
+  claim every at in 0..wanted.size { bit_at(words, at) or wanted[at] == 0 } by {
+    spare_pixels_are_zero(bitmap, band, at)
+    unfold distance_of(bitmap, bitmap.top(band), at)
+    prove bitmap.pixel(at % bitmap.width, bitmap.top(band) + at / bitmap.width)
+    prove packed(words, bitmap.width, at % bitmap.width, at / bitmap.width)
+  }
+}
+
+spec fn is_key(gaps: Gaps, y: Int) -> Bool { y == gaps.last_row or gaps.spacing == 1 or y % 8 == 0 }
+
+// The key rows before `keys_end` are measured, and so are all the rows before `rows_end`. The rest
+// are still 0.
+spec fn has_progress(
+  bitmap: Bitmap,
+  top: Int,
+  gaps: Gaps,
+  distances: [u32],
+  keys_end: Int,
+  rows_end: Int,
+) -> Bool {
+  opaque
+
+  bitmap.width > 0 and every at in 0..distances.size {
+    y = at / bitmap.width
+    distances[at]
+      == if y < rows_end or y < keys_end and is_key(gaps, y) {
+        distance_of(bitmap, top, at)
+      } else {
+        0
+      }
+  }
+}
+
+proof fn is_in_rows(at: Int, width: Int, from: Int, to: Int) {
+  require at >= 0, width > 0
+  claim (from * width <= at < to * width) == (from <= at / width < to)
+
+  quotient_bound(at, width, from)
+  quotient_bound(at, width, to)
+}
+
+proof fn starts_key(
+  bitmap: Bitmap,
+  top: Int,
+  gaps: Gaps,
+  envelope: Envelope,
+  distances: [u32],
+  key: Int,
+) {
+  spec (y, width) = (gaps.y(key), bitmap.width)
+
+  require 0 <= key < gaps.keys, width > 0, distances.size >= (gaps.last_row + 1) * width
+  require serves(envelope, gaps.row(key), bitmap, top + y)
+  require has_progress(
+    bitmap,
+    top,
+    gaps,
+    distances,
+    if key == 0 { 0 } else { gaps.y(key - 1) + 1 },
+    0,
+  )
+
+  claim 0 <= y * width
+    and y * width + width <= distances.size
+    and is_gap_row(gaps.row(key), bitmap, top + y)
+  claim has_margins(gaps.row(key), width)
+    and envelope.is_of(gaps.row(key))
+    and envelope.is_complete(gaps.row(key), width)
+  claim every at in y * width..y * width + width { distances[at] == 0 } by {
+    unfold has_progress(
+      bitmap,
+      top,
+      gaps,
+      distances,
+      if key == 0 { 0 } else { gaps.y(key - 1) + 1 },
+      0,
+    )
+    is_in_rows(at, width, y, y + 1)
+  }
+
+  unfold serves(envelope, gaps.row(key), bitmap, top + y)
+  has_shape(gaps.row(key), bitmap, top + y)
+}
+
+proof fn ends_key(bitmap: Bitmap, top: Int, gaps: Gaps, before: [u32], after: [u32], key: Int) {
+  spec (y, width) = (gaps.y(key), bitmap.width)
+
+  require 0 <= key < gaps.keys,
+    width > 0,
+    after.size == before.size,
+    is_gap_row(gaps.row(key), bitmap, top + y)
+  require has_progress(bitmap, top, gaps, before, if key == 0 { 0 } else { gaps.y(key - 1) + 1 }, 0)
+  require every at in 0..after.size {
+    after[at]
+      == if y * width <= at < y * width + width {
+        lowest_height(gaps.row(key), margin + at - y * width)
+      } else {
+        before[at]
+      }
+  }
+
+  claim has_progress(bitmap, top, gaps, after, y + 1, 0)
+
+  prove every at in 0..after.size {
+    after[at]
+      == if at / width < y + 1 and is_key(gaps, at / width) {
+        distance_of(bitmap, top, at)
+      } else {
+        0
+      }
+  } by {
+    unfold has_progress(
+      bitmap,
+      top,
+      gaps,
+      before,
+      if key == 0 { 0 } else { gaps.y(key - 1) + 1 },
+      0,
+    )
+    is_in_rows(at, width, y, y + 1)
+    if at / width == y {
+      row_gives_distance(gaps.row(key), bitmap, at - y * width, top + y)
+      distance_of_pixel(bitmap, top, at - y * width, y)
+    }
+
+    cases gaps.spacing == 1
+  }
+}
+
+proof fn has_key_row(
+  bitmap: Bitmap,
+  top: Int,
+  gaps: Gaps,
+  distances: [u32],
+  rows_end: Int,
+  key: Int,
+) {
+  spec (y, width) = (gaps.y(key), bitmap.width)
+
+  require 0 <= key < gaps.keys, width > 0, distances.size >= (gaps.last_row + 1) * width
+  require has_progress(bitmap, top, gaps, distances, gaps.last_row + 1, rows_end)
+
+  claim 0 <= y * width and y * width + width <= distances.size
+  claim are_distances(distances[y * width..y * width + width], bitmap, top + y)
+
+  prove is_key(gaps, y) by { cases gaps.spacing == 1 }
+  prove every x in 0..width { distances[y * width + x] == distance_at(bitmap, x, top + y) } by {
+    unfold has_progress(bitmap, top, gaps, distances, gaps.last_row + 1, rows_end)
+    index_splits(y, x, width)
+    distance_of_pixel(bitmap, top, x, y)
+  }
+}
+
+proof fn starts_tiles(bitmap: Bitmap, top: Int, gaps: Gaps, distances: [u32], key: Int) {
+  spec (above, below, width) = (gaps.y(key - 1), gaps.y(key), bitmap.width)
+
+  require 1 <= key < gaps.keys, width > 0, distances.size >= (gaps.last_row + 1) * width
+  require has_progress(bitmap, top, gaps, distances, gaps.last_row + 1, above)
+
+  claim 0 <= above < below <= above + 8
+    and 0 <= above * width
+    and (above + 1) * width <= below * width
+    and below * width + width <= distances.size
+  claim are_distances(distances[above * width..above * width + width], bitmap, top + above)
+  claim are_distances(distances[below * width..below * width + width], bitmap, top + below)
+  claim every at in (above + 1) * width..below * width { distances[at] == 0 } by {
+    unfold has_progress(bitmap, top, gaps, distances, gaps.last_row + 1, above)
+    is_in_rows(at, width, above + 1, below)
+    cases gaps.spacing == 1
+  }
+
+  has_key_row(bitmap, top, gaps, distances, above, key - 1)
+  has_key_row(bitmap, top, gaps, distances, above, key)
+  prove above < below <= above + 8 by { cases gaps.spacing == 1 }
+}
+
+proof fn ends_tiles(bitmap: Bitmap, top: Int, gaps: Gaps, before: [u32], after: [u32], key: Int) {
+  spec (above, below, width) = (gaps.y(key - 1), gaps.y(key), bitmap.width)
+  spec start = (above + 1) * width
+
+  require 1 <= key < gaps.keys, width > 0, after.size == before.size
+  require has_progress(bitmap, top, gaps, before, gaps.last_row + 1, above)
+  require every at in 0..after.size {
+    after[at]
+      == if start <= at < below * width {
+        distance_at(bitmap, (at - start) % width, top + above + 1 + (at - start) / width)
+      } else {
+        before[at]
+      }
+  }
+
+  claim has_progress(bitmap, top, gaps, after, gaps.last_row + 1, below)
+
+  prove is_key(gaps, above) and above < below by { cases gaps.spacing == 1 }
+  prove every at in 0..after.size {
+    y = at / width
+    after[at]
+      == if y < below or y < gaps.last_row + 1 and is_key(gaps, y) {
+        distance_of(bitmap, top, at)
+      } else {
+        0
+      }
+  } by {
+    unfold has_progress(bitmap, top, gaps, before, gaps.last_row + 1, above)
+    is_in_rows(at, width, above + 1, below)
+    if start <= at {
+      counts_from_row(bitmap, top, above + 1, at - start)
+      unfold distance_of(bitmap, top + above + 1, at - start)
+    }
+  }
+}
+
+proof fn is_finished(bitmap: Bitmap, band: Int, gaps: Gaps, distances: [u32]) {
+  spec (top, wanted) = (bitmap.top(band), band_distances(bitmap, band))
+  spec rows_end = if gaps.keys <= gaps.last_row { gaps.last_row } else { 0 }
+
+  require 0 <= band < bitmap.band_count(),
+    distances.size == wanted.size,
+    gaps.last_row + 1 == bitmap.bottom(band) - top
+  require has_progress(bitmap, top, gaps, distances, gaps.last_row + 1, rows_end)
+
+  claim distances == wanted
+
+  prove every at in 0..wanted.size { distances[at] == wanted[at] } by {
+    unfold has_progress(bitmap, top, gaps, distances, gaps.last_row + 1, rows_end)
+    spare_pixels_are_zero(bitmap, band, at)
+    cases gaps.spacing == 1
+  }
+}
