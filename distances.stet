@@ -55,8 +55,24 @@ internal spec fn Distances.are_of(self, bitmap: Bitmap) -> Bool {
 internal fn Distances.all(self) -> [u32] { @values[@padding..@padding + @size] }
 
 // Returns the pixels of a band whose squared distance is more than `limit`.
-internal fn Distances.farther_than(self, band: Int, limit: u32) -> Band {
+internal fn Distances.farther_than(self, bitmap: ProofOnly<Bitmap>, band: Int, limit: u32) -> Band {
+  proved require @are_of(bitmap) and 0 <= band < bitmap.band_count()
+  claim bitmap.fits(band, result) and result is not :runs(_)
+  claim every y in 0..bitmap.bottom(band) - bitmap.top(band) {
+    every x in 0..bitmap.width {
+      result.pixel(bitmap.width, x, y) == (distance_at(bitmap, x, bitmap.top(band) + y) > limit)
+    }
+  } by {
+    distance_of_pixel(bitmap, bitmap.top(band), x, y)
+  }
+
+  proof {
+    unfold @are_of(bitmap)
+    has_band(bitmap, band)
+  }
+
   part = @values[@padding..@values.size - @padding].chunk_up_to(band, @band_size)
+  prove part == band_distances(bitmap, band) and part.size <= 1 << 40
   Band.of(@spans[band].farther_than(part, limit))
 }
 

@@ -4,7 +4,7 @@
 must only panic explicitly
 
 import masks
-import ./bits { set_bits }
+import ./bits { bit_at, set_bits }
 
 // The least and greatest distance in each of a band's blocks, in whole pixels and at most 255.
 // Blocks past the band's end, up to a multiple of 64, are clear.
@@ -223,30 +223,101 @@ proof fn roots_grow(a: u32, b: u32) {
 
 // Returns words with a bit for each of the band's squared distances that's more than `limit`.
 internal simd fn Spans.farther_than(self, distances: [u32], limit: u32) -> List<u64> {
+  proved require @are_of(distances) and distances.size <= 1 << 40
+  claim result.is_empty() or 64 * result.size == distances.size
+  claim every at in 0..distances.size { bit_at(result, at) == (distances[at] > limit) }
+
   root = u8(min(limit.isqrt(), 255))
+  proof {
+    unfold root_of(limit)
+    @settle(distances, limit)
+  }
+
   if not @most.any(most => most >= root) { return [] }
 
   var words = List.filled(@least.size / 4, u64(0)), unsure = List.filled(@least.size / 64, u64(0))
-  for group, edit blocks in unsure {
+  for group in 0..unsure.size {
+    invariant every block in 0..64 * group {
+      bit_at(unsure, block) == (@least[block] <= root and @most[block] >= max(root, 1))
+    }
+
+    invariant every at in 0..1024 * group { bit_at(words, at) == (@least[at / 16] > root) }
+
     (least, most) = (@least.chunk(group, 64), @most.chunk(group, 64))
     farther = masks.bitmask_x64(k => least[k] > root)
-    blocks = masks.bitmask_x64(k => most[k] >= max(root, 1)) & ~farther
+    unsure[group] = masks.bitmask_x64(k => most[k] >= max(root, 1)) & ~farther
     edit part = words.chunk(group, 16)
-    for k in 0..16 {
-      bits = farther >> (4 * k)
-      for block in 0..4 {
-        part[k] |= if (bits & (1 << block)) != 0 { u64(0xffff) << (16 * block) } else { 0 }
-      }
+    for k in 0..16 { part[k] = whole_blocks(farther >> (4 * k)) }
+    prove every at in 1024 * group..1024 * group + 1024 {
+      bit_at(words, at) == has_bit(farther, at / 16 - 64 * group)
+    } by {
+      prove has_bit(farther >> (4 * (at / 64 - 16 * group)), at % 64 / 16)
+        == has_bit(farther, at / 16 - 64 * group)
     }
   }
 
   blocks = set_bits(unsure)
   for i, block in blocks {
-    distances.prefetch(16 * Int(blocks[min(i + 24, blocks.size - 1)]))
+    invariant every at in 0..distances.size {
+      bit_at(words, at)
+        == (@least[at / 16] > root or blocks[..i].has(at / 16) and distances[at] > limit)
+    }
+
+    distances.prefetch(16 * blocks[min(i + 24, blocks.size - 1)])
     part = distances.chunk(block, 16)
-    words[block >> 2] |= u64(masks.bitmask_x16(k => part[k] > limit)) << (16 * (Int(block) & 3))
+    add_block(block, masks.bitmask_x16(k => part[k] > limit), edit words)
   }
 
   words.truncate(distances.size / 64)
   words
+}
+
+// Returns a word with all of a block's pixels set, for each of the first four bits that's set.
+inline fn whole_blocks(bits: u64) -> u64 {
+  claim every k in 0..64 { has_bit(result, k) == has_bit(bits, k / 16) }
+
+  var word = u64(0)
+  for block in 0..4 {
+    word |= if (bits & (1 << block)) != 0 { u64(0xffff) << (16 * block) } else { 0 }
+  }
+
+  word
+}
+
+inline fn add_block(block: Int, pixels: u16, edit words: [u64]) {
+  proved require 0 <= block < 4 * words.size
+  claim every at in 0..64 * words.size {
+    bit_at(words, at) == (bit_at(old words, at) or at / 16 == block and has_bit(pixels, at % 16))
+  }
+
+  words[block >> 2] |= u64(pixels) << (16 * (block & 3))
+}
+
+// A block whose span is all on one side of the limit's root needn't be read.
+proof fn Spans.settle(self, distances: [u32], limit: u32) {
+  require @are_of(distances)
+  claim @least.size == 0 or every at in 0..distances.size {
+    if distances[at] > limit {
+      @most[at / 16] >= max(root_of(limit), 1)
+    } else {
+      @least[at / 16] <= root_of(limit)
+    }
+  }
+
+  if @least.size > 0 {
+    prove every at in 0..distances.size {
+      if distances[at] > limit {
+        @most[at / 16] >= max(root_of(limit), 1)
+      } else {
+        @least[at / 16] <= root_of(limit)
+      }
+    } by {
+      prove has_span(@least, @most, distances, at)
+      if distances[at] > limit {
+        roots_grow(limit, distances[at])
+      } else {
+        roots_grow(distances[at], limit)
+      }
+    }
+  }
 }

@@ -72,9 +72,10 @@ fn cut_with<T: Cover>(lettering: Bitmap, distances: Distances, cutter: Cutter<T>
   (width, count) = (lettering.width, lettering.band_count())
   var centres = List.filled(count, Band.blank), borders = List.filled(count, Borders<T> {})
   var unswept = List.filled(count, List<u64>())
+  bitmap: ProofOnly<Bitmap> = proof_only(lettering)
   parallel.each_index(count, band => {
     if lettering.band(band) is not :blank {
-      found = distances.farther_than(band, cutter.reach)
+      found = distances.farther_than(bitmap, band, cutter.reach)
       var rows = Rows.new(lettering, band)
       if found is :bits(words) {
         borders[band] = sweep_band(Rows.unpack(words, width, rows.count), cutter, edit rows)
