@@ -12,23 +12,32 @@ import masks
 import parallel
 import ./band { Band }
 import ./bitmap { Bitmap }
-import ./bits { each_run, is_bit_set, words_for }
+import ./bits { bit_at, find_bit, is_bit_set, is_rest_of, words_for }
+import ./covers { Job, cover_at, cover_has_ends, nearer_covers_more, rows_past }
 import ./distances { Distances }
-import ./rows { Rows }
+import ./rows { Rows, StripCount, padded }
+
+part proofs/sweep
 
 // A number of rows, in the narrowest type that the cutter allows.
 trait Cover: Number + Plain {
+  most() -> Int
   of(rows: Int) -> Self
+  rows(self) -> Int
   less(self, rows: Self) -> Self
 }
 
 u8 is Cover {
-  fn of(rows: Int) -> u8 { u8(rows) }
+  fn most() -> Int { 255 }
+  inline fn of(rows: Int) -> u8 { u8(rows) }
+  fn rows(self) -> Int { self }
   fn less(self, rows: u8) -> u8 { @saturating_sub(rows) }
 }
 
 u16 is Cover {
-  fn of(rows: Int) -> u16 { u16(rows) }
+  fn most() -> Int { 65_535 }
+  inline fn of(rows: Int) -> u16 { u16(rows) }
+  fn rows(self) -> Int { self }
   fn less(self, rows: u16) -> u16 { @saturating_sub(rows) }
 }
 
@@ -39,6 +48,8 @@ internal data Outcome { centres: Bitmap, swept: Bitmap, missed: Bitmap }
 
 // Tries a cutter that covers the pixels within a squared distance of `reach` from its centre.
 internal fn cut(lettering: Bitmap, distances: Distances, reach: u32) -> Outcome {
+  require reach < 65_535 * 65_535
+
   if reach.isqrt() <= max_small_radius {
     cut_with(lettering, distances, Cutter<u8>.new(reach))
   } else {
@@ -49,14 +60,34 @@ internal fn cut(lettering: Bitmap, distances: Distances, reach: u32) -> Outcome 
 // `covers[middle + offset]` is the cover of a pixel at that offset from a centre in its row. They
 // go on far enough for a word of pixels that's just out of reach.
 type Cutter<T: Cover> { reach: u32, radius: u16, middle: Size, covers: List<T> }
+  where middle == max(Int(radius), max_small_radius) + 65 and covers.size == 2 * middle + 1
+  claim @radius == @reach.isqrt() and @radius < T.most() and is_table(@covers, @reach, @middle)
 
 fn Cutter.new(reach: u32) -> Cutter<T> {
+  proved require reach.isqrt() < T.most()
+  claim result.reach == reach
+
   radius = u16(reach.isqrt())
   middle = max(Int(radius), max_small_radius) + 65
   var covers = List<T>.filled(2 * middle + 1, 0)
-  for offset in 0..=Int(radius) {
+  for offset in 0..Int(radius) + 1 {
+    invariant every at in 0..covers.size {
+      covers[at].rows()
+        == if -offset < at - middle < offset { cover_at(reach, at - middle) } else { 0 }
+    }
+
+    proof {
+      cover_has_ends(reach, offset)
+      unfold cover_at(reach, offset)
+      unfold cover_at(reach, -offset)
+    }
+
     cover = T.of((Int(reach) - offset * offset).isqrt() + 1)
     (covers[middle - offset], covers[middle + offset]) = (cover, cover)
+  }
+
+  prove every at in 0..covers.size { covers[at].rows() == cover_at(reach, at - middle) } by {
+    cover_has_ends(reach, at - middle)
   }
 
   Cutter { reach, radius, middle, covers }
@@ -78,7 +109,12 @@ fn cut_with<T: Cover>(lettering: Bitmap, distances: Distances, cutter: Cutter<T>
       found = distances.farther_than(bitmap, band, cutter.reach)
       var rows = Rows.new(lettering, band)
       if found is :bits(words) {
-        borders[band] = sweep_band(Rows.unpack(words, width, rows.count), cutter, edit rows)
+        borders[band] = sweep_band(
+          patch_of(bitmap, cutter.reach, band),
+          Rows.unpack(words, width, rows.count),
+          cutter,
+          edit rows,
+        )
       }
 
       centres[band] = found
@@ -112,39 +148,96 @@ fn cut_with<T: Cover>(lettering: Bitmap, distances: Distances, cutter: Cutter<T>
   }
 }
 
+fn patch_of(lettering: ProofOnly<Bitmap>, reach: u32, band: Int) -> ProofOnly<Patch> {
+  claim identical(result, Patch.of(Job { lettering, reach }, band))
+
+  proof_only(Patch.of(Job { lettering, reach }, band))
+}
+
 // Clears what the band's own centres sweep.
-simd fn sweep_band<T: Cover>(centres: Rows, cutter: Cutter<T>, edit unswept: Rows) -> Borders<T> {
+simd fn sweep_band<T: Cover>(
+  patch: ProofOnly<Patch>,
+  centres: Rows,
+  cutter: Cutter<T>,
+  edit unswept: Rows,
+) -> Borders<T> {
+  proved require patch.job.reach == cutter.reach and patch.fits(centres) and patch.fits(unswept)
+  proved require patch.has_centres(centres.words) and patch.has_lettering(unswept.words)
+  claim patch.fits(unswept)
+    and patch.is_swept_within(unswept.words, patch.strips())
+    and result.are_of(patch)
+
   words = centres.words[..]
   if cutter.radius <= max_small_radius {
-    sweep_strips(words, cutter.covers, max_small_radius + 65, edit unswept, i => {
-      before = if i > 0 { words[i - 1] } else { 0 }
-      after = if i + 1 < words.size { words[i + 1] } else { 0 }
-      (before.leading_zeros(), after.trailing_zeros())
-    })
+    sweep_strips(
+      patch,
+      words,
+      Reach { table: cutter.covers, middle: max_small_radius + 65, gaps: [] },
+      true,
+      edit unswept,
+    )
   } else {
     gaps = gaps_to_centres(words, cutter.radius)
-    sweep_strips(words, cutter.covers, cutter.middle, edit unswept, i => {
-      (Int(gaps[i].0), Int(gaps[i].1))
-    })
+    sweep_strips(
+      patch,
+      words,
+      Reach { table: cutter.covers, middle: cutter.middle, gaps },
+      false,
+      edit unswept,
+    )
   }
 }
+
+// A cutter's table of covers, and the gaps from each word to the centres on either side. A small
+// cutter has no list of those, since the next words show them.
+type Reach<T: Cover> { table: [T], middle: Size, gaps: [(u16, u16)] }
 
 // Returns for each word how many pixels lie between it and the nearest centre before it, and after
 // it. It stops counting at the radius, where a centre is out of reach.
 fn gaps_to_centres(words: [u64], radius: u16) -> List<(u16, u16)> {
+  claim result.size == words.size
+  claim every i in 0..words.size {
+    is_gap_before(words, i, result[i].0, radius) and is_gap_after(words, i, result[i].1, radius)
+  }
+
   var gaps = List.filled(words.size, (radius, radius)), gap = radius
   for i, word in words {
+    invariant is_gap_before(words, i, gap, radius)
+      and every done in 0..i { is_gap_before(words, done, gaps[done].0, radius) }
+
     gaps[i].0 = gap
+    proof word_has_ends(words, i)
     gap = u16(min(if word == 0 { Int(gap) + 64 } else { word.leading_zeros() }, radius))
   }
 
   gap = radius
   for i, word in reverse words {
+    invariant every done in 0..words.size { is_gap_before(words, done, gaps[done].0, radius) }
+    invariant is_gap_after(words, i - 1, gap, radius)
+      and every done in i..words.size { is_gap_after(words, done, gaps[done].1, radius) }
+
     gaps[i].1 = gap
+    proof word_has_ends(words, i)
     gap = u16(min(if word == 0 { Int(gap) + 64 } else { word.trailing_zeros() }, radius))
   }
 
   gaps
+}
+
+inline fn Reach.gaps_around(self, is_small: Bool, words: [u64], i: Int) -> (Int, Int) {
+  proved require @has_gaps(is_small, words) and 0 <= i < words.size
+  claim is_gap_before(words, i, result.0, @middle - 65)
+    and is_gap_after(words, i, result.1, @middle - 65)
+
+  if not is_small { return (Int(@gaps[i].0), Int(@gaps[i].1)) }
+  proof {
+    if i > 0 { word_has_ends(words, i - 1) }
+    if i + 1 < words.size { word_has_ends(words, i + 1) }
+  }
+
+  before = if i > 0 { words[i - 1] } else { 0 }
+  after = if i + 1 < words.size { words[i + 1] } else { 0 }
+  (before.leading_zeros(), after.trailing_zeros())
 }
 
 // Clears the centres, which leaves the rim around them. Returns a bit for each of the rim's words
@@ -153,83 +246,312 @@ inline fn clear_centres(centres: [u64], edit unswept: Rows) -> List<u64> {
   require centres.size == unswept.words.size
 
   // Only a band of one strip has more than 64 rows.
+  proved require unswept.strips == 1 or unswept.count <= 64
+  claim unswept.strips == old unswept.strips and unswept.count == old unswept.count
+  claim every i in 0..centres.size { unswept.words[i] == (old unswept.words)[i] & ~centres[i] }
+  claim result.size == unswept.strips * ((unswept.count + 63) / 64)
+  claim flags_rim(result, unswept.words, unswept.strips, unswept.count)
+
   strips = unswept.strips
   var used = List.filled(strips * words_for(unswept.count), u64(0))
+  edit words = unswept.words[..]
+  spec given = words
   for y in 0..unswept.count {
-    (row, bit) = (centres.chunk(y, strips), u64(1) << (y & 63))
-    edit rim = unswept.words.chunk(y, strips)
-    edit flags = used.chunk(y >> 6, strips)
-    for strip in 0..strips {
-      rim[strip] &= ~row[strip]
-      flags[strip] |= if rim[strip] != 0 { bit } else { 0 }
+    invariant every i in 0..centres.size {
+      words[i] == if i < y * strips { given[i] & ~centres[i] } else { given[i] }
     }
+
+    invariant flags_rim(used, words, strips, y)
+
+    spec used_before = used
+    spec words_before = words
+    clear_row(
+      centres.chunk(y, strips),
+      y & 63,
+      edit words.chunk(y, strips),
+      edit used.chunk(y >> 6, strips),
+    )
+    proof flags_row(used_before, used, words_before, words, strips, y)
   }
 
   used
 }
 
-// `gaps_around(i)` gives the gaps from word i to the centres on either side.
-//
+inline fn clear_row(centres: [u64], k: masks.Lane64, edit rim: [u64], edit flags: [u64]) {
+  require rim.size == centres.size and flags.size == centres.size
+  claim every strip in 0..rim.size {
+    rim[strip] == (old rim)[strip] & ~centres[strip]
+      and flags[strip] == (old flags)[strip] | if rim[strip] != 0 { u64(1) << k } else { 0 }
+  }
+
+  bit = u64(1) << k
+  for strip in 0..centres.size {
+    rim[strip] &= ~centres[strip]
+    flags[strip] |= if rim[strip] != 0 { bit } else { 0 }
+  }
+}
+
 // Only the rim's words need counting. In any other, each pixel is a centre or is clear, which
 // settles its cover.
 inline fn sweep_strips<T: Cover>(
+  patch: ProofOnly<Patch>,
   centres: [u64],
-  table: [T],
-  middle: Size,
+  reach: Reach<T>,
+  is_small: Bool,
   edit unswept: Rows,
-  gaps_around: fn(Int) -> (Int, Int),
 ) -> Borders<T> {
-  require centres.size == unswept.words.size, table.size == 2 * middle + 1, middle >= 129
+  require centres.size == unswept.words.size,
+    reach.table.size == 2 * reach.middle + 1,
+    reach.middle >= 129
+  proved require patch.fits(unswept)
+    and reach.is_of(patch, is_small, centres)
+    and patch.has_lettering(unswept.words)
+  claim patch.fits(unswept)
+    and patch.is_swept_within(unswept.words, patch.strips())
+    and result.are_of(patch)
 
-  (strips, count, full, one) = (unswept.strips, unswept.count, table[middle], T.of(1))
+  (strips, count, full) = (unswept.strips, unswept.count, reach.table[reach.middle])
+  spec lettering = unswept.words
   used = clear_centres(centres, edit unswept)
+  spec rim = unswept.words
+  proof {
+    patch.leaves_rim(lettering, centres, rim)
+    cover_has_ends(patch.job.reach, 0)
+  }
+
   var top = Border.of(centres[..strips], full), bottom = Border.of(centres.last_items(strips), full)
   var own = List<[T; 64]>.filled(count, [0; 64])
   edit words = unswept.words[..]
   for strip in 0..strips {
-    each_run(used.chunk(strip, words_for(count)), 0, count, (from, to) => {
-      var i = from * strips + strip
-      var covers = of_centres(if from > 0 { centres[i - strips] } else { 0 }, full)
-      for edit stored in own[from..to] {
-        word = centres[i]
-        var row = of_centres(word, full)
-        (before, after) = gaps_around(i)
-        raise(edit row, table[middle + 1 + before..])
-        raise(edit row, table[middle - 64 - after..])
-        var ends = word & ~(((word <<% 1) | 1) & ((word >> 1) | (1 << 63)))
-        while ends != 0 {
-          decreases ends
+    invariant patch.is_swept_within(words, strip) and own.size == count
+    invariant top.is_counted(patch, centres, strip, -1)
+      and bottom.is_counted(patch, centres, strip, 1)
 
-          raise(edit row, table[middle - masks.first_set_bit(ends)..])
-          ends = masks.clear_first_set_bit(ends)
-        }
+    rows = used.chunk(strip, words_for(count))
+    proof patch.finds_rim(used, rim, strip)
+    var from = find_bit(rows, true, 0, count)
+    proof patch.skips_rows(words, strip, 0, from)
+    proof {
+      top.settles(patch, centres, strip, -1)
+      bottom.settles(patch, centres, strip, 1)
+    }
 
-        stored = row
-        for k in 0..64 { covers[k] = max(covers[k].less(one), row[k]) }
-        words[i] &= masks.bitmask_x64(k => covers[k] == 0)
-        i += strips
-      }
+    while from < count {
+      invariant 0 <= from <= count
+        and own.size == count
+        and patch.is_swept_up_to(words, strip, from)
+      invariant from == 0 or from == count or patch.has_no_rim(strip, from - 1)
+      invariant top.is_counted(patch, centres, if from > 0 { strip + 1 } else { strip }, -1)
+      invariant bottom.is_counted(patch, centres, if from == count { strip + 1 } else { strip }, 1)
+      decreases count - from
 
-      if to == count {
-        (bottom.own[strip], bottom.leaving[strip]) = (own[count - 1], covers)
-      }
+      to = find_bit(rows, false, from + 1, count)
+      (down, up) =
+        sweep_run(patch, centres, reach, is_small, strips, strip, from, to, edit own, edit words)
+      if to == count { bottom.set(patch, centres, strip, 1, own[count - 1], down) }
+      if from == 0 { top.set(patch, centres, strip, -1, own[0], up) }
+      from = find_bit(rows, true, to, count)
+      proof patch.skips_rows(words, strip, to, from)
+      proof if to < count { bottom.settles(patch, centres, strip, 1) }
+    }
 
-      covers = of_centres(if to < count { centres[i] } else { 0 }, full)
-      for row in reverse own[from..to] {
-        i -= strips
-        for k in 0..64 { covers[k] = max(covers[k].less(one), row[k]) }
-        words[i] &= masks.bitmask_x64(k => covers[k] == 0)
-      }
-
-      if from == 0 { (top.own[strip], top.leaving[strip]) = (own[0], covers) }
-    })
+    proof patch.ends_strip(words, strip)
   }
 
   Borders { top, bottom }
 }
 
+// Counts the covers down and then up the rows `from..to` of a strip, which have no rim beside them.
+// It leaves their own covers in `own`, and returns those that get to the last row and to the first.
+inline fn sweep_run<T: Cover>(
+  patch: ProofOnly<Patch>,
+  centres: [u64],
+  reach: Reach<T>,
+  is_small: Bool,
+  strips: StripCount,
+  strip: Int,
+  from: Int,
+  to: Int,
+  edit own: [[T; 64]],
+  edit words: [u64],
+) -> ([T; 64], [T; 64]) {
+  proved require reach.is_of(patch, is_small, centres)
+    and strips == patch.strips()
+    and own.size == patch.count()
+  proved require 0 <= strip < strips
+    and 0 <= from < to <= own.size
+    and patch.is_swept_up_to(words, strip, from)
+  proved require (from == 0 or patch.has_no_rim(strip, from - 1))
+    and (to == own.size or patch.has_no_rim(strip, to))
+  claim patch.is_swept_up_to(words, strip, to)
+  claim patch.are_own(own[from], strip, from) and patch.are_own(own[to - 1], strip, to - 1)
+  claim patch.are_covers(result.0, strip, to - 1, 1) and patch.are_covers(result.1, strip, from, -1)
+
+  full = reach.table[reach.middle]
+  proof cover_has_ends(patch.job.reach, 0)
+  var i = from * strips + strip
+  var covers = covers_beside(
+    patch,
+    centres,
+    strip,
+    from - 1,
+    1,
+    if from > 0 { centres[i - strips] } else { 0 },
+    full,
+  )
+  for y in from..to {
+    invariant i == y * strips + strip and patch.are_covers(covers, strip, y - 1, 1)
+    invariant patch.is_counted(words, strip, from, y, y)
+      and every v in from..y { patch.are_own(own[v], strip, v) }
+
+    row = own_covers(patch, centres, reach, is_small, strip, y, i)
+    own[y] = row
+    count_on(patch, strip, y, 1, row, edit covers)
+    spec before = words
+    clear_covered(covers, i, edit words)
+    proof patch.counts_down(before, words, covers, strip, from, y)
+    i += strips
+  }
+
+  down = covers
+  covers =
+    covers_beside(patch, centres, strip, to, -1, if to < own.size { centres[i] } else { 0 }, full)
+  for y in reverse from..to {
+    invariant i == y * strips + strip and patch.are_covers(covers, strip, y, -1)
+    invariant patch.is_counted(words, strip, from, to, y)
+
+    i -= strips
+    count_on(patch, strip, y, -1, own[y], edit covers)
+    spec before = words
+    clear_covered(covers, i, edit words)
+    proof patch.counts_up(before, words, covers, strip, from, to, y)
+  }
+
+  proof patch.ends_run(words, strip, from, to)
+  (down, covers)
+}
+
+// Returns the covers in a row that has no rim in this strip, or is just outside the band.
+inline fn covers_beside<T: Cover>(
+  patch: ProofOnly<Patch>,
+  centres: [u64],
+  strip: Int,
+  y: Int,
+  step: Int,
+  word: u64,
+  full: T,
+) -> [T; 64] {
+  proved require patch.has_centres(centres)
+    and 0 <= strip < patch.strips()
+    and full.rows() == patch.job.radius() + 1
+  proved require step == 1 or step == -1
+  proved require if 0 <= y < patch.count() {
+    patch.has_no_rim(strip, y) and word == centres[y * patch.strips() + strip]
+  } else {
+    word == 0 and y == patch.start(step) - step
+  }
+
+  claim patch.are_covers(result, strip, y, step)
+
+  covers = of_centres(word, full)
+  proof if 0 <= y < patch.count() {
+    patch.settles(centres, covers, strip, y, step)
+  } else {
+    patch.job.covers_count_down(64 * strip, patch.top + y, patch.top + patch.start(step), step)
+  }
+
+  covers
+}
+
+// Returns the covers of word i from the centres in its row.
+inline fn own_covers<T: Cover>(
+  patch: ProofOnly<Patch>,
+  centres: [u64],
+  reach: Reach<T>,
+  is_small: Bool,
+  strip: Int,
+  y: Int,
+  i: Int,
+) -> [T; 64] {
+  proved require reach.is_of(patch, is_small, centres) and patch.has_word(strip, y, i)
+  claim patch.are_own(result, strip, y)
+
+  (table, middle, word) = (reach.table, reach.middle, centres[i])
+  (before, after) = reach.gaps_around(is_small, centres, i)
+  proof {
+    patch.bounds_covers(centres, strip, y, i, before, after, middle - 65)
+    cover_has_ends(patch.job.reach, 0)
+  }
+
+  var row = of_centres(word, table[middle])
+  raise(edit row, table[middle + 1 + before..])
+  raise(edit row, table[middle - 64 - after..])
+  var ends = run_ends(word)
+  while ends != 0 {
+    invariant is_rest_of(ends, run_ends(word))
+    invariant every k in 0..64 {
+      row[k].rows() <= patch.own(64 * strip + k, y)
+        and has_raised(
+          row[k].rows(),
+          patch.job.reach,
+          word,
+          k,
+          before,
+          after,
+          masks.first_set_bit(ends),
+        )
+    }
+
+    decreases ends
+
+    spec end = masks.first_set_bit(ends)
+    prove has_bit(run_ends(word), end) and has_bit(word, end)
+    raise(edit row, table[middle - masks.first_set_bit(ends)..])
+    ends = masks.clear_first_set_bit(ends)
+  }
+
+  prove every k in 0..64 { row[k].rows() >= patch.own(64 * strip + k, y) } by {
+    patch.finds_best_centre(centres, strip, y, i, before, after, middle - 65, k, row[k].rows())
+  }
+
+  row
+}
+
+// Returns the bits at either end of a run, apart from those that may go on in the next word.
+inline fn run_ends(word: u64) -> u64 {
+  claim every k in 0..64 { has_bit(result, k) == is_run_end(word, k) }
+
+  word & ~(((word <<% 1) | 1) & ((word >> 1) | (1 << 63)))
+}
+
+// Moves the covers on to row y, whose own are `row`.
+inline fn count_on<T: Cover>(
+  patch: ProofOnly<Patch>,
+  strip: Int,
+  y: Int,
+  step: Int,
+  row: [T; 64],
+  edit covers: [T; 64],
+) {
+  proved require (step == 1 or step == -1) and 0 <= y < patch.count()
+  proved require patch.are_own(row, strip, y) and patch.are_covers(covers, strip, y - step, step)
+  claim patch.are_covers(covers, strip, y, step)
+
+  proof patch.job.covers_count_down(64 * strip, patch.top + y, patch.top + patch.start(step), step)
+  for k in 0..64 { covers[k] = max(covers[k].less(T.of(1)), row[k]) }
+}
+
+inline fn clear_covered<T: Cover>(covers: [T; 64], i: Int, edit words: [u64]) {
+  proved require 0 <= i < words.size
+  claim are_cleared(old words, words, covers, i)
+
+  words[i] &= masks.bitmask_x64(k => covers[k] == 0)
+}
+
 // Returns the covers of a word that has no rim.
 inline fn of_centres<T: Cover>(word: u64, full: T) -> [T; 64] {
+  claim are_of_centres(result, word, full.rows())
+
   var covers: [T; 64] = [0; 64]
   for k in 0..64 {
     covers[k] = if is_bit_set(word, k) { full } else { 0 }
@@ -239,12 +561,35 @@ inline fn of_centres<T: Cover>(word: u64, full: T) -> [T; 64] {
 }
 
 inline fn Border.of(centres: [u64], full: T) -> Border<T> {
+  claim result.own.size == centres.size and result.leaving == result.own
+  claim every strip in 0..centres.size {
+    are_of_centres(result.own[strip], centres[strip], full.rows())
+  }
+
   own = centres.map(word => of_centres(word, full))
   Border { own, leaving: own }
 }
 
+inline fn Border.set(
+  edit self,
+  patch: ProofOnly<Patch>,
+  centres: [u64],
+  strip: Int,
+  step: Int,
+  own: [T; 64],
+  leaving: [T; 64],
+) {
+  proved require @is_counted(patch, centres, strip, step) and 0 <= strip < patch.strips()
+  proved require patch.are_own(own, strip, patch.end(step))
+    and patch.are_covers(leaving, strip, patch.end(step), step)
+  claim @is_counted(patch, centres, strip + 1, step)
+
+  (@own[strip], @leaving[strip]) = (own, leaving)
+}
+
 inline fn raise<T: Cover>(edit covers: [T; 64], others: [T]) {
   require others.size >= 64
+  claim every k in 0..64 { covers[k] == max((old covers)[k], others[k]) }
 
   for k in 0..64 { covers[k] = max(covers[k], others[k]) }
 }

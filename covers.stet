@@ -1,0 +1,256 @@
+// What a cutter sweeps, in the words that the second transform's claims use. None of this runs.
+
+import ./bitmap { Bitmap }
+import ./nearest { apart, distance_at, none_is_nearer, square_is_within }
+
+// A cutter that covers the pixels within a squared distance of `reach`, on some lettering.
+internal spec data Job { lettering: Bitmap, reach: u32 }
+
+internal spec fn Job.radius(self) -> Int { @reach.isqrt() }
+
+internal spec fn Job.is_centre(self, x: Int, y: Int) -> Bool {
+  distance_at(@lettering, x, y) > @reach
+}
+
+internal spec fn Job.is_swept(self, x: Int, y: Int) -> Bool {
+  opaque
+
+  any v in 0..@lettering.height {
+    any u in 0..@lettering.width { @is_centre(u, v) and apart(u, v, x, y) <= @reach }
+  }
+}
+
+// In how many rows, from its own up or down, a centre covers the column at this offset.
+internal spec fn cover_at(reach: u32, offset: Int) -> Int {
+  opaque
+
+  claim 0 <= result <= reach.isqrt() + 1
+
+  if offset * offset <= reach { (reach - offset * offset).isqrt() + 1 } else { 0 }
+}
+
+proof fn root_is_greatest(n: Int, squared: Int) {
+  require 0 <= n, 0 <= squared < 1 << 32
+  claim (n <= squared.isqrt()) == (n * n <= squared)
+
+  if n <= squared.isqrt() {
+    square_is_within(n, squared.isqrt())
+  } else {
+    square_is_within(squared.isqrt() + 1, n)
+  }
+}
+
+proof fn cover_is_within_reach(reach: u32, offset: Int, rows: Int) {
+  require rows >= 0
+  claim (rows < cover_at(reach, offset)) == (offset * offset + rows * rows <= reach)
+
+  unfold cover_at(reach, offset)
+  if offset * offset <= reach { root_is_greatest(rows, reach - offset * offset) }
+}
+
+// A cover is longest in the centre's own column, and ends at the radius.
+internal proof fn cover_has_ends(reach: u32, offset: Int) {
+  claim cover_at(reach, 0) == reach.isqrt() + 1
+  claim (cover_at(reach, offset) > 0) == (-reach.isqrt() <= offset <= reach.isqrt())
+
+  unfold cover_at(reach, 0)
+  cover_is_within_reach(reach, offset, 0)
+  if offset < 0 { root_is_greatest(-offset, reach) } else { root_is_greatest(offset, reach) }
+}
+
+internal proof fn nearer_covers_more(reach: u32, near: Int, far: Int) {
+  require 0 <= near <= far or far <= near <= 0
+  claim cover_at(reach, near) >= cover_at(reach, far)
+
+  if far >= 0 { square_is_within(near, far) } else { square_is_within(near, -far) }
+  cover_is_within_reach(reach, near, cover_at(reach, near))
+  cover_is_within_reach(reach, far, cover_at(reach, near))
+}
+
+// The cover that pixel (u, y) gives column x, if it's a centre.
+internal spec fn Job.cover_from(self, u: Int, x: Int, y: Int) -> Int {
+  if @is_centre(u, y) { cover_at(@reach, x - u) } else { 0 }
+}
+
+// The column before `end` that gives the longest cover.
+spec fn Job.best_before(self, x: Int, y: Int, end: Int) -> Int {
+  opaque
+
+  decreases end
+  claim every u in 0..end { @cover_from(u, x, y) <= @cover_from(result, x, y) }
+
+  if end <= 0 { return 0 }
+  best = @best_before(x, y, end - 1)
+  if @cover_from(end - 1, x, y) > @cover_from(best, x, y) { end - 1 } else { best }
+}
+
+internal spec fn Job.best_centre(self, x: Int, y: Int) -> Int {
+  @best_before(x, y, @lettering.width)
+}
+
+// A pixel's cover from the centres in its own row.
+internal spec fn Job.own_cover(self, x: Int, y: Int) -> Int {
+  opaque
+
+  claim 0 <= result <= @radius() + 1
+
+  @cover_from(@best_centre(x, y), x, y)
+}
+
+internal proof fn Job.own_cover_is_longest(self, x: Int, y: Int, u: Int) {
+  claim @own_cover(x, y) == @cover_from(@best_centre(x, y), x, y)
+  claim @own_cover(x, y) >= @cover_from(u, x, y)
+
+  unfold @own_cover(x, y)
+}
+
+// What's left at row y of the covers from row `start` on. They go down if `step` is 1, and up if
+// it's -1.
+internal spec fn Job.cover(self, x: Int, y: Int, start: Int, step: Int) -> Int {
+  opaque
+
+  decreases (if step > 0 { y - start } else { start - y }) + 1
+  claim 0 <= result <= @radius() + 1
+
+  if (if step > 0 { y < start } else { y > start }) { return 0 }
+  max(@own_cover(x, y), @cover(x, if step > 0 { y - 1 } else { y + 1 }, start, step) - 1)
+}
+
+// How many rows y is past `start`, in the direction of `step`.
+internal spec fn rows_past(y: Int, start: Int, step: Int) -> Int {
+  if step > 0 { y - start } else { start - y }
+}
+
+internal proof fn Job.covers_count_down(self, x: Int, y: Int, start: Int, step: Int) {
+  require step == 1 or step == -1
+  claim every k in 0..64 {
+    @cover(x + k, y, start, step)
+      == if rows_past(y, start, step) < 0 {
+        0
+      } else {
+        max(@own_cover(x + k, y), @cover(x + k, y - step, start, step) - 1)
+      }
+  } by {
+    unfold @cover(x + k, y, start, step)
+  }
+}
+
+// A cover is at least what's left of any earlier row's own.
+internal proof fn Job.cover_lasts(self, x: Int, y: Int, start: Int, step: Int, v: Int) {
+  require step == 1 or step == -1, rows_past(v, start, step) >= 0, rows_past(y, v, step) >= 0
+  decreases rows_past(y, v, step)
+  claim @cover(x, y, start, step) >= @own_cover(x, v) - rows_past(y, v, step)
+
+  unfold @cover(x, y, start, step)
+  if y != v { @cover_lasts(x, y - step, start, step, v) }
+}
+
+// The row whose own cover it's what is left of.
+spec fn Job.source(self, x: Int, y: Int, start: Int, step: Int) -> Int {
+  opaque
+
+  decreases rows_past(y, start, step) + 1
+  claim if @cover(x, y, start, step) > 0 {
+    rows_past(result, start, step) >= 0
+      and rows_past(y, result, step) >= 0
+      and @cover(x, y, start, step) == @own_cover(x, result) - rows_past(y, result, step)
+  } by {
+    unfold @cover(x, y, start, step)
+  }
+
+  if rows_past(y, start, step) < 0 or @cover(x, y, start, step) == @own_cover(x, y) { return y }
+  @source(x, if step > 0 { y - 1 } else { y + 1 }, start, step)
+}
+
+// A cover comes from a centre in those rows that reaches the pixel, which is then lettering.
+internal proof fn Job.cover_has_centre(self, x: Int, y: Int, start: Int, step: Int) {
+  require @cover(x, y, start, step) > 0
+  claim @is_swept(x, y) and @lettering.pixel(x, y)
+  claim any v in min(y, start)..max(y, start) + 1 {
+    any u in 0..@lettering.width { @is_centre(u, v) }
+  }
+
+  v = @source(x, y, start, step)
+  u = @best_centre(x, v)
+  @own_cover_is_longest(x, v, u)
+  cover_is_within_reach(@reach, x - u, rows_past(y, v, step))
+  prove @is_centre(u, v) and apart(u, v, x, y) <= @reach by { cases step > 0 }
+  if not @lettering.pixel(x, y) { none_is_nearer(@lettering, u, v, x, y) }
+  unfold @is_swept(x, y)
+}
+
+// A pixel is swept just when a cover from above or below gets to it.
+internal proof fn Job.covers_sweep(self, x: Int, y: Int) {
+  spec last = @lettering.height - 1
+  claim @is_swept(x, y) == (@cover(x, y, 0, 1) > 0 or @cover(x, y, last, -1) > 0)
+  claim @lettering.pixel(x, y) or not @is_swept(x, y)
+
+  if @cover(x, y, 0, 1) > 0 { @cover_has_centre(x, y, 0, 1) }
+  if @cover(x, y, last, -1) > 0 { @cover_has_centre(x, y, last, -1) }
+  prove every v in 0..@lettering.height {
+    every u in 0..@lettering.width {
+      if @is_centre(u, v) and apart(u, v, x, y) <= @reach {
+        @cover(x, y, 0, 1) > 0 or @cover(x, y, last, -1) > 0
+      }
+    }
+  } by {
+    @own_cover_is_longest(x, v, u)
+    if v <= y {
+      cover_is_within_reach(@reach, x - u, y - v)
+      @cover_lasts(x, y, 0, 1, v)
+    } else {
+      cover_is_within_reach(@reach, x - u, v - y)
+      @cover_lasts(x, y, last, -1, v)
+    }
+  }
+
+  unfold @is_swept(x, y)
+}
+
+// The covers from before row `middle` can be counted apart from the rest.
+internal proof fn Job.cover_splits(self, x: Int, y: Int, start: Int, middle: Int, step: Int) {
+  require step == 1 or step == -1,
+    rows_past(middle, start, step) >= 0,
+    rows_past(y, middle, step) >= -1
+  decreases rows_past(y, middle, step) + 1
+  claim @cover(x, y, start, step) == max(
+    @cover(x, y, middle, step),
+    @cover(x, middle - step, start, step) - rows_past(y, middle, step) - 1,
+  )
+
+  unfold @cover(x, y, start, step)
+  unfold @cover(x, y, middle, step)
+  if y != middle - step { @cover_splits(x, y - step, start, middle, step) }
+}
+
+// A centre has the longest cover that there is, and a clear pixel has none.
+internal proof fn Job.settles(self, x: Int, y: Int, start: Int, step: Int) {
+  spec cover = if @is_centre(x, y) { @radius() + 1 } else { 0 }
+
+  require @is_centre(x, y) or not @lettering.pixel(x, y),
+    step == 1 or step == -1,
+    rows_past(y, start, step) >= 0
+
+  claim @own_cover(x, y) == cover and @cover(x, y, start, step) == cover
+
+  @cover_lasts(x, y, start, step, y)
+  @own_cover_is_longest(x, y, x)
+  cover_has_ends(@reach, 0)
+  if @cover(x, y, start, step) > 0 { @cover_has_centre(x, y, start, step) }
+}
+
+// A centre is more than its radius from the ends of its row.
+internal proof fn Job.keeps_from_edges(self, x: Int, y: Int) {
+  require @is_centre(x, y)
+  claim @radius() <= x < @lettering.width - @radius()
+  claim @radius() <= y < @lettering.height - @radius()
+
+  none_is_nearer(@lettering, x, y, -1, y)
+  none_is_nearer(@lettering, x, y, @lettering.width, y)
+  none_is_nearer(@lettering, x, y, x, -1)
+  none_is_nearer(@lettering, x, y, x, @lettering.height)
+  root_is_greatest(x + 1, @reach)
+  root_is_greatest(@lettering.width - x, @reach)
+  root_is_greatest(y + 1, @reach)
+  root_is_greatest(@lettering.height - y, @reach)
+}

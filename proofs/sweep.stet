@@ -1,0 +1,574 @@
+// Why the covers that the sweep counts are those that covers.stet defines.
+
+part of sweep
+
+// One band of a job. Its row y is the lettering's row `top + y`.
+spec data Patch { job: Job, top: Int, bottom: Int }
+
+spec fn Patch.of(job: Job, band: Int) -> Patch {
+  Patch { job, top: job.lettering.top(band), bottom: job.lettering.bottom(band) }
+}
+
+spec fn Patch.strips(self) -> Int { @job.lettering.width / 64 + 1 }
+spec fn Patch.count(self) -> Int { @bottom - @top }
+
+// The rows where covers that go in this direction start, and where they leave the band.
+spec fn Patch.start(self, step: Int) -> Int {
+  if step > 0 { 0 } else { @count() - 1 }
+}
+
+spec fn Patch.end(self, step: Int) -> Int { @start(-step) }
+
+spec fn Patch.own(self, x: Int, y: Int) -> Int { @job.own_cover(x, @top + y) }
+
+// A cover from the band's own centres.
+spec fn Patch.cover(self, x: Int, y: Int, step: Int) -> Int {
+  @job.cover(x, @top + y, @top + @start(step), step)
+}
+
+spec fn Patch.is_rim(self, x: Int, y: Int) -> Bool {
+  @job.lettering.pixel(x, @top + y) and not @job.is_centre(x, @top + y)
+}
+
+spec fn Patch.fits(self, rows: Rows) -> Bool {
+  rows.strips == @strips() and rows.count == @count() and (rows.strips == 1 or rows.count <= 64)
+}
+
+spec fn Patch.has_word(self, strip: Int, y: Int, i: Int) -> Bool {
+  0 <= strip < @strips() and 0 <= y < @count() and i == y * @strips() + strip
+}
+
+spec fn Patch.has_centres(self, words: [u64]) -> Bool {
+  words.size == @count() * @strips() and @count() > 0 and every y in 0..@count() {
+    every x in 0..64 * @strips() {
+      padded(words, @strips(), x, y) == @job.is_centre(x, @top + y)
+    }
+  }
+}
+
+spec fn Patch.has_lettering(self, words: [u64]) -> Bool {
+  every y in 0..@count() {
+    every x in 0..64 * @strips() {
+      padded(words, @strips(), x, y) == @job.lettering.pixel(x, @top + y)
+    }
+  }
+}
+
+spec fn Patch.are_own<T: Cover>(self, covers: [T; 64], strip: Int, y: Int) -> Bool {
+  every k in 0..64 { covers[k].rows() == @own(64 * strip + k, y) }
+}
+
+spec fn Patch.are_covers<T: Cover>(self, covers: [T; 64], strip: Int, y: Int, step: Int) -> Bool {
+  every k in 0..64 { covers[k].rows() == @cover(64 * strip + k, y, step) }
+}
+
+spec fn are_of_centres<T: Cover>(covers: [T; 64], word: u64, full: Int) -> Bool {
+  every k in 0..64 {
+    covers[k].rows() == if has_bit(word, k) { full } else { 0 }
+  }
+}
+
+// The pass along a row
+
+spec fn is_table<T: Cover>(table: [T], reach: u32, middle: Int) -> Bool {
+  every at in 0..table.size { table[at].rows() == cover_at(reach, at - middle) }
+}
+
+// The nearest set bit before word i is `gap` bits from it, or else there's none within the limit.
+spec fn is_gap_before(words: [u64], i: Int, gap: Int, limit: Int) -> Bool {
+  0 <= gap <= limit
+    and (gap == limit or bit_at(words, 64 * i - gap - 1))
+    and every at in 64 * i - gap..64 * i { not bit_at(words, at) }
+}
+
+spec fn is_gap_after(words: [u64], i: Int, gap: Int, limit: Int) -> Bool {
+  0 <= gap <= limit
+    and (gap == limit or bit_at(words, 64 * i + 64 + gap))
+    and every at in 64 * i + 64..64 * i + 64 + gap { not bit_at(words, at) }
+}
+
+proof fn word_has_ends(words: [u64], i: Int) {
+  spec (leading, trailing) = (words[i].leading_zeros(), words[i].trailing_zeros())
+
+  require 0 <= i < words.size
+
+  claim is_gap_before(words, i + 1, leading, 64) and is_gap_after(words, i - 1, trailing, 64)
+  claim (leading == 64) == (words[i] == 0) and (trailing == 64) == (words[i] == 0)
+
+  prove every k in 64 - leading..64 { not has_bit(words[i], k) }
+  prove every k in 0..trailing { not has_bit(words[i], k) }
+  prove words[i] == 0 or has_bit(words[i], 63 - leading) and has_bit(words[i], trailing)
+}
+
+spec fn Reach.has_gaps(self, is_small: Bool, words: [u64]) -> Bool {
+  if is_small { return @middle == 129 }
+  @gaps.size == words.size and every i in 0..words.size {
+    is_gap_before(words, i, @gaps[i].0, @middle - 65)
+      and is_gap_after(words, i, @gaps[i].1, @middle - 65)
+  }
+}
+
+spec fn Reach.is_of(self, patch: Patch, is_small: Bool, centres: [u64]) -> Bool {
+  @table.size == 2 * @middle + 1
+    and @middle == max(patch.job.radius(), 64) + 65
+    and is_table(@table, patch.job.reach, @middle)
+    and @has_gaps(is_small, centres)
+    and patch.has_centres(centres)
+}
+
+// The words run on from row to row, but a centre in another row is too far along them to count.
+proof fn Patch.bounds_cover(self, centres: [u64], x: Int, y: Int, at: Int) {
+  spec stride = 64 * @strips()
+
+  require @has_centres(centres), 0 <= x < stride, 0 <= y < @count(), bit_at(centres, at)
+
+  claim cover_at(@job.reach, stride * y + x - at) <= @own(x, y)
+
+  (u, v) = (at % stride, at / stride)
+  quotient_bound(at, stride, @count())
+  prove at == stride * v + u and padded(centres, @strips(), u, v)
+  @job.keeps_from_edges(u, @top + v)
+  @job.own_cover_is_longest(x, @top + y, u)
+  cover_has_ends(@job.reach, stride * y + x - at)
+  if v < y { mul_monotonic(v + 1, y, stride) }
+  if v > y { mul_monotonic(y + 1, v, stride) }
+}
+
+// Nothing that `own_covers` tries is too long.
+proof fn Patch.bounds_covers(
+  self,
+  centres: [u64],
+  strip: Int,
+  y: Int,
+  i: Int,
+  before: Int,
+  after: Int,
+  limit: Int,
+) {
+  spec reach = @job.reach
+
+  require @has_centres(centres), @has_word(strip, y, i), limit >= @job.radius()
+  require is_gap_before(centres, i, before, limit), is_gap_after(centres, i, after, limit)
+
+  claim 0 <= i < centres.size
+  claim every k in 0..64 { cover_at(reach, k + 1 + before) <= @own(64 * strip + k, y) } by {
+    cover_has_ends(reach, k + 1 + before)
+    if before < limit {
+      @bounds_cover(centres, 64 * strip + k, y, 64 * i - before - 1)
+    }
+  }
+
+  claim every k in 0..64 { cover_at(reach, k - 64 - after) <= @own(64 * strip + k, y) } by {
+    cover_has_ends(reach, k - 64 - after)
+    if after < limit {
+      @bounds_cover(centres, 64 * strip + k, y, 64 * i + 64 + after)
+    }
+  }
+
+  claim every j in 0..64 {
+    every k in 0..64 {
+      if has_bit(centres[i], j) { cover_at(reach, k - j) <= @own(64 * strip + k, y) }
+    }
+  } by {
+    @bounds_cover(centres, 64 * strip + k, y, 64 * i + j)
+  }
+}
+
+spec fn is_run_end(word: u64, k: Int) -> Bool {
+  has_bit(word, k) and (k > 0 and not has_bit(word, k - 1) or k < 63 and not has_bit(word, k + 1))
+}
+
+// Pixel k's cover takes in the centres beside its word, its own, and the ends of runs before `end`.
+spec fn has_raised(
+  cover: Int,
+  reach: u32,
+  word: u64,
+  k: Int,
+  before: Int,
+  after: Int,
+  end: Int,
+) -> Bool {
+  cover >= cover_at(reach, k + 1 + before)
+    and cover >= cover_at(reach, k - 64 - after)
+    and (not has_bit(word, k) or cover >= cover_at(reach, 0))
+    and every j in 0..end {
+      if is_run_end(word, j) { cover >= cover_at(reach, k - j) }
+    }
+}
+
+// A centre in the word covers no more than the end of its run does.
+proof fn run_end_covers_more(
+  cover: Int,
+  reach: u32,
+  word: u64,
+  k: Int,
+  before: Int,
+  after: Int,
+  j: Int,
+) {
+  require has_raised(cover, reach, word, k, before, after, 64), 0 <= k < 64, has_bit(word, j)
+  decreases max(k - j, j - k)
+  claim cover >= cover_at(reach, k - j)
+
+  if j != k and not is_run_end(word, j) {
+    next = if j < k { j + 1 } else { j - 1 }
+    run_end_covers_more(cover, reach, word, k, before, after, next)
+    nearer_covers_more(reach, k - next, k - j)
+  }
+}
+
+proof fn Patch.finds_best_centre(
+  self,
+  centres: [u64],
+  strip: Int,
+  y: Int,
+  i: Int,
+  before: Int,
+  after: Int,
+  limit: Int,
+  k: Int,
+  cover: Int,
+) {
+  require @has_centres(centres), @has_word(strip, y, i), 0 <= i < centres.size, 0 <= k < 64
+  require is_gap_before(centres, i, before, limit), is_gap_after(centres, i, after, limit)
+  require has_raised(cover, @job.reach, centres[i], k, before, after, 64)
+  claim cover >= @own(64 * strip + k, y)
+
+  u = @job.best_centre(64 * strip + k, @top + y)
+  j = u - 64 * strip
+  @job.own_cover_is_longest(64 * strip + k, @top + y, u)
+  if @job.is_centre(u, @top + y) {
+    prove padded(centres, @strips(), u, y)
+    prove bit_at(centres, 64 * i + j)
+    if j < 0 { nearer_covers_more(@job.reach, k + 1 + before, k - j) }
+    if j >= 64 { nearer_covers_more(@job.reach, k - 64 - after, k - j) }
+    if 0 <= j < 64 {
+      run_end_covers_more(cover, @job.reach, centres[i], k, before, after, j)
+    }
+  }
+}
+
+// The rim
+
+// Each word of the first `count` rows that isn't blank has its bit, where `clear_row` puts it.
+spec fn flags_rim(used: [u64], words: [u64], strips: Int, count: Int) -> Bool {
+  opaque
+
+  strips > 0 and every i in 0..min(count * strips, words.size) {
+    words[i] == 0 or bit_at(used, 64 * (i % strips) + i / strips)
+  }
+}
+
+proof fn flags_row(
+  used_before: [u64],
+  used: [u64],
+  words_before: [u64],
+  words: [u64],
+  strips: Int,
+  y: Int,
+) {
+  spec (row, flags) = (y * strips, if strips == 1 { y / 64 } else { 0 })
+
+  require flags_rim(used_before, words_before, strips, y), 0 <= y, strips == 1 or y < 64, strips > 0
+  require used.size == used_before.size,
+    flags + strips <= used.size,
+    words.size == words_before.size,
+    row + strips <= words.size
+  require every i in 0..row { words[i] == words_before[i] }
+  require every at in 0..used.size {
+    used[at]
+      == used_before[at]
+        | if flags <= at < flags + strips and words[row + at - flags] != 0 {
+          u64(1) << (y % 64)
+        } else {
+          0
+        }
+  }
+
+  claim flags_rim(used, words, strips, y + 1)
+
+  unfold flags_rim(used_before, words_before, strips, y)
+  prove every at: Int {
+    if bit_at(used_before, at) { bit_at(used, at) }
+  }
+
+  prove every i in 0..row + strips {
+    words[i] == 0 or bit_at(used, 64 * (i % strips) + i / strips)
+  } by {
+    if i >= row {
+      division_is_unique(i, strips, y, i - row)
+      prove has_bit(used[flags + i - row], y % 64)
+    }
+  }
+}
+
+spec fn Patch.has_no_rim(self, strip: Int, y: Int) -> Bool {
+  opaque
+
+  every x in 64 * strip..64 * strip + 64 { not @is_rim(x, y) }
+}
+
+proof fn Patch.leaves_rim(self, lettering: [u64], centres: [u64], rim: [u64]) {
+  require @has_lettering(lettering),
+    @has_centres(centres),
+    lettering.size == centres.size,
+    rim.size == centres.size
+  require every i in 0..rim.size { rim[i] == lettering[i] & ~centres[i] }
+  claim @is_swept_within(rim, 0)
+
+  prove every at: Int {
+    bit_at(rim, at) == (bit_at(lettering, at) and not bit_at(centres, at))
+  }
+
+  prove every y in 0..@count() {
+    every x in 0..64 * @strips() { padded(rim, @strips(), x, y) == @is_rim(x, y) }
+  } by {
+    prove padded(lettering, @strips(), x, y) == @job.lettering.pixel(x, @top + y)
+    prove padded(centres, @strips(), x, y) == @job.is_centre(x, @top + y)
+  }
+}
+
+proof fn Patch.finds_rim(self, used: [u64], rim: [u64], strip: Int) {
+  spec size = (@count() + 63) / 64
+
+  require @is_swept_within(rim, 0), flags_rim(used, rim, @strips(), @count()), @count() > 0
+  require 0 <= strip < @strips(), @strips() == 1 or @count() <= 64, used.size == @strips() * size
+
+  claim 0 <= strip * size and strip * size + size <= used.size
+  claim every y in 0..@count() {
+    bit_at(used[strip * size..strip * size + size], y) or @has_no_rim(strip, y)
+  } by {
+    unfold flags_rim(used, rim, @strips(), @count())
+    unfold @is_counted(rim, 0, 0, 0, 0)
+    index_splits(y, strip, @strips())
+    prove strip * size == strip by { cases @strips() == 1 }
+    prove y * @strips() + strip < rim.size
+    prove rim[y * @strips() + strip] == 0
+    prove every x in 64 * strip..64 * strip + 64 { not @is_rim(x, y) } by {
+      prove not padded(rim, @strips(), x, y)
+    }
+  }
+}
+
+// A word with no rim has the covers of its centres.
+proof fn Patch.settles<T: Cover>(
+  self,
+  centres: [u64],
+  covers: [T; 64],
+  strip: Int,
+  y: Int,
+  step: Int,
+) {
+  require @has_centres(centres), 0 <= strip < @strips(), 0 <= y < @count(), step == 1 or step == -1
+  require @has_no_rim(strip, y),
+    are_of_centres(covers, centres[y * @strips() + strip], @job.radius() + 1)
+  claim @are_own(covers, strip, y) and @are_covers(covers, strip, y, step)
+
+  prove every k in 0..64 {
+    covers[k].rows() == @own(64 * strip + k, y)
+      and covers[k].rows() == @cover(64 * strip + k, y, step)
+  } by {
+    unfold @has_no_rim(strip, y)
+    prove has_bit(centres[y * @strips() + strip], k)
+      == padded(centres, @strips(), 64 * strip + k, y)
+    @job.settles(64 * strip + k, @top + y, @top + @start(step), step)
+  }
+}
+
+// The pass down the columns
+
+// The rim, less what's been counted. The strips before `strip` are done, and so are its rows before
+// `from`. From there to `down` they've been counted downward, and from `up` to there upward too.
+spec fn Patch.is_left(self, x: Int, y: Int, strip: Int, from: Int, down: Int, up: Int) -> Bool {
+  is_done = x < 64 * strip or x < 64 * strip + 64 and (y < from or up <= y < down)
+  is_begun = is_done or x < 64 * strip + 64 and y < down
+  @is_rim(x, y)
+    and not (is_begun and @cover(x, y, 1) > 0)
+    and not (is_done and @cover(x, y, -1) > 0)
+}
+
+spec fn Patch.is_counted(self, words: [u64], strip: Int, from: Int, down: Int, up: Int) -> Bool {
+  opaque
+
+  claim if result { words.size == @count() * @strips() }
+
+  words.size == @count() * @strips() and every y in 0..@count() {
+    every x in 0..64 * @strips() {
+      padded(words, @strips(), x, y) == @is_left(x, y, strip, from, down, up)
+    }
+  }
+}
+
+spec fn Patch.is_swept_up_to(self, words: [u64], strip: Int, y: Int) -> Bool {
+  @is_counted(words, strip, y, y, y)
+}
+
+spec fn Patch.is_swept_within(self, words: [u64], strips: Int) -> Bool {
+  @is_counted(words, strips, 0, 0, 0)
+}
+
+proof fn Patch.ends_strip(self, words: [u64], strip: Int) {
+  require @is_swept_up_to(words, strip, @count())
+  claim @is_swept_within(words, strip + 1)
+
+  unfold @is_counted(words, strip, @count(), @count(), @count())
+  unfold @is_counted(words, strip + 1, 0, 0, 0)
+}
+
+proof fn Patch.ends_run(self, words: [u64], strip: Int, from: Int, to: Int) {
+  require @is_counted(words, strip, from, to, from), from <= to
+  claim @is_swept_up_to(words, strip, to)
+
+  unfold @is_counted(words, strip, from, to, from)
+  unfold @is_counted(words, strip, to, to, to)
+}
+
+proof fn Patch.skips_rows(self, words: [u64], strip: Int, from: Int, to: Int) {
+  require @is_swept_up_to(words, strip, from),
+    from <= to,
+    every y in from..to { @has_no_rim(strip, y) }
+  claim @is_swept_up_to(words, strip, to)
+
+  unfold @is_counted(words, strip, from, from, from)
+  prove every y in 0..@count() {
+    every x in 0..64 * @strips() {
+      padded(words, @strips(), x, y) == @is_left(x, y, strip, to, to, to)
+    }
+  } by {
+    unfold @has_no_rim(strip, y)
+  }
+}
+
+// Word i has lost the pixels that have a cover, and nothing else has changed.
+spec fn are_cleared<T: Cover>(before: [u64], after: [u64], covers: [T; 64], i: Int) -> Bool {
+  after.size == before.size and every at in 0..64 * after.size {
+    bit_at(after, at) == (bit_at(before, at) and not (at / 64 == i and covers[at % 64].rows() > 0))
+  }
+}
+
+proof fn clears_pixel<T: Cover>(
+  before: [u64],
+  after: [u64],
+  covers: [T; 64],
+  strips: Int,
+  strip: Int,
+  row: Int,
+  x: Int,
+  y: Int,
+) {
+  require are_cleared(before, after, covers, row * strips + strip),
+    0 <= strip < strips,
+    0 <= x < 64 * strips,
+    0 <= y,
+    0 <= row
+  claim padded(after, strips, x, y)
+    == (padded(before, strips, x, y)
+      and not (y == row and x / 64 == strip and covers[x % 64].rows() > 0))
+
+  index_splits(row, strip, strips)
+  index_splits(y, x / 64, strips)
+  prove (64 * strips * y + x) / 64 == y * strips + x / 64 and (64 * strips * y + x) % 64 == x % 64
+}
+
+proof fn Patch.counts_down<T: Cover>(
+  self,
+  before: [u64],
+  after: [u64],
+  covers: [T; 64],
+  strip: Int,
+  from: Int,
+  row: Int,
+) {
+  require @is_counted(before, strip, from, row, row), 0 <= strip < @strips(), 0 <= from <= row
+  require @are_covers(covers, strip, row, 1),
+    are_cleared(before, after, covers, row * @strips() + strip)
+  claim @is_counted(after, strip, from, row + 1, row + 1)
+
+  prove every y in 0..@count() {
+    every x in 0..64 * @strips() {
+      padded(after, @strips(), x, y) == @is_left(x, y, strip, from, row + 1, row + 1)
+    }
+  } by {
+    unfold @is_counted(before, strip, from, row, row)
+    clears_pixel(before, after, covers, @strips(), strip, row, x, y)
+  }
+}
+
+proof fn Patch.counts_up<T: Cover>(
+  self,
+  before: [u64],
+  after: [u64],
+  covers: [T; 64],
+  strip: Int,
+  from: Int,
+  to: Int,
+  row: Int,
+) {
+  require @is_counted(before, strip, from, to, row + 1),
+    0 <= strip < @strips(),
+    0 <= from <= row < to
+  require @are_covers(covers, strip, row, -1),
+    are_cleared(before, after, covers, row * @strips() + strip)
+  claim @is_counted(after, strip, from, to, row)
+
+  prove every y in 0..@count() {
+    every x in 0..64 * @strips() {
+      padded(after, @strips(), x, y) == @is_left(x, y, strip, from, to, row)
+    }
+  } by {
+    unfold @is_counted(before, strip, from, to, row + 1)
+    clears_pixel(before, after, covers, @strips(), strip, row, x, y)
+  }
+}
+
+// The borders
+
+// The border where covers in this direction leave is right for the strips before `end`. The rest
+// have the covers of their centres.
+spec fn Border.is_counted(self, patch: Patch, centres: [u64], end: Int, step: Int) -> Bool {
+  y = patch.end(step)
+  @own.size == patch.strips()
+    and @leaving.size == patch.strips()
+    and every strip in 0..patch.strips() {
+      if strip < end {
+        patch.are_own(@own[strip], strip, y) and patch.are_covers(@leaving[strip], strip, y, step)
+      } else {
+        @leaving[strip] == @own[strip]
+          and are_of_centres(
+            @own[strip],
+            centres.get(y * patch.strips() + strip) else 0,
+            patch.job.radius() + 1,
+          )
+      }
+    }
+}
+
+proof fn Border.settles(self, patch: Patch, centres: [u64], strip: Int, step: Int) {
+  require @is_counted(patch, centres, strip, step),
+    patch.has_centres(centres),
+    0 <= strip < patch.strips(),
+    step == 1 or step == -1
+  claim if patch.has_no_rim(strip, patch.end(step)) { @is_counted(patch, centres, strip + 1, step) }
+
+  if patch.has_no_rim(strip, patch.end(step)) {
+    patch.settles(centres, @own[strip], strip, patch.end(step), step)
+  }
+}
+
+// The cover of column x in a border's list, which may be empty.
+spec fn cover_in<T: Cover>(covers: [[T; 64]], x: Int) -> Int {
+  if 0 <= x < 64 * covers.size { covers[x / 64][x % 64].rows() } else { 0 }
+}
+
+spec fn Border.is_of(self, patch: Patch, step: Int) -> Bool {
+  @own.size <= patch.strips()
+    and @leaving.size <= patch.strips()
+    and every x in 0..64 * patch.strips() {
+      cover_in(@own, x) == patch.own(x, patch.end(step))
+        and cover_in(@leaving, x) == patch.cover(x, patch.end(step), step)
+    }
+}
+
+spec fn Borders.are_of(self, patch: Patch) -> Bool {
+  @top.is_of(patch, -1) and @bottom.is_of(patch, 1)
+}
