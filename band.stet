@@ -3,7 +3,7 @@
 must only panic explicitly
 
 import ./bitmap { Side }
-import ./bits { bit_at, fill_bits, is_bit_set, words_for }
+import ./bits { bit_at, fill_bits, find_bit, is_bit_set, words_for }
 
 // In `bits`, pixel x of row y is bit `y * width + x`. Rows aren't padded, so a narrow bitmap wastes
 // no memory, and the bits past the last pixel are clear.
@@ -190,8 +190,16 @@ internal inline fn Band.each_run(self, width: Side, y: Int, visit: fn(Int, Int))
   match self {
     :blank => {}
     :bits(words) => {
-      start = y * width
-      bits.each_run(words, start, start + width, (from, to) => visit(from - start, to - start))
+      (start, end) = (y * width, (y + 1) * width)
+      var from = find_bit(words, true, start, end)
+      while from < end {
+        invariant start <= from <= end
+        decreases end - from
+
+        to = find_bit(words, false, from + 1, end)
+        visit(from - start, to - start)
+        from = find_bit(words, true, to, end)
+      }
     }
     :runs(runs) => {
       edges = runs.row(y)

@@ -188,6 +188,10 @@ internal spec fn Bitmap.fits(self, band: Int, pixels: Band) -> Bool {
   pixels.fits(@width, @bottom(band) - @top(band))
 }
 
+internal spec fn Bitmap.is_blank(self, band: Int) -> Bool {
+  0 <= band < @bands.size and @bands[band] is :blank
+}
+
 internal spec fn Bitmap.is_in_bits(self) -> Bool {
   every i in 0..@bands.size { @bands[i] is not :runs(_) }
 }
@@ -268,7 +272,7 @@ internal fn Bitmap.in_bits(take self) -> Bitmap {
 
 internal fn Bitmap.band(self, band: Int) -> read Band {
   require 0 <= band < @band_count()
-  claim @fits(band, result)
+  claim @fits(band, result) and (result is :blank) == @is_blank(band)
   claim every y in @top(band)..@bottom(band) {
     every x in 0..@width { @pixel(x, y) == result.pixel(@width, x, y - @top(band)) }
   } by {

@@ -9,11 +9,6 @@ internal spec fn bit_at(words: [u64], at: Int) -> Bool {
   0 <= at < 64 * words.size and has_bit(words[at / 64], at % 64)
 }
 
-// No bit of `from..to` is set.
-internal spec fn is_clear(words: [u64], from: Int, to: Int) -> Bool {
-  every at in from..to { not bit_at(words, at) }
-}
-
 internal fn words_for(bits: Size) -> Int { (bits + 63) / 64 }
 
 internal inline fn is_bit_set(word: u64, k: masks.Lane64) -> Bool {
@@ -33,20 +28,6 @@ internal inline fn bits_from(words: [u64], at: Int) -> u64 {
     low
   } else {
     low | (words[index + 1] <<% (64 - shift))
-  }
-}
-
-// Calls `visit(from, to)` for each run `from..to` of set bits within `start..end`, in order.
-internal inline fn each_run(words: [u64], start: Int, end: Int, visit: fn(Int, Int)) {
-  proved require 0 <= start <= end <= 64 * words.size
-
-  var from = find_bit(words, true, start, end)
-  while from < end {
-    decreases end - from
-
-    to = find_bit(words, false, from + 1, end)
-    visit(from, to)
-    from = find_bit(words, true, to, end)
   }
 }
 

@@ -20,6 +20,10 @@ internal spec fn Job.is_swept(self, x: Int, y: Int) -> Bool {
   }
 }
 
+internal spec fn Job.is_missed(self, x: Int, y: Int) -> Bool {
+  @lettering.pixel(x, y) and not @is_swept(x, y)
+}
+
 // In how many rows, from its own up or down, a centre covers the column at this offset.
 internal spec fn cover_at(reach: u32, offset: Int) -> Int {
   opaque

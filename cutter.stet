@@ -8,9 +8,14 @@ pub module
 must only panic explicitly
 
 import ./bitmap
+import ./covers { Job }
 import ./distances { Distances }
-import ./nearest { distance_at, distance_is_least, nearest_pixel, none_is_nearer }
+import ./nearest {
+  apart, distance_at, distance_is_least, nearest_pixel, none_is_nearer, square_is_within,
+}
 import ./sweep
+
+part proofs/cutter
 
 pub type Bitmap = bitmap.Bitmap
 pub type Side = bitmap.Side
@@ -81,6 +86,12 @@ pub type Cut {
   pub readonly centres: Bitmap,  // Where its centre can go without touching what has to stay.
   pub readonly swept: Bitmap,    // What it cuts by going to all of those places.
   pub readonly missed: Bitmap,   // The rest of the lettering, which it can't reach.
+} where missed.width == swept.width and missed.height == swept.height
+
+// Whether a cutter whose centre is on (u, v) covers (x, y): twice the distance between them, in the
+// diameter's unit, is at most the diameter.
+pub spec fn covers(diameter: Int, pixel_size: Int, u: Int, v: Int, x: Int, y: Int) -> Bool {
+  4 * ((u - x) * (u - x) + (v - y) * (v - y)) * pixel_size * pixel_size <= diameter * diameter
 }
 
 // Works out what a round cutter can reach, if its centre may be put down on any pixel. It covers
@@ -90,29 +101,77 @@ pub type Cut {
 // cutter that's exactly 12.5 pixels wide.
 pub fn Plate.cut(self, diameter: Length, pixel_size: Length = 1) -> Cut {
   // Nothing that has to stay is reported as cut, or as missed.
-  tested claim every x: Int {
+  claim every x: Int {
     every y: Int {
       if not @lettering.has(x, y) { not result.swept.has(x, y) and not result.missed.has(x, y) }
     }
   }
 
   // Each lettering pixel is either cut or missed, and not both.
-  tested claim every x: Int {
+  claim every x: Int {
     every y: Int {
       if @lettering.has(x, y) { result.swept.has(x, y) != result.missed.has(x, y) }
     }
   }
+
+  // A cutter on a centre touches nothing that has to stay, and every such place is a centre.
+  claim every u: Int {
+    every v: Int {
+      result.centres.has(u, v) == is_safe(@lettering, diameter, pixel_size, u, v)
+    }
+  }
+
+  // A pixel is cut just when the cutter covers it from some centre.
+  claim every x: Int {
+    every y: Int {
+      result.swept.has(x, y) == is_covered(result.centres, diameter, pixel_size, x, y)
+    }
+  }
+
+  claim result.centres.width == @lettering.width and result.centres.height == @lettering.height
+  claim result.swept.width == @lettering.width and result.swept.height == @lettering.height
 
   // A cutter that's wider than the bitmap has no centres.
   reach = squared_reach(diameter, pixel_size)
   to_edge = (min(@lettering.width, @lettering.height) + 1) / 2
   if reach >= to_edge * to_edge {
     blank = @lettering.without(@lettering)
+    proof fits_nowhere(@lettering, diameter, pixel_size, reach, blank)
     return Cut { centres: blank, swept: blank, missed: @lettering }
   }
 
-  sweep.Outcome { centres, swept, missed } = take sweep.cut(@lettering, @distances, u32(reach))
+  proof square_is_within(to_edge, 65_535)
+  outcome = sweep.cut(@lettering, @distances, u32(reach))
+  proof is_what_a_cutter_does(
+    Job { lettering: @lettering, reach: u32(reach) },
+    diameter,
+    pixel_size,
+    outcome,
+  )
+  sweep.Outcome { centres, swept, missed } = take outcome
   Cut { centres, swept, missed }
+}
+
+// Whether a cutter on (u, v) covers only lettering.
+pub spec fn is_safe(lettering: Bitmap, diameter: Int, pixel_size: Int, u: Int, v: Int) -> Bool {
+  opaque
+
+  every x: Int {
+    every y: Int {
+      if covers(diameter, pixel_size, u, v, x, y) { lettering.pixel(x, y) }
+    }
+  }
+}
+
+// Whether a cutter covers (x, y) from any of the centres.
+pub spec fn is_covered(centres: Bitmap, diameter: Int, pixel_size: Int, x: Int, y: Int) -> Bool {
+  opaque
+
+  any u: Int {
+    any v: Int {
+      centres.pixel(u, v) and covers(diameter, pixel_size, u, v, x, y)
+    }
+  }
 }
 
 // Returns the greatest squared distance, in whole pixels, that a cutter covers from its centre.
@@ -121,6 +180,8 @@ fn squared_reach(diameter: Length, pixel_size: Length) -> i128 {
   claim every squared: Int {
     (squared <= result) == (4 * squared * pixel_size * pixel_size <= diameter * diameter)
   }
+
+  claim is_reach(diameter, pixel_size, result)
 
   i128(diameter) * i128(diameter) / (i128(pixel_size) * i128(pixel_size)) / 4
 }
@@ -131,10 +192,15 @@ pub fn Cut.picture(self) -> Text {
   var picture = List<u8>.filled((width + 1) * @swept.height, '.')
   for y in 0..@swept.height {
     edit line = picture.chunk(y, width + 1)
-    @swept.each_run(y, (from, to) => line[from..to].fill('#'))
-    @missed.each_run(y, (from, to) => line[from..to].fill('x'))
+    @swept.each_run(y, (from, to) => draw_run(from, to, '#', edit line))
+    @missed.each_run(y, (from, to) => draw_run(from, to, 'x', edit line))
     line[width] = '\n'
   }
 
   picture.into_text() else panic("the picture is all ASCII")
+}
+
+fn draw_run(from: Int, to: Int, symbol: u8, edit line: [u8]) {
+  if not (0 <= from <= to <= line.size) { panic("a run is within its row") }
+  line[from..to].fill(symbol)
 }

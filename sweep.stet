@@ -8,35 +8,40 @@
 // A centre's disc lies wholly in the lettering, and that saves work. A cover ends by itself before
 // it gets to a clear pixel, or runs off the end of a row into the next.
 
+must only panic explicitly
+
 import masks
 import parallel
-import ./band { Band }
-import ./bitmap { Bitmap }
+import ./band { Band, packed }
+import ./bitmap { Bitmap, band_has_rows }
 import ./bits { bit_at, find_bit, is_bit_set, is_rest_of, words_for }
 import ./covers { Job, cover_at, cover_has_ends, nearer_covers_more, rows_past }
 import ./distances { Distances }
-import ./rows { Rows, StripCount, padded }
+import ./rows { Rows, StripCount, padded, stowed, stowed_size }
 
-part proofs/sweep
+part proofs/sweep, proofs/borders
 
 // A number of rows, in the narrowest type that the cutter allows.
 trait Cover: Number + Plain {
   most() -> Int
+
   of(rows: Int) -> Self
+    require 0 <= rows <= Self.most()
+
   rows(self) -> Int
   less(self, rows: Self) -> Self
 }
 
 u8 is Cover {
   fn most() -> Int { 255 }
-  inline fn of(rows: Int) -> u8 { u8(rows) }
+  fn of(rows: Int) -> u8 { u8(rows) }
   fn rows(self) -> Int { self }
   fn less(self, rows: u8) -> u8 { @saturating_sub(rows) }
 }
 
 u16 is Cover {
   fn most() -> Int { 65_535 }
-  inline fn of(rows: Int) -> u16 { u16(rows) }
+  fn of(rows: Int) -> u16 { u16(rows) }
   fn rows(self) -> Int { self }
   fn less(self, rows: u16) -> u16 { @saturating_sub(rows) }
 }
@@ -46,9 +51,28 @@ const max_small_radius = 64
 
 internal data Outcome { centres: Bitmap, swept: Bitmap, missed: Bitmap }
 
+internal spec fn Outcome.is_of(self, job: Job) -> Bool {
+  (width, height) = (job.lettering.width, job.lettering.height)
+  @centres.width == width
+    and @swept.width == width
+    and @missed.width == width
+    and @centres.height == height
+    and @swept.height == height
+    and @missed.height == height
+    and every y in 0..height {
+      every x in 0..width {
+        @centres.pixel(x, y) == job.is_centre(x, y)
+          and @swept.pixel(x, y) == job.is_swept(x, y)
+          and @missed.pixel(x, y) == job.is_missed(x, y)
+      }
+    }
+}
+
 // Tries a cutter that covers the pixels within a squared distance of `reach` from its centre.
 internal fn cut(lettering: Bitmap, distances: Distances, reach: u32) -> Outcome {
   require reach < 65_535 * 65_535
+  proved require lettering.is_in_bits() and distances.are_of(lettering)
+  claim result.is_of(Job { lettering, reach })
 
   if reach.isqrt() <= max_small_radius {
     cut_with(lettering, distances, Cutter<u8>.new(reach))
@@ -100,58 +124,161 @@ type Borders<T: Cover> { top: Border<T> = Border {}, bottom: Border<T> = Border 
 
 // Each band first sweeps from its own centres, and then from the covers that leave its neighbours.
 fn cut_with<T: Cover>(lettering: Bitmap, distances: Distances, cutter: Cutter<T>) -> Outcome {
-  (width, count) = (lettering.width, lettering.band_count())
+  spec job = Job { lettering, reach: cutter.reach }
+  proved require lettering.is_in_bits() and distances.are_of(lettering)
+  claim result.is_of(job)
+
+  count = lettering.band_count()
   var centres = List.filled(count, Band.blank), borders = List.filled(count, Borders<T> {})
   var unswept = List.filled(count, List<u64>())
-  bitmap: ProofOnly<Bitmap> = proof_only(lettering)
   parallel.each_index(count, band => {
-    if lettering.band(band) is not :blank {
-      found = distances.farther_than(bitmap, band, cutter.reach)
-      var rows = Rows.new(lettering, band)
-      if found is :bits(words) {
-        borders[band] = sweep_band(
-          patch_of(bitmap, cutter.reach, band),
-          Rows.unpack(words, width, rows.count),
-          cutter,
-          edit rows,
-        )
-      }
+    invariant every done in 0..band { are_centres(job, done, centres[done]) }
+    invariant every done in 0..band { borders[done].are_of(Patch.of(job, done)) }
+    invariant every done in 0..band { is_stowed(job, done, unswept[done]) }
 
-      centres[band] = found
-      unswept[band] = rows.stow(width)
-    }
+    (centres[band], borders[band], unswept[band]) = start_band(lettering, distances, cutter, band)
   })
 
   if cutter.radius > lettering.band_rows() {
-    carry_across(T.of(lettering.band_rows()), edit borders)
+    carry_across(proof_only(job), T.of(lettering.band_rows()), edit borders)
+  } else {
+    proof need_no_carrying(job, borders)
   }
 
-  var swept = List.filled(count, Band.blank), missed = List.filled(count, Band.blank)
-  parallel.each_index(count, band => {
-    if lettering.band(band) is not :blank {
-      var rows = Rows.unstow(unswept[band].take(), width, lettering.rows_in(band))
-      (top, bottom) = (borders[band].top, borders[band].bottom)
-      if band > 0 { sweep_from(borders[band - 1].bottom, top, 0, 1, edit rows) }
-      if band + 1 < count {
-        sweep_from(borders[band + 1].top, bottom, rows.count - 1, -1, edit rows)
-      }
+  (swept, missed) = finish_bands(lettering, cutter.reach, borders, unswept)
+  prove every band in 0..count { lettering.fits(band, centres[band]) } by {
+    unfold are_centres(job, band, centres[band])
+  }
 
-      missed[band] = rows.to_band(width)
-      swept[band] = lettering.band(band).without(missed[band], width, rows.count)
-    }
-  })
+  prove every band in 0..count {
+    lettering.fits(band, swept[band]) and lettering.fits(band, missed[band])
+  } by {
+    unfold is_finished(job, band, swept[band], missed[band])
+  }
 
-  Outcome {
+  spec (all_centres, all_swept, all_missed) = (centres, swept, missed)
+  outcome = Outcome {
     centres: lettering.with_bands(centres),
     swept: lettering.with_bands(swept),
     missed: lettering.with_bands(missed),
   }
+
+  prove every y in 0..lettering.height {
+    every x in 0..lettering.width {
+      outcome.centres.pixel(x, y) == job.is_centre(x, y)
+        and outcome.swept.pixel(x, y) == job.is_swept(x, y)
+        and outcome.missed.pixel(x, y) == job.is_missed(x, y)
+    }
+  } by {
+    band = lettering.band_of(y)
+    unfold are_centres(job, band, all_centres[band])
+    unfold is_finished(job, band, all_swept[band], all_missed[band])
+  }
+
+  outcome
 }
 
-fn patch_of(lettering: ProofOnly<Bitmap>, reach: u32, band: Int) -> ProofOnly<Patch> {
-  claim identical(result, Patch.of(Job { lettering, reach }, band))
+// Returns a band's centres, the covers on its borders, and the lettering that's still unswept.
+fn start_band<T: Cover>(
+  lettering: Bitmap,
+  distances: Distances,
+  cutter: Cutter<T>,
+  band: Int,
+) -> (Band, Borders<T>, List<u64>) {
+  spec job = Job { lettering, reach: cutter.reach }
+  spec patch = Patch.of(job, band)
+  require 0 <= band < lettering.band_count()
+  proved require lettering.is_in_bits() and distances.are_of(lettering)
+  claim are_centres(job, band, result.0)
+    and result.1.are_of(patch)
+    and is_stowed(job, band, result.2)
 
-  proof_only(Patch.of(Job { lettering, reach }, band))
+  var borders = Borders<T> {}
+  proof band_has_rows(lettering, band)
+  if lettering.band(band) is :blank {
+    proof patch.has_no_covers()
+    return (:blank, borders, [])
+  }
+
+  centres = distances.farther_than(proof_only(lettering), band, cutter.reach)
+  var rows = Rows.new(lettering, band)
+  if centres is :bits(words) {
+    borders = sweep_band(
+      proof_only(patch),
+      Rows.unpack(words, lettering.width, rows.count),
+      cutter,
+      edit rows,
+    )
+  } else {
+    proof patch.has_no_covers()
+    prove patch.is_swept_within(rows.words, patch.strips())
+  }
+
+  proof unfold patch.is_counted(rows.words, patch.strips(), 0, 0, 0)
+  (centres, borders, rows.stow(lettering.width))
+}
+
+// Returns what's swept in each band, and what's missed.
+fn finish_bands<T: Cover>(
+  lettering: Bitmap,
+  reach: u32,
+  borders: [Borders<T>],
+  take unswept: List<List<u64>>,
+) -> (List<Band>, List<Band>) {
+  spec job = Job { lettering, reach }
+  proved require are_carried(job, borders) and unswept.size == lettering.band_count()
+  proved require every band in 0..unswept.size { is_stowed(job, band, unswept[band]) }
+  claim result.0.size == lettering.band_count() and result.1.size == lettering.band_count()
+  claim every band in 0..lettering.band_count() {
+    is_finished(job, band, result.0[band], result.1[band])
+  }
+
+  count = lettering.band_count()
+  var swept = List.filled(count, Band.blank), missed = List.filled(count, Band.blank)
+  parallel.each_index(count, band => {
+    invariant every later in band..count { is_stowed(job, later, unswept[later]) }
+    invariant every done in 0..band { is_finished(job, done, swept[done], missed[done]) }
+
+    (swept[band], missed[band]) = finish_band(lettering, reach, borders, band, unswept[band].take())
+  })
+
+  (swept, missed)
+}
+
+fn finish_band<T: Cover>(
+  lettering: Bitmap,
+  reach: u32,
+  borders: [Borders<T>],
+  band: Int,
+  take unswept: List<u64>,
+) -> (Band, Band) {
+  spec job = Job { lettering, reach }
+  spec patch = Patch.of(job, band)
+  require 0 <= band < lettering.band_count()
+  proved require are_carried(job, borders) and is_stowed(job, band, unswept)
+  claim is_finished(job, band, result.0, result.1)
+
+  proof {
+    sweeps_only_lettering(job)
+    unfold is_stowed(job, band, unswept)
+    unfold are_carried(job, borders)
+  }
+
+  if lettering.band(band) is :blank { return (:blank, :blank) }
+
+  width = lettering.width
+  var rows = Rows.unstow(unswept, width, lettering.rows_in(band))
+  (top, bottom) = (borders[band].top, borders[band].bottom)
+  if band > 0 { sweep_from(borders[band - 1].bottom, top, 1, edit rows) }
+  if band + 1 < borders.size { sweep_from(borders[band + 1].top, bottom, -1, edit rows) }
+  prove every y in 0..rows.count {
+    every x in 0..64 * rows.strips { rows.pixel(x, y) == job.is_missed(x, patch.top + y) }
+  } by {
+    is_swept_in_three_ways(job, borders, band, x, y)
+  }
+
+  missed = rows.to_band(width)
+  (lettering.band(band).without(missed, width, rows.count), missed)
 }
 
 // Clears what the band's own centres sweep.
@@ -595,36 +722,123 @@ inline fn raise<T: Cover>(edit covers: [T; 64], others: [T]) {
 }
 
 // Hands on the covers that go right across a band of this many rows.
-fn carry_across<T: Cover>(rows: T, edit borders: [Borders<T>]) {
-  for band in 1..borders.size {
-    carry(borders[band - 1].bottom.leaving, rows, edit borders[band].bottom.leaving)
+fn carry_across<T: Cover>(job: ProofOnly<Job>, rows: T, edit borders: [Borders<T>]) {
+  proved require rows.rows() == job.lettering.full_rows()
+    and borders.size == job.lettering.band_count()
+  proved require every band in 0..borders.size { borders[band].are_of(Patch.of(job, band)) }
+  claim are_carried(job, borders)
+
+  last = borders.size - 1
+  if last < 0 { return }
+  proof {
+    borders[0].bottom.needs_no_carrying(job, 0, 1)
+    borders[last].top.needs_no_carrying(job, last, -1)
   }
 
-  for band in reverse 1..borders.size {
-    carry(borders[band].top.leaving, rows, edit borders[band - 1].top.leaving)
+  for band in 1..last {
+    invariant every i in 0..borders.size { identical(borders[i].top, (old borders)[i].top) }
+    invariant every i in 0..borders.size {
+      if i < band {
+        borders[i].bottom.is_carried(job, i, 1)
+      } else {
+        identical(borders[i].bottom, (old borders)[i].bottom)
+      }
+    }
+
+    carry(job, band, 1, borders[band - 1].bottom, rows, edit borders[band].bottom)
+  }
+
+  spec halfway = borders
+  for band in reverse 1..last {
+    invariant every i in 0..borders.size { identical(borders[i].bottom, halfway[i].bottom) }
+    invariant every i in 0..borders.size {
+      if i >= band {
+        borders[i].top.is_carried(job, i, -1)
+      } else {
+        identical(borders[i].top, (old borders)[i].top)
+      }
+    }
+
+    carry(job, band, -1, borders[band + 1].top, rows, edit borders[band].top)
+  }
+
+  proof unfold are_carried(job, borders)
+}
+
+simd fn carry<T: Cover>(
+  job: ProofOnly<Job>,
+  band: Int,
+  step: Int,
+  from: Border<T>,
+  rows: T,
+  edit to: Border<T>,
+) {
+  proved require (step == 1 or step == -1)
+    and 0 < band < job.lettering.band_count() - 1
+    and rows.rows() == job.lettering.full_rows()
+  proved require from.is_carried(job, band - step, step) and to.is_of(Patch.of(job, band), step)
+  claim to.is_carried(job, band, step)
+
+  to.leaving.grow_to(from.leaving.size, [0; 64])
+  spec grown = to.leaving
+  edit leaving = to.leaving[..]
+  for strip, covers in from.leaving {
+    invariant every x in 0..64 * leaving.size {
+      cover_in(leaving, x)
+        == if x < 64 * strip {
+          max(cover_in(grown, x), cover_in(from.leaving, x) - rows.rows())
+        } else {
+          cover_in(grown, x)
+        }
+    }
+
+    var carried = copy leaving[strip]
+    for k in 0..64 { carried[k] = max(carried[k], covers[k].less(rows)) }
+    prove every k in 0..64 {
+      carried[k].rows() == max(leaving[strip][k].rows(), covers[k].rows() - rows.rows())
+    }
+
+    leaving[strip] = carried
+  }
+
+  prove every x in 0..64 * Patch.of(job, band).strips() {
+    hands_on(job, band, step, x, cover_in(to.leaving, x))
+  } by {
+    crosses_band(job, band, step, x)
   }
 }
 
-simd fn carry<T: Cover>(from: [[T; 64]], rows: T, edit to: List<[T; 64]>) {
-  to.grow_to(from.size, [0; 64])
-  for strip, covers in from {
-    for k in 0..64 { to[strip][k] = max(to[strip][k], covers[k].less(rows)) }
-  }
-}
-
-// Clears what's swept by the covers that leave a neighbour's border. The band's own border is row
-// `start`, and `step` leads away from it.
+// Clears what's swept by the covers that leave a neighbour's border. They go down from the band's
+// top border if `step` is 1, and up from its bottom one if it's -1.
 simd fn sweep_from<T: Cover>(
   neighbour: Border<T>,
   border: Border<T>,
-  start: Int,
   step: Int,
   edit unswept: Rows,
 ) {
+  proved require (step == 1 or step == -1) and neighbour.leaving.size <= unswept.strips
+  claim unswept.strips == old unswept.strips and unswept.count == old unswept.count
+  claim every y in 0..unswept.count {
+    every x in 0..64 * unswept.strips {
+      passed = if step > 0 { y } else { unswept.count - 1 - y }
+      unswept.pixel(x, y)
+        == ((old unswept).pixel(x, y) and entering(neighbour, border, x) <= passed)
+    }
+  }
+
   (strips, count, one) = (unswept.strips, unswept.count, T.of(1))
   edit words = unswept.words[..]
-  for strip, entering in neighbour.leaving {
-    var covers = copy entering, i = start * strips + strip
+  for strip, leaving in neighbour.leaving {
+    invariant every y in 0..count {
+      every x in 0..64 * strips {
+        passed = if step > 0 { y } else { count - 1 - y }
+        padded(words, strips, x, y)
+          == ((old unswept).pixel(x, y)
+            and (x >= 64 * strip or entering(neighbour, border, x) <= passed))
+      }
+    }
+
+    var covers = copy leaving
     for k in 0..64 { covers[k] = covers[k].less(one) }
 
     // Only those that go farther than the band's own add anything.
@@ -634,12 +848,71 @@ simd fn sweep_from<T: Cover>(
       }
     }
 
-    for _ in 0..count {
-      uncovered = masks.bitmask_x64(k => covers[k] == 0)
-      if uncovered == u64.max_value() { break }
-      words[i] &= uncovered
-      for k in 0..64 { covers[k] = covers[k].less(one) }
-      i += step * strips
+    prove every x in 64 * strip..64 * strip + 64 {
+      covers[x % 64].rows() == entering(neighbour, border, x)
     }
+
+    sweep_column(covers, strips, strip, count, step, edit words)
+  }
+}
+
+// Clears what some covers sweep as they go down or up a strip.
+inline fn sweep_column<T: Cover>(
+  entering: [T; 64],
+  strips: StripCount,
+  strip: Int,
+  count: Int,
+  step: Int,
+  edit words: [u64],
+) {
+  proved require (step == 1 or step == -1)
+    and 0 <= strip < strips
+    and 0 < count <= 8192
+    and words.size == count * strips
+  claim every y in 0..count {
+    every x in 0..64 * strips {
+      passed = if step > 0 { y } else { count - 1 - y }
+      padded(words, strips, x, y)
+        == (padded(old words, strips, x, y)
+          and (x / 64 != strip or entering[x % 64].rows() <= passed))
+    }
+  }
+
+  var covers = copy entering, i = if step > 0 { strip } else { (count - 1) * strips + strip }
+  for done in 0..count {
+    spec row = if step > 0 { done } else { count - 1 - done }
+
+    invariant i == row * strips + strip
+      and every k in 0..64 { covers[k].rows() == max(entering[k].rows() - done, 0) }
+    invariant every y in 0..count {
+      every x in 0..64 * strips {
+        passed = if step > 0 { y } else { count - 1 - y }
+        padded(words, strips, x, y)
+          == (padded(old words, strips, x, y)
+            and (x / 64 != strip or passed >= done or entering[x % 64].rows() <= passed))
+      }
+    }
+
+    uncovered = masks.bitmask_x64(k => covers[k] == 0)
+    if uncovered == u64.max_value() {
+      prove every k in 0..64 { covers[k].rows() == 0 } by { prove has_bit(uncovered, k) }
+      return
+    }
+
+    spec before = words
+    words[i] &= uncovered
+    prove are_cleared(before, words, covers, i)
+    prove every y in 0..count {
+      every x in 0..64 * strips {
+        padded(words, strips, x, y)
+          == (padded(before, strips, x, y)
+            and not (y == row and x / 64 == strip and covers[x % 64].rows() > 0))
+      }
+    } by {
+      clears_pixel(before, words, covers, strips, strip, row, x, y)
+    }
+
+    for k in 0..64 { covers[k] = covers[k].less(T.of(1)) }
+    i = if step > 0 { i + strips } else { i - strips }
   }
 }

@@ -554,21 +554,3 @@ proof fn Border.settles(self, patch: Patch, centres: [u64], strip: Int, step: In
     patch.settles(centres, @own[strip], strip, patch.end(step), step)
   }
 }
-
-// The cover of column x in a border's list, which may be empty.
-spec fn cover_in<T: Cover>(covers: [[T; 64]], x: Int) -> Int {
-  if 0 <= x < 64 * covers.size { covers[x / 64][x % 64].rows() } else { 0 }
-}
-
-spec fn Border.is_of(self, patch: Patch, step: Int) -> Bool {
-  @own.size <= patch.strips()
-    and @leaving.size <= patch.strips()
-    and every x in 0..64 * patch.strips() {
-      cover_in(@own, x) == patch.own(x, patch.end(step))
-        and cover_in(@leaving, x) == patch.cover(x, patch.end(step), step)
-    }
-}
-
-spec fn Borders.are_of(self, patch: Patch) -> Bool {
-  @top.is_of(patch, -1) and @bottom.is_of(patch, 1)
-}

@@ -1,0 +1,240 @@
+// Why the covers that bands hand to each other finish the sweep.
+
+part of sweep
+
+// The cover of column x in a border's list, which may be empty.
+spec fn cover_in<T: Cover>(covers: [[T; 64]], x: Int) -> Int {
+  if 0 <= x < 64 * covers.size { covers[x / 64][x % 64].rows() } else { 0 }
+}
+
+// The border is the one where covers in this direction leave the band.
+spec fn Border.has_own(self, patch: Patch, step: Int) -> Bool {
+  @leaving.size <= patch.strips()
+    and every x in 0..64 * patch.strips() { cover_in(@own, x) == patch.own(x, patch.end(step)) }
+}
+
+spec fn Border.is_of(self, patch: Patch, step: Int) -> Bool {
+  @has_own(patch, step) and every x in 0..64 * patch.strips() {
+    cover_in(@leaving, x) == patch.cover(x, patch.end(step), step)
+  }
+}
+
+spec fn Borders.are_of(self, patch: Patch) -> Bool {
+  @top.is_of(patch, -1) and @bottom.is_of(patch, 1)
+}
+
+proof fn Patch.has_no_covers(self) {
+  require @count() > 0,
+    every y in @top..@bottom {
+      every x in 0..@job.lettering.width { not @job.is_centre(x, y) }
+    }
+
+  claim every y in 0..@count() {
+    every x in 0..64 * @strips() {
+      @own(x, y) == 0 and @cover(x, y, 1) == 0 and @cover(x, y, -1) == 0
+    }
+  } by {
+    @job.cover_lasts(x, @top + y, @top, 1, @top + y)
+    if @cover(x, y, 1) > 0 { @job.cover_has_centre(x, @top + y, @top, 1) }
+    if @cover(x, y, -1) > 0 { @job.cover_has_centre(x, @top + y, @bottom - 1, -1) }
+  }
+}
+
+spec fn are_centres(job: Job, band: Int, centres: Band) -> Bool {
+  opaque
+
+  job.lettering.fits(band, centres)
+    and every y in job.lettering.top(band)..job.lettering.bottom(band) {
+      every x in 0..job.lettering.width {
+        centres.pixel(job.lettering.width, x, y - job.lettering.top(band)) == job.is_centre(x, y)
+      }
+    }
+}
+
+// The words are what the band's own centres leave, unless the band is blank.
+spec fn is_stowed(job: Job, band: Int, words: [u64]) -> Bool {
+  opaque
+
+  (patch, width) = (Patch.of(job, band), job.lettering.width)
+  job.lettering.is_blank(band)
+    or words.size == stowed_size(width, patch.count()) and every y in 0..patch.count() {
+      every x in 0..64 * patch.strips() {
+        stowed(words, width, x, y) == patch.is_left(x, y, patch.strips(), 0, 0, 0)
+      }
+    }
+}
+
+spec fn is_finished(job: Job, band: Int, swept: Band, missed: Band) -> Bool {
+  opaque
+
+  (top, width) = (job.lettering.top(band), job.lettering.width)
+  job.lettering.fits(band, swept)
+    and job.lettering.fits(band, missed)
+    and every y in top..job.lettering.bottom(band) {
+      every x in 0..width {
+        swept.pixel(width, x, y - top) == job.is_swept(x, y)
+          and missed.pixel(width, x, y - top) == job.is_missed(x, y)
+      }
+    }
+}
+
+proof fn sweeps_only_lettering(job: Job) {
+  claim every y in 0..job.lettering.height {
+    every x in 0..job.lettering.width { job.lettering.pixel(x, y) or not job.is_swept(x, y) }
+  } by {
+    job.covers_sweep(x, y)
+  }
+}
+
+// The cover that leaves a band, from all the centres in it and behind it.
+spec fn leaving_cover(job: Job, band: Int, step: Int, x: Int) -> Int {
+  patch = Patch.of(job, band)
+  job.cover(
+    x,
+    patch.top + patch.end(step),
+    if step > 0 { 0 } else { job.lettering.height - 1 },
+    step,
+  )
+}
+
+// A cover of 1 ends on the border's row, so to the next band it's the same as none.
+spec fn hands_on(job: Job, band: Int, step: Int, x: Int, cover: Int) -> Bool {
+  max(cover, 1) == max(leaving_cover(job, band, step, x), 1)
+}
+
+spec fn Border.is_carried(self, job: Job, band: Int, step: Int) -> Bool {
+  @has_own(Patch.of(job, band), step) and every x in 0..64 * Patch.of(job, band).strips() {
+    hands_on(job, band, step, x, cover_in(@leaving, x))
+  }
+}
+
+// Each border that faces another band hands on all that it should.
+spec fn are_carried<T: Cover>(job: Job, borders: [Borders<T>]) -> Bool {
+  opaque
+
+  borders.size == job.lettering.band_count() and every band in 0..borders.size {
+    (band == 0 or borders[band].top.is_carried(job, band, -1))
+      and (band + 1 == borders.size or borders[band].bottom.is_carried(job, band, 1))
+  }
+}
+
+// A cover in a band is from its own centres, or is what's left of one that came in.
+proof fn enters_band(job: Job, band: Int, step: Int, x: Int, y: Int) {
+  spec patch = Patch.of(job, band)
+  spec came_in = if 0 <= band - step < job.lettering.band_count() {
+    leaving_cover(job, band - step, step, x)
+  } else {
+    0
+  }
+
+  spec start = if step > 0 { 0 } else { job.lettering.height - 1 }
+
+  require step == 1 or step == -1, 0 <= band < job.lettering.band_count(), 0 <= y < patch.count()
+
+  claim job.cover(x, patch.top + y, start, step)
+    == max(patch.cover(x, y, step), came_in - rows_past(y, patch.start(step), step) - 1)
+
+  band_has_rows(job.lettering, band)
+  band_has_rows(job.lettering, band + 1)
+  if band > 0 { band_has_rows(job.lettering, band - 1) }
+  job.cover_splits(x, patch.top + y, start, patch.top + patch.start(step), step)
+  unfold job.cover(x, start - step, start, step)
+}
+
+proof fn crosses_band(job: Job, band: Int, step: Int, x: Int) {
+  spec patch = Patch.of(job, band)
+
+  require step == 1 or step == -1, 0 < band < job.lettering.band_count() - 1
+
+  claim leaving_cover(job, band, step, x) == max(
+    patch.cover(x, patch.end(step), step),
+    leaving_cover(job, band - step, step, x) - job.lettering.full_rows(),
+  )
+
+  band_has_rows(job.lettering, band)
+  band_has_rows(job.lettering, band + 1)
+  enters_band(job, band, step, x, patch.end(step))
+}
+
+// Nothing crosses a band that has none behind it, or that's at least as tall as the radius.
+proof fn Border.needs_no_carrying(self, job: Job, band: Int, step: Int) {
+  spec (patch, count) = (Patch.of(job, band), job.lettering.band_count())
+
+  require step == 1 or step == -1, 0 <= band < count, @is_of(patch, step)
+  require not (0 <= band - step < count)
+    or 0 < band < count - 1 and job.radius() <= job.lettering.full_rows()
+
+  claim @is_carried(job, band, step)
+
+  band_has_rows(job.lettering, band)
+  prove every x in 0..64 * patch.strips() {
+    hands_on(job, band, step, x, cover_in(@leaving, x))
+  } by {
+    if 0 <= band - step < count {
+      crosses_band(job, band, step, x)
+    } else {
+      enters_band(job, band, step, x, patch.end(step))
+    }
+  }
+}
+
+proof fn need_no_carrying<T: Cover>(job: Job, borders: [Borders<T>]) {
+  require job.radius() <= job.lettering.full_rows(), borders.size == job.lettering.band_count()
+  require every band in 0..borders.size { borders[band].are_of(Patch.of(job, band)) }
+  claim are_carried(job, borders)
+
+  prove every band in 1..borders.size { borders[band].top.is_carried(job, band, -1) } by {
+    borders[band].top.needs_no_carrying(job, band, -1)
+  }
+
+  prove every band in 0..borders.size - 1 { borders[band].bottom.is_carried(job, band, 1) } by {
+    borders[band].bottom.needs_no_carrying(job, band, 1)
+  }
+
+  unfold are_carried(job, borders)
+}
+
+// The cover that comes in from a neighbour, if it's longer than the border row's own.
+spec fn entering<T: Cover>(neighbour: Border<T>, border: Border<T>, x: Int) -> Int {
+  cover = cover_in(neighbour.leaving, x) - 1
+  if cover > cover_in(border.own, x) { cover } else { 0 }
+}
+
+// A pixel is swept from its own band, from those above or from those below.
+proof fn is_swept_in_three_ways<T: Cover>(
+  job: Job,
+  borders: [Borders<T>],
+  band: Int,
+  x: Int,
+  y: Int,
+) {
+  spec patch = Patch.of(job, band)
+
+  require are_carried(job, borders),
+    0 <= band < borders.size,
+    0 <= x < 64 * patch.strips(),
+    0 <= y < patch.count()
+
+  claim job.is_missed(x, patch.top + y)
+    == (patch.is_left(x, y, patch.strips(), 0, 0, 0)
+      and (band == 0 or entering(borders[band - 1].bottom, borders[band].top, x) <= y)
+      and (band + 1 == borders.size
+        or entering(borders[band + 1].top, borders[band].bottom, x) <= patch.count() - 1 - y))
+
+  unfold are_carried(job, borders)
+  job.covers_sweep(x, patch.top + y)
+  enters_band(job, band, 1, x, y)
+  enters_band(job, band, -1, x, y)
+  job.cover_lasts(x, patch.top + y, patch.top, 1, patch.top)
+  job.cover_lasts(x, patch.top + y, patch.bottom - 1, -1, patch.bottom - 1)
+  if job.is_centre(x, patch.top + y) { job.settles(x, patch.top + y, patch.top, 1) }
+  if band > 0 {
+    prove hands_on(job, band - 1, 1, x, cover_in(borders[band - 1].bottom.leaving, x))
+    prove cover_in(borders[band].top.own, x) == patch.own(x, 0)
+  }
+
+  if band + 1 < borders.size {
+    prove hands_on(job, band + 1, -1, x, cover_in(borders[band + 1].top.leaving, x))
+    prove cover_in(borders[band].bottom.own, x) == patch.own(x, patch.count() - 1)
+  }
+}

@@ -1,0 +1,179 @@
+// From a squared reach in pixels to the cutter's own diameter, in which the claims on `cut` speak.
+
+part of cutter
+
+spec fn is_reach(diameter: Int, pixel_size: Int, reach: Int) -> Bool {
+  reach >= 0
+    and 4 * reach * pixel_size * pixel_size
+      <= diameter * diameter
+      < 4 * (reach + 1) * pixel_size * pixel_size
+}
+
+proof fn covers_its_reach(
+  diameter: Int,
+  pixel_size: Int,
+  reach: Int,
+  u: Int,
+  v: Int,
+  x: Int,
+  y: Int,
+) {
+  require is_reach(diameter, pixel_size, reach)
+  claim covers(diameter, pixel_size, u, v, x, y) == (apart(u, v, x, y) <= reach)
+
+  if apart(u, v, x, y) <= reach {
+    mul_monotonic(apart(u, v, x, y), reach, pixel_size * pixel_size)
+  } else {
+    mul_monotonic(reach + 1, apart(u, v, x, y), pixel_size * pixel_size)
+  }
+}
+
+// A place is safe just when its distance is more than the reach.
+proof fn is_safe_if_far(
+  lettering: Bitmap,
+  diameter: Int,
+  pixel_size: Int,
+  reach: Int,
+  u: Int,
+  v: Int,
+) {
+  require is_reach(diameter, pixel_size, reach),
+    Int.min_value() <= u <= Int.max_value(),
+    Int.min_value() <= v <= Int.max_value()
+  claim is_safe(lettering, diameter, pixel_size, u, v) == (distance_at(lettering, u, v) > reach)
+
+  unfold is_safe(lettering, diameter, pixel_size, u, v)
+  if distance_at(lettering, u, v) > reach {
+    prove every x: Int {
+      every y: Int {
+        if covers(diameter, pixel_size, u, v, x, y) { lettering.pixel(x, y) }
+      }
+    } by {
+      covers_its_reach(diameter, pixel_size, reach, u, v, x, y)
+      none_is_nearer(lettering, u, v, x, y)
+    }
+  } else {
+    (x, y) = nearest_pixel(lettering, u, v)
+    distance_is_least(lettering, u, v)
+    covers_its_reach(diameter, pixel_size, reach, u, v, x, y)
+    prove covers(diameter, pixel_size, u, v, x, y) and not lettering.pixel(x, y)
+  }
+}
+
+proof fn is_near_an_edge(lettering: Bitmap, u: Int, v: Int) {
+  spec to_edge = (min(lettering.width, lettering.height) + 1) / 2
+  claim distance_at(lettering, u, v) <= to_edge * to_edge
+
+  if lettering.pixel(u, v) {
+    if lettering.width <= lettering.height {
+      x = if u < to_edge { -1 } else { Int(lettering.width) }
+      none_is_nearer(lettering, u, v, x, v)
+      square_is_within(u - x, to_edge)
+    } else {
+      y = if v < to_edge { -1 } else { Int(lettering.height) }
+      none_is_nearer(lettering, u, v, u, y)
+      square_is_within(v - y, to_edge)
+    }
+  }
+}
+
+proof fn fits_nowhere(
+  lettering: Bitmap,
+  diameter: Int,
+  pixel_size: Int,
+  reach: Int,
+  blank: Bitmap,
+) {
+  spec to_edge = (min(lettering.width, lettering.height) + 1) / 2
+
+  require is_reach(diameter, pixel_size, reach), reach >= to_edge * to_edge
+  require every x: Int {
+    every y: Int { not blank.pixel(x, y) }
+  }
+
+  claim every u: Int {
+    every v: Int { not is_safe(lettering, diameter, pixel_size, u, v) }
+  } by {
+    is_safe_if_far(lettering, diameter, pixel_size, reach, u, v)
+    is_near_an_edge(lettering, u, v)
+  }
+
+  claim every x: Int {
+    every y: Int { not is_covered(blank, diameter, pixel_size, x, y) }
+  } by {
+    unfold is_covered(blank, diameter, pixel_size, x, y)
+  }
+}
+
+proof fn is_what_a_cutter_does(job: Job, diameter: Int, pixel_size: Int, outcome: sweep.Outcome) {
+  require is_reach(diameter, pixel_size, job.reach), outcome.is_of(job)
+  claim every u: Int {
+    every v: Int {
+      outcome.centres.pixel(u, v) == is_safe(job.lettering, diameter, pixel_size, u, v)
+    }
+  } by {
+    is_safe_if_far(job.lettering, diameter, pixel_size, job.reach, u, v)
+  }
+
+  claim every x: Int {
+    every y: Int {
+      outcome.swept.pixel(x, y) == is_covered(outcome.centres, diameter, pixel_size, x, y)
+    }
+  } by {
+    job.covers_sweep(x, y)
+    is_covered_if_swept(job, diameter, pixel_size, outcome.centres, x, y)
+  }
+
+  claim every x: Int {
+    every y: Int {
+      (job.lettering.pixel(x, y) or not outcome.swept.pixel(x, y))
+        and outcome.missed.pixel(x, y)
+          == (job.lettering.pixel(x, y) and not outcome.swept.pixel(x, y))
+    }
+  } by {
+    job.covers_sweep(x, y)
+  }
+}
+
+proof fn is_covered_if_swept(
+  job: Job,
+  diameter: Int,
+  pixel_size: Int,
+  centres: Bitmap,
+  x: Int,
+  y: Int,
+) {
+  require is_reach(diameter, pixel_size, job.reach),
+    centres.width == job.lettering.width,
+    centres.height == job.lettering.height
+  require every v in 0..centres.height {
+    every u in 0..centres.width { centres.pixel(u, v) == job.is_centre(u, v) }
+  }
+
+  claim is_covered(centres, diameter, pixel_size, x, y) == job.is_swept(x, y)
+
+  prove every u: Int {
+    every v: Int {
+      if centres.pixel(u, v) and covers(diameter, pixel_size, u, v, x, y) { job.is_swept(x, y) }
+    }
+  } by {
+    covers_its_reach(diameter, pixel_size, job.reach, u, v, x, y)
+    prove job.is_centre(u, v) and apart(u, v, x, y) <= job.reach
+    unfold job.is_swept(x, y)
+  }
+
+  prove every v in 0..centres.height {
+    every u in 0..centres.width {
+      if job.is_centre(u, v) and apart(u, v, x, y) <= job.reach {
+        is_covered(centres, diameter, pixel_size, x, y)
+      }
+    }
+  } by {
+    covers_its_reach(diameter, pixel_size, job.reach, u, v, x, y)
+    prove centres.pixel(u, v) and covers(diameter, pixel_size, u, v, x, y)
+    unfold is_covered(centres, diameter, pixel_size, x, y)
+  }
+
+  unfold job.is_swept(x, y)
+  unfold is_covered(centres, diameter, pixel_size, x, y)
+}
