@@ -28,6 +28,10 @@ pub type Plate { pub readonly lettering: Bitmap, distances: Distances }
   claim @lettering.is_in_bits() and @distances.are_of(@lettering)
 
 pub fn Plate.new(take lettering: Bitmap) -> Plate {
+  // The only recursion halves a band's rows, so it's at most 14 calls deep.
+  claim never panics except ["deep recursion"]
+  claim terminates
+
   claim result.lettering.width == lettering.width and result.lettering.height == lettering.height
   claim every x: Int {
     every y: Int { result.lettering.has(x, y) == lettering.has(x, y) }
@@ -100,6 +104,9 @@ pub spec fn covers(diameter: Int, pixel_size: Int, u: Int, v: Int, x: Int, y: In
 // `pixel_size` is the width of a pixel in the diameter's unit, so `cut(25, pixel_size: 2)` is for a
 // cutter that's exactly 12.5 pixels wide.
 pub fn Plate.cut(self, diameter: Length, pixel_size: Length = 1) -> Cut {
+  claim never panics
+  claim terminates
+
   // Nothing that has to stay is reported as cut, or as missed.
   claim every x: Int {
     every y: Int {
