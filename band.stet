@@ -1,7 +1,5 @@
 // Some rows of a bitmap. A band doesn't know its own size, so that's passed in.
 
-must only panic explicitly
-
 import ./bitmap { Side }
 import ./bits { bit_at, fill_bits, find_bit, is_bit_set, words_for }
 

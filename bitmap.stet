@@ -1,7 +1,5 @@
 // A grid of pixels that are either set or clear, in at most one bit each.
 
-must only panic explicitly
-
 import masks
 import parallel
 import ./band { Band, RowCount, max_words, packed }
@@ -24,6 +22,8 @@ pub type Bitmap { pub readonly width: Side, pub readonly height: Side, bands: Li
 // The same pixels may be kept as bits in one bitmap, and as runs in another.
 Bitmap is Equal {
   fn equals(self, other: Bitmap) -> Bool {
+    claim never panics
+
     if @width != other.width or @height != other.height { return false }
     for i, band in @bands {
       rows = @rows_in(i)
@@ -76,6 +76,8 @@ spec fn rows_in_band(width: Side, height: Side, band: Int) -> Int {
 
 // Returns a bitmap with no pixel set. Either side may be 0.
 pub fn Bitmap.new(width: Int, height: Int) -> Bitmap fails BadSize {
+  claim never panics
+
   short = min(width, height)
   if short < 0 or short > max_short_side or max(width, height) > max_long_side {
     fail BadSize { width, height }
@@ -148,6 +150,8 @@ simd fn pack(bytes: [u8], edit words: [u64]) {
 
 // Reads a picture with a line for each row, in which '#' is a set pixel and '.' is a clear one.
 pub fn Bitmap.parse(picture: Str) -> Bitmap fails BadPicture | BadSize {
+  claim never panics
+
   rows = picture.lines()
   width = rows.first()?.size else 0
   for y, row in rows {
@@ -329,6 +333,7 @@ pub fn Bitmap.is_inside(self, x: Int, y: Int) -> Bool { 0 <= x < @width and 0 <=
 
 // Whether the pixel is set. No pixel outside the bitmap is.
 pub fn Bitmap.has(self, x: Int, y: Int) -> Bool {
+  claim never panics
   claim result == @pixel(x, y)
 
   if not @is_inside(x, y) { return false }
@@ -342,6 +347,8 @@ pub fn Bitmap.has(self, x: Int, y: Int) -> Bool {
 
 // Returns the number of pixels that are set.
 pub fn Bitmap.count(self) -> Int {
+  claim never panics
+
   proof band_has_rows(self, 1 << 25)
   var count = 0
   for i, band in @bands {
@@ -355,6 +362,7 @@ pub fn Bitmap.count(self) -> Int {
 
 // Returns a bitmap with just the other pixels set. For raised letters, this is what's cut away.
 pub fn Bitmap.inverted(self) -> Bitmap {
+  claim never panics
   claim result.width == @width and result.height == @height
   claim every x: Int {
     every y: Int { result.has(x, y) == (@is_inside(x, y) and not @has(x, y)) }
@@ -366,6 +374,7 @@ pub fn Bitmap.inverted(self) -> Bitmap {
 // Returns the pixels that are set here and not in `other`.
 pub fn Bitmap.without(self, other: Bitmap) -> Bitmap {
   require other.width == @width, other.height == @height
+  claim never panics
   claim result.width == @width and result.height == @height
   claim every x: Int {
     every y: Int { result.has(x, y) == (@has(x, y) and not other.has(x, y)) }

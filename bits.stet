@@ -1,7 +1,5 @@
 // Reading and writing bits in a list of words. Bit `at` is bit `at % 64` of word `at / 64`.
 
-must only panic explicitly
-
 import masks
 
 // Whether bit `at` is set. No bit outside the words is.

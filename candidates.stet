@@ -1,7 +1,5 @@
 // The parabolas that each tile in a row of tiles has to try.
 
-must only panic explicitly
-
 import ./parabolas { height }
 
 // In a bitmap up to this wide, a squared offset and a squared gap add up within a u32. No pixel of

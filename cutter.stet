@@ -2,10 +2,12 @@
 //
 // A set pixel is lettering, which should be cut away. Every other pixel has to stay, and so does
 // everything outside the bitmap. A pixel counts as the point at its middle.
+//
+// Each public function claims that it never panics. A `must only panic explicitly` line would say
+// the same, but every caller's build would then have to prove it again, and those that pass a
+// closure to `each_run` would fail.
 
 pub module
-
-must only panic explicitly
 
 import ./bitmap
 import ./covers { Job }
@@ -45,6 +47,7 @@ pub fn Plate.new(take lettering: Bitmap) -> Plate {
 // Returns the squared distance in pixels from (x, y) to the nearest material that has to stay. It's
 // 0 on such material, which includes everything outside the bitmap.
 pub fn Plate.squared_distance(self, x: Int, y: Int) -> Int {
+  claim never panics
   claim result == distance_at(@lettering, x, y)
 
   // It's what a brute-force search gives: nothing that stays is nearer, and something is that near.
@@ -72,6 +75,7 @@ pub fn Plate.squared_distance(self, x: Int, y: Int) -> Int {
 
 // Returns every pixel's squared distance. That of (x, y) is at `y * width + x`.
 pub fn Plate.squared_distances(self) -> [u32] {
+  claim never panics
   claim result.size == @lettering.width * @lettering.height
   claim every y in 0..@lettering.height {
     every x in 0..@lettering.width { result[y * @lettering.width + x] == @squared_distance(x, y) }
@@ -195,19 +199,20 @@ fn squared_reach(diameter: Length, pixel_size: Length) -> i128 {
 
 // Draws the cut with a line for each row: '#' is cut, 'x' is missed, and '.' is meant to stay.
 pub fn Cut.picture(self) -> Text {
+  claim never panics except [as_text]
+
   width = @swept.width
   var picture = List<u8>.filled((width + 1) * @swept.height, '.')
   for y in 0..@swept.height {
     edit line = picture.chunk(y, width + 1)
-    @swept.each_run(y, (from, to) => draw_run(from, to, '#', edit line))
-    @missed.each_run(y, (from, to) => draw_run(from, to, 'x', edit line))
+    @swept.each_run(y, (from, to) => line[from..to].fill('#'))
+    @missed.each_run(y, (from, to) => line[from..to].fill('x'))
     line[width] = '\n'
   }
 
-  picture.into_text() else panic("the picture is all ASCII")
+  as_text(picture)
 }
 
-fn draw_run(from: Int, to: Int, symbol: u8, edit line: [u8]) {
-  if not (0 <= from <= to <= line.size) { panic("a run is within its row") }
-  line[from..to].fill(symbol)
+fn as_text(take picture: List<u8>) -> Text {
+  picture.into_text() else panic("the picture is all ASCII")
 }

@@ -1,7 +1,5 @@
 // The exact squared distance transform: a pass down the columns, and then one along the rows.
 
-must only panic explicitly
-
 import parallel
 import ./band { Band, packed }
 import ./bitmap { Bitmap, band_has_rows }

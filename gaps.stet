@@ -7,8 +7,6 @@
 // A counter stops at 65,535. No pixel is farther than that from the bitmap's edge, so a longer gap
 // never gives its distance.
 
-must only panic explicitly
-
 import parallel
 import ./bitmap { Bitmap, Side, band_has_rows }
 import ./bits { bits_from, is_bit_set, words_for }

@@ -11,8 +11,6 @@
 //   there. So if it lies beyond another row, it has to be in that row's envelope. For that to hold,
 //   an envelope keeps a parabola that's the lowest only between two pixels.
 
-must only panic explicitly
-
 import masks
 import ./bitmap { max_long_side }
 import ./bits { bit_at, set_bits }

@@ -1,7 +1,5 @@
 // A working copy of one band of a bitmap, in which each row begins on a word.
 
-must only panic explicitly
-
 import masks
 import ./band { Band, RowCount, Runs, are_runs, is_in_a_run, is_row, max_words, packed }
 import ./bitmap { Bitmap, Side }

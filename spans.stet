@@ -1,8 +1,6 @@
 // The span of the distances in each block of 16 pixels, which is a cache line of them. A cutter
 // only has to read the distances of the few blocks whose span has its radius in it.
 
-must only panic explicitly
-
 import masks
 import ./bits { bit_at, set_bits }
 

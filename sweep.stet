@@ -8,8 +8,6 @@
 // A centre's disc lies wholly in the lettering, and that saves work. A cover ends by itself before
 // it gets to a clear pixel, or runs off the end of a row into the next.
 
-must only panic explicitly
-
 import masks
 import parallel
 import ./band { Band, packed }

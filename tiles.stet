@@ -10,8 +10,6 @@
 // piece spreads far only if it's seen at a shallow angle, and the shallower that is, the fewer such
 // pieces fit beside each other.
 
-must only panic explicitly
-
 import ./bitmap { Bitmap }
 import ./bits { bit_at, set_bits }
 import ./candidates { Candidates, Column, Height, Link, Parabolas, least_from, max_tiled_width }
