@@ -167,7 +167,6 @@ inline fn is_past_odd_edges(edges: [u32], x: Int) -> Bool {
   claim result == is_in_a_run(edges, x)
 
   passed = edges.partition_point(edge => edge <= x)
-  prove passed % 2 == 0 or edges[2 * (passed / 2)] <= x < edges[2 * (passed / 2) + 1]
   passed % 2 == 1
 }
 

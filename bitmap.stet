@@ -2,7 +2,7 @@
 
 import masks
 import parallel
-import ./band { Band, RowCount, max_words, packed }
+import ./band { Band, RowCount, packed }
 import ./bits { words_for }
 
 // Within this limit, the square of any offset along a row or a column fits in an Int.
@@ -200,6 +200,7 @@ internal spec fn Bitmap.is_in_bits(self) -> Bool {
   every i in 0..@bands.size { @bands[i] is not :runs(_) }
 }
 
+// Any bitmap with three rows would do. `some_scene` needs one.
 internal spec fn Bitmap.sample() -> Bitmap { Bitmap { width: 1, height: 3, bands: [Band.blank] } }
 
 // The bands are those that have a row.
@@ -208,9 +209,6 @@ internal proof fn band_has_rows(bitmap: Bitmap, band: Int) {
   claim (band < bitmap.band_count()) == (bitmap.width > 0 and bitmap.top(band) < bitmap.height)
   claim band >= bitmap.band_count() or band < 1 << 25
   claim 0 <= bitmap.top(band) and bitmap.top(band + 1) == bitmap.top(band) + bitmap.full_rows()
-
-  unfold rows_per_band(bitmap.width)
-  cases band_shift(bitmap.width)
 }
 
 // Each row is in just one band.
@@ -220,26 +218,12 @@ internal proof fn row_has_band(bitmap: Bitmap, y: Int) {
   require 0 <= y < bitmap.height, bitmap.width > 0
 
   claim 0 <= band < bitmap.band_count() and bitmap.top(band) <= y < bitmap.bottom(band)
-
-  band_has_rows(bitmap, band)
 }
 
 proof fn shifts_find_band(bitmap: Bitmap, y: Int) {
   require 0 <= y < bitmap.height
   claim y >> band_shift(bitmap.width) == bitmap.band_of(y)
   claim y & (bitmap.band_rows() - 1) == y - bitmap.top(bitmap.band_of(y))
-
-  unfold rows_per_band(bitmap.width)
-  cases band_shift(bitmap.width)
-}
-
-internal proof fn pixel_in_band(bitmap: Bitmap, band: Int, x: Int, y: Int) {
-  require 0 <= band < bitmap.bands.size, 0 <= x < bitmap.width
-  require bitmap.top(band) <= y < bitmap.bottom(band)
-  claim bitmap.pixel(x, y) == bitmap.bands[band].pixel(bitmap.width, x, y - bitmap.top(band))
-
-  division_is_unique(y, bitmap.full_rows(), band, y - bitmap.top(band))
-  unfold bitmap.pixel(x, y)
 }
 
 // Returns a bitmap of the same size with other pixels.
@@ -252,12 +236,6 @@ internal fn Bitmap.with_bands(self, take bands: List<Band>) -> Bitmap {
         and 0 <= y - @top(@band_of(y)) < @bottom(@band_of(y)) - @top(@band_of(y))
         and result.pixel(x, y) == bands[@band_of(y)].pixel(@width, x, y - @top(@band_of(y)))
     }
-  }
-
-  prove every y in 0..@height {
-    @width == 0 or 0 <= @band_of(y) < bands.size and @top(@band_of(y)) <= y < @bottom(@band_of(y))
-  } by {
-    if @width > 0 { row_has_band(self, y) }
   }
 
   Bitmap { width: @width, height: @height, bands }
@@ -279,8 +257,6 @@ internal fn Bitmap.band(self, band: Int) -> read Band {
   claim @fits(band, result) and (result is :blank) == @is_blank(band)
   claim every y in @top(band)..@bottom(band) {
     every x in 0..@width { @pixel(x, y) == result.pixel(@width, x, y - @top(band)) }
-  } by {
-    pixel_in_band(self, band, x, y)
   }
 
   @bands[band]
@@ -349,15 +325,7 @@ pub fn Bitmap.has(self, x: Int, y: Int) -> Bool {
 pub fn Bitmap.count(self) -> Int {
   claim never panics
 
-  proof band_has_rows(self, 1 << 25)
-  var count = 0
-  for i, band in @bands {
-    invariant 0 <= count <= i * 64 * max_words
-
-    count += band.count()
-  }
-
-  count
+  @bands.sum(band => band.count())
 }
 
 // Returns a bitmap with just the other pixels set. For raised letters, this is what's cut away.

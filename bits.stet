@@ -59,7 +59,6 @@ internal inline fn fill_bits(edit words: [u64], from: Int, to: Int, value: Bool)
 
   var index = from >> 6, bits = u64.max_value() <<% (from & 63)
   while index < (to - 1) >> 6 {
-    invariant from >> 6 <= index <= (to - 1) >> 6
     invariant every k in 0..64 { has_bit(bits, k) == (from <= 64 * index + k) }
     invariant every at: Int {
       bit_at(words, at) == if from <= at < 64 * index { value } else { bit_at(old words, at) }

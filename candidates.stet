@@ -83,12 +83,6 @@ internal inline fn Candidates.add(edit self, added: Parabolas) {
     and @first_links == old @first_links
   claim every x: Int {
     every y: Int { @least(x, y) == (old self).least(x, y) }
-  } by {
-    unfold @least(x, y)
-    unfold (old self).least(x, y)
-    if 0 <= x < 16 * @first_links.size {
-      lists_are_kept(old self, self, @first_links[x / 16], x, y)
-    }
   }
 
   @parabolas.push(added)
@@ -110,27 +104,8 @@ internal inline fn Candidates.link(edit self, tile: Int) {
           (old self).least(x, y)
         }
     }
-  } by {
-    unfold @least(x, y)
-    unfold (old self).least(x, y)
-    unfold least_from(@links, @parabolas, @links.size - 1, x, y)
-    if 0 <= x < 16 * @first_links.size {
-      lists_are_kept(old self, self, (old @first_links)[x / 16], x, y)
-    }
   }
 
   next = replace(edit @first_links[tile], u32(@links.size))
   @links.push(Link { parabolas: u32(@parabolas.size - 1), next })
-}
-
-proof fn lists_are_kept(before: Candidates, after: Candidates, link: Int, x: Int, y: Int) {
-  require before.links.is_prefix_of(after.links), before.parabolas.is_prefix_of(after.parabolas)
-  require 0 <= link < before.links.size
-  decreases link
-  claim least_from(after.links, after.parabolas, link, x, y)
-    == least_from(before.links, before.parabolas, link, x, y)
-
-  unfold least_from(after.links, after.parabolas, link, x, y)
-  unfold least_from(before.links, before.parabolas, link, x, y)
-  if link > 0 { lists_are_kept(before, after, before.links[link].next, x, y) }
 }

@@ -1,7 +1,7 @@
 // What a cutter sweeps, in the words that the second transform's claims use. None of this runs.
 
 import ./bitmap { Bitmap }
-import ./nearest { apart, distance_at, none_is_nearer, square_is_within }
+import ./nearest { apart, distance_at, none_is_nearer }
 
 // A cutter that covers the pixels within a squared distance of `reach`, on some lettering.
 internal spec data Job { lettering: Bitmap, reach: u32 }
@@ -33,42 +33,20 @@ internal spec fn cover_at(reach: u32, offset: Int) -> Int {
   if offset * offset <= reach { (reach - offset * offset).isqrt() + 1 } else { 0 }
 }
 
-proof fn root_is_greatest(n: Int, squared: Int) {
-  require 0 <= n, 0 <= squared < 1 << 32
-  claim (n <= squared.isqrt()) == (n * n <= squared)
-
-  if n <= squared.isqrt() {
-    square_is_within(n, squared.isqrt())
-  } else {
-    square_is_within(squared.isqrt() + 1, n)
-  }
-}
-
 proof fn cover_is_within_reach(reach: u32, offset: Int, rows: Int) {
   require rows >= 0
   claim (rows < cover_at(reach, offset)) == (offset * offset + rows * rows <= reach)
-
-  unfold cover_at(reach, offset)
-  if offset * offset <= reach { root_is_greatest(rows, reach - offset * offset) }
 }
 
 // A cover is longest in the centre's own column, and ends at the radius.
 internal proof fn cover_has_ends(reach: u32, offset: Int) {
   claim cover_at(reach, 0) == reach.isqrt() + 1
   claim (cover_at(reach, offset) > 0) == (-reach.isqrt() <= offset <= reach.isqrt())
-
-  unfold cover_at(reach, 0)
-  cover_is_within_reach(reach, offset, 0)
-  if offset < 0 { root_is_greatest(-offset, reach) } else { root_is_greatest(offset, reach) }
 }
 
 internal proof fn nearer_covers_more(reach: u32, near: Int, far: Int) {
   require 0 <= near <= far or far <= near <= 0
   claim cover_at(reach, near) >= cover_at(reach, far)
-
-  if far >= 0 { square_is_within(near, far) } else { square_is_within(near, -far) }
-  cover_is_within_reach(reach, near, cover_at(reach, near))
-  cover_is_within_reach(reach, far, cover_at(reach, near))
 }
 
 // The cover that pixel (u, y) gives column x, if it's a centre.
@@ -104,8 +82,6 @@ internal spec fn Job.own_cover(self, x: Int, y: Int) -> Int {
 internal proof fn Job.own_cover_is_longest(self, x: Int, y: Int, u: Int) {
   claim @own_cover(x, y) == @cover_from(@best_centre(x, y), x, y)
   claim @own_cover(x, y) >= @cover_from(u, x, y)
-
-  unfold @own_cover(x, y)
 }
 
 // What's left at row y of the covers from row `start` on. They go down if `step` is 1, and up if
@@ -125,27 +101,12 @@ internal spec fn rows_past(y: Int, start: Int, step: Int) -> Int {
   if step > 0 { y - start } else { start - y }
 }
 
-internal proof fn Job.covers_count_down(self, x: Int, y: Int, start: Int, step: Int) {
-  require step == 1 or step == -1
-  claim every k in 0..64 {
-    @cover(x + k, y, start, step)
-      == if rows_past(y, start, step) < 0 {
-        0
-      } else {
-        max(@own_cover(x + k, y), @cover(x + k, y - step, start, step) - 1)
-      }
-  } by {
-    unfold @cover(x + k, y, start, step)
-  }
-}
-
 // A cover is at least what's left of any earlier row's own.
 internal proof fn Job.cover_lasts(self, x: Int, y: Int, start: Int, step: Int, v: Int) {
   require step == 1 or step == -1, rows_past(v, start, step) >= 0, rows_past(y, v, step) >= 0
   decreases rows_past(y, v, step)
   claim @cover(x, y, start, step) >= @own_cover(x, v) - rows_past(y, v, step)
 
-  unfold @cover(x, y, start, step)
   if y != v { @cover_lasts(x, y - step, start, step, v) }
 }
 
@@ -178,9 +139,7 @@ internal proof fn Job.cover_has_centre(self, x: Int, y: Int, start: Int, step: I
   u = @best_centre(x, v)
   @own_cover_is_longest(x, v, u)
   cover_is_within_reach(@reach, x - u, rows_past(y, v, step))
-  prove @is_centre(u, v) and apart(u, v, x, y) <= @reach by { cases step > 0 }
   if not @lettering.pixel(x, y) { none_is_nearer(@lettering, u, v, x, y) }
-  unfold @is_swept(x, y)
 }
 
 // A pixel is swept just when a cover from above or below gets to it.
@@ -198,7 +157,6 @@ internal proof fn Job.covers_sweep(self, x: Int, y: Int) {
       }
     }
   } by {
-    @own_cover_is_longest(x, v, u)
     if v <= y {
       cover_is_within_reach(@reach, x - u, y - v)
       @cover_lasts(x, y, 0, 1, v)
@@ -207,8 +165,6 @@ internal proof fn Job.covers_sweep(self, x: Int, y: Int) {
       @cover_lasts(x, y, last, -1, v)
     }
   }
-
-  unfold @is_swept(x, y)
 }
 
 // The covers from before row `middle` can be counted apart from the rest.
@@ -222,8 +178,6 @@ internal proof fn Job.cover_splits(self, x: Int, y: Int, start: Int, middle: Int
     @cover(x, middle - step, start, step) - rows_past(y, middle, step) - 1,
   )
 
-  unfold @cover(x, y, start, step)
-  unfold @cover(x, y, middle, step)
   if y != middle - step { @cover_splits(x, y - step, start, middle, step) }
 }
 
@@ -237,9 +191,7 @@ internal proof fn Job.settles(self, x: Int, y: Int, start: Int, step: Int) {
 
   claim @own_cover(x, y) == cover and @cover(x, y, start, step) == cover
 
-  @cover_lasts(x, y, start, step, y)
   @own_cover_is_longest(x, y, x)
-  cover_has_ends(@reach, 0)
   if @cover(x, y, start, step) > 0 { @cover_has_centre(x, y, start, step) }
 }
 
@@ -253,8 +205,4 @@ internal proof fn Job.keeps_from_edges(self, x: Int, y: Int) {
   none_is_nearer(@lettering, x, y, @lettering.width, y)
   none_is_nearer(@lettering, x, y, x, -1)
   none_is_nearer(@lettering, x, y, x, @lettering.height)
-  root_is_greatest(x + 1, @reach)
-  root_is_greatest(@lettering.width - x, @reach)
-  root_is_greatest(y + 1, @reach)
-  root_is_greatest(@lettering.height - y, @reach)
 }

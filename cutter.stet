@@ -12,9 +12,7 @@ pub module
 import ./bitmap
 import ./covers { Job }
 import ./distances { Distances }
-import ./nearest {
-  apart, distance_at, distance_is_least, nearest_pixel, none_is_nearer, square_is_within,
-}
+import ./nearest { apart, distance_at, distance_is_least, nearest_pixel, none_is_nearer }
 import ./sweep
 
 part proofs/cutter
@@ -79,8 +77,6 @@ pub fn Plate.squared_distances(self) -> [u32] {
   claim result.size == @lettering.width * @lettering.height
   claim every y in 0..@lettering.height {
     every x in 0..@lettering.width { result[y * @lettering.width + x] == @squared_distance(x, y) }
-  } by {
-    @distances.has_pixel(@lettering, x, y)
   }
 
   @distances.all()
@@ -151,7 +147,6 @@ pub fn Plate.cut(self, diameter: Length, pixel_size: Length = 1) -> Cut {
     return Cut { centres: blank, swept: blank, missed: @lettering }
   }
 
-  proof square_is_within(to_edge, 65_535)
   outcome = sweep.cut(@lettering, @distances, u32(reach))
   proof is_what_a_cutter_does(
     Job { lettering: @lettering, reach: u32(reach) },

@@ -2,13 +2,13 @@
 
 import parallel
 import ./band { Band, packed }
-import ./bitmap { Bitmap, band_has_rows }
+import ./bitmap { Bitmap }
 import ./bits { bit_at }
 import ./candidates { max_tiled_width }
 import ./gaps { Gaps, Seams, is_gap_row, margin }
 import ./nearest {
-  Stacked, corners_serve, distance_at, distance_is_least, has_shape, neighbours_serve,
-  row_gives_distance, serves,
+  Stacked, corners_serve, distance_at, distance_is_least, neighbours_serve, row_gives_distance,
+  serves,
 }
 import ./parabolas { Envelope, has_margins, lowest_height }
 import ./rows { Rows }
@@ -64,10 +64,7 @@ internal fn Distances.farther_than(self, bitmap: ProofOnly<Bitmap>, band: Int, l
     distance_of_pixel(bitmap, bitmap.top(band), x, y)
   }
 
-  proof {
-    unfold @are_of(bitmap)
-    has_band(bitmap, band)
-  }
+  proof has_band(bitmap, band)
 
   part = @values[@padding..@values.size - @padding].chunk_up_to(band, @band_size)
   prove part == band_distances(bitmap, band) and part.size <= 1 << 40
@@ -106,7 +103,6 @@ fn measure_bands(bitmap: Bitmap, band_size: Size, edit all: [u32]) -> List<Spans
   seams = Seams.new(bitmap)
   var spans = List.filled(bitmap.band_count(), Spans {})
   parallel.each_index(spans.size, band => {
-    invariant every at in band * band_size..all.size { all[at] == 0 }
     invariant every at in 0..min(band * band_size, all.size) {
       all[at] == distance_of(bitmap, 0, at)
     }
@@ -117,10 +113,7 @@ fn measure_bands(bitmap: Bitmap, band_size: Size, edit all: [u32]) -> List<Spans
     spans[band] = measure_band(bitmap, seams, band, edit all.chunk_up_to(band, band_size))
   })
 
-  proof {
-    unfold has_sizes(bitmap, band_size, all.size)
-    has_all_bands(bitmap)
-  }
+  proof has_all_bands(bitmap)
 
   spans
 }
@@ -159,7 +152,6 @@ fn measure_band(bitmap: Bitmap, seams: Seams, band: Int, edit distances: [u32]) 
   envelopes = stack_keys(proof_only(bitmap), proof_only(top), gaps)
   measure_keys(bitmap, proof_only(top), gaps, envelopes, edit distances)
   if gaps.keys < rows.count {
-    proof unfold are_rows(rows.words, bitmap, top, rows.count)
     measure_between(bitmap, proof_only(top), rows, gaps, envelopes, edit distances)
   }
 
@@ -217,16 +209,11 @@ fn measure_between(
   width = bitmap.width
   var tiles = Tiles.new(width)
   for key in 1..gaps.keys {
-    invariant tiles.width == width
-      and has_progress(bitmap, top, gaps, distances, rows.count, gaps.y(key - 1))
-
     (above, below) = (gaps.y(key - 1), gaps.y(key))
     spec before = distances
     proof starts_tiles(bitmap, top, gaps, distances, key)
     if below - above >= 2 {
       spec scene = Scene { bitmap, above: top + above, below: top + below }
-      prove is_stacked(bitmap, top, gaps, envelopes, key - 1)
-        and is_stacked(bitmap, top, gaps, envelopes, key)
       tiles.gather(
         proof_only(scene),
         rows,
@@ -263,10 +250,7 @@ fn stack_alone(bitmap: ProofOnly<Bitmap>, top: ProofOnly<Int>, gaps: Gaps, key: 
   proved require gaps.are_of(bitmap, top) and 0 <= top and top + gaps.last_row < bitmap.height
   claim serves(result, gaps.row(key), bitmap, top + gaps.y(key))
 
-  proof {
-    gaps.has_row(bitmap, top, key)
-    has_shape(gaps.row(key), bitmap, top + gaps.y(key))
-  }
+  proof gaps.has_row(bitmap, top, key)
 
   envelope = Envelope.of_row(gaps.row(key))
   proof corners_serve(envelope, gaps.row(key), bitmap, top + gaps.y(key))
@@ -296,7 +280,6 @@ fn stack_between(
 
   if below - above < 2 { return }
   key = (above + below) / 2
-  prove gaps.y(above) < gaps.y(key) < gaps.y(below)
   near = u16(max(gaps.y(key) - gaps.y(above), gaps.y(below) - gaps.y(key)) - 1)
   spec upper = Stacked {
     envelope: envelopes[above],
@@ -310,12 +293,7 @@ fn stack_between(
     row: top + gaps.y(below),
   }
 
-  proof {
-    gaps.has_row(bitmap, top, key)
-    has_shape(gaps.row(key), bitmap, top + gaps.y(key))
-    unfold serves(upper.envelope, upper.gaps, bitmap, upper.row)
-    unfold serves(lower.envelope, lower.gaps, bitmap, lower.row)
-  }
+  proof gaps.has_row(bitmap, top, key)
 
   envelopes[key] = Envelope.between(gaps.row(key), envelopes[above], envelopes[below], near)
   spec middle = Stacked { envelope: envelopes[key], gaps: gaps.row(key), row: top + gaps.y(key) }

@@ -9,9 +9,9 @@
 
 import parallel
 import ./bitmap { Bitmap, Side, band_has_rows }
-import ./bits { bits_from, is_bit_set, words_for }
-import ./band { RowCount, packed }
-import ./rows { Rows, StripCount, strip_count }
+import ./bits { bits_from, is_bit_set }
+import ./band { RowCount }
+import ./rows { Rows, strip_count }
 
 part proofs/gaps
 
@@ -72,25 +72,13 @@ internal fn Seams.new(bitmap: Bitmap) -> Seams {
   bands = bitmap.band_count()
   if bands < 2 { return Seams { bands, by_strip: [] } }
 
-  proof band_has_rows(bitmap, bands - 1)
   strips = strip_count(bitmap.width)
   var by_strip = List.filled(strips * bands, Outside {})
 
   // A core takes eight strips at a time, which is a cache line of each row.
   parallel.each_index(strips.ceil_div(8), group => {
-    invariant every at in 0..min(8 * bands * group, by_strip.size) {
-      by_strip[at].is_of(bitmap, 64 * (at / bands), at % bands)
-    }
-
     edit part = by_strip.chunk_up_to(group, 8 * bands)
     cross_bands(bitmap, 512 * group, min(strips - 8 * group, 8), edit part)
-    prove every at in 8 * bands * group..min(8 * bands * (group + 1), by_strip.size) {
-      by_strip[at].is_of(bitmap, 64 * (at / bands), at % bands)
-    } by {
-      i = at - 8 * bands * group
-      division_is_unique(at, bands, 8 * group + i / bands, i % bands)
-      prove part[i].is_of(bitmap, 512 * group + 64 * (i / bands), i % bands)
-    }
   })
 
   Seams { bands, by_strip }
@@ -101,12 +89,6 @@ inline fn Seams.outside(self, bitmap: ProofOnly<Bitmap>, band: Int, strip: Int) 
     and 0 <= band < bitmap.band_count()
     and 0 <= strip < strip_count(bitmap.width)
   claim result.is_of(bitmap, 64 * strip, band)
-
-  proof {
-    unfold @are_of(bitmap)
-    band_has_rows(bitmap, @bands)
-    index_splits(strip, band, @bands)
-  }
 
   if @bands < 2 { Outside {} } else { @by_strip[strip * @bands + band] }
 }
@@ -132,44 +114,26 @@ simd fn cross_bands(bitmap: Bitmap, left: Side, strips: Int, edit seams: [Outsid
         }
       }
 
-      proof {
-        index_splits(strip, band, bands)
-        if band > 0 { index_splits(strip, band - 1, bands) }
-      }
-
       (x, at) = (left + 64 * strip, strip * bands + band)
       proof band_has_rows(bitmap, band)
-      prove band == 0 or has_above(seams, bitmap, left, at - 1)
       seams[at].above = if band == 0 {
         [0; 64]
       } else {
         cross_band(bitmap, x, band - 1, -1, seams[at - 1].above)
       }
-
-      prove has_above(seams, bitmap, left, at)
     }
   }
 
   for band in reverse 0..bands {
-    invariant every at in 0..seams.size { has_above(seams, bitmap, left, at) }
-    invariant every at in 0..seams.size { at % bands < band or has_below(seams, bitmap, left, at) }
-
     for strip in 0..strips {
-      invariant every at in 0..seams.size { has_above(seams, bitmap, left, at) }
       invariant every at in 0..seams.size {
         if at % bands > band or at % bands == band and at / bands < strip {
           has_below(seams, bitmap, left, at)
         }
       }
 
-      proof {
-        index_splits(strip, band, bands)
-        if band + 1 < bands { index_splits(strip, band + 1, bands) }
-      }
-
       (x, at) = (left + 64 * strip, strip * bands + band)
       proof band_has_rows(bitmap, band + 1)
-      prove band + 1 == bands or has_below(seams, bitmap, left, at + 1)
       seams[at].below = if band + 1 == bands {
         [0; 64]
       } else {
@@ -305,14 +269,11 @@ internal simd fn Gaps.new(
     outside = seams.outside(bitmap, band, strip)
     var gaps = copy outside.above, y = 0
     for key in 0..keys {
-      invariant values.size == keys * stride + margin and table.is_filled(values, strip, key, keys)
       invariant y == if key == 0 { 0 } else { table.y(key - 1) + 1 }
-      invariant are_gaps(gaps, bitmap, 64 * strip, top + y - 1, -1)
 
       while y <= min(key * spacing, last_row) {
         invariant 0 <= y <= table.y(key) + 1 and are_gaps(gaps, bitmap, 64 * strip, top + y - 1, -1)
 
-        proof gaps_count_on(bitmap, 64 * strip, top + y, -1)
         advance(edit gaps, rows.word(strip, y))
         y += 1
       }
@@ -342,8 +303,6 @@ internal simd fn Gaps.new(
       for k in 0..64 { part[k] = min(part[k], gaps[k]) }
       proof table.fills_downward(before, values, strip, key)
     }
-
-    proof table.goes_on(values, strip)
   }
 
   prove every key in 0..keys {

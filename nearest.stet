@@ -6,10 +6,9 @@
 import ./bitmap { Bitmap }
 import ./gaps { gap_at, gap_changes_slowly, gap_ends, gap_is_least, is_gap_row, margin, max_gap }
 import ./parabolas {
-  Envelope, has_margins, has_strips, height, is_corner, is_exposed, lowest_height, lowest_site,
-  wins,
+  Envelope, clear_pixel_is_exposed, has_margins, has_strips, height, is_corner, is_exposed,
+  lowest_height, lowest_site, nearer_is_lower, winner_is_corner, wins,
 }
-import ./parabolas { clear_pixel_is_exposed, nearer_is_lower, winner_is_corner }
 
 // The squared distance between two pixels.
 internal spec fn apart(x: Int, y: Int, u: Int, v: Int) -> Int {
@@ -62,26 +61,15 @@ internal proof fn nearest_is_lowest(bitmap: Bitmap, x: Int, y: Int, column: Int)
   claim distance_at(bitmap, x, y) == height_at(bitmap, nearest, x, y)
   claim distance_at(bitmap, x, y) + Int(column < nearest) <= height_at(bitmap, column, x, y)
 
-  unfold nearest_column(bitmap, x, y)
-  unfold distance_at(bitmap, x, y)
   prove height_at(bitmap, nearest, x, y) <= height_at(bitmap, x, x, y)
-  if not bitmap.pixel(x, y) { unfold height(x, 0, x) }
-  if column < -1 {
-    nearer_is_lower(-1, 0, column, 0, x)
-    prove height_at(bitmap, -1, x, y) == height(-1, 0, x)
-  }
+  if column < -1 { nearer_is_lower(-1, 0, column, 0, x) }
 
-  if column > bitmap.width {
-    nearer_is_lower(bitmap.width, 0, column, 0, x)
-    prove height_at(bitmap, bitmap.width, x, y) == height(bitmap.width, 0, x)
-  }
+  if column > bitmap.width { nearer_is_lower(bitmap.width, 0, column, 0, x) }
 }
 
 internal proof fn square_is_within(n: Int, limit: Int) {
   require -limit <= n <= limit
   claim n * n <= limit * limit
-
-  mul_nonnegative(limit - n, limit + n)
 }
 
 // A gap that was cut off only gives a distance in the pixel's own column.
@@ -92,7 +80,6 @@ proof fn nearest_gap_is_whole(bitmap: Bitmap, x: Int, y: Int) {
 
   claim nearest == x or gap_at(bitmap, nearest, y) < max_gap
 
-  nearest_is_lowest(bitmap, x, y, x)
   if gap_at(bitmap, nearest, y) == max_gap {
     nearer_is_lower(x, gap_at(bitmap, x, y), nearest, max_gap, x)
   }
@@ -104,7 +91,6 @@ internal proof fn none_is_nearer(bitmap: Bitmap, x: Int, y: Int, u: Int, v: Int)
   claim distance_at(bitmap, x, y) <= apart(x, y, u, v)
 
   unfold height(u, max(v - y, y - v), x)
-  prove apart(x, y, u, v) == height(u, max(v - y, y - v), x) by { cases v < y }
   if bitmap.pixel(x, y) {
     nearest_is_lowest(bitmap, x, y, u)
     gap_is_least(bitmap, u, y, v)
@@ -135,7 +121,6 @@ internal proof fn distance_is_least(bitmap: Bitmap, x: Int, y: Int) {
   claim (u, v) == (x, y) or -1 <= u <= bitmap.width and -max_gap <= v <= bitmap.height + max_gap
   claim distance_at(bitmap, x, y) <= max_gap * max_gap
 
-  unfold nearest_pixel(bitmap, x, y)
   if bitmap.pixel(x, y) {
     column = nearest_column(bitmap, x, y)
     gap = gap_at(bitmap, column, y)
@@ -145,20 +130,13 @@ internal proof fn distance_is_least(bitmap: Bitmap, x: Int, y: Int) {
     none_is_nearer(bitmap, x, y, u, v)
     nearer_is_lower(x, gap_at(bitmap, x, y), x, max_gap, x)
     unfold height(x, max_gap, x)
-    unfold height(column, gap, x)
     if gap == max_gap {
+      // This is what the limit on a bitmap's short side is for: an edge is straight across, and
+      // near.
       prove u == x and -max_gap <= y - v <= max_gap or v == y and -max_gap <= x - u <= max_gap
       square_is_within(x - u + y - v, max_gap)
-      prove apart(x, y, u, v) <= max_gap * max_gap by { cases u == x }
     }
   }
-}
-
-proof fn margin_shifts(column: Int, gap: Int, x: Int) {
-  claim height(column + margin, gap, x + margin) == height(column, gap, x)
-
-  unfold height(column + margin, gap, x + margin)
-  unfold height(column, gap, x)
 }
 
 // The nearest clear pixel to (x, y) is in another column, and on `row` or beyond it.
@@ -180,7 +158,6 @@ internal proof fn wins_across(gaps: [u16], bitmap: Bitmap, x: Int, y: Int, row: 
 
   claim wins(gaps, column + margin, x + margin, rise)
 
-  margin_shifts(column, gaps[column + margin] + rise, x)
   prove every other in 0..gaps.size {
     height(column + margin, gaps[column + margin] + rise, x + margin) + Int(other < column + margin)
       <= height(other, gaps[other] + rise, x + margin)
@@ -194,7 +171,6 @@ internal proof fn wins_across(gaps: [u16], bitmap: Bitmap, x: Int, y: Int, row: 
       gaps[other] + rise,
       x,
     )
-    margin_shifts(other - margin, gaps[other] + rise, x)
   }
 }
 
@@ -207,9 +183,7 @@ internal proof fn row_gives_distance(gaps: [u16], bitmap: Bitmap, x: Int, y: Int
   claim lowest_height(gaps, x + margin) == distance_at(bitmap, x, y)
 
   wins_across(gaps, bitmap, x, y, y)
-  prove wins(gaps, lowest_site(gaps, x + margin), x + margin, 0)
   nearest_is_lowest(bitmap, x, y, x)
-  margin_shifts(column, gaps[column + margin], x)
 }
 
 // A clear pixel that's found across a row is either near it, or beyond one of its neighbours too.
@@ -232,15 +206,9 @@ internal proof fn looks_farther(bitmap: Bitmap, x: Int, y: Int, row: Int, above:
   gap_ends(bitmap, column, row)
   gap_changes_slowly(bitmap, column, y, above)
   gap_changes_slowly(bitmap, column, y, below)
-  if not bitmap.pixel(column, row - gap) {
-    gap_is_least(bitmap, column, y, row - gap)
-    gap_is_least(bitmap, column, above, row - gap)
-  }
+  if not bitmap.pixel(column, row - gap) { gap_is_least(bitmap, column, above, row - gap) }
 
-  if not bitmap.pixel(column, row + gap) {
-    gap_is_least(bitmap, column, y, row + gap)
-    gap_is_least(bitmap, column, below, row + gap)
-  }
+  if not bitmap.pixel(column, row + gap) { gap_is_least(bitmap, column, below, row + gap) }
 }
 
 // The envelope is that of this row, and has the column of each clear pixel that's found across it.
@@ -272,7 +240,6 @@ proof fn is_worth_stacking(gaps: [u16], bitmap: Bitmap, x: Int, y: Int, row: Int
 
   wins_across(gaps, bitmap, x, y, row)
   winner_is_corner(gaps, site, x + margin, max(y - row, row - y))
-  unfold is_exposed(gaps, site)
 }
 
 proof fn serves_its_row(envelope: Envelope, gaps: [u16], bitmap: Bitmap, row: Int) {
@@ -293,7 +260,6 @@ proof fn serves_its_row(envelope: Envelope, gaps: [u16], bitmap: Bitmap, row: In
     lowest_site(gaps, x) == x or envelope.keeps(lowest_site(gaps, x))
   } by {
     row_gives_distance(gaps, bitmap, x - margin, row)
-    prove looks_across(bitmap, x - margin, row, row)
   }
 
   prove every site in margin - 1..margin + bitmap.width + 1 {
@@ -301,8 +267,6 @@ proof fn serves_its_row(envelope: Envelope, gaps: [u16], bitmap: Bitmap, row: In
   } by {
     clear_pixel_is_exposed(gaps, site)
   }
-
-  unfold serves(envelope, gaps, bitmap, row)
 }
 
 // It's enough to stack the corners.
@@ -356,8 +320,6 @@ internal proof fn neighbours_serve(
   } by {
     is_worth_stacking(gaps, bitmap, x, y, row)
     looks_farther(bitmap, x, y, row, above.row, below.row)
-    unfold serves(above.envelope, above.gaps, bitmap, above.row)
-    unfold serves(below.envelope, below.gaps, bitmap, below.row)
   }
 
   serves_its_row(envelope, gaps, bitmap, row)

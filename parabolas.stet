@@ -156,7 +156,6 @@ simd fn stack(gaps: [u16], take columns: List<u64>) -> Envelope {
 
       if takeover(top, site, gap) is some(after) {
         top = Piece { site, after, gap }
-        proof pushes(gaps, pieces[..count], top)
         break
       }
 
@@ -165,18 +164,14 @@ simd fn stack(gaps: [u16], take columns: List<u64>) -> Envelope {
       column = Int(top.site) - margin
       columns[column >> 6] &= ~(u64(1) << (column & 63))
       prove every at: Int { bit_at(columns, at) == (bit_at(before, at) and at != column) }
-      proof unmarks(pieces[..count], before, columns, x)
       count -= 1
       top = pieces[count - 1]
     }
 
-    spec below = pieces[..count]
     spec following = if n + 1 < xs.size { xs[n + 1] } else { 64 * given.size }
     prove every at in x + 1..following { not bit_at(given, at) }
-    proof marks(below, top, columns, following)
     pieces[count] = top
     count += 1
-    prove pieces[..count] == below + [top]
   }
 
   pieces.truncate(count)
@@ -239,7 +234,6 @@ internal simd fn Envelope.measure(self, gaps: [u16], edit distances: [u32]) {
   claim every x in 0..width { distances[x] == lowest_height(gaps, margin + x) }
 
   var from = 0
-  proof @starts(gaps, width)
   for i, piece in @pieces {
     invariant i == @pieces.size or from >= 0
     invariant every x in 0..width {
@@ -257,15 +251,11 @@ internal simd fn Envelope.measure(self, gaps: [u16], edit distances: [u32]) {
     next = @pieces[min(i + 1, @pieces.size - 1)]
     ends_run = (piece.gap | gaps[Int(piece.site) + 1]) == 0
     to = if ends_run { site } else { Int(next.after) + 1 - margin }
-    prove to == @stop(gaps, i)
     measure_piece(site, piece.gap, gaps[margin..], from, to, edit distances)
     from = if ends_run { Int(next.site) - margin } else { to }
-    prove from == @resume(gaps, i)
   }
 
-  prove every x in 0..width { gaps[margin + x] > 0 or lowest_height(gaps, margin + x) == 0 } by {
-    own_gap_is_tried(gaps, margin + x)
-  }
+  prove every x in 0..width { gaps[margin + x] > 0 or lowest_height(gaps, margin + x) == 0 }
 }
 
 // The lower of a parabola and the pixel's own, at that pixel.
@@ -289,10 +279,6 @@ inline fn measure_piece(site: Int, gap: u16, gaps: [u16], from: Size, to: Int, e
 
   var x = from
   while x < to and x + 16 <= out.size {
-    invariant from <= x and every at in 0..out.size {
-      out[at] == if from <= at < x { lower_of(site, gap, at, gaps[at]) } else { (old out)[at] }
-    }
-
     // No pixel is farther than 65,535 from the edge, so a parabola past that can be cut off.
     offset = i32((x - site).clamp(-70_000, 70_000))
     for k in 0..16 {
@@ -310,13 +296,7 @@ inline fn measure_piece(site: Int, gap: u16, gaps: [u16], from: Size, to: Int, e
   }
 
   for at in x..to {
-    invariant every done in 0..out.size {
-      out[done]
-        == if from <= done < at { lower_of(site, gap, done, gaps[done]) } else { (old out)[done] }
-    }
-
     own = Int(gaps[at])
-    proof unfold lower_of(site, gap, at, own)
     out[at] = u32(min((at - site) * (at - site) + Int(gap) * Int(gap), own * own))
   }
 }

@@ -1,7 +1,7 @@
 // A working copy of one band of a bitmap, in which each row begins on a word.
 
 import masks
-import ./band { Band, RowCount, Runs, are_runs, is_in_a_run, is_row, max_words, packed }
+import ./band { Band, RowCount, Runs, is_in_a_run, is_row, max_words, packed }
 import ./bitmap { Bitmap, Side }
 import ./bits { bit_at, bits_from, lists_used, used_words, words_for }
 
@@ -73,12 +73,7 @@ internal simd fn Rows.unpack(band: [u64], width: Side, count: RowCount) -> Rows 
       }
     }
 
-    spec before = words
     copy_row(band, y * width, width, edit words[y * strips..])
-    prove every at in 0..64 * strips * y { bit_at(words, at) == bit_at(before, at) }
-    prove every x in 0..64 * strips {
-      padded(words, strips, x, y) == bit_at(words[y * strips..], x)
-    }
   }
 
   Rows { strips, count, words }
@@ -106,19 +101,10 @@ inline fn copy_row(band: [u64], start: Int, width: Side, edit out: [u64]) {
       for k in 0..8 { row[k] = joined(part[k], part[k + 1], shift) }
       to[at..at + 8].copy_from(row)
     }
-
-    prove every i in 0..rounded {
-      out[i] == joined(band[index + i], band[index + i + 1], shift)
-    }
   } else {
-    for strip in 0..words_for(width) {
-      invariant every x in 0..64 * strip { bit_at(out, x) == bit_at(band, start + x) }
-
-      out[strip] = bits_from(band, start + 64 * strip)
-    }
+    for strip in 0..words_for(width) { out[strip] = bits_from(band, start + 64 * strip) }
   }
 
-  prove every x in 0..width { bit_at(out, x) == bit_at(band, start + x) }
   out[strips - 1] &= (u64(1) << (width & 63)) - 1
 }
 
@@ -217,13 +203,9 @@ inline fn Rows.find_edges(self, used: [Int], runs: Int) -> (List<u32>, List<Int>
   for n, i in used {
     invariant begun == begun_before(words, 64 * next_word(used, n))
     invariant ended == ended_before(words, 64 * next_word(used, n))
-    invariant has_edges(edges, words, @strips, begun, ended)
     invariant 0 <= y <= @count
       and row_end == y * @strips
       and row_end - @strips < next_word(used, n) <= row_end
-    invariant every v in 0..@count + 1 {
-      starts[v] == if v < y { changes_before(words, 64 * @strips * v) } else { 2 * runs }
-    }
 
     proof skips_blank_words(words, used, n)
     while i >= row_end {
@@ -258,7 +240,6 @@ inline fn Rows.find_edges(self, used: [Int], runs: Int) -> (List<u32>, List<Int>
     row_starts_clear(self, @count)
   }
 
-  proof row_starts_clear(self, @count)
   edges.truncate(2 * runs)
   (edges, starts)
 }
@@ -289,8 +270,6 @@ inline fn add_edges(
   }
 
   while (first | last) != 0 {
-    invariant are_firsts(words, i, first, masks.first_set_bit(first))
-    invariant are_lasts(words, i, last, masks.first_set_bit(last))
     invariant begun == begun_before(words, 64 * i + masks.first_set_bit(first))
     invariant ended == ended_before(words, 64 * i + masks.first_set_bit(last))
     invariant has_edges(edges, words, strips, begun, ended)
@@ -336,12 +315,6 @@ simd fn Rows.pack(self, width: Side) -> List<u64> {
 
   var words = List.filled(words_for(@count * width), u64(0))
   for y in 0..@count {
-    invariant every v in 0..y {
-      every x in 0..width { packed(words, width, x, v) == @pixel(x, v) }
-    }
-
-    invariant every at in y * width..64 * words.size { not bit_at(words, at) }
-
     row = @words.chunk(y, @strips)
     prove every x in 0..64 * @strips { bit_at(row, x) == @pixel(x, y) }
     append_row(row, y * width, edit words)

@@ -113,8 +113,6 @@ inline fn add_spans(four: [Int], distances: [u32], edit least: [u8], edit most: 
   } by {
     (v, distance) = (2 * w + i / 32, distances[64 * four[w] + i])
     prove are_halved(low[v], high[v], distances, 64 * four[w] + 32 * (i / 32))
-    prove least_squares[4 * w + i / 16] <= low[v][i % 32 / 2] <= distance
-    prove most_squares[4 * w + i / 16] >= high[v][i % 32 / 2] >= distance
     roots_grow(least_squares[4 * w + i / 16], distance)
     roots_grow(distance, most_squares[4 * w + i / 16])
   }
@@ -127,7 +125,6 @@ inline fn add_spans(four: [Int], distances: [u32], edit least: [u8], edit most: 
 
     least.chunk(four[w], 4).copy_from(lows[4 * w..4 * w + 4])
     most.chunk(four[w], 4).copy_from(highs[4 * w..4 * w + 4])
-    prove has_spans(least, most, distances, four[w])
   }
 }
 
@@ -171,8 +168,6 @@ inline fn halve(left: [u32; 16], right: [u32; 16], end: End) -> [u32; 16] {
 inline fn fold(vectors: [[u32; 16]; 8], end: End) -> [u32; 16] {
   claim every v in 0..8 {
     every k in 0..16 { end.bounds(result[2 * v + k / 8], vectors[v][k]) }
-  } by {
-    cases v
   }
 
   var rest = [[u32(0); 16]; 4]
@@ -191,12 +186,7 @@ inline fn roots(squares: [u32; 16]) -> [u8; 16] {
   claim every k in 0..16 { result[k] == root_of(squares[k]) }
 
   var roots = [u8(0); 16]
-  for k in 0..16 {
-    invariant every done in 0..k { roots[done] == root_of(squares[done]) }
-
-    roots[k] = float_root(min(squares[k], 65_535))
-    proof unfold root_of(squares[k])
-  }
+  for k in 0..16 { roots[k] = float_root(min(squares[k], 65_535)) }
 
   roots
 }
@@ -214,9 +204,6 @@ inline fn float_root(squared: u32) -> u8 {
 proof fn roots_grow(a: u32, b: u32) {
   require a <= b
   claim root_of(a) <= root_of(b)
-
-  unfold root_of(a)
-  unfold root_of(b)
 }
 
 // Returns words with a bit for each of the band's squared distances that's more than `limit`.
@@ -226,10 +213,7 @@ internal simd fn Spans.farther_than(self, distances: [u32], limit: u32) -> List<
   claim every at in 0..distances.size { bit_at(result, at) == (distances[at] > limit) }
 
   root = u8(min(limit.isqrt(), 255))
-  proof {
-    unfold root_of(limit)
-    @settle(distances, limit)
-  }
+  proof @settle(distances, limit)
 
   if not @most.any(most => most >= root) { return [] }
 
@@ -248,9 +232,6 @@ internal simd fn Spans.farther_than(self, distances: [u32], limit: u32) -> List<
     for k in 0..16 { part[k] = whole_blocks(farther >> (4 * k)) }
     prove every at in 1024 * group..1024 * group + 1024 {
       bit_at(words, at) == has_bit(farther, at / 16 - 64 * group)
-    } by {
-      prove has_bit(farther >> (4 * (at / 64 - 16 * group)), at % 64 / 16)
-        == has_bit(farther, at / 16 - 64 * group)
     }
   }
 
@@ -299,23 +280,6 @@ proof fn Spans.settle(self, distances: [u32], limit: u32) {
       @most[at / 16] >= max(root_of(limit), 1)
     } else {
       @least[at / 16] <= root_of(limit)
-    }
-  }
-
-  if @least.size > 0 {
-    prove every at in 0..distances.size {
-      if distances[at] > limit {
-        @most[at / 16] >= max(root_of(limit), 1)
-      } else {
-        @least[at / 16] <= root_of(limit)
-      }
-    } by {
-      prove has_span(@least, @most, distances, at)
-      if distances[at] > limit {
-        roots_grow(limit, distances[at])
-      } else {
-        roots_grow(distances[at], limit)
-      }
     }
   }
 }

@@ -10,7 +10,7 @@
 
 import masks
 import parallel
-import ./band { Band, packed }
+import ./band { Band }
 import ./bitmap { Bitmap, band_has_rows }
 import ./bits { bit_at, find_bit, is_bit_set, is_rest_of, words_for }
 import ./covers { Job, cover_at, cover_has_ends, nearer_covers_more, rows_past }
@@ -98,18 +98,10 @@ fn Cutter.new(reach: u32) -> Cutter<T> {
         == if -offset < at - middle < offset { cover_at(reach, at - middle) } else { 0 }
     }
 
-    proof {
-      cover_has_ends(reach, offset)
-      unfold cover_at(reach, offset)
-      unfold cover_at(reach, -offset)
-    }
+    proof unfold cover_at(reach, -offset)
 
     cover = T.of((Int(reach) - offset * offset).isqrt() + 1)
     (covers[middle - offset], covers[middle + offset]) = (cover, cover)
-  }
-
-  prove every at in 0..covers.size { covers[at].rows() == cover_at(reach, at - middle) } by {
-    cover_has_ends(reach, at - middle)
   }
 
   Cutter { reach, radius, middle, covers }
@@ -209,7 +201,6 @@ fn start_band<T: Cover>(
     )
   } else {
     proof patch.has_no_covers()
-    prove patch.is_swept_within(rows.words, patch.strips())
   }
 
   proof unfold patch.is_counted(rows.words, patch.strips(), 0, 0, 0)
@@ -234,7 +225,6 @@ fn finish_bands<T: Cover>(
   count = lettering.band_count()
   var swept = List.filled(count, Band.blank), missed = List.filled(count, Band.blank)
   parallel.each_index(count, band => {
-    invariant every later in band..count { is_stowed(job, later, unswept[later]) }
     invariant every done in 0..band { is_finished(job, done, swept[done], missed[done]) }
 
     (swept[band], missed[band]) = finish_band(lettering, reach, borders, band, unswept[band].take())
@@ -256,11 +246,7 @@ fn finish_band<T: Cover>(
   proved require are_carried(job, borders) and is_stowed(job, band, unswept)
   claim is_finished(job, band, result.0, result.1)
 
-  proof {
-    sweeps_only_lettering(job)
-    unfold is_stowed(job, band, unswept)
-    unfold are_carried(job, borders)
-  }
+  proof sweeps_only_lettering(job)
 
   if lettering.band(band) is :blank { return (:blank, :blank) }
 
@@ -337,12 +323,10 @@ fn gaps_to_centres(words: [u64], radius: u16) -> List<(u16, u16)> {
 
   gap = radius
   for i, word in reverse words {
-    invariant every done in 0..words.size { is_gap_before(words, done, gaps[done].0, radius) }
     invariant is_gap_after(words, i - 1, gap, radius)
       and every done in i..words.size { is_gap_after(words, done, gaps[done].1, radius) }
 
     gaps[i].1 = gap
-    proof word_has_ends(words, i)
     gap = u16(min(if word == 0 { Int(gap) + 64 } else { word.trailing_zeros() }, radius))
   }
 
@@ -355,10 +339,6 @@ inline fn Reach.gaps_around(self, is_small: Bool, words: [u64], i: Int) -> (Int,
     and is_gap_after(words, i, result.1, @middle - 65)
 
   if not is_small { return (Int(@gaps[i].0), Int(@gaps[i].1)) }
-  proof {
-    if i > 0 { word_has_ends(words, i - 1) }
-    if i + 1 < words.size { word_has_ends(words, i + 1) }
-  }
 
   before = if i > 0 { words[i - 1] } else { 0 }
   after = if i + 1 < words.size { words[i + 1] } else { 0 }
@@ -385,8 +365,6 @@ inline fn clear_centres(centres: [u64], edit unswept: Rows) -> List<u64> {
     invariant every i in 0..centres.size {
       words[i] == if i < y * strips { given[i] & ~centres[i] } else { given[i] }
     }
-
-    invariant flags_rim(used, words, strips, y)
 
     spec used_before = used
     spec words_before = words
@@ -456,15 +434,9 @@ inline fn sweep_strips<T: Cover>(
     proof patch.finds_rim(used, rim, strip)
     var from = find_bit(rows, true, 0, count)
     proof patch.skips_rows(words, strip, 0, from)
-    proof {
-      top.settles(patch, centres, strip, -1)
-      bottom.settles(patch, centres, strip, 1)
-    }
+    proof top.settles(patch, centres, strip, -1)
 
     while from < count {
-      invariant 0 <= from <= count
-        and own.size == count
-        and patch.is_swept_up_to(words, strip, from)
       invariant from == 0 or from == count or patch.has_no_rim(strip, from - 1)
       invariant top.is_counted(patch, centres, if from > 0 { strip + 1 } else { strip }, -1)
       invariant bottom.is_counted(patch, centres, if from == count { strip + 1 } else { strip }, 1)
@@ -477,7 +449,6 @@ inline fn sweep_strips<T: Cover>(
       if from == 0 { top.set(patch, centres, strip, -1, own[0], up) }
       from = find_bit(rows, true, to, count)
       proof patch.skips_rows(words, strip, to, from)
-      proof if to < count { bottom.settles(patch, centres, strip, 1) }
     }
 
     proof patch.ends_strip(words, strip)
@@ -513,7 +484,6 @@ inline fn sweep_run<T: Cover>(
   claim patch.are_covers(result.0, strip, to - 1, 1) and patch.are_covers(result.1, strip, from, -1)
 
   full = reach.table[reach.middle]
-  proof cover_has_ends(patch.job.reach, 0)
   var i = from * strips + strip
   var covers = covers_beside(
     patch,
@@ -543,7 +513,6 @@ inline fn sweep_run<T: Cover>(
     covers_beside(patch, centres, strip, to, -1, if to < own.size { centres[i] } else { 0 }, full)
   for y in reverse from..to {
     invariant i == y * strips + strip and patch.are_covers(covers, strip, y, -1)
-    invariant patch.is_counted(words, strip, from, to, y)
 
     i -= strips
     count_on(patch, strip, y, -1, own[y], edit covers)
@@ -552,7 +521,6 @@ inline fn sweep_run<T: Cover>(
     proof patch.counts_up(before, words, covers, strip, from, to, y)
   }
 
-  proof patch.ends_run(words, strip, from, to)
   (down, covers)
 }
 
@@ -579,11 +547,7 @@ inline fn covers_beside<T: Cover>(
   claim patch.are_covers(result, strip, y, step)
 
   covers = of_centres(word, full)
-  proof if 0 <= y < patch.count() {
-    patch.settles(centres, covers, strip, y, step)
-  } else {
-    patch.job.covers_count_down(64 * strip, patch.top + y, patch.top + patch.start(step), step)
-  }
+  proof if 0 <= y < patch.count() { patch.settles(centres, covers, strip, y, step) }
 
   covers
 }
@@ -662,7 +626,6 @@ inline fn count_on<T: Cover>(
   proved require patch.are_own(row, strip, y) and patch.are_covers(covers, strip, y - step, step)
   claim patch.are_covers(covers, strip, y, step)
 
-  proof patch.job.covers_count_down(64 * strip, patch.top + y, patch.top + patch.start(step), step)
   for k in 0..64 { covers[k] = max(covers[k].less(T.of(1)), row[k]) }
 }
 
@@ -728,13 +691,8 @@ fn carry_across<T: Cover>(job: ProofOnly<Job>, rows: T, edit borders: [Borders<T
 
   last = borders.size - 1
   if last < 0 { return }
-  proof {
-    borders[0].bottom.needs_no_carrying(job, 0, 1)
-    borders[last].top.needs_no_carrying(job, last, -1)
-  }
 
   for band in 1..last {
-    invariant every i in 0..borders.size { identical(borders[i].top, (old borders)[i].top) }
     invariant every i in 0..borders.size {
       if i < band {
         borders[i].bottom.is_carried(job, i, 1)
@@ -759,8 +717,6 @@ fn carry_across<T: Cover>(job: ProofOnly<Job>, rows: T, edit borders: [Borders<T
 
     carry(job, band, -1, borders[band + 1].top, rows, edit borders[band].top)
   }
-
-  proof unfold are_carried(job, borders)
 }
 
 simd fn carry<T: Cover>(
@@ -792,9 +748,6 @@ simd fn carry<T: Cover>(
 
     var carried = copy leaving[strip]
     for k in 0..64 { carried[k] = max(carried[k], covers[k].less(rows)) }
-    prove every k in 0..64 {
-      carried[k].rows() == max(leaving[strip][k].rows(), covers[k].rows() - rows.rows())
-    }
 
     leaving[strip] = carried
   }
@@ -844,10 +797,6 @@ simd fn sweep_from<T: Cover>(
       for k in 0..64 {
         covers[k] = if covers[k] > own[k] { covers[k] } else { 0 }
       }
-    }
-
-    prove every x in 64 * strip..64 * strip + 64 {
-      covers[x % 64].rows() == entering(neighbour, border, x)
     }
 
     sweep_column(covers, strips, strip, count, step, edit words)
@@ -900,15 +849,6 @@ inline fn sweep_column<T: Cover>(
     spec before = words
     words[i] &= uncovered
     prove are_cleared(before, words, covers, i)
-    prove every y in 0..count {
-      every x in 0..64 * strips {
-        padded(words, strips, x, y)
-          == (padded(before, strips, x, y)
-            and not (y == row and x / 64 == strip and covers[x % 64].rows() > 0))
-      }
-    } by {
-      clears_pixel(before, words, covers, strips, strip, row, x, y)
-    }
 
     for k in 0..64 { covers[k] = covers[k].less(T.of(1)) }
     i = if step > 0 { i + strips } else { i - strips }

@@ -16,10 +16,9 @@ import ./candidates { Candidates, Column, Height, Link, Parabolas, least_from, m
 import ./gaps {
   Gaps, advance, gap_at, gap_changes_slowly, gap_is_least, is_gap_row, margin, max_gap, one_way_gap,
 }
-import ./gaps { gap_is_shorter_way, gaps_count_on }
 import ./nearest {
-  distance_at, has_shape, height_at, looks_across, looks_farther, nearest_column, nearest_is_lowest,
-  serves, square_is_within, wins_across,
+  distance_at, looks_across, looks_farther, nearest_column, nearest_is_lowest, serves,
+  square_is_within, wins_across,
 }
 import ./parabolas { Envelope, crosses_after, crosses_before, height, nearer_is_lower }
 import ./rows { Rows, padded }
@@ -113,7 +112,6 @@ internal fn Tiles.gather(
   proof {
     unfold serves(above.envelope, above.gaps, scene.bitmap, scene.above)
     unfold serves(below.envelope, below.gaps, scene.bitmap, scene.below)
-    has_rows(rows, scene.bitmap, scene.above - above.y, above.y + 1, below.y)
     has_rows(rows, scene.bitmap, scene.above - above.y, above.y, below.y + 1)
   }
 
@@ -151,8 +149,6 @@ internal fn Tiles.gather(
   } by {
     scene.is_one_of_four(x, y)
   }
-
-  proof unfold @are_ready(scene)
 }
 
 // The pass down the columns, for just these rows.
@@ -173,22 +169,13 @@ simd fn count_gaps(
   proved require is_gap_row(above, bitmap, scene.above) and is_gap_row(below, bitmap, scene.below)
   claim scene.has_gaps(strips)
 
-  proof {
-    unfold is_gap_row(above, bitmap, scene.above)
-    unfold is_gap_row(below, bitmap, scene.below)
-  }
-
   strip_count = strips.size
   for strip in 0..strip_count {
-    invariant every done in 0..strip { scene.has_strip(strips[done], done, 0) }
-
     edit rows = strips[strip]
     (first, last) = (above[margin + 64 * strip..][..64], below[margin + 64 * strip..][..64])
     var gaps = [u16(0); 64]
     for k in 0..64 { gaps[k] = first[k] }
-    proof gaps_are_half_done(gaps, bitmap, 64 * strip, scene.above)
     for y in 0..count {
-      invariant are_half_done(gaps, bitmap, 64 * strip, top + y - 1)
       invariant every v in 0..y { are_half_done(rows[v], bitmap, 64 * strip, top + v) }
 
       spec before = gaps
@@ -277,7 +264,6 @@ simd fn add_pieces(
     right = Int(pieces[i].after) + 1 - Int(piece.site)
     from = column + left - max(-left, 0) * tile_rows / gap
     to = column + right + max(right, 0) * tile_rows / gap
-    prove from == column - spread(-left, gap) and to == column + spread(right, gap)
 
     var gaps = [i32(0); 8]
     for y in 0..8 { gaps[y] = i32(gap) + 1 + step * (i32(y) - i32(nearest)) }
@@ -320,11 +306,6 @@ inline fn column_parabolas(scene: ProofOnly<Scene>, strips: [StripGaps], column:
   (rows, k) = (strips[column >> 6], column & 63)
   var gaps = [i32(0); 8]
   for y in 0..tile_rows { gaps[y] = rows[y][k] }
-  prove every y in 0..scene.count() {
-    gaps[y] == gap_at(scene.bitmap, column, scene.above + 1 + y)
-  } by {
-    scene.has_gap(strips, column, y)
-  }
 
   Parabolas { column: i32(column), heights: squares(gaps) }
 }
@@ -351,7 +332,6 @@ simd fn add_left_ends(
   }
 
   outside = Parabolas { column: -1, heights: [0; 8] }
-  prove scene.is_exact(outside)
   offer_rightward(scene, outside, above, below, edit candidates)
 
   merge_rows(scene, words, :left_end, edit bits)
@@ -364,11 +344,6 @@ simd fn add_left_ends(
       every x in 0..scene.bitmap.width {
         if scene.is_left_end(x, y) and scene.nearest(x, y) < next { scene.finds(candidates, x, y) }
       }
-    }
-
-    prove every at in column + 1
-        ..(if n + 1 < columns.size { columns[n + 1] } else { 64 * bits.size }) {
-      not bit_at(bits, at)
     }
 
     offer_rightward(scene, column_parabolas(scene, strips, column), above, below, edit candidates)
@@ -447,11 +422,6 @@ simd fn add_right_ends(
       }
     }
 
-    prove every at in column + 1
-        ..(if n + 1 < columns.size { columns[n + 1] } else { 64 * bits.size }) {
-      not bit_at(bits, at)
-    }
-
     offer_leftward(scene, column_parabolas(scene, strips, column), above, below, edit candidates)
   }
 }
@@ -521,10 +491,6 @@ inline fn merge_rows(scene: ProofOnly<Scene>, words: [u64], mark: Mark, edit mer
   claim are_marked(merged, mark, scene.bitmap, top, bottom)
 
   merged.fill(0)
-  proof {
-    unfold are_rows(words, scene.bitmap, top, bottom - top)
-    index_splits(bottom - top, 0, merged.size)
-  }
 
   for y in 0..words.size / merged.size {
     invariant are_marked(merged, mark, scene.bitmap, top, top + y)
@@ -534,15 +500,8 @@ inline fn merge_rows(scene: ProofOnly<Scene>, words: [u64], mark: Mark, edit mer
       prove bit_at(row, x) == padded(words, merged.size, x, y)
     }
 
-    prove every x: Int { bit_at(row, x) == scene.bitmap.pixel(x, top + y) }
     spec before = merged
-    for strip in 0..merged.size {
-      invariant every i in 0..merged.size {
-        merged[i] == if i < strip { before[i] | marks(mark, row, i) } else { before[i] }
-      }
-
-      merged[strip] |= marks(mark, row, strip)
-    }
+    for strip in 0..merged.size { merged[strip] |= marks(mark, row, strip) }
 
     prove every x in 0..64 * merged.size {
       bit_at(merged, x) == (bit_at(before, x) or has_mark(mark, scene.bitmap, x, top + y))
@@ -590,30 +549,19 @@ internal simd fn Tiles.measure(self, scene: ProofOnly<Scene>, count: Int, edit o
   for strip, word in @bits {
     invariant scene.is_measured(out, 64 * strip)
 
-    if word == 0 {
-      proof scene.skips(@bits, out, 64 * strip, 64 * strip + 64)
-      continue
-    }
+    if word == 0 { continue }
 
     for quarter in 0..4 {
       invariant scene.is_measured(out, 64 * strip + 16 * quarter)
 
-      proof quarter_has_bits(@bits, strip, quarter)
-      if u16.wrap(word >> (16 * quarter)) == 0 {
-        proof scene.skips(@bits, out, 64 * strip + 16 * quarter, 64 * strip + 16 * quarter + 16)
-        continue
-      }
+      if u16.wrap(word >> (16 * quarter)) == 0 { continue }
 
       x: Column = i32(64 * strip + 16 * quarter)
       for y in 0..tile_rows { out.prefetch(y * width + x + 48) }
-      spec before = out
       lowest = @lowest(scene, strip, quarter, x)
       store_tile(lowest, x, width, count, edit out)
-      proof scene.stores(before, out, lowest, x)
     }
   }
-
-  proof unfold scene.is_measured(out, 64 * @bits.size)
 }
 
 type Tile = [[u32; 16]; tile_rows]
@@ -627,18 +575,11 @@ inline fn Tiles.lowest(self, scene: ProofOnly<Scene>, strip: Int, quarter: Int, 
   claim scene.has_tile(result, x)
 
   var lowest = [[u32(0); 16]; tile_rows]
-  for y in 0..tile_rows {
-    invariant every v in 0..y {
-      every k in 0..16 { lowest[v][k] == square(@gaps[strip][v][16 * quarter + k]) }
-    }
-
-    lowest[y] = own_squares(@gaps[strip][y], quarter)
-  }
+  for y in 0..tile_rows { lowest[y] = own_squares(@gaps[strip][y], quarter) }
 
   var link = @candidates.first_links[4 * strip + quarter]
   proof @starts_tile(scene, lowest, strip, quarter)
   while link != 0 {
-    invariant link < @candidates.links.size and scene.is_on_course(@candidates, lowest, x, link)
     decreases link
 
     Link { parabolas: index, next } = @candidates.links[link]
@@ -674,15 +615,7 @@ inline fn lower_to(parabolas: Parabolas, x: Column, edit lowest: Tile) {
 
   var across = [u32(0); 16]
   for k in 0..16 {
-    invariant every j in 0..k {
-      across[j] == height(parabolas.column, 0, x + j) and across[j] <= 46_080 * 46_080
-    }
-
     offset = x - parabolas.column + i32(k)
-    proof {
-      square_is_within(offset, 46_080)
-      unfold height(parabolas.column, 0, x + k)
-    }
 
     across[k] = u32(offset * offset)
   }
@@ -715,9 +648,7 @@ inline fn store_tile(tile: Tile, x: Column, width: Size, count: Int, edit out: [
   for y in 0..tile_rows {
     invariant is_stored(old out, out, tile, x, width, min(y, count))
 
-    spec before = out
     if y < count { store(tile[y], edit out[y * width + x..(y + 1) * width]) }
-    proof if y < count { stores_row(old out, before, out, tile, x, width, y) }
   }
 }
 

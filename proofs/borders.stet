@@ -36,7 +36,6 @@ proof fn Patch.has_no_covers(self) {
   } by {
     @job.cover_lasts(x, @top + y, @top, 1, @top + y)
     if @cover(x, y, 1) > 0 { @job.cover_has_centre(x, @top + y, @top, 1) }
-    if @cover(x, y, -1) > 0 { @job.cover_has_centre(x, @top + y, @bottom - 1, -1) }
   }
 }
 
@@ -134,11 +133,8 @@ proof fn enters_band(job: Job, band: Int, step: Int, x: Int, y: Int) {
   claim job.cover(x, patch.top + y, start, step)
     == max(patch.cover(x, y, step), came_in - rows_past(y, patch.start(step), step) - 1)
 
-  band_has_rows(job.lettering, band)
   band_has_rows(job.lettering, band + 1)
-  if band > 0 { band_has_rows(job.lettering, band - 1) }
   job.cover_splits(x, patch.top + y, start, patch.top + patch.start(step), step)
-  unfold job.cover(x, start - step, start, step)
 }
 
 proof fn crosses_band(job: Job, band: Int, step: Int, x: Int) {
@@ -151,7 +147,6 @@ proof fn crosses_band(job: Job, band: Int, step: Int, x: Int) {
     leaving_cover(job, band - step, step, x) - job.lettering.full_rows(),
   )
 
-  band_has_rows(job.lettering, band)
   band_has_rows(job.lettering, band + 1)
   enters_band(job, band, step, x, patch.end(step))
 }
@@ -166,7 +161,6 @@ proof fn Border.needs_no_carrying(self, job: Job, band: Int, step: Int) {
 
   claim @is_carried(job, band, step)
 
-  band_has_rows(job.lettering, band)
   prove every x in 0..64 * patch.strips() {
     hands_on(job, band, step, x, cover_in(@leaving, x))
   } by {
@@ -186,12 +180,6 @@ proof fn need_no_carrying<T: Cover>(job: Job, borders: [Borders<T>]) {
   prove every band in 1..borders.size { borders[band].top.is_carried(job, band, -1) } by {
     borders[band].top.needs_no_carrying(job, band, -1)
   }
-
-  prove every band in 0..borders.size - 1 { borders[band].bottom.is_carried(job, band, 1) } by {
-    borders[band].bottom.needs_no_carrying(job, band, 1)
-  }
-
-  unfold are_carried(job, borders)
 }
 
 // The cover that comes in from a neighbour, if it's longer than the border row's own.
@@ -234,7 +222,6 @@ proof fn is_swept_in_three_ways<T: Cover>(
   }
 
   if band + 1 < borders.size {
-    prove hands_on(job, band + 1, -1, x, cover_in(borders[band + 1].top.leaving, x))
     prove cover_in(borders[band].bottom.own, x) == patch.own(x, patch.count() - 1)
   }
 }

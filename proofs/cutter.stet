@@ -20,12 +20,6 @@ proof fn covers_its_reach(
 ) {
   require is_reach(diameter, pixel_size, reach)
   claim covers(diameter, pixel_size, u, v, x, y) == (apart(u, v, x, y) <= reach)
-
-  if apart(u, v, x, y) <= reach {
-    mul_monotonic(apart(u, v, x, y), reach, pixel_size * pixel_size)
-  } else {
-    mul_monotonic(reach + 1, apart(u, v, x, y), pixel_size * pixel_size)
-  }
 }
 
 // A place is safe just when its distance is more than the reach.
@@ -42,7 +36,6 @@ proof fn is_safe_if_far(
     Int.min_value() <= v <= Int.max_value()
   claim is_safe(lettering, diameter, pixel_size, u, v) == (distance_at(lettering, u, v) > reach)
 
-  unfold is_safe(lettering, diameter, pixel_size, u, v)
   if distance_at(lettering, u, v) > reach {
     prove every x: Int {
       every y: Int {
@@ -56,7 +49,6 @@ proof fn is_safe_if_far(
     (x, y) = nearest_pixel(lettering, u, v)
     distance_is_least(lettering, u, v)
     covers_its_reach(diameter, pixel_size, reach, u, v, x, y)
-    prove covers(diameter, pixel_size, u, v, x, y) and not lettering.pixel(x, y)
   }
 }
 
@@ -68,11 +60,9 @@ proof fn is_near_an_edge(lettering: Bitmap, u: Int, v: Int) {
     if lettering.width <= lettering.height {
       x = if u < to_edge { -1 } else { Int(lettering.width) }
       none_is_nearer(lettering, u, v, x, v)
-      square_is_within(u - x, to_edge)
     } else {
       y = if v < to_edge { -1 } else { Int(lettering.height) }
       none_is_nearer(lettering, u, v, u, y)
-      square_is_within(v - y, to_edge)
     }
   }
 }
@@ -100,8 +90,6 @@ proof fn fits_nowhere(
 
   claim every x: Int {
     every y: Int { not is_covered(blank, diameter, pixel_size, x, y) }
-  } by {
-    unfold is_covered(blank, diameter, pixel_size, x, y)
   }
 }
 
@@ -120,7 +108,6 @@ proof fn is_what_a_cutter_does(job: Job, diameter: Int, pixel_size: Int, outcome
       outcome.swept.pixel(x, y) == is_covered(outcome.centres, diameter, pixel_size, x, y)
     }
   } by {
-    job.covers_sweep(x, y)
     is_covered_if_swept(job, diameter, pixel_size, outcome.centres, x, y)
   }
 
@@ -130,8 +117,6 @@ proof fn is_what_a_cutter_does(job: Job, diameter: Int, pixel_size: Int, outcome
         and outcome.missed.pixel(x, y)
           == (job.lettering.pixel(x, y) and not outcome.swept.pixel(x, y))
     }
-  } by {
-    job.covers_sweep(x, y)
   }
 }
 
@@ -158,8 +143,6 @@ proof fn is_covered_if_swept(
     }
   } by {
     covers_its_reach(diameter, pixel_size, job.reach, u, v, x, y)
-    prove job.is_centre(u, v) and apart(u, v, x, y) <= job.reach
-    unfold job.is_swept(x, y)
   }
 
   prove every v in 0..centres.height {
@@ -168,12 +151,5 @@ proof fn is_covered_if_swept(
         is_covered(centres, diameter, pixel_size, x, y)
       }
     }
-  } by {
-    covers_its_reach(diameter, pixel_size, job.reach, u, v, x, y)
-    prove centres.pixel(u, v) and covers(diameter, pixel_size, u, v, x, y)
-    unfold is_covered(centres, diameter, pixel_size, x, y)
   }
-
-  unfold job.is_swept(x, y)
-  unfold is_covered(centres, diameter, pixel_size, x, y)
 }

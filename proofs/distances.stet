@@ -36,7 +36,6 @@ spec fn band_distances(bitmap: Bitmap, band: Int) -> [u32] {
 proof fn fits_in_32_bits(bitmap: Bitmap, top: Int, at: Int) {
   claim 0 <= distance_of(bitmap, top, at) < 1 << 32
 
-  unfold distance_of(bitmap, top, at)
   if bitmap.width > 0 {
     distance_is_least(bitmap, at % bitmap.width, top + at / bitmap.width)
   }
@@ -45,9 +44,6 @@ proof fn fits_in_32_bits(bitmap: Bitmap, top: Int, at: Int) {
 proof fn distance_of_pixel(bitmap: Bitmap, top: Int, x: Int, y: Int) {
   require 0 <= x < bitmap.width, 0 <= y
   claim distance_of(bitmap, top, y * bitmap.width + x) == distance_at(bitmap, x, top + y)
-
-  unfold distance_of(bitmap, top, y * bitmap.width + x)
-  index_splits(y, x, bitmap.width)
 }
 
 internal proof fn Distances.has_pixel(self, bitmap: Bitmap, x: Int, y: Int) {
@@ -56,22 +52,16 @@ internal proof fn Distances.has_pixel(self, bitmap: Bitmap, x: Int, y: Int) {
     and @all()[y * bitmap.width + x] == distance_at(bitmap, x, y)
 
   unfold @are_of(bitmap)
-  distance_of_pixel(bitmap, 0, x, y)
 }
 
 proof fn counts_from_row(bitmap: Bitmap, top: Int, rows: Int, at: Int) {
   require bitmap.width > 0, rows >= 0, at >= 0
   claim distance_of(bitmap, top, rows * bitmap.width + at) == distance_of(bitmap, top + rows, at)
-
-  unfold distance_of(bitmap, top + rows, at)
-  distance_of_pixel(bitmap, top, at % bitmap.width, rows + at / bitmap.width)
 }
 
 proof fn has_few_pixels(bitmap: Bitmap) {
   claim 0 <= bitmap.width * bitmap.height <= 131_070 << 31
   claim 0 <= bitmap.full_rows() * bitmap.width <= 1 << 44
-
-  cases bitmap.width <= bitmap.height
 }
 
 // A band's distances are a chunk of the whole bitmap's.
@@ -86,14 +76,9 @@ proof fn has_band(bitmap: Bitmap, band: Int) {
   claim every at in start..start + wanted.size {
     distance_of(bitmap, 0, at) == wanted[at - start]
   } by {
-    band_has_rows(bitmap, band)
     counts_from_row(bitmap, 0, bitmap.top(band), at - start)
   }
 
-  band_has_rows(bitmap, band)
-  sixty_fourth = bitmap.full_rows() / 64 * bitmap.width
-  prove band_size == 64 * sixty_fourth and sixty_fourth > 0
-  prove start == 64 * (band * sixty_fourth) and start == bitmap.top(band) * bitmap.width
   prove band_pixels(bitmap, band) == min(band_size, bitmap.width * bitmap.height - start) > 0
 }
 
@@ -113,35 +98,12 @@ proof fn has_chunk(bitmap: Bitmap, band_size: Int, size: Int, band: Int) {
   claim band <= start < size and wanted.size == min(band_size, size - start)
   claim every at in start..start + wanted.size { distance_of(bitmap, 0, at) == wanted[at - start] }
 
-  unfold has_sizes(bitmap, band_size, size)
   has_band(bitmap, band)
 }
 
 proof fn has_all_bands(bitmap: Bitmap) {
   spec (count, band_size) = (bitmap.band_count(), bitmap.full_rows() * bitmap.width)
   claim count * band_size >= (bitmap.width * bitmap.height + 63) / 64 * 64
-
-  band_has_rows(bitmap, count)
-  sixty_fourth = bitmap.full_rows() / 64 * bitmap.width
-  prove band_size == 64 * sixty_fourth
-  prove count * band_size == 64 * (count * sixty_fourth)
-    and count * band_size == bitmap.top(count) * bitmap.width
-  prove bitmap.top(count) * bitmap.width >= bitmap.height * bitmap.width
-}
-
-// Only the last band has spare pixels in its last word, and they're past the bitmap.
-proof fn spare_pixels_are_zero(bitmap: Bitmap, band: Int, at: Int) {
-  spec rows = bitmap.bottom(band) - bitmap.top(band)
-
-  require 0 <= band < bitmap.band_count(), 0 <= at < band_distances(bitmap, band).size
-
-  claim bitmap.width > 0
-    and (at / bitmap.width < rows or distance_of(bitmap, bitmap.top(band), at) == 0)
-
-  band_has_rows(bitmap, band)
-  has_band(bitmap, band)
-  quotient_bound(at, bitmap.width, bitmap.full_rows())
-  unfold distance_of(bitmap, bitmap.top(band), at)
 }
 
 proof fn is_zero_where_clear(bitmap: Bitmap, band: Int, words: [u64]) {
@@ -154,12 +116,7 @@ proof fn is_zero_where_clear(bitmap: Bitmap, band: Int, words: [u64]) {
     }
   }
 
-  claim every at in 0..wanted.size { bit_at(words, at) or wanted[at] == 0 } by {
-    spare_pixels_are_zero(bitmap, band, at)
-    unfold distance_of(bitmap, bitmap.top(band), at)
-    prove bitmap.pixel(at % bitmap.width, bitmap.top(band) + at / bitmap.width)
-    prove packed(words, bitmap.width, at % bitmap.width, at / bitmap.width)
-  }
+  claim every at in 0..wanted.size { bit_at(words, at) or wanted[at] == 0 }
 }
 
 spec fn is_key(gaps: Gaps, y: Int) -> Bool { y == gaps.last_row or gaps.spacing == 1 or y % 8 == 0 }
@@ -185,14 +142,6 @@ spec fn has_progress(
         0
       }
   }
-}
-
-proof fn is_in_rows(at: Int, width: Int, from: Int, to: Int) {
-  require at >= 0, width > 0
-  claim (from * width <= at < to * width) == (from <= at / width < to)
-
-  quotient_bound(at, width, from)
-  quotient_bound(at, width, to)
 }
 
 proof fn starts_key(
@@ -231,11 +180,7 @@ proof fn starts_key(
       if key == 0 { 0 } else { gaps.y(key - 1) + 1 },
       0,
     )
-    is_in_rows(at, width, y, y + 1)
   }
-
-  unfold serves(envelope, gaps.row(key), bitmap, top + y)
-  has_shape(gaps.row(key), bitmap, top + y)
 }
 
 proof fn ends_key(bitmap: Bitmap, top: Int, gaps: Gaps, before: [u32], after: [u32], key: Int) {
@@ -265,21 +210,9 @@ proof fn ends_key(bitmap: Bitmap, top: Int, gaps: Gaps, before: [u32], after: [u
         0
       }
   } by {
-    unfold has_progress(
-      bitmap,
-      top,
-      gaps,
-      before,
-      if key == 0 { 0 } else { gaps.y(key - 1) + 1 },
-      0,
-    )
-    is_in_rows(at, width, y, y + 1)
     if at / width == y {
       row_gives_distance(gaps.row(key), bitmap, at - y * width, top + y)
-      distance_of_pixel(bitmap, top, at - y * width, y)
     }
-
-    cases gaps.spacing == 1
   }
 }
 
@@ -298,13 +231,6 @@ proof fn has_key_row(
 
   claim 0 <= y * width and y * width + width <= distances.size
   claim are_distances(distances[y * width..y * width + width], bitmap, top + y)
-
-  prove is_key(gaps, y) by { cases gaps.spacing == 1 }
-  prove every x in 0..width { distances[y * width + x] == distance_at(bitmap, x, top + y) } by {
-    unfold has_progress(bitmap, top, gaps, distances, gaps.last_row + 1, rows_end)
-    index_splits(y, x, width)
-    distance_of_pixel(bitmap, top, x, y)
-  }
 }
 
 proof fn starts_tiles(bitmap: Bitmap, top: Int, gaps: Gaps, distances: [u32], key: Int) {
@@ -319,15 +245,9 @@ proof fn starts_tiles(bitmap: Bitmap, top: Int, gaps: Gaps, distances: [u32], ke
     and below * width + width <= distances.size
   claim are_distances(distances[above * width..above * width + width], bitmap, top + above)
   claim are_distances(distances[below * width..below * width + width], bitmap, top + below)
-  claim every at in (above + 1) * width..below * width { distances[at] == 0 } by {
-    unfold has_progress(bitmap, top, gaps, distances, gaps.last_row + 1, above)
-    is_in_rows(at, width, above + 1, below)
-    cases gaps.spacing == 1
-  }
+  claim every at in (above + 1) * width..below * width { distances[at] == 0 }
 
   has_key_row(bitmap, top, gaps, distances, above, key - 1)
-  has_key_row(bitmap, top, gaps, distances, above, key)
-  prove above < below <= above + 8 by { cases gaps.spacing == 1 }
 }
 
 proof fn ends_tiles(bitmap: Bitmap, top: Int, gaps: Gaps, before: [u32], after: [u32], key: Int) {
@@ -346,24 +266,6 @@ proof fn ends_tiles(bitmap: Bitmap, top: Int, gaps: Gaps, before: [u32], after: 
   }
 
   claim has_progress(bitmap, top, gaps, after, gaps.last_row + 1, below)
-
-  prove is_key(gaps, above) and above < below by { cases gaps.spacing == 1 }
-  prove every at in 0..after.size {
-    y = at / width
-    after[at]
-      == if y < below or y < gaps.last_row + 1 and is_key(gaps, y) {
-        distance_of(bitmap, top, at)
-      } else {
-        0
-      }
-  } by {
-    unfold has_progress(bitmap, top, gaps, before, gaps.last_row + 1, above)
-    is_in_rows(at, width, above + 1, below)
-    if start <= at {
-      counts_from_row(bitmap, top, above + 1, at - start)
-      unfold distance_of(bitmap, top + above + 1, at - start)
-    }
-  }
 }
 
 proof fn is_finished(bitmap: Bitmap, band: Int, gaps: Gaps, distances: [u32]) {
@@ -376,10 +278,4 @@ proof fn is_finished(bitmap: Bitmap, band: Int, gaps: Gaps, distances: [u32]) {
   require has_progress(bitmap, top, gaps, distances, gaps.last_row + 1, rows_end)
 
   claim distances == wanted
-
-  prove every at in 0..wanted.size { distances[at] == wanted[at] } by {
-    unfold has_progress(bitmap, top, gaps, distances, gaps.last_row + 1, rows_end)
-    spare_pixels_are_zero(bitmap, band, at)
-    cases gaps.spacing == 1
-  }
 }

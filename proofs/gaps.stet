@@ -12,8 +12,6 @@ internal proof fn gaps_count_on(bitmap: Bitmap, x: Int, y: Int, step: Int) {
       } else {
         0
       }
-  } by {
-    unfold one_way_gap(bitmap, x + k, y, step)
   }
 }
 
@@ -28,14 +26,7 @@ proof fn one_way_gap_is_a_run(bitmap: Bitmap, x: Int, y: Int, step: Int) {
     if (if step > 0 { y <= v < y + gap } else { y - gap < v <= y }) { bitmap.pixel(x, v) }
   }
 
-  unfold one_way_gap(bitmap, x, y, step)
   if bitmap.pixel(x, y) { one_way_gap_is_a_run(bitmap, x, y + step, step) }
-}
-
-internal proof fn gap_is_shorter_way(bitmap: Bitmap, x: Int, y: Int) {
-  claim gap_at(bitmap, x, y) == min(one_way_gap(bitmap, x, y, -1), one_way_gap(bitmap, x, y, 1))
-
-  unfold gap_at(bitmap, x, y)
 }
 
 // Unless it's cut off, a gap ends at a clear pixel.
@@ -43,7 +34,6 @@ internal proof fn gap_ends(bitmap: Bitmap, x: Int, y: Int) {
   spec gap = gap_at(bitmap, x, y)
   claim gap == max_gap or not bitmap.pixel(x, y - gap) or not bitmap.pixel(x, y + gap)
 
-  unfold gap_at(bitmap, x, y)
   one_way_gap_is_a_run(bitmap, x, y, -1)
   one_way_gap_is_a_run(bitmap, x, y, 1)
 }
@@ -53,7 +43,6 @@ internal proof fn gap_is_least(bitmap: Bitmap, x: Int, y: Int, v: Int) {
   require not bitmap.pixel(x, v)
   claim gap_at(bitmap, x, y) <= max(v - y, y - v)
 
-  unfold gap_at(bitmap, x, y)
   one_way_gap_is_a_run(bitmap, x, y, -1)
   one_way_gap_is_a_run(bitmap, x, y, 1)
 }
@@ -117,18 +106,6 @@ spec fn Table.has_part(self, values: [u16], strip: Int, key: Int) -> Bool {
     and values.size == @keys * @stride + margin
 }
 
-proof fn Table.finds_part(self, strip: Int, key: Int, at: Int) {
-  spec start = key * @stride + margin + 64 * strip
-
-  require 0 <= key, 0 <= strip, 64 * strip + 64 + margin <= @stride, 0 <= at
-
-  claim (start <= at < start + 64)
-    == (at / @stride == key and 64 * strip <= at % @stride - margin < 64 * strip + 64)
-  claim at / @stride != key or at % @stride == at - key * @stride
-
-  if start <= at < start + 64 { division_is_unique(at, @stride, key, at - key * @stride) }
-}
-
 proof fn Table.fills_upward(self, before: [u16], after: [u16], strip: Int, key: Int) {
   spec start = key * @stride + margin + 64 * strip
 
@@ -145,13 +122,6 @@ proof fn Table.fills_upward(self, before: [u16], after: [u16], strip: Int, key: 
   }
 
   claim @is_filled(after, strip, key + 1, @keys)
-
-  prove every at in 0..after.size {
-    after[at] == @value(strip, key + 1, @keys, at / @stride, at % @stride - margin)
-  } by {
-    unfold @is_filled(before, strip, key, @keys)
-    @finds_part(strip, key, at)
-  }
 }
 
 proof fn Table.fills_downward(self, before: [u16], after: [u16], strip: Int, key: Int) {
@@ -170,19 +140,6 @@ proof fn Table.fills_downward(self, before: [u16], after: [u16], strip: Int, key
   }
 
   claim @is_filled(after, strip, @keys, key)
-
-  prove every at in 0..after.size {
-    after[at] == @value(strip, @keys, key, at / @stride, at % @stride - margin)
-  } by {
-    unfold @is_filled(before, strip, @keys, key + 1)
-    unfold gap_at(@bitmap, at % @stride - margin, @top + @y(key))
-    @finds_part(strip, key, at)
-  }
-}
-
-proof fn Table.goes_on(self, values: [u16], strip: Int) {
-  require @is_filled(values, strip, @keys, 0)
-  claim @is_filled(values, strip + 1, 0, @keys)
 }
 
 proof fn Table.has_row(self, values: [u16], key: Int) {
@@ -193,15 +150,4 @@ proof fn Table.has_row(self, values: [u16], key: Int) {
 
   claim key * @stride + @stride + margin <= values.size
   claim is_gap_row(values[key * @stride..][..@stride + margin], @bitmap, @top + @y(key))
-
-  prove every site in 0..@stride + margin {
-    values[key * @stride + site] == gap_at(@bitmap, site - margin, @top + @y(key))
-  } by {
-    unfold @is_filled(values, strips, 0, @keys)
-    if site < @stride {
-      index_splits(key, site, @stride)
-    } else {
-      index_splits(key + 1, site - @stride, @stride)
-    }
-  }
 }

@@ -68,14 +68,6 @@ proof fn weighs(site: Int, gap: Int, other: Int, other_gap: Int, x: Int, rise: I
   claim height(other, other_gap, edge) - height(site, gap, edge) + 2 * (site - other) * (x - edge)
     == height(other, other_gap, x) - height(site, gap, x)
   claim other == site or height(other, other_gap - gap, site) > 0
-
-  unfold height(other, other_gap, edge)
-  unfold height(site, gap, edge)
-  unfold height(other, other_gap, x)
-  unfold height(site, gap, x)
-  unfold height(other, other_gap + rise, x)
-  unfold height(site, gap + rise, x)
-  unfold height(other, other_gap - gap, site)
 }
 
 proof fn beats_left(site: Int, gap: Int, other: Int, other_gap: Int, x: Int, rise: Int, edge: Int) {
@@ -85,12 +77,6 @@ proof fn beats_left(site: Int, gap: Int, other: Int, other_gap: Int, x: Int, ris
   claim crosses_after(site, gap, x, rise, edge)
 
   weighs(site, gap, other, other_gap, x, rise, edge)
-  if rise > 0 {
-    mul_nonnegative(gap, height(other, other_gap + rise, x) - height(site, gap + rise, x))
-    mul_nonnegative(gap + rise, height(site, gap, edge) - height(other, other_gap, edge))
-    prove rise * height(other, other_gap - gap, site) > 0
-    prove (site - other) * (gap * (x - site) - (edge - site) * (gap + rise)) > 0
-  }
 }
 
 proof fn beats_right(
@@ -108,27 +94,6 @@ proof fn beats_right(
   claim crosses_before(site, gap, x, rise, edge)
 
   weighs(site, gap, other, other_gap, x, rise, edge)
-  if rise > 0 {
-    mul_nonnegative(gap, height(other, other_gap + rise, x) - height(site, gap + rise, x))
-    mul_nonnegative(gap + rise, height(site, gap, edge) - height(other, other_gap, edge))
-    prove rise * height(other, other_gap - gap, site) > 0
-    prove (site - other) * (gap * (x - site) - (edge - site) * (gap + rise)) > 0
-  }
-}
-
-proof fn pushes(gaps: [u16], pieces: [Piece], piece: Piece) {
-  spec top = pieces[pieces.size - 1]
-
-  require pieces.size > 0, is_chain(gaps, pieces), top.site < piece.site < gaps.size - margin
-  require top.after <= piece.after,
-    follows(top, piece),
-    piece.gap == gaps[piece.site],
-    is_corner(gaps, piece.site)
-
-  claim is_chain(gaps, pieces + [piece])
-
-  unfold is_chain(gaps, pieces)
-  unfold is_chain(gaps, pieces + [piece])
 }
 
 // A piece that a later site is already lower than at its `after` never wins.
@@ -144,13 +109,6 @@ proof fn pops(gaps: [u16], pieces: [Piece], site: Int) {
   claim pieces.size > 1 and margin <= top.site and is_chain(gaps, pieces[..pieces.size - 1])
   claim pieces[pieces.size - 2].site < top.site and not is_exposed(gaps, top.site)
 
-  unfold is_chain(gaps, pieces)
-  unfold is_chain(gaps, pieces[..pieces.size - 1])
-  prove pieces.size > 1 by {
-    unfold height(site, gaps[site], 0)
-    unfold height(margin - 1, 0, 0)
-  }
-
   under = pieces[pieces.size - 2]
   prove every x: Int {
     every rise: Int { not wins(gaps, top.site, x, rise) }
@@ -158,26 +116,6 @@ proof fn pops(gaps: [u16], pieces: [Piece], site: Int) {
     beats_left(top.site, top.gap, under.site, under.gap, x, rise, top.after)
     beats_right(top.site, top.gap, site, gaps[site], x, rise, top.after)
   }
-
-  unfold is_exposed(gaps, top.site)
-}
-
-proof fn marks(pieces: [Piece], piece: Piece, columns: [u64], end: Int) {
-  require are_marked(pieces, columns, piece.site - margin)
-  require every x in piece.site - margin + 1..end { not bit_at(columns, x) }
-  claim are_marked(pieces + [piece], columns, end)
-
-  prove (pieces + [piece])[pieces.size] == piece
-  prove every i in 0..pieces.size { (pieces + [piece])[i] == pieces[i] }
-}
-
-proof fn unmarks(pieces: [Piece], before: [u64], after: [u64], end: Int) {
-  require pieces.size > 0, are_marked(pieces, before, end)
-  require every x in 0..end {
-    bit_at(after, x) == (bit_at(before, x) and margin + x != pieces[pieces.size - 1].site)
-  }
-
-  claim are_marked(pieces[..pieces.size - 1], after, end)
 }
 
 internal proof fn Envelope.sites_grow(self, gaps: [u16], i: Int) {
@@ -185,7 +123,6 @@ internal proof fn Envelope.sites_grow(self, gaps: [u16], i: Int) {
   decreases i
   claim @pieces[i].site >= margin - 1 + i
 
-  unfold is_chain(gaps, @pieces)
   if i > 0 { @sites_grow(gaps, i - 1) }
 }
 
@@ -204,8 +141,6 @@ internal proof fn Envelope.crosses_piece(self, gaps: [u16], site: Int, x: Int, r
   claim i == 0 or crosses_after(site, gaps[site], x, rise, @pieces[i].after)
   claim i + 1 == @pieces.size or crosses_before(site, gaps[site], x, rise, @pieces[i + 1].after + 1)
 
-  unfold is_chain(gaps, @pieces)
-  prove 0 <= i < @pieces.size and @pieces[i].site == site
   if i > 0 {
     beats_left(site, gaps[site], @pieces[i - 1].site, @pieces[i - 1].gap, x, rise, @pieces[i].after)
   }
@@ -230,11 +165,6 @@ internal proof fn winner_is_corner(gaps: [u16], site: Int, x: Int, rise: Int) {
   require wins(gaps, site, x, rise), site != x, 0 <= x < gaps.size
 
   claim gaps[neighbour] > gaps[site]
-
-  prove height(site, gaps[site] + rise, x) <= height(neighbour, gaps[neighbour] + rise, x)
-  if gaps[neighbour] <= gaps[site] {
-    nearer_is_lower(neighbour, gaps[neighbour] + rise, site, gaps[site] + rise, x)
-  }
 }
 
 internal proof fn nearer_is_lower(site: Int, gap: Int, other: Int, other_gap: Int, x: Int) {
@@ -244,45 +174,25 @@ internal proof fn nearer_is_lower(site: Int, gap: Int, other: Int, other_gap: In
 
   claim height(site, gap, x) + Int(offset < other_offset) + Int(gap < other_gap)
     <= height(other, other_gap, x)
-
-  unfold height(site, gap, x)
-  unfold height(other, other_gap, x)
-  mul_nonnegative(other_offset - offset, other_offset + offset - 1 + Int(offset == other_offset))
-  mul_nonnegative(other_gap - gap, other_gap + gap - 1 + Int(gap == other_gap))
 }
 
 internal proof fn own_gap_is_tried(gaps: [u16], x: Int) {
   require 0 <= x < gaps.size
   claim 0 <= lowest_height(gaps, x) <= gaps[x] * gaps[x]
     and height(x, gaps[x], x) == gaps[x] * gaps[x]
-
-  unfold height(x, gaps[x], x)
 }
 
 internal proof fn clear_pixel_is_exposed(gaps: [u16], site: Int) {
   require 0 <= site < gaps.size <= 1 << 32, gaps[site] == 0
   claim is_exposed(gaps, site)
 
-  prove wins(gaps, site, site, 0) by {
-    prove every other in 0..gaps.size {
-      height(site, 0, site) + Int(other < site) <= height(other, gaps[other], site)
-    } by {
-      nearer_is_lower(site, 0, other, gaps[other], site)
-    }
-  }
-
-  unfold is_exposed(gaps, site)
+  prove wins(gaps, site, site, 0)
 }
 
 proof fn cut_off_is_harmless(site: Int, gap: Int, x: Int, own: Int, across: Int) {
   require 0 <= own <= max_gap, across == min(max(x - site, site - x), max_gap)
   claim lower_of(site, gap, x, own)
     == min(min(across * across + gap * gap, (1 << 32) - 1), own * own)
-
-  unfold lower_of(site, gap, x, own)
-  prove own * own <= max_gap * max_gap and gap * gap >= 0
-  prove across < max_gap or (x - site) * (x - site) >= max_gap * max_gap
-  cases across < max_gap, x < site
 }
 
 // The clear pixel that ends the run which `site` is in, on the side that `step` leads to.
@@ -320,11 +230,7 @@ proof fn Envelope.has_run(self, gaps: [u16], width: Int, site: Int) {
     and @pieces[@piece_of(right)].site == right
     and site < right
 
-  unfold is_chain(gaps, @pieces)
-  prove gaps[margin - 1] == 0 and gaps[margin + width] == 0
-  prove margin - 1 <= left < site < right <= margin + width
   prove is_corner(gaps, left) and is_corner(gaps, right)
-  prove @keeps(left) and @keeps(right)
 }
 
 // Nothing past the last piece is lettering.
@@ -333,16 +239,11 @@ internal proof fn Envelope.ends_clear(self, gaps: [u16], width: Int) {
   claim @pieces.size > 0 and @pieces[0].site == margin - 1
   claim every i in 0..@pieces.size {
     margin - 1 <= @pieces[i].site <= margin + width and @pieces[i].gap == gaps[@pieces[i].site]
-  } by {
-    unfold is_chain(gaps, @pieces)
   }
 
   claim every site in Int(@pieces[@pieces.size - 1].site)..gaps.size { gaps[site] == 0 } by {
-    unfold is_chain(gaps, @pieces)
     @has_run(gaps, width, site)
   }
-
-  unfold is_chain(gaps, @pieces)
 }
 
 // Where `measure` stops writing a piece, and where it goes on from.
@@ -376,23 +277,14 @@ spec fn Envelope.leaves(self, gaps: [u16], width: Int, i: Int, from: Int) -> Boo
   }
 }
 
-proof fn Envelope.starts(self, gaps: [u16], width: Int) {
-  require has_margins(gaps, width), @is_of(gaps), @is_complete(gaps, width)
-  claim @pieces.size > 0 and @leaves(gaps, width, 0, 0)
-
-  unfold is_chain(gaps, @pieces)
-}
-
 // Every piece but the first takes over within the row.
 proof fn Envelope.takes_over_inside(self, gaps: [u16], width: Int, i: Int) {
   require has_margins(gaps, width), @is_of(gaps), @is_complete(gaps, width), 1 <= i < @pieces.size
   claim margin - 1 <= @pieces[i].after < margin + width
 
   @ends_clear(gaps, width)
-  unfold is_chain(gaps, @pieces)
   (first, second, before, last) =
     (@pieces[0], @pieces[1], @pieces[@pieces.size - 2], @pieces[@pieces.size - 1])
-  prove follows(first, second) and follows(before, last)
   if second.after < margin - 1 {
     nearer_is_lower(first.site, 0, second.site, second.gap, second.after + 1)
   }
@@ -417,7 +309,6 @@ proof fn Envelope.splits(self, gaps: [u16], i: Int, x: Int) {
   claim site <= @pieces[i].site or site >= @pieces[i + 1].site
 
   @crosses_piece(gaps, site, x, 0)
-  unfold is_chain(gaps, @pieces)
 }
 
 proof fn Envelope.piece_is_measured(self, gaps: [u16], width: Int, i: Int, from: Int) {
@@ -446,17 +337,10 @@ proof fn Envelope.piece_is_measured(self, gaps: [u16], width: Int, i: Int, from:
     own_gap_is_tried(gaps, margin + x)
   }
 
-  if i + 1 < @pieces.size {
-    @takes_over_inside(gaps, width, i + 1)
-    prove site < @pieces[i + 1].site by { unfold is_chain(gaps, @pieces) }
-  }
+  if i + 1 < @pieces.size { @takes_over_inside(gaps, width, i + 1) }
 
   if @ends_run(gaps, i) {
-    prove every x in site..margin + next { gaps[x] == 0 } by {
-      unfold is_chain(gaps, @pieces)
-      @has_run(gaps, width, x)
-      prove gaps[site + 1] == 0 and run_end(gaps, x, -1) > site
-    }
+    prove every x in site..margin + next { gaps[x] == 0 } by { @has_run(gaps, width, x) }
   }
 
   prove every x in margin + max(next, 0)..margin + width {
@@ -464,7 +348,6 @@ proof fn Envelope.piece_is_measured(self, gaps: [u16], width: Int, i: Int, from:
       or i + 1 < @pieces.size
         and (lowest_site(gaps, x) == x or lowest_site(gaps, x) >= @pieces[i + 1].site)
   } by {
-    prove i + 1 < @pieces.size
     @splits(gaps, i, x)
     best = lowest_site(gaps, x)
     if @ends_run(gaps, i) and best <= site { nearer_is_lower(site + 1, 0, best, gaps[best], x) }
@@ -474,21 +357,14 @@ proof fn Envelope.piece_is_measured(self, gaps: [u16], width: Int, i: Int, from:
     lower_of(site - margin, gap, x, gaps[margin + x]) == lowest_height(gaps, margin + x)
   } by {
     best = lowest_site(gaps, margin + x)
-    own_gap_is_tried(gaps, margin + x)
     prove lower_of(site - margin, gap, x, gaps[margin + x])
-        == min(height(site, gap, margin + x), gaps[margin + x] * gaps[margin + x]) by {
-      unfold lower_of(site - margin, gap, x, gaps[margin + x])
-      unfold height(site, gap, margin + x)
-    }
+      == min(height(site, gap, margin + x), gaps[margin + x] * gaps[margin + x])
 
-    prove height(site, gap, margin + x) >= lowest_height(gaps, margin + x)
     if gaps[margin + x] > 0 and best != margin + x {
       if not @ends_run(gaps, i) { @splits(gaps, i, margin + x) }
       if @ends_run(gaps, i) and best > site {
         nearer_is_lower(site, 0, best, gaps[best], margin + x)
       }
-
-      prove best == site
     }
   }
 }

@@ -26,9 +26,6 @@ spec fn ended_before(words: [u64], end: Int) -> Int { changes_before(words, end 
 
 proof fn one_more_bit(words: [u64], at: Int) {
   claim changes_before(words, at + 1) == changes_before(words, at) + Int(is_change(words, at))
-
-  unfold changes_before(words, at + 1)
-  unfold changes_before(words, at)
 }
 
 proof fn changes_grow(words: [u64], from: Int, to: Int) {
@@ -36,10 +33,7 @@ proof fn changes_grow(words: [u64], from: Int, to: Int) {
   decreases to - from
   claim changes_before(words, from) <= changes_before(words, to)
 
-  if from < to {
-    changes_grow(words, from, to - 1)
-    one_more_bit(words, to - 1)
-  }
+  if from < to { changes_grow(words, from, to - 1) }
 }
 
 // Where change n is, if it's before `end`.
@@ -70,21 +64,12 @@ spec fn edge_at(words: [u64], strips: Int, n: Int) -> Int {
 proof fn change_is_before(words: [u64], n: Int, at: Int) {
   require 0 <= n < changes_before(words, 64 * words.size)
   claim (change_at(words, n) < at) == (n < changes_before(words, at))
-
-  if change_at(words, n) < at {
-    changes_grow(words, change_at(words, n) + 1, at)
-  } else {
-    changes_grow(words, at, change_at(words, n))
-  }
 }
 
 proof fn change_is_at(words: [u64], at: Int) {
   require 0 <= at < 64 * words.size, is_change(words, at)
   claim change_at(words, changes_before(words, at)) == at
 
-  one_more_bit(words, at)
-  changes_grow(words, at + 1, 64 * words.size)
-  change_is_before(words, changes_before(words, at), at)
   change_is_before(words, changes_before(words, at), at + 1)
 }
 
@@ -109,10 +94,7 @@ proof fn none_begins(words: [u64], from: Int, to: Int) {
   decreases to - from
   claim begun_before(words, from) == begun_before(words, to)
 
-  if from < to {
-    none_begins(words, from, to - 1)
-    one_more_bit(words, to - 1)
-  }
+  if from < to { none_begins(words, from, to - 1) }
 }
 
 proof fn none_ends(words: [u64], from: Int, to: Int) {
@@ -120,10 +102,7 @@ proof fn none_ends(words: [u64], from: Int, to: Int) {
   decreases to - from
   claim ended_before(words, from) == ended_before(words, to)
 
-  if from < to {
-    none_ends(words, from, to - 1)
-    one_more_bit(words, to)
-  }
+  if from < to { none_ends(words, from, to - 1) }
 }
 
 proof fn skips_to_first(words: [u64], i: Int, bits: u64, from: Int) {
@@ -133,10 +112,6 @@ proof fn skips_to_first(words: [u64], i: Int, bits: u64, from: Int) {
 
   claim are_firsts(words, i, bits, next)
   claim begun_before(words, 64 * i + next) == begun_before(words, 64 * i + from)
-
-  prove every at in 64 * i + from..64 * i + next { not is_first(words, at) } by {
-    prove not has_bit(bits, at - 64 * i)
-  }
 
   none_begins(words, 64 * i + from, 64 * i + next)
 }
@@ -148,10 +123,6 @@ proof fn skips_to_last(words: [u64], i: Int, bits: u64, from: Int) {
 
   claim are_lasts(words, i, bits, next)
   claim ended_before(words, 64 * i + next) == ended_before(words, 64 * i + from)
-
-  prove every at in 64 * i + from..64 * i + next { not is_last(words, at) } by {
-    prove not has_bit(bits, at - 64 * i)
-  }
 
   none_ends(words, 64 * i + from, 64 * i + next)
 }
@@ -170,7 +141,6 @@ proof fn takes_first(words: [u64], i: Int, bits: u64) {
 
   changes_grow(words, at, 64 * words.size)
   if bits != 0 {
-    prove is_first(words, at)
     one_more_bit(words, at)
     change_is_at(words, at)
     skips_to_first(words, i, rest, masks.first_set_bit(bits) + 1)
@@ -192,10 +162,8 @@ proof fn takes_last(words: [u64], i: Int, bits: u64) {
   claim changes_before(words, at + 1) <= changes_before(words, 64 * words.size)
 
   changes_grow(words, at + 1, 64 * words.size + 1)
-  one_more_bit(words, 64 * words.size)
   if bits != 0 {
     prove is_last(words, at)
-    one_more_bit(words, at + 1)
     change_is_at(words, at + 1)
     skips_to_last(words, i, rest, masks.first_set_bit(bits) + 1)
   }
@@ -233,14 +201,8 @@ proof fn skips_blank_words(words: [u64], used: [Int], n: Int) {
     begun_before(words, at) == begun_before(words, 64 * from)
   }
 
-  prove every i in from..to { words[i] == 0 }
   prove every at in 64 * from..64 * to { not bit_at(words, at) }
   none_ends(words, 64 * from, 64 * to)
-  prove every at in 64 * from..64 * to + 1 {
-    begun_before(words, at) == begun_before(words, 64 * from)
-  } by {
-    none_begins(words, 64 * from, at)
-  }
 }
 
 // The first `begun` runs have their first edge written, and the first `ended` their second.
@@ -265,12 +227,6 @@ proof fn word_in_row(rows: Rows, i: Int, y: Int) {
     not rows.pixel(64 * rows.strips - 1, y)
 
   claim is_at(rows.words, rows.strips, i, x)
-
-  prove every at in 64 * i..64 * (y + 1) * rows.strips {
-    at % (64 * rows.strips) == x + at - 64 * i
-  } by {
-    division_is_unique(at, 64 * rows.strips, y, x + at - 64 * i)
-  }
 }
 
 proof fn row_starts_clear(rows: Rows, y: Int) {
@@ -294,9 +250,6 @@ proof fn edges_are_runs(rows: Rows, width: Int, edges: [u32], starts: [Int]) {
         is_in_a_run(edges[starts[y]..starts[y + 1]], x) == rows.pixel(x, y)
       }
   } by {
-    (start, end) = (64 * rows.strips * y, 64 * rows.strips * (y + 1))
-    changes_grow(rows.words, start, end)
-    changes_grow(rows.words, end, 64 * rows.words.size)
     row_is_runs(rows, width, y, edges[starts[y]..starts[y + 1]])
   }
 }
@@ -320,12 +273,6 @@ proof fn row_is_runs(rows: Rows, width: Int, y: Int, edges: [u32]) {
   prove every n in 0..edges.size { start + edges[n] == change_at(words, first + n) < end } by {
     change_is_before(words, first + n, start)
     change_is_before(words, first + n, end)
-    division_is_unique(
-      change_at(words, first + n),
-      64 * rows.strips,
-      y,
-      change_at(words, first + n) - start,
-    )
   }
 
   prove every n in 0..edges.size { edges[n] <= width } by {
@@ -342,7 +289,6 @@ proof fn row_is_runs(rows: Rows, width: Int, y: Int, edges: [u32]) {
   prove every x in 0..width { is_in_a_run(edges, x) == rows.pixel(x, y) } by {
     passed = changes_before(words, start + x + 1) - first
     changes_grow(words, start, start + x + 1)
-    changes_grow(words, start + x + 1, end)
     prove every n in 0..edges.size { (edges[n] <= x) == (n < passed) } by {
       change_is_before(words, first + n, start + x + 1)
     }

@@ -94,10 +94,6 @@ proof fn word_has_ends(words: [u64], i: Int) {
 
   claim is_gap_before(words, i + 1, leading, 64) and is_gap_after(words, i - 1, trailing, 64)
   claim (leading == 64) == (words[i] == 0) and (trailing == 64) == (words[i] == 0)
-
-  prove every k in 64 - leading..64 { not has_bit(words[i], k) }
-  prove every k in 0..trailing { not has_bit(words[i], k) }
-  prove words[i] == 0 or has_bit(words[i], 63 - leading) and has_bit(words[i], trailing)
 }
 
 spec fn Reach.has_gaps(self, is_small: Bool, words: [u64]) -> Bool {
@@ -125,13 +121,9 @@ proof fn Patch.bounds_cover(self, centres: [u64], x: Int, y: Int, at: Int) {
   claim cover_at(@job.reach, stride * y + x - at) <= @own(x, y)
 
   (u, v) = (at % stride, at / stride)
-  quotient_bound(at, stride, @count())
-  prove at == stride * v + u and padded(centres, @strips(), u, v)
   @job.keeps_from_edges(u, @top + v)
   @job.own_cover_is_longest(x, @top + y, u)
   cover_has_ends(@job.reach, stride * y + x - at)
-  if v < y { mul_monotonic(v + 1, y, stride) }
-  if v > y { mul_monotonic(y + 1, v, stride) }
 }
 
 // Nothing that `own_covers` tries is too long.
@@ -152,14 +144,12 @@ proof fn Patch.bounds_covers(
 
   claim 0 <= i < centres.size
   claim every k in 0..64 { cover_at(reach, k + 1 + before) <= @own(64 * strip + k, y) } by {
-    cover_has_ends(reach, k + 1 + before)
     if before < limit {
       @bounds_cover(centres, 64 * strip + k, y, 64 * i - before - 1)
     }
   }
 
   claim every k in 0..64 { cover_at(reach, k - 64 - after) <= @own(64 * strip + k, y) } by {
-    cover_has_ends(reach, k - 64 - after)
     if after < limit {
       @bounds_cover(centres, 64 * strip + k, y, 64 * i + 64 + after)
     }
@@ -213,7 +203,6 @@ proof fn run_end_covers_more(
   if j != k and not is_run_end(word, j) {
     next = if j < k { j + 1 } else { j - 1 }
     run_end_covers_more(cover, reach, word, k, before, after, next)
-    nearer_covers_more(reach, k - next, k - j)
   }
 }
 
@@ -236,10 +225,8 @@ proof fn Patch.finds_best_centre(
 
   u = @job.best_centre(64 * strip + k, @top + y)
   j = u - 64 * strip
-  @job.own_cover_is_longest(64 * strip + k, @top + y, u)
   if @job.is_centre(u, @top + y) {
     prove padded(centres, @strips(), u, y)
-    prove bit_at(centres, 64 * i + j)
     if j < 0 { nearer_covers_more(@job.reach, k + 1 + before, k - j) }
     if j >= 64 { nearer_covers_more(@job.reach, k - 64 - after, k - j) }
     if 0 <= j < 64 {
@@ -286,20 +273,6 @@ proof fn flags_row(
   }
 
   claim flags_rim(used, words, strips, y + 1)
-
-  unfold flags_rim(used_before, words_before, strips, y)
-  prove every at: Int {
-    if bit_at(used_before, at) { bit_at(used, at) }
-  }
-
-  prove every i in 0..row + strips {
-    words[i] == 0 or bit_at(used, 64 * (i % strips) + i / strips)
-  } by {
-    if i >= row {
-      division_is_unique(i, strips, y, i - row)
-      prove has_bit(used[flags + i - row], y % 64)
-    }
-  }
 }
 
 spec fn Patch.has_no_rim(self, strip: Int, y: Int) -> Bool {
@@ -319,13 +292,6 @@ proof fn Patch.leaves_rim(self, lettering: [u64], centres: [u64], rim: [u64]) {
   prove every at: Int {
     bit_at(rim, at) == (bit_at(lettering, at) and not bit_at(centres, at))
   }
-
-  prove every y in 0..@count() {
-    every x in 0..64 * @strips() { padded(rim, @strips(), x, y) == @is_rim(x, y) }
-  } by {
-    prove padded(lettering, @strips(), x, y) == @job.lettering.pixel(x, @top + y)
-    prove padded(centres, @strips(), x, y) == @job.is_centre(x, @top + y)
-  }
 }
 
 proof fn Patch.finds_rim(self, used: [u64], rim: [u64], strip: Int) {
@@ -339,14 +305,7 @@ proof fn Patch.finds_rim(self, used: [u64], rim: [u64], strip: Int) {
     bit_at(used[strip * size..strip * size + size], y) or @has_no_rim(strip, y)
   } by {
     unfold flags_rim(used, rim, @strips(), @count())
-    unfold @is_counted(rim, 0, 0, 0, 0)
-    index_splits(y, strip, @strips())
-    prove strip * size == strip by { cases @strips() == 1 }
-    prove y * @strips() + strip < rim.size
     prove rim[y * @strips() + strip] == 0
-    prove every x in 64 * strip..64 * strip + 64 { not @is_rim(x, y) } by {
-      prove not padded(rim, @strips(), x, y)
-    }
   }
 }
 
@@ -368,9 +327,6 @@ proof fn Patch.settles<T: Cover>(
     covers[k].rows() == @own(64 * strip + k, y)
       and covers[k].rows() == @cover(64 * strip + k, y, step)
   } by {
-    unfold @has_no_rim(strip, y)
-    prove has_bit(centres[y * @strips() + strip], k)
-      == padded(centres, @strips(), 64 * strip + k, y)
     @job.settles(64 * strip + k, @top + y, @top + @start(step), step)
   }
 }
@@ -410,17 +366,6 @@ spec fn Patch.is_swept_within(self, words: [u64], strips: Int) -> Bool {
 proof fn Patch.ends_strip(self, words: [u64], strip: Int) {
   require @is_swept_up_to(words, strip, @count())
   claim @is_swept_within(words, strip + 1)
-
-  unfold @is_counted(words, strip, @count(), @count(), @count())
-  unfold @is_counted(words, strip + 1, 0, 0, 0)
-}
-
-proof fn Patch.ends_run(self, words: [u64], strip: Int, from: Int, to: Int) {
-  require @is_counted(words, strip, from, to, from), from <= to
-  claim @is_swept_up_to(words, strip, to)
-
-  unfold @is_counted(words, strip, from, to, from)
-  unfold @is_counted(words, strip, to, to, to)
 }
 
 proof fn Patch.skips_rows(self, words: [u64], strip: Int, from: Int, to: Int) {
@@ -428,15 +373,6 @@ proof fn Patch.skips_rows(self, words: [u64], strip: Int, from: Int, to: Int) {
     from <= to,
     every y in from..to { @has_no_rim(strip, y) }
   claim @is_swept_up_to(words, strip, to)
-
-  unfold @is_counted(words, strip, from, from, from)
-  prove every y in 0..@count() {
-    every x in 0..64 * @strips() {
-      padded(words, @strips(), x, y) == @is_left(x, y, strip, to, to, to)
-    }
-  } by {
-    unfold @has_no_rim(strip, y)
-  }
 }
 
 // Word i has lost the pixels that have a cover, and nothing else has changed.
@@ -444,30 +380,6 @@ spec fn are_cleared<T: Cover>(before: [u64], after: [u64], covers: [T; 64], i: I
   after.size == before.size and every at in 0..64 * after.size {
     bit_at(after, at) == (bit_at(before, at) and not (at / 64 == i and covers[at % 64].rows() > 0))
   }
-}
-
-proof fn clears_pixel<T: Cover>(
-  before: [u64],
-  after: [u64],
-  covers: [T; 64],
-  strips: Int,
-  strip: Int,
-  row: Int,
-  x: Int,
-  y: Int,
-) {
-  require are_cleared(before, after, covers, row * strips + strip),
-    0 <= strip < strips,
-    0 <= x < 64 * strips,
-    0 <= y,
-    0 <= row
-  claim padded(after, strips, x, y)
-    == (padded(before, strips, x, y)
-      and not (y == row and x / 64 == strip and covers[x % 64].rows() > 0))
-
-  index_splits(row, strip, strips)
-  index_splits(y, x / 64, strips)
-  prove (64 * strips * y + x) / 64 == y * strips + x / 64 and (64 * strips * y + x) % 64 == x % 64
 }
 
 proof fn Patch.counts_down<T: Cover>(
@@ -483,15 +395,6 @@ proof fn Patch.counts_down<T: Cover>(
   require @are_covers(covers, strip, row, 1),
     are_cleared(before, after, covers, row * @strips() + strip)
   claim @is_counted(after, strip, from, row + 1, row + 1)
-
-  prove every y in 0..@count() {
-    every x in 0..64 * @strips() {
-      padded(after, @strips(), x, y) == @is_left(x, y, strip, from, row + 1, row + 1)
-    }
-  } by {
-    unfold @is_counted(before, strip, from, row, row)
-    clears_pixel(before, after, covers, @strips(), strip, row, x, y)
-  }
 }
 
 proof fn Patch.counts_up<T: Cover>(
@@ -515,9 +418,6 @@ proof fn Patch.counts_up<T: Cover>(
     every x in 0..64 * @strips() {
       padded(after, @strips(), x, y) == @is_left(x, y, strip, from, to, row)
     }
-  } by {
-    unfold @is_counted(before, strip, from, to, row + 1)
-    clears_pixel(before, after, covers, @strips(), strip, row, x, y)
   }
 }
 

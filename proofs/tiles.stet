@@ -23,17 +23,6 @@ proof fn has_rows(rows: Rows, bitmap: Bitmap, top: Int, from: Int, to: Int) {
   require 0 <= from <= to <= rows.count
   claim 0 <= from * rows.strips <= to * rows.strips <= rows.words.size
   claim are_rows(rows.words[from * rows.strips..to * rows.strips], bitmap, top + from, to - from)
-
-  part = rows.words[from * rows.strips..to * rows.strips]
-  unfold are_rows(rows.words, bitmap, top, rows.count)
-  unfold are_rows(part, bitmap, top + from, to - from)
-  prove every y in 0..to - from {
-    every x in 0..64 * rows.strips {
-      padded(part, rows.strips, x, y) == bitmap.pixel(x, top + from + y)
-    }
-  } by {
-    prove padded(part, rows.strips, x, y) == padded(rows.words, rows.strips, x, from + y)
-  }
 }
 
 proof fn has_word(words: [u64], bitmap: Bitmap, top: Int, count: Int, strip: Int, y: Int) {
@@ -44,12 +33,7 @@ proof fn has_word(words: [u64], bitmap: Bitmap, top: Int, count: Int, strip: Int
   claim 0 <= y * strips + strip < words.size
   claim every k in 0..64 {
     has_bit(words[y * strips + strip], k) == bitmap.pixel(64 * strip + k, top + y)
-  } by {
-    unfold are_rows(words, bitmap, top, count)
-    prove has_bit(words[y * strips + strip], k) == padded(words, strips, 64 * strip + k, y)
   }
-
-  unfold are_rows(words, bitmap, top, count)
 }
 
 spec fn Scene.has_distances(self, above: [u32], below: [u32]) -> Bool {
@@ -87,15 +71,6 @@ spec fn are_half_done(gaps: [u16], bitmap: Bitmap, x: Int, y: Int) -> Bool {
   }
 }
 
-proof fn gaps_are_half_done(gaps: [u16], bitmap: Bitmap, x: Int, y: Int) {
-  require gaps.size == 64, every k in 0..64 { gaps[k] == gap_at(bitmap, x + k, y) }
-  claim are_half_done(gaps, bitmap, x, y)
-
-  prove every k in 0..64 { gaps[k] <= one_way_gap(bitmap, x + k, y, -1) } by {
-    gap_is_shorter_way(bitmap, x + k, y)
-  }
-}
-
 proof fn counts_down(before: [u16], after: [u16], bitmap: Bitmap, x: Int, y: Int) {
   require before.size == 64, after.size == 64, are_half_done(before, bitmap, x, y - 1)
   require every k in 0..64 {
@@ -105,22 +80,12 @@ proof fn counts_down(before: [u16], after: [u16], bitmap: Bitmap, x: Int, y: Int
   claim are_half_done(after, bitmap, x, y)
 
   unfold are_half_done(before, bitmap, x, y - 1)
-  gaps_count_on(bitmap, x, y, -1)
-  prove every k in 0..64 { gap_at(bitmap, x + k, y) <= after[k] } by {
-    gap_changes_slowly(bitmap, x + k, y, y - 1)
-  }
 }
 
 proof fn counts_up(half: [u16], bitmap: Bitmap, x: Int, y: Int) {
   require half.size == 64, are_half_done(half, bitmap, x, y)
   claim every k in 0..64 {
     gap_at(bitmap, x + k, y) == min(min(gap_at(bitmap, x + k, y + 1) + 1, max_gap), Int(half[k]))
-  } by {
-    unfold are_half_done(half, bitmap, x, y)
-    gaps_count_on(bitmap, x, y, 1)
-    gap_is_shorter_way(bitmap, x + k, y)
-    gap_is_shorter_way(bitmap, x + k, y + 1)
-    gap_changes_slowly(bitmap, x + k, y, y + 1)
   }
 }
 
@@ -196,26 +161,12 @@ proof fn Scene.bounds(self, parabolas: Parabolas, gap: Int, x: Int, y: Int) {
   }
 
   cut = min(gap, max_tiled_width)
-  prove parabolas.at(x, y) == height(column, cut, x) by {
-    unfold parabolas.at(x, y)
-    unfold height(column, cut, x)
-    unfold height(column, 0, x)
-    unfold square(cut)
-  }
+  prove parabolas.at(x, y) == height(column, cut, x) by { unfold parabolas.at(x, y) }
 
   nearest_is_lowest(@bitmap, x, @above + 1 + y, column)
-  nearest_is_lowest(@bitmap, x, @above + 1 + y, -1)
-  prove height(-1, 0, x) <= height(x, max_tiled_width, x) by {
-    unfold height(-1, 0, x)
-    unfold height(x, max_tiled_width, x)
-    square_is_within(x + 1, max_tiled_width)
-  }
+  prove height(-1, 0, x) <= height(x, max_tiled_width, x)
 
   nearer_is_lower(column, @gap(column, y), column, gap, x)
-  if gap > max_tiled_width {
-    nearer_is_lower(x, max_tiled_width, column, cut, x)
-    nearer_is_lower(x, max_tiled_width, column, gap, x)
-  }
 }
 
 proof fn Scene.is_reached(self, parabolas: Parabolas) {
@@ -278,8 +229,6 @@ proof fn Scene.is_one_of_four(self, x: Int, y: Int) {
 
   (column, row) = (@nearest(x, y), @above + 1 + y)
   gap = @gap(column, y)
-  unfold @is_beyond(x, y, @above)
-  unfold @is_beyond(x, y, @below)
   if column != x {
     looks_farther(@bitmap, x, row, row, @above, @below)
 
@@ -293,8 +242,6 @@ proof fn Scene.is_one_of_four(self, x: Int, y: Int) {
       nearest_is_lowest(@bitmap, x, row, neighbour)
       nearer_is_lower(neighbour, @gap(neighbour, y), column, gap, x)
     }
-
-    prove has_mark(if column < x { Mark.left_end } else { Mark.right_end }, @bitmap, column, v)
   }
 }
 
@@ -307,10 +254,6 @@ spec fn spread(offset: Int, gap: Int) -> Int { offset + max(offset, 0) * tile_ro
 proof fn stays_within_spread(offset: Int, gap: Int, rise: Int, away: Int) {
   require gap > 0, 0 < rise <= tile_rows, gap * away < offset * (gap + rise)
   claim away <= spread(offset, gap)
-
-  prove offset * rise <= max(offset, 0) * tile_rows by { cases rise }
-
-  quotient_bound(max(offset, 0) * tile_rows, gap, away - offset)
 }
 
 proof fn Scene.has_pieces(self, envelope: Envelope, gaps: [u16], row: Int) {
@@ -326,9 +269,6 @@ proof fn Scene.has_pieces(self, envelope: Envelope, gaps: [u16], row: Int) {
     @crosses_piece(envelope, gaps, row, x, y)
   }
 
-  unfold serves(envelope, gaps, @bitmap, row)
-  has_shape(gaps, @bitmap, row)
-  envelope.ends_clear(gaps, @bitmap.width)
   envelope.sites_grow(gaps, envelope.pieces.size - 1)
 }
 
@@ -350,10 +290,6 @@ proof fn Scene.crosses_piece(self, envelope: Envelope, gaps: [u16], row: Int, x:
     envelope.pieces[i + 1].after + 1,
   )
 
-  unfold serves(envelope, gaps, @bitmap, row)
-  unfold @is_beyond(x, y, row)
-  unfold is_gap_row(gaps, @bitmap, row)
-  has_shape(gaps, @bitmap, row)
   wins_across(gaps, @bitmap, x, @above + 1 + y, row)
   envelope.crosses_piece(gaps, site, x + margin, rise)
   envelope.ends_clear(gaps, @bitmap.width)
@@ -382,8 +318,6 @@ proof fn Scene.piece_spreads(self, envelope: Envelope, gaps: [u16], row: Int, i:
   } by {
     (v, next) = (@above + 1 + y, if row == @above { row + 1 } else { row - 1 })
     @crosses_piece(envelope, gaps, row, x, y)
-    unfold @is_beyond(x, y, row)
-    gap_changes_slowly(@bitmap, column, next, row)
     gap_changes_slowly(@bitmap, column, v, next)
     stays_within_spread(site - envelope.pieces[i].after, gap, max(v - row, row - v), column - x)
     stays_within_spread(
@@ -395,10 +329,6 @@ proof fn Scene.piece_spreads(self, envelope: Envelope, gaps: [u16], row: Int, i:
   }
 
   unfold serves(envelope, gaps, @bitmap, row)
-  unfold is_gap_row(gaps, @bitmap, row)
-  has_shape(gaps, @bitmap, row)
-  envelope.ends_clear(gaps, @bitmap.width)
-  envelope.sites_grow(gaps, i)
 }
 
 // A key row's parabola may be continued into the tiles, by adding 1 to its gap for each row.
@@ -418,7 +348,6 @@ proof fn Scene.continues(self, parabolas: Parabolas, row: Int) {
       }
     }
   } by {
-    unfold @is_beyond(x, y, row)
     @bounds(parabolas, gap + if row == @above { y + 1 } else { @count() - y }, x, y)
   }
 
@@ -465,18 +394,14 @@ proof fn Scene.is_out_of_reach(self, column: Int, from: Int) {
     gap = gap_at(@bitmap, other, row)
     nearest_is_lowest(@bitmap, from, row, other)
     unfold height(other, gap, from)
-    unfold height(other, gap + 4, x)
-    unfold height(column, 0, x)
     if column < from {
       stays_nearer(from - other, gap, from - column, x - from)
     } else {
       stays_nearer(other - from, gap, column - from, from - x)
     }
 
-    prove height(other, gap + 4, x) < height(column, 0, x)
     gap_changes_slowly(@bitmap, other, @above + 1 + y, row)
     nearer_is_lower(other, @gap(other, y), other, gap + 4, x)
-    nearer_is_lower(column, 0, column, @gap(column, y), x)
     nearest_is_lowest(@bitmap, x, @above + 1 + y, other)
   }
 }
@@ -522,9 +447,6 @@ proof fn Tiles.starts_tile(self, scene: Scene, tile: Tile, strip: Int, quarter: 
     unfold @candidates.least(x + k, y)
     prove @gaps[strip][y][16 * quarter + k] == scene.gap(x + k, y)
     nearest_is_lowest(scene.bitmap, x + k, scene.above + 1 + y, x + k)
-    unfold height(x + k, scene.gap(x + k, y), x + k)
-    unfold square(scene.gap(x + k, y))
-    prove scene.nearest(x + k, y) == x + k or scene.finds(@candidates, x + k, y)
   }
 }
 
@@ -544,7 +466,7 @@ proof fn Tiles.follows_link(self, scene: Scene, before: Tile, after: Tile, x: In
 
   claim scene.is_on_course(@candidates, after, x, next)
 
-  prove scene.is_above(parabolas) by { unfold @are_ready(scene) }
+  prove scene.is_above(parabolas)
   prove every y in 0..scene.count() {
     every k in 0..16 {
       rest = least_from(@candidates.links, @candidates.parabolas, next, x + k, y)
@@ -552,22 +474,13 @@ proof fn Tiles.follows_link(self, scene: Scene, before: Tile, after: Tile, x: In
         or min(Int(after[y][k]), rest) <= scene.distance(x + k, y) <= after[y][k]
     }
   } by {
-    unfold scene.is_above(parabolas)
     unfold scene.is_on_course(@candidates, before, x, link)
-    unfold least_from(@candidates.links, @candidates.parabolas, link, x + k, y)
   }
 }
 
 proof fn Scene.ends_tile(self, candidates: Candidates, tile: Tile, x: Int) {
   require @is_on_course(candidates, tile, x, 0)
   claim @has_tile(tile, x)
-
-  prove every y in 0..@count() {
-    every k in 0..16 { x + k >= @bitmap.width or tile[y][k] == @distance(x + k, y) }
-  } by {
-    unfold @is_on_course(candidates, tile, x, 0)
-    unfold least_from(candidates.links, candidates.parabolas, 0, x + k, y)
-  }
 }
 
 // The columns before `end` have their distances, and the rest are still 0.
@@ -577,39 +490,6 @@ spec fn Scene.is_measured(self, out: [u32], end: Int) -> Bool {
   width = @bitmap.width
   out.size == @count() * width and every at in 0..out.size {
     out[at] == if at % width < end { @distance(at % width, at / width) } else { 0 }
-  }
-}
-
-proof fn quarter_has_bits(bits: [u64], strip: Int, quarter: Int) {
-  spec x = 64 * strip + 16 * quarter
-
-  require 0 <= strip < bits.size, 0 <= quarter < 4
-
-  claim if u16.wrap(bits[strip] >> (16 * quarter)) == 0 {
-    every at in x..x + 16 { not bit_at(bits, at) }
-  } else {
-    bit_at(bits, x + u16.wrap(bits[strip] >> (16 * quarter)).trailing_zeros())
-  }
-
-  cases quarter
-}
-
-proof fn Scene.skips(self, bits: [u64], out: [u32], from: Int, to: Int) {
-  spec width = @bitmap.width
-
-  require @is_measured(out, from), are_marked(bits, :lettering, @bitmap, @above + 1, @below)
-  require 0 <= from <= to <= 64 * bits.size, every x in from..to { not bit_at(bits, x) }
-
-  claim @is_measured(out, to)
-
-  unfold @is_measured(out, from)
-  prove every at in 0..out.size {
-    out[at] == if at % width < to { @distance(at % width, at / width) } else { 0 }
-  } by {
-    quotient_bound(at, width, @count())
-    prove at % width < from
-      or not bit_at(bits, at % width)
-        and not has_mark(:lettering, @bitmap, at % width, @above + 1 + at / width)
   }
 }
 
@@ -624,67 +504,6 @@ spec fn is_stored(before: [u32], after: [u32], tile: Tile, x: Int, width: Int, c
       } else {
         before[at]
       }
-  }
-}
-
-proof fn stores_row(
-  first: [u32],
-  before: [u32],
-  after: [u32],
-  tile: Tile,
-  x: Int,
-  width: Int,
-  y: Int,
-) {
-  spec start = y * width + x
-
-  require is_stored(first, before, tile, x, width, y),
-    0 <= y < tile_rows,
-    0 <= x < width,
-    after.size == before.size
-  require every at in 0..after.size {
-    after[at]
-      == if start <= at < min(start + 16, (y + 1) * width) {
-        tile[y][at - start]
-      } else {
-        before[at]
-      }
-  }
-
-  claim is_stored(first, after, tile, x, width, y + 1)
-
-  unfold is_stored(first, before, tile, x, width, y)
-  prove every at in 0..after.size {
-    after[at]
-      == if x <= at % width < x + 16 and at / width < y + 1 {
-        tile[at / width][at % width - x]
-      } else {
-        first[at]
-      }
-  } by {
-    if y * width <= at < (y + 1) * width {
-      division_is_unique(at, width, y, at - y * width)
-    } else {
-      prove at / width != y
-    }
-  }
-}
-
-proof fn Scene.stores(self, before: [u32], after: [u32], tile: Tile, x: Int) {
-  spec width = @bitmap.width
-
-  require @is_measured(before, x),
-    @has_tile(tile, x),
-    is_stored(before, after, tile, x, width, @count())
-
-  claim @is_measured(after, x + 16)
-
-  unfold @is_measured(before, x)
-  unfold is_stored(before, after, tile, x, width, @count())
-  prove every at in 0..after.size {
-    after[at] == if at % width < x + 16 { @distance(at % width, at / width) } else { 0 }
-  } by {
-    quotient_bound(at, width, @count())
   }
 }
 
