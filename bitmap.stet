@@ -3,7 +3,7 @@
 import masks
 import parallel
 import ./band { Band, RowCount, packed }
-import ./bits { words_for }
+import ./bits { bit_at, words_for }
 
 // Within this limit, the square of any offset along a row or a column fits in an Int.
 pub const max_long_side = 1 << 31
@@ -74,9 +74,20 @@ spec fn rows_in_band(width: Side, height: Side, band: Int) -> Int {
   min(rows_per_band(width), height - band * rows_per_band(width))
 }
 
+spec fn is_valid_size(width: Int, height: Int) -> Bool {
+  0 <= width <= 1 << 31 and 0 <= height <= 1 << 31 and (width <= 131_070 or height <= 131_070)
+}
+
 // Returns a bitmap with no pixel set. Either side may be 0.
 pub fn Bitmap.new(width: Int, height: Int) -> Bitmap fails BadSize {
   claim never panics
+  claim fails == not is_valid_size(width, height)
+  claim if succeeds { result.width == width and result.height == height }
+  claim if succeeds {
+    every x: Int {
+      every y: Int { not result.has(x, y) }
+    }
+  }
 
   short = min(width, height)
   if short < 0 or short > max_short_side or max(width, height) > max_long_side {
@@ -89,14 +100,33 @@ pub fn Bitmap.new(width: Int, height: Int) -> Bitmap fails BadSize {
 // Returns a bitmap with the pixels set for which `is_set(x, y)` is true. It asks row by row.
 pub simd fn Bitmap.filled_by(width: Int, height: Int, is_set: fn(Int, Int) -> Bool) -> Bitmap
     fails BadSize {
+  claim fails == not is_valid_size(width, height)
+  claim if succeeds { result.width == width and result.height == height }
+  claim if succeeds {
+    every y in 0..height {
+      every x in 0..width { result.pixel(x, y) == is_set(x, y) }
+    }
+  }
+
   blank = Bitmap.new(width, height)
   var bands = List<Band>()
   for band in 0..blank.band_count() {
     invariant bands.size == band and every i in 0..band { blank.fits(i, bands[i]) }
+    invariant every i in 0..band {
+      every y in blank.top(i)..blank.bottom(i) {
+        every x in 0..width { bands[i].pixel(width, x, y - blank.top(i)) == is_set(x, y) }
+      }
+    }
 
     (top, bottom) = blank.rows_of(band)
     var words = List.filled(words_for((bottom - top) * width), u64(0))
     fill_words(edit words, width, top, bottom, is_set)
+    prove every y in top..bottom {
+      every x in 0..width { packed(words, width, x, y - top) == is_set(x, y) }
+    } by {
+      index_splits(y - top, x, width)
+    }
+
     bands.push(Band.of(words))
   }
 
@@ -116,20 +146,37 @@ inline fn fill_words(
 ) {
   proved require 0 <= width <= max_long_side and 0 <= top <= bottom <= max_long_side
   proved require words.size == ((bottom - top) * width + 63) / 64
+  claim every at in 0..(bottom - top) * width {
+    bit_at(words, at) == is_set(at % width, top + at / width)
+  }
 
   var batch = [u8(0); batch_pixels], filled = 0, batches = 0
   for y in top..bottom {
     invariant batches >= 0 and batches * batch_pixels + filled == (y - top) * width
     invariant 0 <= filled < batch_pixels
+    invariant every at in 0..batches * batch_pixels + filled {
+      is_gathered(words, batch, batches, at) == is_set(at % width, top + at / width)
+    }
 
     var x = 0
     while x < width {
       invariant batches >= 0 and batches * batch_pixels + filled == (y - top) * width + x
       invariant 0 <= filled < batch_pixels and 0 <= x <= width
+      invariant every at in 0..batches * batch_pixels + filled {
+        is_gathered(words, batch, batches, at) == is_set(at % width, top + at / width)
+      }
+
       decreases width - x
 
       edit part = batch[filled..min(filled + width - x, batch_pixels)]
       for i in 0..part.size { part[i] = u8(Int(is_set(x + i, y))) }
+      spec start = batches * batch_pixels + filled
+      prove every at in start..start + part.size {
+        at % width == x + at - start and top + at / width == y
+      } by {
+        index_splits(y - top, x + at - start, width)
+      }
+
       (x, filled) = (x + part.size, filled + part.size)
       if filled == batch_pixels {
         pack(batch, edit words.chunk(batches, batch_pixels / 64))
@@ -142,8 +189,18 @@ inline fn fill_words(
   pack(batch, edit words[batches * (batch_pixels / 64)..])
 }
 
+// Whether pixel `at` is set, in the words or else in the batch that's being gathered.
+spec fn is_gathered(words: [u64], batch: [u8], batches: Int, at: Int) -> Bool {
+  if at < batches * batch_pixels {
+    bit_at(words, at)
+  } else {
+    batch.get(at - batches * batch_pixels) != 0
+  }
+}
+
 simd fn pack(bytes: [u8], edit words: [u64]) {
   require bytes.size >= 64 * words.size
+  claim every at in 0..64 * words.size { bit_at(words, at) == (bytes[at] != 0) }
 
   for i, edit word in words { word = masks.bitmask_x64(k => bytes[64 * i + k] != 0) }
 }
@@ -151,6 +208,11 @@ simd fn pack(bytes: [u8], edit words: [u64]) {
 // Reads a picture with a line for each row, in which '#' is a set pixel and '.' is a clear one.
 pub fn Bitmap.parse(picture: Str) -> Bitmap fails BadPicture | BadSize {
   claim never panics
+  claim if succeeds {
+    result.height == picture.lines().size and every y, row in picture.lines() {
+      row.size == result.width and every x in 0..row.size { result.has(x, y) == (row[x] == '#') }
+    }
+  }
 
   rows = picture.lines()
   width = rows.first()?.size else 0
