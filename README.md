@@ -80,17 +80,35 @@ These times, from bench/main.stet, are for ten million pixels and diameters from
 | A single column | 170 ms | up to 1 ms |
 
 ## What's proved, and what's tested
-Proved, for calls that return:
-- A diameter is turned into a squared radius in pixels without misjudging any pixel.
-- The place where one parabola takes over from another is exact. The rest of the transform is only
-  tested.
-
-Tested, against a brute-force search and against stamping the cutter's disc on every pixel:
-- Each squared distance, and `centres`, `swept` and `missed`. That includes that a cutter on a centre
-  touches nothing that has to stay.
+Proved, for every bitmap and cutter:
+- Each squared distance is the one that a brute-force search gives. Nothing that has to stay is
+  nearer, and something is exactly that near.
+- A pixel is in `centres` just when a cutter there covers nothing but lettering.
+- A pixel is in `swept` just when a cutter on one of those centres covers it.
 - `swept` and `missed` never include a pixel that has to stay, and each lettering pixel is in exactly
-  one of them. These are stated as claims, as is what `without` gives, but aren't proved.
-- The tests try every 4 by 3 bitmap, and generated larger ones with specks, curves and slanted
-  strokes. Whole signs of ten million pixels are compared with a plain transform.
+  one of them.
+- `new`, `filled_by`, `parse`, `inverted` and `without` give the pixels that they should, and a plate
+  keeps the lettering that it was given. `new` and `filled_by` accept every size within the limits.
+- Measuring a plate and trying a cutter always end. No sum overflows and no index is out of range,
+  there or in any other call but `filled_by` and `each_run`, which run your code. About 120 of those
+  are still tested at run time as well.
 
-Linear time is only measured. Many indexes and sums aren't proved to fit, and are checked at run time.
+Where the proofs stop:
+- They speak of the pixels that `has` reports. They suppose that memory and the stack don't run out,
+  and that work on several cores gives a plain loop's result.
+- `filled_by` is proved for the functions that this project passes it, leaving out those that edit
+  something. It and `each_run` are only proved not to panic as `parse` and `picture` call them.
+
+Only tested:
+- What `each_run`, `count`, `==` and `picture` give, and which pictures `parse` refuses. That a
+  picture is valid text is checked on every call.
+- Linear time. tiles.tests counts the parabolas that tiles try, and test/linear_time.stet compares
+  the time for a pixel as plates get wider and taller, and as cutters get broader.
+
+The tests also compare the distances and cuts with a brute-force search, and with stamping the
+cutter's disc on every pixel. They try every 4 by 3 bitmap, and generated larger ones. Whole signs of
+ten million pixels are compared with a plain transform.
+
+The main claims are in cutter.stet. nearest.stet and covers.stet define the terms in which the two
+transforms are proved, and most of the other lemmas are in proofs/. A `ProofOnly` parameter tells a
+proof which part of the lettering a function is working on, and costs nothing at run time.

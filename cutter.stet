@@ -3,7 +3,7 @@
 // A set pixel is lettering, which should be cut away. Every other pixel has to stay, and so does
 // everything outside the bitmap. A pixel counts as the point at its middle.
 //
-// Each public function claims that it never panics. A `must only panic explicitly` line would say
+// The public functions claim that they never panic. A `must only panic explicitly` line would say
 // the same, but every caller's build would then have to prove it again, and those that pass a
 // closure to `each_run` would fail.
 
