@@ -27,7 +27,7 @@ fn drawn(pattern: Pattern, width: Int, height: Int) -> Bitmap {
 // Other scripts run beside this one, so only the best of several runs counts.
 fn best_seconds(work: fn()) -> F64 {
   var best = F64.infinity()
-  for _ in 0..7 {
+  for _ in 0..3 {
     start = Clock.monotonic()
     work()
     best = min(best, (Clock.monotonic() - start).float_seconds())
