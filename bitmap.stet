@@ -23,9 +23,19 @@ pub type Bitmap { pub readonly width: Side, pub readonly height: Side, bands: Li
 Bitmap is Equal {
   fn equals(self, other: Bitmap) -> Bool {
     claim never panics
+    claim if result { @width == other.width and @height == other.height }
+    claim if result {
+      every x: Int {
+        every y: Int { @has(x, y) == other.has(x, y) }
+      }
+    }
 
     if @width != other.width or @height != other.height { return false }
     for i, band in @bands {
+      invariant every y in 0..min(@top(i), @height) {
+        every x in 0..@width { @pixel(x, y) == other.pixel(x, y) }
+      }
+
       rows = @rows_in(i)
       if band.words(@width, rows) != other.bands[i].words(@width, rows) { return false }
     }

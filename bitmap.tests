@@ -84,3 +84,13 @@ test "blank bands are like any others" {
   lower.each_run(0, (_, _) => panic("a blank row has no runs"))
   Bitmap.new(0, 5).each_run(4, (_, _) => panic("an empty row has no runs"))
 }
+
+test "bitmaps aren't equal if one pixel is in another place, or a side differs" {
+  (width, height) = each((70, 200), (3, 7000))
+  (x, y) = (each(0, width - 2), each(0, height / 2, height - 1))
+  dot = Bitmap.filled_by(width, height, (u, v) => (u, v) == (x, y))
+  expect dot != Bitmap.filled_by(width, height, (u, v) => (u, v) == (x + 1, y))
+  expect dot != Bitmap.new(width, height) and Bitmap.new(width, height) != dot
+  expect Bitmap.new(width, height) != Bitmap.new(width, height - 1)
+  expect Bitmap.new(width, 0) != Bitmap.new(width - 1, 0)
+}
