@@ -1,5 +1,6 @@
 // Some rows of a bitmap. A band doesn't know its own size, so that's passed in.
 
+import lemmas
 import ./bitmap { Side }
 import ./bits { bit_at, fill_bits, find_bit, is_bit_set, words_for }
 
@@ -67,11 +68,40 @@ spec fn Runs.pixel(self, x: Int, y: Int) -> Bool {
   0 <= y < @starts.size - 1 and is_in_a_run(@edges[@starts[y]..@starts[y + 1]], x)
 }
 
+// Whether the words hold this many pixels, and have no bit set past the last.
+internal spec fn are_sized(words: [u64], pixels: Int) -> Bool {
+  words.size == (pixels + 63) / 64 and every at in pixels..64 * words.size { not bit_at(words, at) }
+}
+
+// There's just one way to hold some pixels in words.
+internal proof fn pixels_settle_words(a: [u64], b: [u64], width: Int, rows: Int) {
+  require width > 0, rows >= 0, are_sized(a, width * rows), are_sized(b, width * rows)
+  claim a == b or any y in 0..rows {
+    any x in 0..width { packed(a, width, x, y) != packed(b, width, x, y) }
+  }
+
+  if every y in 0..rows {
+    every x in 0..width { packed(a, width, x, y) == packed(b, width, x, y) }
+  } {
+    prove every at in 0..width * rows { bit_at(a, at) == bit_at(b, at) } by {
+      prove packed(a, width, at % width, at / width) == packed(b, width, at % width, at / width)
+    }
+
+    prove every i in 0..a.size { a[i] == b[i] } by {
+      prove every k in 0..64 { has_bit(a[i], k) == has_bit(b[i], k) } by {
+        prove bit_at(a, 64 * i + k) == bit_at(b, 64 * i + k)
+      }
+
+      lemmas.same_bits_are_equal(a[i], b[i])
+    }
+  }
+}
+
 // Whether the band has this size.
 internal spec fn Band.fits(self, width: Int, rows: Int) -> Bool {
   match self {
     :blank => true
-    :bits(words) => words.size == (width * rows + 63) / 64
+    :bits(words) => are_sized(words, width * rows)
     :runs(runs) => runs.width == width and runs.starts.size - 1 == rows
   }
 }
@@ -92,7 +122,9 @@ inline fn Runs.row(self, y: Int) -> [u32] {
 
 // Sets or clears the bits of every run.
 inline fn Runs.fill(self, edit words: [u64], value: Bool) {
-  proved require @width * (@starts.size - 1) <= 64 * words.size and @starts.size <= 8193
+  spec end = @width * (@starts.size - 1)
+  proved require end <= 64 * words.size and @starts.size <= 8193
+  claim every at in end..64 * words.size { bit_at(words, at) == bit_at(old words, at) }
   claim every y in 0..@starts.size - 1 {
     every x in 0..@width {
       packed(words, @width, x, y)
@@ -101,6 +133,7 @@ inline fn Runs.fill(self, edit words: [u64], value: Bool) {
   }
 
   for y in 0..@starts.size - 1 {
+    invariant every at in end..64 * words.size { bit_at(words, at) == bit_at(old words, at) }
     invariant every v in 0..@starts.size - 1 {
       every x in 0..@width {
         packed(words, @width, x, v)
@@ -114,6 +147,7 @@ inline fn Runs.fill(self, edit words: [u64], value: Bool) {
 
 inline fn fill_row(edit words: [u64], width: Side, y: Int, edges: [u32], value: Bool) {
   proved require 0 <= y < 8192 and (y + 1) * width <= 64 * words.size and is_row(width, edges)
+  claim every at in (y + 1) * width..64 * words.size { bit_at(words, at) == bit_at(old words, at) }
   claim every v: Int {
     every x in 0..width {
       packed(words, width, x, v)
@@ -140,7 +174,7 @@ internal simd fn Band.of(take words: List<u64>) -> Band {
 // Returns the pixels as `bits` would hold them.
 internal fn Band.words(self, width: Side, rows: RowCount) -> List<u64> {
   proved require @fits(width, rows)
-  claim result.size == (width * rows + 63) / 64
+  claim are_sized(result, width * rows)
   claim every y in 0..rows {
     every x in 0..width { packed(result, width, x, y) == @pixel(width, x, y) }
   }

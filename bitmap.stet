@@ -2,7 +2,7 @@
 
 import masks
 import parallel
-import ./band { Band, RowCount, packed }
+import ./band { Band, RowCount, are_sized, packed, pixels_settle_words }
 import ./bits { bit_at, words_for }
 
 // Within this limit, the square of any offset along a row or a column fits in an Int.
@@ -23,12 +23,10 @@ pub type Bitmap { pub readonly width: Side, pub readonly height: Side, bands: Li
 Bitmap is Equal {
   fn equals(self, other: Bitmap) -> Bool {
     claim never panics
-    claim if result { @width == other.width and @height == other.height }
-    claim if result {
-      every x: Int {
-        every y: Int { @has(x, y) == other.has(x, y) }
-      }
-    }
+    claim result
+      == (@width == other.width and @height == other.height and every y in 0..@height {
+        every x in 0..@width { @pixel(x, y) == other.pixel(x, y) }
+      })
 
     if @width != other.width or @height != other.height { return false }
     for i, band in @bands {
@@ -37,7 +35,16 @@ Bitmap is Equal {
       }
 
       rows = @rows_in(i)
-      if band.words(@width, rows) != other.bands[i].words(@width, rows) { return false }
+      (words, others) = (band.words(@width, rows), other.bands[i].words(@width, rows))
+      proof pixels_settle_words(words, others, @width, rows)
+      prove every y in 0..rows {
+        every x in 0..@width {
+          packed(words, @width, x, y) == @pixel(x, @top(i) + y)
+            and packed(others, @width, x, y) == other.pixel(x, @top(i) + y)
+        }
+      }
+
+      if words != others { return false }
     }
 
     true
@@ -121,7 +128,8 @@ pub simd fn Bitmap.filled_by(width: Int, height: Int, is_set: fn(Int, Int) -> Bo
   blank = Bitmap.new(width, height)
   var bands = List<Band>()
   for band in 0..blank.band_count() {
-    invariant bands.size == band and every i in 0..band { blank.fits(i, bands[i]) }
+    invariant bands.size == band
+    invariant every i in 0..band { blank.fits(i, bands[i]) }
     invariant every i in 0..band {
       every y in blank.top(i)..blank.bottom(i) {
         every x in 0..width { bands[i].pixel(width, x, y - blank.top(i)) == is_set(x, y) }
@@ -156,6 +164,7 @@ inline fn fill_words(
 ) {
   proved require 0 <= width <= max_long_side and 0 <= top <= bottom <= max_long_side
   proved require words.size == ((bottom - top) * width + 63) / 64
+  claim are_sized(words, (bottom - top) * width)
   claim every at in 0..(bottom - top) * width {
     bit_at(words, at) == is_set(at % width, top + at / width)
   }

@@ -1,7 +1,7 @@
 // A working copy of one band of a bitmap, in which each row begins on a word.
 
 import masks
-import ./band { Band, RowCount, Runs, is_in_a_run, is_row, max_words, packed }
+import ./band { Band, RowCount, Runs, are_sized, is_in_a_run, is_row, max_words, packed }
 import ./bitmap { Bitmap, Side }
 import ./bits { bit_at, bits_from, lists_used, used_words, words_for }
 
@@ -308,7 +308,7 @@ inline fn lasts(words: [u64], i: Int) -> u64 {
 // Returns the pixels with no padding between the rows.
 simd fn Rows.pack(self, width: Side) -> List<u64> {
   proved require width > 0 and @has_width(width)
-  claim result.size == (width * @count + 63) / 64
+  claim are_sized(result, width * @count)
   claim every y in 0..@count {
     every x in 0..width { packed(result, width, x, y) == @pixel(x, y) }
   }
