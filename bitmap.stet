@@ -224,9 +224,20 @@ simd fn pack(bytes: [u8], edit words: [u64]) {
   for i, edit word in words { word = masks.bitmask_x64(k => bytes[64 * i + k] != 0) }
 }
 
+spec fn is_picture(rows: [Str]) -> Bool {
+  rows.is_empty()
+    or is_valid_size(rows[0].size, rows.size)
+      and every row in rows { is_picture_row(row, rows[0].size) }
+}
+
+spec fn is_picture_row(row: Str, width: Int) -> Bool {
+  row.size == width and every symbol in row.bytes { symbol == '#' or symbol == '.' }
+}
+
 // Reads a picture with a line for each row, in which '#' is a set pixel and '.' is a clear one.
 pub fn Bitmap.parse(picture: Str) -> Bitmap fails BadPicture | BadSize {
   claim never panics
+  claim succeeds == is_picture(picture.lines())
   claim if succeeds {
     result.height == picture.lines().size and every y, row in picture.lines() {
       row.size == result.width and every x in 0..row.size { result.has(x, y) == (row[x] == '#') }
@@ -236,7 +247,7 @@ pub fn Bitmap.parse(picture: Str) -> Bitmap fails BadPicture | BadSize {
   rows = picture.lines()
   width = rows.first()?.size else 0
   for y, row in rows {
-    invariant every v in 0..y { rows[v].size == width }
+    invariant every v in 0..y { is_picture_row(rows[v], width) }
 
     if row.bytes.find_where(symbol => symbol != '#' and symbol != '.') is some(x) {
       fail BadPicture.unknown_symbol(x, y)

@@ -9,6 +9,7 @@ test "a picture is read row by row from the top left" {
 test "a bad picture is refused, with the place" {
   expect Bitmap.parse("##\n#") fails BadPicture.uneven_row(1)
   expect Bitmap.parse("###\n#.é") fails BadPicture.unknown_symbol(2, 1)
+  expect Bitmap.parse("#{each(" ", "x", "\r")}#") fails BadPicture.unknown_symbol(1, 0)
   expect "{BadPicture.uneven_row(1)}" == "row 1 of the picture isn't as long as row 0"
 }
 
