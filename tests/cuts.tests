@@ -106,6 +106,24 @@ test "a picture shows the corners that are missed" {
     """
 }
 
+// The proofs speak of `has`, but an engraver is shown these. Each size has three bands.
+test "a cut's runs, counts and picture show the pixels that it has" (seed: u32) {
+  (width, height) = [(5, 2100), (21, 530), (64, 130), (200, 140)][Int(seed) % 4]
+  cut = Plate.new(samples.shapes(width, height, seed)).cut(1 + Int(seed) / 4 % 20)
+  expect cut.picture() == plain.picture(cut.swept, cut.missed)
+  for bitmap in [cut.centres, cut.swept, cut.missed] {
+    var count = 0
+    for y in 0..height {
+      var runs = List<(Int, Int)>()
+      bitmap.each_run(y, (from, to) => runs.push((from, to)))
+      expect runs == plain.runs(bitmap, y)
+      count += runs.sum(((from, to)) => to - from)
+    }
+
+    expect bitmap.count() == count
+  }
+}
+
 // For larger cutters and bitmaps than can be stamped in good time.
 fn expect_searched_cut(lettering: Bitmap, diameter: Int) {
   (width, height, reach) = (lettering.width, lettering.height, diameter * diameter / 4)

@@ -71,3 +71,27 @@ pub fn cut(lettering: Bitmap, diameter: Int, pixel_size: Int) -> Cut {
   missed = Bitmap.filled_by(width, height, (x, y) => lettering.has(x, y) and not swept.has(x, y))
   Cut { centres, swept, missed }
 }
+
+// Returns the runs of row y, by looking at each pixel.
+pub fn runs(bitmap: Bitmap, y: Int) -> List<(Int, Int)> {
+  var found = List<(Int, Int)>(), from = 0
+  for x in 0..bitmap.width {
+    if not bitmap.has(x - 1, y) { from = x }
+    if bitmap.has(x, y) and not bitmap.has(x + 1, y) { found.push((from, x + 1)) }
+  }
+
+  found
+}
+
+pub fn picture(swept: Bitmap, missed: Bitmap) -> Text {
+  var text = ""
+  for y in 0..swept.height {
+    for x in 0..swept.width {
+      text.add(if swept.has(x, y) { "#" } else if missed.has(x, y) { "x" } else { "." })
+    }
+
+    text.add("\n")
+  }
+
+  text
+}
