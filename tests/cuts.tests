@@ -19,13 +19,24 @@ test "a round cutter misses the corners of a square pocket" {
   expect cut.swept == cut.missed.inverted()
 }
 
-test "a cutter never fits in a stroke that's narrower than it" {
+test "a cutter never fits in a stroke that's a whole pixel narrower than it" {
   stroke = each(1..=12)
   expect pocket(stroke, 30).cut(stroke + 1).swept.count() == 0
 
   // An even stroke has no middle pixel, so its cutter has to be a little narrower.
   expect (pocket(stroke, 30).cut(stroke).centres.count() > 0) == (stroke % 2 == 1)
   expect pocket(stroke, 30).cut(1000 * stroke - 1, pixel_size: 1000).centres.count() > 0
+}
+
+// These two follow from counting pixels as points. NOTES.md asks the owner about them.
+test "a cutter fits an odd stroke that's less than a pixel narrower than it" {
+  stroke = each(1, 5, 63)
+  expect pocket(stroke, 70).cut(1000 * stroke + 999, pixel_size: 1000).centres.count() > 0
+}
+
+test "a finer cutter may miss more pixels than a broader one" {
+  plate = pocket(40, 40)
+  expect [2, 3, 14, 15].map(diameter => plate.cut(diameter).missed.count()) == [4, 0, 76, 48]
 }
 
 test "the finest cutter misses nothing, and the widest misses everything" {
