@@ -37,7 +37,7 @@ x###xxxxxx
 |-|-|
 | `Bitmap.filled_by(width, height, (x, y) => …)` | A bitmap from any source, as in `gray[y * width + x] < 128`. There are also `parse` and `new`, which is blank. |
 | `bitmap.has(x, y)`, `count()`, `each_run(y, (from, to) => …)` | The pixels that are set. To visit many, runs are much quicker than `has`. |
-| `bitmap.inverted()`, `a.without(b)` | The background, for raised letters, and a difference, such as what a finer cutter adds. Bitmaps can be compared with `==`. |
+| `bitmap.inverted()`, `a.without(b)` | The background, for raised letters, and the difference of two bitmaps of one size, such as what a finer cutter adds. Bitmaps can be compared with `==`. |
 | `Plate.new(lettering)` | The distances, which are measured once for all cutters |
 | `plate.squared_distance(x, y)`, `squared_distances()` | One distance, or all of them row by row |
 | `plate.cut(diameter, pixel_size: 1)` | The bitmaps `centres`, `swept` and `missed`. Both lengths are positive whole numbers in one unit, so a 3.175 mm cutter on pixels of 0.05 mm is `cut(3175, pixel_size: 50)`. |
@@ -47,10 +47,17 @@ x###xxxxxx
 - A pixel counts as the point at its middle. The cutter may be put down on any pixel, and covers
   those at most half its diameter away. So answers are as fine as the bitmap: a cutter of exactly 4
   pixels doesn't fit a stroke of 4, which has no middle pixel, but any narrower one does.
+- The error can also be on the unsafe side. A cutter of 5.9 pixels fits a stroke of 5, and one on a
+  safe centre may go up to 0.71 of a pixel into what has to stay. Use pixels that are smaller than
+  your tolerance.
+- A finer cutter may miss more pixels than a broader one. In a square pocket, one of 14 pixels
+  misses 76, and one of 15 misses 48.
 - Everything outside the bitmap has to stay. A plate that's all lettering is a rectangular pocket.
 - On a blank plate every distance is 0, and nothing is cut or missed. A side may be 0.
 - The long side can be up to 2^31 pixels, and the short side up to 131,070. Past those, distances
   could overflow, so making the bitmap fails with `BadSize`.
+- It's a caller's mistake, and panics, to pass a length that isn't positive, a row outside the bitmap
+  to `each_run`, or a bitmap of another size to `without`.
 
 ## Speed
 Each transform is one pass down the columns and one along the rows, so the time is linear in the
@@ -63,7 +70,8 @@ pixel count for any diameter. Bands of rows are shared among the cores.
   it counts down in bytes, and only around the centres.
 
 A plate keeps a little over 4 bytes for each pixel, and a cut keeps at most about 3 bits. Large
-blank areas above and below the lettering take no memory.
+blank areas above and below the lettering take no memory, though the system has to be able to
+reserve it. Measuring a plate that's only a few rows tall can briefly take 16 bytes for each pixel.
 
 A sign shop's batch of 60 plates of ten million pixels, with six cutters tried on each, takes about
 0.4 s and 70 MB on four cores. That includes making the bitmaps from gray, and walking what's
@@ -79,6 +87,8 @@ These times, from bench/main.stet, are for ten million pixels and diameters from
 | A single row | 20 ms | up to 0.5 ms |
 | A single column | 170 ms | up to 1 ms |
 
+None of those cutters fits the row or the column. One that does takes about 10 ms and 90 ms.
+
 ## What's proved, and what's tested
 Proved, for every bitmap and cutter:
 - Each squared distance is the one that a brute-force search gives. Nothing that has to stay is
@@ -89,6 +99,9 @@ Proved, for every bitmap and cutter:
   one of them.
 - `new`, `filled_by`, `parse`, `inverted` and `without` give the pixels that they should, and a plate
   keeps the lettering that it was given. `new` and `filled_by` accept every size within the limits.
+- `parse` accepts just the pictures within those limits whose rows are of one length, and all `#`
+  and `.`.
+- Two bitmaps are `==` just when they have the same size and pixels.
 - Measuring a plate and trying a cutter always end. No sum overflows and no index is out of range,
   there or in any other call but `filled_by` and `each_run`, which run your code. About 120 of those
   are still tested at run time as well.
@@ -98,10 +111,12 @@ Where the proofs stop:
   and that work on several cores gives a plain loop's result.
 - `filled_by` is proved for the functions that this project passes it, leaving out those that edit
   something. It and `each_run` are only proved not to panic as `parse` and `picture` call them.
+- A program that says `must not panic` can't release with this package, since stet counts the checks
+  that still run. `must only panic explicitly` works.
 
 Only tested:
-- What `each_run`, `count`, `==` and `picture` give, and which pictures `parse` refuses. That a
-  picture is valid text is checked on every call.
+- What `each_run`, `count` and `picture` give, and the reason that `parse` gives for a refusal. That
+  a picture is valid text is checked on every call.
 - Linear time. tiles.tests counts the parabolas that tiles try, and test/linear_time.stet compares
   the time for a pixel as plates get wider and taller, and as cutters get broader.
 
