@@ -87,13 +87,7 @@ internal proof fn pixels_settle_words(a: [u64], b: [u64], width: Int, rows: Int)
       prove packed(a, width, at % width, at / width) == packed(b, width, at % width, at / width)
     }
 
-    prove every i in 0..a.size { a[i] == b[i] } by {
-      prove every k in 0..64 { has_bit(a[i], k) == has_bit(b[i], k) } by {
-        prove bit_at(a, 64 * i + k) == bit_at(b, 64 * i + k)
-      }
-
-      lemmas.same_bits_are_equal(a[i], b[i])
-    }
+    prove every i in 0..a.size { a[i] == b[i] } by { lemmas.same_bits_are_equal(a[i], b[i]) }
   }
 }
 
@@ -133,7 +127,6 @@ inline fn Runs.fill(self, edit words: [u64], value: Bool) {
   }
 
   for y in 0..@starts.size - 1 {
-    invariant every at in end..64 * words.size { bit_at(words, at) == bit_at(old words, at) }
     invariant every v in 0..@starts.size - 1 {
       every x in 0..@width {
         packed(words, @width, x, v)
