@@ -11,7 +11,7 @@
   that reports the plate's own corners as missed, though a real cutter could overhang them.
 - **May a cutter just graze a pixel that has to stay?** We assume not. A pixel that's exactly one
   radius from the cutter's centre counts as cut. So a cutter that's exactly an even number of pixels
-  wide misses more of a square corner than one that's a pixel broader.
+  wide can miss more of a square corner than one that's a pixel broader.
 
 ## Rules that must always hold
 1. Every squared distance is the one that a brute-force search gives, with no rounding or overflow.
