@@ -1,8 +1,7 @@
 // Some rows of a bitmap. A band doesn't know its own size, so that's passed in.
 
-import lemmas
 import ./bitmap { Side }
-import ./bits { bit_at, fill_bits, find_bit, is_bit_set, words_for }
+import ./bits { bit_at, bits_settle_word, fill_bits, find_bit, is_bit_set, words_for }
 
 // In `bits`, pixel x of row y is bit `y * width + x`. Rows aren't padded, so a narrow bitmap wastes
 // no memory, and the bits past the last pixel are clear.
@@ -87,7 +86,7 @@ internal proof fn pixels_settle_words(a: [u64], b: [u64], width: Int, rows: Int)
       prove packed(a, width, at % width, at / width) == packed(b, width, at % width, at / width)
     }
 
-    prove every i in 0..a.size { a[i] == b[i] } by { lemmas.same_bits_are_equal(a[i], b[i]) }
+    prove every i in 0..a.size { a[i] == b[i] } by { bits_settle_word(a[i], b[i]) }
   }
 }
 

@@ -7,6 +7,11 @@ internal spec fn bit_at(words: [u64], at: Int) -> Bool {
   0 <= at < 64 * words.size and has_bit(words[at / 64], at % 64)
 }
 
+internal proof fn bits_settle_word(a: u64, b: u64) {
+  require every k in 0..64 { has_bit(a, k) == has_bit(b, k) }
+  claim a == b by bits
+}
+
 internal fn words_for(bits: Size) -> Int { (bits + 63) / 64 }
 
 internal inline fn is_bit_set(word: u64, k: masks.Lane64) -> Bool {
