@@ -28,7 +28,7 @@ test "a cutter never fits in a stroke that's a whole pixel narrower than it" {
   expect pocket(stroke, 30).cut(1000 * stroke - 1, pixel_size: 1000).centres.count() > 0
 }
 
-// These two follow from counting pixels as points. NOTES.md asks the owner about them.
+// These two follow from counting pixels as points, which the owner has settled.
 test "a cutter fits an odd stroke that's less than a pixel narrower than it" {
   stroke = each(1, 5, 63)
   expect pocket(stroke, 70).cut(1000 * stroke + 999, pixel_size: 1000).centres.count() > 0
