@@ -1,0 +1,30 @@
+// A bitmap as a list of its runs, in reading order: by row, and then by column.
+
+import ./bitmap { Bitmap, Side }
+import ./bits { find_bit }
+
+// The pixels `from..to` of row y.
+internal data Run { y: Side, from: Side, to: Side } where from < to
+
+internal fn runs_of(bitmap: Bitmap) -> List<Run> {
+  var runs = List<Run>()
+  for band in 0..bitmap.band_count() {
+    if bitmap.band(band) is :blank { continue }
+    (top, bottom) = bitmap.rows_of(band)
+    words = bitmap.band(band).words(bitmap.width, bottom - top)
+    for y in top..bottom { add_row(words, (y - top) * bitmap.width, bitmap.width, y, edit runs) }
+  }
+
+  runs
+}
+
+// Adds the runs of a row that begins at bit `start`.
+inline fn add_row(words: [u64], start: Int, width: Side, y: Side, edit runs: List<Run>) {
+  end = start + width
+  var from = find_bit(words, true, start, end)
+  while from < end {
+    to = find_bit(words, false, from + 1, end)
+    runs.push(Run { y, from: from - start, to: to - start })
+    from = find_bit(words, true, to, end)
+  }
+}
