@@ -13,6 +13,7 @@ import ./bitmap
 import ./covers { Job }
 import ./distances { Distances }
 import ./nearest { apart, distance_at, distance_is_least, nearest_pixel, none_is_nearer }
+import ./patches { Survey }
 import ./sweep
 
 part proofs/cutter
@@ -21,6 +22,9 @@ pub type Bitmap = bitmap.Bitmap
 pub type Side = bitmap.Side
 pub type BadSize = bitmap.BadSize
 pub type BadPicture = bitmap.BadPicture
+pub type Patch = patches.Patch
+pub type Spot = patches.Spot
+pub type Tolerance = patches.Tolerance
 
 // Lettering whose distances have been measured. They serve for any number of cutters.
 pub type Plate { pub readonly lettering: Bitmap, distances: Distances }
@@ -191,6 +195,10 @@ fn squared_reach(diameter: Length, pixel_size: Length) -> i128 {
 
   i128(diameter) * i128(diameter) / (i128(pixel_size) * i128(pixel_size)) / 4
 }
+
+// Lists what's missed as patches: the lost ones, and then the others, deepest first. Ties go by
+// worst spot, in reading order.
+pub fn Cut.patches(self) -> List<Patch> { Survey.new(@missed, @swept).worst_first() }
 
 // Draws the cut with a line for each row: '#' is cut, 'x' is missed, and '.' is meant to stay.
 pub fn Cut.picture(self) -> Text {

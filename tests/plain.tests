@@ -1,6 +1,6 @@
 // The plain version, written from the spec's words. It uses the package only to hold pixels.
 
-import cutter { Bitmap }
+import cutter { Bitmap, Patch, Spot }
 
 // Searches the grid, and the ring of pixels around it, for the nearest that has to stay.
 pub fn squared_distance(lettering: Bitmap, x: Int, y: Int) -> Int {
@@ -94,4 +94,63 @@ pub fn picture(swept: Bitmap, missed: Bitmap) -> Text {
   }
 
   text
+}
+
+// Returns the pixels that are set, in reading order.
+pub fn spots(bitmap: Bitmap) -> List<Spot> {
+  var found = List<Spot>()
+  for y in 0..bitmap.height {
+    for x in 0..bitmap.width {
+      if bitmap.has(x, y) { found.push(Spot { x, y }) }
+    }
+  }
+
+  found
+}
+
+fn around(spot: Spot) -> List<Spot> {
+  List.filled_by(9, i => Spot { x: spot.x + i % 3 - 1, y: spot.y + i / 3 - 1 })
+}
+
+// Returns the pixels of each patch, in reading order.
+fn patch_pixels(left: Bitmap) -> List<List<Spot>> {
+  var found = List<List<Spot>>(), seen = Set<Spot>()
+  for first in spots(left) {
+    if not seen.add(first) { continue }
+    var pixels: List<Spot> = [first], done = 0
+    while done < pixels.size {
+      for next in around(pixels[done]) {
+        if left.has(next.x, next.y) and seen.add(next) { pixels.push(next) }
+      }
+
+      done += 1
+    }
+
+    found.push(pixels.sorted_by(spot => (spot.y, spot.x)))
+  }
+
+  found
+}
+
+// `to_cut` has each pixel's squared distance to the nearest that's cut.
+fn patch_of(pixels: [Spot], cut: Bitmap, to_cut: [Int]) -> Patch {
+  (xs, ys) = (pixels.map(spot => spot.x).sorted(), pixels.map(spot => spot.y).sorted())
+  depths = pixels.map(spot => to_cut[spot.y * cut.width + spot.x])
+  is_lost = not pixels.any(spot => around(spot).any(next => cut.has(next.x, next.y)))
+  squared_depth = if is_lost { none } else { depths.max() }
+  Patch {
+    count: pixels.size,
+    top_left: Spot { x: xs[0], y: ys[0] },
+    bottom_right: Spot { x: xs[xs.size - 1], y: ys[ys.size - 1] },
+    worst_spot: pixels[depths.find_where(depth => depth == squared_depth) else 0],
+    squared_depth,
+  }
+}
+
+pub fn patches(left: Bitmap, cut: Bitmap) -> List<Patch> {
+  to_cut = squared_distances(cut, true)
+  patch_pixels(left).map(pixels => patch_of(pixels, cut, to_cut)).sorted_by(patch => {
+    (depth, spot) = (patch.squared_depth, patch.worst_spot)
+    (depth is not none, -(depth else 0), spot.y, spot.x)
+  })
 }

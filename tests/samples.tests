@@ -1,6 +1,6 @@
 // Lettering to test with.
 
-import cutter { Bitmap }
+import cutter { Bitmap, Patch, Spot }
 import random
 
 // The bitmap whose pixels are the bits of `code`.
@@ -43,3 +43,28 @@ pub fn shapes(width: Int, height: Int, seed: u32) -> Bitmap {
     (drawn.count(shape => shape.has(x, y)) % 2 == 1) != is_raised
   })
 }
+
+// A block with a thin tail, and a speck apart from them.
+pub fn plaque() -> Bitmap {
+  Bitmap.parse("""
+    #####...#.
+    #####....#
+    #####.....
+    ##########
+    ##########
+    """)
+}
+
+pub fn patch(count: Int, from: (Int, Int), to: (Int, Int), worst: (Int, Int), depth: Int?) -> Patch {
+  Patch {
+    count,
+    top_left: Spot { x: from.0, y: from.1 },
+    bottom_right: Spot { x: to.0, y: to.1 },
+    worst_spot: Spot { x: worst.0, y: worst.1 },
+    squared_depth: depth,
+  }
+}
+
+// What a cutter of 5 misses of the plaque: its speck, and three corners of its block.
+pub fn speck() -> Patch { patch(2, (8, 0), (9, 1), (8, 0), none) }
+pub fn corners() -> List<Patch> { [(0, 0), (4, 0), (0, 4)].map(at => patch(1, at, at, at, 1)) }
