@@ -248,7 +248,7 @@ internal simd fn Band.inverted(self, width: Side, rows: RowCount) -> Band {
 
 internal simd fn Band.without(self, other: Band, width: Side, rows: RowCount) -> Band {
   proved require @fits(width, rows) and other.fits(width, rows)
-  claim result.fits(width, rows)
+  claim result.fits(width, rows) and result is not :runs(_)
   claim every y in 0..rows {
     every x in 0..width {
       result.pixel(width, x, y) == (@pixel(width, x, y) and not other.pixel(width, x, y))

@@ -3,13 +3,26 @@
 import ./bitmap { Bitmap }
 import ./nearest { apart, distance_at, none_is_nearer }
 
-// A cutter that covers the pixels within a squared distance of `reach`, on some lettering.
-internal spec data Job { lettering: Bitmap, reach: u32 }
+// A cutter that covers the pixels within a squared distance of `reach`, on some lettering. It goes
+// to every safe centre that isn't in `skipped`, and here only those count as centres.
+internal spec data Job { lettering: Bitmap, reach: u32, skipped: Bitmap? }
 
 internal spec fn Job.radius(self) -> Int { @reach.isqrt() }
 
 internal spec fn Job.is_centre(self, x: Int, y: Int) -> Bool {
-  distance_at(@lettering, x, y) > @reach
+  distance_at(@lettering, x, y) > @reach and not is_skipped(@skipped, x, y)
+}
+
+internal spec fn is_skipped(skipped: Bitmap?, x: Int, y: Int) -> Bool {
+  skipped is some(bitmap) and bitmap.pixel(x, y)
+}
+
+internal spec fn can_skip(lettering: Bitmap, skipped: Bitmap?) -> Bool {
+  if skipped is some(bitmap) {
+    bitmap.width == lettering.width and bitmap.height == lettering.height
+  } else {
+    true
+  }
 }
 
 internal spec fn Job.is_swept(self, x: Int, y: Int) -> Bool {

@@ -10,7 +10,7 @@
 pub module
 
 import ./bitmap
-import ./covers { Job }
+import ./covers { Job, can_skip, is_skipped }
 import ./distances { Distances }
 import ./nearest { apart, distance_at, distance_is_least, nearest_pixel, none_is_nearer }
 import ./patches { Survey }
@@ -142,6 +142,14 @@ pub fn Plate.cut(self, diameter: Length, pixel_size: Length = 1) -> Cut {
   claim result.centres.width == @lettering.width and result.centres.height == @lettering.height
   claim result.swept.width == @lettering.width and result.swept.height == @lettering.height
 
+  @cut_skipping(diameter, pixel_size, none)
+}
+
+// The same, for a cutter that keeps off the centres that are in `skipped`.
+fn Plate.cut_skipping(self, diameter: Length, pixel_size: Length, skipped: Bitmap?) -> Cut {
+  proved require can_skip(@lettering, skipped)
+  claim result.is_of(@lettering, diameter, pixel_size, skipped)
+
   // A cutter that's wider than the bitmap has no centres.
   reach = squared_reach(diameter, pixel_size)
   to_edge = (min(@lettering.width, @lettering.height) + 1) / 2
@@ -151,9 +159,9 @@ pub fn Plate.cut(self, diameter: Length, pixel_size: Length = 1) -> Cut {
     return Cut { centres: blank, swept: blank, missed: @lettering }
   }
 
-  outcome = sweep.cut(@lettering, @distances, u32(reach))
+  outcome = sweep.cut(@lettering, @distances, u32(reach), skipped)
   proof is_what_a_cutter_does(
-    Job { lettering: @lettering, reach: u32(reach) },
+    Job { lettering: @lettering, reach: u32(reach), skipped },
     diameter,
     pixel_size,
     outcome,

@@ -15,17 +15,17 @@ pub type Tolerance = Int where it >= 0
 // Missed pixels that touch, at a side or a corner.
 pub data Patch {
   count: Int,
-  top_left: Spot,      // The corners of its bounding box, which are both inside that.
+  top_left: Spot,  // The corners of its bounding box, which are both inside that.
   bottom_right: Spot,
-  worst_spot: Spot,    // Its deepest pixel, or the first in reading order if several tie.
-  squared_depth: Int?, // From the worst spot to the nearest cut pixel. A lost patch has none.
+  worst_spot: Spot,     // Its deepest pixel, or the first in reading order if several tie.
+  squared_depth: Int?,  // From the worst spot to the nearest cut pixel. A lost patch has none.
 }
 
 // Whether the patch touches no cut pixel, even at a corner. Its worst spot is then its first pixel.
 pub fn Patch.is_lost(self) -> Bool { @squared_depth is none }
 
-// Whether the patch is lost, or its depth times the pixel size is more than the tolerance. The pixel
-// size has no default, since leaving it out by mistake would let flaws pass.
+// Whether the patch is lost, or its depth times the pixel size is more than the tolerance. The
+// pixel size has no default, since leaving it out by mistake would let flaws pass.
 pub fn Patch.is_flaw(self, tolerance: Tolerance, pixel_size: Length) -> Bool {
   squared_depth = @squared_depth else return true
   squared_depth > i128(tolerance) * i128(tolerance) / (i128(pixel_size) * i128(pixel_size))

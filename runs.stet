@@ -12,7 +12,9 @@ internal fn runs_of(bitmap: Bitmap) -> List<Run> {
     if bitmap.band(band) is :blank { continue }
     (top, bottom) = bitmap.rows_of(band)
     words = bitmap.band(band).words(bitmap.width, bottom - top)
-    for y in top..bottom { add_row(words, (y - top) * bitmap.width, bitmap.width, y, edit runs) }
+    for y in top..bottom {
+      add_row(words, (y - top) * bitmap.width, bitmap.width, y, edit runs)
+    }
   }
 
   runs

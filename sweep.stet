@@ -13,7 +13,7 @@ import parallel
 import ./band { Band }
 import ./bitmap { Bitmap, band_has_rows }
 import ./bits { bit_at, find_bit, is_bit_set, is_rest_of, words_for }
-import ./covers { Job, cover_at, cover_has_ends, nearer_covers_more, rows_past }
+import ./covers { Job, can_skip, cover_at, cover_has_ends, nearer_covers_more, rows_past }
 import ./distances { Distances }
 import ./rows { Rows, StripCount, padded, stowed, stowed_size }
 
@@ -66,16 +66,19 @@ internal spec fn Outcome.is_of(self, job: Job) -> Bool {
     }
 }
 
-// Tries a cutter that covers the pixels within a squared distance of `reach` from its centre.
-internal fn cut(lettering: Bitmap, distances: Distances, reach: u32) -> Outcome {
+// Tries a cutter that covers the pixels within a squared distance of `reach` from its centre. It
+// leaves out the centres that are in `skipped`.
+internal fn cut(lettering: Bitmap, distances: Distances, reach: u32, skipped: Bitmap?) -> Outcome {
   require reach < 65_535 * 65_535
-  proved require lettering.is_in_bits() and distances.are_of(lettering)
-  claim result.is_of(Job { lettering, reach })
+  proved require lettering.is_in_bits()
+    and distances.are_of(lettering)
+    and can_skip(lettering, skipped)
+  claim result.is_of(Job { lettering, reach, skipped })
 
   if reach.isqrt() <= max_small_radius {
-    cut_with(lettering, distances, Cutter<u8>.new(reach))
+    cut_with(lettering, distances, Cutter<u8>.new(reach), skipped)
   } else {
-    cut_with(lettering, distances, Cutter<u16>.new(reach))
+    cut_with(lettering, distances, Cutter<u16>.new(reach), skipped)
   }
 }
 
@@ -113,9 +116,16 @@ type Border<T: Cover> { own: List<[T; 64]> = [], leaving: List<[T; 64]> = [] }
 type Borders<T: Cover> { top: Border<T> = Border {}, bottom: Border<T> = Border {} }
 
 // Each band first sweeps from its own centres, and then from the covers that leave its neighbours.
-fn cut_with<T: Cover>(lettering: Bitmap, distances: Distances, cutter: Cutter<T>) -> Outcome {
-  spec job = Job { lettering, reach: cutter.reach }
-  proved require lettering.is_in_bits() and distances.are_of(lettering)
+fn cut_with<T: Cover>(
+  lettering: Bitmap,
+  distances: Distances,
+  cutter: Cutter<T>,
+  skipped: Bitmap?,
+) -> Outcome {
+  spec job = Job { lettering, reach: cutter.reach, skipped }
+  proved require lettering.is_in_bits()
+    and distances.are_of(lettering)
+    and can_skip(lettering, skipped)
   claim result.is_of(job)
 
   count = lettering.band_count()
@@ -126,7 +136,8 @@ fn cut_with<T: Cover>(lettering: Bitmap, distances: Distances, cutter: Cutter<T>
     invariant every done in 0..band { borders[done].are_of(Patch.of(job, done)) }
     invariant every done in 0..band { is_stowed(job, done, unswept[done]) }
 
-    (centres[band], borders[band], unswept[band]) = start_band(lettering, distances, cutter, band)
+    (centres[band], borders[band], unswept[band]) =
+      start_band(lettering, distances, cutter, skipped, band)
   })
 
   if cutter.radius > lettering.band_rows() {
@@ -135,7 +146,7 @@ fn cut_with<T: Cover>(lettering: Bitmap, distances: Distances, cutter: Cutter<T>
     proof need_no_carrying(job, borders)
   }
 
-  (swept, missed) = finish_bands(lettering, cutter.reach, borders, unswept)
+  (swept, missed) = finish_bands(proof_only(job), lettering, borders, unswept)
   prove every band in 0..count { lettering.fits(band, centres[band]) } by {
     unfold are_centres(job, band, centres[band])
   }
@@ -173,12 +184,15 @@ fn start_band<T: Cover>(
   lettering: Bitmap,
   distances: Distances,
   cutter: Cutter<T>,
+  skipped: Bitmap?,
   band: Int,
 ) -> (Band, Borders<T>, List<u64>) {
-  spec job = Job { lettering, reach: cutter.reach }
+  spec job = Job { lettering, reach: cutter.reach, skipped }
   spec patch = Patch.of(job, band)
   require 0 <= band < lettering.band_count()
-  proved require lettering.is_in_bits() and distances.are_of(lettering)
+  proved require lettering.is_in_bits()
+    and distances.are_of(lettering)
+    and can_skip(lettering, skipped)
   claim are_centres(job, band, result.0)
     and result.1.are_of(patch)
     and is_stowed(job, band, result.2)
@@ -190,8 +204,12 @@ fn start_band<T: Cover>(
     return (:blank, borders, [])
   }
 
-  centres = distances.farther_than(proof_only(lettering), band, cutter.reach)
+  var centres = distances.farther_than(proof_only(lettering), band, cutter.reach)
   var rows = Rows.new(lettering, band)
+  if skipped is some(bitmap) {
+    centres = centres.without(bitmap.band(band), lettering.width, rows.count)
+  }
+
   if centres is :bits(words) {
     borders = sweep_band(
       proof_only(patch),
@@ -209,12 +227,12 @@ fn start_band<T: Cover>(
 
 // Returns what's swept in each band, and what's missed.
 fn finish_bands<T: Cover>(
+  job: ProofOnly<Job>,
   lettering: Bitmap,
-  reach: u32,
   borders: [Borders<T>],
   take unswept: List<List<u64>>,
 ) -> (List<Band>, List<Band>) {
-  spec job = Job { lettering, reach }
+  proved require identical(job.lettering, lettering)
   proved require are_carried(job, borders) and unswept.size == lettering.band_count()
   proved require every band in 0..unswept.size { is_stowed(job, band, unswept[band]) }
   claim result.0.size == lettering.band_count() and result.1.size == lettering.band_count()
@@ -227,22 +245,22 @@ fn finish_bands<T: Cover>(
   parallel.each_index(count, band => {
     invariant every done in 0..band { is_finished(job, done, swept[done], missed[done]) }
 
-    (swept[band], missed[band]) = finish_band(lettering, reach, borders, band, unswept[band].take())
+    (swept[band], missed[band]) = finish_band(job, lettering, borders, band, unswept[band].take())
   })
 
   (swept, missed)
 }
 
 fn finish_band<T: Cover>(
+  job: ProofOnly<Job>,
   lettering: Bitmap,
-  reach: u32,
   borders: [Borders<T>],
   band: Int,
   take unswept: List<u64>,
 ) -> (Band, Band) {
-  spec job = Job { lettering, reach }
   spec patch = Patch.of(job, band)
   require 0 <= band < lettering.band_count()
+  proved require identical(job.lettering, lettering)
   proved require are_carried(job, borders) and is_stowed(job, band, unswept)
   claim is_finished(job, band, result.0, result.1)
 

@@ -2,6 +2,28 @@
 
 part of cutter
 
+spec fn Cut.is_of(
+  self,
+  lettering: Bitmap,
+  diameter: Int,
+  pixel_size: Int,
+  skipped: Bitmap?,
+) -> Bool {
+  @centres.width == lettering.width
+    and @centres.height == lettering.height
+    and @swept.width == lettering.width
+    and @swept.height == lettering.height
+    and every x: Int {
+      every y: Int {
+        @centres.pixel(x, y)
+            == (is_safe(lettering, diameter, pixel_size, x, y) and not is_skipped(skipped, x, y))
+          and @swept.pixel(x, y) == is_covered(@centres, diameter, pixel_size, x, y)
+          and (lettering.pixel(x, y) or not @swept.pixel(x, y))
+          and @missed.pixel(x, y) == (lettering.pixel(x, y) and not @swept.pixel(x, y))
+      }
+    }
+}
+
 spec fn is_reach(diameter: Int, pixel_size: Int, reach: Int) -> Bool {
   reach >= 0
     and 4 * reach * pixel_size * pixel_size
@@ -97,7 +119,9 @@ proof fn is_what_a_cutter_does(job: Job, diameter: Int, pixel_size: Int, outcome
   require is_reach(diameter, pixel_size, job.reach), outcome.is_of(job)
   claim every u: Int {
     every v: Int {
-      outcome.centres.pixel(u, v) == is_safe(job.lettering, diameter, pixel_size, u, v)
+      outcome.centres.pixel(u, v)
+        == (is_safe(job.lettering, diameter, pixel_size, u, v)
+          and not is_skipped(job.skipped, u, v))
     }
   } by {
     is_safe_if_far(job.lettering, diameter, pixel_size, job.reach, u, v)

@@ -55,7 +55,13 @@ pub fn plaque() -> Bitmap {
     """)
 }
 
-pub fn patch(count: Int, from: (Int, Int), to: (Int, Int), worst: (Int, Int), depth: Int?) -> Patch {
+pub fn patch(
+  count: Int,
+  from: (Int, Int),
+  to: (Int, Int),
+  worst: (Int, Int),
+  depth: Int?,
+) -> Patch {
   Patch {
     count,
     top_left: Spot { x: from.0, y: from.1 },
