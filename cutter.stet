@@ -16,7 +16,7 @@ import ./nearest { apart, distance_at, distance_is_least, nearest_pixel, none_is
 import ./patches { Survey }
 import ./sweep
 
-part proofs/cutter
+part plans, proofs/cutter
 
 pub type Bitmap = bitmap.Bitmap
 pub type Side = bitmap.Side

@@ -4,7 +4,7 @@ import ./bitmap { Bitmap }
 import ./cutter { Length }
 import ./depths { Depth, depths_of }
 import ./groups { Groups }
-import ./runs { Run, runs_of }
+import ./runs { Run, drawn, runs_of }
 
 // A pixel's place. (0, 0) is at the top left.
 pub data Spot { x: Int, y: Int }
@@ -71,6 +71,12 @@ inline fn Patch.add(edit self, run: Run, depth: Depth) {
   if @squared_depth is some(so_far) and depth.most > so_far {
     (@squared_depth, @worst_spot) = (depth.most, Spot { x: depth.x, y: run.y })
   }
+}
+
+// Returns the pixels of the patches that are flaws. `left` is what was surveyed.
+internal fn Survey.flaws(self, left: Bitmap, tolerance: Tolerance, pixel_size: Length) -> Bitmap {
+  are_flaws = @patches.map(patch => patch.is_flaw(tolerance, pixel_size))
+  drawn(@runs, @labels.map(label => are_flaws[label]), left)
 }
 
 internal fn Survey.worst_first(take self) -> List<Patch> {

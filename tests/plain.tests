@@ -44,10 +44,8 @@ pub fn squared_distances(bitmap: Bitmap, target: Bool) -> List<Int> {
 
 pub data Cut { centres: Bitmap, swept: Bitmap, missed: Bitmap }
 
-// Tries the cutter on every pixel, and stamps its disc wherever all of that lands on lettering. It
-// uses no distance transform.
-pub fn cut(lettering: Bitmap, diameter: Int, pixel_size: Int) -> Cut {
-  (width, height) = (lettering.width, lettering.height)
+// Returns the offsets from a cutter's centre to the pixels that it covers.
+fn disc_of(diameter: Int, pixel_size: Int) -> List<(Int, Int)> {
   var disc = List<(Int, Int)>()
   for v in -diameter..=diameter {
     for u in -diameter..=diameter {
@@ -57,6 +55,14 @@ pub fn cut(lettering: Bitmap, diameter: Int, pixel_size: Int) -> Cut {
     }
   }
 
+  disc
+}
+
+// Tries the cutter on every pixel, and stamps its disc wherever all of that lands on lettering. It
+// uses no distance transform.
+pub fn cut(lettering: Bitmap, diameter: Int, pixel_size: Int) -> Cut {
+  (width, height) = (lettering.width, lettering.height)
+  disc = disc_of(diameter, pixel_size)
   var is_swept = List.filled(width * height, false)
   centres = Bitmap.filled_by(width, height, (x, y) => {
     fits = disc.all(((u, v)) => lettering.has(x + u, y + v))
@@ -153,4 +159,41 @@ pub fn patches(left: Bitmap, cut: Bitmap) -> List<Patch> {
     (depth, spot) = (patch.squared_depth, patch.worst_spot)
     (depth is not none, -(depth else 0), spot.y, spot.x)
   })
+}
+
+fn flaws(left: Bitmap, cut: Bitmap, tolerance: Int, pixel_size: Int) -> Bitmap {
+  to_cut = squared_distances(cut, true)
+  flawed = Set.of(patch_pixels(left).filter(pixels => {
+    depth = patch_of(pixels, cut, to_cut).squared_depth else return true
+    depth * pixel_size.pow(2) > tolerance.pow(2)
+  }).flat_map(pixels => pixels))
+
+  Bitmap.filled_by(left.width, left.height, (x, y) => flawed.has(Spot { x, y }))
+}
+
+pub data Pass { diameter: Int, visits: Bitmap, clears: Bitmap }
+pub data Plan { passes: List<Pass>, cut: Bitmap, left: Bitmap, flaws: Bitmap }
+
+pub fn plan(lettering: Bitmap, rack: [Int], tolerance: Int, pixel_size: Int) -> Plan {
+  (width, height) = (lettering.width, lettering.height)
+  var passes = List<Pass>(), left = lettering
+  for diameter in Set.of(rack).keys().sorted_by(each => -each) {
+    disc = disc_of(diameter, pixel_size)
+    flawed = flaws(left, lettering.without(left), tolerance, pixel_size)
+    visits = Bitmap.filled_by(width, height, (x, y) => {
+      disc.all(((u, v)) => lettering.has(x + u, y + v))
+        and disc.any(((u, v)) => flawed.has(x + u, y + v))
+    })
+
+    if spots(visits).is_empty() { continue }
+    clears = Bitmap.filled_by(width, height, (x, y) => {
+      disc.any(((u, v)) => visits.has(x - u, y - v)) and not passes.any(pass => pass.clears.has(x, y))
+    })
+
+    left = left.without(clears)
+    passes.push(Pass { diameter, visits, clears })
+  }
+
+  cleared = Bitmap.filled_by(width, height, (x, y) => passes.any(pass => pass.clears.has(x, y)))
+  Plan { passes, cut: cleared, left, flaws: flaws(left, cleared, tolerance, pixel_size) }
 }

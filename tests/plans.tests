@@ -1,0 +1,148 @@
+import cutter { Bitmap, Plan, Plate }
+import sim
+import tasks
+import ./plain
+import ./samples { corners, patch, plaque, speck }
+
+fn places(bitmap: Bitmap) -> List<(Int, Int)> { plain.spots(bitmap).map(spot => (spot.x, spot.y)) }
+
+// Returns each pass's diameter, and how many pixels it visits and clears.
+fn counts(plan: Plan) -> List<(Int, Int, Int)> {
+  plan.passes.map(pass => (pass.diameter, pass.visits.count(), pass.clears.count()))
+}
+
+const rack: List<Int> = [1, 9, 5, 3, 5]
+
+test "each cutter goes only to the flaws that the broader ones left" {
+  plan = Plate.new(plaque()).plan(rack, 1)
+  expect counts(plan) == [(5, 1, 21), (3, 1, 1), (1, 12, 12)]
+  expect places(plan.passes[0].visits) == [(2, 2)]
+  expect places(plan.passes[1].visits) == [(3, 3)] and places(plan.passes[1].clears) == [(4, 4)]
+
+  rest = Bitmap.filled_by(10, 5, (x, y) => x >= 5 and plaque().has(x, y))
+  expect plan.passes[2].visits == rest and plan.passes[2].clears == rest
+  expect plan.patches == corners() and plan.is_good_enough and plan.flaws.count() == 0
+  expect places(plan.left) == [(0, 0), (4, 0), (0, 4)] and plan.cut == plaque().without(plan.left)
+}
+
+test "at a tolerance of 0, nothing is left that a cutter can reach" {
+  plan = Plate.new(plaque()).plan(rack, 0)
+  expect counts(plan) == [(5, 1, 21), (3, 4, 4), (1, 12, 12)]
+  expect places(plan.passes[1].visits) == [(1, 1), (3, 1), (1, 3), (3, 3)]
+  expect plan.cut == plaque() and plan.left.count() == 0
+  expect plan.patches.is_empty() and plan.is_good_enough
+}
+
+test "a cutter with no visits gets no pass, and depths are measured from all that's cut" {
+  plan = Plate.new(plaque()).plan(rack, 6)
+  expect counts(plan) == [(5, 1, 21), (1, 2, 2)]
+  expect places(plan.passes[1].visits) == [(8, 0), (9, 1)]
+  expect plan.passes[1].clears == plan.passes[1].visits
+  expect plan.patches == [patch(11, (4, 3), (9, 4), (7, 4), 10)] + corners()
+  expect plan.is_good_enough
+}
+
+test "a plan that leaves a flaw isn't good enough" {
+  plan = Plate.new(plaque()).plan([5, 3], 1)
+  expect plan.patches == [speck(), patch(10, (5, 3), (9, 4), (9, 3), 25)] + corners()
+  expect not plan.is_good_enough and plan.flaws.count() == 12
+}
+
+test "an empty rack leaves all the lettering lost" {
+  plan = Plate.new(plaque()).plan([], 1)
+  expect plan.passes.is_empty() and not plan.is_good_enough and plan.left == plaque()
+  expect plan.patches == [patch(35, (0, 0), (9, 4), (0, 0), none), speck()]
+}
+
+test "a blank plate needs no pass" {
+  (width, height) = each((9, 70), (0, 0), (0, 1 << 31), (1 << 31, 0))
+  plan = Plate.new(Bitmap.new(width, height)).plan(rack[..each(0, 5)], 1)
+  expect plan.passes.is_empty() and plan.patches.is_empty() and plan.is_good_enough
+}
+
+test "a pocket's corners get a finer cutter only if they're too deep, and it reaches them" {
+  pocket = Plate.new(Bitmap.new(40, 40).inverted())
+  close = pocket.plan([15, 7, 3], 2)
+  expect counts(close) == [(15, 676, 1552), (7, 20, 36)] and pocket.cut(7).centres.count() == 1156
+  expect close.patches.map(left => (left.count, left.squared_depth)) == List.filled(4, (3, some(2)))
+  expect close.patches.map(left => (left.worst_spot.x, left.worst_spot.y))
+    == [(0, 0), (39, 0), (0, 39), (39, 39)]
+
+  rough = pocket.plan([15, 7, 3], 3)
+  expect counts(rough) == [(15, 676, 1552)]
+  expect rough.patches.map(left => (left.count, left.squared_depth))
+    == List.filled(4, (12, some(8)))
+  expect close.is_good_enough and rough.is_good_enough
+
+  exact = pocket.plan([14, 15], 0)
+  expect counts(exact) == [(15, 676, 1552)] and not exact.is_good_enough
+}
+
+test "the largest lengths make a plan" {
+  most = Int.max_value()
+  expect counts(Plate.new(plaque()).plan([most, 5], most)) == [(5, 1, 21)]
+  expect counts(Plate.new(plaque()).plan([1, most], most, pixel_size: most)) == [(most, 37, 37)]
+}
+
+test "a negative tolerance, or a length that isn't positive, is a caller's mistake" {
+  (diameter, tolerance, pixel_size) = each((3, -1, 1), (0, 1, 1), (-3, 1, 1), (3, 1, 0))
+  sim.allow_panics(1)
+  expect tasks.isolated(() => {
+    Plate.new(Bitmap.new(2, 2)).plan([5, diameter], tolerance, pixel_size).is_good_enough
+  }) fails tasks.StopReport { .. }
+}
+
+fn expect_plain_plan(lettering: Bitmap, diameters: [Int], tolerance: Int, pixel_size: Int = 1) {
+  plate = Plate.new(lettering)
+  plan = plate.plan(diameters, tolerance, pixel_size)
+  expected = plain.plan(lettering, diameters, tolerance, pixel_size)
+  expect plan.passes.map(pass => plain.Pass {
+    diameter: pass.diameter,
+    visits: pass.visits,
+    clears: pass.clears,
+  }) == expected.passes
+
+  expect plan.cut == expected.cut and plan.left == expected.left and plan.flaws == expected.flaws
+  expect plan.patches == plain.patches(expected.left, expected.cut)
+  expect plan.is_good_enough == not plan.patches.any(left => left.is_flaw(tolerance, pixel_size))
+
+  // These are the ticket's rules that must hold, which don't rest on the plain plan.
+  for pass in plan.passes { expect pass.clears.without(lettering).count() == 0 }
+  expect plan.passes.sum(pass => pass.clears.count()) + plan.patches.sum(left => left.count)
+    == lettering.count()
+  for diameter in diameters {
+    expect plan.flaws.without(plate.cut(diameter, pixel_size).swept) == plan.flaws
+  }
+}
+
+test "every 4 by 3 bitmap has the plan that stamping gives" {
+  tolerance = each(0..3)
+  for code in 0..1 << 12 {
+    expect_plain_plan(samples.numbered(4, 3, code), [1, 2], tolerance)
+  }
+}
+
+type Short = Int where 0 <= it <= 30
+type Halves = Int where 1 <= it <= 24
+type Slack = Int where 0 <= it <= 9
+
+test "any rack matches stamping" (
+  width: Short,
+  height: Short,
+  seed: u32,
+  halves: [Halves; 4],
+  tolerance: Slack,
+) {
+  sample = if seed % 2 == 0 {
+    samples.scattered(width, height, seed)
+  } else {
+    samples.shapes(width, height, seed)
+  }
+
+  expect_plain_plan(sample, halves.map(each => Int(each)), tolerance, 2)
+}
+
+test "a plan over several words and bands matches stamping" {
+  (width, height) = each((5, 1100), (21, 270), (70, 130))
+  expect_plain_plan(samples.scattered(width, height, u32(each(0..3))), [2, 9, 4], 1)
+}
