@@ -20,6 +20,7 @@ internal fn depths_of(runs: [Run], cut: Bitmap) -> List<Depth> {
 
   var columns = List.filled(cut.width, Column { above: -1, below: -1 })
   var pieces = List<Piece>(), row = List.filled(cut.width, endless), depths = List<Depth>()
+  depths.reserve(runs.size)
   for i, run in runs {
     if i == 0 or runs[i - 1].y != run.y {
       stack_row(cut, run.y, edit columns, edit pieces)

@@ -1,5 +1,6 @@
 // What's left uncut, as patches of pixels that touch.
 
+import parallel
 import ./bitmap { Bitmap }
 import ./cutter { Length }
 import ./depths { Depth, depths_of }
@@ -36,8 +37,8 @@ internal type Survey { runs: List<Run>, labels: List<Int>, patches: List<Patch> 
 
 internal fn Survey.new(left: Bitmap, cut: Bitmap) -> Survey {
   runs = runs_of(left)
-  Groups { labels, firsts } = take Groups.new(runs)
-  depths = depths_of(runs, cut)
+  (groups, depths) = parallel.both_complete(() => Groups.new(runs), () => depths_of(runs, cut))
+  Groups { labels, firsts } = take groups
 
   // Two pixels touch just when their squared distance is at most 2.
   var touches_cut = List.filled(firsts.size, false)

@@ -40,7 +40,10 @@ internal fn drawn(runs: [Run], is_chosen: [Bool], bitmap: Bitmap) -> Bitmap {
     var words = List.filled(words_for((bottom - top) * bitmap.width), u64(0))
     while next < runs.size and runs[next].y < bottom {
       start = (runs[next].y - top) * bitmap.width
-      if is_chosen[next] { fill_bits(edit words, start + runs[next].from, start + runs[next].to, true) }
+      if is_chosen[next] {
+        fill_bits(edit words, start + runs[next].from, start + runs[next].to, true)
+      }
+
       next += 1
     }
 

@@ -163,10 +163,14 @@ pub fn patches(left: Bitmap, cut: Bitmap) -> List<Patch> {
 
 fn flaws(left: Bitmap, cut: Bitmap, tolerance: Int, pixel_size: Int) -> Bitmap {
   to_cut = squared_distances(cut, true)
-  flawed = Set.of(patch_pixels(left).filter(pixels => {
-    depth = patch_of(pixels, cut, to_cut).squared_depth else return true
-    depth * pixel_size.pow(2) > tolerance.pow(2)
-  }).flat_map(pixels => pixels))
+  flawed = Set.of(
+    patch_pixels(left)
+      .filter(pixels => {
+        depth = patch_of(pixels, cut, to_cut).squared_depth else return true
+        depth * pixel_size.pow(2) > tolerance.pow(2)
+      })
+      .flat_map(pixels => pixels)
+  )
 
   Bitmap.filled_by(left.width, left.height, (x, y) => flawed.has(Spot { x, y }))
 }
@@ -187,7 +191,8 @@ pub fn plan(lettering: Bitmap, rack: [Int], tolerance: Int, pixel_size: Int) -> 
 
     if spots(visits).is_empty() { continue }
     clears = Bitmap.filled_by(width, height, (x, y) => {
-      disc.any(((u, v)) => visits.has(x - u, y - v)) and not passes.any(pass => pass.clears.has(x, y))
+      disc.any(((u, v)) => visits.has(x - u, y - v))
+        and not passes.any(pass => pass.clears.has(x, y))
     })
 
     left = left.without(clears)
