@@ -81,6 +81,34 @@ fn check_diameters(side: Int) {
   }
 }
 
+// The fine cutter cuts something of most patterns, and the broad one of those that it fits.
+fn check_plan_growth(pattern: Pattern, small: (Int, Int), large: (Int, Int)) {
+  (before, after) =
+    (Plate.new(drawn(pattern, small.0, small.1)), Plate.new(drawn(pattern, large.0, large.1)))
+  check_ratio("a plan's pixel of {pattern} at {large} and not {small}", max_slowdown, () => {
+    (plan_seconds(after, [2, 20], 1) / F64(large.0 * large.1))
+      / (plan_seconds(before, [2, 20], 1) / F64(small.0 * small.1))
+  })
+}
+
+fn plan_seconds(plate: Plate, rack: [Int], tolerance: Int) -> F64 {
+  best_seconds(() => { _ = plate.plan(rack, tolerance) })
+}
+
+// Each of these plans has one pass, and then measures what that leaves.
+fn check_plan_lengths(side: Int) {
+  plate = Plate.new(drawn(:pocket, side, side))
+  for (diameter, tolerance) in [(side / 4, 0), (side - 1, 0), (side - 1, side / 8), (4, side)] {
+    check_ratio(
+      "a plan for {diameter} within {tolerance}, and not 4 within 0",
+      max_slowdown,
+      () => {
+        plan_seconds(plate, [diameter], tolerance) / plan_seconds(plate, [4], 0)
+      },
+    )
+  }
+}
+
 fn main() {
   for pattern in Pattern.all {
     check_growth(pattern, (1000, 192), (46_000, 192))
@@ -88,7 +116,11 @@ fn main() {
 
     // These are too wide for tiles.
     check_growth(pattern, (46_001, 8), (1_500_000, 8))
+
+    check_plan_growth(pattern, (1000, 48), (32_000, 48))
+    check_plan_growth(pattern, (48, 1000), (48, 32_000))
   }
 
   check_diameters(3163)
+  check_plan_lengths(1501)
 }

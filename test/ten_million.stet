@@ -1,6 +1,6 @@
 // Checks answers at the size that the spec speaks of, on all cores, which tests don't use.
 
-import cutter { Bitmap, Plate }
+import cutter { Bitmap, Plate, Spot }
 import random
 
 fn check(holds: Bool, what: Str, x: Int, y: Int) {
@@ -71,6 +71,77 @@ fn check_specks(width: Int, height: Int) {
   }
 }
 
+// Each pixel is a patch of its own, which only the finest cutter fits.
+fn check_dots() {
+  plate = Plate.new(Bitmap.filled_by(4000, 2500, (x, y) => x % 2 == 0 and y % 2 == 0))
+  patches = plate.cut(3).patches()
+  check(patches.size == 2_500_000, "the count of dots", 4000, 2500)
+  for i, patch in patches {
+    (x, y) = (2 * (i % 2000), 2 * (i / 2000))
+    check(patch.is_lost() and patch.count == 1 and patch.worst_spot == Spot { x, y }, "a dot", x, y)
+  }
+
+  plan = plate.plan([3, 1], 100)
+  check(plan.passes.map(pass => pass.diameter) == [1], "the dots' passes", 4000, 2500)
+  check(
+    plan.passes[0].clears == plate.lettering and plan.is_good_enough,
+    "the dots' plan",
+    4000,
+    2500,
+  )
+}
+
+// Checks the rules that a plan must keep.
+fn check_plan(take lettering: Bitmap, rack: [Int], tolerance: Int) {
+  (width, height) = (lettering.width, lettering.height)
+  plate = Plate.new(lettering)
+  plan = plate.plan(rack, tolerance)
+  check(
+    plan.passes.size == rack.size and not plan.is_good_enough,
+    "a plan's outcome",
+    width,
+    height,
+  )
+  for y in 0..height {
+    for x in 0..width {
+      times = plan.passes.count(pass => pass.clears.has(x, y)) + Int(plan.left.has(x, y))
+      check(times == Int(plate.lettering.has(x, y)), "what's cleared or left", x, y)
+    }
+  }
+
+  check(
+    plan.patches.sum(patch => patch.count) == plan.left.count(),
+    "what's in patches",
+    width,
+    height,
+  )
+  for diameter in rack {
+    check(
+      plan.flaws.without(plate.cut(diameter).swept) == plan.flaws,
+      "what's out of reach",
+      width,
+      height,
+    )
+  }
+
+  for patch in plan.patches {
+    Spot { x, y } = patch.worst_spot
+    check(plan.flaws.has(x, y) == patch.is_flaw(tolerance, 1), "a flaw", x, y)
+    depth = patch.squared_depth else continue
+    is_enough = any_near(x, y, depth, (u, v) => plan.cut.has(u, v))
+    is_too_much = any_near(x, y, depth - 1, (u, v) => plan.cut.has(u, v))
+    check(is_enough and not is_too_much, "a depth", x, y)
+  }
+}
+
+// Blobs with sharp tips, and specks between them.
+fn blobs(width: Int, height: Int) -> Bitmap {
+  var rng = random.new(1)
+  Bitmap.filled_by(width, height, (x, y) => {
+    (x % 500 - 250).abs() + 3 * (y % 190 - 95).abs() < 240 or rng.below(500) == 0
+  })
+}
+
 fn main() {
   check_pocket(3163, 3163)
   check_pocket(10_000_000, 1)
@@ -78,4 +149,6 @@ fn main() {
   check_pocket(2_000_000, 5)
   check_widest_cutter(3163)
   check_specks(4001, 2500)
+  check_dots()
+  check_plan(blobs(4001, 2500), [120, 60, 30, 14, 7, 3], 1)
 }
