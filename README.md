@@ -1,7 +1,8 @@
 # cutter
 A Stet package that shows an engraver what a round cutter would leave uncut. It finds each pixel's
 exact squared distance to the material that has to stay, and from those, for any diameter, where the
-cutter's centre can go, what it sweeps and what it misses.
+cutter's centre can go, what it sweeps and what it misses. It lists that as patches, and plans
+which cutters of a rack to fit and where to send them.
 
 Add it to your project with `stet add PATH/TO/THIS/FOLDER signs/cutter`.
 
@@ -31,7 +32,8 @@ x###xxxxxx
 14 pixels are missed
 ```
 
-`stet run demo/main.stet` tries four cutters on a sign, and draws what they miss in oak.svg.
+`stet run demo/main.stet` tries four cutters on a sign, and draws what they miss in oak.svg. Then it
+prints a plan, and draws that in plan.svg with a colour for each pass and a ring round each flaw.
 
 | Call | What it gives |
 |-|-|
@@ -42,6 +44,42 @@ x###xxxxxx
 | `plate.squared_distance(x, y)`, `squared_distances()` | One distance, or all of them row by row |
 | `plate.cut(diameter, pixel_size: 1)` | The bitmaps `centres`, `swept` and `missed`. Both lengths are positive whole numbers in one unit, so a 3.175 mm cutter on pixels of 0.05 mm is `cut(3175, pixel_size: 50)`. |
 | `cut.picture()` | Text, in which `#` is cut, `x` is missed and `.` stays |
+| `cut.patches()` | What's missed, as patches, worst first |
+| `patch.is_lost()`, `is_flaw(tolerance, pixel_size)` | Whether it touches nothing that's cut, and whether it matters |
+| `plate.plan(rack, tolerance, pixel_size: 1)` | The `passes`, the bitmaps `cut`, `left` and `flaws`, the `patches` that are left, and `is_good_enough` |
+
+## Patches and plans
+Missed pixels that touch, at a side or a corner, are one patch. It has a pixel `count`, a box from
+`top_left` to `bottom_right` with both inside it, and a `worst_spot`.
+- A patch that touches no cut pixel is **lost**, like the dot of an i. Its `squared_depth` is none,
+  and its worst spot is its first pixel in reading order.
+- Any other has a **squared depth**: the greatest squared distance, in pixels, from one of its pixels
+  to the nearest cut pixel. Its worst spot is that pixel, the first in reading order if several tie.
+- **Depth is measured in a straight line, even across material that stays.** So a missed hairline
+  that runs beside a cut stroke counts as shallow, however long it is, unless it's lost.
+- Lost patches come first, and then the deepest. Ties go by worst spot, in reading order.
+- A patch is a **flaw** if it's lost, or if its depth times the pixel size is more than the
+  tolerance, which is in the diameter's unit.
+
+A plan tries each diameter once, broadest first. A cutter `visits` the safe centres from which it
+covers a pixel of a flaw, and `clears` all that it covers from those and is still uncut. One with no
+visits gets no pass. The plan is good enough if it leaves no flaw, though it may leave patches within
+tolerance that a finer cutter could reach. For the plate above:
+
+```stet
+plan = plate.plan([1, 9, 5, 3], 1)  // The rack, and the tolerance.
+for pass in plan.passes {
+  Console.print("The {pass.diameter} visits {pass.visits.count()} and clears {pass.clears.count()}")
+}
+
+Console.print("{plan.patches.size} patches are left. Good enough: {plan.is_good_enough}")
+```
+```text
+The 5 visits 1 and clears 21
+The 3 visits 1 and clears 1
+The 1 visits 10 and clears 10
+3 patches are left. Good enough: true
+```
 
 ## Pixels, borders and limits
 - A pixel counts as the point at its middle. The cutter may be put down on any pixel, and covers
@@ -56,8 +94,8 @@ x###xxxxxx
 - On a blank plate every distance is 0, and nothing is cut or missed. A side may be 0.
 - The long side can be up to 2^31 pixels, and the short side up to 131,070. Past those, distances
   could overflow, so making the bitmap fails with `BadSize`.
-- It's a caller's mistake, and panics, to pass a length that isn't positive, a row outside the bitmap
-  to `each_run`, or a bitmap of another size to `without`.
+- It's a caller's mistake, and panics, to pass a length that isn't positive, a negative tolerance, a
+  row outside the bitmap to `each_run`, or a bitmap of another size to `without`.
 
 ## Speed
 Each transform is one pass down the columns and one along the rows, so the time is linear in the
@@ -88,6 +126,12 @@ These times, from bench/main.stet, are for ten million pixels and diameters from
 | A single column | 170 ms | up to 1 ms |
 
 None of those cutters fits the row or the column. One that does takes about 10 ms and 90 ms.
+
+Patches and plans cost nothing until they're asked for. Apart from sorting the patches, each cutter's
+time is linear too. A plan for six cutters on ten million pixels takes about 0.5 s for a sign, and
+2.5 s for a comb of five million runs (bench/plans.stet). Finding patches briefly takes about 80
+bytes for each run of missed pixels, 50 for each column, and up to twice a patch's 72 for each patch.
+A plan also measures a second plate for each cutter, one at a time.
 
 ## What's proved, and what's tested
 Proved, for every bitmap and cutter:
