@@ -148,7 +148,13 @@ pub fn Plate.cut(self, diameter: Length, pixel_size: Length = 1) -> Cut {
 // The same, for a cutter that keeps off the centres that are in `skipped`.
 fn Plate.cut_skipping(self, diameter: Length, pixel_size: Length, skipped: Bitmap?) -> Cut {
   proved require can_skip(@lettering, skipped)
-  claim result.is_of(@lettering, diameter, pixel_size, skipped)
+  claim result.is_swept_from_centres(@lettering, diameter, pixel_size)
+  claim every u: Int {
+    every v: Int {
+      result.centres.pixel(u, v)
+        == (is_safe(@lettering, diameter, pixel_size, u, v) and not is_skipped(skipped, u, v))
+    }
+  }
 
   // A cutter that's wider than the bitmap has no centres.
   reach = squared_reach(diameter, pixel_size)

@@ -5,7 +5,7 @@ import ./bitmap { Bitmap }
 import ./cutter { Length }
 import ./depths { Depth, depths_of }
 import ./groups { Groups }
-import ./runs { Run, drawn, runs_of }
+import ./runs { Run, are_laid_out, drawn, runs_of }
 
 // A pixel's place. (0, 0) is at the top left.
 pub data Spot { x: Int, y: Int }
@@ -28,6 +28,11 @@ pub fn Patch.is_lost(self) -> Bool { @squared_depth is none }
 // Whether the patch is lost, or its depth times the pixel size is more than the tolerance. The
 // pixel size has no default, since leaving it out by mistake would let flaws pass.
 pub fn Patch.is_flaw(self, tolerance: Tolerance, pixel_size: Length) -> Bool {
+  claim never panics
+  claim result
+    == (@squared_depth is none
+      or (@squared_depth else 0) * pixel_size * pixel_size > tolerance * tolerance)
+
   squared_depth = @squared_depth else return true
   squared_depth > i128(tolerance) * i128(tolerance) / (i128(pixel_size) * i128(pixel_size))
 }
@@ -35,7 +40,16 @@ pub fn Patch.is_flaw(self, tolerance: Tolerance, pixel_size: Length) -> Bool {
 // The patches of what's left, in the order of their first pixels. Run i is in `patches[labels[i]]`.
 internal type Survey { runs: List<Run>, labels: List<Int>, patches: List<Patch> }
 
+internal spec fn Survey.is_of(self, left: Bitmap) -> Bool {
+  are_laid_out(@runs, left.width, left.height)
+    and @labels.size == @runs.size
+    and every i in 0..@labels.size { 0 <= @labels[i] < @patches.size }
+}
+
 internal fn Survey.new(left: Bitmap, cut: Bitmap) -> Survey {
+  proved require cut.width == left.width and cut.height == left.height
+  claim result.is_of(left)
+
   runs = runs_of(left)
   (groups, depths) = parallel.both_complete(() => Groups.new(runs), () => depths_of(runs, cut))
   Groups { labels, firsts } = take groups
@@ -76,6 +90,9 @@ inline fn Patch.add(edit self, run: Run, depth: Depth) {
 
 // Returns the pixels of the patches that are flaws. `left` is what was surveyed.
 internal fn Survey.flaws(self, left: Bitmap, tolerance: Tolerance, pixel_size: Length) -> Bitmap {
+  proved require @is_of(left)
+  claim result.width == left.width and result.height == left.height
+
   are_flaws = @patches.map(patch => patch.is_flaw(tolerance, pixel_size))
   drawn(@runs, @labels.map(label => are_flaws[label]), left)
 }

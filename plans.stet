@@ -18,16 +18,51 @@ pub type Plan {
   pub readonly is_good_enough: Bool,  // Whether no flaw is left.
 }
 
+// Whether the cutter covers only lettering from each visit, and covers each pixel that it clears.
+pub spec fn Pass.is_safe_on(self, lettering: Bitmap, pixel_size: Int) -> Bool {
+  every x: Int {
+    every y: Int {
+      (not @visits.pixel(x, y) or is_safe(lettering, @diameter, pixel_size, x, y))
+        and (not @clears.pixel(x, y) or is_covered(@visits, @diameter, pixel_size, x, y))
+    }
+  }
+}
+
+pub spec fn times_cleared(passes: [Pass], x: Int, y: Int) -> Int {
+  passes.count(pass => pass.clears.pixel(x, y))
+}
+
 // Tries each diameter in the rack once, broadest first, and sends the cutter only to the flaws that
 // the broader ones left. A cutter that can't reach a flaw gets no pass. All the lengths are in one
 // unit, as they are for `cut`.
 pub fn Plate.plan(self, rack: [Int], tolerance: Tolerance, pixel_size: Length = 1) -> Plan {
   require rack.all(diameter => diameter > 0)
 
+  // No pass touches what has to stay, and each clears only what it covers from its visits.
+  claim every pass in result.passes { pass.is_safe_on(@lettering, pixel_size) }
+
+  // Each lettering pixel is cleared by exactly one pass or else is left, and no other pixel is.
+  claim every x: Int {
+    every y: Int {
+      times_cleared(result.passes, x, y) + Int(result.left.has(x, y)) == Int(@lettering.has(x, y))
+        and result.cut.has(x, y) == (times_cleared(result.passes, x, y) == 1)
+    }
+  }
+
   blank = @lettering.without(@lettering)
   var passes = List<Pass>(), left = @lettering
   var survey = Survey.new(left, blank), flaws = survey.flaws(left, tolerance, pixel_size)
   for diameter in broadest_first(rack) {
+    invariant left.width == @lettering.width and left.height == @lettering.height
+    invariant flaws.width == @lettering.width and flaws.height == @lettering.height
+    invariant survey.is_of(left)
+      and every pass in passes { pass.is_safe_on(@lettering, pixel_size) }
+    invariant every x: Int {
+      every y: Int {
+        times_cleared(passes, x, y) + Int(left.pixel(x, y)) == Int(@lettering.pixel(x, y))
+      }
+    }
+
     if flaws == blank { break }
     cut = @cut_near(flaws, diameter, pixel_size)
     if cut.centres == blank { continue }
@@ -51,6 +86,18 @@ fn broadest_first(rack: [Int]) -> List<Int> {
 // Cuts from just the safe centres that cover a pixel of `flaws`. The others are those that would
 // still be safe if the flaws had to stay.
 fn Plate.cut_near(self, flaws: Bitmap, diameter: Length, pixel_size: Length) -> Cut {
-  others = Plate.new(@lettering.without(flaws)).cut(diameter, pixel_size).centres
+  proved require flaws.width == @lettering.width and flaws.height == @lettering.height
+  claim result.is_swept_from_centres(@lettering, diameter, pixel_size)
+  claim every u: Int {
+    every v: Int {
+      result.centres.pixel(u, v)
+        == (is_safe(@lettering, diameter, pixel_size, u, v)
+          and is_covered(flaws, diameter, pixel_size, u, v))
+    }
+  }
+
+  rest = Plate.new(@lettering.without(flaws))
+  others = rest.cut(diameter, pixel_size).centres
+  proof is_unsafe_near_flaws(@lettering, flaws, rest.lettering, diameter, pixel_size)
   @cut_skipping(diameter, pixel_size, others)
 }

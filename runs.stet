@@ -1,19 +1,35 @@
 // A bitmap as a list of its runs, in reading order: by row, and then by column.
 
-import ./band { Band }
-import ./bitmap { Bitmap, Side }
+import ./band { Band, are_sized }
+import ./bitmap { Bitmap, Side, band_has_rows }
 import ./bits { fill_bits, find_bit, words_for }
 
 // The pixels `from..to` of row y.
 internal data Run { y: Side, from: Side, to: Side } where from < to
 
+// The runs are in reading order, with a gap between any two, and are within a bitmap of this size.
+internal spec fn are_laid_out(runs: [Run], width: Int, height: Int) -> Bool {
+  every j in 0..runs.size {
+    runs[j].y < height and runs[j].to <= width and every i in 0..j {
+      runs[i].y < runs[j].y or runs[i].y == runs[j].y and runs[i].to < runs[j].from
+    }
+  }
+}
+
 internal fn runs_of(bitmap: Bitmap) -> List<Run> {
+  claim are_laid_out(result, bitmap.width, bitmap.height)
+
   var runs = List<Run>()
   for band in 0..bitmap.band_count() {
+    invariant are_laid_out(runs, bitmap.width, min(bitmap.top(band), bitmap.height))
+
+    proof band_has_rows(bitmap, band)
     if bitmap.band(band) is :blank { continue }
     (top, bottom) = bitmap.rows_of(band)
     words = bitmap.band(band).words(bitmap.width, bottom - top)
     for y in top..bottom {
+      invariant are_laid_out(runs, bitmap.width, y)
+
       add_row(words, (y - top) * bitmap.width, bitmap.width, y, edit runs)
     }
   }
@@ -23,9 +39,16 @@ internal fn runs_of(bitmap: Bitmap) -> List<Run> {
 
 // Adds the runs of a row that begins at bit `start`.
 inline fn add_row(words: [u64], start: Int, width: Side, y: Side, edit runs: List<Run>) {
+  proved require 0 <= start and start + width <= 64 * words.size and are_laid_out(runs, width, y)
+  claim are_laid_out(runs, width, y + 1)
+
   end = start + width
   var from = find_bit(words, true, start, end)
   while from < end {
+    invariant start <= from <= end and are_laid_out(runs, width, y + 1)
+    invariant from == end or every i in 0..runs.size { runs[i].y < y or runs[i].to < from - start }
+    decreases end - from
+
     to = find_bit(words, false, from + 1, end)
     runs.push(Run { y, from: from - start, to: to - start })
     from = find_bit(words, true, to, end)
@@ -34,11 +57,21 @@ inline fn add_row(words: [u64], start: Int, width: Side, y: Side, edit runs: Lis
 
 // Returns a bitmap with just the chosen ones of its runs.
 internal fn drawn(runs: [Run], is_chosen: [Bool], bitmap: Bitmap) -> Bitmap {
+  proved require are_laid_out(runs, bitmap.width, bitmap.height) and is_chosen.size == runs.size
+  claim result.width == bitmap.width and result.height == bitmap.height
+
   var bands = List<Band>(), next = 0
   for band in 0..bitmap.band_count() {
+    invariant bands.size == band and every i in 0..band { bitmap.fits(i, bands[i]) }
+    invariant 0 <= next <= runs.size and (next == runs.size or runs[next].y >= bitmap.top(band))
+
+    proof band_has_rows(bitmap, band)
     (top, bottom) = bitmap.rows_of(band)
     var words = List.filled(words_for((bottom - top) * bitmap.width), u64(0))
     while next < runs.size and runs[next].y < bottom {
+      invariant 0 <= next <= runs.size and (next == runs.size or runs[next].y >= top)
+      invariant are_sized(words, (bottom - top) * bitmap.width)
+
       start = (runs[next].y - top) * bitmap.width
       if is_chosen[next] {
         fill_bits(edit words, start + runs[next].from, start + runs[next].to, true)

@@ -2,22 +2,14 @@
 
 part of cutter
 
-spec fn Cut.is_of(
-  self,
-  lettering: Bitmap,
-  diameter: Int,
-  pixel_size: Int,
-  skipped: Bitmap?,
-) -> Bool {
+spec fn Cut.is_swept_from_centres(self, lettering: Bitmap, diameter: Int, pixel_size: Int) -> Bool {
   @centres.width == lettering.width
     and @centres.height == lettering.height
     and @swept.width == lettering.width
     and @swept.height == lettering.height
     and every x: Int {
       every y: Int {
-        @centres.pixel(x, y)
-            == (is_safe(lettering, diameter, pixel_size, x, y) and not is_skipped(skipped, x, y))
-          and @swept.pixel(x, y) == is_covered(@centres, diameter, pixel_size, x, y)
+        @swept.pixel(x, y) == is_covered(@centres, diameter, pixel_size, x, y)
           and (lettering.pixel(x, y) or not @swept.pixel(x, y))
           and @missed.pixel(x, y) == (lettering.pixel(x, y) and not @swept.pixel(x, y))
       }
@@ -173,6 +165,39 @@ proof fn is_covered_if_swept(
     every u in 0..centres.width {
       if job.is_centre(u, v) and apart(u, v, x, y) <= job.reach {
         is_covered(centres, diameter, pixel_size, x, y)
+      }
+    }
+  }
+}
+
+// A safe centre stops being safe, if the flaws have to stay, just when it covers one of their
+// pixels.
+proof fn is_unsafe_near_flaws(
+  lettering: Bitmap,
+  flaws: Bitmap,
+  rest: Bitmap,
+  diameter: Int,
+  pixel_size: Int,
+) {
+  require every x: Int {
+    every y: Int {
+      rest.pixel(x, y) == (lettering.pixel(x, y) and not flaws.pixel(x, y))
+    }
+  }
+
+  claim every u: Int {
+    every v: Int {
+      if is_safe(lettering, diameter, pixel_size, u, v) {
+        is_safe(rest, diameter, pixel_size, u, v) != is_covered(flaws, diameter, pixel_size, u, v)
+      }
+    }
+  } by {
+    unfold is_safe(lettering, diameter, pixel_size, u, v)
+    unfold is_safe(rest, diameter, pixel_size, u, v)
+    unfold is_covered(flaws, diameter, pixel_size, u, v)
+    prove every x: Int {
+      every y: Int {
+        covers(diameter, pixel_size, u, v, x, y) == covers(diameter, pixel_size, x, y, u, v)
       }
     }
   }
