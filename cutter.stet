@@ -212,7 +212,12 @@ fn squared_reach(diameter: Length, pixel_size: Length) -> i128 {
 
 // Lists what's missed as patches: the lost ones, and then the others, deepest first. Ties go by
 // worst spot, in reading order.
-pub fn Cut.patches(self) -> List<Patch> { Survey.new(@missed, @swept).worst_first() }
+pub fn Cut.patches(self) -> List<Patch> {
+  claim never panics
+  claim terminates
+
+  Survey.new(@missed, @swept).worst_first()
+}
 
 // Draws the cut with a line for each row: '#' is cut, 'x' is missed, and '.' is meant to stay.
 pub fn Cut.picture(self) -> Text {

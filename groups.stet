@@ -13,7 +13,7 @@ internal spec fn touch(a: Run, b: Run) -> Bool {
 }
 
 // Whether a chain of at most this many touches leads from run `first` to run i.
-spec fn has_chain(runs: [Run], first: Int, i: Int, steps: Int) -> Bool {
+internal spec fn has_chain(runs: [Run], first: Int, i: Int, steps: Int) -> Bool {
   opaque
 
   decreases steps
@@ -24,7 +24,7 @@ spec fn has_chain(runs: [Run], first: Int, i: Int, steps: Int) -> Bool {
     }
 }
 
-spec fn are_joined(runs: [Run], first: Int, i: Int, most: Int) -> Bool {
+internal spec fn are_joined(runs: [Run], first: Int, i: Int, most: Int) -> Bool {
   any steps in 0..most + 1 { has_chain(runs, first, i, steps) }
 }
 

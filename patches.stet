@@ -3,9 +3,11 @@
 import parallel
 import ./bitmap { Bitmap }
 import ./cutter { Length }
-import ./depths { Depth, depths_of }
-import ./groups { Groups }
-import ./runs { Run, are_laid_out, drawn, runs_of }
+import ./depths { Depth, depths_of, endless, is_distance }
+import ./groups { Groups, are_firsts, are_joined, are_joined_up, has_chain, is_closed, touch }
+import ./runs { Run, are_laid_out, drawn, have_pixels, is_drawn, is_listed, runs_of }
+
+part proofs/patches
 
 // A pixel's place. (0, 0) is at the top left.
 pub data Spot { x: Int, y: Int }
@@ -37,36 +39,142 @@ pub fn Patch.is_flaw(self, tolerance: Tolerance, pixel_size: Length) -> Bool {
   squared_depth > i128(tolerance) * i128(tolerance) / (i128(pixel_size) * i128(pixel_size))
 }
 
-// The patches of what's left, in the order of their first pixels. Run i is in `patches[labels[i]]`.
-internal type Survey { runs: List<Run>, labels: List<Int>, patches: List<Patch> }
+// The patches of what's left, in the order of their first pixels. Each is one group of runs.
+internal type Survey { runs: List<Run>, groups: Groups, patches: List<Patch> }
 
-internal spec fn Survey.is_of(self, left: Bitmap) -> Bool {
+// Which patch a pixel lies in, or -1 if it's in none.
+internal spec fn Survey.label_at(self, x: Int, y: Int) -> Int {
+  opaque
+
+  i = @runs.find_where(run => run.has(x, y)) else return -1
+  @groups.labels.get(i) else -1
+}
+
+// Each pixel that's left lies in one patch, with all that touch it, and each patch is joined up.
+internal spec fn Survey.divides(self, left: Bitmap) -> Bool {
+  opaque
+
+  claim if result {
+    are_laid_out(@runs, left.width, left.height) and @is_labelled()
+  }
+
   are_laid_out(@runs, left.width, left.height)
-    and @labels.size == @runs.size
-    and every i in 0..@labels.size { 0 <= @labels[i] < @patches.size }
+    and have_pixels(@runs, left, left.height)
+    and @is_labelled()
+    and are_firsts(@groups.firsts, @groups.labels)
+    and is_closed(@runs, @groups.labels, [])
+    and are_joined_up(@runs, @groups.firsts, @groups.labels, @runs.size)
+}
+
+spec fn Survey.is_labelled(self) -> Bool {
+  @groups.labels.size == @runs.size
+    and @groups.firsts.size == @patches.size
+    and every i in 0..@runs.size { 0 <= @groups.labels[i] < @patches.size }
+}
+
+spec fn touches(cut: Bitmap, x: Int, y: Int) -> Bool {
+  opaque
+
+  any u: Int {
+    any v: Int { cut.pixel(u, v) and -1 <= x - u <= 1 and -1 <= y - v <= 1 }
+  }
+}
+
+// The patch is lost just when none of the pixels with this label touches the cut. Otherwise its
+// depth is the greatest of their distances, and its worst spot is the first that has it.
+spec fn Survey.has_depth(self, label: Int, patch: Patch, cut: Bitmap) -> Bool {
+  opaque
+
+  worst = patch.worst_spot
+  depth = patch.squared_depth else return every x: Int {
+    every y: Int { @label_at(x, y) != label or not touches(cut, x, y) }
+  }
+
+  (any x: Int {
+    any y: Int { @label_at(x, y) == label and touches(cut, x, y) }
+  })
+    and @label_at(worst.x, worst.y) == label
+    and is_distance(cut, worst.x, worst.y, depth)
+    and every x: Int {
+      every y: Int {
+        @label_at(x, y) != label or any squared: Int {
+          is_distance(cut, x, y, squared)
+            and squared + Int(y < worst.y or y == worst.y and x < worst.x) <= depth
+        }
+      }
+    }
+}
+
+internal spec fn Survey.is_of(self, left: Bitmap, cut: Bitmap) -> Bool {
+  @divides(left) and every g in 0..@patches.size { @has_depth(g, @patches[g], cut) }
 }
 
 internal fn Survey.new(left: Bitmap, cut: Bitmap) -> Survey {
   proved require cut.width == left.width and cut.height == left.height
-  claim result.is_of(left)
+  claim result.is_of(left, cut)
 
   runs = runs_of(left)
   (groups, depths) = parallel.both_complete(() => Groups.new(runs), () => depths_of(runs, cut))
-  Groups { labels, firsts } = take groups
+  prove every i in 0..runs.size {
+    depths[i].most >= 0 and runs[i].from <= depths[i].x < runs[i].to
+  } by {
+    is_least_if_touching(depths[i], runs[i], cut)
+    unfold depths[i].is_of(runs[i], cut)
+  }
+
+  patches = sum_up(runs, groups, depths)
+  survey = Survey { runs, groups, patches }
+  prove survey.divides(left)
+  prove every g in 0..survey.patches.size { survey.has_depth(g, survey.patches[g], cut) } by {
+    survey.has_depth_of_runs(left, cut, depths, g)
+  }
+
+  survey
+}
+
+// Returns a patch for each group.
+fn sum_up(runs: [Run], groups: Groups, depths: [Depth]) -> List<Patch> {
+  proved require are_laid_out(runs, 1 << 31, 1 << 31) and depths.size == runs.size
+  proved require every i in 0..runs.size {
+    depths[i].most >= 0 and runs[i].from <= depths[i].x < runs[i].to
+  }
+
+  proved require groups.labels.size == runs.size and are_firsts(groups.firsts, groups.labels)
+  proved require every i in 0..runs.size { 0 <= groups.labels[i] < groups.firsts.size }
+  claim result.size == groups.firsts.size
+  claim every g in 0..result.size {
+    result[g].is_lost() == not is_near_cut(groups.labels, depths, g, runs.size)
+      and result[g].is_deepest(runs, groups.labels, depths, g, runs.size)
+  }
 
   // Two pixels touch just when their squared distance is at most 2.
+  (labels, firsts) = (groups.labels[..], groups.firsts[..])
   var touches_cut = List.filled(firsts.size, false)
   for i, depth in depths {
+    invariant touches_cut.size == firsts.size
+    invariant every g in 0..firsts.size { touches_cut[g] == is_near_cut(labels, depths, g, i) }
+
     if depth.least <= 2 { touches_cut[labels[i]] = true }
   }
 
   var patches = List.filled_by(firsts.size, g => Patch.begun_at(runs[firsts[g]], touches_cut[g]))
-  for i, run in runs { patches[labels[i]].add(run, depths[i]) }
+  for i, run in runs {
+    invariant patches.size == firsts.size and every g in 0..firsts.size {
+      patches[g].is_lost() != touches_cut[g] and patches[g].is_deepest(runs, labels, depths, g, i)
+    }
 
-  Survey { runs, labels, patches }
+    invariant every g in 0..firsts.size {
+      0 <= patches[g].count <= if i == 0 { 0 } else { runs[i - 1].y * (1 << 31) + runs[i - 1].to }
+    }
+
+    patches[labels[i]].add(run, depths[i])
+  }
+
+  patches
 }
 
-// Returns a patch that's ready for its runs, of which this is the first.
+// Returns a patch that's ready for its runs, of which this is the first. Any of them is deeper
+// than -1.
 inline fn Patch.begun_at(run: Run, touches_cut: Bool) -> Patch {
   first = Spot { x: run.from, y: run.y }
   Patch {
@@ -74,7 +182,7 @@ inline fn Patch.begun_at(run: Run, touches_cut: Bool) -> Patch {
     top_left: first,
     bottom_right: first,
     worst_spot: first,
-    squared_depth: if touches_cut { 0 } else { none },
+    squared_depth: if touches_cut { -1 } else { none },
   }
 }
 
@@ -88,13 +196,31 @@ inline fn Patch.add(edit self, run: Run, depth: Depth) {
   }
 }
 
+// Whether a pixel lies in a flaw.
+internal spec fn Survey.is_flawed(
+  self,
+  x: Int,
+  y: Int,
+  tolerance: Tolerance,
+  pixel_size: Length,
+) -> Bool {
+  0 <= @label_at(x, y) < @patches.size and @patches[@label_at(x, y)].is_flaw(tolerance, pixel_size)
+}
+
 // Returns the pixels of the patches that are flaws. `left` is what was surveyed.
 internal fn Survey.flaws(self, left: Bitmap, tolerance: Tolerance, pixel_size: Length) -> Bitmap {
-  proved require @is_of(left)
+  proved require @divides(left)
   claim result.width == left.width and result.height == left.height
+  claim every x: Int {
+    every y: Int {
+      result.pixel(x, y) == @is_flawed(x, y, tolerance, pixel_size)
+    }
+  } by {
+    @labels_pixels(left)
+  }
 
   are_flaws = @patches.map(patch => patch.is_flaw(tolerance, pixel_size))
-  drawn(@runs, @labels.map(label => are_flaws[label]), left)
+  drawn(@runs, @groups.labels.map(label => are_flaws[label]), left)
 }
 
 internal fn Survey.worst_first(take self) -> List<Patch> {

@@ -37,6 +37,8 @@ pub spec fn times_cleared(passes: [Pass], x: Int, y: Int) -> Int {
 // unit, as they are for `cut`.
 pub fn Plate.plan(self, rack: [Int], tolerance: Tolerance, pixel_size: Length = 1) -> Plan {
   require rack.all(diameter => diameter > 0)
+  claim never panics except ["deep recursion"]
+  claim terminates
 
   // No pass touches what has to stay, and each clears only what it covers from its visits.
   claim every pass in result.passes { pass.is_safe_on(@lettering, pixel_size) }
@@ -55,7 +57,7 @@ pub fn Plate.plan(self, rack: [Int], tolerance: Tolerance, pixel_size: Length = 
   for diameter in broadest_first(rack) {
     invariant left.width == @lettering.width and left.height == @lettering.height
     invariant flaws.width == @lettering.width and flaws.height == @lettering.height
-    invariant survey.is_of(left)
+    invariant survey.divides(left)
       and every pass in passes { pass.is_safe_on(@lettering, pixel_size) }
     invariant every x: Int {
       every y: Int {
