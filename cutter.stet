@@ -13,7 +13,7 @@ import ./bitmap
 import ./covers { Job, can_skip, is_skipped }
 import ./distances { Distances }
 import ./nearest { apart, distance_at, distance_is_least, nearest_pixel, none_is_nearer }
-import ./patches { Survey }
+import ./patches { Stage, Survey, flaws_only_shrink }
 import ./sweep
 
 part plans, proofs/cutter
@@ -215,6 +215,7 @@ fn squared_reach(diameter: Length, pixel_size: Length) -> i128 {
 pub fn Cut.patches(self) -> List<Patch> {
   claim never panics
   claim terminates
+  claim any survey: Survey { survey.is_of(@missed, @swept) and survey.has_patches(result) }
 
   Survey.new(@missed, @swept).worst_first()
 }

@@ -7,7 +7,7 @@ import ./depths { Depth, depths_of, endless, is_distance }
 import ./groups { Groups, are_firsts, are_joined, are_joined_up, has_chain, is_closed, touch }
 import ./runs { Run, are_laid_out, drawn, have_pixels, is_drawn, is_listed, runs_of }
 
-part proofs/patches
+part proofs/patches, proofs/flaws
 
 // A pixel's place. (0, 0) is at the top left.
 pub data Spot { x: Int, y: Int }
@@ -223,7 +223,13 @@ internal fn Survey.flaws(self, left: Bitmap, tolerance: Tolerance, pixel_size: L
   drawn(@runs, @groups.labels.map(label => are_flaws[label]), left)
 }
 
+internal spec fn Survey.has_patches(self, patches: [Patch]) -> Bool {
+  is_permutation(patches, @patches)
+}
+
 internal fn Survey.worst_first(take self) -> List<Patch> {
+  claim @has_patches(result)
+
   var patches = take @patches
   patches.sort_with(is_worse)
   patches

@@ -32,6 +32,32 @@ pub spec fn times_cleared(passes: [Pass], x: Int, y: Int) -> Int {
   passes.count(pass => pass.clears.pixel(x, y))
 }
 
+// Whether a cutter covers (x, y) from any safe centre.
+pub spec fn can_reach(lettering: Bitmap, diameter: Int, pixel_size: Int, x: Int, y: Int) -> Bool {
+  opaque
+
+  any u: Int {
+    any v: Int {
+      is_safe(lettering, diameter, pixel_size, u, v) and covers(diameter, pixel_size, u, v, x, y)
+    }
+  }
+}
+
+pub spec fn is_out_of_reach(
+  pixels: Bitmap,
+  lettering: Bitmap,
+  diameter: Int,
+  pixel_size: Int,
+) -> Bool {
+  opaque
+
+  every x: Int {
+    every y: Int {
+      not (pixels.pixel(x, y) and can_reach(lettering, diameter, pixel_size, x, y))
+    }
+  }
+}
+
 // Tries each diameter in the rack once, broadest first, and sends the cutter only to the flaws that
 // the broader ones left. A cutter that can't reach a flaw gets no pass. All the lengths are in one
 // unit, as they are for `cut`.
@@ -51,35 +77,77 @@ pub fn Plate.plan(self, rack: [Int], tolerance: Tolerance, pixel_size: Length = 
     }
   }
 
+  // No cutter in the rack could safely reach a pixel of a flaw that's left.
+  claim every diameter in rack {
+    is_out_of_reach(result.flaws, @lettering, diameter, pixel_size)
+  }
+
+  // The patches and the flaws are those of what's left.
+  claim any survey: Survey {
+    survey.is_of(result.left, result.cut) and survey.has_patches(result.patches) and every x: Int {
+      every y: Int {
+        result.flaws.pixel(x, y) == survey.is_flawed(x, y, tolerance, pixel_size)
+      }
+    }
+  }
+
+  claim result.is_good_enough == every y in 0..@lettering.height {
+    every x in 0..@lettering.width { not result.flaws.pixel(x, y) }
+  }
+
   blank = @lettering.without(@lettering)
-  var passes = List<Pass>(), left = @lettering
-  var survey = Survey.new(left, blank), flaws = survey.flaws(left, tolerance, pixel_size)
-  for diameter in broadest_first(rack) {
+  diameters = broadest_first(rack)
+  var passes = List<Pass>(), cut = blank, left = @lettering
+  var survey = Survey.new(left, cut), flaws = survey.flaws(left, tolerance, pixel_size)
+  for i, diameter in diameters {
     invariant left.width == @lettering.width and left.height == @lettering.height
     invariant flaws.width == @lettering.width and flaws.height == @lettering.height
-    invariant survey.divides(left)
+    invariant survey.is_of(left, cut)
       and every pass in passes { pass.is_safe_on(@lettering, pixel_size) }
+    invariant every j in 0..i { is_out_of_reach(flaws, @lettering, diameters[j], pixel_size) }
     invariant every x: Int {
       every y: Int {
         times_cleared(passes, x, y) + Int(left.pixel(x, y)) == Int(@lettering.pixel(x, y))
+          and cut.pixel(x, y) == (@lettering.pixel(x, y) and not left.pixel(x, y))
+          and flaws.pixel(x, y) == survey.is_flawed(x, y, tolerance, pixel_size)
       }
     }
 
-    if flaws == blank { break }
-    cut = @cut_near(flaws, diameter, pixel_size)
-    if cut.centres == blank { continue }
+    if flaws == blank {
+      prove every each in rack { is_out_of_reach(flaws, @lettering, each, pixel_size) } by {
+        unfold is_out_of_reach(flaws, @lettering, each, pixel_size)
+      }
 
-    passes.push(Pass { diameter, visits: cut.centres, clears: left.without(cut.missed) })
-    left = left.without(cut.swept)
-    survey = Survey.new(left, @lettering.without(left))
+      break
+    }
+
+    turn = @cut_near(flaws, diameter, pixel_size)
+    proof sweeps_flaws_in_reach(@lettering, flaws, turn, diameter, pixel_size)
+    if turn.centres == blank {
+      prove is_out_of_reach(flaws, @lettering, diameter, pixel_size)
+      continue
+    }
+
+    spec before = Stage { survey, left, cut }
+    spec old_flaws = flaws
+    passes.push(Pass { diameter, visits: turn.centres, clears: left.without(turn.missed) })
+    left = left.without(turn.swept)
+    cut = @lettering.without(left)
+    survey = Survey.new(left, cut)
     flaws = survey.flaws(left, tolerance, pixel_size)
+
+    // The cutters that have had their turn needn't come back.
+    proof flaws_only_shrink(before, Stage { survey, left, cut }, tolerance, pixel_size)
+    proof stay_out_of_reach(old_flaws, flaws, @lettering, diameters, i, pixel_size)
   }
 
-  (cut, is_good_enough) = (@lettering.without(left), flaws == blank)
+  is_good_enough = flaws == blank
   Plan { passes, cut, left, patches: survey.worst_first(), flaws, is_good_enough }
 }
 
 fn broadest_first(rack: [Int]) -> List<Int> {
+  claim every diameter: Int { result.has(diameter) == rack.has(diameter) }
+
   var diameters = rack.sorted()
   diameters.dedup()
   diameters.reversed()

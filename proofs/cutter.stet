@@ -202,3 +202,69 @@ proof fn is_unsafe_near_flaws(
     }
   }
 }
+
+// A cutter that goes to each safe centre near the flaws sweeps all of them that it can reach.
+proof fn sweeps_flaws_in_reach(
+  lettering: Bitmap,
+  flaws: Bitmap,
+  cut: Cut,
+  diameter: Int,
+  pixel_size: Int,
+) {
+  require cut.is_swept_from_centres(lettering, diameter, pixel_size)
+  require every u: Int {
+    every v: Int {
+      cut.centres.pixel(u, v)
+        == (is_safe(lettering, diameter, pixel_size, u, v)
+          and is_covered(flaws, diameter, pixel_size, u, v))
+    }
+  }
+
+  claim every x: Int {
+    every y: Int {
+      if flaws.pixel(x, y) and can_reach(lettering, diameter, pixel_size, x, y) {
+        cut.swept.pixel(x, y) and any u: Int {
+          any v: Int { cut.centres.pixel(u, v) }
+        }
+      }
+    }
+  } by {
+    unfold can_reach(lettering, diameter, pixel_size, x, y)
+    unfold is_covered(cut.centres, diameter, pixel_size, x, y)
+    prove every u: Int {
+      every v: Int {
+        if covers(diameter, pixel_size, u, v, x, y) {
+          is_covered(flaws, diameter, pixel_size, u, v)
+        }
+      }
+    } by {
+      prove covers(diameter, pixel_size, x, y, u, v)
+    }
+  }
+}
+
+// What's left of the flaws after turn i is out of that cutter's reach, and still out of the
+// others'.
+proof fn stay_out_of_reach(
+  before: Bitmap,
+  after: Bitmap,
+  lettering: Bitmap,
+  diameters: [Int],
+  i: Int,
+  pixel_size: Int,
+) {
+  require 0 <= i < diameters.size
+  require every j in 0..i { is_out_of_reach(before, lettering, diameters[j], pixel_size) }
+  require every x: Int {
+    every y: Int {
+      if after.pixel(x, y) {
+        before.pixel(x, y) and not can_reach(lettering, diameters[i], pixel_size, x, y)
+      }
+    }
+  }
+
+  claim every j in 0..i + 1 { is_out_of_reach(after, lettering, diameters[j], pixel_size) } by {
+    unfold is_out_of_reach(before, lettering, diameters[j], pixel_size)
+    unfold is_out_of_reach(after, lettering, diameters[j], pixel_size)
+  }
+}
