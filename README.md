@@ -146,9 +146,17 @@ Proved, for every bitmap and cutter:
 - `parse` accepts just the pictures within those limits whose rows are of one length, and all `#`
   and `.`.
 - Two bitmaps are `==` just when they have the same size and pixels.
-- Measuring a plate and trying a cutter always end. No sum overflows and no index is out of range,
-  there or in any other call but `filled_by` and `each_run`, which run your code. About 120 of those
-  are still tested at run time as well.
+- Each pixel that a cut misses or a plan leaves lies in exactly one patch, with all that touch it,
+  and each patch is joined up.
+- A patch is lost just when it touches no cut pixel. Any other has the squared depth and the worst
+  spot that a brute-force search gives. `is_flaw` compares that with no rounding.
+- A pass visits only safe centres, and clears only pixels that it covers from them. Each lettering
+  pixel is cleared by exactly one pass or is left, and no other pixel is either.
+- A plan's `flaws` are the pixels of the flaws that it leaves, and it's good enough just when there
+  are none. No cutter in the rack could safely reach any of them.
+- Measuring a plate, trying a cutter, listing patches and planning always end. No sum overflows and
+  no index is out of range, there or in any other call but `filled_by` and `each_run`, which run your
+  code. About 150 of those are still tested at run time as well.
 
 Where the proofs stop:
 - They speak of the pixels that `has` reports. They suppose that memory and the stack don't run out,
@@ -161,13 +169,18 @@ Where the proofs stop:
 Only tested:
 - What `each_run`, `count` and `picture` give, and the reason that `parse` gives for a refusal. That
   a picture is valid text is checked on every call.
+- A patch's count and box, a lost one's worst spot, and the order of the patches.
+- That a plan's passes are just those that the rules give: broadest first, with no visit that isn't
+  needed, and none left out.
 - Linear time. tiles.tests counts the parabolas that tiles try, and test/linear_time.stet compares
-  the time for a pixel as plates get wider and taller, and as cutters get broader.
+  the time for a pixel as plates get wider and taller, and as cutters get broader. It does the same
+  for plans, and for their tolerance.
 
 The tests also compare the distances and cuts with a brute-force search, and with stamping the
 cutter's disc on every pixel. They try every 4 by 3 bitmap, and generated larger ones. Whole signs of
-ten million pixels are compared with a plain transform.
+ten million pixels are compared with a plain transform. Patches and plans are compared with a
+plain version too, on the smaller bitmaps, and are checked against their rules at ten million pixels.
 
-The main claims are in cutter.stet. nearest.stet and covers.stet define the terms in which the two
+The main claims are in cutter.stet and plans.stet. nearest.stet and covers.stet define the terms in which the two
 transforms are proved, and most of the other lemmas are in proofs/. A `ProofOnly` parameter tells a
 proof which part of the lettering a function is working on, and costs nothing at run time.
