@@ -57,7 +57,7 @@ internal fn depths_of(runs: [Run], cut: Bitmap) -> List<Depth> {
   var pieces = List<Piece>(), row = List.filled(cut.width, 0), depths = List<Depth>()
   depths.reserve(runs.size)
   for i, run in runs {
-    invariant depths.size == i and every j in 0..i { depths[j].is_of(runs[j], cut) }
+    // `row` and the columns are still those of the last run, so only a new row needs measuring.
     invariant row.size == cut.width and (i == 0 or are_distances(cut, runs[i - 1].y, row))
     invariant are_columns(cut, if i == 0 { 0 } else { Int(runs[i - 1].y) }, columns)
 
@@ -83,7 +83,6 @@ inline fn Column.move_to(edit self, cut: Bitmap, x: Int, y: Int) {
   claim @is_of(cut, x, y) and y <= @below
 
   while @below < y {
-    invariant @is_of(cut, x, y)
     decreases y - @below
 
     @above = @below
@@ -128,7 +127,6 @@ fn stack_row(cut: Bitmap, y: Int, edit columns: [Column], edit pieces: List<Piec
 
   pieces.clear()
   for x in 0..columns.size {
-    invariant are_columns(cut, y, columns) and is_envelope(pieces, x, cut.width)
     invariant has_columns(cut, y, pieces, x)
 
     spec before = pieces
@@ -136,8 +134,6 @@ fn stack_row(cut: Bitmap, y: Int, edit columns: [Column], edit pieces: List<Piec
     if columns[x].gap(y, cut.height) is some(gap) {
       stack(x, gap, cut.width, edit pieces)
       proof adds_column(cut, y, before, pieces, x, gap)
-    } else {
-      proof skips_column(cut, y, pieces, x)
     }
   }
 }
@@ -152,7 +148,6 @@ inline fn stack(site: Offset, gap: Offset, width: Side, edit pieces: List<Piece>
 
   piece = Piece { site, gap, from: 0 }
   while pieces.last() is some(top) and piece.at(top.from) < top.at(top.from) {
-    invariant is_envelope(pieces, site, width)
     invariant every x in 0..width {
       min(lowest(pieces, x), height(site, gap, x))
         == min(lowest(old pieces, x), height(site, gap, x))
@@ -175,11 +170,8 @@ inline fn Piece.last_as_low_as(self, later: Piece) -> Int {
   claim @from <= result < 1 << 62
   claim every x: Int {
     (height(later.site, later.gap, x) < height(@site, @gap, x)) == (x > result)
-  } by {
-    parabolas_cross(@site, @gap, later.site, later.gap, x)
   }
 
-  proof parabolas_cross(@site, @gap, later.site, later.gap, @from)
   (later.at(0) - @at(0)) / (2 * (later.site - @site))
 }
 
@@ -195,8 +187,6 @@ fn measure_row(pieces: [Piece], edit row: [Int]) {
 
     to = if i + 1 < pieces.size { pieces[i + 1].from } else { row.size }
     for x in piece.from..to {
-      invariant every u in 0..x { row[u] == lowest(pieces, u) }
-
       proof piece_is_lowest(pieces, row.size, i, x)
       row[x] = piece.at(x)
     }
@@ -210,10 +200,6 @@ inline fn depth_in(cut: ProofOnly<Bitmap>, row: [Int], run: Run) -> Depth {
   var depth = Depth { least: row[run.from], most: row[run.from], x: run.from }
   for x in run.from + 1..run.to {
     invariant run.from <= depth.x < x and depth.most == row[depth.x]
-    invariant any u in run.from..x { depth.least == row[u] }
-    invariant every u in run.from..x {
-      depth.least <= row[u] and row[u] + Int(u < depth.x) <= depth.most
-    }
 
     depth.least = min(depth.least, row[x])
     if row[x] > depth.most { (depth.most, depth.x) = (row[x], x) }

@@ -62,7 +62,6 @@ internal fn Groups.new(runs: [Run]) -> Groups {
         and is_closed(runs, labels, waiting)
         and are_joined_up(runs, firsts, labels, done)
       invariant done >= 0 and done + count_unlabelled(labels) + waiting.size == runs.size
-      invariant every j in 0..first { labels[j] < firsts.size - 1 }
       invariant every j in 0..runs.size { Int(j <= first) - 1 <= labels[j] < firsts.size }
       decreases runs.size - done
 
@@ -108,8 +107,6 @@ proof fn neighbours_are_joined(runs: [Run], first: Int, i: Int, most: Int) {
       if touch(runs[i], runs[j]) and has_chain(runs, first, i, steps) {
         has_chain(runs, first, j, steps + 1)
       }
-    } by {
-      unfold has_chain(runs, first, j, steps + 1)
     }
   }
 }
@@ -139,19 +136,13 @@ fn first_neighbours(runs: [Run], step: Int) -> List<Int> {
 
   var firsts = List.filled(runs.size, 0), first = 0
   for i, run in runs {
-    invariant 0 <= first <= runs.size and firsts.size == runs.size
     invariant every j in 0..i {
       is_first_near(runs, firsts[j], runs[j].from, runs[j].y + step)
     }
 
     invariant first == if i == 0 { 0 } else { firsts[i - 1] }
 
-    while first < runs.size and ends_before(runs[first], run.from, run.y + step) {
-      invariant 0 <= first <= runs.size
-        and every j in 0..first { ends_before(runs[j], run.from, run.y + step) }
-
-      first += 1
-    }
+    while first < runs.size and ends_before(runs[first], run.from, run.y + step) { first += 1 }
 
     firsts[i] = first
   }
@@ -206,12 +197,6 @@ inline fn spread(
   claim count_unlabelled(labels) + waiting.size == count_unlabelled(old labels) + (old waiting).size
 
   for next in first..runs.size {
-    invariant has_spread(runs, i, step, next, old labels, labels, waiting)
-      and are_labelled(waiting, labels, labels[i])
-    invariant every j in 0..runs.size { waiting.has(j) or not (old waiting).has(j) }
-    invariant count_unlabelled(labels) + waiting.size
-      == count_unlabelled(old labels) + (old waiting).size
-
     if runs[next].y != runs[i].y + step or runs[next].from > runs[i].to { break }
     if labels[next] == unlabelled {
       labels[next] = labels[i]

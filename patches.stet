@@ -119,12 +119,10 @@ internal fn Survey.new(left: Bitmap, cut: Bitmap) -> Survey {
     depths[i].most >= 0 and runs[i].from <= depths[i].x < runs[i].to
   } by {
     is_least_if_touching(depths[i], runs[i], cut)
-    unfold depths[i].is_of(runs[i], cut)
   }
 
   patches = sum_up(runs, groups, depths)
   survey = Survey { runs, groups, patches }
-  prove survey.divides(left)
   prove every g in 0..survey.patches.size { survey.has_depth(g, survey.patches[g], cut) } by {
     survey.has_depth_of_runs(left, cut, depths, g)
   }
@@ -151,7 +149,6 @@ fn sum_up(runs: [Run], groups: Groups, depths: [Depth]) -> List<Patch> {
   (labels, firsts) = (groups.labels[..], groups.firsts[..])
   var touches_cut = List.filled(firsts.size, false)
   for i, depth in depths {
-    invariant touches_cut.size == firsts.size
     invariant every g in 0..firsts.size { touches_cut[g] == is_near_cut(labels, depths, g, i) }
 
     if depth.least <= 2 { touches_cut[labels[i]] = true }

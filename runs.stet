@@ -1,7 +1,7 @@
 // A bitmap as a list of its runs, in reading order: by row, and then by column.
 
 import ./band { Band, are_sized, packed }
-import ./bitmap { Bitmap, Side, band_has_rows }
+import ./bitmap { Bitmap, Side }
 import ./bits { bit_at, fill_bits, find_bit, words_for }
 
 // The pixels `from..to` of row y.
@@ -38,7 +38,6 @@ internal fn runs_of(bitmap: Bitmap) -> List<Run> {
     invariant are_laid_out(runs, bitmap.width, min(bitmap.top(band), bitmap.height))
     invariant have_pixels(runs, bitmap, bitmap.top(band))
 
-    proof band_has_rows(bitmap, band)
     if bitmap.band(band) is :blank { continue }
     (top, bottom) = bitmap.rows_of(band)
     words = bitmap.band(band).words(bitmap.width, bottom - top)
@@ -113,11 +112,9 @@ internal fn drawn(runs: [Run], is_chosen: [Bool], bitmap: Bitmap) -> Bitmap {
       }
     }
 
-    proof band_has_rows(bitmap, band)
     (top, bottom) = bitmap.rows_of(band)
     var words = List.filled(words_for((bottom - top) * bitmap.width), u64(0))
     while next < runs.size and runs[next].y < bottom {
-      invariant 0 <= next <= runs.size and (next == runs.size or runs[next].y >= top)
       invariant are_sized(words, (bottom - top) * bitmap.width)
         and every i in 0..next { runs[i].y < bottom }
       invariant every y in top..bottom {

@@ -195,11 +195,6 @@ proof fn is_unsafe_near_flaws(
     unfold is_safe(lettering, diameter, pixel_size, u, v)
     unfold is_safe(rest, diameter, pixel_size, u, v)
     unfold is_covered(flaws, diameter, pixel_size, u, v)
-    prove every x: Int {
-      every y: Int {
-        covers(diameter, pixel_size, u, v, x, y) == covers(diameter, pixel_size, x, y, u, v)
-      }
-    }
   }
 }
 
@@ -229,16 +224,12 @@ proof fn sweeps_flaws_in_reach(
       }
     }
   } by {
-    unfold can_reach(lettering, diameter, pixel_size, x, y)
-    unfold is_covered(cut.centres, diameter, pixel_size, x, y)
     prove every u: Int {
       every v: Int {
         if covers(diameter, pixel_size, u, v, x, y) {
           is_covered(flaws, diameter, pixel_size, u, v)
         }
       }
-    } by {
-      prove covers(diameter, pixel_size, x, y, u, v)
     }
   }
 }
@@ -263,8 +254,5 @@ proof fn stay_out_of_reach(
     }
   }
 
-  claim every j in 0..i + 1 { is_out_of_reach(after, lettering, diameters[j], pixel_size) } by {
-    unfold is_out_of_reach(before, lettering, diameters[j], pixel_size)
-    unfold is_out_of_reach(after, lettering, diameters[j], pixel_size)
-  }
+  claim every j in 0..i + 1 { is_out_of_reach(after, lettering, diameters[j], pixel_size) }
 }

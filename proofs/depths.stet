@@ -63,7 +63,6 @@ proof fn top_is_hidden(pieces: [Piece], site: Int, gap: Int, width: Int) {
   } by {
     unfold lowest(pieces, x)
     parabolas_cross(top.site, top.gap, site, gap, top.from)
-    parabolas_cross(top.site, top.gap, site, gap, x)
   }
 }
 
@@ -72,8 +71,6 @@ proof fn ends_envelope(pieces: [Piece], piece: Piece, width: Int) {
   claim every x in 0..width {
     lowest(if piece.from < width { pieces + [piece] } else { pieces }, x)
       == min(lowest(pieces, x), piece.height(x))
-  } by {
-    unfold lowest(pieces + [piece], x)
   }
 }
 
@@ -122,22 +119,10 @@ proof fn adds_column(cut: Bitmap, y: Int, before: [Piece], after: [Piece], site:
   }
 
   claim every x in 0..cut.width { is_nearest_before(cut, x, y, site + 1, lowest(after, x)) } by {
-    unfold is_nearest_before(cut, x, y, site, lowest(before, x))
-    prove height(site, y - (y - gap), x) == height(site, gap, x)
     prove height(site, y - (y + gap), x) == height(site, gap, x)
     prove every v: Int {
       not cut.pixel(site, v) or height(site, gap, x) <= height(site, y - v, x)
-    } by {
-      unfold height(site, gap, x)
-      unfold height(site, y - v, x)
     }
-  }
-}
-
-proof fn skips_column(cut: Bitmap, y: Int, pieces: [Piece], site: Int) {
-  require has_columns(cut, y, pieces, site), every v: Int { not cut.pixel(site, v) }
-  claim every x in 0..cut.width { is_nearest_before(cut, x, y, site + 1, lowest(pieces, x)) } by {
-    unfold is_nearest_before(cut, x, y, site, lowest(pieces, x))
   }
 }
 
@@ -145,7 +130,6 @@ proof fn lowest_are_distances(cut: Bitmap, y: Int, pieces: [Piece], row: [Int]) 
   require has_columns(cut, y, pieces, cut.width), row.size == cut.width
   require every x in 0..row.size { row[x] == lowest(pieces, x) }
   claim every x in 0..row.size { is_distance(cut, x, y, row[x]) } by {
-    unfold is_nearest_before(cut, x, y, cut.width, row[x])
     prove every u: Int {
       every v: Int { height(u, y - v, x) == (x - u) * (x - u) + (y - v) * (y - v) }
     }

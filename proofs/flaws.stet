@@ -8,12 +8,6 @@ proof fn Survey.joins_neighbours(self, left: Bitmap, x: Int, y: Int, u: Int, v: 
   claim @label_at(x, y) == @label_at(u, v)
 
   @labels_pixels(left)
-  unfold @divides(left)
-  prove every i in 0..@runs.size {
-    every j in 0..@runs.size {
-      if @runs[i].has(x, y) and @runs[j].has(u, v) { i == j or touch(@runs[i], @runs[j]) }
-    }
-  }
 }
 
 // No step within patch g of one survey leads out of patch h of another.
@@ -47,8 +41,6 @@ proof fn stays_along_run(a: Survey, left: Bitmap, b: Survey, h: Int, i: Int, x: 
   if x > a.runs[i].from {
     stays_along_run(a, left, b, h, i, x - 1)
     a.labels_pixels(left)
-    prove a.label_at(x - 1, a.runs[i].y) == a.groups.labels[i] == a.label_at(x, a.runs[i].y)
-    unfold never_leaves(a, a.groups.labels[i], b, h)
   }
 }
 
@@ -61,12 +53,9 @@ proof fn stays_across_touch(a: Survey, left: Bitmap, b: Survey, h: Int, i: Int, 
   (one, other) = (a.runs[i], a.runs[j])
   (x, u) =
     (min(max(one.from, other.from), one.to - 1), min(max(one.from, other.from), other.to - 1))
-  prove a.groups.labels[j] == a.groups.labels[i] by { unfold a.divides(left) }
   stays_along_run(a, left, b, h, i, x)
   stays_along_run(a, left, b, h, j, u)
   a.labels_pixels(left)
-  prove a.label_at(x, one.y) == a.groups.labels[i] == a.label_at(u, other.y)
-  unfold never_leaves(a, a.groups.labels[i], b, h)
 }
 
 proof fn stays_along_chain(
@@ -83,7 +72,6 @@ proof fn stays_along_chain(
   decreases steps
   claim starts_in(a.runs[i], b, h) == starts_in(a.runs[first], b, h)
 
-  unfold has_chain(a.runs, first, i, steps)
   prove every j in 0..a.runs.size {
     if steps > 0 and touch(a.runs[j], a.runs[i]) and has_chain(a.runs, first, j, steps - 1) {
       starts_in(a.runs[i], b, h) == starts_in(a.runs[first], b, h)
@@ -106,7 +94,6 @@ proof fn stays_in_patch(a: Survey, left: Bitmap, g: Int, b: Survey, h: Int) {
   }
 
   first = a.groups.firsts[g]
-  unfold a.divides(left)
   prove every i in 0..a.runs.size {
     every steps in 0..a.runs.size + 1 {
       if a.groups.labels[i] == g and has_chain(a.runs, first, i, steps) {
@@ -126,8 +113,6 @@ proof fn stays_in_patch(a: Survey, left: Bitmap, g: Int, b: Survey, h: Int) {
   } by {
     stays_along_run(a, left, b, h, i, x)
   }
-
-  a.labels_pixels(left)
 }
 
 // A survey, with what was left and what was cut when it was made.
@@ -176,7 +161,6 @@ proof fn lost_patch_is_whole(before: Stage, after: Stage, g: Int, h: Int) {
     after.survey.patches[h].is_lost()
   claim never_leaves(before.survey, g, after.survey, h)
 
-  unfold after.survey.has_depth(h, after.survey.patches[h], after.cut)
   before.survey.labels_pixels(before.left)
   after.survey.labels_pixels(after.left)
   prove every x: Int {
@@ -216,21 +200,14 @@ proof fn patch_gets_no_worse(before: Stage, after: Stage, x: Int, y: Int) {
     worst = after.survey.patches[h].worst_spot
     patches_only_split(before, after, g, h)
     stays_in_patch(after.survey, after.left, h, before.survey, g)
-    prove before.survey.label_at(worst.x, worst.y) == g
     prove every squared: Int {
       not is_distance(before.cut, worst.x, worst.y, squared) or now <= squared
-    } by {
-      unfold is_distance(before.cut, worst.x, worst.y, squared)
-      unfold is_distance(after.cut, worst.x, worst.y, now)
     }
   } else {
     lost_patch_is_whole(before, after, g, h)
     stays_in_patch(before.survey, before.left, g, after.survey, h)
     prove every u: Int {
       every v: Int { touches(after.cut, u, v) or not touches(before.cut, u, v) }
-    } by {
-      unfold touches(before.cut, u, v)
-      unfold touches(after.cut, u, v)
     }
   }
 }
@@ -250,7 +227,6 @@ internal proof fn flaws_only_shrink(
     }
   } by {
     after.survey.labels_pixels(after.left)
-    before.survey.labels_pixels(before.left)
     patch_gets_no_worse(before, after, x, y)
   }
 }

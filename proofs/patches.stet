@@ -38,8 +38,6 @@ proof fn Survey.labels_pixels(self, left: Bitmap) {
   require @divides(left)
   claim every i in 0..@runs.size {
     every x in @runs[i].from..@runs[i].to { @label_at(x, @runs[i].y) == @groups.labels[i] }
-  } by {
-    unfold @label_at(x, @runs[i].y)
   }
 
   claim every x: Int {
@@ -51,22 +49,6 @@ proof fn Survey.labels_pixels(self, left: Bitmap) {
           @label_at(x, y) == -1
         }
     }
-  } by {
-    unfold @label_at(x, y)
-    unfold @divides(left)
-  }
-}
-
-proof fn is_two_if_touching(cut: Bitmap, x: Int, y: Int, squared: Int) {
-  require is_distance(cut, x, y, squared)
-  claim squared >= 0 and touches(cut, x, y) == (squared <= 2)
-
-  unfold is_distance(cut, x, y, squared)
-  unfold touches(cut, x, y)
-  prove every u: Int {
-    every v: Int {
-      (-1 <= x - u <= 1 and -1 <= y - v <= 1) == ((x - u) * (x - u) + (y - v) * (y - v) <= 2)
-    }
   }
 }
 
@@ -75,14 +57,11 @@ proof fn is_least_if_touching(depth: Depth, run: Run, cut: Bitmap) {
   claim (depth.least <= 2) == any x in run.from..run.to { touches(cut, x, run.y) }
   claim depth.most >= 0
 
-  unfold depth.is_of(run, cut)
   prove every x in run.from..run.to {
     every squared: Int {
       not is_distance(cut, x, run.y, squared)
         or squared >= 0 and touches(cut, x, run.y) == (squared <= 2)
     }
-  } by {
-    if is_distance(cut, x, run.y, squared) { is_two_if_touching(cut, x, run.y, squared) }
   }
 }
 
@@ -107,8 +86,6 @@ proof fn Survey.has_depth_of_runs(self, left: Bitmap, cut: Bitmap, depths: [Dept
     prove every i in 0..@runs.size {
       @runs[i].from <= depths[i].x < @runs[i].to
         and is_distance(cut, depths[i].x, @runs[i].y, depths[i].most)
-    } by {
-      unfold depths[i].is_of(@runs[i], cut)
     }
 
     prove every i in 0..@runs.size {
