@@ -1,7 +1,13 @@
 # Notes
 
 ## Open questions
-None.
+- **What's the distance on an open plate where nothing has to stay?** A search finds no pixel, and the
+  ticket doesn't say. For now it's `cutter.endless`, which is 2^32 - 1 and is never a real squared
+  distance. Any cutter is safe on every pixel, and cuts them all.
+- **May an open plate be refused if a pixel is more than 65,535 from all that stays?** With no edge
+  near, a squared distance can outgrow the 32 bits in which `squared_distances` gives it, and rule 1
+  forbids cutting it off. For now `Plate.open` fails with `TooFar` for just such lettering. Lifting
+  that would take a wider type for `squared_distances`.
 
 ## Rules that must always hold
 1. Every squared distance is the one that a brute-force search gives, with no rounding or overflow.
@@ -16,13 +22,20 @@ None.
 8. Each lettering pixel is cleared by exactly one pass, or lies in exactly one patch that's left.
 9. No flaw that a plan leaves has a pixel that any cutter in the rack could safely reach.
 10. A patch's depth is exact on every plate, and is compared with the tolerance with no rounding.
+11. Opening the edge never makes a cutter miss a pixel that it cuts on the closed plate.
 
 ## Settled by the owner
 - A pixel is the point at its middle, and not a whole square.
-- The outside of the bitmap has to stay.
+- The outside of the bitmap has to stay, unless the caller makes the plate open.
 - A pixel that's exactly one radius from the cutter's centre is cut, so a cutter may not graze one
   that has to stay.
 - `squared_distances` gives all the distances at once, without a copy.
+
+## Open plates
+- The outside is air on all four sides. A distance is to the nearest of the bitmap's own pixels that
+  stay, and is still 0 for a place off the bitmap.
+- A cutter's centre has to be on a pixel of the bitmap, but the cutter may hang over by any amount.
+- The air is never cut or missed, so it has no part in a patch's depth, or in whether it's lost.
 
 ## Patches and plans
 - Missed pixels that touch, at a side or a corner, are one patch. One that touches no cut pixel is
