@@ -1,5 +1,6 @@
 import random
 import ./runs { runs_of }
+import ./scan { endless }
 
 fn searched_depth(run: Run, cut: [(Int, Int)]) -> Depth {
   distances = List.filled_by(run.to - run.from, i => {

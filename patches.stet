@@ -3,9 +3,10 @@
 import parallel
 import ./bitmap { Bitmap }
 import ./cutter { Length }
-import ./depths { Depth, depths_of, endless, is_distance }
+import ./depths { Depth, depths_of }
 import ./groups { Groups, are_firsts, are_joined, are_joined_up, has_chain, is_closed, touch }
 import ./runs { Run, are_laid_out, drawn, have_pixels, is_drawn, is_listed, runs_of }
+import ./scan { endless, is_distance }
 
 part proofs/patches, proofs/flaws
 

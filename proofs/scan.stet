@@ -1,22 +1,22 @@
-// Why a row's lower envelope gives the distances that a search of the cut pixels finds.
+// Why a row's lower envelope gives the distances that a search of the targets finds.
 
-part of depths
+part of scan
 
-spec fn Column.is_of(self, cut: Bitmap, x: Int, y: Int) -> Bool {
-  -1 <= @above <= @below <= cut.height
+spec fn Column.is_of(self, targets: Bitmap, x: Int, y: Int) -> Bool {
+  -1 <= @above <= @below <= targets.height
     and @above <= y
-    and (@above == -1 or cut.pixel(x, @above))
-    and (@below == -1 or @below == cut.height or cut.pixel(x, @below))
-    and every v in @above + 1..@below { not cut.pixel(x, v) }
+    and (@above == -1 or targets.pixel(x, @above))
+    and (@below == -1 or @below == targets.height or targets.pixel(x, @below))
+    and every v in @above + 1..@below { not targets.pixel(x, v) }
 }
 
 // No column has gone past row y.
-spec fn are_columns(cut: Bitmap, y: Int, columns: [Column]) -> Bool {
-  columns.size == cut.width and every x in 0..columns.size { columns[x].is_of(cut, x, y) }
+spec fn are_columns(targets: Bitmap, y: Int, columns: [Column]) -> Bool {
+  columns.size == targets.width and every x in 0..columns.size { columns[x].is_of(targets, x, y) }
 }
 
-spec fn are_distances(cut: Bitmap, y: Int, row: [Int]) -> Bool {
-  every x in 0..row.size { is_distance(cut, x, y, row[x]) }
+internal spec fn are_distances(targets: Bitmap, y: Int, row: [Int]) -> Bool {
+  every x in 0..row.size { is_distance(targets, x, y, row[x]) }
 }
 
 spec fn Piece.height(self, x: Int) -> Int { height(@site, @gap, x) }
@@ -94,42 +94,51 @@ proof fn piece_is_lowest(pieces: [Piece], width: Int, i: Int, x: Int) {
   }
 }
 
-// The same as `is_distance`, for the cut pixels in the columns before `end`.
-spec fn is_nearest_before(cut: Bitmap, x: Int, y: Int, end: Int, squared: Int) -> Bool {
+// The same as `is_distance`, for the targets in the columns before `end`.
+spec fn is_nearest_before(targets: Bitmap, x: Int, y: Int, end: Int, squared: Int) -> Bool {
   opaque
 
   (every u in 0..end {
-    every v: Int { not cut.pixel(u, v) or squared <= height(u, y - v, x) }
+    every v: Int { not targets.pixel(u, v) or squared <= height(u, y - v, x) }
   })
     and (squared == endless or any u: Int {
-      any v: Int { cut.pixel(u, v) and squared == height(u, y - v, x) }
+      any v: Int { targets.pixel(u, v) and squared == height(u, y - v, x) }
     })
 }
 
-spec fn has_columns(cut: Bitmap, y: Int, pieces: [Piece], end: Int) -> Bool {
-  every x in 0..cut.width { is_nearest_before(cut, x, y, end, lowest(pieces, x)) }
+spec fn has_columns(targets: Bitmap, y: Int, pieces: [Piece], end: Int) -> Bool {
+  every x in 0..targets.width { is_nearest_before(targets, x, y, end, lowest(pieces, x)) }
 }
 
-proof fn adds_column(cut: Bitmap, y: Int, before: [Piece], after: [Piece], site: Int, gap: Int) {
-  require has_columns(cut, y, before, site), 0 <= gap, 0 <= site < cut.width
-  require cut.pixel(site, y - gap) or cut.pixel(site, y + gap)
-  require every v in y - gap + 1..y + gap { not cut.pixel(site, v) }
-  require every x in 0..cut.width {
+proof fn adds_column(
+  targets: Bitmap,
+  y: Int,
+  before: [Piece],
+  after: [Piece],
+  site: Int,
+  gap: Int,
+) {
+  require has_columns(targets, y, before, site), 0 <= gap, 0 <= site < targets.width
+  require targets.pixel(site, y - gap) or targets.pixel(site, y + gap)
+  require every v in y - gap + 1..y + gap { not targets.pixel(site, v) }
+  require every x in 0..targets.width {
     lowest(after, x) == min(lowest(before, x), height(site, gap, x))
   }
 
-  claim every x in 0..cut.width { is_nearest_before(cut, x, y, site + 1, lowest(after, x)) } by {
+  claim every x in 0..targets.width {
+    is_nearest_before(targets, x, y, site + 1, lowest(after, x))
+  } by {
     prove height(site, y - (y + gap), x) == height(site, gap, x)
     prove every v: Int {
-      not cut.pixel(site, v) or height(site, gap, x) <= height(site, y - v, x)
+      not targets.pixel(site, v) or height(site, gap, x) <= height(site, y - v, x)
     }
   }
 }
 
-proof fn lowest_are_distances(cut: Bitmap, y: Int, pieces: [Piece], row: [Int]) {
-  require has_columns(cut, y, pieces, cut.width), row.size == cut.width
+proof fn lowest_are_distances(targets: Bitmap, y: Int, pieces: [Piece], row: [Int]) {
+  require has_columns(targets, y, pieces, targets.width), row.size == targets.width
   require every x in 0..row.size { row[x] == lowest(pieces, x) }
-  claim every x in 0..row.size { is_distance(cut, x, y, row[x]) } by {
+  claim every x in 0..row.size { is_distance(targets, x, y, row[x]) } by {
     prove every u: Int {
       every v: Int { height(u, y - v, x) == (x - u) * (x - u) + (y - v) * (y - v) }
     }
