@@ -2,7 +2,7 @@
 
 ## Open questions
 - **What's the distance on an open plate where nothing has to stay?** A search finds no pixel, and the
-  ticket doesn't say. For now it's `cutter.endless`, which is 2^32 - 1 and is never a real squared
+  ticket doesn't say. For now it's `cutter.unbounded`, which is 2^32 - 1 and is never a real squared
   distance. Any cutter is safe on every pixel, and cuts them all.
 - **May an open plate be refused if a pixel is more than 65,535 from all that stays?** With no edge
   near, a squared distance can outgrow the 32 bits in which `squared_distances` gives it, and rule 1

@@ -5,17 +5,18 @@ import ./band { Band, packed }
 import ./bitmap { Bitmap }
 import ./bits { bit_at }
 import ./candidates { max_tiled_width }
-import ./gaps { Gaps, Seams, is_gap_row, margin }
+import ./gaps { Gaps, Seams, is_gap_row, margin, max_gap }
 import ./nearest {
   Stacked, corners_serve, distance_at, distance_is_least, neighbours_serve, row_gives_distance,
   serves,
 }
 import ./parabolas { Envelope, has_margins, lowest_height }
 import ./rows { Rows }
+import ./scan { Scan, endless }
 import ./spans { Spans }
 import ./tiles { Measured, Scene, Tiles, are_distances, are_rows, tile_rows }
 
-part proofs/distances
+part open, proofs/distances
 
 // Each pixel's squared distance to the nearest that's clear or outside. They begin after `padding`,
 // and are followed by zeros up to a whole word of pixels.
