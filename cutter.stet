@@ -1,7 +1,8 @@
 // Shows an engraver what a round cutter would leave uncut in a bitmap of lettering.
 //
 // A set pixel is lettering, which should be cut away. Every other pixel has to stay, and so does
-// everything outside the bitmap. A pixel counts as the point at its middle.
+// everything outside the bitmap, unless the plate is open. A pixel counts as the point at its
+// middle.
 //
 // The public functions claim that they never panic. A `must only panic explicitly` line would say
 // the same, but every caller's build would then have to prove it again, and those that pass a
@@ -12,6 +13,7 @@ pub module
 import ./bitmap
 import ./covers { Job, can_skip, is_skipped }
 import ./distances { Distances }
+import ./gaps { max_gap }
 import ./nearest { apart, distance_at, distance_is_least, nearest_pixel, none_is_nearer }
 import ./patches { Stage, Survey, flaws_only_shrink }
 import ./sweep
@@ -22,15 +24,21 @@ pub type Bitmap = bitmap.Bitmap
 pub type Side = bitmap.Side
 pub type BadSize = bitmap.BadSize
 pub type BadPicture = bitmap.BadPicture
+pub type TooFar = distances.TooFar
 pub type Patch = patches.Patch
 pub type Spot = patches.Spot
 pub type Tolerance = patches.Tolerance
 
+// The squared distance of each pixel on an open plate where nothing has to stay. No real one has
+// this value, which is the greatest that a u32 can hold.
+pub const unbounded = distances.unbounded
+
 // Lettering whose distances have been measured. They serve for any number of cutters.
-pub type Plate { pub readonly lettering: Bitmap, distances: Distances }
+pub type Plate { pub readonly lettering: Bitmap, pub readonly is_open: Bool, distances: Distances }
   where distances.size == lettering.width * lettering.height
   claim @lettering.is_in_bits() and @distances.are_of(@lettering)
 
+// Returns a closed plate, on which everything outside the bitmap has to stay.
 pub fn Plate.new(take lettering: Bitmap) -> Plate {
   // The only recursion halves a band's rows, so it's at most 14 calls deep.
   claim never panics except ["deep recursion"]
@@ -43,11 +51,19 @@ pub fn Plate.new(take lettering: Bitmap) -> Plate {
 
   in_bits = lettering.in_bits()
   distances = Distances.new(in_bits)
-  Plate { lettering: in_bits, distances }
+  Plate { lettering: in_bits, is_open: false, distances }
+}
+
+// Returns an open plate, on which the outside is air that a cutter may hang over. It fails if
+// something has to stay, and a pixel is more than 65,535 from all that does.
+pub fn Plate.open(take lettering: Bitmap) -> Plate fails TooFar {
+  in_bits = lettering.in_bits()
+  distances = Distances.open(in_bits)
+  Plate { lettering: in_bits, is_open: true, distances }
 }
 
 // Returns the squared distance in pixels from (x, y) to the nearest material that has to stay. It's
-// 0 on such material, which includes everything outside the bitmap.
+// 0 on such material and outside the bitmap, and otherwise `unbounded` if there's none.
 pub fn Plate.squared_distance(self, x: Int, y: Int) -> Int {
   claim never panics
   claim result == distance_at(@lettering, x, y)
@@ -102,8 +118,8 @@ pub spec fn covers(diameter: Int, pixel_size: Int, u: Int, v: Int, x: Int, y: In
   4 * ((u - x) * (u - x) + (v - y) * (v - y)) * pixel_size * pixel_size <= diameter * diameter
 }
 
-// Works out what a round cutter can reach, if its centre may be put down on any pixel. It covers
-// the pixels that are at most half its diameter from there.
+// Works out what a round cutter can reach, if its centre may be put down on any pixel of the
+// bitmap. It covers the pixels that are at most half its diameter from there.
 //
 // `pixel_size` is the width of a pixel in the diameter's unit, so `cut(25, pixel_size: 2)` is for a
 // cutter that's exactly 12.5 pixels wide.
@@ -156,10 +172,14 @@ fn Plate.cut_skipping(self, diameter: Length, pixel_size: Length, skipped: Bitma
     }
   }
 
-  // A cutter that's wider than the bitmap has no centres.
+  if @keeps_nothing() {
+    return Cut { centres: @lettering, swept: @lettering, missed: @lettering.without(@lettering) }
+  }
+
+  // A cutter that reaches as far as any distance can be has no centres.
   reach = squared_reach(diameter, pixel_size)
-  to_edge = (min(@lettering.width, @lettering.height) + 1) / 2
-  if reach >= to_edge * to_edge {
+  farthest = @distance_limit()
+  if reach >= farthest * farthest {
     blank = @lettering.without(@lettering)
     proof fits_nowhere(@lettering, diameter, pixel_size, reach, blank)
     return Cut { centres: blank, swept: blank, missed: @lettering }
@@ -174,6 +194,15 @@ fn Plate.cut_skipping(self, diameter: Length, pixel_size: Length, skipped: Bitma
   )
   sweep.Outcome { centres, swept, missed } = take outcome
   Cut { centres, swept, missed }
+}
+
+// Whether the plate is open and all lettering, so that any cutter is safe anywhere on it.
+fn Plate.keeps_nothing(self) -> Bool { @squared_distance(0, 0) == unbounded }
+
+// No pixel is farther than this from what has to stay, if anything does.
+fn Plate.distance_limit(self) -> Int {
+  (width, height) = (@lettering.width, @lettering.height)
+  if @is_open { min(width + height, max_gap) } else { (min(width, height) + 1) / 2 }
 }
 
 // Whether a cutter on (u, v) covers only lettering.

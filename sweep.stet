@@ -5,8 +5,9 @@
 // how many rows, from this one up or down, that centre's parabola stays within reach. The pass down
 // the columns counts covers down to 0, once in each direction, for 64 columns side by side.
 //
-// A centre's disc lies wholly in the lettering, and that saves work. A cover ends by itself before
-// it gets to a clear pixel, or runs off the end of a row into the next.
+// A centre's disc has no clear pixel of the bitmap in it, and that saves work, since a cover ends
+// by itself before it gets to one. On an open plate a disc may hang over the end of a row. The
+// covers of the columns there are never used, so they needn't be right.
 
 import masks
 import parallel
@@ -517,7 +518,7 @@ inline fn sweep_run<T: Cover>(
     invariant patch.is_counted(words, strip, from, y, y)
       and every v in from..y { patch.are_own(own[v], strip, v) }
 
-    row = own_covers(patch, centres, reach, is_small, strip, y, i)
+    row = own_covers(patch, centres, reach, is_small, strips, strip, y, i)
     own[y] = row
     count_on(patch, strip, y, 1, row, edit covers)
     spec before = words
@@ -576,15 +577,19 @@ inline fn own_covers<T: Cover>(
   centres: [u64],
   reach: Reach<T>,
   is_small: Bool,
+  strips: StripCount,
   strip: Int,
   y: Int,
   i: Int,
 ) -> [T; 64] {
   proved require reach.is_of(patch, is_small, centres) and patch.has_word(strip, y, i)
+  proved require strips == patch.strips()
   claim patch.are_own(result, strip, y)
 
   (table, middle, word) = (reach.table, reach.middle, centres[i])
-  (before, after) = reach.gaps_around(is_small, centres, i)
+  gaps = reach.gaps_around(is_small, centres, i)
+  before = gap_in_row(gaps.0, strip, middle - 65)
+  after = gap_in_row(gaps.1, strips - 1 - strip, middle - 65)
   proof {
     patch.bounds_covers(centres, strip, y, i, before, after, middle - 65)
     cover_has_ends(patch.job.reach, 0)
@@ -622,6 +627,12 @@ inline fn own_covers<T: Cover>(
   }
 
   row
+}
+
+// The words run on from row to row, so a gap that crosses all those that are left in its row ends
+// at a centre in another. That's the same as finding none within the limit.
+inline fn gap_in_row(gap: Int, words_left: Size, limit: Int) -> Int {
+  if gap < 64 * words_left { gap } else { limit }
 }
 
 // Returns the bits at either end of a run, apart from those that may go on in the next word.

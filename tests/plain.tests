@@ -1,19 +1,23 @@
 // The plain version, written from the spec's words. It uses the package only to hold pixels.
 
-import cutter { Bitmap, Patch, Spot }
+import cutter { Bitmap, Patch, Spot, unbounded }
+
+fn stays(lettering: Bitmap, is_open: Bool, x: Int, y: Int) -> Bool {
+  if lettering.is_inside(x, y) { not lettering.has(x, y) } else { not is_open }
+}
 
 // Searches the grid, and the ring of pixels around it, for the nearest that has to stay.
-pub fn squared_distance(lettering: Bitmap, x: Int, y: Int) -> Int {
+pub fn squared_distance(lettering: Bitmap, x: Int, y: Int, is_open: Bool = false) -> Int {
   if not lettering.has(x, y) { return 0 }
-  var best = Int.max_value()
+  var best: Int? = none
   for v in -1..=lettering.height {
     for u in -1..=lettering.width {
       distance = (u - x) * (u - x) + (v - y) * (v - y)
-      if distance < best and not lettering.has(u, v) { best = distance }
+      if stays(lettering, is_open, u, v) { best = min(distance, best else distance) }
     }
   }
 
-  best
+  best else unbounded
 }
 
 // Returns each pixel's squared distance to the nearest for which `has` gives `target`, in the grid
@@ -58,16 +62,18 @@ fn disc_of(diameter: Int, pixel_size: Int) -> List<(Int, Int)> {
   disc
 }
 
-// Tries the cutter on every pixel, and stamps its disc wherever all of that lands on lettering. It
+// Tries the cutter on every pixel, and stamps its disc wherever none of that has to stay. It
 // uses no distance transform.
-pub fn cut(lettering: Bitmap, diameter: Int, pixel_size: Int) -> Cut {
+pub fn cut(lettering: Bitmap, diameter: Int, pixel_size: Int, is_open: Bool = false) -> Cut {
   (width, height) = (lettering.width, lettering.height)
   disc = disc_of(diameter, pixel_size)
   var is_swept = List.filled(width * height, false)
   centres = Bitmap.filled_by(width, height, (x, y) => {
-    fits = disc.all(((u, v)) => lettering.has(x + u, y + v))
+    fits = disc.all(((u, v)) => not stays(lettering, is_open, x + u, y + v))
     if fits {
-      for (u, v) in disc { is_swept[(y + v) * width + x + u] = true }
+      for (u, v) in disc {
+        if lettering.is_inside(x + u, y + v) { is_swept[(y + v) * width + x + u] = true }
+      }
     }
 
     fits

@@ -133,13 +133,7 @@ test "any rack matches stamping" (
   halves: [Halves; 4],
   tolerance: Slack,
 ) {
-  sample = if seed % 2 == 0 {
-    samples.scattered(width, height, seed)
-  } else {
-    samples.shapes(width, height, seed)
-  }
-
-  expect_plain_plan(sample, halves.map(each => Int(each)), tolerance, 2)
+  expect_plain_plan(samples.mixed(width, height, seed), halves.map(each => Int(each)), tolerance, 2)
 }
 
 test "a plan over several words and bands matches stamping" {

@@ -74,3 +74,20 @@ pub fn patch(
 // What a cutter of 5 misses of the plaque: its speck, and three corners of its block.
 pub fn speck() -> Patch { patch(2, (8, 0), (9, 1), (8, 0), none) }
 pub fn corners() -> List<Patch> { [(0, 0), (4, 0), (0, 4)].map(at => patch(1, at, at, at, 1)) }
+
+// The background of a raised dot.
+pub fn raised_dot() -> Bitmap {
+  Bitmap.parse("""
+    ########
+    ########
+    ###..###
+    ###..###
+    ########
+    ########
+    """)
+}
+
+// Scattered pixels or shapes, by turns.
+pub fn mixed(width: Int, height: Int, seed: u32) -> Bitmap {
+  if seed % 2 == 0 { scattered(width, height, seed) } else { shapes(width, height, seed) }
+}

@@ -1,0 +1,156 @@
+// Distances, cuts and patches on open plates.
+
+import cutter { Bitmap, Plate, TooFar, unbounded }
+import random
+import ./plain
+import ./samples { patch, raised_dot }
+
+test "a plate is closed unless the caller asks" {
+  expect not Plate.new(raised_dot()).is_open and Plate.open(raised_dot()).is_open
+}
+
+test "distances are only to the bitmap's own pixels" {
+  plate = Plate.open(raised_dot())
+  half: List<List<u32>> = [
+    [13, 8, 5, 4, 4, 5, 8, 13],
+    [10, 5, 2, 1, 1, 2, 5, 10],
+    [9, 4, 1, 0, 0, 1, 4, 9],
+  ]
+
+  expect plate.squared_distances() == (half + half.reversed()).flat_map(row => row)
+  expect plate.squared_distance(-1, 0) == 0
+  expect Plate.new(raised_dot()).squared_distances()[..8].all(distance => distance == 1)
+}
+
+test "a cutter may hang over the edge, and be wider than the plate" {
+  plate = Plate.open(raised_dot())
+  (five, seven, eight) = (plate.cut(5), plate.cut(7), plate.cut(8))
+  expect five.centres == Bitmap.parse("##....##\n#......#\n#......#\n#......#\n#......#\n##....##")
+  expect seven.centres == Bitmap.parse("#......#\n........\n........\n........\n........\n#......#")
+  expect five.swept == raised_dot() and seven.swept == raised_dot() and five.swept.count() == 44
+  expect eight.centres.count() == 0 and eight.patches() == [patch(44, (0, 0), (7, 5), (0, 0), none)]
+  for diameter in [5, 7, 8] {
+    expect Plate.new(raised_dot()).cut(diameter).missed == raised_dot()
+  }
+}
+
+test "a depth is measured only to cut pixels of the bitmap" {
+  plate = Plate.open(Bitmap.filled_by(12, 3, (x, y) => (x, y) != (0, 0)))
+  expect plate.squared_distance(11, 2) == 125
+
+  cut = plate.cut(9)
+  expect cut.centres == Bitmap.filled_by(12, 3, (x, _) => x >= 5) and cut.centres.count() == 21
+  expect cut.missed == Bitmap.filled_by(12, 3, (x, y) => x == 0 and y > 0)
+  expect cut.patches() == [patch(2, (0, 1), (0, 2), (0, 1), 1)]
+}
+
+test "a cutter's centre can't leave the bitmap" {
+  plate = Plate.open(Bitmap.filled_by(9, 3, (_, y) => y < 2))
+  expect plate.cut(3).centres == Bitmap.filled_by(9, 3, (_, y) => y == 0)
+  expect plate.cut(3).swept.count() == 18
+  expect plate.cut(4).centres.count() == 0
+  expect plate.cut(4).patches() == [patch(18, (0, 0), (8, 1), (0, 0), none)]
+}
+
+test "if nothing has to stay, any cutter goes everywhere" {
+  (width, height) = each((1, 1), (9, 70), (70_000, 2))
+  all = Bitmap.new(width, height).inverted()
+  plate = Plate.open(all)
+  expect plate.squared_distance(width - 1, 0) == unbounded and plate.squared_distance(width, 0) == 0
+  for diameter in [1, 5, 131_071, Int.max_value()] {
+    cut = plate.cut(diameter)
+    expect cut.centres == all and cut.swept == all and cut.patches().is_empty()
+  }
+}
+
+// A row is kept in words, so the end of one is next to the start of another.
+test "a cutter that hangs over one side doesn't cut the other" {
+  (width, diameter) = each((63, 9), (127, 40), (319, 140), (320, 140))
+  is_left = each(false, true)
+  lettering = Bitmap.filled_by(width, 4, (x, _) => x != if is_left { 2 } else { width - 3 })
+  expect Plate.open(lettering)
+    .cut(diameter)
+    .patches()
+    .any(left => left.is_lost() and left.count == 8)
+}
+
+test "the longest distance and the broadest cutter that fits are exact" {
+  (width, height) = each((65_536, 1), (1, 65_536))
+  plate = Plate.open(Bitmap.filled_by(width, height, (x, y) => x + y > 0))
+  expect plate.squared_distance(width - 1, height - 1) == 65_535 * 65_535
+
+  cut = plate.cut(131_069)
+  expect cut.centres.count() == 1 and cut.swept == plate.lettering
+  expect plate.cut(each(131_070, Int.max_value())).missed == plate.lettering
+}
+
+test "a plate is refused for a pixel that's too far from what stays, and not for its size" {
+  expect Plate.open(Bitmap.filled_by(100_000, 3, (x, _) => x > 0)) fails TooFar { x: 65_536, y: 0 }
+
+  plate = Plate.open(Bitmap.filled_by(100_000, 3, (x, y) => (x, y) != (50_000, 0)))
+  expect plate.squared_distance(0, 2) == 50_000 * 50_000 + 4
+}
+
+fn expect_plain_answers(lettering: Bitmap, diameters: [Int], pixel_size: Int = 1) {
+  plate = Plate.open(lettering)
+  for diameter in diameters {
+    cut = plate.cut(diameter, pixel_size)
+    expected = plain.cut(lettering, diameter, pixel_size, is_open: true)
+    expect cut.centres == expected.centres
+    expect cut.swept == expected.swept and cut.missed == expected.missed
+    expect cut.patches() == plain.patches(expected.missed, expected.swept)
+
+    // These are the ticket's rules that must hold, which don't rest on the plain cut.
+    expect cut.swept.without(lettering).count() == 0
+    expect Plate.new(lettering).cut(diameter, pixel_size).swept.without(cut.swept).count() == 0
+  }
+}
+
+fn expect_searched_distances(lettering: Bitmap) {
+  plate = Plate.open(lettering)
+  for y in -1..=lettering.height {
+    for x in -1..=lettering.width {
+      expect plate.squared_distance(x, y) == plain.squared_distance(lettering, x, y, is_open: true)
+    }
+  }
+}
+
+test "every open bitmap of 12 pixels matches a search, and stamping the cutter" {
+  (width, height) = each((4, 3), (12, 1), (1, 12))
+  for code in 0..1 << 12 {
+    expect_searched_distances(samples.numbered(width, height, code))
+    expect_plain_answers(samples.numbered(width, height, code), [2, 3, 5])
+  }
+}
+
+type Short = Int where 0 <= it <= 24
+type Halves = Int where 1 <= it <= 60
+
+test "any open plate matches too" (width: Short, height: Short, seed: u32, diameter: Halves) {
+  expect_searched_distances(samples.mixed(width, height, seed))
+  expect_plain_answers(samples.mixed(width, height, seed), [diameter], 2)
+}
+
+// For larger cutters and bitmaps than can be stamped in good time. Something has to stay.
+fn expect_searched_cuts(lettering: Bitmap, diameters: [Int]) {
+  (width, height) = (lettering.width, lettering.height)
+  plate = Plate.open(lettering)
+  to_kept = plain.squared_distances(lettering.inverted(), true)
+  expect plate.squared_distances().map(distance => Int(distance)) == to_kept
+  for diameter in diameters {
+    (cut, reach) = (plate.cut(diameter), diameter * diameter / 4)
+    expect cut.centres == Bitmap.filled_by(width, height, (x, y) => to_kept[y * width + x] > reach)
+    to_centre = plain.squared_distances(cut.centres, true)
+    expect cut.swept == Bitmap.filled_by(width, height, (x, y) => to_centre[y * width + x] <= reach)
+    expect cut.missed == lettering.without(cut.swept)
+  }
+}
+
+// The widths are around the end of a word, and the cutters on both sides of a radius of 64.
+test "open plates of several words and bands match a search" {
+  (width, height) = each((127, 70), (128, 130), (200, 9), (21, 300))
+  var rng = random.new(each(0..3))
+  specks = List.filled_by(3, _ => (rng.below(width), rng.below(height)))
+  lettering = Bitmap.filled_by(width, height, (x, y) => not specks.has((x, y)))
+  expect_searched_cuts(lettering, [7, 50, 129, 130, 190])
+}
