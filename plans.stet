@@ -166,8 +166,17 @@ fn Plate.cut_near(self, flaws: Bitmap, diameter: Length, pixel_size: Length) -> 
     }
   }
 
-  rest = Plate.new(@lettering.without(flaws))
+  rest = @keeping(flaws)
   others = rest.cut(diameter, pixel_size).centres
   proof is_unsafe_near_flaws(@lettering, flaws, rest.lettering, diameter, pixel_size)
   @cut_skipping(diameter, pixel_size, others)
+}
+
+// Returns a plate with the same kind of edge, on which the flaws have to stay too.
+fn Plate.keeping(self, flaws: Bitmap) -> Plate {
+  rest = @lettering.without(flaws)
+  if not @is_open { return Plate.new(rest) }
+
+  // Keeping more brings no pixel farther from what stays.
+  Plate.open(rest) catch _ { never }
 }

@@ -8,10 +8,10 @@ fn since(start: MonotonicTime) -> Text {
   "{(F64((Clock.monotonic() - start).micros()) / 1000.0).to_fixed(1)} ms"
 }
 
-fn time(name: Str, take bitmap: Bitmap) {
+fn time(name: Str, take bitmap: Bitmap, is_open: Bool = false) {
   var line = "{name}, {bitmap.width} by {bitmap.height}:".pad_end(30)
   var start = Clock.monotonic()
-  plate = Plate.new(bitmap)
+  plate = if is_open { Plate.open(bitmap) } else { Plate.new(bitmap) }
   line.add("distances {since(start)}")
   for diameter in [3, 30, 150, 3000] {
     start = Clock.monotonic()
@@ -46,5 +46,9 @@ fn main() {
   time("noise", Bitmap.filled_by(3163, 3163, (_, _) => rng.below(2) != 0))
   time("row", Bitmap.new(10_000_000, 1).inverted())
   time("column", Bitmap.new(1, 10_000_000).inverted())
+  time("open sign", lettering.oak(17).inverted(), is_open: true)
+  time("open noise", Bitmap.filled_by(3163, 3163, (_, _) => rng.below(2) != 0), is_open: true)
+  time("open row", Bitmap.filled_by(10_000_000, 1, (x, _) => x % 1000 != 0), is_open: true)
+  time("open column", Bitmap.filled_by(1, 10_000_000, (_, y) => y % 1000 != 0), is_open: true)
   time_tiny()
 }

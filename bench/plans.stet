@@ -4,8 +4,8 @@ import cutter { Bitmap, Plate }
 import random
 import ../demo/lettering
 
-fn time(name: Str, take bitmap: Bitmap) {
-  plate = Plate.new(bitmap)
+fn time(name: Str, take bitmap: Bitmap, is_open: Bool = false) {
+  plate = if is_open { Plate.open(bitmap) } else { Plate.new(bitmap) }
   start = Clock.monotonic()
   plan = plate.plan([150, 60, 30, 9, 4, 2], 1)
   ms = (Clock.monotonic() - start).ms()
@@ -27,4 +27,6 @@ fn main() {
   time("comb", Bitmap.filled_by(3163, 3163, is_in_comb))
   time("row", Bitmap.new(10_000_000, 1).inverted())
   time("column", Bitmap.new(1, 10_000_000).inverted())
+  time("open sign", lettering.oak(17).inverted(), is_open: true)
+  time("open comb", Bitmap.filled_by(3163, 3163, is_in_comb), is_open: true)
 }

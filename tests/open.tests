@@ -1,4 +1,4 @@
-// Distances, cuts and patches on open plates.
+// Distances, cuts and patches on open plates. Most tests of their plans are in plans.tests.
 
 import cutter { Bitmap, Plate, TooFar, unbounded }
 import random
@@ -153,4 +153,35 @@ test "open plates of several words and bands match a search" {
   specks = List.filled_by(3, _ => (rng.below(width), rng.below(height)))
   lettering = Bitmap.filled_by(width, height, (x, y) => not specks.has((x, y)))
   expect_searched_cuts(lettering, [7, 50, 129, 130, 190])
+}
+
+fn expect_same_open_or_closed(lettering: Bitmap, rack: [Int]) {
+  (open, closed) = (Plate.open(lettering), Plate.new(lettering))
+  expect open.squared_distances() == closed.squared_distances()
+  for diameter in rack {
+    (a, b) = (open.cut(diameter), closed.cut(diameter))
+    expect a.centres == b.centres and a.swept == b.swept and a.missed == b.missed
+    expect a.patches() == b.patches()
+  }
+
+  (a, b) = (open.plan(rack, 1), closed.plan(rack, 1))
+  expect a.passes.map(pass => (pass.diameter, pass.visits, pass.clears))
+    == b.passes.map(pass => (pass.diameter, pass.visits, pass.clears))
+  expect a.cut == b.cut and a.left == b.left and a.flaws == b.flaws
+  expect a.patches == b.patches and a.is_good_enough == b.is_good_enough
+}
+
+test "lettering that keeps off the edge is the same open or closed" (
+  width: Short,
+  height: Short,
+  seed: u32,
+) {
+  inner = samples.mixed(width, height, seed)
+  framed = Bitmap.filled_by(width + 2, height + 2, (x, y) => inner.has(x - 1, y - 1))
+  expect_same_open_or_closed(framed, [2, 5, 9, 40])
+}
+
+test "a blank plate is the same open or closed" {
+  (width, height) = each((9, 70), (0, 0), (0, 1 << 31), (1 << 31, 0))
+  expect_same_open_or_closed(Bitmap.new(width, height), [1, 4, Int.max_value()])
 }

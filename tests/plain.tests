@@ -184,14 +184,20 @@ fn flaws(left: Bitmap, cut: Bitmap, tolerance: Int, pixel_size: Int) -> Bitmap {
 pub data Pass { diameter: Int, visits: Bitmap, clears: Bitmap }
 pub data Plan { passes: List<Pass>, cut: Bitmap, left: Bitmap, flaws: Bitmap }
 
-pub fn plan(lettering: Bitmap, rack: [Int], tolerance: Int, pixel_size: Int) -> Plan {
+pub fn plan(
+  lettering: Bitmap,
+  rack: [Int],
+  tolerance: Int,
+  pixel_size: Int,
+  is_open: Bool,
+) -> Plan {
   (width, height) = (lettering.width, lettering.height)
   var passes = List<Pass>(), left = lettering
   for diameter in Set.of(rack).keys().sorted_by(each => -each) {
     disc = disc_of(diameter, pixel_size)
     flawed = flaws(left, lettering.without(left), tolerance, pixel_size)
     visits = Bitmap.filled_by(width, height, (x, y) => {
-      disc.all(((u, v)) => lettering.has(x + u, y + v))
+      disc.all(((u, v)) => not stays(lettering, is_open, x + u, y + v))
         and disc.any(((u, v)) => flawed.has(x + u, y + v))
     })
 

@@ -2,7 +2,7 @@ import cutter { Bitmap, Plan, Plate }
 import sim
 import tasks
 import ./plain
-import ./samples { corners, patch, plaque, speck }
+import ./samples { corners, patch, plaque, raised_dot, speck }
 
 fn places(bitmap: Bitmap) -> List<(Int, Int)> { plain.spots(bitmap).map(spot => (spot.x, spot.y)) }
 
@@ -93,9 +93,13 @@ test "a negative tolerance, or a length that isn't positive, is a caller's mista
 }
 
 fn expect_plain_plan(lettering: Bitmap, diameters: [Int], tolerance: Int, pixel_size: Int = 1) {
-  plate = Plate.new(lettering)
+  expect_plain_plan_on(Plate.new(lettering), diameters, tolerance, pixel_size)
+}
+
+fn expect_plain_plan_on(plate: Plate, diameters: [Int], tolerance: Int, pixel_size: Int = 1) {
+  lettering = plate.lettering
   plan = plate.plan(diameters, tolerance, pixel_size)
-  expected = plain.plan(lettering, diameters, tolerance, pixel_size)
+  expected = plain.plan(lettering, diameters, tolerance, pixel_size, plate.is_open)
   expect plan.passes.map(pass => plain.Pass {
     diameter: pass.diameter,
     visits: pass.visits,
@@ -139,4 +143,55 @@ test "any rack matches stamping" (
 test "a plan over several words and bands matches stamping" {
   (width, height) = each((5, 1100), (21, 270), (70, 130))
   expect_plain_plan(samples.scattered(width, height, u32(each(0..3))), [2, 9, 4], 1)
+}
+
+test "a broad cutter clears an open plate's border alone" {
+  (open, closed) =
+    (Plate.open(raised_dot()).plan([5, 3, 1], 0), Plate.new(raised_dot()).plan([5, 3, 1], 0))
+  expect counts(open) == [(5, 16, 44)] and counts(closed) == [(3, 8, 36), (1, 8, 8)]
+  expect open.left.count() == 0 and closed.left.count() == 0
+}
+
+test "an open plate's corners aren't left" {
+  background = Bitmap.filled_by(40, 40, (x, y) => not (15 <= x <= 24 and 15 <= y <= 24))
+  open = Plate.open(background).plan([15, 7, 3], 2)
+  expect counts(open) == [(15, 1072, 1500)] and open.patches.is_empty()
+
+  closed = Plate.new(background).plan([15, 7, 3], 2)
+  expect counts(closed) == [(15, 148, 1452), (7, 20, 36)]
+  expect closed.patches.map(left => left.count) == [3, 3, 3, 3]
+}
+
+test "a finer cutter goes only to the flaws on an open plate, and not along its edge" {
+  plan = Plate.open(Bitmap.filled_by(12, 3, (x, y) => (x, y) != (0, 0))).plan([9, 2], 0)
+  expect counts(plan) == [(9, 21, 33), (2, 3, 2)]
+  expect places(plan.passes[1].visits) == [(1, 1), (0, 2), (1, 2)]
+}
+
+test "if nothing has to stay, the broadest cutter clears it all" {
+  (width, broadest) = each((9, 5), (9, Int.max_value()), (70_000, 5))
+  plan = Plate.open(Bitmap.new(width, 2).inverted()).plan([3, broadest], 0)
+  expect counts(plan) == [(broadest, 2 * width, 2 * width)] and plan.is_good_enough
+}
+
+test "every open 4 by 3 bitmap has the plan that stamping gives" {
+  for code in 0..1 << 12 {
+    expect_plain_plan_on(Plate.open(samples.numbered(4, 3, code)), [1, 2, 4], code % 2)
+  }
+}
+
+test "any rack matches stamping on an open plate" (
+  width: Short,
+  height: Short,
+  seed: u32,
+  halves: [Halves; 4],
+  tolerance: Slack,
+) {
+  plate = Plate.open(samples.mixed(width, height, seed))
+  expect_plain_plan_on(plate, halves.map(each => Int(each)), tolerance, 2)
+}
+
+test "an open plate's plan over several words and bands matches stamping" {
+  (width, height) = each((5, 1100), (63, 70), (70, 130))
+  expect_plain_plan_on(Plate.open(samples.scattered(width, height, u32(each(0..3)))), [2, 9, 4], 1)
 }
