@@ -24,6 +24,14 @@ fn drawn(pattern: Pattern, width: Int, height: Int) -> Bitmap {
   })
 }
 
+fn measured(lettering: Bitmap, is_open: Bool) -> Plate {
+  if is_open {
+    Plate.open(copy lettering) catch e { panic("{e}") }
+  } else {
+    Plate.new(copy lettering)
+  }
+}
+
 // Other scripts run beside this one, so only the best of several runs counts.
 fn best_seconds(work: fn()) -> F64 {
   var best = F64.infinity()
@@ -38,9 +46,9 @@ fn best_seconds(work: fn()) -> F64 {
 }
 
 // Returns the time for each pixel, to measure a plate and try a fine and a broad cutter on it.
-fn seconds_per_pixel(lettering: Bitmap) -> F64 {
+fn seconds_per_pixel(lettering: Bitmap, is_open: Bool) -> F64 {
   seconds = best_seconds(() => {
-    plate = Plate.new(copy lettering)
+    plate = measured(lettering, is_open)
     for diameter in [2, 150] { _ = plate.cut(diameter) }
   })
 
@@ -61,10 +69,11 @@ fn check_ratio(what: Str, limit: F64, measure: fn() -> F64) {
   }
 }
 
-fn check_growth(pattern: Pattern, small: (Int, Int), large: (Int, Int)) {
+fn check_growth(pattern: Pattern, small: (Int, Int), large: (Int, Int), is_open: Bool = false) {
   (before, after) = (drawn(pattern, small.0, small.1), drawn(pattern, large.0, large.1))
-  check_ratio("a pixel of {pattern} at {large} and not {small}", max_slowdown, () => {
-    seconds_per_pixel(after) / seconds_per_pixel(before)
+  pixel = if is_open { "an open pixel" } else { "a pixel" }
+  check_ratio("{pixel} of {pattern} at {large} and not {small}", max_slowdown, () => {
+    seconds_per_pixel(after, is_open) / seconds_per_pixel(before, is_open)
   })
 }
 
@@ -109,6 +118,16 @@ fn check_plan_lengths(side: Int) {
   }
 }
 
+// On an open plate, a cutter may be many times as wide as the short side.
+fn check_open_diameters(width: Int, height: Int) {
+  plate = Plate.open(Bitmap.filled_by(width, height, (x, y) => x + y > 0))
+  for diameter in [3000, 30_000, 100_000] {
+    check_ratio("an open plan for {diameter}, and not 4", max_slowdown, () => {
+      plan_seconds(plate, [diameter, 2], 0) / plan_seconds(plate, [4, 2], 0)
+    })
+  }
+}
+
 fn main() {
   for pattern in Pattern.all {
     check_growth(pattern, (1000, 192), (46_000, 192))
@@ -117,10 +136,15 @@ fn main() {
     // These are too wide for tiles.
     check_growth(pattern, (46_001, 8), (1_500_000, 8))
 
+    check_growth(pattern, (1000, 48), (32_000, 48), is_open: true)
+    check_growth(pattern, (48, 1000), (48, 32_000), is_open: true)
+
     check_plan_growth(pattern, (1000, 48), (32_000, 48))
     check_plan_growth(pattern, (48, 1000), (48, 32_000))
   }
 
   check_diameters(3163)
   check_plan_lengths(1501)
+  check_open_diameters(60_000, 20)
+  check_open_diameters(20, 60_000)
 }

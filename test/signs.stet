@@ -62,10 +62,14 @@ fn check_runs(bitmap: Bitmap) {
   check(bitmap.count() == count, "a count", bitmap.width, bitmap.height)
 }
 
-fn check_plate(take lettering: Bitmap, diameters: [Int]) {
-  (width, height) = (lettering.width, lettering.height)
-  plate = Plate.new(lettering)
-  distances = plain_distances(plate.lettering, false)
+fn check_plate(plate: Plate, diameters: [Int]) {
+  (width, height) = (plate.lettering.width, plate.lettering.height)
+  distances = if plate.is_open {
+    plain_distances(plate.lettering.inverted(), true)
+  } else {
+    plain_distances(plate.lettering, false)
+  }
+
   for y in 0..height {
     for x, distance in plate.squared_distances().chunk(y, width) {
       check(distance == distances[y + 1][x + 1], "a distance", x, y)
@@ -89,7 +93,7 @@ fn check_plate(take lettering: Bitmap, diameters: [Int]) {
   }
 }
 
-fn check_sign(number: Int, diameters: [Int]) {
+fn check_sign(number: Int, diameters: [Int], is_open: Bool = false) {
   sign = signs.sign(number)
   letters = Bitmap.filled_by(sign.width, sign.height, (x, y) => sign.gray[y * sign.width + x] < 128)
   lettering = if sign.is_raised { letters.inverted() } else { letters }
@@ -98,7 +102,7 @@ fn check_sign(number: Int, diameters: [Int]) {
     check(lettering.has(x, y) == ((gray < 128) != sign.is_raised), "the lettering", x, y)
   }
 
-  check_plate(lettering, diameters)
+  check_plate(if is_open { Plate.open(lettering) } else { Plate.new(lettering) }, diameters)
 }
 
 // Lettering with no shape, apart from a few specks and a slanted scratch at its start.
@@ -115,6 +119,12 @@ fn main() {
   check_sign(14, [1588, 6350, 12_700])
 
   // One that's too wide for tiles, and one whose columns are longer than a gap can count.
-  check_plate(scratched(46_100, 140), [1000, 6700])
-  check_plate(scratched(20, 140_000), [800])
+  check_plate(Plate.new(scratched(46_100, 140)), [1000, 6700])
+  check_plate(Plate.new(scratched(20, 140_000)), [800])
+
+  // Open plates, some with cutters that are wider than they are.
+  check_sign(2, [1000, 6350, 30_000], is_open: true)
+  check_sign(14, [6350, 12_700], is_open: true)
+  check_plate(Plate.open(scratched(46_100, 140)), [6700, 100_000])
+  check_plate(Plate.open(scratched(20, 140_000)), [800, 500_000])
 }

@@ -142,6 +142,29 @@ fn blobs(width: Int, height: Int) -> Bitmap {
   })
 }
 
+// A border of 5 mm, which a cutter of 6.35 mm only clears by hanging over the edge.
+fn check_border() {
+  border = Bitmap.filled_by(4000, 2500, (x, y) => not (100 <= x < 3900 and 100 <= y < 2400))
+  rack = [6350, 3175, 1000]
+  open = Plate.open(border).plan(rack, 150, pixel_size: 50)
+  passes = open.passes.map(pass => (pass.diameter, pass.visits.count(), pass.clears.count()))
+  check(
+    passes == [(6350, 479_008, 1_260_000)] and open.is_good_enough,
+    "an open border",
+    4000,
+    2500,
+  )
+
+  closed = Plate.new(border).plan(rack, 150, pixel_size: 50)
+  flaws = closed.patches.count(patch => patch.is_flaw(150, 50))
+  check(
+    closed.passes.map(pass => pass.diameter) == [3175, 1000] and flaws == 4,
+    "a closed border",
+    4000,
+    2500,
+  )
+}
+
 fn main() {
   check_pocket(3163, 3163)
   check_pocket(10_000_000, 1)
@@ -150,5 +173,6 @@ fn main() {
   check_widest_cutter(3163)
   check_specks(4001, 2500)
   check_dots()
+  check_border()
   check_plan(blobs(4001, 2500), [120, 60, 30, 14, 7, 3], 1)
 }
