@@ -1,17 +1,20 @@
 // What a cutter sweeps, in the words that the second transform's claims use. None of this runs.
 
 import ./bitmap { Bitmap }
-import ./nearest { apart, distance_at, none_is_nearer }
+import ./edges { distance_on, none_stays_nearer, stays }
+import ./nearest { apart }
 
 // A cutter that covers the pixels within a squared distance of `reach`, on some lettering. It goes
 // to every safe centre that isn't in `skipped`, and here only those count as centres.
-internal spec data Job { lettering: Bitmap, reach: u32, skipped: Bitmap? }
+internal spec data Job { lettering: Bitmap, is_open: Bool, reach: u32, skipped: Bitmap? }
 
 internal spec fn Job.radius(self) -> Int { @reach.isqrt() }
 
 internal spec fn Job.is_centre(self, x: Int, y: Int) -> Bool {
-  distance_at(@lettering, x, y) > @reach and not is_skipped(@skipped, x, y)
+  distance_on(@lettering, @is_open, x, y) > @reach and not is_skipped(@skipped, x, y)
 }
+
+internal spec fn Job.stays(self, x: Int, y: Int) -> Bool { stays(@lettering, @is_open, x, y) }
 
 internal spec fn is_skipped(skipped: Bitmap?, x: Int, y: Int) -> Bool {
   skipped is some(bitmap) and bitmap.pixel(x, y)
@@ -140,10 +143,10 @@ spec fn Job.source(self, x: Int, y: Int, start: Int, step: Int) -> Int {
   @source(x, if step > 0 { y - 1 } else { y + 1 }, start, step)
 }
 
-// A cover comes from a centre in those rows that reaches the pixel, which is then lettering.
+// A cover comes from a centre in those rows that reaches the pixel, which then needn't stay.
 internal proof fn Job.cover_has_centre(self, x: Int, y: Int, start: Int, step: Int) {
   require @cover(x, y, start, step) > 0
-  claim @is_swept(x, y) and @lettering.pixel(x, y)
+  claim @is_swept(x, y) and not @stays(x, y)
   claim any v in min(y, start)..max(y, start) + 1 {
     any u in 0..@lettering.width { @is_centre(u, v) }
   }
@@ -152,14 +155,14 @@ internal proof fn Job.cover_has_centre(self, x: Int, y: Int, start: Int, step: I
   u = @best_centre(x, v)
   @own_cover_is_longest(x, v, u)
   cover_is_within_reach(@reach, x - u, rows_past(y, v, step))
-  if not @lettering.pixel(x, y) { none_is_nearer(@lettering, u, v, x, y) }
+  if @stays(x, y) { none_stays_nearer(@lettering, @is_open, u, v, x, y) }
 }
 
 // A pixel is swept just when a cover from above or below gets to it.
 internal proof fn Job.covers_sweep(self, x: Int, y: Int) {
   spec last = @lettering.height - 1
   claim @is_swept(x, y) == (@cover(x, y, 0, 1) > 0 or @cover(x, y, last, -1) > 0)
-  claim @lettering.pixel(x, y) or not @is_swept(x, y)
+  claim not (@stays(x, y) and @is_swept(x, y))
 
   if @cover(x, y, 0, 1) > 0 { @cover_has_centre(x, y, 0, 1) }
   if @cover(x, y, last, -1) > 0 { @cover_has_centre(x, y, last, -1) }
@@ -194,28 +197,14 @@ internal proof fn Job.cover_splits(self, x: Int, y: Int, start: Int, middle: Int
   if y != middle - step { @cover_splits(x, y - step, start, middle, step) }
 }
 
-// A centre has the longest cover that there is, and a clear pixel has none.
+// A centre has the longest cover that there is, and a pixel that stays has none.
 internal proof fn Job.settles(self, x: Int, y: Int, start: Int, step: Int) {
   spec cover = if @is_centre(x, y) { @radius() + 1 } else { 0 }
 
-  require @is_centre(x, y) or not @lettering.pixel(x, y),
-    step == 1 or step == -1,
-    rows_past(y, start, step) >= 0
+  require @is_centre(x, y) or @stays(x, y), step == 1 or step == -1, rows_past(y, start, step) >= 0
 
   claim @own_cover(x, y) == cover and @cover(x, y, start, step) == cover
 
   @own_cover_is_longest(x, y, x)
   if @cover(x, y, start, step) > 0 { @cover_has_centre(x, y, start, step) }
-}
-
-// A centre is more than its radius from the ends of its row.
-internal proof fn Job.keeps_from_edges(self, x: Int, y: Int) {
-  require @is_centre(x, y)
-  claim @radius() <= x < @lettering.width - @radius()
-  claim @radius() <= y < @lettering.height - @radius()
-
-  none_is_nearer(@lettering, x, y, -1, y)
-  none_is_nearer(@lettering, x, y, @lettering.width, y)
-  none_is_nearer(@lettering, x, y, x, -1)
-  none_is_nearer(@lettering, x, y, x, @lettering.height)
 }

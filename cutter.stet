@@ -13,9 +13,13 @@ pub module
 import ./bitmap
 import ./covers { Job, can_skip, is_skipped }
 import ./distances { Distances }
+import ./edges {
+  can_open, can_still_open, distance_on, is_air, is_near_if_close, keeps_nothing, none_stays_nearer,
+  one_stays_that_near, stays,
+}
 import ./gaps { max_gap }
-import ./nearest { apart, distance_at, distance_is_least, nearest_pixel, none_is_nearer }
-import ./patches { Stage, Survey, flaws_only_shrink }
+import ./nearest { apart, distance_at, none_is_nearer }
+import ./patches { Stage, Survey, flaws_only_shrink, is_all_lost }
 import ./sweep
 
 part plans, proofs/cutter
@@ -34,9 +38,10 @@ pub type Tolerance = patches.Tolerance
 pub const unbounded = distances.unbounded
 
 // Lettering whose distances have been measured. They serve for any number of cutters.
-pub type Plate { pub readonly lettering: Bitmap, pub readonly is_open: Bool, distances: Distances }
+pub type Plate { pub readonly lettering: Bitmap, distances: Distances }
   where distances.size == lettering.width * lettering.height
   claim @lettering.is_in_bits() and @distances.are_of(@lettering)
+  claim not @distances.is_open or can_open(@lettering)
 
 // Returns a closed plate, on which everything outside the bitmap has to stay.
 pub fn Plate.new(take lettering: Bitmap) -> Plate {
@@ -44,6 +49,7 @@ pub fn Plate.new(take lettering: Bitmap) -> Plate {
   claim never panics except ["deep recursion"]
   claim terminates
 
+  claim not result.is_open()
   claim result.lettering.width == lettering.width and result.lettering.height == lettering.height
   claim every x: Int {
     every y: Int { result.lettering.has(x, y) == lettering.has(x, y) }
@@ -51,39 +57,66 @@ pub fn Plate.new(take lettering: Bitmap) -> Plate {
 
   in_bits = lettering.in_bits()
   distances = Distances.new(in_bits)
-  Plate { lettering: in_bits, is_open: false, distances }
+  Plate { lettering: in_bits, distances }
 }
 
 // Returns an open plate, on which the outside is air that a cutter may hang over. It fails if
 // something has to stay, and a pixel is more than 65,535 from all that does.
 pub fn Plate.open(take lettering: Bitmap) -> Plate fails TooFar {
+  claim never panics
+  claim terminates
+  claim succeeds == can_open(lettering)
+  claim if succeeds {
+    result.is_open()
+      and result.lettering.width == lettering.width
+      and result.lettering.height == lettering.height
+      and every x: Int {
+        every y: Int { result.lettering.has(x, y) == lettering.has(x, y) }
+      }
+  }
+
+  spec given = lettering
   in_bits = lettering.in_bits()
+  proof {
+    if can_open(given) { can_still_open(given, in_bits) }
+    if can_open(in_bits) { can_still_open(in_bits, given) }
+  }
+
   distances = Distances.open(in_bits)
-  Plate { lettering: in_bits, is_open: true, distances }
+  Plate { lettering: in_bits, distances }
 }
+
+pub fn Plate.is_open(self) -> Bool { @distances.is_open }
 
 // Returns the squared distance in pixels from (x, y) to the nearest material that has to stay. It's
 // 0 on such material and outside the bitmap, and otherwise `unbounded` if there's none.
 pub fn Plate.squared_distance(self, x: Int, y: Int) -> Int {
   claim never panics
-  claim result == distance_at(@lettering, x, y)
+  claim result == distance_on(@lettering, @is_open(), x, y)
 
   // It's what a brute-force search gives: nothing that stays is nearer, and something is that near.
   claim every u: Int {
     every v: Int {
-      @lettering.has(u, v) or result <= (x - u) * (x - u) + (y - v) * (y - v)
+      not stays(@lettering, @is_open(), u, v) or result <= (x - u) * (x - u) + (y - v) * (y - v)
     }
   } by {
-    none_is_nearer(@lettering, x, y, u, v)
+    none_stays_nearer(@lettering, @is_open(), x, y, u, v)
   }
 
-  claim any u: Int {
-    any v: Int {
-      not @lettering.has(u, v) and result == (x - u) * (x - u) + (y - v) * (y - v)
+  claim if is_air(@lettering, @is_open(), x, y) {
+    result == 0
+  } else if keeps_nothing(@lettering, @is_open()) {
+    result == unbounded
+  } else {
+    any u: Int {
+      any v: Int {
+        stays(@lettering, @is_open(), u, v) and result == (x - u) * (x - u) + (y - v) * (y - v)
+      }
     }
   } by {
-    distance_is_least(@lettering, x, y)
-    prove not @lettering.has(nearest_pixel(@lettering, x, y).0, nearest_pixel(@lettering, x, y).1)
+    if not is_air(@lettering, @is_open(), x, y) {
+      one_stays_that_near(@lettering, @is_open(), x, y)
+    }
   }
 
   if not @lettering.is_inside(x, y) { return 0 }
@@ -144,14 +177,16 @@ pub fn Plate.cut(self, diameter: Length, pixel_size: Length = 1) -> Cut {
   // A cutter on a centre touches nothing that has to stay, and every such place is a centre.
   claim every u: Int {
     every v: Int {
-      result.centres.has(u, v) == is_safe(@lettering, diameter, pixel_size, u, v)
+      result.centres.has(u, v) == is_safe(@lettering, diameter, pixel_size, u, v, @is_open())
     }
   }
 
-  // A pixel is cut just when the cutter covers it from some centre.
+  // A pixel is cut just when the cutter covers it from some centre. The air is never cut.
   claim every x: Int {
     every y: Int {
-      result.swept.has(x, y) == is_covered(result.centres, diameter, pixel_size, x, y)
+      result.swept.has(x, y)
+        == (is_covered(result.centres, diameter, pixel_size, x, y)
+          and not is_air(@lettering, @is_open(), x, y))
     }
   }
 
@@ -164,15 +199,21 @@ pub fn Plate.cut(self, diameter: Length, pixel_size: Length = 1) -> Cut {
 // The same, for a cutter that keeps off the centres that are in `skipped`.
 fn Plate.cut_skipping(self, diameter: Length, pixel_size: Length, skipped: Bitmap?) -> Cut {
   proved require can_skip(@lettering, skipped)
-  claim result.is_swept_from_centres(@lettering, diameter, pixel_size)
+  proved require not keeps_nothing(@lettering, @is_open()) or every x: Int {
+    every y: Int { not is_skipped(skipped, x, y) }
+  }
+
+  claim result.is_swept_from_centres(@lettering, @is_open(), diameter, pixel_size)
   claim every u: Int {
     every v: Int {
       result.centres.pixel(u, v)
-        == (is_safe(@lettering, diameter, pixel_size, u, v) and not is_skipped(skipped, u, v))
+        == (is_safe(@lettering, diameter, pixel_size, u, v, @is_open())
+          and not is_skipped(skipped, u, v))
     }
   }
 
   if @keeps_nothing() {
+    proof fits_everywhere(@lettering, diameter, pixel_size)
     return Cut { centres: @lettering, swept: @lettering, missed: @lettering.without(@lettering) }
   }
 
@@ -181,13 +222,13 @@ fn Plate.cut_skipping(self, diameter: Length, pixel_size: Length, skipped: Bitma
   farthest = @distance_limit()
   if reach >= farthest * farthest {
     blank = @lettering.without(@lettering)
-    proof fits_nowhere(@lettering, diameter, pixel_size, reach, blank)
+    proof fits_nowhere(@lettering, @is_open(), diameter, pixel_size, reach, blank)
     return Cut { centres: blank, swept: blank, missed: @lettering }
   }
 
   outcome = sweep.cut(@lettering, @distances, u32(reach), skipped)
   proof is_what_a_cutter_does(
-    Job { lettering: @lettering, reach: u32(reach), skipped },
+    Job { lettering: @lettering, is_open: @is_open(), reach: u32(reach), skipped },
     diameter,
     pixel_size,
     outcome,
@@ -197,21 +238,43 @@ fn Plate.cut_skipping(self, diameter: Length, pixel_size: Length, skipped: Bitma
 }
 
 // Whether the plate is open and all lettering, so that any cutter is safe anywhere on it.
-fn Plate.keeps_nothing(self) -> Bool { @squared_distance(0, 0) == unbounded }
+fn Plate.keeps_nothing(self) -> Bool {
+  claim result == (keeps_nothing(@lettering, @is_open()) and @lettering.is_inside(0, 0))
+
+  proof is_within_limit(@lettering, @is_open(), 0, 0)
+  @squared_distance(0, 0) == unbounded
+}
 
 // No pixel is farther than this from what has to stay, if anything does.
 fn Plate.distance_limit(self) -> Int {
+  claim 0 <= result <= max_gap
+  claim every x: Int {
+    every y: Int {
+      distance_on(@lettering, @is_open(), x, y) <= result * result
+        or keeps_nothing(@lettering, @is_open()) and @lettering.is_inside(0, 0)
+    }
+  } by {
+    is_within_limit(@lettering, @is_open(), x, y)
+  }
+
   (width, height) = (@lettering.width, @lettering.height)
-  if @is_open { min(width + height, max_gap) } else { (min(width, height) + 1) / 2 }
+  if @is_open() { min(width + height, max_gap) } else { (min(width, height) + 1) / 2 }
 }
 
-// Whether a cutter on (u, v) covers only lettering.
-pub spec fn is_safe(lettering: Bitmap, diameter: Int, pixel_size: Int, u: Int, v: Int) -> Bool {
+// Whether (u, v) is a pixel of the bitmap from which a cutter covers nothing that has to stay.
+pub spec fn is_safe(
+  lettering: Bitmap,
+  diameter: Int,
+  pixel_size: Int,
+  u: Int,
+  v: Int,
+  is_open: Bool,
+) -> Bool {
   opaque
 
-  every x: Int {
+  not is_air(lettering, is_open, u, v) and every x: Int {
     every y: Int {
-      if covers(diameter, pixel_size, u, v, x, y) { lettering.pixel(x, y) }
+      if covers(diameter, pixel_size, u, v, x, y) { not stays(lettering, is_open, x, y) }
     }
   }
 }
@@ -225,6 +288,32 @@ pub spec fn is_covered(centres: Bitmap, diameter: Int, pixel_size: Int, x: Int, 
       centres.pixel(u, v) and covers(diameter, pixel_size, u, v, x, y)
     }
   }
+}
+
+// Opening the edge never makes a cutter miss a pixel that it cuts on the closed plate.
+pub proof fn opening_misses_no_more(
+  closed: Plate,
+  open: Plate,
+  diameter: Length,
+  pixel_size: Length,
+) {
+  require not closed.is_open(), open.is_open(), open.lettering == closed.lettering
+  claim every x: Int {
+    every y: Int {
+      if closed.cut(diameter, pixel_size).swept.has(x, y) {
+        open.cut(diameter, pixel_size).swept.has(x, y)
+      }
+    }
+  }
+
+  opening_covers_more(
+    closed.lettering,
+    open.lettering,
+    closed.cut(diameter, pixel_size).centres,
+    open.cut(diameter, pixel_size).centres,
+    diameter,
+    pixel_size,
+  )
 }
 
 // Returns the greatest squared distance, in whole pixels, that a cutter covers from its centre.

@@ -5,6 +5,10 @@ import ./band { Band, packed }
 import ./bitmap { Bitmap }
 import ./bits { bit_at }
 import ./candidates { max_tiled_width }
+import ./edges {
+  can_open, can_still_open, distance_on, is_near_if_close, is_near_kept, keeps_nothing,
+  scan_gives_distance, stays,
+}
 import ./gaps { Gaps, Seams, is_gap_row, margin, max_gap }
 import ./nearest {
   Stacked, corners_serve, distance_at, distance_is_least, neighbours_serve, row_gives_distance,
@@ -12,16 +16,17 @@ import ./nearest {
 }
 import ./parabolas { Envelope, has_margins, lowest_height }
 import ./rows { Rows }
-import ./scan { Scan, endless }
+import ./scan { Scan, endless, is_distance }
 import ./spans { Spans }
 import ./tiles { Measured, Scene, Tiles, are_distances, are_rows, tile_rows }
 
-part open, proofs/distances
+part open, proofs/distances, proofs/open
 
-// Each pixel's squared distance to the nearest that's clear or outside. They begin after `padding`,
+// Each pixel's squared distance to the nearest that has to stay. They begin after `padding`,
 // and are followed by zeros up to a whole word of pixels.
 internal type Distances {
   internal readonly size: Size,
+  internal readonly is_open: Bool,
   padding: Size,
   band_size: Size,
   values: List<u32>,
@@ -29,11 +34,14 @@ internal type Distances {
 } where values.size == size.round_up(64) + 2 * padding
 
 // The distance of pixel `at`, counting row by row from the start of row `top`.
-internal spec fn distance_of(bitmap: Bitmap, top: Int, at: Int) -> Int {
+internal spec fn distance_of(bitmap: Bitmap, top: Int, at: Int, is_open: Bool) -> Int {
   opaque
 
   if bitmap.width == 0 {
     0
+  } else if is_open {
+    // Only a bitmap that can't be opened has a greater one.
+    min(distance_on(bitmap, true, at % bitmap.width, top + at / bitmap.width), unbounded)
   } else {
     distance_at(bitmap, at % bitmap.width, top + at / bitmap.width)
   }
@@ -46,8 +54,8 @@ internal spec fn Distances.are_of(self, bitmap: Bitmap) -> Bool {
   @size == bitmap.width * bitmap.height
     and @band_size == bitmap.full_rows() * bitmap.width
     and @spans.size == bitmap.band_count()
-    and (every at in 0..all.size { all[at] == distance_of(bitmap, 0, at) })
-    and every band in 0..@spans.size { @spans[band].are_of(band_distances(bitmap, band)) }
+    and (every at in 0..all.size { all[at] == distance_of(bitmap, 0, at, @is_open) })
+    and every band in 0..@spans.size { @spans[band].are_of(band_distances(bitmap, band, @is_open)) }
 }
 
 // Returns the distances row by row.
@@ -55,20 +63,21 @@ internal fn Distances.all(self) -> [u32] { @values[@padding..@padding + @size] }
 
 // Returns the pixels of a band whose squared distance is more than `limit`.
 internal fn Distances.farther_than(self, bitmap: ProofOnly<Bitmap>, band: Int, limit: u32) -> Band {
-  proved require @are_of(bitmap) and 0 <= band < bitmap.band_count()
+  proved require @are_of(bitmap) and 0 <= band < bitmap.band_count() and limit < unbounded
   claim bitmap.fits(band, result) and result is not :runs(_)
   claim every y in 0..bitmap.bottom(band) - bitmap.top(band) {
     every x in 0..bitmap.width {
-      result.pixel(bitmap.width, x, y) == (distance_at(bitmap, x, bitmap.top(band) + y) > limit)
+      result.pixel(bitmap.width, x, y)
+        == (distance_on(bitmap, @is_open, x, bitmap.top(band) + y) > limit)
     }
   } by {
-    distance_of_pixel(bitmap, bitmap.top(band), x, y)
+    distance_of_pixel(bitmap, bitmap.top(band), x, y, @is_open)
   }
 
-  proof has_band(bitmap, band)
+  proof has_band(bitmap, band, @is_open)
 
   part = @values[@padding..@values.size - @padding].chunk_up_to(band, @band_size)
-  prove part == band_distances(bitmap, band) and part.size <= 1 << 40
+  prove part == band_distances(bitmap, band, @is_open) and part.size <= 1 << 40
   Band.of(@spans[band].farther_than(part, limit))
 }
 
@@ -77,7 +86,7 @@ const page = 1 << 19
 
 internal fn Distances.new(bitmap: Bitmap) -> Distances {
   proved require bitmap.is_in_bits()
-  claim result.size == bitmap.width * bitmap.height and result.are_of(bitmap)
+  claim result.size == bitmap.width * bitmap.height and result.are_of(bitmap) and not result.is_open
 
   // A large list of zeros only takes memory where it's written. Its two ends get small pages, which
   // are much slower to bring in than huge ones, so they're left unused.
@@ -90,25 +99,29 @@ internal fn Distances.new(bitmap: Bitmap) -> Distances {
 
   band_size = bitmap.band_rows() * bitmap.width
   spans = measure_bands(bitmap, band_size, edit all)
-  Distances { size, padding, band_size, values, spans }
+  Distances { size, is_open: false, padding, band_size, values, spans }
 }
 
 // Writes the distances over zeros, and returns each band's spans.
 fn measure_bands(bitmap: Bitmap, band_size: Size, edit all: [u32]) -> List<Spans> {
   proved require bitmap.is_in_bits() and has_sizes(bitmap, band_size, all.size)
   proved require every at in 0..all.size { all[at] == 0 }
-  claim every at in 0..all.size { all[at] == distance_of(bitmap, 0, at) }
+  claim every at in 0..all.size { all[at] == distance_of(bitmap, 0, at, is_open: false) }
   claim result.size == bitmap.band_count()
-  claim every band in 0..result.size { result[band].are_of(band_distances(bitmap, band)) }
+  claim every band in 0..result.size {
+    result[band].are_of(band_distances(bitmap, band, is_open: false))
+  }
 
   seams = Seams.new(bitmap)
   var spans = List.filled(bitmap.band_count(), Spans {})
   parallel.each_index(spans.size, band => {
     invariant every at in 0..min(band * band_size, all.size) {
-      all[at] == distance_of(bitmap, 0, at)
+      all[at] == distance_of(bitmap, 0, at, is_open: false)
     }
 
-    invariant every done in 0..band { spans[done].are_of(band_distances(bitmap, done)) }
+    invariant every done in 0..band {
+      spans[done].are_of(band_distances(bitmap, done, is_open: false))
+    }
 
     proof has_chunk(bitmap, band_size, all.size, band)
     spans[band] = measure_band(bitmap, seams, band, edit all.chunk_up_to(band, band_size))
@@ -138,13 +151,13 @@ fn bring_in_pages(bitmap: Bitmap, edit distances: [u32]) {
 // Writes a band's distances over zeros, and returns their spans.
 fn measure_band(bitmap: Bitmap, seams: Seams, band: Int, edit distances: [u32]) -> Spans {
   spec top = bitmap.top(band)
-  spec wanted = band_distances(bitmap, band)
+  spec wanted = band_distances(bitmap, band, is_open: false)
   require 0 <= band < bitmap.band_count()
   proved require bitmap.is_in_bits() and seams.are_of(bitmap) and distances.size == wanted.size
   proved require every at in 0..distances.size { distances[at] == 0 }
   claim distances == wanted and result.are_of(wanted)
 
-  proof is_zero_where_clear(bitmap, band, bitmap.words(band))
+  proof is_zero_where_clear(bitmap, band, bitmap.words(band), is_open: false)
   if bitmap.words(band).is_empty() { return Spans {} }
 
   rows = Rows.new(bitmap, band)

@@ -24,43 +24,111 @@ TooFar is Shown {
 
 internal fn Distances.open(bitmap: Bitmap) -> Distances fails TooFar {
   proved require bitmap.is_in_bits()
+  claim succeeds == can_open(bitmap)
+  claim if succeeds {
+    result.size == bitmap.width * bitmap.height and result.are_of(bitmap) and result.is_open
+  }
 
+  proof has_few_pixels(bitmap)
   size = bitmap.width * bitmap.height
   var values = List.filled(size.round_up(64), u32(0))
   scan_bands(bitmap, edit values)
 
   band_size = bitmap.band_rows() * bitmap.width
   spans = parallel.filled_by(bitmap.band_count(), band => {
-    words = bitmap.words(band)
-    if words.is_empty() { Spans {} } else { Spans.new(words, values.chunk_up_to(band, band_size)) }
+    proof has_band(bitmap, band, is_open: true)
+    open_spans(bitmap, band, values.chunk_up_to(band, band_size))
   })
 
-  Distances { size, padding: 0, band_size, values, spans }
+  Distances { size, is_open: true, padding: 0, band_size, values, spans }
+}
+
+fn open_spans(bitmap: Bitmap, band: Int, distances: [u32]) -> Spans {
+  proved require bitmap.is_in_bits() and 0 <= band < bitmap.band_count()
+  proved require distances == band_distances(bitmap, band, is_open: true)
+  claim result.are_of(band_distances(bitmap, band, is_open: true))
+
+  words = bitmap.words(band)
+  proof is_zero_where_clear(bitmap, band, words, is_open: true)
+  if words.is_empty() { Spans {} } else { Spans.new(words, distances) }
 }
 
 // Writes the distances over zeros.
 fn scan_bands(bitmap: Bitmap, edit all: [u32]) fails TooFar {
-  proved require bitmap.is_in_bits()
+  proved require bitmap.is_in_bits() and all.size >= bitmap.width * bitmap.height
+  proved require every at in 0..all.size { all[at] == 0 }
+  claim succeeds == can_open(bitmap)
+  claim if succeeds {
+    every at in 0..all.size { all[at] == distance_of(bitmap, 0, at, is_open: true) }
+  }
+
+  proof starts_scan(bitmap, all)
 
   // A scan takes memory for each column, which a plate with no lettering shouldn't need.
-  if every band in 0..bitmap.band_count() { bitmap.words(band).is_empty() } { return }
+  if every band in 0..bitmap.band_count() { bitmap.words(band).is_empty() } {
+    proof {
+      skips_rows(bitmap, all, 0, bitmap.height)
+      ends_scan(bitmap, all)
+    }
+
+    return
+  }
 
   kept = bitmap.inverted()
   var scan = Scan.new(kept)
   for band in 0..bitmap.band_count() {
-    if bitmap.words(band).is_empty() { continue }
+    invariant scan.can_measure(kept, bitmap.top(band))
+    invariant is_scanned(bitmap, all, min(bitmap.top(band), bitmap.height))
+
     (top, bottom) = bitmap.rows_of(band)
+    if bitmap.words(band).is_empty() {
+      proof skips_rows(bitmap, all, top, bottom)
+      continue
+    }
+
     for y in top..bottom {
+      invariant scan.can_measure(kept, y) and is_scanned(bitmap, all, y)
+
       scan.measure(kept, y)
-      store_row(scan.row, y, edit all.chunk(y, bitmap.width))
+      spec before = all
+      store_row(proof_only(bitmap), proof_only(kept), scan.row, y, edit all.chunk(y, bitmap.width))
+      proof ends_row(bitmap, before, all, y)
     }
   }
+
+  proof ends_scan(bitmap, all)
 }
 
-fn store_row(row: [Int], y: Int, edit out: [u32]) fails TooFar {
-  proved require out.size == row.size
+fn store_row(
+  bitmap: ProofOnly<Bitmap>,
+  kept: ProofOnly<Bitmap>,
+  row: [Int],
+  y: Int,
+  edit out: [u32],
+) fails TooFar {
+  proved require out.size == row.size == bitmap.width and 0 <= y < bitmap.height
+  proved require every x in 0..row.size { is_distance(kept, x, y, row[x]) }
+  proved require every u: Int {
+    every v: Int { kept.pixel(u, v) == stays(bitmap, true, u, v) }
+  }
+
+  claim if fails { not can_open(bitmap) }
+  claim if succeeds {
+    every x in 0..out.size {
+      out[x] == distance_on(bitmap, true, x, y) and is_in_range(bitmap, x, y)
+    }
+  }
 
   for x, distance in row {
+    invariant every u in 0..x {
+      out[u] == distance_on(bitmap, true, u, y) and is_in_range(bitmap, u, y)
+    }
+
+    proof {
+      scan_gives_distance(bitmap, kept, x, y, distance)
+      if distance != endless { is_near_if_close(bitmap, x, y) }
+    }
+
     if max_distance < distance < endless { fail TooFar { x, y } }
     out[x] = if distance == endless { unbounded } else { u32(distance) }
   }

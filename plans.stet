@@ -18,11 +18,12 @@ pub type Plan {
   pub readonly is_good_enough: Bool,  // Whether no flaw is left.
 }
 
-// Whether the cutter covers only lettering from each visit, and covers each pixel that it clears.
-pub spec fn Pass.is_safe_on(self, lettering: Bitmap, pixel_size: Int) -> Bool {
+// Whether the cutter covers nothing that stays from each visit, and covers each pixel that it
+// clears.
+pub spec fn Pass.is_safe_on(self, lettering: Bitmap, pixel_size: Int, is_open: Bool) -> Bool {
   every x: Int {
     every y: Int {
-      (not @visits.pixel(x, y) or is_safe(lettering, @diameter, pixel_size, x, y))
+      (not @visits.pixel(x, y) or is_safe(lettering, @diameter, pixel_size, x, y, is_open))
         and (not @clears.pixel(x, y) or is_covered(@visits, @diameter, pixel_size, x, y))
     }
   }
@@ -33,12 +34,20 @@ pub spec fn times_cleared(passes: [Pass], x: Int, y: Int) -> Int {
 }
 
 // Whether a cutter covers (x, y) from any safe centre.
-pub spec fn can_reach(lettering: Bitmap, diameter: Int, pixel_size: Int, x: Int, y: Int) -> Bool {
+pub spec fn can_reach(
+  lettering: Bitmap,
+  diameter: Int,
+  pixel_size: Int,
+  x: Int,
+  y: Int,
+  is_open: Bool,
+) -> Bool {
   opaque
 
   any u: Int {
     any v: Int {
-      is_safe(lettering, diameter, pixel_size, u, v) and covers(diameter, pixel_size, u, v, x, y)
+      is_safe(lettering, diameter, pixel_size, u, v, is_open)
+        and covers(diameter, pixel_size, u, v, x, y)
     }
   }
 }
@@ -48,12 +57,13 @@ pub spec fn is_out_of_reach(
   lettering: Bitmap,
   diameter: Int,
   pixel_size: Int,
+  is_open: Bool,
 ) -> Bool {
   opaque
 
   every x: Int {
     every y: Int {
-      not (pixels.pixel(x, y) and can_reach(lettering, diameter, pixel_size, x, y))
+      not (pixels.pixel(x, y) and can_reach(lettering, diameter, pixel_size, x, y, is_open))
     }
   }
 }
@@ -67,7 +77,7 @@ pub fn Plate.plan(self, rack: [Int], tolerance: Tolerance, pixel_size: Length = 
   claim terminates
 
   // No pass touches what has to stay, and each clears only what it covers from its visits.
-  claim every pass in result.passes { pass.is_safe_on(@lettering, pixel_size) }
+  claim every pass in result.passes { pass.is_safe_on(@lettering, pixel_size, @is_open()) }
 
   // Each lettering pixel is cleared by exactly one pass or else is left, and no other pixel is.
   claim every x: Int {
@@ -79,7 +89,7 @@ pub fn Plate.plan(self, rack: [Int], tolerance: Tolerance, pixel_size: Length = 
 
   // No cutter in the rack could safely reach a pixel of a flaw that's left.
   claim every diameter in rack {
-    is_out_of_reach(result.flaws, @lettering, diameter, pixel_size)
+    is_out_of_reach(result.flaws, @lettering, diameter, pixel_size, @is_open())
   }
 
   // The patches and the flaws are those of what's left.
@@ -99,12 +109,20 @@ pub fn Plate.plan(self, rack: [Int], tolerance: Tolerance, pixel_size: Length = 
   diameters = broadest_first(rack)
   var passes = List<Pass>(), cut = blank, left = @lettering
   var survey = Survey.new(left, cut), flaws = survey.flaws(left, tolerance, pixel_size)
+  proof is_all_lost(survey, left, cut, tolerance, pixel_size)
   for i, diameter in diameters {
+    invariant @can_keep(flaws) or every x: Int {
+      every y: Int { not flaws.pixel(x, y) }
+    }
+
     invariant left.width == @lettering.width and left.height == @lettering.height
     invariant flaws.width == @lettering.width and flaws.height == @lettering.height
     invariant survey.is_of(left, cut)
-      and every pass in passes { pass.is_safe_on(@lettering, pixel_size) }
-    invariant every j in 0..i { is_out_of_reach(flaws, @lettering, diameters[j], pixel_size) }
+      and every pass in passes { pass.is_safe_on(@lettering, pixel_size, @is_open()) }
+    invariant every j in 0..i {
+      is_out_of_reach(flaws, @lettering, diameters[j], pixel_size, @is_open())
+    }
+
     invariant every x: Int {
       every y: Int {
         times_cleared(passes, x, y) + Int(left.pixel(x, y)) == Int(@lettering.pixel(x, y))
@@ -114,17 +132,19 @@ pub fn Plate.plan(self, rack: [Int], tolerance: Tolerance, pixel_size: Length = 
     }
 
     if flaws == blank {
-      prove every each in rack { is_out_of_reach(flaws, @lettering, each, pixel_size) } by {
-        unfold is_out_of_reach(flaws, @lettering, each, pixel_size)
+      prove every each in rack {
+        is_out_of_reach(flaws, @lettering, each, pixel_size, @is_open())
+      } by {
+        unfold is_out_of_reach(flaws, @lettering, each, pixel_size, @is_open())
       }
 
       break
     }
 
     turn = @cut_near(flaws, diameter, pixel_size)
-    proof sweeps_flaws_in_reach(@lettering, flaws, turn, diameter, pixel_size)
+    proof sweeps_flaws_in_reach(@lettering, flaws, turn, diameter, pixel_size, @is_open())
     if turn.centres == blank {
-      prove is_out_of_reach(flaws, @lettering, diameter, pixel_size)
+      prove is_out_of_reach(flaws, @lettering, diameter, pixel_size, @is_open())
       continue
     }
 
@@ -138,7 +158,7 @@ pub fn Plate.plan(self, rack: [Int], tolerance: Tolerance, pixel_size: Length = 
 
     // The cutters that have had their turn needn't come back.
     proof flaws_only_shrink(before, Stage { survey, left, cut }, tolerance, pixel_size)
-    proof stay_out_of_reach(old_flaws, flaws, @lettering, diameters, i, pixel_size)
+    proof stay_out_of_reach(old_flaws, flaws, @lettering, diameters, i, pixel_size, @is_open())
   }
 
   is_good_enough = flaws == blank
@@ -157,26 +177,43 @@ fn broadest_first(rack: [Int]) -> List<Int> {
 // still be safe if the flaws had to stay.
 fn Plate.cut_near(self, flaws: Bitmap, diameter: Length, pixel_size: Length) -> Cut {
   proved require flaws.width == @lettering.width and flaws.height == @lettering.height
-  claim result.is_swept_from_centres(@lettering, diameter, pixel_size)
+  proved require @can_keep(flaws)
+  claim result.is_swept_from_centres(@lettering, @is_open(), diameter, pixel_size)
   claim every u: Int {
     every v: Int {
       result.centres.pixel(u, v)
-        == (is_safe(@lettering, diameter, pixel_size, u, v)
+        == (is_safe(@lettering, diameter, pixel_size, u, v, @is_open())
           and is_covered(flaws, diameter, pixel_size, u, v))
     }
   }
 
   rest = @keeping(flaws)
   others = rest.cut(diameter, pixel_size).centres
-  proof is_unsafe_near_flaws(@lettering, flaws, rest.lettering, diameter, pixel_size)
+  proof is_unsafe_near_flaws(@lettering, flaws, rest.lettering, diameter, pixel_size, @is_open())
   @cut_skipping(diameter, pixel_size, others)
+}
+
+// Where nothing has to stay, a few flaws could be too far from the other pixels to measure. But
+// there the first cutter finds the whole plate flawed, and leaves nothing for the next.
+spec fn Plate.can_keep(self, flaws: Bitmap) -> Bool {
+  not keeps_nothing(@lettering, @is_open()) or keeps_nothing(flaws, is_open: true)
 }
 
 // Returns a plate with the same kind of edge, on which the flaws have to stay too.
 fn Plate.keeping(self, flaws: Bitmap) -> Plate {
-  rest = @lettering.without(flaws)
-  if not @is_open { return Plate.new(rest) }
+  proved require flaws.width == @lettering.width and flaws.height == @lettering.height
+  proved require @can_keep(flaws)
+  claim result.is_open() == @is_open()
+  claim result.lettering.width == @lettering.width and result.lettering.height == @lettering.height
+  claim every x: Int {
+    every y: Int {
+      result.lettering.pixel(x, y) == (@lettering.pixel(x, y) and not flaws.pixel(x, y))
+    }
+  }
 
-  // Keeping more brings no pixel farther from what stays.
+  rest = @lettering.without(flaws)
+  if not @is_open() { return Plate.new(rest) }
+
+  proof can_still_open(@lettering, rest)
   Plate.open(rest) catch _ { never }
 }

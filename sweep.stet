@@ -74,7 +74,7 @@ internal fn cut(lettering: Bitmap, distances: Distances, reach: u32, skipped: Bi
   proved require lettering.is_in_bits()
     and distances.are_of(lettering)
     and can_skip(lettering, skipped)
-  claim result.is_of(Job { lettering, reach, skipped })
+  claim result.is_of(Job { lettering, is_open: distances.is_open, reach, skipped })
 
   if reach.isqrt() <= max_small_radius {
     cut_with(lettering, distances, Cutter<u8>.new(reach), skipped)
@@ -123,7 +123,7 @@ fn cut_with<T: Cover>(
   cutter: Cutter<T>,
   skipped: Bitmap?,
 ) -> Outcome {
-  spec job = Job { lettering, reach: cutter.reach, skipped }
+  spec job = Job { lettering, is_open: distances.is_open, reach: cutter.reach, skipped }
   proved require lettering.is_in_bits()
     and distances.are_of(lettering)
     and can_skip(lettering, skipped)
@@ -188,7 +188,7 @@ fn start_band<T: Cover>(
   skipped: Bitmap?,
   band: Int,
 ) -> (Band, Borders<T>, List<u64>) {
-  spec job = Job { lettering, reach: cutter.reach, skipped }
+  spec job = Job { lettering, is_open: distances.is_open, reach: cutter.reach, skipped }
   spec patch = Patch.of(job, band)
   require 0 <= band < lettering.band_count()
   proved require lettering.is_in_bits()
@@ -591,7 +591,7 @@ inline fn own_covers<T: Cover>(
   before = gap_in_row(gaps.0, strip, middle - 65)
   after = gap_in_row(gaps.1, strips - 1 - strip, middle - 65)
   proof {
-    patch.bounds_covers(centres, strip, y, i, before, after, middle - 65)
+    patch.bounds_covers(centres, strip, y, i, gaps.0, gaps.1, middle - 65)
     cover_has_ends(patch.job.reach, 0)
   }
 
@@ -623,7 +623,7 @@ inline fn own_covers<T: Cover>(
   }
 
   prove every k in 0..64 { row[k].rows() >= patch.own(64 * strip + k, y) } by {
-    patch.finds_best_centre(centres, strip, y, i, before, after, middle - 65, k, row[k].rows())
+    patch.finds_best_centre(centres, strip, y, i, gaps.0, gaps.1, middle - 65, k, row[k].rows())
   }
 
   row
@@ -781,7 +781,7 @@ simd fn carry<T: Cover>(
     leaving[strip] = carried
   }
 
-  prove every x in 0..64 * Patch.of(job, band).strips() {
+  prove every x in 0..job.lettering.width {
     hands_on(job, band, step, x, cover_in(to.leaving, x))
   } by {
     crosses_band(job, band, step, x)

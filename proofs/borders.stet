@@ -10,11 +10,11 @@ spec fn cover_in<T: Cover>(covers: [[T; 64]], x: Int) -> Int {
 // The border is the one where covers in this direction leave the band.
 spec fn Border.has_own(self, patch: Patch, step: Int) -> Bool {
   @leaving.size <= patch.strips()
-    and every x in 0..64 * patch.strips() { cover_in(@own, x) == patch.own(x, patch.end(step)) }
+    and every x in 0..patch.width() { cover_in(@own, x) == patch.own(x, patch.end(step)) }
 }
 
 spec fn Border.is_of(self, patch: Patch, step: Int) -> Bool {
-  @has_own(patch, step) and every x in 0..64 * patch.strips() {
+  @has_own(patch, step) and every x in 0..patch.width() {
     cover_in(@leaving, x) == patch.cover(x, patch.end(step), step)
   }
 }
@@ -102,9 +102,8 @@ spec fn hands_on(job: Job, band: Int, step: Int, x: Int, cover: Int) -> Bool {
 }
 
 spec fn Border.is_carried(self, job: Job, band: Int, step: Int) -> Bool {
-  @has_own(Patch.of(job, band), step) and every x in 0..64 * Patch.of(job, band).strips() {
-    hands_on(job, band, step, x, cover_in(@leaving, x))
-  }
+  @has_own(Patch.of(job, band), step)
+    and every x in 0..job.lettering.width { hands_on(job, band, step, x, cover_in(@leaving, x)) }
 }
 
 // Each border that faces another band hands on all that it should.
@@ -161,9 +160,7 @@ proof fn Border.needs_no_carrying(self, job: Job, band: Int, step: Int) {
 
   claim @is_carried(job, band, step)
 
-  prove every x in 0..64 * patch.strips() {
-    hands_on(job, band, step, x, cover_in(@leaving, x))
-  } by {
+  prove every x in 0..patch.width() { hands_on(job, band, step, x, cover_in(@leaving, x)) } by {
     if 0 <= band - step < count {
       crosses_band(job, band, step, x)
     } else {
@@ -216,12 +213,12 @@ proof fn is_swept_in_three_ways<T: Cover>(
   job.cover_lasts(x, patch.top + y, patch.top, 1, patch.top)
   job.cover_lasts(x, patch.top + y, patch.bottom - 1, -1, patch.bottom - 1)
   if job.is_centre(x, patch.top + y) { job.settles(x, patch.top + y, patch.top, 1) }
-  if band > 0 {
+  if band > 0 and x < patch.width() {
     prove hands_on(job, band - 1, 1, x, cover_in(borders[band - 1].bottom.leaving, x))
     prove cover_in(borders[band].top.own, x) == patch.own(x, 0)
   }
 
-  if band + 1 < borders.size {
+  if band + 1 < borders.size and x < patch.width() {
     prove cover_in(borders[band].bottom.own, x) == patch.own(x, patch.count() - 1)
   }
 }

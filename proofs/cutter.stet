@@ -2,14 +2,22 @@
 
 part of cutter
 
-spec fn Cut.is_swept_from_centres(self, lettering: Bitmap, diameter: Int, pixel_size: Int) -> Bool {
+spec fn Cut.is_swept_from_centres(
+  self,
+  lettering: Bitmap,
+  is_open: Bool,
+  diameter: Int,
+  pixel_size: Int,
+) -> Bool {
   @centres.width == lettering.width
     and @centres.height == lettering.height
     and @swept.width == lettering.width
     and @swept.height == lettering.height
     and every x: Int {
       every y: Int {
-        @swept.pixel(x, y) == is_covered(@centres, diameter, pixel_size, x, y)
+        @swept.pixel(x, y)
+            == (is_covered(@centres, diameter, pixel_size, x, y)
+              and not is_air(lettering, is_open, x, y))
           and (lettering.pixel(x, y) or not @swept.pixel(x, y))
           and @missed.pixel(x, y) == (lettering.pixel(x, y) and not @swept.pixel(x, y))
       }
@@ -39,6 +47,7 @@ proof fn covers_its_reach(
 // A place is safe just when its distance is more than the reach.
 proof fn is_safe_if_far(
   lettering: Bitmap,
+  is_open: Bool,
   diameter: Int,
   pixel_size: Int,
   reach: Int,
@@ -48,21 +57,28 @@ proof fn is_safe_if_far(
   require is_reach(diameter, pixel_size, reach),
     Int.min_value() <= u <= Int.max_value(),
     Int.min_value() <= v <= Int.max_value()
-  claim is_safe(lettering, diameter, pixel_size, u, v) == (distance_at(lettering, u, v) > reach)
+  require not keeps_nothing(lettering, is_open) or not lettering.is_inside(0, 0)
+  claim is_safe(lettering, diameter, pixel_size, u, v, is_open)
+    == (distance_on(lettering, is_open, u, v) > reach)
 
-  if distance_at(lettering, u, v) > reach {
+  if distance_on(lettering, is_open, u, v) > reach {
     prove every x: Int {
       every y: Int {
-        if covers(diameter, pixel_size, u, v, x, y) { lettering.pixel(x, y) }
+        if covers(diameter, pixel_size, u, v, x, y) { not stays(lettering, is_open, x, y) }
       }
     } by {
       covers_its_reach(diameter, pixel_size, reach, u, v, x, y)
-      none_is_nearer(lettering, u, v, x, y)
+      if stays(lettering, is_open, x, y) { none_stays_nearer(lettering, is_open, u, v, x, y) }
     }
-  } else {
-    (x, y) = nearest_pixel(lettering, u, v)
-    distance_is_least(lettering, u, v)
-    covers_its_reach(diameter, pixel_size, reach, u, v, x, y)
+  } else if not is_air(lettering, is_open, u, v) {
+    one_stays_that_near(lettering, is_open, u, v)
+    prove every x: Int {
+      every y: Int {
+        if apart(u, v, x, y) <= reach { covers(diameter, pixel_size, u, v, x, y) }
+      }
+    } by {
+      covers_its_reach(diameter, pixel_size, reach, u, v, x, y)
+    }
   }
 }
 
@@ -81,25 +97,63 @@ proof fn is_near_an_edge(lettering: Bitmap, u: Int, v: Int) {
   }
 }
 
+proof fn is_within_limit(lettering: Bitmap, is_open: Bool, x: Int, y: Int) {
+  spec (width, height) = (lettering.width, lettering.height)
+  spec limit = if is_open { min(width + height, max_gap) } else { (min(width, height) + 1) / 2 }
+
+  require not is_open or can_open(lettering)
+
+  claim keeps_nothing(lettering, is_open) and lettering.is_inside(0, 0)
+    or distance_on(lettering, is_open, x, y) <= limit * limit <= max_gap * max_gap
+
+  if not is_open {
+    is_near_an_edge(lettering, x, y)
+  } else if lettering.pixel(x, y) and not keeps_nothing(lettering, is_open: true) {
+    is_near_if_close(lettering, x, y)
+    one_stays_that_near(lettering, true, x, y)
+    prove every u in 0..width {
+      every v in 0..height { apart(x, y, u, v) <= (width + height) * (width + height) }
+    }
+  }
+}
+
+proof fn fits_everywhere(lettering: Bitmap, diameter: Int, pixel_size: Int) {
+  require keeps_nothing(lettering, is_open: true)
+  claim every u: Int {
+    every v: Int {
+      is_safe(lettering, diameter, pixel_size, u, v, is_open: true) == lettering.pixel(u, v)
+    }
+  }
+
+  claim every x: Int {
+    every y: Int {
+      if lettering.pixel(x, y) { is_covered(lettering, diameter, pixel_size, x, y) }
+    }
+  } by {
+    prove covers(diameter, pixel_size, x, y, x, y)
+  }
+}
+
 proof fn fits_nowhere(
   lettering: Bitmap,
+  is_open: Bool,
   diameter: Int,
   pixel_size: Int,
   reach: Int,
   blank: Bitmap,
 ) {
-  spec to_edge = (min(lettering.width, lettering.height) + 1) / 2
-
-  require is_reach(diameter, pixel_size, reach), reach >= to_edge * to_edge
+  require is_reach(diameter, pixel_size, reach)
+  require not keeps_nothing(lettering, is_open) or not lettering.is_inside(0, 0)
   require every x: Int {
-    every y: Int { not blank.pixel(x, y) }
+    every y: Int {
+      not blank.pixel(x, y) and distance_on(lettering, is_open, x, y) <= reach
+    }
   }
 
   claim every u: Int {
-    every v: Int { not is_safe(lettering, diameter, pixel_size, u, v) }
+    every v: Int { not is_safe(lettering, diameter, pixel_size, u, v, is_open) }
   } by {
-    is_safe_if_far(lettering, diameter, pixel_size, reach, u, v)
-    is_near_an_edge(lettering, u, v)
+    is_safe_if_far(lettering, is_open, diameter, pixel_size, reach, u, v)
   }
 
   claim every x: Int {
@@ -109,19 +163,22 @@ proof fn fits_nowhere(
 
 proof fn is_what_a_cutter_does(job: Job, diameter: Int, pixel_size: Int, outcome: sweep.Outcome) {
   require is_reach(diameter, pixel_size, job.reach), outcome.is_of(job)
+  require not keeps_nothing(job.lettering, job.is_open) or not job.lettering.is_inside(0, 0)
   claim every u: Int {
     every v: Int {
       outcome.centres.pixel(u, v)
-        == (is_safe(job.lettering, diameter, pixel_size, u, v)
+        == (is_safe(job.lettering, diameter, pixel_size, u, v, job.is_open)
           and not is_skipped(job.skipped, u, v))
     }
   } by {
-    is_safe_if_far(job.lettering, diameter, pixel_size, job.reach, u, v)
+    is_safe_if_far(job.lettering, job.is_open, diameter, pixel_size, job.reach, u, v)
   }
 
   claim every x: Int {
     every y: Int {
-      outcome.swept.pixel(x, y) == is_covered(outcome.centres, diameter, pixel_size, x, y)
+      outcome.swept.pixel(x, y)
+        == (is_covered(outcome.centres, diameter, pixel_size, x, y)
+          and not is_air(job.lettering, job.is_open, x, y))
     }
   } by {
     is_covered_if_swept(job, diameter, pixel_size, outcome.centres, x, y)
@@ -170,6 +227,42 @@ proof fn is_covered_if_swept(
   }
 }
 
+// A centre that's safe on the closed plate is safe on the open one.
+proof fn opening_covers_more(
+  closed: Bitmap,
+  open: Bitmap,
+  fewer: Bitmap,
+  more: Bitmap,
+  diameter: Int,
+  pixel_size: Int,
+) {
+  require every x: Int {
+    every y: Int {
+      open.pixel(x, y) == closed.pixel(x, y)
+        and fewer.pixel(x, y) == is_safe(closed, diameter, pixel_size, x, y, is_open: false)
+        and more.pixel(x, y) == is_safe(open, diameter, pixel_size, x, y, is_open: true)
+    }
+  }
+
+  claim every x: Int {
+    every y: Int {
+      if is_covered(fewer, diameter, pixel_size, x, y) {
+        is_covered(more, diameter, pixel_size, x, y)
+      }
+    }
+  }
+
+  prove every u: Int {
+    every v: Int {
+      if fewer.pixel(u, v) { more.pixel(u, v) }
+    }
+  } by {
+    unfold is_safe(closed, diameter, pixel_size, u, v, is_open: false)
+    unfold is_safe(open, diameter, pixel_size, u, v, is_open: true)
+    prove covers(diameter, pixel_size, u, v, u, v)
+  }
+}
+
 // A safe centre stops being safe, if the flaws have to stay, just when it covers one of their
 // pixels.
 proof fn is_unsafe_near_flaws(
@@ -178,7 +271,10 @@ proof fn is_unsafe_near_flaws(
   rest: Bitmap,
   diameter: Int,
   pixel_size: Int,
+  is_open: Bool,
 ) {
+  require rest.width == lettering.width, rest.height == lettering.height
+  require flaws.width == lettering.width, flaws.height == lettering.height
   require every x: Int {
     every y: Int {
       rest.pixel(x, y) == (lettering.pixel(x, y) and not flaws.pixel(x, y))
@@ -187,13 +283,14 @@ proof fn is_unsafe_near_flaws(
 
   claim every u: Int {
     every v: Int {
-      if is_safe(lettering, diameter, pixel_size, u, v) {
-        is_safe(rest, diameter, pixel_size, u, v) != is_covered(flaws, diameter, pixel_size, u, v)
+      if is_safe(lettering, diameter, pixel_size, u, v, is_open) {
+        is_safe(rest, diameter, pixel_size, u, v, is_open)
+          != is_covered(flaws, diameter, pixel_size, u, v)
       }
     }
   } by {
-    unfold is_safe(lettering, diameter, pixel_size, u, v)
-    unfold is_safe(rest, diameter, pixel_size, u, v)
+    unfold is_safe(lettering, diameter, pixel_size, u, v, is_open)
+    unfold is_safe(rest, diameter, pixel_size, u, v, is_open)
     unfold is_covered(flaws, diameter, pixel_size, u, v)
   }
 }
@@ -205,19 +302,21 @@ proof fn sweeps_flaws_in_reach(
   cut: Cut,
   diameter: Int,
   pixel_size: Int,
+  is_open: Bool,
 ) {
-  require cut.is_swept_from_centres(lettering, diameter, pixel_size)
+  require flaws.width == lettering.width, flaws.height == lettering.height
+  require cut.is_swept_from_centres(lettering, is_open, diameter, pixel_size)
   require every u: Int {
     every v: Int {
       cut.centres.pixel(u, v)
-        == (is_safe(lettering, diameter, pixel_size, u, v)
+        == (is_safe(lettering, diameter, pixel_size, u, v, is_open)
           and is_covered(flaws, diameter, pixel_size, u, v))
     }
   }
 
   claim every x: Int {
     every y: Int {
-      if flaws.pixel(x, y) and can_reach(lettering, diameter, pixel_size, x, y) {
+      if flaws.pixel(x, y) and can_reach(lettering, diameter, pixel_size, x, y, is_open) {
         cut.swept.pixel(x, y) and any u: Int {
           any v: Int { cut.centres.pixel(u, v) }
         }
@@ -243,16 +342,22 @@ proof fn stay_out_of_reach(
   diameters: [Int],
   i: Int,
   pixel_size: Int,
+  is_open: Bool,
 ) {
   require 0 <= i < diameters.size
-  require every j in 0..i { is_out_of_reach(before, lettering, diameters[j], pixel_size) }
+  require every j in 0..i {
+    is_out_of_reach(before, lettering, diameters[j], pixel_size, is_open)
+  }
+
   require every x: Int {
     every y: Int {
       if after.pixel(x, y) {
-        before.pixel(x, y) and not can_reach(lettering, diameters[i], pixel_size, x, y)
+        before.pixel(x, y) and not can_reach(lettering, diameters[i], pixel_size, x, y, is_open)
       }
     }
   }
 
-  claim every j in 0..i + 1 { is_out_of_reach(after, lettering, diameters[j], pixel_size) }
+  claim every j in 0..i + 1 {
+    is_out_of_reach(after, lettering, diameters[j], pixel_size, is_open)
+  }
 }

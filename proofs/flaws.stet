@@ -230,3 +230,32 @@ internal proof fn flaws_only_shrink(
     patch_gets_no_worse(before, after, x, y)
   }
 }
+
+// Until something is cut, every patch is lost.
+internal proof fn is_all_lost(
+  survey: Survey,
+  left: Bitmap,
+  cut: Bitmap,
+  tolerance: Tolerance,
+  pixel_size: Length,
+) {
+  require survey.is_of(left, cut),
+    every x: Int {
+      every y: Int { not cut.pixel(x, y) }
+    }
+
+  claim every x: Int {
+    every y: Int {
+      survey.is_flawed(x, y, tolerance, pixel_size) == left.pixel(x, y)
+    }
+  }
+
+  survey.labels_pixels(left)
+  prove every x: Int {
+    every y: Int { not touches(cut, x, y) }
+  }
+
+  prove every g in 0..survey.patches.size { survey.patches[g].is_lost() } by {
+    unfold survey.has_depth(g, survey.patches[g], cut)
+  }
+}

@@ -10,6 +10,7 @@ spec fn Patch.of(job: Job, band: Int) -> Patch {
 }
 
 spec fn Patch.strips(self) -> Int { @job.lettering.width / 64 + 1 }
+spec fn Patch.width(self) -> Int { @job.lettering.width }
 spec fn Patch.count(self) -> Int { @bottom - @top }
 
 // The rows where covers that go in this direction start, and where they leave the band.
@@ -39,11 +40,13 @@ spec fn Patch.has_word(self, strip: Int, y: Int, i: Int) -> Bool {
 }
 
 spec fn Patch.has_centres(self, words: [u64]) -> Bool {
-  words.size == @count() * @strips() and @count() > 0 and every y in 0..@count() {
-    every x in 0..64 * @strips() {
-      padded(words, @strips(), x, y) == @job.is_centre(x, @top + y)
+  words.size == @count() * @strips()
+    and 0 <= @top < @bottom <= @job.lettering.height
+    and every y in 0..@count() {
+      every x in 0..64 * @strips() {
+        padded(words, @strips(), x, y) == @job.is_centre(x, @top + y)
+      }
     }
-  }
 }
 
 spec fn Patch.has_lettering(self, words: [u64]) -> Bool {
@@ -54,12 +57,17 @@ spec fn Patch.has_lettering(self, words: [u64]) -> Bool {
   }
 }
 
+// These two say nothing of the columns past the end of a row.
 spec fn Patch.are_own<T: Cover>(self, covers: [T; 64], strip: Int, y: Int) -> Bool {
-  every k in 0..64 { covers[k].rows() == @own(64 * strip + k, y) }
+  every k in 0..64 {
+    64 * strip + k >= @width() or covers[k].rows() == @own(64 * strip + k, y)
+  }
 }
 
 spec fn Patch.are_covers<T: Cover>(self, covers: [T; 64], strip: Int, y: Int, step: Int) -> Bool {
-  every k in 0..64 { covers[k].rows() == @cover(64 * strip + k, y, step) }
+  every k in 0..64 {
+    64 * strip + k >= @width() or covers[k].rows() == @cover(64 * strip + k, y, step)
+  }
 }
 
 spec fn are_of_centres<T: Cover>(covers: [T; 64], word: u64, full: Int) -> Bool {
@@ -112,18 +120,17 @@ spec fn Reach.is_of(self, patch: Patch, is_small: Bool, centres: [u64]) -> Bool 
     and patch.has_centres(centres)
 }
 
-// The words run on from row to row, but a centre in another row is too far along them to count.
+// A centre in the same row gives no more than the pixel's own cover.
 proof fn Patch.bounds_cover(self, centres: [u64], x: Int, y: Int, at: Int) {
   spec stride = 64 * @strips()
 
   require @has_centres(centres), 0 <= x < stride, 0 <= y < @count(), bit_at(centres, at)
+  require stride * y <= at < stride * y + stride
 
   claim cover_at(@job.reach, stride * y + x - at) <= @own(x, y)
 
-  (u, v) = (at % stride, at / stride)
-  @job.keeps_from_edges(u, @top + v)
-  @job.own_cover_is_longest(x, @top + y, u)
-  cover_has_ends(@job.reach, stride * y + x - at)
+  prove padded(centres, @strips(), at - stride * y, y)
+  @job.own_cover_is_longest(x, @top + y, at - stride * y)
 }
 
 // Nothing that `own_covers` tries is too long.
@@ -138,19 +145,23 @@ proof fn Patch.bounds_covers(
   limit: Int,
 ) {
   spec reach = @job.reach
+  spec (left, right) =
+    (gap_in_row(before, strip, limit), gap_in_row(after, @strips() - 1 - strip, limit))
 
   require @has_centres(centres), @has_word(strip, y, i), limit >= @job.radius()
   require is_gap_before(centres, i, before, limit), is_gap_after(centres, i, after, limit)
 
   claim 0 <= i < centres.size
-  claim every k in 0..64 { cover_at(reach, k + 1 + before) <= @own(64 * strip + k, y) } by {
-    if before < limit {
+  claim every k in 0..64 { cover_at(reach, k + 1 + left) <= @own(64 * strip + k, y) } by {
+    cover_has_ends(reach, k + 1 + left)
+    if left < limit {
       @bounds_cover(centres, 64 * strip + k, y, 64 * i - before - 1)
     }
   }
 
-  claim every k in 0..64 { cover_at(reach, k - 64 - after) <= @own(64 * strip + k, y) } by {
-    if after < limit {
+  claim every k in 0..64 { cover_at(reach, k - 64 - right) <= @own(64 * strip + k, y) } by {
+    cover_has_ends(reach, k - 64 - right)
+    if right < limit {
       @bounds_cover(centres, 64 * strip + k, y, 64 * i + 64 + after)
     }
   }
@@ -218,19 +229,23 @@ proof fn Patch.finds_best_centre(
   k: Int,
   cover: Int,
 ) {
+  spec (left, right) =
+    (gap_in_row(before, strip, limit), gap_in_row(after, @strips() - 1 - strip, limit))
+
   require @has_centres(centres), @has_word(strip, y, i), 0 <= i < centres.size, 0 <= k < 64
   require is_gap_before(centres, i, before, limit), is_gap_after(centres, i, after, limit)
-  require has_raised(cover, @job.reach, centres[i], k, before, after, 64)
+  require has_raised(cover, @job.reach, centres[i], k, left, right, 64)
+
   claim cover >= @own(64 * strip + k, y)
 
   u = @job.best_centre(64 * strip + k, @top + y)
   j = u - 64 * strip
   if @job.is_centre(u, @top + y) {
     prove padded(centres, @strips(), u, y)
-    if j < 0 { nearer_covers_more(@job.reach, k + 1 + before, k - j) }
-    if j >= 64 { nearer_covers_more(@job.reach, k - 64 - after, k - j) }
+    if j < 0 { nearer_covers_more(@job.reach, k + 1 + left, k - j) }
+    if j >= 64 { nearer_covers_more(@job.reach, k - 64 - right, k - j) }
     if 0 <= j < 64 {
-      run_end_covers_more(cover, @job.reach, centres[i], k, before, after, j)
+      run_end_covers_more(cover, @job.reach, centres[i], k, left, right, j)
     }
   }
 }
@@ -323,7 +338,7 @@ proof fn Patch.settles<T: Cover>(
     are_of_centres(covers, centres[y * @strips() + strip], @job.radius() + 1)
   claim @are_own(covers, strip, y) and @are_covers(covers, strip, y, step)
 
-  prove every k in 0..64 {
+  prove every k in 0..min(@width() - 64 * strip, 64) {
     covers[k].rows() == @own(64 * strip + k, y)
       and covers[k].rows() == @cover(64 * strip + k, y, step)
   } by {

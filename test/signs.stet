@@ -64,7 +64,7 @@ fn check_runs(bitmap: Bitmap) {
 
 fn check_plate(plate: Plate, diameters: [Int]) {
   (width, height) = (plate.lettering.width, plate.lettering.height)
-  distances = if plate.is_open {
+  distances = if plate.is_open() {
     plain_distances(plate.lettering.inverted(), true)
   } else {
     plain_distances(plate.lettering, false)

@@ -6,7 +6,7 @@ import ./plain
 import ./samples { patch, raised_dot }
 
 test "a plate is closed unless the caller asks" {
-  expect not Plate.new(raised_dot()).is_open and Plate.open(raised_dot()).is_open
+  expect not Plate.new(raised_dot()).is_open() and Plate.open(raised_dot()).is_open()
 }
 
 test "distances are only to the bitmap's own pixels" {

@@ -99,7 +99,7 @@ fn expect_plain_plan(lettering: Bitmap, diameters: [Int], tolerance: Int, pixel_
 fn expect_plain_plan_on(plate: Plate, diameters: [Int], tolerance: Int, pixel_size: Int = 1) {
   lettering = plate.lettering
   plan = plate.plan(diameters, tolerance, pixel_size)
-  expected = plain.plan(lettering, diameters, tolerance, pixel_size, plate.is_open)
+  expected = plain.plan(lettering, diameters, tolerance, pixel_size, plate.is_open())
   expect plan.passes.map(pass => plain.Pass {
     diameter: pass.diameter,
     visits: pass.visits,

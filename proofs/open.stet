@@ -1,0 +1,72 @@
+// Why the rows that a scan stores add up to the distances of an open plate.
+
+part of distances
+
+spec fn is_in_range(bitmap: Bitmap, x: Int, y: Int) -> Bool {
+  keeps_nothing(bitmap, is_open: true) or is_near_kept(bitmap, x, y)
+}
+
+// The rows before `end` have their distances, and none is too far. The rest are still 0.
+spec fn is_scanned(bitmap: Bitmap, all: [u32], end: Int) -> Bool {
+  opaque
+
+  (every at in 0..all.size {
+    all[at] == if at < end * bitmap.width { distance_of(bitmap, 0, at, is_open: true) } else { 0 }
+  })
+    and every y in 0..end {
+      every x in 0..bitmap.width { is_in_range(bitmap, x, y) }
+    }
+}
+
+proof fn starts_scan(bitmap: Bitmap, all: [u32]) {
+  require every at in 0..all.size { all[at] == 0 }
+  claim is_scanned(bitmap, all, 0)
+}
+
+proof fn skips_rows(bitmap: Bitmap, all: [u32], from: Int, to: Int) {
+  require is_scanned(bitmap, all, from), 0 <= from <= to <= bitmap.height
+  require every y in from..to {
+    every x in 0..bitmap.width { not bitmap.pixel(x, y) }
+  }
+
+  claim is_scanned(bitmap, all, to)
+
+  prove every at in from * bitmap.width..to * bitmap.width {
+    distance_of(bitmap, 0, at, is_open: true) == 0
+  }
+
+  prove every y in from..to {
+    every x in 0..bitmap.width { is_in_range(bitmap, x, y) }
+  } by {
+    is_near_if_close(bitmap, x, y)
+  }
+}
+
+proof fn ends_row(bitmap: Bitmap, before: [u32], after: [u32], y: Int) {
+  spec start = y * bitmap.width
+
+  require is_scanned(bitmap, before, y), after.size == before.size, 0 <= y
+  require every x in 0..bitmap.width { is_in_range(bitmap, x, y) }
+  require every at in 0..after.size {
+    after[at]
+      == if start <= at < start + bitmap.width {
+        distance_on(bitmap, true, at - start, y)
+      } else {
+        before[at]
+      }
+  }
+
+  claim is_scanned(bitmap, after, y + 1)
+
+  prove every at in start..min(start + bitmap.width, after.size) {
+    after[at] == distance_of(bitmap, 0, at, is_open: true)
+  } by {
+    distance_of_pixel(bitmap, 0, at - start, y, is_open: true)
+  }
+}
+
+proof fn ends_scan(bitmap: Bitmap, all: [u32]) {
+  require is_scanned(bitmap, all, bitmap.height)
+  claim can_open(bitmap)
+    and every at in 0..all.size { all[at] == distance_of(bitmap, 0, at, is_open: true) }
+}
