@@ -2,7 +2,7 @@
 
 import ./bitmap { Bitmap }
 import ./distances { unbounded }
-import ./nearest { apart, distance_at, distance_is_least, nearest_pixel, none_is_nearer }
+import ./nearest { apart, distance_at, distance_is_least, none_is_nearer }
 import ./scan { endless, is_distance }
 
 // Whether (x, y) is off the edge of an open plate.
@@ -111,12 +111,10 @@ internal proof fn one_stays_that_near(bitmap: Bitmap, is_open: Bool, x: Int, y: 
 
   if not is_open {
     distance_is_least(bitmap, x, y)
-    prove stays(bitmap, is_open, nearest_pixel(bitmap, x, y).0, nearest_pixel(bitmap, x, y).1)
   } else {
     prove every v in 0..bitmap.height {
       every u in 0..bitmap.width { bitmap.pixel(u, v) or distance < endless }
     } by {
-      none_stays_nearer(bitmap, is_open, x, y, u, v)
       are_not_endlessly_apart(bitmap, x, y, u, v)
     }
   }
@@ -150,6 +148,7 @@ internal proof fn is_near_if_close(bitmap: Bitmap, x: Int, y: Int) {
   require not is_air(bitmap, true, x, y), not keeps_nothing(bitmap, is_open: true)
   claim is_near_kept(bitmap, x, y) == (distance_on(bitmap, true, x, y) <= 65_535 * 65_535)
 
+  // Some pixel that stays is exactly as far as the distance, and none is nearer.
   one_stays_that_near(bitmap, true, x, y)
   prove every u: Int {
     every v: Int {
@@ -180,9 +179,5 @@ internal proof fn can_still_open(bitmap: Bitmap, rest: Bitmap) {
     every x in 0..bitmap.width {
       if is_near_kept(bitmap, x, y) or not rest.pixel(x, y) { is_near_kept(rest, x, y) }
     }
-  } by {
-    unfold is_near_kept(bitmap, x, y)
-    unfold is_near_kept(rest, x, y)
-    prove apart(x, y, x, y) == 0
   }
 }

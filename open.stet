@@ -62,15 +62,9 @@ fn scan_bands(bitmap: Bitmap, edit all: [u32]) fails TooFar {
     every at in 0..all.size { all[at] == distance_of(bitmap, 0, at, is_open: true) }
   }
 
-  proof starts_scan(bitmap, all)
-
   // A scan takes memory for each column, which a plate with no lettering shouldn't need.
   if every band in 0..bitmap.band_count() { bitmap.words(band).is_empty() } {
-    proof {
-      skips_rows(bitmap, all, 0, bitmap.height)
-      ends_scan(bitmap, all)
-    }
-
+    proof skips_rows(bitmap, all, 0, bitmap.height)
     return
   }
 
@@ -87,6 +81,7 @@ fn scan_bands(bitmap: Bitmap, edit all: [u32]) fails TooFar {
     }
 
     for y in top..bottom {
+      // The rows above are stored, and the scan hasn't gone past this one.
       invariant scan.can_measure(kept, y) and is_scanned(bitmap, all, y)
 
       scan.measure(kept, y)
@@ -120,10 +115,6 @@ fn store_row(
   }
 
   for x, distance in row {
-    invariant every u in 0..x {
-      out[u] == distance_on(bitmap, true, u, y) and is_in_range(bitmap, u, y)
-    }
-
     proof {
       scan_gives_distance(bitmap, kept, x, y, distance)
       if distance != endless { is_near_if_close(bitmap, x, y) }

@@ -76,8 +76,6 @@ proof fn is_safe_if_far(
       every y: Int {
         if apart(u, v, x, y) <= reach { covers(diameter, pixel_size, u, v, x, y) }
       }
-    } by {
-      covers_its_reach(diameter, pixel_size, reach, u, v, x, y)
     }
   }
 }
@@ -129,8 +127,6 @@ proof fn fits_everywhere(lettering: Bitmap, diameter: Int, pixel_size: Int) {
     every y: Int {
       if lettering.pixel(x, y) { is_covered(lettering, diameter, pixel_size, x, y) }
     }
-  } by {
-    prove covers(diameter, pixel_size, x, y, x, y)
   }
 }
 
@@ -258,7 +254,6 @@ proof fn opening_covers_more(
     }
   } by {
     unfold is_safe(closed, diameter, pixel_size, u, v, is_open: false)
-    unfold is_safe(open, diameter, pixel_size, u, v, is_open: true)
     prove covers(diameter, pixel_size, u, v, u, v)
   }
 }

@@ -249,13 +249,4 @@ internal proof fn is_all_lost(
       survey.is_flawed(x, y, tolerance, pixel_size) == left.pixel(x, y)
     }
   }
-
-  survey.labels_pixels(left)
-  prove every x: Int {
-    every y: Int { not touches(cut, x, y) }
-  }
-
-  prove every g in 0..survey.patches.size { survey.patches[g].is_lost() } by {
-    unfold survey.has_depth(g, survey.patches[g], cut)
-  }
 }

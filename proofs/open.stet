@@ -18,11 +18,6 @@ spec fn is_scanned(bitmap: Bitmap, all: [u32], end: Int) -> Bool {
     }
 }
 
-proof fn starts_scan(bitmap: Bitmap, all: [u32]) {
-  require every at in 0..all.size { all[at] == 0 }
-  claim is_scanned(bitmap, all, 0)
-}
-
 proof fn skips_rows(bitmap: Bitmap, all: [u32], from: Int, to: Int) {
   require is_scanned(bitmap, all, from), 0 <= from <= to <= bitmap.height
   require every y in from..to {
@@ -30,16 +25,6 @@ proof fn skips_rows(bitmap: Bitmap, all: [u32], from: Int, to: Int) {
   }
 
   claim is_scanned(bitmap, all, to)
-
-  prove every at in from * bitmap.width..to * bitmap.width {
-    distance_of(bitmap, 0, at, is_open: true) == 0
-  }
-
-  prove every y in from..to {
-    every x in 0..bitmap.width { is_in_range(bitmap, x, y) }
-  } by {
-    is_near_if_close(bitmap, x, y)
-  }
 }
 
 proof fn ends_row(bitmap: Bitmap, before: [u32], after: [u32], y: Int) {
@@ -57,12 +42,6 @@ proof fn ends_row(bitmap: Bitmap, before: [u32], after: [u32], y: Int) {
   }
 
   claim is_scanned(bitmap, after, y + 1)
-
-  prove every at in start..min(start + bitmap.width, after.size) {
-    after[at] == distance_of(bitmap, 0, at, is_open: true)
-  } by {
-    distance_of_pixel(bitmap, 0, at - start, y, is_open: true)
-  }
 }
 
 proof fn ends_scan(bitmap: Bitmap, all: [u32]) {

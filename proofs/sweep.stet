@@ -129,7 +129,6 @@ proof fn Patch.bounds_cover(self, centres: [u64], x: Int, y: Int, at: Int) {
 
   claim cover_at(@job.reach, stride * y + x - at) <= @own(x, y)
 
-  prove padded(centres, @strips(), at - stride * y, y)
   @job.own_cover_is_longest(x, @top + y, at - stride * y)
 }
 
@@ -153,14 +152,12 @@ proof fn Patch.bounds_covers(
 
   claim 0 <= i < centres.size
   claim every k in 0..64 { cover_at(reach, k + 1 + left) <= @own(64 * strip + k, y) } by {
-    cover_has_ends(reach, k + 1 + left)
     if left < limit {
       @bounds_cover(centres, 64 * strip + k, y, 64 * i - before - 1)
     }
   }
 
   claim every k in 0..64 { cover_at(reach, k - 64 - right) <= @own(64 * strip + k, y) } by {
-    cover_has_ends(reach, k - 64 - right)
     if right < limit {
       @bounds_cover(centres, 64 * strip + k, y, 64 * i + 64 + after)
     }
