@@ -352,16 +352,39 @@ fn gaps_to_centres(words: [u64], radius: u16) -> List<(u16, u16)> {
   gaps
 }
 
-inline fn Reach.gaps_around(self, is_small: Bool, words: [u64], i: Int) -> (Int, Int) {
-  proved require @has_gaps(is_small, words) and 0 <= i < words.size
-  claim is_gap_before(words, i, result.0, @middle - 65)
-    and is_gap_after(words, i, result.1, @middle - 65)
+// Returns the gaps from word i to the nearest centres in its own row.
+inline fn Reach.gaps_around(
+  self,
+  is_small: Bool,
+  words: [u64],
+  strips: StripCount,
+  strip: Int,
+  i: Int,
+) -> (Int, Int) {
+  spec gaps = @gaps_across_rows(is_small, words, i)
+  spec limit = @middle - 65
+  proved require @has_gaps(is_small, words) and 0 <= strip < strips
+  proved require strip <= i and i - strip + strips <= words.size
+  claim result.0 == gap_in_row(gaps.0, strip, limit)
+    and result.1 == gap_in_row(gaps.1, strips - 1 - strip, limit)
+  claim 0 <= result.0 <= limit and 0 <= result.1 <= limit
 
-  if not is_small { return (Int(@gaps[i].0), Int(@gaps[i].1)) }
+  if not is_small {
+    return (
+      gap_in_row(@gaps[i].0, strip, @middle - 65),
+      gap_in_row(@gaps[i].1, strips - 1 - strip, @middle - 65),
+    )
+  }
 
-  before = if i > 0 { words[i - 1] } else { 0 }
-  after = if i + 1 < words.size { words[i + 1] } else { 0 }
+  before = if strip > 0 { words[i - 1] } else { 0 }
+  after = if strip + 1 < strips { words[i + 1] } else { 0 }
   (before.leading_zeros(), after.trailing_zeros())
+}
+
+// The words run on from row to row, so a gap that crosses all those that are left in its row ends
+// at a centre in another. That's the same as finding none within the limit.
+inline fn gap_in_row(gap: Int, words_left: Size, limit: Int) -> Int {
+  if gap < 64 * words_left { gap } else { limit }
 }
 
 // Clears the centres, which leaves the rim around them. Returns a bit for each of the rim's words
@@ -587,9 +610,8 @@ inline fn own_covers<T: Cover>(
   claim patch.are_own(result, strip, y)
 
   (table, middle, word) = (reach.table, reach.middle, centres[i])
-  gaps = reach.gaps_around(is_small, centres, i)
-  before = gap_in_row(gaps.0, strip, middle - 65)
-  after = gap_in_row(gaps.1, strips - 1 - strip, middle - 65)
+  (before, after) = reach.gaps_around(is_small, centres, strips, strip, i)
+  spec gaps = reach.gaps_across_rows(is_small, centres, i)
   proof {
     patch.bounds_covers(centres, strip, y, i, gaps.0, gaps.1, middle - 65)
     cover_has_ends(patch.job.reach, 0)
@@ -627,12 +649,6 @@ inline fn own_covers<T: Cover>(
   }
 
   row
-}
-
-// The words run on from row to row, so a gap that crosses all those that are left in its row ends
-// at a centre in another. That's the same as finding none within the limit.
-inline fn gap_in_row(gap: Int, words_left: Size, limit: Int) -> Int {
-  if gap < 64 * words_left { gap } else { limit }
 }
 
 // Returns the bits at either end of a run, apart from those that may go on in the next word.

@@ -112,6 +112,20 @@ spec fn Reach.has_gaps(self, is_small: Bool, words: [u64]) -> Bool {
   }
 }
 
+// The gaps from word i to the nearest centres among all the words, whichever rows they're in.
+spec fn Reach.gaps_across_rows(self, is_small: Bool, words: [u64], i: Int) -> (Int, Int) {
+  claim if @has_gaps(is_small, words) and 0 <= i < words.size {
+    is_gap_before(words, i, result.0, @middle - 65)
+      and is_gap_after(words, i, result.1, @middle - 65)
+  }
+
+  if not is_small {
+    return if 0 <= i < @gaps.size { (Int(@gaps[i].0), Int(@gaps[i].1)) } else { (0, 0) }
+  }
+
+  ((words.get(i - 1) else 0).leading_zeros(), (words.get(i + 1) else 0).trailing_zeros())
+}
+
 spec fn Reach.is_of(self, patch: Patch, is_small: Bool, centres: [u64]) -> Bool {
   @table.size == 2 * @middle + 1
     and @middle == max(patch.job.radius(), 64) + 65
