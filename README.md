@@ -41,6 +41,7 @@ prints a plan, and draws that in plan.svg with a colour for each pass and a ring
 | `bitmap.has(x, y)`, `count()`, `each_run(y, (from, to) => …)` | The pixels that are set. To visit many, runs are much quicker than `has`. |
 | `bitmap.inverted()`, `a.without(b)` | The background, for raised letters, and the difference of two bitmaps of one size, such as what a finer cutter adds. Bitmaps can be compared with `==`. |
 | `Plate.new(lettering)` | The distances, which are measured once for all cutters |
+| `Plate.open(lettering)`, `plate.is_open()` | The same for a plate whose edge the cutter may hang over, and which kind a plate is |
 | `plate.squared_distance(x, y)`, `squared_distances()` | One distance, or all of them row by row |
 | `plate.cut(diameter, pixel_size: 1)` | The bitmaps `centres`, `swept` and `missed`. Both lengths are positive whole numbers in one unit, so a 3.175 mm cutter on pixels of 0.05 mm is `cut(3175, pixel_size: 50)`. |
 | `cut.picture()` | Text, in which `#` is cut, `x` is missed and `.` stays |
@@ -81,6 +82,44 @@ The 1 visits 10 and clears 10
 3 patches are left. Good enough: true
 ```
 
+## Open plates
+For raised letters, the background is cleared right out to the edge of the blank. `Plate.open` makes
+the outside air on all four sides, where `Plate.new` makes a closed plate, whose outside has to stay.
+
+```stet
+background = Bitmap.parse("""
+  ########
+  ########
+  ###..###
+  ###..###
+  ########
+  ########
+  """)
+
+(open, closed) = (Plate.open(background), Plate.new(background))
+Console.print("Open, a cutter of 5 misses {open.cut(5).missed.count()} pixels")
+Console.print("Closed, it misses {closed.cut(5).missed.count()}")
+```
+```text
+Open, a cutter of 5 misses 0 pixels
+Closed, it misses 44
+```
+
+- A distance is to the nearest of the bitmap's own pixels that stay. Off the bitmap it's still 0.
+- The cutter may hang over by any amount, and be wider than the plate. **Its centre still has to be
+  on the bitmap,** so it doesn't fit a straight border that's no wider than its radius.
+- Every bitmap that comes back is the size of the lettering. The air is never cut or missed, so it
+  has no part in a patch's depth, or in whether it's lost.
+- A cutter cuts all that it would on the closed plate. A plan may still leave other patches, within
+  its tolerance, since the finer cutters go only to flaws.
+- If nothing has to stay, any cutter cuts everything, and each pixel's squared distance is
+  `cutter.unbounded`. That's 2^32 - 1, which no real one can be.
+- **Otherwise no pixel may be more than 65,535 from the nearest that stays,** which is over 3 m on
+  pixels of 0.05 mm. Past that a squared distance could overflow, so `Plate.open` fails with
+  `TooFar`, which names the pixel. That can't happen if both sides are at most 46,000. A longer plate
+  is fine if its letters are close enough together.
+- Measuring an open plate is slower, as Speed says.
+
 ## Pixels, borders and limits
 - A pixel counts as the point at its middle. The cutter may be put down on any pixel, and covers
   those at most half its diameter away. So answers are as fine as the bitmap: a cutter of exactly 4
@@ -90,7 +129,8 @@ The 1 visits 10 and clears 10
   your tolerance.
 - A finer cutter may miss more pixels than a broader one. In a square pocket, one of 14 pixels
   misses 76, and one of 15 misses 48.
-- Everything outside the bitmap has to stay. A plate that's all lettering is a rectangular pocket.
+- On a closed plate everything outside the bitmap has to stay, so one that's all lettering is a
+  rectangular pocket.
 - On a blank plate every distance is 0, and nothing is cut or missed. A side may be 0.
 - The long side can be up to 2^31 pixels, and the short side up to 131,070. Past those, distances
   could overflow, so making the bitmap fails with `BadSize`.
@@ -127,6 +167,11 @@ These times, from bench/main.stet, are for ten million pixels and diameters from
 
 None of those cutters fits the row or the column. One that does takes about 10 ms and 90 ms.
 
+Those times are for closed plates. The tiles rely on an edge that's near, so an open plate is measured
+a row at a time on one core (scan.stet). For ten million pixels that takes about 0.2 s for a sign and
+0.4 s for noise, and briefly a bit for each pixel and 50 bytes for each column. Each cutter then takes
+about as long as on a closed plate, and a sign's plan for six cutters takes 1.3 s.
+
 Patches and plans cost nothing until they're asked for. Apart from sorting the patches, each cutter's
 time is linear too. A plan for six cutters on ten million pixels takes about 0.5 s for a sign, and
 2.5 s for a comb of five million runs (bench/plans.stet). Finding patches briefly takes about 80
@@ -134,13 +179,17 @@ bytes for each run of missed pixels, 50 for each column, and up to twice a patch
 A plan also measures a second plate for each cutter, one at a time.
 
 ## What's proved, and what's tested
-Proved, for every bitmap and cutter:
+Proved, for every bitmap and cutter, on closed and open plates:
 - Each squared distance is the one that a brute-force search gives. Nothing that has to stay is
-  nearer, and something is exactly that near.
-- A pixel is in `centres` just when a cutter there covers nothing but lettering.
+  nearer, and something is exactly that near. On an open plate it's 0 off the bitmap, and `unbounded`
+  if nothing has to stay.
+- A pixel is in `centres` just when a cutter there covers nothing that has to stay.
 - A pixel is in `swept` just when a cutter on one of those centres covers it.
 - `swept` and `missed` never include a pixel that has to stay, and each lettering pixel is in exactly
   one of them.
+- A cutter cuts every pixel on an open plate that it cuts on the closed one.
+- `Plate.open` fails just when something has to stay, and a pixel is more than 65,535 from all that
+  does. `is_open` says which call made the plate.
 - `new`, `filled_by`, `parse`, `inverted` and `without` give the pixels that they should, and a plate
   keeps the lettering that it was given. `new` and `filled_by` accept every size within the limits.
 - `parse` accepts just the pictures within those limits whose rows are of one length, and all `#`
@@ -169,6 +218,8 @@ Where the proofs stop:
 Only tested:
 - What `each_run`, `count` and `picture` give, and the reason that `parse` gives for a refusal. That
   a picture is valid text is checked on every call.
+- Which pixel `TooFar` names, and that lettering which keeps off the edge gives the same answers
+  open or closed.
 - A patch's count and box, a lost one's worst spot, and the order of the patches.
 - That a plan's passes are just those that the rules give: broadest first, with no visit that isn't
   needed, and none left out.
@@ -181,6 +232,7 @@ cutter's disc on every pixel. They try every 4 by 3 bitmap, and generated larger
 ten million pixels are compared with a plain transform. Patches and plans are compared with a
 plain version too, on the smaller bitmaps, and are checked against their rules at ten million pixels.
 
-The main claims are in cutter.stet and plans.stet. nearest.stet and covers.stet define the terms in which the two
-transforms are proved, and most of the other lemmas are in proofs/. A `ProofOnly` parameter tells a
-proof which part of the lettering a function is working on, and costs nothing at run time.
+The main claims are in cutter.stet and plans.stet. nearest.stet, edges.stet and covers.stet define
+the terms in which the transforms are proved, and most of the other lemmas are in proofs/. A
+`ProofOnly` parameter tells a proof which part of the lettering a function is working on, and costs
+nothing at run time.
