@@ -181,8 +181,8 @@ A plan also measures a second plate for each cutter, one at a time.
 ## What's proved, and what's tested
 Proved, for every bitmap and cutter, on closed and open plates:
 - Each squared distance is the one that a brute-force search gives. Nothing that has to stay is
-  nearer, and something is exactly that near. On an open plate it's 0 off the bitmap, and `unbounded`
-  if nothing has to stay.
+  nearer, and something is exactly that near. It's 0 off the bitmap, and `unbounded` on an open plate
+  where nothing has to stay.
 - A pixel is in `centres` just when a cutter there covers nothing that has to stay.
 - A pixel is in `swept` just when a cutter on one of those centres covers it.
 - `swept` and `missed` never include a pixel that has to stay, and each lettering pixel is in exactly
@@ -190,8 +190,8 @@ Proved, for every bitmap and cutter, on closed and open plates:
 - A cutter cuts every pixel on an open plate that it cuts on the closed one.
 - `Plate.open` fails just when something has to stay, and a pixel is more than 65,535 from all that
   does. `is_open` says which call made the plate.
-- `new`, `filled_by`, `parse`, `inverted` and `without` give the pixels that they should, and a plate
-  keeps the lettering that it was given. `new` and `filled_by` accept every size within the limits.
+- `Bitmap.new`, `parse`, `inverted` and `without` give the pixels that they should, and a plate keeps
+  the lettering that it was given. `Bitmap.new` accepts every size within the limits.
 - `parse` accepts just the pictures within those limits whose rows are of one length, and all `#`
   and `.`.
 - Two bitmaps are `==` just when they have the same size and pixels.
@@ -203,17 +203,19 @@ Proved, for every bitmap and cutter, on closed and open plates:
   pixel is cleared by exactly one pass or is left, and no other pixel is either.
 - A plan's `flaws` are the pixels of the flaws that it leaves, and it's good enough just when there
   are none. No cutter in the rack could safely reach any of them.
-- Measuring a plate, trying a cutter, listing patches and planning always end. No sum overflows and
-  no index is out of range, there or in any other call but `filled_by` and `each_run`, which run your
-  code. About 150 of those are still tested at run time as well.
+- Measuring a plate, trying a cutter, listing patches and planning always end.
+- No sum overflows and no index is out of range. For `filled_by` and `each_run`, see below.
 
 Where the proofs stop:
-- They speak of the pixels that `has` reports. They suppose that memory and the stack don't run out,
-  and that work on several cores gives a plain loop's result.
-- `filled_by` is proved for the functions that this project passes it, leaving out those that edit
-  something. It and `each_run` are only proved not to panic as `parse` and `picture` call them.
-- A program that says `must not panic` can't release with this package, since stet counts the checks
-  that still run. `must only panic explicitly` works.
+- They speak of the pixels that `has` reports, each as the point at its middle. So a real cutter on a
+  safe centre may still go up to 0.71 of a pixel into what has to stay.
+- They suppose that memory and the stack don't run out, and that work on several cores gives a plain
+  loop's result.
+- They don't cover your own calls of `filled_by` and `each_run`, which run a function of yours.
+  `filled_by` is proved to give the right pixels only for this project's functions that edit nothing.
+  Both are proved not to panic only as `parse` and `picture` call them.
+- About 150 checks, such as those on sums and indexes, still run. Stet counts them, so a program that
+  says `must not panic` can't release with this package. `must only panic explicitly` works.
 
 Only tested:
 - What `each_run`, `count` and `picture` give, and the reason that `parse` gives for a refusal. That
@@ -221,8 +223,9 @@ Only tested:
 - Which pixel `TooFar` names, and that lettering which keeps off the edge gives the same answers
   open or closed.
 - A patch's count and box, a lost one's worst spot, and the order of the patches.
-- That a plan's passes are just those that the rules give: broadest first, with no visit that isn't
-  needed, and none left out.
+- That a plan's passes are just those that the rules give. They use only the rack's cutters, once each
+  and broadest first. Each makes just the visits that are needed, and `clears` has every uncut pixel
+  that it covers from them.
 - Linear time. tiles.tests counts the parabolas that tiles try, and test/linear_time.stet compares
   the time for a pixel as plates get wider and taller, and as cutters get broader. It does the same
   for plans, and for their tolerance.
