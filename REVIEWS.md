@@ -35,3 +35,50 @@ These all do what the README says, but could hurt an engraver. The worst is firs
 4. **The two open questions in NOTES.md.** An open plate of 65,536 by 2 on which only (0, 0) stays is
    refused, with a clear message. One on which nothing stays, as when blank artwork is inverted, gets
    a good enough plan that clears the whole plate, with no warning.
+
+## 2027-01-07, at deb995d: no bug found
+This review looked where the last one didn't, also from a separate program.
+
+- **Real fonts, against a new search in C:** 400 small plates and six of ten million pixels, in DejaVu
+  faces and several scripts. They were engraved and raised, open and closed, slanted and running off
+  the edge, with racks of up to 30. Checksums of every distance, cut, patch and pass agreed.
+- **Other builds:** those plates gave the same answers in a release, with `--dev`, `--min` and
+  `--no-avx512`, and on one core. So did 40 of the small ones in JavaScript, and under valgrind, which
+  found no memory error. Wasm and other machines weren't tried.
+- **Several callers at once:** so did a plate on each core, plates in `tasks.isolated`, and one plate
+  that all the cores cut.
+- **A caller's functions, which aren't proved:** `filled_by` asks a function that edits its own state
+  once for each pixel, in reading order. `each_run` works inside itself. A caller that uses both, and
+  plans, releases with `must only panic explicitly`. `stet prove deps` passes in a caller's project.
+- **Time:** twelve shapes aimed at the tiles and the sweep, such as shallow lines, arcs, rings and a
+  maze, on plates from 218 to 400,000 wide. For ten million pixels, measuring took at most 0.3 s, a
+  cutter 21 ms, and an open plan for six cutters 2.2 s. A rack of 100 took 15 s closed and 30 s open.
+- **Limits:** peak memory on thin and wide plates was about what the README says. A closed plate of
+  2^31 by 1 was cut correctly at its far end, in 6 s and 18 GB. One of 100,000 square with a single
+  pixel of lettering ran out of memory on a machine of 24 GB, as the README warns that it may.
+- **The rest:** the demo's two drawings, lengths and racks that aren't positive, places at the ends of
+  an Int, a plan on 0 by 2^31, and pictures with a byte order mark or a lone CR.
+
+### For the owner to decide
+The last review's four points stand. This one also follows the rules, and is smaller than those.
+
+5. **Adding a cutter, or opening the edge, can make a plan no longer good enough.** Depth is measured
+   across what stays. So a flaw that no cutter can reach may be within tolerance only if a pixel of
+   another patch is cut, and a plan skips that patch once a broader cutter has made it minor.
+   - On the left plate, closed, `plan([2], 2)` is good enough. `plan([5, 2], 2)` isn't, and leaves a
+     flaw of 3 pixels at (0, 5).
+   - On the right one, `plan([5, 3], 3)` is good enough closed. Open, it leaves a flaw of 9 pixels.
+
+   ```text
+   .#####    ######..
+   ######    ###.##..
+   ######    ###.##..
+   ######    ###.##..
+   #.###.    ........
+   #.###.
+   ..###.
+   ```
+
+   An engraver might then fit a finer cutter for nothing. It's rare: 66 and 27 of 150,000 small random
+   plates showed the two effects, and none of 832 single letters at a sign's size showed the first.
+   Should depth be measured only through the lettering? That would also settle point 1.
