@@ -2,7 +2,7 @@ import cutter { Bitmap, Plan, Plate }
 import sim
 import tasks
 import ./plain
-import ./samples { corners, patch, plaque, raised_dot, speck }
+import ./samples { corners, hairline, patch, plaque, raised_dot, raised_letter, speck }
 
 fn places(bitmap: Bitmap) -> List<(Int, Int)> { plain.spots(bitmap).map(spot => (spot.x, spot.y)) }
 
@@ -46,6 +46,22 @@ test "a plan that leaves a flaw isn't good enough" {
   plan = Plate.new(plaque()).plan([5, 3], 1)
   expect plan.patches == [speck(), patch(10, (5, 3), (9, 4), (9, 3), 25)] + corners()
   expect not plan.is_good_enough and plan.flaws.count() == 12
+}
+
+test "a hairline beside a broad stroke gets the finer cutter" {
+  plan = Plate.new(hairline()).plan([1000, 50], 150, pixel_size: 50)
+  expect counts(plan) == [(1000, 981, 20_877), (50, 2044, 2044)]
+  expect plan.left.count() == 0 and plan.is_good_enough
+}
+
+test "the inside of a raised letter isn't finished by what's cut outside it" {
+  plate = Plate.open(raised_letter())
+  (broad, both) = (plate.plan([5], 3), plate.plan([5, 1], 3))
+  expect counts(broad) == [(5, 44, 96)] and not broad.is_good_enough
+  expect counts(both) == [(5, 44, 96), (1, 10, 10)] and both.is_good_enough
+
+  rough = plate.plan([5, 1][..each(1, 2)], 5)
+  expect counts(rough) == [(5, 44, 96)] and rough.is_good_enough
 }
 
 test "an empty rack leaves all the lettering lost" {

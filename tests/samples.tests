@@ -91,3 +91,25 @@ pub fn raised_dot() -> Bitmap {
 pub fn mixed(width: Int, height: Int, seed: u32) -> Bitmap {
   if seed % 2 == 0 { scattered(width, height, seed) } else { shapes(width, height, seed) }
 }
+
+// A hairline that runs beside a broad stroke, and is joined to it by one pixel.
+pub fn hairline() -> Bitmap {
+  Bitmap.filled_by(1000, 24, (x, y) => y <= 20 or if y == 21 { x == 500 } else { 20 <= x <= 979 })
+}
+
+// The background of a small raised C, whose inside has a narrow mouth.
+pub fn raised_letter() -> Bitmap {
+  Bitmap.parse("""
+    ###########
+    ###########
+    ###########
+    ###.....###
+    ###.###.###
+    ###.#######
+    ###.###.###
+    ###.....###
+    ###########
+    ###########
+    ###########
+    """)
+}
