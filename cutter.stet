@@ -21,6 +21,7 @@ import ./gaps { max_gap }
 import ./nearest { apart, distance_at, none_is_nearer }
 import ./patches { Stage, Survey, flaws_only_shrink, is_all_lost }
 import ./sweep
+import ./ways { has_way, longest_within }
 
 part plans, proofs/cutter
 

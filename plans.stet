@@ -87,6 +87,15 @@ pub fn Plate.plan(self, rack: [Int], tolerance: Tolerance, pixel_size: Length = 
     }
   }
 
+  // It's good enough just when each pixel that it leaves has a way within the tolerance.
+  claim result.is_good_enough == every x: Int {
+    every y: Int {
+      if result.left.pixel(x, y) {
+        has_way(result.left, result.cut, x, y, longest_within(tolerance, pixel_size))
+      }
+    }
+  }
+
   // No cutter in the rack could safely reach a pixel of a flaw that's left.
   claim every diameter in rack {
     is_out_of_reach(result.flaws, @lettering, diameter, pixel_size, @is_open())

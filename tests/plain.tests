@@ -124,6 +124,28 @@ fn around(spot: Spot) -> List<Spot> {
   List.filled_by(9, i => Spot { x: spot.x + i % 3 - 1, y: spot.y + i / 3 - 1 })
 }
 
+// Returns the length of the shortest way to each pixel that has one. It tries every step again,
+// forward and backward by turns, until none makes a way shorter.
+pub fn way_lengths(left: Bitmap, cut: Bitmap) -> Map<Spot, Int> {
+  var lengths = Map.of(spots(cut), spot => (spot, 0)), missed = spots(left), is_done = false
+  while not is_done {
+    is_done = true
+    for to in missed {
+      for from in around(to) {
+        so_far = lengths.get(from) else continue
+        length = so_far + if from.x == to.x or from.y == to.y { 10 } else { 14 }
+        if lengths.get(to) is some(best) and best <= length { continue }
+        lengths[to] = length
+        is_done = false
+      }
+    }
+
+    missed.reverse()
+  }
+
+  lengths
+}
+
 // Returns the pixels of each patch, in reading order.
 fn patch_pixels(left: Bitmap) -> List<List<Spot>> {
   var found = List<List<Spot>>(), seen = Set<Spot>()

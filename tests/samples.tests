@@ -44,6 +44,21 @@ pub fn shapes(width: Int, height: Int, seed: u32) -> Bitmap {
   })
 }
 
+// Thin walls with gaps in them, so that what's near in a straight line may be a long way round.
+pub fn walled(width: Int, height: Int, seed: u32) -> Bitmap {
+  var rng = random.new(seed)
+  walls = List.filled_by(1 + rng.below(8), _ => {
+    (x, y, length) = (rng.below(width + 1), rng.below(height + 1), rng.below(12))
+    (across, down) = if rng.below(2) == 0 { (length, 0) } else { (0, length) }
+    (x - across, x + across, y - down, y + down)
+  })
+
+  Bitmap.filled_by(width, height, (x, y) => {
+    rng.below(12) == 0
+      or not walls.any(((left, right, top, bottom)) => left <= x <= right and top <= y <= bottom)
+  })
+}
+
 // A block with a thin tail, and a speck apart from them.
 pub fn plaque() -> Bitmap {
   Bitmap.parse("""

@@ -1,0 +1,31 @@
+// What "good enough" promises an engraver. None of this rests on patches or their depths.
+
+import cutter { Bitmap, Plan, Plate }
+import ./plain
+import ./samples
+
+type Short = Int where 0 <= it <= 20
+type Halves = Int where 1 <= it <= 16
+
+// Whether each pixel that the plan leaves has a way within the tolerance.
+fn is_finished(plan: Plan, tolerance: Int, pixel_size: Int) -> Bool {
+  lengths = plain.way_lengths(plan.left, plan.cut)
+  plain.spots(plan.left).all(spot => {
+    lengths.get(spot) is some(length) and length * pixel_size <= 10 * tolerance
+  })
+}
+
+test "a plan is good enough just when all that it leaves has a way within the tolerance" (
+  width: Short,
+  height: Short,
+  seed: u32,
+  halves: [Halves; 2],
+  is_open: Bool,
+) {
+  lettering = samples.walled(width, height, seed)
+  plate = if is_open { Plate.open(lettering) } else { Plate.new(lettering) }
+  for tolerance in 0..12 {
+    plan = plate.plan(halves.map(each => Int(each)), tolerance, 2)
+    expect plan.is_good_enough == is_finished(plan, tolerance, 2)
+  }
+}
