@@ -29,3 +29,35 @@ test "a plan is good enough just when all that it leaves has a way within the to
     expect plan.is_good_enough == is_finished(plan, tolerance, 2)
   }
 }
+
+test "a broader cutter that leaves the same flaw doesn't change the verdict" {
+  plate = Plate.new(Bitmap.parse("""
+    .#####
+    ######
+    ######
+    ######
+    #.###.
+    #.###.
+    ..###.
+    """))
+
+  rack = [2, 5][..each(1, 2)]
+  plan = plate.plan(rack, 2)
+  expect not plan.is_good_enough and plate.plan(rack, 3).is_good_enough
+  expect plan.flaws == Bitmap.filled_by(6, 7, (x, y) => x == 0 and 3 <= y <= 5)
+}
+
+test "an open edge that leaves the same flaw doesn't change the verdict" {
+  lettering = Bitmap.parse("""
+    ######..
+    ###.##..
+    ###.##..
+    ###.##..
+    ........
+    """)
+
+  plate = if each(false, true) { Plate.open(lettering) } else { Plate.new(lettering) }
+  for tolerance in 3..=5 {
+    expect plate.plan([5, 3], tolerance).is_good_enough == (tolerance == 5)
+  }
+}
