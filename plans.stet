@@ -174,6 +174,23 @@ pub fn Plate.plan(self, rack: [Int], tolerance: Tolerance, pixel_size: Length = 
   Plan { passes, cut, left, patches: survey.worst_first(), flaws, is_good_enough }
 }
 
+// Adding cutters to the rack, or opening the edge, never turns a good enough plan into one that
+// isn't.
+pub proof fn more_is_never_worse(
+  plate: Plate,
+  rack: [Int],
+  freer: Plate,
+  fuller: [Int],
+  tolerance: Tolerance,
+  pixel_size: Length,
+) {
+  require freer.lettering == plate.lettering, freer.is_open() or not plate.is_open()
+  require every diameter in rack { fuller.has(diameter) }, fuller.all(diameter => diameter > 0)
+  claim if plate.plan(rack, tolerance, pixel_size).is_good_enough {
+    freer.plan(fuller, tolerance, pixel_size).is_good_enough
+  }
+}
+
 fn broadest_first(rack: [Int]) -> List<Int> {
   claim every diameter: Int { result.has(diameter) == rack.has(diameter) }
 

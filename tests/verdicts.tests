@@ -1,6 +1,7 @@
 // What "good enough" promises an engraver. None of this rests on patches or their depths.
 
 import cutter { Bitmap, Plan, Plate }
+import random
 import ./plain
 import ./samples
 
@@ -27,6 +28,25 @@ test "a plan is good enough just when all that it leaves has a way within the to
   for tolerance in 0..12 {
     plan = plate.plan(halves.map(each => Int(each)), tolerance, 2)
     expect plan.is_good_enough == is_finished(plan, tolerance, 2)
+  }
+}
+
+// Few plates could show a difference, so each run tries many small ones.
+test "adding a cutter, or opening the edge, never makes a plan not good enough" (seed: u32) {
+  var rng = random.new(seed)
+  for _ in 0..150 {
+    lettering = samples.walled(5 + rng.below(6), 5 + rng.below(6), u32(rng.below(1 << 32)))
+    (closed, open) = (Plate.new(lettering), Plate.open(lettering))
+    (fine, added, tolerance) = (2 + rng.below(2), 1 + rng.below(7), 1 + rng.below(4))
+    if closed.plan([fine], tolerance).is_good_enough {
+      expect closed.plan([fine, added], tolerance).is_good_enough
+      expect open.plan([fine], tolerance).is_good_enough
+    }
+
+    if open.plan([fine], tolerance).is_good_enough
+        or closed.plan([fine, added], tolerance).is_good_enough {
+      expect open.plan([fine, added], tolerance).is_good_enough
+    }
   }
 }
 
