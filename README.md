@@ -52,20 +52,24 @@ prints a plan, and draws that in plan.svg with a colour for each pass and a ring
 ## Patches and plans
 Missed pixels that touch, at a side or a corner, are one patch. It has a pixel `count`, a box from
 `top_left` to `bottom_right` with both inside it, and a `worst_spot`.
-- A patch that touches no cut pixel is **lost**, like the dot of an i. Its `squared_depth` is none,
+- A patch that touches no cut pixel is **lost**, like the dot of an i. Its `depth_in_tenths` is none,
   and its worst spot is its first pixel in reading order.
-- Any other has a **squared depth**: the greatest squared distance, in pixels, from one of its pixels
-  to the nearest cut pixel. Its worst spot is that pixel, the first in reading order if several tie.
-- **Depth is measured in a straight line, even across material that stays.** So a missed hairline
-  that runs beside a cut stroke counts as shallow, however long it is, unless it's lost.
+- A **way** to a missed pixel starts on any cut pixel, and steps from each pixel to one that touches
+  it, over missed pixels only. It never crosses what stays, or the air. A step to the side, up or down
+  counts 10 tenths of a pixel. A step to a corner counts 14, even between two pixels that stay.
+- Any other patch has a **depth**, in whole tenths of a pixel. Take the shortest way to each of its
+  pixels: `depth_in_tenths` is the longest of those. Its worst spot is that pixel, the first in
+  reading order if several tie.
+- Where nothing is in the way, a depth is from about 1% less to 8% more than the straight line.
 - Lost patches come first, and then the deepest. Ties go by worst spot, in reading order.
-- A patch is a **flaw** if it's lost, or if its depth times the pixel size is more than the
-  tolerance, which is in the diameter's unit.
+- A patch is a **flaw** if it's lost, or if its depth times the pixel size is more than ten times
+  the tolerance, which is in the diameter's unit.
 
 A plan tries each diameter once, broadest first. A cutter `visits` the safe centres from which it
 covers a pixel of a flaw, and `clears` all that it covers from those and is still uncut. One with no
 visits gets no pass. The plan is good enough if it leaves no flaw, though it may leave patches within
-tolerance that a finer cutter could reach. For the plate above:
+tolerance that a finer cutter could reach. Adding a cutter to the rack, or opening the edge, never
+turns a good enough plan into one that isn't. For the plate above:
 
 ```stet
 plan = plate.plan([1, 9, 5, 3], 1)  // The rack, and the tolerance.

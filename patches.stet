@@ -4,9 +4,10 @@ import parallel
 import ./bitmap { Bitmap }
 import ./cutter { Length }
 import ./depths { Depth, depths_of }
+import ./grid { unreached }
 import ./groups { Groups, are_firsts, are_joined, are_joined_up, has_chain, is_closed, touch }
 import ./runs { Run, are_laid_out, drawn, have_pixels, is_drawn, is_listed, runs_of }
-import ./scan { endless, is_distance }
+import ./ways { has_way, longest_within }
 
 part proofs/patches, proofs/flaws
 
@@ -21,23 +22,25 @@ pub data Patch {
   count: Int,
   top_left: Spot,  // The corners of its bounding box, which are both inside that.
   bottom_right: Spot,
-  worst_spot: Spot,     // Its deepest pixel, or the first in reading order if several tie.
-  squared_depth: Int?,  // From the worst spot to the nearest cut pixel. A lost patch has none.
+  worst_spot: Spot,  // Its deepest pixel, or the first in reading order if several tie.
+
+  // The shortest way to the worst spot from a cut pixel, over missed pixels only. A step counts 10
+  // tenths of a pixel, or 14 if it's to a corner. A lost patch has none.
+  depth_in_tenths: Int?,
 }
 
 // Whether the patch touches no cut pixel, even at a corner. Its worst spot is then its first pixel.
-pub fn Patch.is_lost(self) -> Bool { @squared_depth is none }
+pub fn Patch.is_lost(self) -> Bool { @depth_in_tenths is none }
 
-// Whether the patch is lost, or its depth times the pixel size is more than the tolerance. The
-// pixel size has no default, since leaving it out by mistake would let flaws pass.
+// Whether the patch is lost, or its depth times the pixel size is more than ten times the
+// tolerance. The pixel size has no default, since leaving it out by mistake would let flaws pass.
 pub fn Patch.is_flaw(self, tolerance: Tolerance, pixel_size: Length) -> Bool {
   claim never panics
   claim result
-    == (@squared_depth is none
-      or (@squared_depth else 0) * pixel_size * pixel_size > tolerance * tolerance)
+    == (@depth_in_tenths is none or (@depth_in_tenths else 0) * pixel_size > 10 * tolerance)
 
-  squared_depth = @squared_depth else return true
-  squared_depth > i128(tolerance) * i128(tolerance) / (i128(pixel_size) * i128(pixel_size))
+  depth = @depth_in_tenths else return true
+  i128(depth) * i128(pixel_size) > 10 * i128(tolerance)
 }
 
 // The patches of what's left, in the order of their first pixels. Each is one group of runs.
@@ -81,13 +84,13 @@ spec fn touches(cut: Bitmap, x: Int, y: Int) -> Bool {
   }
 }
 
-// The patch is lost just when none of the pixels with this label touches the cut. Otherwise its
-// depth is the greatest of their distances, and its worst spot is the first that has it.
-spec fn Survey.has_depth(self, label: Int, patch: Patch, cut: Bitmap) -> Bool {
+// The patch is lost just when none of the pixels with this label touches the cut. Otherwise each
+// has a way that's no longer than its depth, and its worst spot is the first that has none shorter.
+spec fn Survey.has_depth(self, label: Int, patch: Patch, left: Bitmap, cut: Bitmap) -> Bool {
   opaque
 
   worst = patch.worst_spot
-  depth = patch.squared_depth else return every x: Int {
+  depth = patch.depth_in_tenths else return every x: Int {
     every y: Int { @label_at(x, y) != label or not touches(cut, x, y) }
   }
 
@@ -95,19 +98,17 @@ spec fn Survey.has_depth(self, label: Int, patch: Patch, cut: Bitmap) -> Bool {
     any y: Int { @label_at(x, y) == label and touches(cut, x, y) }
   })
     and @label_at(worst.x, worst.y) == label
-    and is_distance(cut, worst.x, worst.y, depth)
+    and not has_way(left, cut, worst.x, worst.y, depth - 1)
     and every x: Int {
       every y: Int {
-        @label_at(x, y) != label or any squared: Int {
-          is_distance(cut, x, y, squared)
-            and squared + Int(y < worst.y or y == worst.y and x < worst.x) <= depth
-        }
+        @label_at(x, y) != label
+          or has_way(left, cut, x, y, depth - Int(y < worst.y or y == worst.y and x < worst.x))
       }
     }
 }
 
 internal spec fn Survey.is_of(self, left: Bitmap, cut: Bitmap) -> Bool {
-  @divides(left) and every g in 0..@patches.size { @has_depth(g, @patches[g], cut) }
+  @divides(left) and every g in 0..@patches.size { @has_depth(g, @patches[g], left, cut) }
 }
 
 internal fn Survey.new(left: Bitmap, cut: Bitmap) -> Survey {
@@ -115,50 +116,33 @@ internal fn Survey.new(left: Bitmap, cut: Bitmap) -> Survey {
   claim result.is_of(left, cut)
 
   runs = runs_of(left)
-  (groups, depths) = parallel.both_complete(() => Groups.new(runs), () => depths_of(runs, cut))
-  prove every i in 0..runs.size {
-    depths[i].most >= 0 and runs[i].from <= depths[i].x < runs[i].to
-  } by {
-    is_least_if_touching(depths[i], runs[i], cut)
-  }
-
+  (groups, depths) =
+    parallel.both_complete(() => Groups.new(runs), () => depths_of(runs, left, cut))
   patches = sum_up(runs, groups, depths)
-  survey = Survey { runs, groups, patches }
-  prove every g in 0..survey.patches.size { survey.has_depth(g, survey.patches[g], cut) } by {
-    survey.has_depth_of_runs(left, cut, depths, g)
-  }
-
-  survey
+  Survey { runs, groups, patches }
 }
 
 // Returns a patch for each group.
 fn sum_up(runs: [Run], groups: Groups, depths: [Depth]) -> List<Patch> {
   proved require are_laid_out(runs, 1 << 31, 1 << 31) and depths.size == runs.size
   proved require every i in 0..runs.size {
-    depths[i].most >= 0 and runs[i].from <= depths[i].x < runs[i].to
+    depths[i].length >= 0 and runs[i].from <= depths[i].x < runs[i].to
   }
 
   proved require groups.labels.size == runs.size and are_firsts(groups.firsts, groups.labels)
   proved require every i in 0..runs.size { 0 <= groups.labels[i] < groups.firsts.size }
   claim result.size == groups.firsts.size
   claim every g in 0..result.size {
-    result[g].is_lost() == not is_near_cut(groups.labels, depths, g, runs.size)
+    result[g].is_lost() == (depths[groups.firsts[g]].length == unreached)
       and result[g].is_deepest(runs, groups.labels, depths, g, runs.size)
   }
 
-  // Two pixels touch just when their squared distance is at most 2.
   (labels, firsts) = (groups.labels[..], groups.firsts[..])
-  var touches_cut = List.filled(firsts.size, false)
-  for i, depth in depths {
-    invariant every g in 0..firsts.size { touches_cut[g] == is_near_cut(labels, depths, g, i) }
-
-    if depth.least <= 2 { touches_cut[labels[i]] = true }
-  }
-
-  var patches = List.filled_by(firsts.size, g => Patch.begun_at(runs[firsts[g]], touches_cut[g]))
+  var patches = firsts.map(first => Patch.begun_at(runs[first], depths[first]))
   for i, run in runs {
     invariant patches.size == firsts.size and every g in 0..firsts.size {
-      patches[g].is_lost() != touches_cut[g] and patches[g].is_deepest(runs, labels, depths, g, i)
+      patches[g].is_lost() == (depths[firsts[g]].length == unreached)
+        and patches[g].is_deepest(runs, labels, depths, g, i)
     }
 
     invariant every g in 0..firsts.size {
@@ -172,15 +156,15 @@ fn sum_up(runs: [Run], groups: Groups, depths: [Depth]) -> List<Patch> {
 }
 
 // Returns a patch that's ready for its runs, of which this is the first. Any of them is deeper
-// than -1.
-inline fn Patch.begun_at(run: Run, touches_cut: Bool) -> Patch {
+// than -1, and a way leads to all of them or to none.
+inline fn Patch.begun_at(run: Run, depth: Depth) -> Patch {
   first = Spot { x: run.from, y: run.y }
   Patch {
     count: 0,
     top_left: first,
     bottom_right: first,
     worst_spot: first,
-    squared_depth: if touches_cut { -1 } else { none },
+    depth_in_tenths: if depth.length == unreached { none } else { -1 },
   }
 }
 
@@ -189,8 +173,8 @@ inline fn Patch.add(edit self, run: Run, depth: Depth) {
   @count += run.to - run.from
   @top_left.x = min(@top_left.x, run.from)
   @bottom_right = Spot { x: max(@bottom_right.x, run.to - 1), y: run.y }
-  if @squared_depth is some(so_far) and depth.most > so_far {
-    (@squared_depth, @worst_spot) = (depth.most, Spot { x: depth.x, y: run.y })
+  if @depth_in_tenths is some(so_far) and depth.length > so_far {
+    (@depth_in_tenths, @worst_spot) = (depth.length, Spot { x: depth.x, y: run.y })
   }
 }
 
@@ -235,10 +219,10 @@ internal fn Survey.worst_first(take self) -> List<Patch> {
 
 // Lost patches come first, and then the deepest. Ties go by worst spot, in reading order.
 fn is_worse(a: Patch, b: Patch) -> Bool {
-  if a.squared_depth == b.squared_depth {
+  if a.depth_in_tenths == b.depth_in_tenths {
     return (a.worst_spot.y, a.worst_spot.x) < (b.worst_spot.y, b.worst_spot.x)
   }
 
-  depth = a.squared_depth else return true
-  b.squared_depth is some(other) and depth > other
+  depth = a.depth_in_tenths else return true
+  b.depth_in_tenths is some(other) and depth > other
 }

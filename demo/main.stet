@@ -42,8 +42,8 @@ fn in_mm(micrometres: Int) -> Text { "{F64(micrometres) / 1000.0} mm" }
 
 fn describe(flaw: Patch) -> Text {
   place = "{flaw.count} pixels at ({flaw.worst_spot.x}, {flaw.worst_spot.y})"
-  squared_depth = flaw.squared_depth else return "A flaw of {place} is lost"
-  "A flaw of {place} is {(F64(squared_depth).sqrt() / F64(pixels_per_mm)).to_fixed(2)} mm deep"
+  tenths = flaw.depth_in_tenths else return "A flaw of {place} is lost"
+  "A flaw of {place} is {(F64(tenths) / F64(10 * pixels_per_mm)).to_fixed(2)} mm deep"
 }
 
 // Draws each line of the report beside the colour that it has on the plate.

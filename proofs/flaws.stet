@@ -190,19 +190,15 @@ proof fn patch_gets_no_worse(before: Stage, after: Stage, x: Int, y: Int) {
     0 <= g < before.survey.patches.size,
     0 <= h < after.survey.patches.size
 
-  claim if before.survey.patches[g].squared_depth is some(was) {
-    after.survey.patches[h].squared_depth is some(now) and now <= was
+  claim if before.survey.patches[g].depth_in_tenths is some(was) {
+    after.survey.patches[h].depth_in_tenths is some(now) and now <= was
   }
 
-  unfold before.survey.has_depth(g, before.survey.patches[g], before.cut)
-  unfold after.survey.has_depth(h, after.survey.patches[h], after.cut)
-  if after.survey.patches[h].squared_depth is some(now) {
-    worst = after.survey.patches[h].worst_spot
+  unfold before.survey.has_depth(g, before.survey.patches[g], before.left, before.cut)
+  unfold after.survey.has_depth(h, after.survey.patches[h], after.left, after.cut)
+  if after.survey.patches[h].depth_in_tenths is some(now) {
     patches_only_split(before, after, g, h)
     stays_in_patch(after.survey, after.left, h, before.survey, g)
-    prove every squared: Int {
-      not is_distance(before.cut, worst.x, worst.y, squared) or now <= squared
-    }
   } else {
     lost_patch_is_whole(before, after, g, h)
     stays_in_patch(before.survey, before.left, g, after.survey, h)

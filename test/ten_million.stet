@@ -1,6 +1,6 @@
 // Checks answers at the size that the spec speaks of, on all cores, which tests don't use.
 
-import cutter { Bitmap, Plate, Spot }
+import cutter { Bitmap, Plan, Plate, Spot }
 import random
 
 fn check(holds: Bool, what: Str, x: Int, y: Int) {
@@ -91,6 +91,23 @@ fn check_dots() {
   )
 }
 
+// Returns the length of the shortest way to a pixel that's left, by a search back from it.
+fn way_back(plan: Plan, spot: Spot) -> Int? {
+  var waiting = Heap<(Int, Int, Int)>(), seen = Set<(Int, Int)>()
+  waiting.push((0, spot.x, spot.y), (a, b) => a < b)
+  while waiting.pop((a, b) => a < b) is some((length, x, y)) {
+    if plan.cut.has(x, y) { return length }
+    if not plan.left.has(x, y) or not seen.add((x, y)) { continue }
+    for v in y - 1..=y + 1 {
+      for u in x - 1..=x + 1 {
+        waiting.push((length + if u == x or v == y { 10 } else { 14 }, u, v), (a, b) => a < b)
+      }
+    }
+  }
+
+  none
+}
+
 // Checks the rules that a plan must keep.
 fn check_plan(take lettering: Bitmap, rack: [Int], tolerance: Int) {
   (width, height) = (lettering.width, lettering.height)
@@ -127,10 +144,8 @@ fn check_plan(take lettering: Bitmap, rack: [Int], tolerance: Int) {
   for patch in plan.patches {
     Spot { x, y } = patch.worst_spot
     check(plan.flaws.has(x, y) == patch.is_flaw(tolerance, 1), "a flaw", x, y)
-    depth = patch.squared_depth else continue
-    is_enough = any_near(x, y, depth, (u, v) => plan.cut.has(u, v))
-    is_too_much = any_near(x, y, depth - 1, (u, v) => plan.cut.has(u, v))
-    check(is_enough and not is_too_much, "a depth", x, y)
+    depth = patch.depth_in_tenths else continue
+    check(depth == way_back(plan, patch.worst_spot), "a depth", x, y)
   }
 }
 

@@ -41,7 +41,7 @@ test "a depth is measured only to cut pixels of the bitmap" {
   cut = plate.cut(9)
   expect cut.centres == Bitmap.filled_by(12, 3, (x, _) => x >= 5) and cut.centres.count() == 21
   expect cut.missed == Bitmap.filled_by(12, 3, (x, y) => x == 0 and y > 0)
-  expect cut.patches() == [patch(2, (0, 1), (0, 2), (0, 1), 1)]
+  expect cut.patches() == [patch(2, (0, 1), (0, 2), (0, 1), 10)]
 }
 
 test "a cutter's centre can't leave the bitmap" {

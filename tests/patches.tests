@@ -1,10 +1,10 @@
 import cutter { Bitmap, Plate }
 import ./plain
-import ./samples { corners, patch, plaque, speck }
+import ./samples { corners, hairline, patch, plaque, speck }
 
 test "lost patches come first, then the deepest, and ties go in reading order" {
   patches = Plate.new(plaque()).cut(5).patches()
-  expect patches == [speck(), patch(11, (4, 3), (9, 4), (9, 4), 26)] + corners()
+  expect patches == [speck(), patch(11, (4, 3), (9, 4), (9, 4), 54)] + corners()
   expect patches.map(each => each.is_lost()) == [true, false, false, false, false]
 }
 
@@ -13,7 +13,7 @@ test "a patch is a flaw if it's lost, or deeper than the tolerance" {
   patches = plate.cut(250, pixel_size: 50).patches()
   expect patches == plate.cut(5).patches()
 
-  (tolerance, flaws) = each((0, 5), (49, 5), (50, 2), (254, 2), (255, 1), (Int.max_value(), 1))
+  (tolerance, flaws) = each((0, 5), (49, 5), (50, 2), (269, 2), (270, 1), (Int.max_value(), 1))
   for i, found in patches { expect found.is_flaw(tolerance, 50) == (i < flaws) }
 }
 
@@ -21,17 +21,17 @@ test "the largest lengths are compared with no rounding" {
   most = Int.max_value()
   expect not corners()[0].is_flaw(most, most) and corners()[0].is_flaw(most - 1, most)
 
-  far = patch(1, (0, 0), (0, 0), (0, 0), (1 << 60) + 1)
-  expect far.is_flaw(1 << 62, 1 << 32) and not far.is_flaw((1 << 62) + 2, 1 << 32)
+  far = patch(1, (0, 0), (0, 0), (0, 0), (10 << 58) + 1)
+  expect far.is_flaw((1 << 62) + 1, 16) and not far.is_flaw((1 << 62) + 2, 16)
 }
 
 test "a depth may be as long as the plate" {
   patches = Plate.new(Bitmap.filled_by(100_000, 3, (x, y) => x < 3 or y == 1)).cut(3).patches()
-  expect patches == [patch(99_997, (3, 1), (99_999, 1), (99_999, 1), 9_999_400_009)]
+  expect patches == [patch(99_997, (3, 1), (99_999, 1), (99_999, 1), 999_970)]
   expect patches[0].is_flaw(99_996, 1) and not patches[0].is_flaw(99_997, 1)
 }
 
-test "a depth is measured across what has to stay, but a patch that touches no cut is lost" {
+test "a depth is measured round what has to stay, and a patch that touches no cut is lost" {
   plate = Plate.new(Bitmap.parse("""
     .###...
     #...#..
@@ -41,7 +41,30 @@ test "a depth is measured across what has to stay, but a patch that touches no c
     """))
 
   expect plate.cut(3).patches()
-    == [patch(1, (6, 3), (6, 3), (6, 3), none), patch(8, (0, 0), (4, 4), (1, 0), 5)]
+    == [patch(1, (6, 3), (6, 3), (6, 3), none), patch(8, (0, 0), (4, 4), (0, 4), 88)]
+}
+
+test "a hairline is as deep as it's long, though it runs beside a cut stroke" {
+  patches = Plate.new(hairline()).cut(1000, pixel_size: 50).patches()
+  expect patches[0] == patch(1920, (20, 22), (979, 23), (20, 23), 4808)
+  expect patches[0].is_flaw(24_039, 50) and not patches[0].is_flaw(24_040, 50)
+  expect patches[1..].map(left => (left.count, left.depth_in_tenths))
+    == List.filled(4, (31, some(42)))
+  expect patches[1..].map(left => (left.worst_spot.x, left.worst_spot.y))
+    == [(0, 0), (999, 0), (0, 20), (999, 20)]
+}
+
+test "a way may step to a corner between two pixels that stay" {
+  plate = Plate.new(Bitmap.parse("""
+    ###...
+    ###...
+    ###...
+    ...#..
+    ....#.
+    .....#
+    """))
+
+  expect plate.cut(3).patches() == [patch(3, (3, 3), (5, 5), (5, 5), 42)]
 }
 
 test "a blank plate has no patches" {

@@ -166,36 +166,36 @@ fn patch_pixels(left: Bitmap) -> List<List<Spot>> {
   found
 }
 
-// `to_cut` has each pixel's squared distance to the nearest that's cut.
-fn patch_of(pixels: [Spot], cut: Bitmap, to_cut: [Int]) -> Patch {
+// `lengths` has the shortest way to each pixel that has one.
+fn patch_of(pixels: [Spot], cut: Bitmap, lengths: Map<Spot, Int>) -> Patch {
   (xs, ys) = (pixels.map(spot => spot.x).sorted(), pixels.map(spot => spot.y).sorted())
-  depths = pixels.map(spot => to_cut[spot.y * cut.width + spot.x])
   is_lost = not pixels.any(spot => around(spot).any(next => cut.has(next.x, next.y)))
-  squared_depth = if is_lost { none } else { depths.max() }
+  depths = if is_lost { List<Int>() } else { pixels.map(spot => lengths[spot]) }
+  depth_in_tenths = depths.max()
   Patch {
     count: pixels.size,
     top_left: Spot { x: xs[0], y: ys[0] },
     bottom_right: Spot { x: xs[xs.size - 1], y: ys[ys.size - 1] },
-    worst_spot: pixels[depths.find_where(depth => depth == squared_depth) else 0],
-    squared_depth,
+    worst_spot: pixels[depths.find_where(depth => depth == depth_in_tenths) else 0],
+    depth_in_tenths,
   }
 }
 
 pub fn patches(left: Bitmap, cut: Bitmap) -> List<Patch> {
-  to_cut = squared_distances(cut, true)
-  patch_pixels(left).map(pixels => patch_of(pixels, cut, to_cut)).sorted_by(patch => {
-    (depth, spot) = (patch.squared_depth, patch.worst_spot)
+  lengths = way_lengths(left, cut)
+  patch_pixels(left).map(pixels => patch_of(pixels, cut, lengths)).sorted_by(patch => {
+    (depth, spot) = (patch.depth_in_tenths, patch.worst_spot)
     (depth is not none, -(depth else 0), spot.y, spot.x)
   })
 }
 
 fn flaws(left: Bitmap, cut: Bitmap, tolerance: Int, pixel_size: Int) -> Bitmap {
-  to_cut = squared_distances(cut, true)
+  lengths = way_lengths(left, cut)
   flawed = Set.of(
     patch_pixels(left)
       .filter(pixels => {
-        depth = patch_of(pixels, cut, to_cut).squared_depth else return true
-        depth * pixel_size.pow(2) > tolerance.pow(2)
+        depth = patch_of(pixels, cut, lengths).depth_in_tenths else return true
+        depth * pixel_size > 10 * tolerance
       })
       .flat_map(pixels => pixels)
   )

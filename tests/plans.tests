@@ -33,18 +33,18 @@ test "at a tolerance of 0, nothing is left that a cutter can reach" {
   expect plan.patches.is_empty() and plan.is_good_enough
 }
 
-test "a cutter with no visits gets no pass, and depths are measured from all that's cut" {
+test "a cutter with no visits gets no pass, and what's cut across a gap makes no patch shallower" {
   plan = Plate.new(plaque()).plan(rack, 6)
   expect counts(plan) == [(5, 1, 21), (1, 2, 2)]
   expect places(plan.passes[1].visits) == [(8, 0), (9, 1)]
   expect plan.passes[1].clears == plan.passes[1].visits
-  expect plan.patches == [patch(11, (4, 3), (9, 4), (7, 4), 10)] + corners()
+  expect plan.patches == [patch(11, (4, 3), (9, 4), (9, 4), 54)] + corners()
   expect plan.is_good_enough
 }
 
 test "a plan that leaves a flaw isn't good enough" {
   plan = Plate.new(plaque()).plan([5, 3], 1)
-  expect plan.patches == [speck(), patch(10, (5, 3), (9, 4), (9, 3), 25)] + corners()
+  expect plan.patches == [speck(), patch(10, (5, 3), (9, 4), (9, 3), 50)] + corners()
   expect not plan.is_good_enough and plan.flaws.count() == 12
 }
 
@@ -58,6 +58,7 @@ test "the inside of a raised letter isn't finished by what's cut outside it" {
   plate = Plate.open(raised_letter())
   (broad, both) = (plate.plan([5], 3), plate.plan([5, 1], 3))
   expect counts(broad) == [(5, 44, 96)] and not broad.is_good_enough
+  expect broad.patches == [patch(10, (4, 4), (7, 6), (4, 4), 44)]
   expect counts(both) == [(5, 44, 96), (1, 10, 10)] and both.is_good_enough
 
   rough = plate.plan([5, 1][..each(1, 2)], 5)
@@ -80,15 +81,18 @@ test "a pocket's corners get a finer cutter only if they're too deep, and it rea
   pocket = Plate.new(Bitmap.new(40, 40).inverted())
   close = pocket.plan([15, 7, 3], 2)
   expect counts(close) == [(15, 676, 1552), (7, 20, 36)] and pocket.cut(7).centres.count() == 1156
-  expect close.patches.map(left => (left.count, left.squared_depth)) == List.filled(4, (3, some(2)))
-  expect close.patches.map(left => (left.worst_spot.x, left.worst_spot.y))
-    == [(0, 0), (39, 0), (0, 39), (39, 39)]
+  expect close.patches.map(left => (left.count, left.depth_in_tenths))
+    == List.filled(4, (3, some(14)))
 
   rough = pocket.plan([15, 7, 3], 3)
   expect counts(rough) == [(15, 676, 1552)]
-  expect rough.patches.map(left => (left.count, left.squared_depth))
-    == List.filled(4, (12, some(8)))
-  expect close.is_good_enough and rough.is_good_enough
+  expect rough.patches.map(left => (left.count, left.depth_in_tenths))
+    == List.filled(4, (12, some(28)))
+  for plan in [close, rough] {
+    expect plan.is_good_enough
+      and plan.patches.map(left => (left.worst_spot.x, left.worst_spot.y))
+        == [(0, 0), (39, 0), (0, 39), (39, 39)]
+  }
 
   exact = pocket.plan([14, 15], 0)
   expect counts(exact) == [(15, 676, 1552)] and not exact.is_good_enough

@@ -82,13 +82,13 @@ pub fn patch(
     top_left: Spot { x: from.0, y: from.1 },
     bottom_right: Spot { x: to.0, y: to.1 },
     worst_spot: Spot { x: worst.0, y: worst.1 },
-    squared_depth: depth,
+    depth_in_tenths: depth,
   }
 }
 
 // What a cutter of 5 misses of the plaque: its speck, and three corners of its block.
 pub fn speck() -> Patch { patch(2, (8, 0), (9, 1), (8, 0), none) }
-pub fn corners() -> List<Patch> { [(0, 0), (4, 0), (0, 4)].map(at => patch(1, at, at, at, 1)) }
+pub fn corners() -> List<Patch> { [(0, 0), (4, 0), (0, 4)].map(at => patch(1, at, at, at, 10)) }
 
 // The background of a raised dot.
 pub fn raised_dot() -> Bitmap {

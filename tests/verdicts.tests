@@ -3,7 +3,7 @@
 import cutter { Bitmap, Plan, Plate }
 import random
 import ./plain
-import ./samples
+import ./samples { patch }
 
 type Short = Int where 0 <= it <= 20
 type Halves = Int where 1 <= it <= 16
@@ -65,6 +65,7 @@ test "a broader cutter that leaves the same flaw doesn't change the verdict" {
   plan = plate.plan(rack, 2)
   expect not plan.is_good_enough and plate.plan(rack, 3).is_good_enough
   expect plan.flaws == Bitmap.filled_by(6, 7, (x, y) => x == 0 and 3 <= y <= 5)
+  expect plan.patches[0] == patch(3, (0, 3), (0, 5), (0, 5), 24)
 }
 
 test "an open edge that leaves the same flaw doesn't change the verdict" {
@@ -78,6 +79,8 @@ test "an open edge that leaves the same flaw doesn't change the verdict" {
 
   plate = if each(false, true) { Plate.open(lettering) } else { Plate.new(lettering) }
   for tolerance in 3..=5 {
-    expect plate.plan([5, 3], tolerance).is_good_enough == (tolerance == 5)
+    plan = plate.plan([5, 3], tolerance)
+    expect plan.is_good_enough == (tolerance == 5)
+    expect plan.patches[0] == patch(9, (3, 0), (5, 3), (5, 3), 48)
   }
 }
