@@ -420,6 +420,16 @@ pub fn Bitmap.count(self) -> Int {
   @bands.sum(band => band.count())
 }
 
+internal fn Bitmap.has_no_pixel(self) -> Bool {
+  claim if result {
+    every x: Int {
+      every y: Int { not @pixel(x, y) }
+    }
+  }
+
+  @bands.all(band => band is :blank)
+}
+
 // Returns a bitmap with just the other pixels set. For raised letters, this is what's cut away.
 pub fn Bitmap.inverted(self) -> Bitmap {
   claim never panics

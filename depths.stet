@@ -3,17 +3,19 @@
 import ./bitmap { Bitmap }
 import ./grid { Grid }
 import ./runs { Run, are_laid_out }
-import ./ways { shortest_ways }
+import ./ways { shortest_ways, unreached }
 
 // The longest of the shortest ways to a run's pixels, and the first column that has it. The length
 // is `unreached` if the run is lost.
 internal data Depth { length: Int, x: Int }
 
-// `runs` are those of `left`.
-internal fn depths_of(runs: [Run], left: Bitmap, cut: Bitmap) -> List<Depth> {
-  if runs.is_empty() { return [] }
+internal fn depths_of(runs: [Run], cut: Bitmap) -> List<Depth> {
+  // A plan begins with all of its lettering left, which needs no search and no memory for one.
+  if runs.is_empty() or cut.has_no_pixel() {
+    return runs.map(run => Depth { length: unreached, x: run.from })
+  }
 
-  lengths = shortest_ways(runs, left.in_bits(), cut)
+  lengths = shortest_ways(runs, cut)
   runs.map(run => depth_in(lengths, run))
 }
 

@@ -1,39 +1,36 @@
-// A length for each pixel of a bitmap. It takes memory only near the pixels that are given one.
+// A number for each pixel of a bitmap, which is 0 until it's set. It takes memory only near the
+// pixels that are set.
 
 import ./bitmap { Bitmap, Side }
 
-// What a pixel has until it's given a length.
-internal const unreached = Int.max_value()
-
 const block_size = 256
 
-// The pixels are in reading order, in blocks. A block is empty until one of its pixels is set.
-internal type Grid {
-  internal readonly width: Side,
-  internal readonly height: Side,
-  blocks: List<List<Int>>,
-}
-  claim @width * @height <= block_size * @blocks.size and @width * @height <= 1 << 48
-  claim every block in @blocks { block.size == 0 or block.size == block_size }
+// The pixels are in reading order, in blocks. Block b is chunk `slots[b]` of the values. Those in
+// which nothing is set all share chunk 0, so reading one needs no test.
+internal type Grid { width: Side, height: Side, slots: List<Size>, values: List<Int> }
 
 internal fn Grid.new(bitmap: Bitmap) -> Grid {
   (width, height) = (bitmap.width, bitmap.height)
-  Grid { width, height, blocks: List.filled((width * height).ceil_div(block_size), []) }
+  slots = List<Size>.filled((width * height).ceil_div(block_size), 0)
+  Grid { width, height, slots, values: List.filled(block_size, 0) }
 }
 
+// It's 0 outside the bitmap.
 internal inline fn Grid.get(self, x: Int, y: Int) -> Int {
-  proved require 0 <= x < @width and 0 <= y < @height
+  if not (0 <= x < @width and 0 <= y < @height) { return 0 }
 
   at = y * @width + x
-  block = @blocks[at / block_size]
-  if block.is_empty() { unreached } else { block[at % block_size] }
+  @values[@slots[at / block_size] * block_size + at % block_size]
 }
 
-internal inline fn Grid.set(edit self, x: Int, y: Int, length: Int) {
+internal inline fn Grid.set(edit self, x: Int, y: Int, value: Int) {
   proved require 0 <= x < @width and 0 <= y < @height
 
   at = y * @width + x
-  edit block = @blocks[at / block_size]
-  if block.is_empty() { block = List.filled(block_size, unreached) }
-  block[at % block_size] = length
+  if @slots[at / block_size] == 0 {
+    @slots[at / block_size] = @values.size / block_size
+    @values.grow_by(block_size, 0)
+  }
+
+  @values[@slots[at / block_size] * block_size + at % block_size] = value
 }

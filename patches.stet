@@ -4,10 +4,9 @@ import parallel
 import ./bitmap { Bitmap }
 import ./cutter { Length }
 import ./depths { Depth, depths_of }
-import ./grid { unreached }
 import ./groups { Groups, are_firsts, are_joined, are_joined_up, has_chain, is_closed, touch }
 import ./runs { Run, are_laid_out, drawn, have_pixels, is_drawn, is_listed, runs_of }
-import ./ways { has_way, longest_within }
+import ./ways { has_way, longest_within, unreached }
 
 part proofs/patches, proofs/flaws
 
@@ -116,8 +115,7 @@ internal fn Survey.new(left: Bitmap, cut: Bitmap) -> Survey {
   claim result.is_of(left, cut)
 
   runs = runs_of(left)
-  (groups, depths) =
-    parallel.both_complete(() => Groups.new(runs), () => depths_of(runs, left, cut))
+  (groups, depths) = parallel.both_complete(() => Groups.new(runs), () => depths_of(runs, cut))
   patches = sum_up(runs, groups, depths)
   Survey { runs, groups, patches }
 }

@@ -1,7 +1,7 @@
 // Ways from what's been cut, through what's left. Their lengths are in tenths of a pixel.
 
 import ./bitmap { Bitmap, Side }
-import ./grid { Grid, unreached }
+import ./grid { Grid }
 import ./runs { Run }
 
 // Whether the two pixels meet, at a side or a corner.
@@ -40,23 +40,28 @@ internal spec fn longest_within(tolerance: Int, pixel_size: Int) -> Int {
   10 * tolerance / max(pixel_size, 1)
 }
 
-// Returns the length of the shortest way to each pixel that's left, or `unreached` if it has none.
-// `runs` are those of `left`, which is in bits so that reading a pixel takes constant time.
-internal fn shortest_ways(runs: [Run], left: Bitmap, cut: Bitmap) -> Grid {
-  var search = Search { lengths: Grid.new(left), by_side: Deque(), by_corner: Deque() }
+// The length for a pixel that's left, and has no way.
+internal const unreached = Int.max_value()
+
+// Returns the length of the shortest way to each pixel of the runs, which are what's left. Any
+// other pixel has 0, so that no step ever looks shorter there.
+internal fn shortest_ways(runs: [Run], cut: Bitmap) -> Grid {
+  var search = Search { lengths: Grid.new(cut), by_side: Deque(), by_corner: Deque() }
+  for run in runs {
+    for x in run.from..run.to { search.lengths.set(x, run.y, unreached) }
+  }
+
   for run in runs {
     for v in run.y - 1..run.y + 2 {
       for u in run.from - 1..run.to + 1 {
-        if cut.has(u, v) { search.step_from(left, u, v, 0) }
+        if cut.has(u, v) { search.step_from(Way { x: u, y: v, length: 0 }) }
       }
     }
   }
 
   while search.next() is some(way) {
     // A way that ended at a corner may have been beaten while it waited.
-    if way.length == search.lengths.get(way.x, way.y) {
-      search.step_from(left, way.x, way.y, way.length)
-    }
+    if way.length == search.lengths.get(way.x, way.y) { search.step_from(way) }
   }
 
   take search.lengths
@@ -80,17 +85,24 @@ inline fn Search.next(edit self) -> Way? {
   }
 }
 
-// Takes a way of this length one step further from (u, v), to each pixel for which that's shorter.
-fn Search.step_from(edit self, left: Bitmap, u: Int, v: Int, length: Int) {
-  for y in v - 1..v + 2 {
-    for x in u - 1..u + 2 {
-      is_side = x == u or y == v
-      longer = length + if is_side { 10 } else { 14 }
-      if left.has(x, y) and longer < @lengths.get(x, y) {
-        @lengths.set(x, y, longer)
-        edit queue = if is_side { @by_side } else { @by_corner }
-        queue.push_back(Way { x, y, length: longer })
-      }
-    }
+// Takes a way one step further, in each direction. A loop over them takes twice as long.
+inline fn Search.step_from(edit self, way: Way) {
+  @step(way, -1, -1)
+  @step(way, 0, -1)
+  @step(way, 1, -1)
+  @step(way, -1, 0)
+  @step(way, 1, 0)
+  @step(way, -1, 1)
+  @step(way, 0, 1)
+  @step(way, 1, 1)
+}
+
+inline fn Search.step(edit self, way: Way, across: Int, down: Int) {
+  (x, y, is_side) = (way.x + across, way.y + down, across == 0 or down == 0)
+  length = way.length + if is_side { 10 } else { 14 }
+  if length < @lengths.get(x, y) {
+    @lengths.set(x, y, length)
+    edit queue = if is_side { @by_side } else { @by_corner }
+    queue.push_back(Way { x, y, length })
   }
 }
