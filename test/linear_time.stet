@@ -10,7 +10,7 @@ import random
 // How many times as long a pixel may take on the larger plate, where the caches help less.
 const max_slowdown = 6.0
 
-type Pattern = checkerboard | stripes | noise | specks | slanted | pocket
+type Pattern = checkerboard | stripes | noise | specks | slanted | pocket | winding | mesh
 
 fn drawn(pattern: Pattern, width: Int, height: Int) -> Bitmap {
   var rng = random.new(1)
@@ -21,6 +21,10 @@ fn drawn(pattern: Pattern, width: Int, height: Int) -> Bitmap {
     :specks => rng.below(1000) != 0
     :slanted => (x + y / 9) % 200 > 5
     :pocket => true
+
+    // A cutter only fits the corner of these, and ways lead from there over the whole plate.
+    :winding => max(x, y) < 24 or y % 2 == 0 or x == if y % 4 == 3 { width - 1 } else { 0 }
+    :mesh => max(x, y) < 24 or (x + 2 * y) % 5 != 0 and rng.below(8) != 0
   })
 }
 
@@ -104,28 +108,32 @@ fn plan_seconds(plate: Plate, rack: [Int], tolerance: Int) -> F64 {
   best_seconds(() => { _ = plate.plan(rack, tolerance) })
 }
 
+// A plan's time depends on how much it leaves to search, which may be next to nothing. So the
+// yardstick is measuring an open plate of the same size, which visits each pixel.
+fn check_plan_time(plate: Plate, rack: [Int], tolerance: Int) {
+  raised = raised_corner(plate.lettering.width, plate.lettering.height)
+  check_ratio("a plan for {rack} within {tolerance}, and not open distances", max_slowdown, () => {
+    measuring = best_seconds(() => { _ = measured(raised, is_open: true) })
+    plan_seconds(plate, rack, tolerance) / measuring
+  })
+}
+
+fn raised_corner(width: Int, height: Int) -> Bitmap {
+  Bitmap.filled_by(width, height, (x, y) => x + y > 0)
+}
+
 // Each of these plans has one pass, and then measures what that leaves.
 fn check_plan_lengths(side: Int) {
   plate = Plate.new(drawn(:pocket, side, side))
   for (diameter, tolerance) in [(side / 4, 0), (side - 1, 0), (side - 1, side / 8), (4, side)] {
-    check_ratio(
-      "a plan for {diameter} within {tolerance}, and not 4 within 0",
-      max_slowdown,
-      () => {
-        plan_seconds(plate, [diameter], tolerance) / plan_seconds(plate, [4], 0)
-      },
-    )
+    check_plan_time(plate, [diameter], tolerance)
   }
 }
 
 // On an open plate, a cutter may be many times as wide as the short side.
 fn check_open_diameters(width: Int, height: Int) {
-  plate = Plate.open(Bitmap.filled_by(width, height, (x, y) => x + y > 0))
-  for diameter in [3000, 30_000, 100_000] {
-    check_ratio("an open plan for {diameter}, and not 4", max_slowdown, () => {
-      plan_seconds(plate, [diameter, 2], 0) / plan_seconds(plate, [4, 2], 0)
-    })
-  }
+  plate = Plate.open(raised_corner(width, height))
+  for diameter in [3000, 30_000, 100_000] { check_plan_time(plate, [diameter, 2], 0) }
 }
 
 fn main() {

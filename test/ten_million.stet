@@ -180,6 +180,24 @@ fn check_border() {
   )
 }
 
+// One hairline that winds over the whole plate, from a block at the top left.
+fn check_winding() {
+  plate = Plate.new(Bitmap.filled_by(4000, 2501, (x, y) => {
+    if y < 2 {
+      x < 3
+    } else {
+      y % 2 == 0 or x == if y % 4 == 3 { 3999 } else { 0 }
+    }
+  }))
+
+  patches =
+    plate.cut(3).patches().map(patch => (patch.count, patch.depth_in_tenths, patch.worst_spot))
+  check(patches == [(5_001_246, some(49_997_472), Spot { x: 0, y: 2500 })], "a long way", 0, 2500)
+
+  plan = plate.plan([3, 1], 5000)
+  check(plan.passes.size == 2 and plan.left.count() == 0, "a winding hairline's plan", 4000, 2501)
+}
+
 fn main() {
   check_pocket(3163, 3163)
   check_pocket(10_000_000, 1)
@@ -189,5 +207,6 @@ fn main() {
   check_specks(4001, 2500)
   check_dots()
   check_border()
+  check_winding()
   check_plan(blobs(4001, 2500), [120, 60, 30, 14, 7, 3], 1)
 }
