@@ -19,9 +19,9 @@ import ./edges {
 }
 import ./gaps { max_gap }
 import ./nearest { apart, distance_at, none_is_nearer }
-import ./patches { Stage, Survey, flaws_only_shrink, is_all_lost }
+import ./patches { Stage, Survey, flaws_only_shrink, has_flaw_if_far, has_no_flaw_too, is_all_lost }
 import ./sweep
-import ./ways { has_way, longest_within }
+import ./ways { are_apart, has_way, longest_within }
 
 part plans, proofs/cutter
 
@@ -145,6 +145,7 @@ pub type Cut {
   pub readonly swept: Bitmap,    // What it cuts by going to all of those places.
   pub readonly missed: Bitmap,   // The rest of the lettering, which it can't reach.
 } where missed.width == swept.width and missed.height == swept.height
+  claim are_apart(@missed, @swept)
 
 // Whether a cutter whose centre is on (u, v) covers (x, y): twice the distance between them, in the
 // diameter's unit, is at most the diameter.

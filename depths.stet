@@ -2,26 +2,68 @@
 
 import ./bitmap { Bitmap }
 import ./grid { Grid }
-import ./runs { Run, are_laid_out }
-import ./ways { shortest_ways, unreached }
+import ./groups { touch }
+import ./runs { Run, have_pixels, is_listed }
+import ./ways {
+  are_apart, are_shortest, are_touching, has_way, is_shortest, shortest_ways, steps_on, touches,
+  unreached,
+}
 
-// The longest of the shortest ways to a run's pixels, and the first column that has it. The length
-// is `unreached` if the run is lost.
+part proofs/depths
+
+// The longest of the shortest ways to a run's pixels, and the first column that has it.
 internal data Depth { length: Int, x: Int }
 
-internal fn depths_of(runs: [Run], cut: Bitmap) -> List<Depth> {
+// Whether no way leads to the run.
+internal fn Depth.is_lost(self) -> Bool { @length == unreached }
+
+internal spec fn Depth.is_of(self, run: Run, left: Bitmap, cut: Bitmap) -> Bool {
+  opaque
+
+  claim if result { @length > 0 and run.from <= @x < run.to }
+
+  @length > 0
+    and run.from <= @x < run.to
+    and if @length == unreached {
+      every x in run.from..run.to { not touches(cut, x, run.y) }
+    } else {
+      not has_way(left, cut, @x, run.y, @length - 1)
+        and every x in run.from..run.to { has_way(left, cut, x, run.y, @length - Int(x < @x)) }
+    }
+}
+
+// Of two runs that touch, both are lost or neither is.
+internal spec fn are_lost_together(runs: [Run], depths: [Depth]) -> Bool {
+  depths.size == runs.size and every i in 0..runs.size {
+    every j in 0..runs.size {
+      if touch(runs[i], runs[j]) { depths[i].is_lost() == depths[j].is_lost() }
+    }
+  }
+}
+
+internal fn depths_of(runs: [Run], left: Bitmap, cut: Bitmap) -> List<Depth> {
+  proved require are_apart(left, cut) and have_pixels(runs, left, left.height)
+  claim are_lost_together(runs, result)
+  claim every i in 0..runs.size { result[i].is_of(runs[i], left, cut) }
+
   // A plan begins with all of its lettering left, which needs no search and no memory for one.
   if runs.is_empty() or cut.has_no_pixel() {
     return runs.map(run => Depth { length: unreached, x: run.from })
   }
 
-  lengths = shortest_ways(runs, cut)
-  runs.map(run => depth_in(lengths, run))
+  lengths = shortest_ways(runs, proof_only(left), cut)
+  depths = runs.map(run => depth_in(lengths, run))
+  proof are_depths(runs, depths, lengths, left, cut)
+  depths
 }
 
 inline fn depth_in(lengths: Grid, run: Run) -> Depth {
+  claim result.is_longest(lengths, run, run.to)
+
   var depth = Depth { length: lengths.get(run.from, run.y), x: run.from }
   for x in run.from + 1..run.to {
+    invariant depth.is_longest(lengths, run, x)
+
     length = lengths.get(x, run.y)
     if length > depth.length { depth = Depth { length, x } }
   }

@@ -14,7 +14,7 @@ test "depths match a plain search" (width: Short, height: Short, seed: u32) {
   has_runs = List.filled_by(height, _ => rng.below(3) != 0)
   left = Bitmap.filled_by(width, height, (_, y) => has_runs[y] and rng.below(3) != 0).without(cut)
   (runs, ways) = (runs_of(left), plain.way_lengths(left, cut))
-  expect depths_of(runs, cut) == runs.map(run => {
+  expect depths_of(runs, left, cut) == runs.map(run => {
     lengths = List.filled_by(run.to - run.from, i => {
       ways.get(Spot { x: run.from + i, y: run.y }) else unreached
     })
@@ -26,7 +26,7 @@ test "depths match a plain search" (width: Short, height: Short, seed: u32) {
 
 fn deepest(cut: Bitmap) -> Depth? {
   left = cut.inverted()
-  depths_of(runs_of(left), cut).max_by(depth => depth.length)
+  depths_of(runs_of(left), left, cut).max_by(depth => depth.length)
 }
 
 test "a long way is exact, along a row or a column" {

@@ -1,6 +1,6 @@
 type Short = Int where 1 <= it <= 40
 
-test "a grid holds what a plain list does" (width: Short, height: Short, sets: [(u16, Int)]) {
+test "a grid holds what a plain list does" (width: Short, height: Short, sets: [(u16, Value)]) {
   var grid = Grid.new(Bitmap.new(width, height)), plain = List.filled(width * height, 0)
   for (place, value) in sets {
     at = Int(place) % plain.size

@@ -3,10 +3,12 @@
 import parallel
 import ./bitmap { Bitmap }
 import ./cutter { Length }
-import ./depths { Depth, depths_of }
+import ./depths { Depth, are_lost_together, depths_of }
 import ./groups { Groups, are_firsts, are_joined, are_joined_up, has_chain, is_closed, touch }
 import ./runs { Run, are_laid_out, drawn, have_pixels, is_drawn, is_listed, runs_of }
-import ./ways { has_way, longest_within, unreached }
+import ./ways {
+  are_apart, are_touching, has_way, longer_will_do, longest_within, step_length, touches,
+}
 
 part proofs/patches, proofs/flaws
 
@@ -75,14 +77,6 @@ spec fn Survey.is_labelled(self) -> Bool {
     and every i in 0..@runs.size { 0 <= @groups.labels[i] < @patches.size }
 }
 
-spec fn touches(cut: Bitmap, x: Int, y: Int) -> Bool {
-  opaque
-
-  any u: Int {
-    any v: Int { cut.pixel(u, v) and -1 <= x - u <= 1 and -1 <= y - v <= 1 }
-  }
-}
-
 // The patch is lost just when none of the pixels with this label touches the cut. Otherwise each
 // has a way that's no longer than its depth, and its worst spot is the first that has none shorter.
 spec fn Survey.has_depth(self, label: Int, patch: Patch, left: Bitmap, cut: Bitmap) -> Bool {
@@ -111,13 +105,19 @@ internal spec fn Survey.is_of(self, left: Bitmap, cut: Bitmap) -> Bool {
 }
 
 internal fn Survey.new(left: Bitmap, cut: Bitmap) -> Survey {
-  proved require cut.width == left.width and cut.height == left.height
+  proved require are_apart(left, cut)
   claim result.is_of(left, cut)
 
   runs = runs_of(left)
-  (groups, depths) = parallel.both_complete(() => Groups.new(runs), () => depths_of(runs, cut))
+  (groups, depths) =
+    parallel.both_complete(() => Groups.new(runs), () => depths_of(runs, left, cut))
   patches = sum_up(runs, groups, depths)
-  Survey { runs, groups, patches }
+  survey = Survey { runs, groups, patches }
+  prove every g in 0..survey.patches.size { survey.has_depth(g, survey.patches[g], left, cut) } by {
+    survey.has_depth_of_runs(left, cut, depths, g)
+  }
+
+  survey
 }
 
 // Returns a patch for each group.
@@ -131,7 +131,7 @@ fn sum_up(runs: [Run], groups: Groups, depths: [Depth]) -> List<Patch> {
   proved require every i in 0..runs.size { 0 <= groups.labels[i] < groups.firsts.size }
   claim result.size == groups.firsts.size
   claim every g in 0..result.size {
-    result[g].is_lost() == (depths[groups.firsts[g]].length == unreached)
+    result[g].is_lost() == depths[groups.firsts[g]].is_lost()
       and result[g].is_deepest(runs, groups.labels, depths, g, runs.size)
   }
 
@@ -139,7 +139,7 @@ fn sum_up(runs: [Run], groups: Groups, depths: [Depth]) -> List<Patch> {
   var patches = firsts.map(first => Patch.begun_at(runs[first], depths[first]))
   for i, run in runs {
     invariant patches.size == firsts.size and every g in 0..firsts.size {
-      patches[g].is_lost() == (depths[firsts[g]].length == unreached)
+      patches[g].is_lost() == depths[firsts[g]].is_lost()
         and patches[g].is_deepest(runs, labels, depths, g, i)
     }
 
@@ -162,7 +162,7 @@ inline fn Patch.begun_at(run: Run, depth: Depth) -> Patch {
     top_left: first,
     bottom_right: first,
     worst_spot: first,
-    depth_in_tenths: if depth.length == unreached { none } else { -1 },
+    depth_in_tenths: if depth.is_lost() { none } else { -1 },
   }
 }
 

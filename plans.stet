@@ -79,6 +79,9 @@ pub fn Plate.plan(self, rack: [Int], tolerance: Tolerance, pixel_size: Length = 
   // No pass touches what has to stay, and each clears only what it covers from its visits.
   claim every pass in result.passes { pass.is_safe_on(@lettering, pixel_size, @is_open()) }
 
+  // Each pass is by a cutter in the rack.
+  claim every pass in result.passes { rack.has(pass.diameter) }
+
   // Each lettering pixel is cleared by exactly one pass or else is left, and no other pixel is.
   claim every x: Int {
     every y: Int {
@@ -128,6 +131,8 @@ pub fn Plate.plan(self, rack: [Int], tolerance: Tolerance, pixel_size: Length = 
     invariant flaws.width == @lettering.width and flaws.height == @lettering.height
     invariant survey.is_of(left, cut)
       and every pass in passes { pass.is_safe_on(@lettering, pixel_size, @is_open()) }
+    invariant every pass in passes { rack.has(pass.diameter) }
+    invariant are_apart(left, cut)
     invariant every j in 0..i {
       is_out_of_reach(flaws, @lettering, diameters[j], pixel_size, @is_open())
     }
@@ -171,6 +176,11 @@ pub fn Plate.plan(self, rack: [Int], tolerance: Tolerance, pixel_size: Length = 
   }
 
   is_good_enough = flaws == blank
+  spec last = Stage { survey, left, cut }
+  prove is_good_enough != last.has_far_pixel(tolerance, pixel_size) by {
+    has_flaw_if_far(last, flaws, tolerance, pixel_size)
+  }
+
   Plan { passes, cut, left, patches: survey.worst_first(), flaws, is_good_enough }
 }
 
@@ -188,6 +198,13 @@ pub proof fn more_is_never_worse(
   require every diameter in rack { fuller.has(diameter) }, fuller.all(diameter => diameter > 0)
   claim if plate.plan(rack, tolerance, pixel_size).is_good_enough {
     freer.plan(fuller, tolerance, pixel_size).is_good_enough
+  }
+
+  if plate.plan(rack, tolerance, pixel_size) returns plan {
+    if freer.plan(fuller, tolerance, pixel_size) returns other {
+      cuts_no_flaw_of(plan, plate, other, freer, pixel_size)
+      if plan.is_good_enough { leaves_no_flaw_too(plan, other, tolerance, pixel_size) }
+    }
   }
 }
 

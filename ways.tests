@@ -6,7 +6,7 @@ import ./tests/plain
 fn lengths_in(picture: Str) -> Text {
   cut = Bitmap.parse(picture.replace("x", "."))
   left = Bitmap.parse(picture.replace("#", ".").replace("x", "#"))
-  lengths = shortest_ways(runs_of(left), cut)
+  lengths = shortest_ways(runs_of(left), proof_only(left), cut)
   List
     .filled_by(left.height, y => {
       List
@@ -40,7 +40,8 @@ test "lengths match a plain search" (width: Short, height: Short, seed: u32) {
   (one_cut_in, one_kept_in) = ([2, 10, 100, 1000][rng.below(4)], [2, 3, 10, 1000][rng.below(4)])
   cut = Bitmap.filled_by(width, height, (_, _) => rng.below(one_cut_in) == 0)
   left = Bitmap.filled_by(width, height, (_, _) => rng.below(one_kept_in) != 0).without(cut)
-  (lengths, expected) = (shortest_ways(runs_of(left), cut), plain.way_lengths(left, cut))
+  (lengths, expected) =
+    (shortest_ways(runs_of(left), proof_only(left), cut), plain.way_lengths(left, cut))
   for spot in plain.spots(left) {
     expect lengths.get(spot.x, spot.y) == (expected.get(spot) else unreached)
   }
@@ -49,7 +50,7 @@ test "lengths match a plain search" (width: Short, height: Short, seed: u32) {
 test "with nothing in the way, a length is from about 1% less to 8% more than the straight line" {
   cut = Bitmap.filled_by(61, 61, (x, y) => (x, y) == (30, 30))
   left = cut.inverted()
-  lengths = shortest_ways(runs_of(left), cut)
+  lengths = shortest_ways(runs_of(left), proof_only(left), cut)
   for spot in plain.spots(left) {
     straight = 10.0 * F64((spot.x - 30).pow(2) + (spot.y - 30).pow(2)).sqrt()
     expect 0.9899 <= F64(lengths.get(spot.x, spot.y)) / straight <= 1.08

@@ -356,3 +356,102 @@ proof fn stay_out_of_reach(
     is_out_of_reach(after, lettering, diameters[j], pixel_size, is_open)
   }
 }
+
+// What a pass clears is still within its cutter's reach if the edge is opened.
+proof fn clears_within_reach(
+  pass: Pass,
+  lettering: Bitmap,
+  was_open: Bool,
+  same: Bitmap,
+  is_open: Bool,
+  pixel_size: Int,
+  x: Int,
+  y: Int,
+) {
+  require pass.is_safe_on(lettering, pixel_size, was_open), is_open or not was_open
+  require same.width == lettering.width,
+    same.height == lettering.height,
+    every u: Int {
+      every v: Int { same.pixel(u, v) == lettering.pixel(u, v) }
+    }
+
+  claim if pass.clears.pixel(x, y) { can_reach(same, pass.diameter, pixel_size, x, y, is_open) }
+
+  prove every u: Int {
+    every v: Int {
+      if pass.visits.pixel(u, v) { is_safe(same, pass.diameter, pixel_size, u, v, is_open) }
+    }
+  } by {
+    unfold is_safe(lettering, pass.diameter, pixel_size, u, v, was_open)
+    prove covers(pass.diameter, pixel_size, u, v, u, v)
+  }
+}
+
+// A plan cuts no pixel of another's flaws, if those are out of its own cutters' reach.
+proof fn cuts_no_flaw_of(plan: Plan, plate: Plate, other: Plan, freer: Plate, pixel_size: Int) {
+  require freer.lettering == plate.lettering, freer.is_open() or not plate.is_open()
+  require every pass in plan.passes {
+    pass.is_safe_on(plate.lettering, pixel_size, plate.is_open())
+      and is_out_of_reach(other.flaws, freer.lettering, pass.diameter, pixel_size, freer.is_open())
+  }
+
+  claim every x: Int {
+    every y: Int {
+      not other.flaws.pixel(x, y) or times_cleared(plan.passes, x, y) == 0
+    }
+  } by {
+    prove every pass in plan.passes {
+      not (other.flaws.pixel(x, y) and pass.clears.pixel(x, y))
+    } by {
+      unfold is_out_of_reach(
+        other.flaws,
+        freer.lettering,
+        pass.diameter,
+        pixel_size,
+        freer.is_open(),
+      )
+      clears_within_reach(
+        pass,
+        plate.lettering,
+        plate.is_open(),
+        freer.lettering,
+        freer.is_open(),
+        pixel_size,
+        x,
+        y,
+      )
+    }
+  }
+}
+
+proof fn leaves_no_flaw_too(plan: Plan, other: Plan, tolerance: Tolerance, pixel_size: Length) {
+  require every x: Int {
+    every y: Int {
+      (plan.left.pixel(x, y) or plan.cut.pixel(x, y))
+          == (other.left.pixel(x, y) or other.cut.pixel(x, y))
+        and not (other.flaws.pixel(x, y) and plan.cut.pixel(x, y))
+        and (not plan.left.pixel(x, y)
+          or has_way(plan.left, plan.cut, x, y, longest_within(tolerance, pixel_size)))
+    }
+  }
+
+  claim every survey: Survey {
+    if survey.is_of(other.left, other.cut) and every x: Int {
+      every y: Int {
+        other.flaws.pixel(x, y) == survey.is_flawed(x, y, tolerance, pixel_size)
+      }
+    } {
+      every x: Int {
+        every y: Int { not other.flaws.pixel(x, y) }
+      }
+    }
+  } by {
+    // Only the pixels of the second stage matter, so any survey will do for it.
+    has_no_flaw_too(
+      Stage { survey, left: other.left, cut: other.cut },
+      Stage { survey, left: plan.left, cut: plan.cut },
+      tolerance,
+      pixel_size,
+    )
+  }
+}

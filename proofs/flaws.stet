@@ -153,59 +153,154 @@ proof fn patches_only_split(before: Stage, after: Stage, g: Int, h: Int) {
   }
 }
 
-// Nothing beside a lost patch has been cut, so it's the whole of the old one.
-proof fn lost_patch_is_whole(before: Stage, after: Stage, g: Int, h: Int) {
-  require after.follows(before),
-    g >= 0,
-    0 <= h < after.survey.patches.size,
-    after.survey.patches[h].is_lost()
-  claim never_leaves(before.survey, g, after.survey, h)
+// Whether a pixel is left, and has no way within the tolerance.
+internal spec fn Stage.is_far(self, x: Int, y: Int, tolerance: Int, pixel_size: Int) -> Bool {
+  @left.pixel(x, y) and not has_way(@left, @cut, x, y, longest_within(tolerance, pixel_size))
+}
 
-  before.survey.labels_pixels(before.left)
-  after.survey.labels_pixels(after.left)
-  prove every x: Int {
-    every y: Int {
-      every u: Int {
-        every v: Int {
-          if after.survey.label_at(x, y) == h
-              and before.left.pixel(u, v)
-              and -1 <= x - u <= 1
-              and -1 <= y - v <= 1 {
-            after.survey.label_at(u, v) == h
-          }
+// A patch is a flaw just when it has such a pixel.
+proof fn is_flaw_if_far(stage: Stage, g: Int, tolerance: Tolerance, pixel_size: Length) {
+  spec (survey, left, cut) = (stage.survey, stage.left, stage.cut)
+
+  require survey.is_of(left, cut), 0 <= g < survey.patches.size
+
+  claim survey.patches[g].is_flaw(tolerance, pixel_size) == any x: Int {
+    any y: Int {
+      survey.label_at(x, y) == g and stage.is_far(x, y, tolerance, pixel_size)
+    }
+  }
+
+  (patch, longest) = (survey.patches[g], longest_within(tolerance, pixel_size))
+  worst = patch.worst_spot
+  survey.labels_pixels(left)
+  unfold survey.has_depth(g, patch, left, cut)
+  if patch.depth_in_tenths is some(depth) {
+    prove patch.is_flaw(tolerance, pixel_size) == (depth > longest)
+    if depth > longest {
+      longer_will_do(left, cut, worst.x, worst.y, longest, depth - 1)
+      prove stage.is_far(worst.x, worst.y, tolerance, pixel_size)
+    } else {
+      prove every x: Int {
+        every y: Int {
+          if survey.label_at(x, y) == g { has_way(left, cut, x, y, longest) }
         }
+      } by {
+        longer_will_do(
+          left,
+          cut,
+          x,
+          y,
+          depth - Int(y < worst.y or y == worst.y and x < worst.x),
+          longest,
+        )
       }
     }
-  } by {
-    unfold touches(after.cut, x, y)
-    after.survey.joins_neighbours(after.left, x, y, u, v)
+  } else {
+    prove 0 <= survey.groups.firsts[g] < survey.runs.size
+      and survey.groups.labels[survey.groups.firsts[g]] == g
+    first = survey.runs[survey.groups.firsts[g]]
+    prove survey.label_at(first.from, first.y) == g
+    survey.lets_no_way_in(left, cut, first.from, first.y, longest)
+    prove stage.is_far(first.from, first.y, tolerance, pixel_size)
   }
 }
 
-// A pixel's patch is never newly lost, and never gets deeper.
-proof fn patch_gets_no_worse(before: Stage, after: Stage, x: Int, y: Int) {
-  spec (g, h) = (before.survey.label_at(x, y), after.survey.label_at(x, y))
-
-  require after.follows(before),
-    0 <= g < before.survey.patches.size,
-    0 <= h < after.survey.patches.size
-
-  claim if before.survey.patches[g].depth_in_tenths is some(was) {
-    after.survey.patches[h].depth_in_tenths is some(now) and now <= was
-  }
-
-  unfold before.survey.has_depth(g, before.survey.patches[g], before.left, before.cut)
-  unfold after.survey.has_depth(h, after.survey.patches[h], after.left, after.cut)
-  if after.survey.patches[h].depth_in_tenths is some(now) {
-    patches_only_split(before, after, g, h)
-    stays_in_patch(after.survey, after.left, h, before.survey, g)
-  } else {
-    lost_patch_is_whole(before, after, g, h)
-    stays_in_patch(before.survey, before.left, g, after.survey, h)
-    prove every u: Int {
-      every v: Int { touches(after.cut, u, v) or not touches(before.cut, u, v) }
+// The two stages are of the same lettering.
+internal spec fn Stage.matches(self, other: Stage) -> Bool {
+  every x: Int {
+    every y: Int {
+      (@left.pixel(x, y) or @cut.pixel(x, y)) == (other.left.pixel(x, y) or other.cut.pixel(x, y))
     }
   }
+}
+
+// A way in another stage that hasn't cut any of a patch has to come in from a pixel beside it,
+// which this stage has cut. So the rest of that way serves here too.
+proof fn way_serves_too(stage: Stage, other: Stage, x: Int, y: Int, length: Int) {
+  require stage.survey.divides(stage.left), stage.matches(other), stage.left.pixel(x, y)
+  require every u: Int {
+    every v: Int {
+      stage.survey.label_at(u, v) != stage.survey.label_at(x, y) or not other.cut.pixel(u, v)
+    }
+  }
+
+  decreases length + 14
+  claim if has_way(other.left, other.cut, x, y, length) {
+    has_way(stage.left, stage.cut, x, y, length)
+  }
+
+  if length >= 0 {
+    prove every u: Int {
+      every v: Int {
+        if are_touching(u, v, x, y)
+            and has_way(other.left, other.cut, u, v, length - step_length(u, v, x, y)) {
+          has_way(stage.left, stage.cut, u, v, length - step_length(u, v, x, y))
+        }
+      }
+    } by {
+      if stage.left.pixel(u, v) {
+        stage.survey.joins_neighbours(stage.left, x, y, u, v)
+        way_serves_too(stage, other, u, v, length - step_length(u, v, x, y))
+      }
+    }
+  }
+}
+
+// A flaw has a pixel that's far in any other stage that has cut none of it.
+proof fn is_far_elsewhere(
+  stage: Stage,
+  other: Stage,
+  h: Int,
+  tolerance: Tolerance,
+  pixel_size: Length,
+) {
+  require stage.survey.is_of(stage.left, stage.cut), stage.matches(other)
+  require 0 <= h < stage.survey.patches.size, stage.survey.patches[h].is_flaw(tolerance, pixel_size)
+  require every u: Int {
+    every v: Int {
+      stage.survey.label_at(u, v) != h or not other.cut.pixel(u, v)
+    }
+  }
+
+  claim any x: Int {
+    any y: Int {
+      stage.survey.label_at(x, y) == h and other.is_far(x, y, tolerance, pixel_size)
+    }
+  }
+
+  is_flaw_if_far(stage, h, tolerance, pixel_size)
+  prove every x: Int {
+    every y: Int {
+      if stage.survey.label_at(x, y) == h and stage.is_far(x, y, tolerance, pixel_size) {
+        other.is_far(x, y, tolerance, pixel_size)
+      }
+    }
+  } by {
+    way_serves_too(stage, other, x, y, longest_within(tolerance, pixel_size))
+  }
+}
+
+proof fn was_flawed(
+  before: Stage,
+  after: Stage,
+  x: Int,
+  y: Int,
+  tolerance: Tolerance,
+  pixel_size: Length,
+) {
+  require after.follows(before),
+    are_apart(before.left, before.cut),
+    after.survey.is_flawed(x, y, tolerance, pixel_size)
+  require Int.min_value() <= x <= Int.max_value(), Int.min_value() <= y <= Int.max_value()
+  claim after.left.pixel(x, y) and before.survey.is_flawed(x, y, tolerance, pixel_size)
+
+  (g, h) = (before.survey.label_at(x, y), after.survey.label_at(x, y))
+  before.survey.labels_pixels(before.left)
+  after.survey.labels_pixels(after.left)
+  patches_only_split(before, after, g, h)
+  stays_in_patch(after.survey, after.left, h, before.survey, g)
+  is_far_elsewhere(after, before, h, tolerance, pixel_size)
+  is_flaw_if_far(before, g, tolerance, pixel_size)
 }
 
 internal proof fn flaws_only_shrink(
@@ -214,7 +309,7 @@ internal proof fn flaws_only_shrink(
   tolerance: Tolerance,
   pixel_size: Length,
 ) {
-  require after.follows(before)
+  require after.follows(before), are_apart(before.left, before.cut)
   claim every x: Int {
     every y: Int {
       if after.survey.is_flawed(x, y, tolerance, pixel_size) {
@@ -222,8 +317,73 @@ internal proof fn flaws_only_shrink(
       }
     }
   } by {
-    after.survey.labels_pixels(after.left)
-    patch_gets_no_worse(before, after, x, y)
+    if after.survey.is_flawed(x, y, tolerance, pixel_size) {
+      was_flawed(before, after, x, y, tolerance, pixel_size)
+    }
+  }
+}
+
+internal spec fn Stage.has_far_pixel(self, tolerance: Tolerance, pixel_size: Length) -> Bool {
+  any x: Int {
+    any y: Int { @is_far(x, y, tolerance, pixel_size) }
+  }
+}
+
+// There's a flaw just when a pixel is far.
+internal proof fn has_flaw_if_far(
+  stage: Stage,
+  flaws: Bitmap,
+  tolerance: Tolerance,
+  pixel_size: Length,
+) {
+  require stage.survey.is_of(stage.left, stage.cut),
+    every x: Int {
+      every y: Int {
+        flaws.pixel(x, y) == stage.survey.is_flawed(x, y, tolerance, pixel_size)
+      }
+    }
+
+  claim stage.has_far_pixel(tolerance, pixel_size) == any x: Int {
+    any y: Int { flaws.pixel(x, y) }
+  }
+
+  stage.survey.labels_pixels(stage.left)
+  prove every x: Int {
+    every y: Int {
+      if stage.left.pixel(x, y) {
+        if stage.survey.is_flawed(x, y, tolerance, pixel_size) {
+          stage.has_far_pixel(tolerance, pixel_size)
+        } else {
+          not stage.is_far(x, y, tolerance, pixel_size)
+        }
+      }
+    }
+  } by {
+    is_flaw_if_far(stage, stage.survey.label_at(x, y), tolerance, pixel_size)
+  }
+}
+
+// If another stage leaves nothing far, and has cut none of this one's flaws, there are none.
+internal proof fn has_no_flaw_too(
+  stage: Stage,
+  other: Stage,
+  tolerance: Tolerance,
+  pixel_size: Length,
+) {
+  require stage.survey.is_of(stage.left, stage.cut), stage.matches(other)
+  require not other.has_far_pixel(tolerance, pixel_size)
+  require every x: Int {
+    every y: Int {
+      not (stage.survey.is_flawed(x, y, tolerance, pixel_size) and other.cut.pixel(x, y))
+    }
+  }
+
+  claim every x: Int {
+    every y: Int { not stage.survey.is_flawed(x, y, tolerance, pixel_size) }
+  } by {
+    if stage.survey.is_flawed(x, y, tolerance, pixel_size) {
+      is_far_elsewhere(stage, other, stage.survey.label_at(x, y), tolerance, pixel_size)
+    }
   }
 }
 
