@@ -62,8 +62,6 @@ inline fn depth_in(lengths: Grid, run: Run) -> Depth {
 
   var depth = Depth { length: lengths.get(run.from, run.y), x: run.from }
   for x in run.from + 1..run.to {
-    invariant depth.is_longest(lengths, run, x)
-
     length = lengths.get(x, run.y)
     if length > depth.length { depth = Depth { length, x } }
   }

@@ -89,16 +89,11 @@ internal fn shortest_ways(runs: [Run], left: ProofOnly<Bitmap>, cut: Bitmap) -> 
   }
 
   for i, run in runs {
-    invariant search.is_for(left, cut) and search.has_kept_up()
     invariant every j in 0..i {
       has_entered(search.lengths, cut, runs[j], runs[j].y + 2, runs[j].from - 1)
     }
 
     search.enter(run, cut)
-  }
-
-  prove every u: Int {
-    every v: Int { not cut.pixel(u, v) or has_stepped(search.lengths, u, v, 0) }
   }
 
   while search.next() is some(way) {
@@ -126,15 +121,7 @@ fn all_unreached(runs: [Run], left: ProofOnly<Bitmap>, cut: Bitmap) -> Grid {
 
   var lengths = Grid.new(cut)
   for i, run in runs {
-    invariant lengths.width == cut.width and lengths.height == cut.height
-    invariant every x: Int {
-      every y: Int {
-        lengths.at(x, y) == if is_listed(runs[..i], x, y) { unreached } else { 0 }
-      }
-    }
-
     for x in run.from..run.to {
-      invariant lengths.width == cut.width and lengths.height == cut.height
       invariant every u: Int {
         every v: Int {
           lengths.at(u, v)
@@ -177,8 +164,6 @@ inline fn Search.enter(edit self, run: Run, cut: Bitmap) {
   claim @follows(old self) and has_entered(@lengths, cut, run, run.y + 2, run.from - 1)
 
   for v in run.y - 1..run.y + 2 {
-    invariant @follows(old self) and has_entered(@lengths, cut, run, v, run.from - 1)
-
     for u in run.from - 1..run.to + 1 {
       invariant @follows(old self) and has_entered(@lengths, cut, run, v, u)
 
@@ -232,10 +217,7 @@ inline fn Search.step(edit self, way: Way, across: Int, down: Int) {
   (x, y, is_side) = (way.x + across, way.y + down, across == 0 or down == 0)
   length = way.length + if is_side { 10 } else { 14 }
   if length < @lengths.get(x, y) {
-    prove has_way(@left, @cut, x, y, length) by {
-      prove has_way(@left, @cut, way.x, way.y, length - step_length(way.x, way.y, x, y))
-    }
-
+    prove has_way(@left, @cut, x, y, length)
     @lengths.set(x, y, length)
     edit queue = if is_side { @by_side } else { @by_corner }
     queue.push_back(Way { x, y, length })

@@ -381,9 +381,6 @@ proof fn clears_within_reach(
     every v: Int {
       if pass.visits.pixel(u, v) { is_safe(same, pass.diameter, pixel_size, u, v, is_open) }
     }
-  } by {
-    unfold is_safe(lettering, pass.diameter, pixel_size, u, v, was_open)
-    prove covers(pass.diameter, pixel_size, u, v, u, v)
   }
 }
 
@@ -403,13 +400,6 @@ proof fn cuts_no_flaw_of(plan: Plan, plate: Plate, other: Plan, freer: Plate, pi
     prove every pass in plan.passes {
       not (other.flaws.pixel(x, y) and pass.clears.pixel(x, y))
     } by {
-      unfold is_out_of_reach(
-        other.flaws,
-        freer.lettering,
-        pass.diameter,
-        pixel_size,
-        freer.is_open(),
-      )
       clears_within_reach(
         pass,
         plate.lettering,

@@ -34,9 +34,7 @@ proof fn is_depth(depth: Depth, run: Run, lengths: Grid, left: Bitmap, cut: Bitm
 
   is_reached_along(lengths, left, cut, run, depth.x)
   is_shortest(lengths, left, cut, depth.x, run.y, depth.length - 1)
-  prove every x in run.from..run.to { (lengths.at(x, run.y) == unreached) == depth.is_lost() } by {
-    is_reached_along(lengths, left, cut, run, x)
-  }
+  prove every x in run.from..run.to { (lengths.at(x, run.y) == unreached) == depth.is_lost() }
 
   if depth.is_lost() {
     prove every x in run.from..run.to {
@@ -45,9 +43,6 @@ proof fn is_depth(depth: Depth, run: Run, lengths: Grid, left: Bitmap, cut: Bitm
           if cut.pixel(u, v) { not (-1 <= x - u <= 1 and -1 <= run.y - v <= 1) }
         }
       }
-    } by {
-      unfold are_shortest(lengths, left, cut)
-      if are_touching(u, v, x, run.y) { steps_on(lengths, left, cut, u, v, x, run.y) }
     }
   } else {
     prove every x in run.from..run.to {
@@ -68,9 +63,7 @@ proof fn are_depths(runs: [Run], depths: [Depth], lengths: Grid, left: Bitmap, c
 
   claim are_lost_together(runs, depths)
 
-  prove every i in 0..runs.size { is_within(runs[i], left) } by {
-    prove every x in runs[i].from..runs[i].to { is_listed(runs, x, runs[i].y) }
-  }
+  prove every i in 0..runs.size { is_within(runs[i], left) }
 
   prove every i in 0..runs.size {
     every j in 0..runs.size {
@@ -80,8 +73,6 @@ proof fn are_depths(runs: [Run], depths: [Depth], lengths: Grid, left: Bitmap, c
     (one, other) = (runs[i], runs[j])
     (x, u) =
       (min(max(one.from, other.from), one.to - 1), min(max(one.from, other.from), other.to - 1))
-    is_depth(depths[i], one, lengths, left, cut)
-    is_depth(depths[j], other, lengths, left, cut)
     steps_on(lengths, left, cut, x, one.y, u, other.y)
     steps_on(lengths, left, cut, u, other.y, x, one.y)
   }

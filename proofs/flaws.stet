@@ -1,4 +1,5 @@
-// Why cutting more never makes a new flaw, so that a plan needn't go back to a broader cutter.
+// Why cutting more never makes a new flaw, so that a plan needn't go back to a broader cutter,
+// and why a plan's verdict depends only on what its cutters can reach.
 
 part of patches
 
@@ -173,12 +174,9 @@ proof fn is_flaw_if_far(stage: Stage, g: Int, tolerance: Tolerance, pixel_size: 
   (patch, longest) = (survey.patches[g], longest_within(tolerance, pixel_size))
   worst = patch.worst_spot
   survey.labels_pixels(left)
-  unfold survey.has_depth(g, patch, left, cut)
   if patch.depth_in_tenths is some(depth) {
-    prove patch.is_flaw(tolerance, pixel_size) == (depth > longest)
     if depth > longest {
       longer_will_do(left, cut, worst.x, worst.y, longest, depth - 1)
-      prove stage.is_far(worst.x, worst.y, tolerance, pixel_size)
     } else {
       prove every x: Int {
         every y: Int {
@@ -196,12 +194,8 @@ proof fn is_flaw_if_far(stage: Stage, g: Int, tolerance: Tolerance, pixel_size: 
       }
     }
   } else {
-    prove 0 <= survey.groups.firsts[g] < survey.runs.size
-      and survey.groups.labels[survey.groups.firsts[g]] == g
     first = survey.runs[survey.groups.firsts[g]]
-    prove survey.label_at(first.from, first.y) == g
     survey.lets_no_way_in(left, cut, first.from, first.y, longest)
-    prove stage.is_far(first.from, first.y, tolerance, pixel_size)
   }
 }
 
@@ -297,6 +291,8 @@ proof fn was_flawed(
   (g, h) = (before.survey.label_at(x, y), after.survey.label_at(x, y))
   before.survey.labels_pixels(before.left)
   after.survey.labels_pixels(after.left)
+
+  // The flaw is a part of one old patch, and has a pixel that was already far.
   patches_only_split(before, after, g, h)
   stays_in_patch(after.survey, after.left, h, before.survey, g)
   is_far_elsewhere(after, before, h, tolerance, pixel_size)
@@ -347,7 +343,6 @@ internal proof fn has_flaw_if_far(
     any y: Int { flaws.pixel(x, y) }
   }
 
-  stage.survey.labels_pixels(stage.left)
   prove every x: Int {
     every y: Int {
       if stage.left.pixel(x, y) {

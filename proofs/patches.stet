@@ -100,7 +100,6 @@ proof fn Survey.has_depth_of_runs(self, left: Bitmap, cut: Bitmap, depths: [Dept
   require @patches[g].is_deepest(@runs, @groups.labels, depths, g, @runs.size)
   claim @has_depth(g, @patches[g], left, cut)
 
-  @labels_pixels(left)
   first = @groups.firsts[g]
   prove every i in 0..@runs.size {
     every steps in 0..@runs.size + 1 {
@@ -130,7 +129,6 @@ proof fn Survey.has_depth_of_runs(self, left: Bitmap, cut: Bitmap, depths: [Dept
       }
     } by {
       y = @runs[i].y
-      unfold depths[i].is_of(@runs[i], left, cut)
       longer_will_do(
         left,
         cut,
@@ -141,16 +139,6 @@ proof fn Survey.has_depth_of_runs(self, left: Bitmap, cut: Bitmap, depths: [Dept
       )
     }
 
-    prove @label_at(worst.x, worst.y) == g and not has_way(left, cut, worst.x, worst.y, depth - 1)
-    prove has_way(left, cut, worst.x, worst.y, depth)
     if @is_cut_off(g, cut) { @lets_no_way_in(left, cut, worst.x, worst.y, depth) }
-  } else {
-    prove every i in 0..@runs.size {
-      every x in @runs[i].from..@runs[i].to {
-        if @groups.labels[i] == g { not touches(cut, x, @runs[i].y) }
-      }
-    } by {
-      unfold depths[i].is_of(@runs[i], left, cut)
-    }
   }
 }

@@ -15,7 +15,7 @@ spec fn are_columns(targets: Bitmap, y: Int, columns: [Column]) -> Bool {
   columns.size == targets.width and every x in 0..columns.size { columns[x].is_of(targets, x, y) }
 }
 
-internal spec fn are_distances(targets: Bitmap, y: Int, row: [Int]) -> Bool {
+spec fn are_distances(targets: Bitmap, y: Int, row: [Int]) -> Bool {
   every x in 0..row.size { is_distance(targets, x, y, row[x]) }
 }
 
