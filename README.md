@@ -174,13 +174,18 @@ None of those cutters fits the row or the column. One that does takes about 10 m
 Those times are for closed plates. The tiles rely on an edge that's near, so an open plate is measured
 a row at a time on one core (scan.stet). For ten million pixels that takes about 0.2 s for a sign and
 0.4 s for noise, and briefly a bit for each pixel and 50 bytes for each column. Each cutter then takes
-about as long as on a closed plate, and a sign's plan for six cutters takes 1.3 s.
+about as long as on a closed plate, and a sign's plan for six cutters takes 0.7 s.
 
 Patches and plans cost nothing until they're asked for. Apart from sorting the patches, each cutter's
-time is linear too. A plan for six cutters on ten million pixels takes about 0.5 s for a sign, and
-2.5 s for a comb of five million runs (bench/plans.stet). Finding patches briefly takes about 80
-bytes for each run of missed pixels, 50 for each column, and up to twice a patch's 72 for each patch.
-A plan also measures a second plate for each cutter, one at a time.
+time is linear too, since depths come from one search outward from the cut, through what's missed
+(ways.stet). A plan for six cutters on ten million pixels takes about 0.1 s for a sign, and 3 s for a
+comb of five million runs. The slowest that's known takes 4 to 5 s, on noise that every pass has to
+search again from end to end (bench/plans.stet).
+
+Finding patches briefly takes about 80 bytes for each run of missed pixels, and up to twice a patch's
+72 for each patch. The search takes 8 bytes for each pixel in any stretch of 256 that has a missed
+one, and queues that grow with the length of the cut's edge. A plan also measures a second plate for
+each cutter, one at a time.
 
 ## What's proved, and what's tested
 Proved, for every bitmap and cutter, on closed and open plates:
@@ -201,12 +206,15 @@ Proved, for every bitmap and cutter, on closed and open plates:
 - Two bitmaps are `==` just when they have the same size and pixels.
 - Each pixel that a cut misses or a plan leaves lies in exactly one patch, with all that touch it,
   and each patch is joined up.
-- A patch is lost just when it touches no cut pixel. Any other has the squared depth and the worst
-  spot that a brute-force search gives. `is_flaw` compares that with no rounding.
-- A pass visits only safe centres, and clears only pixels that it covers from them. Each lettering
-  pixel is cleared by exactly one pass or is left, and no other pixel is either.
+- A patch is lost just when it touches no cut pixel. Any other has the depth and the worst spot that
+  the shortest of all possible ways give. `is_flaw` compares that with no rounding.
+- A pass is by a cutter in the rack, visits only safe centres, and clears only pixels that it covers
+  from them. Each lettering pixel is cleared by exactly one pass or is left, and no other pixel is
+  either.
 - A plan's `flaws` are the pixels of the flaws that it leaves, and it's good enough just when there
   are none. No cutter in the rack could safely reach any of them.
+- A plan is good enough just when every pixel that it leaves has a way within the tolerance.
+- Adding cutters to the rack, or opening the edge, never turns a good enough plan into one that isn't.
 - Measuring a plate, trying a cutter, listing patches and planning always end.
 - No sum overflows and no index is out of range. For `filled_by` and `each_run`, see below.
 
@@ -218,7 +226,7 @@ Where the proofs stop:
 - They don't cover your own calls of `filled_by` and `each_run`, which run a function of yours.
   `filled_by` is proved to give the right pixels only for this project's functions that edit nothing.
   Both are proved not to panic only as `parse` and `picture` call them.
-- About 150 checks, such as those on sums and indexes, still run. Stet counts them, so a program that
+- About 170 checks, such as those on sums and indexes, still run. Stet counts them, so a program that
   says `must not panic` can't release with this package. `must only panic explicitly` works.
 
 Only tested:
@@ -227,9 +235,10 @@ Only tested:
 - Which pixel `TooFar` names, and that lettering which keeps off the edge gives the same answers
   open or closed.
 - A patch's count and box, a lost one's worst spot, and the order of the patches.
-- That a plan's passes are just those that the rules give. They use only the rack's cutters, once each
-  and broadest first. Each makes just the visits that are needed, and `clears` has every uncut pixel
-  that it covers from them.
+- That a depth with nothing in the way is from about 1% less to 8% more than the straight line.
+- That a plan's passes are just those that the rules give. They use each cutter once, broadest first.
+  Each makes just the visits that are needed, and `clears` has every uncut pixel that it covers from
+  them.
 - Linear time. tiles.tests counts the parabolas that tiles try, and test/linear_time.stet compares
   the time for a pixel as plates get wider and taller, and as cutters get broader. It does the same
   for plans, and for their tolerance.
@@ -240,6 +249,6 @@ ten million pixels are compared with a plain transform. Patches and plans are co
 plain version too, on the smaller bitmaps, and are checked against their rules at ten million pixels.
 
 The main claims are in cutter.stet and plans.stet. nearest.stet, edges.stet and covers.stet define
-the terms in which the transforms are proved, and most of the other lemmas are in proofs/. A
-`ProofOnly` parameter tells a proof which part of the lettering a function is working on, and costs
-nothing at run time.
+the terms in which the transforms are proved, and ways.stet says what a way is. Most of the other
+lemmas are in proofs/. A `ProofOnly` parameter tells a proof which part of the lettering a function is
+working on, and costs nothing at run time.
