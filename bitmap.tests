@@ -13,6 +13,11 @@ test "a bad picture is refused, with the place" {
   expect "{BadPicture.uneven_row(1)}" == "row 1 of the picture isn't as long as row 0"
 }
 
+test "a cut's picture can't be read back, since 'x' is no symbol of a bitmap" {
+  expect Bitmap.parse("###\n#.x") fails BadPicture.unknown_symbol(2, 1)
+  expect "{BadPicture.unknown_symbol(2, 1)}" == "pixel (2, 1) of the picture is neither '#' nor '.'"
+}
+
 test "a size is refused if it's negative, or if distances could overflow" {
   expect Bitmap.new(-1, 5) fails BadSize { width: -1, height: 5 }
   expect Bitmap.new(5, -1) fails BadSize { .. }

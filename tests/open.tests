@@ -91,6 +91,20 @@ test "a plate is refused for a pixel that's too far from what stays, and not for
   expect plate.squared_distance(0, 2) == 50_000 * 50_000 + 4
 }
 
+test "the limit on a distance holds on a slant too" {
+  plate = Plate.open(Bitmap.filled_by(65_535, 363, (x, y) => x + y > 0))
+  expect plate.squared_distance(65_534, 362) == 4_294_836_200
+
+  expect Plate.open(Bitmap.filled_by(65_536, 2, (x, y) => x + y > 0)) fails TooFar {
+    x: 65_535,
+    y: 1,
+  }
+
+  expect "{TooFar { x: 65_535, y: 1 }}"
+    == "the plate can't be open: pixel (65535, 1) is more than 65535 pixels from the nearest "
+      + "that has to stay"
+}
+
 fn expect_plain_answers(lettering: Bitmap, diameters: [Int], pixel_size: Int = 1) {
   plate = Plate.open(lettering)
   for diameter in diameters {

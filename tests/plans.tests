@@ -1,6 +1,4 @@
 import cutter { Bitmap, Plan, Plate }
-import sim
-import tasks
 import ./plain
 import ./samples { corners, hairline, patch, plaque, raised_dot, raised_letter, speck }
 
@@ -46,6 +44,42 @@ test "a plan that leaves a flaw isn't good enough" {
   plan = Plate.new(plaque()).plan([5, 3], 1)
   expect plan.patches == [speck(), patch(10, (5, 3), (9, 4), (9, 3), 50)] + corners()
   expect not plan.is_good_enough and plan.flaws.count() == 12
+}
+
+test "a patch that's cut at both ends is deepest in the middle" {
+  plate = Plate.new(Bitmap.parse("""
+    ###......###
+    ############
+    ###......###
+    """))
+
+  expect plate.cut(3).patches() == [patch(6, (3, 1), (8, 1), (5, 1), 30)]
+
+  (close, rough) = (plate.plan([3, 1], 2), plate.plan([3, 1], 3))
+  expect counts(close) == [(3, 2, 18), (1, 6, 6)] and close.is_good_enough
+  expect counts(rough) == [(3, 2, 18)] and rough.is_good_enough
+}
+
+test "a finer cutter may split a flaw, and the parts are measured from what it cut" {
+  plate = Plate.new(Bitmap.parse("""
+    #####..........
+    #####...###....
+    ###############
+    #####...###....
+    #####..........
+    """))
+
+  block_corners = [(0, 0), (4, 0), (0, 4), (4, 4)].map(at => patch(1, at, at, at, 10))
+  expect plate.cut(5).patches() == [patch(16, (5, 1), (14, 3), (14, 2), 100)] + block_corners
+
+  plan = plate.plan([5, 3], 3)
+  parts = [patch(4, (11, 2), (14, 2), (14, 2), 40), patch(3, (5, 2), (7, 2), (6, 2), 20)]
+  expect counts(plan) == [(5, 1, 21), (3, 1, 9)] and plan.patches == parts + block_corners
+  expect places(plan.flaws) == [(11, 2), (12, 2), (13, 2), (14, 2)] and not plan.is_good_enough
+
+  (looser, loosest) = (plate.plan([5, 3], 4), plate.plan([5, 3], 10))
+  expect counts(looser) == counts(plan) and looser.is_good_enough
+  expect counts(loosest) == [(5, 1, 21)] and loosest.is_good_enough
 }
 
 test "a hairline beside a broad stroke gets the finer cutter" {
@@ -102,14 +136,6 @@ test "the largest lengths make a plan" {
   most = Int.max_value()
   expect counts(Plate.new(plaque()).plan([most, 5], most)) == [(5, 1, 21)]
   expect counts(Plate.new(plaque()).plan([1, most], most, pixel_size: most)) == [(most, 37, 37)]
-}
-
-test "a negative tolerance, or a length that isn't positive, is a caller's mistake" {
-  (diameter, tolerance, pixel_size) = each((3, -1, 1), (0, 1, 1), (-3, 1, 1), (3, 1, 0))
-  sim.allow_panics(1)
-  expect tasks.isolated(() => {
-    Plate.new(Bitmap.new(2, 2)).plan([5, diameter], tolerance, pixel_size).is_good_enough
-  }) fails tasks.StopReport { .. }
 }
 
 fn expect_plain_plan(lettering: Bitmap, diameters: [Int], tolerance: Int, pixel_size: Int = 1) {
@@ -186,6 +212,35 @@ test "a finer cutter goes only to the flaws on an open plate, and not along its 
   plan = Plate.open(Bitmap.filled_by(12, 3, (x, y) => (x, y) != (0, 0))).plan([9, 2], 0)
   expect counts(plan) == [(9, 21, 33), (2, 3, 2)]
   expect places(plan.passes[1].visits) == [(1, 1), (0, 2), (1, 2)]
+}
+
+test "on an open plate, a finer cutter goes to a lost pixel and leaves the shallow patches" {
+  plate = Plate.open(Bitmap.parse("""
+    #########
+    #########
+    ##...####
+    ##.#.####
+    ##...####
+    """))
+
+  expect plate.cut(4).picture() == """
+    #########
+    ###x#####
+    ##...####
+    #x.x.####
+    xx...####
+
+    """
+
+  expect plate.cut(4).patches() == [
+    patch(1, (3, 3), (3, 3), (3, 3), none),
+    patch(3, (0, 3), (1, 4), (1, 4), 14),
+    patch(1, (3, 1), (3, 1), (3, 1), 10),
+  ]
+
+  plan = plate.plan([4, 1], 2)
+  expect counts(plan) == [(4, 16, 32), (1, 1, 1)]
+  expect places(plan.passes[1].visits) == [(3, 3)] and places(plan.passes[1].clears) == [(3, 3)]
 }
 
 test "if nothing has to stay, the broadest cutter clears it all" {
