@@ -2,8 +2,8 @@
 
 import masks
 import parallel
-import ./band { Band, RowCount, are_sized, packed, pixels_settle_words }
-import ./bits { bit_at, words_for }
+import ./bitmaps/band { Band, RowCount, are_sized, packed, pixels_settle_words }
+import ./bitmaps/bits { bit_at, words_for }
 
 // Within this limit, the square of any offset along a row or a column fits in an Int.
 pub const max_long_side = 1 << 31

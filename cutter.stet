@@ -11,17 +11,19 @@
 pub module
 
 import ./bitmap
-import ./covers { Job, can_skip, is_skipped }
-import ./distances { Distances }
-import ./edges {
+import ./terms/covers { Job, can_skip, is_skipped }
+import ./distances/distances { Distances }
+import ./terms/edges {
   can_open, can_still_open, distance_on, is_air, is_near_if_close, keeps_nothing, none_stays_nearer,
   one_stays_that_near, stays,
 }
-import ./gaps { max_gap }
-import ./nearest { apart, distance_at, none_is_nearer }
-import ./patches { Stage, Survey, flaws_only_shrink, has_flaw_if_far, has_no_flaw_too, is_all_lost }
-import ./sweep
-import ./ways { are_apart, has_way, longest_within }
+import ./distances/gaps { max_gap }
+import ./terms/nearest { apart, distance_at, none_is_nearer }
+import ./patches/patches {
+  Stage, Survey, flaws_only_shrink, has_flaw_if_far, has_no_flaw_too, is_all_lost,
+}
+import ./sweep/sweep
+import ./patches/ways { are_apart, has_way, longest_within }
 
 part plans, proofs/cutter
 

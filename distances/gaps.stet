@@ -8,14 +8,14 @@
 // never gives its distance.
 
 import parallel
-import ./bitmap { Bitmap, Side, band_has_rows }
-import ./bits { bits_from, is_bit_set }
-import ./band { RowCount }
-import ./rows { Rows, strip_count }
+import ../bitmap { Bitmap, Side, band_has_rows }
+import ../bitmaps/bits { bits_from, is_bit_set }
+import ../bitmaps/band { RowCount }
+import ../bitmaps/rows { Rows, strip_count }
 
 part proofs/gaps
 
-internal const max_gap = 65_535
+pub const max_gap = 65_535
 
 // The gap of (x, y) downward if `step` is 1, or upward if it's -1.
 internal spec fn one_way_gap(bitmap: Bitmap, x: Int, y: Int, step: Int) -> Int {
@@ -28,7 +28,7 @@ internal spec fn one_way_gap(bitmap: Bitmap, x: Int, y: Int, step: Int) -> Int {
   min(one_way_gap(bitmap, x, if step > 0 { y + 1 } else { y - 1 }, step) + 1, max_gap)
 }
 
-internal spec fn gap_at(bitmap: Bitmap, x: Int, y: Int) -> Int {
+pub spec fn gap_at(bitmap: Bitmap, x: Int, y: Int) -> Int {
   opaque
 
   claim 0 <= result <= max_gap and (result > 0) == bitmap.pixel(x, y)
@@ -199,10 +199,10 @@ inline fn cross_band(bitmap: Bitmap, x: Int, band: Int, step: Int, beyond: Count
 }
 
 // A row of gaps has this many zeros on each side, which stand for what's outside the bitmap.
-internal const margin = 32
+pub const margin = 32
 
 // `gaps` is row y of the bitmap's, with its margins.
-internal spec fn is_gap_row(gaps: [u16], bitmap: Bitmap, y: Int) -> Bool {
+pub spec fn is_gap_row(gaps: [u16], bitmap: Bitmap, y: Int) -> Bool {
   opaque
 
   gaps.size == 64 * strip_count(bitmap.width) + 2 * margin

@@ -1,8 +1,8 @@
 // What's left uncut, as patches of pixels that touch.
 
 import parallel
-import ./bitmap { Bitmap }
-import ./cutter { Length }
+import ../bitmap { Bitmap }
+import ../cutter { Length }
 import ./depths { Depth, are_lost_together, depths_of }
 import ./groups { Groups, are_firsts, are_joined, are_joined_up, has_chain, is_closed, touch }
 import ./runs { Run, are_laid_out, drawn, have_pixels, is_drawn, is_listed, runs_of }
@@ -45,7 +45,7 @@ pub fn Patch.is_flaw(self, tolerance: Tolerance, pixel_size: Length) -> Bool {
 }
 
 // The patches of what's left, in the order of their first pixels. Each is one group of runs.
-internal type Survey { runs: List<Run>, groups: Groups, patches: List<Patch> }
+pub type Survey { runs: List<Run>, groups: Groups, patches: List<Patch> }
 
 // Which patch a pixel lies in, or -1 if it's in none.
 internal spec fn Survey.label_at(self, x: Int, y: Int) -> Int {
@@ -100,11 +100,11 @@ spec fn Survey.has_depth(self, label: Int, patch: Patch, left: Bitmap, cut: Bitm
     }
 }
 
-internal spec fn Survey.is_of(self, left: Bitmap, cut: Bitmap) -> Bool {
+pub spec fn Survey.is_of(self, left: Bitmap, cut: Bitmap) -> Bool {
   @divides(left) and every g in 0..@patches.size { @has_depth(g, @patches[g], left, cut) }
 }
 
-internal fn Survey.new(left: Bitmap, cut: Bitmap) -> Survey {
+pub fn Survey.new(left: Bitmap, cut: Bitmap) -> Survey {
   proved require are_apart(left, cut)
   claim result.is_of(left, cut)
 
@@ -177,7 +177,7 @@ inline fn Patch.add(edit self, run: Run, depth: Depth) {
 }
 
 // Whether a pixel lies in a flaw.
-internal spec fn Survey.is_flawed(
+pub spec fn Survey.is_flawed(
   self,
   x: Int,
   y: Int,
@@ -188,7 +188,7 @@ internal spec fn Survey.is_flawed(
 }
 
 // Returns the pixels of the patches that are flaws. `left` is what was surveyed.
-internal fn Survey.flaws(self, left: Bitmap, tolerance: Tolerance, pixel_size: Length) -> Bitmap {
+pub fn Survey.flaws(self, left: Bitmap, tolerance: Tolerance, pixel_size: Length) -> Bitmap {
   proved require @divides(left)
   claim result.width == left.width and result.height == left.height
   claim every x: Int {
@@ -203,11 +203,9 @@ internal fn Survey.flaws(self, left: Bitmap, tolerance: Tolerance, pixel_size: L
   drawn(@runs, @groups.labels.map(label => are_flaws[label]), left)
 }
 
-internal spec fn Survey.has_patches(self, patches: [Patch]) -> Bool {
-  is_permutation(patches, @patches)
-}
+pub spec fn Survey.has_patches(self, patches: [Patch]) -> Bool { is_permutation(patches, @patches) }
 
-internal fn Survey.worst_first(take self) -> List<Patch> {
+pub fn Survey.worst_first(take self) -> List<Patch> {
   claim @has_patches(result)
 
   var patches = take @patches

@@ -1,6 +1,6 @@
 // Ways from what's been cut, through what's left. Their lengths are in tenths of a pixel.
 
-import ./bitmap { Bitmap, Side }
+import ../bitmap { Bitmap, Side }
 import ./grid { Grid }
 import ./runs { Run, have_pixels, is_listed }
 
@@ -25,7 +25,7 @@ internal spec fn step_length(u: Int, v: Int, x: Int, y: Int) -> Int {
 
 // Whether a way of at most this length leads to (x, y). It starts on any cut pixel, and steps from
 // each pixel to one that touches it, over those that are left.
-internal spec fn has_way(left: Bitmap, cut: Bitmap, x: Int, y: Int, length: Int) -> Bool {
+pub spec fn has_way(left: Bitmap, cut: Bitmap, x: Int, y: Int, length: Int) -> Bool {
   opaque
 
   decreases length + 14
@@ -40,7 +40,7 @@ internal spec fn has_way(left: Bitmap, cut: Bitmap, x: Int, y: Int, length: Int)
 }
 
 // The longest way that's within the tolerance. Lengths are whole, so nothing is lost by dividing.
-internal spec fn longest_within(tolerance: Int, pixel_size: Int) -> Int {
+pub spec fn longest_within(tolerance: Int, pixel_size: Int) -> Int {
   claim if pixel_size > 0 and tolerance >= 0 {
     every length: Int {
       (length <= result) == (length * pixel_size <= 10 * tolerance)
@@ -54,7 +54,7 @@ internal spec fn longest_within(tolerance: Int, pixel_size: Int) -> Int {
 internal const unreached = Int.max_value()
 
 // The pixels that are left and those that are cut are two parts of one plate.
-internal spec fn are_apart(left: Bitmap, cut: Bitmap) -> Bool {
+pub spec fn are_apart(left: Bitmap, cut: Bitmap) -> Bool {
   left.width == cut.width and left.height == cut.height and every x: Int {
     every y: Int { not (left.pixel(x, y) and cut.pixel(x, y)) }
   }

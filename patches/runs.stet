@@ -1,8 +1,8 @@
 // A bitmap as a list of its runs, in reading order: by row, and then by column.
 
-import ./band { Band, are_sized, packed }
-import ./bitmap { Bitmap, Side }
-import ./bits { bit_at, fill_bits, find_bit, words_for }
+import ../bitmaps/band { Band, are_sized, packed }
+import ../bitmap { Bitmap, Side }
+import ../bitmaps/bits { bit_at, fill_bits, find_bit, words_for }
 
 // The pixels `from..to` of row y.
 internal data Run { y: Side, from: Side, to: Side } where from < to

@@ -2,7 +2,7 @@
 // only has to read the distances of the few blocks whose span has its radius in it.
 
 import masks
-import ./bits { bit_at, set_bits }
+import ../bitmaps/bits { bit_at, set_bits }
 
 // The least and greatest distance in each of a band's blocks, in whole pixels and at most 255.
 // Blocks past the band's end, up to a multiple of 64, are clear.

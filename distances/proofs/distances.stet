@@ -51,7 +51,7 @@ proof fn distance_of_pixel(bitmap: Bitmap, top: Int, x: Int, y: Int, is_open: Bo
   distance_is_least(bitmap, x, top + y)
 }
 
-internal proof fn Distances.has_pixel(self, bitmap: Bitmap, x: Int, y: Int) {
+pub proof fn Distances.has_pixel(self, bitmap: Bitmap, x: Int, y: Int) {
   require @are_of(bitmap), 0 <= x < bitmap.width, 0 <= y < bitmap.height
   require not @is_open or can_open(bitmap)
   claim 0 <= y * bitmap.width + x < @size

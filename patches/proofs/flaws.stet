@@ -117,10 +117,10 @@ proof fn stays_in_patch(a: Survey, left: Bitmap, g: Int, b: Survey, h: Int) {
 }
 
 // A survey, with what was left and what was cut when it was made.
-internal spec data Stage { survey: Survey, left: Bitmap, cut: Bitmap }
+pub spec data Stage { survey: Survey, left: Bitmap, cut: Bitmap }
 
 // Some more of what was left has been cut.
-internal spec fn Stage.follows(self, before: Stage) -> Bool {
+pub spec fn Stage.follows(self, before: Stage) -> Bool {
   @survey.is_of(@left, @cut) and before.survey.is_of(before.left, before.cut) and every x: Int {
     every y: Int {
       (before.left.pixel(x, y) or not @left.pixel(x, y))
@@ -299,7 +299,7 @@ proof fn was_flawed(
   is_flaw_if_far(before, g, tolerance, pixel_size)
 }
 
-internal proof fn flaws_only_shrink(
+pub proof fn flaws_only_shrink(
   before: Stage,
   after: Stage,
   tolerance: Tolerance,
@@ -319,14 +319,14 @@ internal proof fn flaws_only_shrink(
   }
 }
 
-internal spec fn Stage.has_far_pixel(self, tolerance: Tolerance, pixel_size: Length) -> Bool {
+pub spec fn Stage.has_far_pixel(self, tolerance: Tolerance, pixel_size: Length) -> Bool {
   any x: Int {
     any y: Int { @is_far(x, y, tolerance, pixel_size) }
   }
 }
 
 // There's a flaw just when a pixel is far.
-internal proof fn has_flaw_if_far(
+pub proof fn has_flaw_if_far(
   stage: Stage,
   flaws: Bitmap,
   tolerance: Tolerance,
@@ -359,12 +359,7 @@ internal proof fn has_flaw_if_far(
 }
 
 // If another stage leaves nothing far, and has cut none of this one's flaws, there are none.
-internal proof fn has_no_flaw_too(
-  stage: Stage,
-  other: Stage,
-  tolerance: Tolerance,
-  pixel_size: Length,
-) {
+pub proof fn has_no_flaw_too(stage: Stage, other: Stage, tolerance: Tolerance, pixel_size: Length) {
   require stage.survey.is_of(stage.left, stage.cut), stage.matches(other)
   require not other.has_far_pixel(tolerance, pixel_size)
   require every x: Int {
@@ -383,7 +378,7 @@ internal proof fn has_no_flaw_too(
 }
 
 // Until something is cut, every patch is lost.
-internal proof fn is_all_lost(
+pub proof fn is_all_lost(
   survey: Survey,
   left: Bitmap,
   cut: Bitmap,

@@ -30,7 +30,7 @@ proof fn one_way_gap_is_a_run(bitmap: Bitmap, x: Int, y: Int, step: Int) {
 }
 
 // Unless it's cut off, a gap ends at a clear pixel.
-internal proof fn gap_ends(bitmap: Bitmap, x: Int, y: Int) {
+pub proof fn gap_ends(bitmap: Bitmap, x: Int, y: Int) {
   spec gap = gap_at(bitmap, x, y)
   claim gap == max_gap or not bitmap.pixel(x, y - gap) or not bitmap.pixel(x, y + gap)
 
@@ -39,7 +39,7 @@ internal proof fn gap_ends(bitmap: Bitmap, x: Int, y: Int) {
 }
 
 // No clear pixel of the column is nearer than its gap.
-internal proof fn gap_is_least(bitmap: Bitmap, x: Int, y: Int, v: Int) {
+pub proof fn gap_is_least(bitmap: Bitmap, x: Int, y: Int, v: Int) {
   require not bitmap.pixel(x, v)
   claim gap_at(bitmap, x, y) <= max(v - y, y - v)
 
@@ -48,7 +48,7 @@ internal proof fn gap_is_least(bitmap: Bitmap, x: Int, y: Int, v: Int) {
 }
 
 // A gap changes by at most 1 from row to row.
-internal proof fn gap_changes_slowly(bitmap: Bitmap, x: Int, y: Int, v: Int) {
+pub proof fn gap_changes_slowly(bitmap: Bitmap, x: Int, y: Int, v: Int) {
   spec gap = gap_at(bitmap, x, v)
   claim gap_at(bitmap, x, y) <= gap + max(v - y, y - v)
 

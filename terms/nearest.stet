@@ -3,17 +3,17 @@
 // The distance is defined from the gaps of the pixel's row, and `distance_is_least` proves that
 // it's the one that a search of every pixel finds.
 
-import ./bitmap { Bitmap }
-import ./gaps { gap_at, gap_changes_slowly, gap_ends, gap_is_least, is_gap_row, margin, max_gap }
-import ./parabolas {
+import ../bitmap { Bitmap }
+import ../distances/gaps {
+  gap_at, gap_changes_slowly, gap_ends, gap_is_least, is_gap_row, margin, max_gap,
+}
+import ../distances/parabolas {
   Envelope, clear_pixel_is_exposed, has_margins, has_strips, height, is_corner, is_exposed,
   lowest_height, lowest_site, nearer_is_lower, winner_is_corner, wins,
 }
 
 // The squared distance between two pixels.
-internal spec fn apart(x: Int, y: Int, u: Int, v: Int) -> Int {
-  (x - u) * (x - u) + (y - v) * (y - v)
-}
+pub spec fn apart(x: Int, y: Int, u: Int, v: Int) -> Int { (x - u) * (x - u) + (y - v) * (y - v) }
 
 // The height of a column's parabola at a pixel.
 internal spec fn height_at(bitmap: Bitmap, column: Int, x: Int, y: Int) -> Int {
@@ -36,7 +36,7 @@ spec fn best_column(bitmap: Bitmap, x: Int, y: Int, last: Int) -> Int {
 }
 
 // The column of the nearest clear pixel.
-internal spec fn nearest_column(bitmap: Bitmap, x: Int, y: Int) -> Int {
+pub spec fn nearest_column(bitmap: Bitmap, x: Int, y: Int) -> Int {
   opaque
 
   claim -1 <= result <= bitmap.width
@@ -45,7 +45,7 @@ internal spec fn nearest_column(bitmap: Bitmap, x: Int, y: Int) -> Int {
 }
 
 // The squared distance to the nearest pixel that's clear or outside.
-internal spec fn distance_at(bitmap: Bitmap, x: Int, y: Int) -> Int {
+pub spec fn distance_at(bitmap: Bitmap, x: Int, y: Int) -> Int {
   opaque
 
   claim result >= 0 and (bitmap.pixel(x, y) or result == 0)
@@ -53,7 +53,7 @@ internal spec fn distance_at(bitmap: Bitmap, x: Int, y: Int) -> Int {
   if bitmap.pixel(x, y) { height_at(bitmap, nearest_column(bitmap, x, y), x, y) } else { 0 }
 }
 
-internal proof fn nearest_is_lowest(bitmap: Bitmap, x: Int, y: Int, column: Int) {
+pub proof fn nearest_is_lowest(bitmap: Bitmap, x: Int, y: Int, column: Int) {
   spec nearest = nearest_column(bitmap, x, y)
 
   require 0 <= x < bitmap.width
@@ -67,7 +67,7 @@ internal proof fn nearest_is_lowest(bitmap: Bitmap, x: Int, y: Int, column: Int)
   if column > bitmap.width { nearer_is_lower(bitmap.width, 0, column, 0, x) }
 }
 
-internal proof fn square_is_within(n: Int, limit: Int) {
+pub proof fn square_is_within(n: Int, limit: Int) {
   require -limit <= n <= limit
   claim n * n <= limit * limit
 }
@@ -86,7 +86,7 @@ proof fn nearest_gap_is_whole(bitmap: Bitmap, x: Int, y: Int) {
 }
 
 // No pixel that has to stay is nearer than the distance.
-internal proof fn none_is_nearer(bitmap: Bitmap, x: Int, y: Int, u: Int, v: Int) {
+pub proof fn none_is_nearer(bitmap: Bitmap, x: Int, y: Int, u: Int, v: Int) {
   require not bitmap.pixel(u, v)
   claim distance_at(bitmap, x, y) <= apart(x, y, u, v)
 
@@ -115,7 +115,7 @@ internal spec fn nearest_pixel(bitmap: Bitmap, x: Int, y: Int) -> (Int, Int) {
   if bitmap.width - x <= max_gap { (bitmap.width, y) } else { (x, bitmap.height) }
 }
 
-internal proof fn distance_is_least(bitmap: Bitmap, x: Int, y: Int) {
+pub proof fn distance_is_least(bitmap: Bitmap, x: Int, y: Int) {
   spec (u, v) = (nearest_pixel(bitmap, x, y).0, nearest_pixel(bitmap, x, y).1)
   claim not bitmap.pixel(u, v) and distance_at(bitmap, x, y) == apart(x, y, u, v)
   claim (u, v) == (x, y) or -1 <= u <= bitmap.width and -max_gap <= v <= bitmap.height + max_gap
@@ -140,7 +140,7 @@ internal proof fn distance_is_least(bitmap: Bitmap, x: Int, y: Int) {
 }
 
 // The nearest clear pixel to (x, y) is in another column, and on `row` or beyond it.
-internal spec fn looks_across(bitmap: Bitmap, x: Int, y: Int, row: Int) -> Bool {
+pub spec fn looks_across(bitmap: Bitmap, x: Int, y: Int, row: Int) -> Bool {
   column = nearest_column(bitmap, x, y)
   0 <= x < bitmap.width
     and column != x
@@ -149,7 +149,7 @@ internal spec fn looks_across(bitmap: Bitmap, x: Int, y: Int, row: Int) -> Bool 
 
 // Every other column's gap grows by at most as much on the way from that row, so the nearest one
 // wins there too.
-internal proof fn wins_across(gaps: [u16], bitmap: Bitmap, x: Int, y: Int, row: Int) {
+pub proof fn wins_across(gaps: [u16], bitmap: Bitmap, x: Int, y: Int, row: Int) {
   spec column = nearest_column(bitmap, x, y)
   spec rise = max(y - row, row - y)
 
@@ -174,7 +174,7 @@ internal proof fn wins_across(gaps: [u16], bitmap: Bitmap, x: Int, y: Int, row: 
   }
 }
 
-internal proof fn row_gives_distance(gaps: [u16], bitmap: Bitmap, x: Int, y: Int) {
+pub proof fn row_gives_distance(gaps: [u16], bitmap: Bitmap, x: Int, y: Int) {
   spec column = nearest_column(bitmap, x, y)
 
   require is_gap_row(gaps, bitmap, y), 0 <= x < bitmap.width
@@ -187,7 +187,7 @@ internal proof fn row_gives_distance(gaps: [u16], bitmap: Bitmap, x: Int, y: Int
 }
 
 // A clear pixel that's found across a row is either near it, or beyond one of its neighbours too.
-internal proof fn looks_farther(bitmap: Bitmap, x: Int, y: Int, row: Int, above: Int, below: Int) {
+pub proof fn looks_farther(bitmap: Bitmap, x: Int, y: Int, row: Int, above: Int, below: Int) {
   spec column = nearest_column(bitmap, x, y)
   spec gap = gap_at(bitmap, column, row)
 
@@ -212,7 +212,7 @@ internal proof fn looks_farther(bitmap: Bitmap, x: Int, y: Int, row: Int, above:
 }
 
 // The envelope is that of this row, and has the column of each clear pixel that's found across it.
-internal spec fn serves(envelope: Envelope, gaps: [u16], bitmap: Bitmap, row: Int) -> Bool {
+pub spec fn serves(envelope: Envelope, gaps: [u16], bitmap: Bitmap, row: Int) -> Bool {
   opaque
 
   is_gap_row(gaps, bitmap, row)
@@ -270,7 +270,7 @@ proof fn serves_its_row(envelope: Envelope, gaps: [u16], bitmap: Bitmap, row: In
 }
 
 // It's enough to stack the corners.
-internal proof fn corners_serve(envelope: Envelope, gaps: [u16], bitmap: Bitmap, row: Int) {
+pub proof fn corners_serve(envelope: Envelope, gaps: [u16], bitmap: Bitmap, row: Int) {
   require is_gap_row(gaps, bitmap, row), envelope.is_of(gaps), 0 <= row < bitmap.height
   require every site in margin..gaps.size - margin {
     if is_corner(gaps, site) and is_exposed(gaps, site) { envelope.keeps(site) }
@@ -290,10 +290,10 @@ internal proof fn corners_serve(envelope: Envelope, gaps: [u16], bitmap: Bitmap,
 }
 
 // A row whose envelope has been found.
-internal spec data Stacked { envelope: Envelope, gaps: [u16], row: Int }
+pub spec data Stacked { envelope: Envelope, gaps: [u16], row: Int }
 
 // Between two such rows, it's enough to stack their corners and those with short gaps.
-internal proof fn neighbours_serve(
+pub proof fn neighbours_serve(
   bitmap: Bitmap,
   middle: Stacked,
   above: Stacked,

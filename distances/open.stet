@@ -7,7 +7,7 @@ part of distances
 
 // The squared distance of every pixel on an open plate where nothing has to stay. It's not a sum of
 // two squares, so it can't be taken for a real one.
-internal const unbounded = (1 << 32) - 1
+pub const unbounded = (1 << 32) - 1
 
 // The greatest squared distance that a plate can have, apart from `unbounded`.
 internal const max_distance = max_gap * max_gap
@@ -22,7 +22,7 @@ TooFar is Shown {
   }
 }
 
-internal fn Distances.open(bitmap: Bitmap) -> Distances fails TooFar {
+pub fn Distances.open(bitmap: Bitmap) -> Distances fails TooFar {
   proved require bitmap.is_in_bits()
   claim succeeds == can_open(bitmap)
   claim if succeeds {

@@ -1,7 +1,7 @@
 // A number for each pixel of a bitmap, which is 0 until it's set. It takes memory only near the
 // pixels that are set.
 
-import ./bitmap { Bitmap, Side }
+import ../bitmap { Bitmap, Side }
 
 const block_size = 256
 

@@ -11,12 +11,12 @@
 
 import masks
 import parallel
-import ./band { Band }
-import ./bitmap { Bitmap, band_has_rows }
-import ./bits { bit_at, find_bit, is_bit_set, is_rest_of, words_for }
-import ./covers { Job, can_skip, cover_at, cover_has_ends, nearer_covers_more, rows_past }
-import ./distances { Distances }
-import ./rows { Rows, StripCount, padded, stowed, stowed_size }
+import ../bitmaps/band { Band }
+import ../bitmap { Bitmap, band_has_rows }
+import ../bitmaps/bits { bit_at, find_bit, is_bit_set, is_rest_of, words_for }
+import ../terms/covers { Job, can_skip, cover_at, cover_has_ends, nearer_covers_more, rows_past }
+import ../distances/distances { Distances }
+import ../bitmaps/rows { Rows, StripCount, padded, stowed, stowed_size }
 
 part proofs/sweep, proofs/borders
 
@@ -48,9 +48,9 @@ u16 is Cover {
 // Up to this radius, a cover fits in a byte, and only centres in the next word can reach a pixel.
 const max_small_radius = 64
 
-internal data Outcome { centres: Bitmap, swept: Bitmap, missed: Bitmap }
+pub data Outcome { centres: Bitmap, swept: Bitmap, missed: Bitmap }
 
-internal spec fn Outcome.is_of(self, job: Job) -> Bool {
+pub spec fn Outcome.is_of(self, job: Job) -> Bool {
   (width, height) = (job.lettering.width, job.lettering.height)
   @centres.width == width
     and @swept.width == width
@@ -69,7 +69,7 @@ internal spec fn Outcome.is_of(self, job: Job) -> Bool {
 
 // Tries a cutter that covers the pixels within a squared distance of `reach` from its centre. It
 // leaves out the centres that are in `skipped`.
-internal fn cut(lettering: Bitmap, distances: Distances, reach: u32, skipped: Bitmap?) -> Outcome {
+pub fn cut(lettering: Bitmap, distances: Distances, reach: u32, skipped: Bitmap?) -> Outcome {
   require reach < 65_535 * 65_535
   proved require lettering.is_in_bits()
     and distances.are_of(lettering)

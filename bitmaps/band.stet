@@ -1,6 +1,6 @@
 // Some rows of a bitmap. A band doesn't know its own size, so that's passed in.
 
-import ./bitmap { Side }
+import ../bitmap { Side }
 import ./bits { bit_at, bits_settle_word, fill_bits, find_bit, is_bit_set, words_for }
 
 // In `bits`, pixel x of row y is bit `y * width + x`. Rows aren't padded, so a narrow bitmap wastes
@@ -8,10 +8,10 @@ import ./bits { bit_at, bits_settle_word, fill_bits, find_bit, is_bit_set, words
 //
 // What a cutter misses is kept as `runs` where that's no larger, since they're quicker to walk.
 // Only a `blank` band has no pixel set.
-internal type Band = blank | bits(List<u64>) | runs(Runs)
+pub type Band = blank | bits(List<u64>) | runs(Runs)
 
 // A number of rows in a band.
-internal type RowCount = Int where 1 <= it <= 8192
+pub type RowCount = Int where 1 <= it <= 8192
 
 // No band has more words than this, even if each row is padded.
 internal const max_words = 64 * ((1 << 25) + 1)
@@ -50,12 +50,12 @@ internal spec fn is_in_a_run(edges: [u32], x: Int) -> Bool {
 }
 
 // Whether a pixel is set in the words of a `bits` band.
-internal spec fn packed(words: [u64], width: Int, x: Int, y: Int) -> Bool {
+pub spec fn packed(words: [u64], width: Int, x: Int, y: Int) -> Bool {
   bit_at(words, y * width + x)
 }
 
 // Whether a pixel is set, if it's within the band. The claims on bands all speak of this.
-internal spec fn Band.pixel(self, width: Int, x: Int, y: Int) -> Bool {
+pub spec fn Band.pixel(self, width: Int, x: Int, y: Int) -> Bool {
   match self {
     :blank => false
     :bits(words) => packed(words, width, x, y)
@@ -68,12 +68,12 @@ spec fn Runs.pixel(self, x: Int, y: Int) -> Bool {
 }
 
 // Whether the words hold this many pixels, and have no bit set past the last.
-internal spec fn are_sized(words: [u64], pixels: Int) -> Bool {
+pub spec fn are_sized(words: [u64], pixels: Int) -> Bool {
   words.size == (pixels + 63) / 64 and every at in pixels..64 * words.size { not bit_at(words, at) }
 }
 
 // There's just one way to hold some pixels in words.
-internal proof fn pixels_settle_words(a: [u64], b: [u64], width: Int, rows: Int) {
+pub proof fn pixels_settle_words(a: [u64], b: [u64], width: Int, rows: Int) {
   require width > 0, rows >= 0, are_sized(a, width * rows), are_sized(b, width * rows)
   claim a == b or any y in 0..rows {
     any x in 0..width { packed(a, width, x, y) != packed(b, width, x, y) }
@@ -91,7 +91,7 @@ internal proof fn pixels_settle_words(a: [u64], b: [u64], width: Int, rows: Int)
 }
 
 // Whether the band has this size.
-internal spec fn Band.fits(self, width: Int, rows: Int) -> Bool {
+pub spec fn Band.fits(self, width: Int, rows: Int) -> Bool {
   match self {
     :blank => true
     :bits(words) => are_sized(words, width * rows)
@@ -99,7 +99,7 @@ internal spec fn Band.fits(self, width: Int, rows: Int) -> Bool {
   }
 }
 
-internal spec fn Band.has_row(self, width: Int, y: Int) -> Bool {
+pub spec fn Band.has_row(self, width: Int, y: Int) -> Bool {
   0 <= y < 8192 and match self {
     :blank => true
     :bits(words) => (y + 1) * width <= 64 * words.size
@@ -157,14 +157,14 @@ inline fn fill_row(edit words: [u64], width: Side, y: Int, edges: [u32], value: 
   }
 }
 
-internal simd fn Band.of(take words: List<u64>) -> Band {
+pub simd fn Band.of(take words: List<u64>) -> Band {
   claim result == :bits(words) or result is :blank and every at: Int { not bit_at(words, at) }
 
   if words.any(word => word != 0) { :bits(words) } else { :blank }
 }
 
 // Returns the pixels as `bits` would hold them.
-internal fn Band.words(self, width: Side, rows: RowCount) -> List<u64> {
+pub fn Band.words(self, width: Side, rows: RowCount) -> List<u64> {
   proved require @fits(width, rows)
   claim are_sized(result, width * rows)
   claim every y in 0..rows {
@@ -177,7 +177,7 @@ internal fn Band.words(self, width: Side, rows: RowCount) -> List<u64> {
   words
 }
 
-internal inline fn Band.has(self, width: Side, x: Int, y: Int) -> Bool {
+pub inline fn Band.has(self, width: Side, x: Int, y: Int) -> Bool {
   proved require @has_row(width, y) and 0 <= x < width
   claim result == @pixel(width, x, y)
 
@@ -196,7 +196,7 @@ inline fn is_past_odd_edges(edges: [u32], x: Int) -> Bool {
   passed % 2 == 1
 }
 
-internal simd fn Band.count(self) -> Int {
+pub simd fn Band.count(self) -> Int {
   proved require if self is :bits(words) { words.size <= max_words }
   claim 0 <= result <= 64 * max_words
 
@@ -207,7 +207,7 @@ internal simd fn Band.count(self) -> Int {
   }
 }
 
-internal inline fn Band.each_run(self, width: Side, y: Int, visit: fn(Int, Int)) {
+pub inline fn Band.each_run(self, width: Side, y: Int, visit: fn(Int, Int)) {
   proved require @has_row(width, y)
 
   match self {
@@ -231,7 +231,7 @@ internal inline fn Band.each_run(self, width: Side, y: Int, visit: fn(Int, Int))
   }
 }
 
-internal simd fn Band.inverted(self, width: Side, rows: RowCount) -> Band {
+pub simd fn Band.inverted(self, width: Side, rows: RowCount) -> Band {
   proved require @fits(width, rows) and width > 0
   claim result.fits(width, rows)
   claim every y in 0..rows {
@@ -246,7 +246,7 @@ internal simd fn Band.inverted(self, width: Side, rows: RowCount) -> Band {
   Band.of(words)
 }
 
-internal simd fn Band.without(self, other: Band, width: Side, rows: RowCount) -> Band {
+pub simd fn Band.without(self, other: Band, width: Side, rows: RowCount) -> Band {
   proved require @fits(width, rows) and other.fits(width, rows)
   claim result.fits(width, rows) and result is not :runs(_)
   claim every y in 0..rows {

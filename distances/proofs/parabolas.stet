@@ -42,7 +42,7 @@ spec fn only_hidden_are_dropped(gaps: [u16], given: [u64], columns: [u64], end: 
   }
 }
 
-internal spec fn Envelope.is_of(self, gaps: [u16]) -> Bool {
+pub spec fn Envelope.is_of(self, gaps: [u16]) -> Bool {
   @columns.size == (gaps.size - 2 * margin) / 64
     and is_chain(gaps, @pieces)
     and are_marked(@pieces, @columns, 64 * @columns.size)
@@ -159,7 +159,7 @@ internal proof fn Envelope.crosses_piece(self, gaps: [u16], site: Int, x: Int, r
 }
 
 // A site that wins at another column is a corner: its neighbour on that side has a longer gap.
-internal proof fn winner_is_corner(gaps: [u16], site: Int, x: Int, rise: Int) {
+pub proof fn winner_is_corner(gaps: [u16], site: Int, x: Int, rise: Int) {
   spec neighbour = if x > site { site + 1 } else { site - 1 }
 
   require wins(gaps, site, x, rise), site != x, 0 <= x < gaps.size
@@ -167,7 +167,7 @@ internal proof fn winner_is_corner(gaps: [u16], site: Int, x: Int, rise: Int) {
   claim gaps[neighbour] > gaps[site]
 }
 
-internal proof fn nearer_is_lower(site: Int, gap: Int, other: Int, other_gap: Int, x: Int) {
+pub proof fn nearer_is_lower(site: Int, gap: Int, other: Int, other_gap: Int, x: Int) {
   spec (offset, other_offset) = (max(x - site, site - x), max(x - other, other - x))
 
   require 0 <= gap <= other_gap, offset <= other_offset
@@ -182,7 +182,7 @@ internal proof fn own_gap_is_tried(gaps: [u16], x: Int) {
     and height(x, gaps[x], x) == gaps[x] * gaps[x]
 }
 
-internal proof fn clear_pixel_is_exposed(gaps: [u16], site: Int) {
+pub proof fn clear_pixel_is_exposed(gaps: [u16], site: Int) {
   require 0 <= site < gaps.size <= 1 << 32, gaps[site] == 0
   claim is_exposed(gaps, site)
 

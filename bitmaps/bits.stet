@@ -3,7 +3,7 @@
 import masks
 
 // Whether bit `at` is set. No bit outside the words is.
-internal spec fn bit_at(words: [u64], at: Int) -> Bool {
+pub spec fn bit_at(words: [u64], at: Int) -> Bool {
   0 <= at < 64 * words.size and has_bit(words[at / 64], at % 64)
 }
 
@@ -12,16 +12,16 @@ internal proof fn bits_settle_word(a: u64, b: u64) {
   claim a == b by bits
 }
 
-internal fn words_for(bits: Size) -> Int { (bits + 63) / 64 }
+pub fn words_for(bits: Size) -> Int { (bits + 63) / 64 }
 
-internal inline fn is_bit_set(word: u64, k: masks.Lane64) -> Bool {
+pub inline fn is_bit_set(word: u64, k: masks.Lane64) -> Bool {
   claim result == has_bit(word, k)
 
   ((word >> k) & 1) != 0
 }
 
 // Returns the 64 bits that begin at any bit `at`. Those past the last word are clear.
-internal inline fn bits_from(words: [u64], at: Int) -> u64 {
+pub inline fn bits_from(words: [u64], at: Int) -> u64 {
   proved require 0 <= at < 64 * words.size
   claim every k in 0..64 { has_bit(result, k) == bit_at(words, at + k) }
 
@@ -35,7 +35,7 @@ internal inline fn bits_from(words: [u64], at: Int) -> u64 {
 }
 
 // Returns the first bit in `start..end` that has this value, or else `end`.
-internal inline fn find_bit(words: [u64], value: Bool, start: Int, end: Int) -> Int {
+pub inline fn find_bit(words: [u64], value: Bool, start: Int, end: Int) -> Int {
   proved require 0 <= start <= end <= 64 * words.size
   claim start <= result <= end
   claim result == end or bit_at(words, result) == value
@@ -56,7 +56,7 @@ internal inline fn find_bit(words: [u64], value: Bool, start: Int, end: Int) -> 
 }
 
 // Sets or clears the bits `from..to`.
-internal inline fn fill_bits(edit words: [u64], from: Int, to: Int, value: Bool) {
+pub inline fn fill_bits(edit words: [u64], from: Int, to: Int, value: Bool) {
   proved require 0 <= from < to <= 64 * words.size
   claim every at: Int {
     bit_at(words, at) == if from <= at < to { value } else { bit_at(old words, at) }
@@ -96,7 +96,7 @@ internal spec fn lists_bits(positions: [Int], words: [u64], end: Int) -> Bool {
 }
 
 // Returns the position of each bit that's set, in order.
-internal simd fn set_bits(words: [u64]) -> List<Int> {
+pub simd fn set_bits(words: [u64]) -> List<Int> {
   proved require words.size <= 1 << 40
   claim lists_bits(result, words, 64 * words.size)
 
@@ -141,7 +141,7 @@ internal simd fn set_bits(words: [u64]) -> List<Int> {
 }
 
 // `rest` is what's left of `word` after clearing some of its first bits.
-internal spec fn is_rest_of(rest: u64, word: u64) -> Bool {
+pub spec fn is_rest_of(rest: u64, word: u64) -> Bool {
   every k in 0..64 {
     has_bit(rest, k) == (has_bit(word, k) and k >= masks.first_set_bit(rest))
   }

@@ -1,21 +1,21 @@
 // The exact squared distance transform: a pass down the columns, and then one along the rows.
 
 import parallel
-import ./band { Band, packed }
-import ./bitmap { Bitmap }
-import ./bits { bit_at }
+import ../bitmaps/band { Band, packed }
+import ../bitmap { Bitmap }
+import ../bitmaps/bits { bit_at }
 import ./candidates { max_tiled_width }
-import ./edges {
+import ../terms/edges {
   can_open, can_still_open, distance_on, is_near_if_close, is_near_kept, keeps_nothing,
   scan_gives_distance, stays,
 }
 import ./gaps { Gaps, Seams, is_gap_row, margin, max_gap }
-import ./nearest {
+import ../terms/nearest {
   Stacked, corners_serve, distance_at, distance_is_least, neighbours_serve, row_gives_distance,
   serves,
 }
 import ./parabolas { Envelope, has_margins, lowest_height }
-import ./rows { Rows }
+import ../bitmaps/rows { Rows }
 import ./scan { Scan, endless, is_distance }
 import ./spans { Spans }
 import ./tiles { Measured, Scene, Tiles, are_distances, are_rows, tile_rows }
@@ -24,9 +24,9 @@ part open, proofs/distances, proofs/open
 
 // Each pixel's squared distance to the nearest that has to stay. They begin after `padding`,
 // and are followed by zeros up to a whole word of pixels.
-internal type Distances {
-  internal readonly size: Size,
-  internal readonly is_open: Bool,
+pub type Distances {
+  pub readonly size: Size,
+  pub readonly is_open: Bool,
   padding: Size,
   band_size: Size,
   values: List<u32>,
@@ -47,7 +47,7 @@ internal spec fn distance_of(bitmap: Bitmap, top: Int, at: Int, is_open: Bool) -
   }
 }
 
-internal spec fn Distances.are_of(self, bitmap: Bitmap) -> Bool {
+pub spec fn Distances.are_of(self, bitmap: Bitmap) -> Bool {
   opaque
 
   all = @values[@padding..@values.size - @padding]
@@ -59,10 +59,10 @@ internal spec fn Distances.are_of(self, bitmap: Bitmap) -> Bool {
 }
 
 // Returns the distances row by row.
-internal fn Distances.all(self) -> [u32] { @values[@padding..@padding + @size] }
+pub fn Distances.all(self) -> [u32] { @values[@padding..@padding + @size] }
 
 // Returns the pixels of a band whose squared distance is more than `limit`.
-internal fn Distances.farther_than(self, bitmap: ProofOnly<Bitmap>, band: Int, limit: u32) -> Band {
+pub fn Distances.farther_than(self, bitmap: ProofOnly<Bitmap>, band: Int, limit: u32) -> Band {
   proved require @are_of(bitmap) and 0 <= band < bitmap.band_count() and limit < unbounded
   claim bitmap.fits(band, result) and result is not :runs(_)
   claim every y in 0..bitmap.bottom(band) - bitmap.top(band) {
@@ -84,7 +84,7 @@ internal fn Distances.farther_than(self, bitmap: ProofOnly<Bitmap>, band: Int, l
 // The number of distances in a huge page of 2 MB.
 const page = 1 << 19
 
-internal fn Distances.new(bitmap: Bitmap) -> Distances {
+pub fn Distances.new(bitmap: Bitmap) -> Distances {
   proved require bitmap.is_in_bits()
   claim result.size == bitmap.width * bitmap.height and result.are_of(bitmap) and not result.is_open
 

@@ -1,28 +1,28 @@
 // What has to stay on a closed or an open plate, and how far a pixel is from it. None of this runs.
 
-import ./bitmap { Bitmap }
-import ./distances { unbounded }
+import ../bitmap { Bitmap }
+import ../distances/distances { unbounded }
 import ./nearest { apart, distance_at, distance_is_least, none_is_nearer }
-import ./scan { endless, is_distance }
+import ../distances/scan { endless, is_distance }
 
 // Whether (x, y) is off the edge of an open plate.
-internal spec fn is_air(bitmap: Bitmap, is_open: Bool, x: Int, y: Int) -> Bool {
+pub spec fn is_air(bitmap: Bitmap, is_open: Bool, x: Int, y: Int) -> Bool {
   is_open and not (0 <= x < bitmap.width and 0 <= y < bitmap.height)
 }
 
-internal spec fn stays(bitmap: Bitmap, is_open: Bool, x: Int, y: Int) -> Bool {
+pub spec fn stays(bitmap: Bitmap, is_open: Bool, x: Int, y: Int) -> Bool {
   not bitmap.pixel(x, y) and not is_air(bitmap, is_open, x, y)
 }
 
 // The plate is open, and all of its pixels are lettering.
-internal spec fn keeps_nothing(bitmap: Bitmap, is_open: Bool) -> Bool {
+pub spec fn keeps_nothing(bitmap: Bitmap, is_open: Bool) -> Bool {
   is_open and every v in 0..bitmap.height {
     every u in 0..bitmap.width { bitmap.pixel(u, v) }
   }
 }
 
 // Whether a clear pixel of the bitmap is at most 65,535 from (x, y).
-internal spec fn is_near_kept(bitmap: Bitmap, x: Int, y: Int) -> Bool {
+pub spec fn is_near_kept(bitmap: Bitmap, x: Int, y: Int) -> Bool {
   opaque
 
   any u: Int {
@@ -32,7 +32,7 @@ internal spec fn is_near_kept(bitmap: Bitmap, x: Int, y: Int) -> Bool {
   }
 }
 
-internal spec fn can_open(bitmap: Bitmap) -> Bool {
+pub spec fn can_open(bitmap: Bitmap) -> Bool {
   keeps_nothing(bitmap, is_open: true) or every y in 0..bitmap.height {
     every x in 0..bitmap.width { is_near_kept(bitmap, x, y) }
   }
@@ -67,7 +67,7 @@ spec fn search(bitmap: Bitmap, x: Int, y: Int, end: Int) -> Int {
 }
 
 // The squared distance to the nearest pixel that has to stay.
-internal spec fn distance_on(bitmap: Bitmap, is_open: Bool, x: Int, y: Int) -> Int {
+pub spec fn distance_on(bitmap: Bitmap, is_open: Bool, x: Int, y: Int) -> Int {
   opaque
 
   claim result >= 0 and (bitmap.pixel(x, y) or result == 0)
@@ -78,7 +78,7 @@ internal spec fn distance_on(bitmap: Bitmap, is_open: Bool, x: Int, y: Int) -> I
   if keeps_nothing(bitmap, is_open: true) { unbounded } else { search(bitmap, x, y, bitmap.height) }
 }
 
-internal proof fn none_stays_nearer(bitmap: Bitmap, is_open: Bool, x: Int, y: Int, u: Int, v: Int) {
+pub proof fn none_stays_nearer(bitmap: Bitmap, is_open: Bool, x: Int, y: Int, u: Int, v: Int) {
   require stays(bitmap, is_open, u, v)
   claim distance_on(bitmap, is_open, x, y) <= apart(x, y, u, v)
 
@@ -94,7 +94,7 @@ proof fn are_not_endlessly_apart(bitmap: Bitmap, x: Int, y: Int, u: Int, v: Int)
   claim apart(x, y, u, v) < endless
 }
 
-internal proof fn one_stays_that_near(bitmap: Bitmap, is_open: Bool, x: Int, y: Int) {
+pub proof fn one_stays_that_near(bitmap: Bitmap, is_open: Bool, x: Int, y: Int) {
   spec distance = distance_on(bitmap, is_open, x, y)
 
   require not is_air(bitmap, is_open, x, y)
@@ -121,7 +121,7 @@ internal proof fn one_stays_that_near(bitmap: Bitmap, is_open: Bool, x: Int, y: 
 }
 
 // A scan whose targets are the clear pixels gives an open plate's distances.
-internal proof fn scan_gives_distance(bitmap: Bitmap, kept: Bitmap, x: Int, y: Int, squared: Int) {
+pub proof fn scan_gives_distance(bitmap: Bitmap, kept: Bitmap, x: Int, y: Int, squared: Int) {
   require is_distance(kept, x, y, squared), not is_air(bitmap, true, x, y)
   require every u: Int {
     every v: Int { kept.pixel(u, v) == stays(bitmap, true, u, v) }
@@ -144,7 +144,7 @@ internal proof fn scan_gives_distance(bitmap: Bitmap, kept: Bitmap, x: Int, y: I
   }
 }
 
-internal proof fn is_near_if_close(bitmap: Bitmap, x: Int, y: Int) {
+pub proof fn is_near_if_close(bitmap: Bitmap, x: Int, y: Int) {
   require not is_air(bitmap, true, x, y), not keeps_nothing(bitmap, is_open: true)
   claim is_near_kept(bitmap, x, y) == (distance_on(bitmap, true, x, y) <= 65_535 * 65_535)
 
@@ -161,7 +161,7 @@ internal proof fn is_near_if_close(bitmap: Bitmap, x: Int, y: Int) {
 
 // Keeping more brings no pixel farther from what stays, unless nothing did and just some of it does
 // now.
-internal proof fn can_still_open(bitmap: Bitmap, rest: Bitmap) {
+pub proof fn can_still_open(bitmap: Bitmap, rest: Bitmap) {
   require can_open(bitmap), rest.width == bitmap.width, rest.height == bitmap.height
   require every x: Int {
     every y: Int { bitmap.pixel(x, y) or not rest.pixel(x, y) }

@@ -6,17 +6,17 @@
 // long as the bitmap. This one goes down the rows that it's asked for, and only keeps a row at a
 // time.
 
-import ./bitmap { Bitmap, Side }
+import ../bitmap { Bitmap, Side }
 import ./parabolas { height }
 
 part proofs/scan
 
 // The squared distance when there's no target. No two pixels are this far apart.
-internal const endless = Int.max_value()
+pub const endless = Int.max_value()
 
 // Whether this is what a search of every pixel gives: no target is nearer to (x, y), and one is
 // that near.
-internal spec fn is_distance(targets: Bitmap, x: Int, y: Int, squared: Int) -> Bool {
+pub spec fn is_distance(targets: Bitmap, x: Int, y: Int, squared: Int) -> Bool {
   opaque
 
   (every u: Int {

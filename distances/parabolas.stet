@@ -12,8 +12,8 @@
 //   an envelope keeps a parabola that's the lowest only between two pixels.
 
 import masks
-import ./bitmap { max_long_side }
-import ./bits { bit_at, set_bits }
+import ../bitmap { max_long_side }
+import ../bitmaps/bits { bit_at, set_bits }
 import ./gaps { margin, max_gap }
 
 part proofs/parabolas
@@ -26,9 +26,9 @@ internal data Piece { site: Site, after: u32 where it <= (1 << 32) - 1024, gap: 
 
 // The pieces run from the clear pixel before the row to the one that ends its last run. `columns`
 // has a bit for each of the later ones.
-internal data Envelope { pieces: List<Piece> = [], columns: List<u64> = [] }
+pub data Envelope { pieces: List<Piece> = [], columns: List<u64> = [] }
 
-internal spec fn height(site: Int, gap: Int, x: Int) -> Int {
+pub spec fn height(site: Int, gap: Int, x: Int) -> Int {
   opaque
 
   claim result >= 0
@@ -38,14 +38,14 @@ internal spec fn height(site: Int, gap: Int, x: Int) -> Int {
 
 // Whether a site's parabola is the lowest at x, if every gap is made longer by `rise`. Of those
 // that tie, the leftmost wins.
-internal spec fn wins(gaps: [u16], site: Int, x: Int, rise: Int) -> Bool {
+pub spec fn wins(gaps: [u16], site: Int, x: Int, rise: Int) -> Bool {
   0 <= site < gaps.size and rise >= 0 and every other in 0..gaps.size {
     height(site, gaps[site] + rise, x) + Int(other < site) <= height(other, gaps[other] + rise, x)
   }
 }
 
 // Whether the site wins anywhere, on its row or off it.
-internal spec fn is_exposed(gaps: [u16], site: Int) -> Bool {
+pub spec fn is_exposed(gaps: [u16], site: Int) -> Bool {
   opaque
 
   any x: Int {
@@ -53,23 +53,23 @@ internal spec fn is_exposed(gaps: [u16], site: Int) -> Bool {
   }
 }
 
-internal spec fn is_corner(gaps: [u16], site: Int) -> Bool {
+pub spec fn is_corner(gaps: [u16], site: Int) -> Bool {
   0 < site < gaps.size - 1 and max(gaps[site - 1], gaps[site + 1]) > gaps[site]
 }
 
 // The gaps are those of a row this wide, with its margins.
-internal spec fn has_margins(gaps: [u16], width: Int) -> Bool {
+pub spec fn has_margins(gaps: [u16], width: Int) -> Bool {
   0 <= width <= max_long_side
     and gaps.size == 64 * (width / 64 + 1) + 2 * margin
     and every site in 0..gaps.size { margin <= site < margin + width or gaps[site] == 0 }
 }
 
 // The gaps fill whole strips, and begin after a clear pixel.
-internal spec fn has_strips(gaps: [u16]) -> Bool {
+pub spec fn has_strips(gaps: [u16]) -> Bool {
   gaps.size % 64 == 0 and 128 <= gaps.size <= max_long_side + 128 and gaps[margin - 1] == 0
 }
 
-internal spec fn Envelope.keeps(self, site: Int) -> Bool {
+pub spec fn Envelope.keeps(self, site: Int) -> Bool {
   site == margin - 1 or bit_at(@columns, site - margin)
 }
 
@@ -201,7 +201,7 @@ inline fn takeover(piece: Piece, site: Site, gap: u16) -> u32? {
 inline fn at_zero(site: Site, gap: u16) -> Int { Int(site) * Int(site) + Int(gap) * Int(gap) }
 
 // The site whose parabola is the lowest at x.
-internal spec fn lowest_site(gaps: [u16], x: Int) -> Int {
+pub spec fn lowest_site(gaps: [u16], x: Int) -> Int {
   opaque
 
   claim gaps.size == 0 or wins(gaps, result, x, 0)
@@ -212,13 +212,13 @@ internal spec fn lowest_site(gaps: [u16], x: Int) -> Int {
 }
 
 // The height of the lowest parabola at x.
-internal spec fn lowest_height(gaps: [u16], x: Int) -> Int {
+pub spec fn lowest_height(gaps: [u16], x: Int) -> Int {
   if gaps.size == 0 { 0 } else { height(lowest_site(gaps, x), gaps[lowest_site(gaps, x)], x) }
 }
 
 // The envelope has all that `measure` needs: each pixel's lowest parabola unless that's its own,
 // and the clear pixels at the ends of the runs.
-internal spec fn Envelope.is_complete(self, gaps: [u16], width: Int) -> Bool {
+pub spec fn Envelope.is_complete(self, gaps: [u16], width: Int) -> Bool {
   (every x in margin..margin + width { lowest_site(gaps, x) == x or @keeps(lowest_site(gaps, x)) })
     and (every site in margin - 1..margin + width + 1 {
       if is_corner(gaps, site) and gaps[site] == 0 { @keeps(site) }

@@ -1,6 +1,6 @@
 // How deep each missed run is, by the shortest ways to its pixels.
 
-import ./bitmap { Bitmap }
+import ../bitmap { Bitmap }
 import ./grid { Grid }
 import ./groups { touch }
 import ./runs { Run, have_pixels, is_listed }

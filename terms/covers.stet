@@ -1,26 +1,26 @@
 // What a cutter sweeps, in the words that the second transform's claims use. None of this runs.
 
-import ./bitmap { Bitmap }
+import ../bitmap { Bitmap }
 import ./edges { distance_on, none_stays_nearer, stays }
 import ./nearest { apart }
 
 // A cutter that covers the pixels within a squared distance of `reach`, on some lettering. It goes
 // to every safe centre that isn't in `skipped`, and here only those count as centres.
-internal spec data Job { lettering: Bitmap, is_open: Bool, reach: u32, skipped: Bitmap? }
+pub spec data Job { lettering: Bitmap, is_open: Bool, reach: u32, skipped: Bitmap? }
 
-internal spec fn Job.radius(self) -> Int { @reach.isqrt() }
+pub spec fn Job.radius(self) -> Int { @reach.isqrt() }
 
-internal spec fn Job.is_centre(self, x: Int, y: Int) -> Bool {
+pub spec fn Job.is_centre(self, x: Int, y: Int) -> Bool {
   distance_on(@lettering, @is_open, x, y) > @reach and not is_skipped(@skipped, x, y)
 }
 
 internal spec fn Job.stays(self, x: Int, y: Int) -> Bool { stays(@lettering, @is_open, x, y) }
 
-internal spec fn is_skipped(skipped: Bitmap?, x: Int, y: Int) -> Bool {
+pub spec fn is_skipped(skipped: Bitmap?, x: Int, y: Int) -> Bool {
   skipped is some(bitmap) and bitmap.pixel(x, y)
 }
 
-internal spec fn can_skip(lettering: Bitmap, skipped: Bitmap?) -> Bool {
+pub spec fn can_skip(lettering: Bitmap, skipped: Bitmap?) -> Bool {
   if skipped is some(bitmap) {
     bitmap.width == lettering.width and bitmap.height == lettering.height
   } else {
@@ -28,7 +28,7 @@ internal spec fn can_skip(lettering: Bitmap, skipped: Bitmap?) -> Bool {
   }
 }
 
-internal spec fn Job.is_swept(self, x: Int, y: Int) -> Bool {
+pub spec fn Job.is_swept(self, x: Int, y: Int) -> Bool {
   opaque
 
   any v in 0..@lettering.height {
@@ -36,12 +36,12 @@ internal spec fn Job.is_swept(self, x: Int, y: Int) -> Bool {
   }
 }
 
-internal spec fn Job.is_missed(self, x: Int, y: Int) -> Bool {
+pub spec fn Job.is_missed(self, x: Int, y: Int) -> Bool {
   @lettering.pixel(x, y) and not @is_swept(x, y)
 }
 
 // In how many rows, from its own up or down, a centre covers the column at this offset.
-internal spec fn cover_at(reach: u32, offset: Int) -> Int {
+pub spec fn cover_at(reach: u32, offset: Int) -> Int {
   opaque
 
   claim 0 <= result <= reach.isqrt() + 1
@@ -55,12 +55,12 @@ proof fn cover_is_within_reach(reach: u32, offset: Int, rows: Int) {
 }
 
 // A cover is longest in the centre's own column, and ends at the radius.
-internal proof fn cover_has_ends(reach: u32, offset: Int) {
+pub proof fn cover_has_ends(reach: u32, offset: Int) {
   claim cover_at(reach, 0) == reach.isqrt() + 1
   claim (cover_at(reach, offset) > 0) == (-reach.isqrt() <= offset <= reach.isqrt())
 }
 
-internal proof fn nearer_covers_more(reach: u32, near: Int, far: Int) {
+pub proof fn nearer_covers_more(reach: u32, near: Int, far: Int) {
   require 0 <= near <= far or far <= near <= 0
   claim cover_at(reach, near) >= cover_at(reach, far)
 }
@@ -82,12 +82,10 @@ spec fn Job.best_before(self, x: Int, y: Int, end: Int) -> Int {
   if @cover_from(end - 1, x, y) > @cover_from(best, x, y) { end - 1 } else { best }
 }
 
-internal spec fn Job.best_centre(self, x: Int, y: Int) -> Int {
-  @best_before(x, y, @lettering.width)
-}
+pub spec fn Job.best_centre(self, x: Int, y: Int) -> Int { @best_before(x, y, @lettering.width) }
 
 // A pixel's cover from the centres in its own row.
-internal spec fn Job.own_cover(self, x: Int, y: Int) -> Int {
+pub spec fn Job.own_cover(self, x: Int, y: Int) -> Int {
   opaque
 
   claim 0 <= result <= @radius() + 1
@@ -95,14 +93,14 @@ internal spec fn Job.own_cover(self, x: Int, y: Int) -> Int {
   @cover_from(@best_centre(x, y), x, y)
 }
 
-internal proof fn Job.own_cover_is_longest(self, x: Int, y: Int, u: Int) {
+pub proof fn Job.own_cover_is_longest(self, x: Int, y: Int, u: Int) {
   claim @own_cover(x, y) == @cover_from(@best_centre(x, y), x, y)
   claim @own_cover(x, y) >= @cover_from(u, x, y)
 }
 
 // What's left at row y of the covers from row `start` on. They go down if `step` is 1, and up if
 // it's -1.
-internal spec fn Job.cover(self, x: Int, y: Int, start: Int, step: Int) -> Int {
+pub spec fn Job.cover(self, x: Int, y: Int, start: Int, step: Int) -> Int {
   opaque
 
   decreases (if step > 0 { y - start } else { start - y }) + 1
@@ -113,12 +111,12 @@ internal spec fn Job.cover(self, x: Int, y: Int, start: Int, step: Int) -> Int {
 }
 
 // How many rows y is past `start`, in the direction of `step`.
-internal spec fn rows_past(y: Int, start: Int, step: Int) -> Int {
+pub spec fn rows_past(y: Int, start: Int, step: Int) -> Int {
   if step > 0 { y - start } else { start - y }
 }
 
 // A cover is at least what's left of any earlier row's own.
-internal proof fn Job.cover_lasts(self, x: Int, y: Int, start: Int, step: Int, v: Int) {
+pub proof fn Job.cover_lasts(self, x: Int, y: Int, start: Int, step: Int, v: Int) {
   require step == 1 or step == -1, rows_past(v, start, step) >= 0, rows_past(y, v, step) >= 0
   decreases rows_past(y, v, step)
   claim @cover(x, y, start, step) >= @own_cover(x, v) - rows_past(y, v, step)
@@ -144,7 +142,7 @@ spec fn Job.source(self, x: Int, y: Int, start: Int, step: Int) -> Int {
 }
 
 // A cover comes from a centre in those rows that reaches the pixel, which then needn't stay.
-internal proof fn Job.cover_has_centre(self, x: Int, y: Int, start: Int, step: Int) {
+pub proof fn Job.cover_has_centre(self, x: Int, y: Int, start: Int, step: Int) {
   require @cover(x, y, start, step) > 0
   claim @is_swept(x, y) and not @stays(x, y)
   claim any v in min(y, start)..max(y, start) + 1 {
@@ -159,7 +157,7 @@ internal proof fn Job.cover_has_centre(self, x: Int, y: Int, start: Int, step: I
 }
 
 // A pixel is swept just when a cover from above or below gets to it.
-internal proof fn Job.covers_sweep(self, x: Int, y: Int) {
+pub proof fn Job.covers_sweep(self, x: Int, y: Int) {
   spec last = @lettering.height - 1
   claim @is_swept(x, y) == (@cover(x, y, 0, 1) > 0 or @cover(x, y, last, -1) > 0)
   claim not (@stays(x, y) and @is_swept(x, y))
@@ -184,7 +182,7 @@ internal proof fn Job.covers_sweep(self, x: Int, y: Int) {
 }
 
 // The covers from before row `middle` can be counted apart from the rest.
-internal proof fn Job.cover_splits(self, x: Int, y: Int, start: Int, middle: Int, step: Int) {
+pub proof fn Job.cover_splits(self, x: Int, y: Int, start: Int, middle: Int, step: Int) {
   require step == 1 or step == -1,
     rows_past(middle, start, step) >= 0,
     rows_past(y, middle, step) >= -1
@@ -198,7 +196,7 @@ internal proof fn Job.cover_splits(self, x: Int, y: Int, start: Int, middle: Int
 }
 
 // A centre has the longest cover that there is, and a pixel that stays has none.
-internal proof fn Job.settles(self, x: Int, y: Int, start: Int, step: Int) {
+pub proof fn Job.settles(self, x: Int, y: Int, start: Int, step: Int) {
   spec cover = if @is_centre(x, y) { @radius() + 1 } else { 0 }
 
   require @is_centre(x, y) or @stays(x, y), step == 1 or step == -1, rows_past(y, start, step) >= 0
