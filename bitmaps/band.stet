@@ -16,37 +16,38 @@ pub type RowCount = Int where 1 <= it <= 8192
 // No band has more words than this, even if each row is padded.
 internal const max_words = 64 * ((1 << 25) + 1)
 
-// The runs of row y are `edges[starts[y]..starts[y + 1]]`, in pairs: the first pixel of each, and
+// The runs of row y are `bounds[starts[y]..starts[y + 1]]`, in pairs: the first pixel of each, and
 // the pixel after its last. `count` is the number of pixels in all of them.
-internal type Runs { width: Side, edges: List<u32>, starts: List<Int>, count: Int }
+internal type Runs { width: Side, bounds: List<u32>, starts: List<Int>, count: Int }
   where 0 <= count <= 64 * max_words
-  claim are_runs(@width, @edges, @starts)
+  claim are_runs(@width, @bounds, @starts)
 
 internal fn Runs.new(
   width: Side,
-  take edges: List<u32>,
+  take bounds: List<u32>,
   take starts: List<Int>,
   count: Int,
 ) -> Runs {
-  proved require are_runs(width, edges, starts) and 0 <= count <= 64 * max_words
+  proved require are_runs(width, bounds, starts) and 0 <= count <= 64 * max_words
 
-  Runs { width, edges, starts, count }
+  Runs { width, bounds, starts, count }
 }
 
-internal spec fn are_runs(width: Int, edges: [u32], starts: [Int]) -> Bool {
+internal spec fn are_runs(width: Int, bounds: [u32], starts: [Int]) -> Bool {
   every y in 0..starts.size - 1 {
-    0 <= starts[y] <= starts[y + 1] <= edges.size and is_row(width, edges[starts[y]..starts[y + 1]])
+    0 <= starts[y] <= starts[y + 1] <= bounds.size
+      and is_row(width, bounds[starts[y]..starts[y + 1]])
   }
 }
 
-internal spec fn is_row(width: Int, edges: [u32]) -> Bool {
-  edges.size % 2 == 0 and every j in 0..edges.size {
-    edges[j] <= width and every i in 0..j { edges[i] < edges[j] }
+internal spec fn is_row(width: Int, bounds: [u32]) -> Bool {
+  bounds.size % 2 == 0 and every j in 0..bounds.size {
+    bounds[j] <= width and every i in 0..j { bounds[i] < bounds[j] }
   }
 }
 
-internal spec fn is_in_a_run(edges: [u32], x: Int) -> Bool {
-  any i in 0..edges.size / 2 { edges[2 * i] <= x < edges[2 * i + 1] }
+internal spec fn is_in_a_run(bounds: [u32], x: Int) -> Bool {
+  any i in 0..bounds.size / 2 { bounds[2 * i] <= x < bounds[2 * i + 1] }
 }
 
 // Whether a pixel is set in the words of a `bits` band.
@@ -64,7 +65,7 @@ pub spec fn Band.pixel(self, width: Int, x: Int, y: Int) -> Bool {
 }
 
 spec fn Runs.pixel(self, x: Int, y: Int) -> Bool {
-  0 <= y < @starts.size - 1 and is_in_a_run(@edges[@starts[y]..@starts[y + 1]], x)
+  0 <= y < @starts.size - 1 and is_in_a_run(@bounds[@starts[y]..@starts[y + 1]], x)
 }
 
 // Whether the words hold this many pixels, and have no bit set past the last.
@@ -110,7 +111,7 @@ pub spec fn Band.has_row(self, width: Int, y: Int) -> Bool {
 inline fn Runs.row(self, y: Int) -> [u32] {
   proved require 0 <= y < @starts.size - 1
 
-  @edges[@starts[y]..@starts[y + 1]]
+  @bounds[@starts[y]..@starts[y + 1]]
 }
 
 // Sets or clears the bits of every run.
@@ -137,23 +138,23 @@ inline fn Runs.fill(self, edit words: [u64], value: Bool) {
   }
 }
 
-inline fn fill_row(edit words: [u64], width: Side, y: Int, edges: [u32], value: Bool) {
-  proved require 0 <= y < 8192 and (y + 1) * width <= 64 * words.size and is_row(width, edges)
+inline fn fill_row(edit words: [u64], width: Side, y: Int, bounds: [u32], value: Bool) {
+  proved require 0 <= y < 8192 and (y + 1) * width <= 64 * words.size and is_row(width, bounds)
   claim every at in (y + 1) * width..64 * words.size { bit_at(words, at) == bit_at(old words, at) }
   claim every v: Int {
     every x in 0..width {
       packed(words, width, x, v)
-        == if v == y and is_in_a_run(edges, x) { value } else { packed(old words, width, x, v) }
+        == if v == y and is_in_a_run(bounds, x) { value } else { packed(old words, width, x, v) }
     }
   }
 
-  for i in 0..edges.size / 2 {
+  for i in 0..bounds.size / 2 {
     invariant every at: Int {
       bit_at(words, at)
-        == if is_in_a_run(edges[..2 * i], at - y * width) { value } else { bit_at(old words, at) }
+        == if is_in_a_run(bounds[..2 * i], at - y * width) { value } else { bit_at(old words, at) }
     }
 
-    fill_bits(edit words, y * width + edges[2 * i], y * width + edges[2 * i + 1], value)
+    fill_bits(edit words, y * width + bounds[2 * i], y * width + bounds[2 * i + 1], value)
   }
 }
 
@@ -184,15 +185,15 @@ pub inline fn Band.has(self, width: Side, x: Int, y: Int) -> Bool {
   match self {
     :blank => false
     :bits(words) => is_bit_set(words[(y * width + x) >> 6], (y * width + x) & 63)
-    :runs(runs) => is_past_odd_edges(runs.row(y), x)
+    :runs(runs) => is_past_odd_bounds(runs.row(y), x)
   }
 }
 
-inline fn is_past_odd_edges(edges: [u32], x: Int) -> Bool {
-  proved require is_row(1 << 31, edges)
-  claim result == is_in_a_run(edges, x)
+inline fn is_past_odd_bounds(bounds: [u32], x: Int) -> Bool {
+  proved require is_row(1 << 31, bounds)
+  claim result == is_in_a_run(bounds, x)
 
-  passed = edges.partition_point(edge => edge <= x)
+  passed = bounds.partition_point(bound => bound <= x)
   passed % 2 == 1
 }
 
@@ -225,8 +226,8 @@ pub inline fn Band.each_run(self, width: Side, y: Int, visit: fn(Int, Int)) {
       }
     }
     :runs(runs) => {
-      edges = runs.row(y)
-      for i in 0..edges.size / 2 { visit(edges[2 * i], edges[2 * i + 1]) }
+      bounds = runs.row(y)
+      for i in 0..bounds.size / 2 { visit(bounds[2 * i], bounds[2 * i + 1]) }
     }
   }
 }

@@ -184,21 +184,21 @@ pub simd fn Rows.to_band(self, width: Side) -> Band {
   proof skips_blank_words(words, used, used.size)
   if 64 * (runs + @count) > width * @count { return :bits(@pack(width)) }
 
-  (edges, starts) = @find_edges(used, runs)
-  proof edges_are_runs(self, width, edges, starts)
-  :runs(Runs.new(width, edges, starts, count))
+  (bounds, starts) = @find_bounds(used, runs)
+  proof bounds_are_runs(self, width, bounds, starts)
+  :runs(Runs.new(width, bounds, starts, count))
 }
 
-// Returns the `edges` and `starts` of the rows' runs.
-inline fn Rows.find_edges(self, used: [Int], runs: Int) -> (List<u32>, List<Int>) {
+// Returns the `bounds` and `starts` of the rows' runs.
+inline fn Rows.find_bounds(self, used: [Int], runs: Int) -> (List<u32>, List<Int>) {
   proved require lists_used(used, @words) and 2 * runs == changes_before(@words, 64 * @words.size)
   proved require every y in 0..@count { not @pixel(64 * @strips - 1, y) }
   claim result.0.size == 2 * runs and result.1.size == @count + 1
-  claim every n in 0..2 * runs { result.0[n] == edge_at(@words, @strips, n) }
+  claim every n in 0..2 * runs { result.0[n] == bound_at(@words, @strips, n) }
   claim every y in 0..@count + 1 { result.1[y] == changes_before(@words, 64 * @strips * y) }
 
   words = @words[..]
-  var edges = List.filled(2 * runs + 2, u32(0)), starts = List.filled(@count + 1, 2 * runs)
+  var bounds = List.filled(2 * runs + 2, u32(0)), starts = List.filled(@count + 1, 2 * runs)
   var begun = 0, ended = 0, y = 0, row_end = 0
   for n, i in used {
     invariant begun == begun_before(words, 64 * next_word(used, n))
@@ -223,12 +223,12 @@ inline fn Rows.find_edges(self, used: [Int], runs: Int) -> (List<u32>, List<Int>
     }
 
     proof word_in_row(self, i, y - 1)
-    add_edges(
+    add_bounds(
       words,
       proof_only(@strips),
       i,
       64 * (i + @strips - row_end),
-      edit edges,
+      edit bounds,
       edit begun,
       edit ended,
     )
@@ -240,29 +240,29 @@ inline fn Rows.find_edges(self, used: [Int], runs: Int) -> (List<u32>, List<Int>
     row_starts_clear(self, @count)
   }
 
-  edges.truncate(2 * runs)
-  (edges, starts)
+  bounds.truncate(2 * runs)
+  (bounds, starts)
 }
 
-// Writes the edges of the runs that begin or end in word i, whose first pixel is x.
-inline fn add_edges(
+// Writes the bounds of the runs that begin or end in word i, whose first pixel is x.
+inline fn add_bounds(
   words: [u64],
   strips: ProofOnly<Int>,
   i: Int,
   x: Int,
-  edit edges: [u32],
+  edit bounds: [u32],
   edit begun: Int,
   edit ended: Int,
 ) {
   proved require 0 <= i < words.size <= max_words and is_at(words, strips, i, x)
-  proved require edges.size >= changes_before(words, 64 * words.size) + 2
+  proved require bounds.size >= changes_before(words, 64 * words.size) + 2
     and not bit_at(words, 64 * words.size - 1)
   proved require begun == begun_before(words, 64 * i) and ended == ended_before(words, 64 * i)
-  proved require has_edges(edges, words, strips, begun, ended)
+  proved require has_bounds(bounds, words, strips, begun, ended)
   claim begun == begun_before(words, 64 * i + 64) and ended == ended_before(words, 64 * i + 64)
-  claim has_edges(edges, words, strips, begun, ended)
+  claim has_bounds(bounds, words, strips, begun, ended)
 
-  // Each pass writes both edges, even if only one is left. A later word then writes the other.
+  // Each pass writes both bounds, even if only one is left. A later word then writes the other.
   var first = firsts(words, i), last = lasts(words, i)
   proof {
     skips_to_first(words, i, first, 0)
@@ -272,7 +272,7 @@ inline fn add_edges(
   while (first | last) != 0 {
     invariant begun == begun_before(words, 64 * i + masks.first_set_bit(first))
     invariant ended == ended_before(words, 64 * i + masks.first_set_bit(last))
-    invariant has_edges(edges, words, strips, begun, ended)
+    invariant has_bounds(bounds, words, strips, begun, ended)
     decreases first + last
 
     proof {
@@ -280,8 +280,8 @@ inline fn add_edges(
       takes_last(words, i, last)
     }
 
-    edges[2 * begun] = u32(x + masks.first_set_bit(first))
-    edges[2 * ended + 1] = u32(x + masks.first_set_bit(last) + 1)
+    bounds[2 * begun] = u32(x + masks.first_set_bit(first))
+    bounds[2 * ended + 1] = u32(x + masks.first_set_bit(last) + 1)
     (begun, ended) = (begun + Int(first != 0), ended + Int(last != 0))
     (first, last) = (masks.clear_first_set_bit(first), masks.clear_first_set_bit(last))
   }

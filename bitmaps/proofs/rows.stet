@@ -1,7 +1,7 @@
 // Why the runs that `to_band` lists are the rows' pixels.
 //
-// Read as one line of bits, the words change at each edge of a run. Edge n is the nth change, so a
-// pixel is set if an odd number of changes come at or before it.
+// Read as one line of bits, the words change at each bound of a run. Bound n is the nth change, so
+// a pixel is set if an odd number of changes come at or before it.
 
 part of rows
 
@@ -57,7 +57,7 @@ spec fn nth_change(words: [u64], n: Int, end: Int) -> Int {
 
 spec fn change_at(words: [u64], n: Int) -> Int { nth_change(words, n, 64 * words.size) }
 
-spec fn edge_at(words: [u64], strips: Int, n: Int) -> Int {
+spec fn bound_at(words: [u64], strips: Int, n: Int) -> Int {
   change_at(words, n) % (64 * max(strips, 1))
 }
 
@@ -205,10 +205,10 @@ proof fn skips_blank_words(words: [u64], used: [Int], n: Int) {
   none_ends(words, 64 * from, 64 * to)
 }
 
-// The first `begun` runs have their first edge written, and the first `ended` their second.
-spec fn has_edges(edges: [u32], words: [u64], strips: Int, begun: Int, ended: Int) -> Bool {
-  every n in 0..edges.size {
-    if n / 2 < (if n % 2 == 0 { begun } else { ended }) { edges[n] == edge_at(words, strips, n) }
+// The first `begun` runs have their first bound written, and the first `ended` their second.
+spec fn has_bounds(bounds: [u32], words: [u64], strips: Int, begun: Int, ended: Int) -> Bool {
+  every n in 0..bounds.size {
+    if n / 2 < (if n % 2 == 0 { begun } else { ended }) { bounds[n] == bound_at(words, strips, n) }
   }
 }
 
@@ -235,64 +235,64 @@ proof fn row_starts_clear(rows: Rows, y: Int) {
   claim changes_before(rows.words, 64 * rows.strips * y) % 2 == 0
 }
 
-proof fn edges_are_runs(rows: Rows, width: Int, edges: [u32], starts: [Int]) {
+proof fn bounds_are_runs(rows: Rows, width: Int, bounds: [u32], starts: [Int]) {
   require width > 0, rows.has_width(width), starts.size == rows.count + 1
-  require edges.size == changes_before(rows.words, 64 * rows.words.size)
-  require every n in 0..edges.size { edges[n] == edge_at(rows.words, rows.strips, n) }
+  require bounds.size == changes_before(rows.words, 64 * rows.words.size)
+  require every n in 0..bounds.size { bounds[n] == bound_at(rows.words, rows.strips, n) }
   require every y in 0..rows.count + 1 {
     starts[y] == changes_before(rows.words, 64 * rows.strips * y)
   }
 
   claim every y in 0..rows.count {
-    0 <= starts[y] <= starts[y + 1] <= edges.size
-      and is_row(width, edges[starts[y]..starts[y + 1]])
+    0 <= starts[y] <= starts[y + 1] <= bounds.size
+      and is_row(width, bounds[starts[y]..starts[y + 1]])
       and every x in 0..width {
-        is_in_a_run(edges[starts[y]..starts[y + 1]], x) == rows.pixel(x, y)
+        is_in_a_run(bounds[starts[y]..starts[y + 1]], x) == rows.pixel(x, y)
       }
   } by {
-    row_is_runs(rows, width, y, edges[starts[y]..starts[y + 1]])
+    row_is_runs(rows, width, y, bounds[starts[y]..starts[y + 1]])
   }
 }
 
-proof fn row_is_runs(rows: Rows, width: Int, y: Int, edges: [u32]) {
+proof fn row_is_runs(rows: Rows, width: Int, y: Int, bounds: [u32]) {
   spec start = 64 * rows.strips * y
   spec end = start + 64 * rows.strips
   spec first = changes_before(rows.words, start)
 
   require width > 0, rows.has_width(width), 0 <= y < rows.count
-  require first + edges.size == changes_before(rows.words, end)
-  require every n in 0..edges.size { edges[n] == edge_at(rows.words, rows.strips, first + n) }
+  require first + bounds.size == changes_before(rows.words, end)
+  require every n in 0..bounds.size { bounds[n] == bound_at(rows.words, rows.strips, first + n) }
 
-  claim is_row(width, edges)
-  claim every x in 0..width { is_in_a_run(edges, x) == rows.pixel(x, y) }
+  claim is_row(width, bounds)
+  claim every x in 0..width { is_in_a_run(bounds, x) == rows.pixel(x, y) }
 
   words = rows.words
   row_starts_clear(rows, y)
   row_starts_clear(rows, y + 1)
   changes_grow(words, end, 64 * words.size)
-  prove every n in 0..edges.size { start + edges[n] == change_at(words, first + n) < end } by {
+  prove every n in 0..bounds.size { start + bounds[n] == change_at(words, first + n) < end } by {
     change_is_before(words, first + n, start)
     change_is_before(words, first + n, end)
   }
 
-  prove every n in 0..edges.size { edges[n] <= width } by {
-    one_more_bit(words, start + edges[n])
-    prove edges[n] <= width or not rows.pixel(edges[n], y) and not rows.pixel(edges[n] - 1, y)
+  prove every n in 0..bounds.size { bounds[n] <= width } by {
+    one_more_bit(words, start + bounds[n])
+    prove bounds[n] <= width or not rows.pixel(bounds[n], y) and not rows.pixel(bounds[n] - 1, y)
   }
 
-  prove every j in 0..edges.size {
-    every i in 0..j { edges[i] < edges[j] }
+  prove every j in 0..bounds.size {
+    every i in 0..j { bounds[i] < bounds[j] }
   } by {
-    change_is_before(words, first + i, start + edges[j])
+    change_is_before(words, first + i, start + bounds[j])
   }
 
-  prove every x in 0..width { is_in_a_run(edges, x) == rows.pixel(x, y) } by {
+  prove every x in 0..width { is_in_a_run(bounds, x) == rows.pixel(x, y) } by {
     passed = changes_before(words, start + x + 1) - first
     changes_grow(words, start, start + x + 1)
-    prove every n in 0..edges.size { (edges[n] <= x) == (n < passed) } by {
+    prove every n in 0..bounds.size { (bounds[n] <= x) == (n < passed) } by {
       change_is_before(words, first + n, start + x + 1)
     }
 
-    prove passed % 2 == 0 or edges[2 * (passed / 2)] <= x < edges[2 * (passed / 2) + 1]
+    prove passed % 2 == 0 or bounds[2 * (passed / 2)] <= x < bounds[2 * (passed / 2) + 1]
   }
 }
