@@ -34,6 +34,7 @@ Bitmap is Equal {
         every x in 0..@width { @pixel(x, y) == other.pixel(x, y) }
       }
 
+      if @band(i) is :blank and other.band(i) is :blank { continue }
       rows = @rows_in(i)
       (words, others) = (band.words(@width, rows), other.bands[i].words(@width, rows))
       proof pixels_settle_words(words, others, @width, rows)
@@ -420,14 +421,22 @@ pub fn Bitmap.count(self) -> Int {
   @bands.sum(band => band.count())
 }
 
-internal fn Bitmap.has_no_pixel(self) -> Bool {
-  claim if result {
-    every x: Int {
-      every y: Int { not @pixel(x, y) }
-    }
+// Returns a bitmap of the same size with no pixel set.
+internal fn Bitmap.cleared(self) -> Bitmap {
+  claim result.width == @width and result.height == @height
+  claim every x: Int {
+    every y: Int { not result.pixel(x, y) }
   }
 
-  @bands.all(band => band is :blank)
+  @with_bands(List.filled(@bands.size, Band.blank))
+}
+
+internal fn Bitmap.has_no_pixel(self) -> Bool {
+  claim result == every x: Int {
+    every y: Int { not @pixel(x, y) }
+  }
+
+  self == @cleared()
 }
 
 // Returns a bitmap with just the other pixels set. For raised letters, this is what's cut away.

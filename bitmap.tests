@@ -91,6 +91,14 @@ test "blank bands are like any others" {
   Bitmap.new(0, 5).each_run(4, (_, _) => panic("an empty row has no runs"))
 }
 
+test "a bitmap has no pixel once it's cleared, wherever its one pixel was" {
+  (width, height) = each((70, 200), (3, 7000))
+  y = each(0, height / 2, height - 1)
+  dot = Bitmap.filled_by(width, height, (u, v) => (u, v) == (1, y))
+  expect not dot.has_no_pixel() and dot.cleared().has_no_pixel()
+  expect dot.cleared() == Bitmap.new(width, height)
+}
+
 test "bitmaps aren't equal if one pixel is in another place, or a side differs" {
   (width, height) = each((70, 200), (3, 7000))
   (x, y) = (each(0, width - 2), each(0, height / 2, height - 1))

@@ -218,14 +218,14 @@ fn Plate.cut_skipping(self, diameter: Length, pixel_size: Length, skipped: Bitma
 
   if @keeps_nothing() {
     proof fits_everywhere(@lettering, diameter, pixel_size)
-    return Cut { centres: @lettering, swept: @lettering, missed: @lettering.without(@lettering) }
+    return Cut { centres: @lettering, swept: @lettering, missed: @lettering.cleared() }
   }
 
   // A cutter that reaches as far as any distance can be has no centres.
   reach = squared_reach(diameter, pixel_size)
   farthest = @distance_limit()
   if reach >= farthest * farthest {
-    blank = @lettering.without(@lettering)
+    blank = @lettering.cleared()
     proof fits_nowhere(@lettering, @is_open(), diameter, pixel_size, reach, blank)
     return Cut { centres: blank, swept: blank, missed: @lettering }
   }

@@ -117,9 +117,8 @@ pub fn Plate.plan(self, rack: [Int], tolerance: Tolerance, pixel_size: Length = 
     every x in 0..@lettering.width { not result.flaws.pixel(x, y) }
   }
 
-  blank = @lettering.without(@lettering)
   diameters = broadest_first(rack)
-  var passes = List<Pass>(), cut = blank, left = @lettering
+  var passes = List<Pass>(), cut = @lettering.cleared(), left = @lettering
   var survey = Survey.new(left, cut), flaws = survey.flaws(left, tolerance, pixel_size)
   proof is_all_lost(survey, left, cut, tolerance, pixel_size)
   for i, diameter in diameters {
@@ -145,7 +144,7 @@ pub fn Plate.plan(self, rack: [Int], tolerance: Tolerance, pixel_size: Length = 
       }
     }
 
-    if flaws == blank {
+    if flaws.has_no_pixel() {
       prove every each in rack {
         is_out_of_reach(flaws, @lettering, each, pixel_size, @is_open())
       } by {
@@ -157,14 +156,14 @@ pub fn Plate.plan(self, rack: [Int], tolerance: Tolerance, pixel_size: Length = 
 
     turn = @cut_near(flaws, diameter, pixel_size)
     proof sweeps_flaws_in_reach(@lettering, flaws, turn, diameter, pixel_size, @is_open())
-    if turn.centres == blank {
+    if turn.centres.has_no_pixel() {
       prove is_out_of_reach(flaws, @lettering, diameter, pixel_size, @is_open())
       continue
     }
 
     spec before = Stage { survey, left, cut }
     spec old_flaws = flaws
-    passes.push(Pass { diameter, visits: turn.centres, clears: left.without(turn.missed) })
+    passes.push(Pass { diameter, visits: turn.centres, clears: turn.swept.without(cut) })
     left = left.without(turn.swept)
     cut = @lettering.without(left)
     survey = Survey.new(left, cut)
@@ -175,7 +174,7 @@ pub fn Plate.plan(self, rack: [Int], tolerance: Tolerance, pixel_size: Length = 
     proof stay_out_of_reach(old_flaws, flaws, @lettering, diameters, i, pixel_size, @is_open())
   }
 
-  is_good_enough = flaws == blank
+  is_good_enough = flaws.has_no_pixel()
   spec last = Stage { survey, left, cut }
   prove is_good_enough != last.has_far_pixel(tolerance, pixel_size) by {
     has_flaw_if_far(last, flaws, tolerance, pixel_size)
