@@ -13,10 +13,7 @@ pub module
 import ./bitmap
 import ./terms/covers { Job, can_skip, is_skipped }
 import ./distances/distances { Distances }
-import ./terms/edges {
-  can_open, can_still_open, distance_on, is_air, is_near_if_close, keeps_nothing, none_stays_nearer,
-  one_stays_that_near, stays,
-}
+import ./terms/workpiece { Workpiece, can_open, can_still_open, is_near_if_close }
 import ./distances/gaps { max_gap }
 import ./terms/nearest { apart, distance_at, none_is_nearer }
 import ./patches/patches {
@@ -44,7 +41,9 @@ pub const unbounded = distances.unbounded
 pub type Plate { pub readonly lettering: Bitmap, distances: Distances }
   where distances.size == lettering.width * lettering.height
   claim @lettering.is_in_bits() and @distances.are_of(@lettering)
-  claim not @distances.is_open or can_open(@lettering)
+  claim @distances.workpiece(@lettering).can_be_measured()
+
+spec fn Plate.workpiece(self) -> Workpiece { @distances.workpiece(@lettering) }
 
 // Returns a closed plate, on which everything outside the bitmap has to stay.
 pub fn Plate.new(take lettering: Bitmap) -> Plate {
@@ -95,31 +94,29 @@ pub fn Plate.is_open(self) -> Bool { @distances.is_open }
 // 0 on such material and outside the bitmap, and otherwise `unbounded` if there's none.
 pub fn Plate.squared_distance(self, x: Int, y: Int) -> Int {
   claim never panics
-  claim result == distance_on(@lettering, @is_open(), x, y)
+  claim result == @workpiece().distance(x, y)
 
   // It's what a brute-force search gives: nothing that stays is nearer, and something is that near.
   claim every u: Int {
     every v: Int {
-      not stays(@lettering, @is_open(), u, v) or result <= (x - u) * (x - u) + (y - v) * (y - v)
+      not @workpiece().stays(u, v) or result <= (x - u) * (x - u) + (y - v) * (y - v)
     }
   } by {
-    none_stays_nearer(@lettering, @is_open(), x, y, u, v)
+    @workpiece().none_stays_nearer(x, y, u, v)
   }
 
-  claim if is_air(@lettering, @is_open(), x, y) {
+  claim if @workpiece().is_air(x, y) {
     result == 0
-  } else if keeps_nothing(@lettering, @is_open()) {
+  } else if @workpiece().keeps_nothing() {
     result == unbounded
   } else {
     any u: Int {
       any v: Int {
-        stays(@lettering, @is_open(), u, v) and result == (x - u) * (x - u) + (y - v) * (y - v)
+        @workpiece().stays(u, v) and result == (x - u) * (x - u) + (y - v) * (y - v)
       }
     }
   } by {
-    if not is_air(@lettering, @is_open(), x, y) {
-      one_stays_that_near(@lettering, @is_open(), x, y)
-    }
+    if not @workpiece().is_air(x, y) { @workpiece().one_stays_that_near(x, y) }
   }
 
   if not @lettering.is_inside(x, y) { return 0 }
@@ -181,7 +178,7 @@ pub fn Plate.cut(self, diameter: Length, pixel_size: Length = 1) -> Cut {
   // A cutter on a centre touches nothing that has to stay, and every such place is a centre.
   claim every u: Int {
     every v: Int {
-      result.centres.has(u, v) == is_safe(@lettering, diameter, pixel_size, u, v, @is_open())
+      result.centres.has(u, v) == @is_safe(diameter, pixel_size, u, v)
     }
   }
 
@@ -190,7 +187,7 @@ pub fn Plate.cut(self, diameter: Length, pixel_size: Length = 1) -> Cut {
     every y: Int {
       result.swept.has(x, y)
         == (is_covered(result.centres, diameter, pixel_size, x, y)
-          and not is_air(@lettering, @is_open(), x, y))
+          and not @workpiece().is_air(x, y))
     }
   }
 
@@ -203,21 +200,20 @@ pub fn Plate.cut(self, diameter: Length, pixel_size: Length = 1) -> Cut {
 // The same, for a cutter that keeps off the centres that are in `skipped`.
 fn Plate.cut_skipping(self, diameter: Length, pixel_size: Length, skipped: Bitmap?) -> Cut {
   proved require can_skip(@lettering, skipped)
-  proved require not keeps_nothing(@lettering, @is_open()) or every x: Int {
+  proved require not @workpiece().keeps_nothing() or every x: Int {
     every y: Int { not is_skipped(skipped, x, y) }
   }
 
-  claim result.is_swept_from_centres(@lettering, @is_open(), diameter, pixel_size)
+  claim result.is_swept_from_centres(self, diameter, pixel_size)
   claim every u: Int {
     every v: Int {
       result.centres.pixel(u, v)
-        == (is_safe(@lettering, diameter, pixel_size, u, v, @is_open())
-          and not is_skipped(skipped, u, v))
+        == (@is_safe(diameter, pixel_size, u, v) and not is_skipped(skipped, u, v))
     }
   }
 
-  if @keeps_nothing() {
-    proof fits_everywhere(@lettering, diameter, pixel_size)
+  if @is_unbounded() {
+    proof fits_everywhere(self, diameter, pixel_size)
     return Cut { centres: @lettering, swept: @lettering, missed: @lettering.cleared() }
   }
 
@@ -226,26 +222,21 @@ fn Plate.cut_skipping(self, diameter: Length, pixel_size: Length, skipped: Bitma
   farthest = @distance_limit()
   if reach >= farthest * farthest {
     blank = @lettering.cleared()
-    proof fits_nowhere(@lettering, @is_open(), diameter, pixel_size, reach, blank)
+    proof fits_nowhere(self, diameter, pixel_size, reach, blank)
     return Cut { centres: blank, swept: blank, missed: @lettering }
   }
 
   outcome = sweep.cut(@lettering, @distances, u32(reach), skipped)
-  proof is_what_a_cutter_does(
-    Job { lettering: @lettering, is_open: @is_open(), reach: u32(reach), skipped },
-    diameter,
-    pixel_size,
-    outcome,
-  )
+  proof is_what_a_cutter_does(self, diameter, pixel_size, u32(reach), skipped, outcome)
   sweep.Outcome { centres, swept, missed } = take outcome
   Cut { centres, swept, missed }
 }
 
 // Whether the plate is open and all lettering, so that any cutter is safe anywhere on it.
-fn Plate.keeps_nothing(self) -> Bool {
-  claim result == (keeps_nothing(@lettering, @is_open()) and @lettering.is_inside(0, 0))
+fn Plate.is_unbounded(self) -> Bool {
+  claim result == @workpiece().keeps_nothing()
 
-  proof is_within_limit(@lettering, @is_open(), 0, 0)
+  proof is_within_limit(self, 0, 0)
   @squared_distance(0, 0) == unbounded
 }
 
@@ -254,11 +245,10 @@ fn Plate.distance_limit(self) -> Int {
   claim 0 <= result <= max_gap
   claim every x: Int {
     every y: Int {
-      distance_on(@lettering, @is_open(), x, y) <= result * result
-        or keeps_nothing(@lettering, @is_open()) and @lettering.is_inside(0, 0)
+      @workpiece().distance(x, y) <= result * result or @workpiece().keeps_nothing()
     }
   } by {
-    is_within_limit(@lettering, @is_open(), x, y)
+    is_within_limit(self, x, y)
   }
 
   (width, height) = (@lettering.width, @lettering.height)
@@ -266,19 +256,12 @@ fn Plate.distance_limit(self) -> Int {
 }
 
 // Whether (u, v) is a pixel of the bitmap from which a cutter covers nothing that has to stay.
-pub spec fn is_safe(
-  lettering: Bitmap,
-  diameter: Int,
-  pixel_size: Int,
-  u: Int,
-  v: Int,
-  is_open: Bool,
-) -> Bool {
+pub spec fn Plate.is_safe(self, diameter: Int, pixel_size: Int, u: Int, v: Int) -> Bool {
   opaque
 
-  not is_air(lettering, is_open, u, v) and every x: Int {
+  not @workpiece().is_air(u, v) and every x: Int {
     every y: Int {
-      if covers(diameter, pixel_size, u, v, x, y) { not stays(lettering, is_open, x, y) }
+      if covers(diameter, pixel_size, u, v, x, y) { not @workpiece().stays(x, y) }
     }
   }
 }
@@ -311,8 +294,8 @@ pub proof fn opening_misses_no_more(
   }
 
   opening_covers_more(
-    closed.lettering,
-    open.lettering,
+    closed,
+    open,
     closed.cut(diameter, pixel_size).centres,
     open.cut(diameter, pixel_size).centres,
     diameter,

@@ -20,10 +20,10 @@ pub type Plan {
 
 // Whether the cutter covers nothing that stays from each visit, and covers each pixel that it
 // clears.
-pub spec fn Pass.is_safe_on(self, lettering: Bitmap, pixel_size: Int, is_open: Bool) -> Bool {
+pub spec fn Pass.is_safe_on(self, plate: Plate, pixel_size: Int) -> Bool {
   every x: Int {
     every y: Int {
-      (not @visits.pixel(x, y) or is_safe(lettering, @diameter, pixel_size, x, y, is_open))
+      (not @visits.pixel(x, y) or plate.is_safe(@diameter, pixel_size, x, y))
         and (not @clears.pixel(x, y) or is_covered(@visits, @diameter, pixel_size, x, y))
     }
   }
@@ -34,36 +34,22 @@ pub spec fn times_cleared(passes: [Pass], x: Int, y: Int) -> Int {
 }
 
 // Whether a cutter covers (x, y) from any safe centre.
-pub spec fn can_reach(
-  lettering: Bitmap,
-  diameter: Int,
-  pixel_size: Int,
-  x: Int,
-  y: Int,
-  is_open: Bool,
-) -> Bool {
+pub spec fn Plate.can_reach(self, diameter: Int, pixel_size: Int, x: Int, y: Int) -> Bool {
   opaque
 
   any u: Int {
     any v: Int {
-      is_safe(lettering, diameter, pixel_size, u, v, is_open)
-        and covers(diameter, pixel_size, u, v, x, y)
+      @is_safe(diameter, pixel_size, u, v) and covers(diameter, pixel_size, u, v, x, y)
     }
   }
 }
 
-pub spec fn is_out_of_reach(
-  pixels: Bitmap,
-  lettering: Bitmap,
-  diameter: Int,
-  pixel_size: Int,
-  is_open: Bool,
-) -> Bool {
+pub spec fn Plate.is_out_of_reach(self, pixels: Bitmap, diameter: Int, pixel_size: Int) -> Bool {
   opaque
 
   every x: Int {
     every y: Int {
-      not (pixels.pixel(x, y) and can_reach(lettering, diameter, pixel_size, x, y, is_open))
+      not (pixels.pixel(x, y) and @can_reach(diameter, pixel_size, x, y))
     }
   }
 }
@@ -77,7 +63,7 @@ pub fn Plate.plan(self, rack: [Int], tolerance: Tolerance, pixel_size: Length = 
   claim terminates
 
   // No pass touches what has to stay, and each clears only what it covers from its visits.
-  claim every pass in result.passes { pass.is_safe_on(@lettering, pixel_size, @is_open()) }
+  claim every pass in result.passes { pass.is_safe_on(self, pixel_size) }
 
   // Each pass is by a cutter in the rack.
   claim every pass in result.passes { rack.has(pass.diameter) }
@@ -100,9 +86,7 @@ pub fn Plate.plan(self, rack: [Int], tolerance: Tolerance, pixel_size: Length = 
   }
 
   // No cutter in the rack could safely reach a pixel of a flaw that's left.
-  claim every diameter in rack {
-    is_out_of_reach(result.flaws, @lettering, diameter, pixel_size, @is_open())
-  }
+  claim every diameter in rack { @is_out_of_reach(result.flaws, diameter, pixel_size) }
 
   // The patches and the flaws are those of what's left.
   claim any survey: Survey {
@@ -128,13 +112,10 @@ pub fn Plate.plan(self, rack: [Int], tolerance: Tolerance, pixel_size: Length = 
 
     invariant left.width == @lettering.width and left.height == @lettering.height
     invariant flaws.width == @lettering.width and flaws.height == @lettering.height
-    invariant survey.is_of(left, cut)
-      and every pass in passes { pass.is_safe_on(@lettering, pixel_size, @is_open()) }
+    invariant survey.is_of(left, cut) and every pass in passes { pass.is_safe_on(self, pixel_size) }
     invariant every pass in passes { rack.has(pass.diameter) }
     invariant are_apart(left, cut)
-    invariant every j in 0..i {
-      is_out_of_reach(flaws, @lettering, diameters[j], pixel_size, @is_open())
-    }
+    invariant every j in 0..i { @is_out_of_reach(flaws, diameters[j], pixel_size) }
 
     invariant every x: Int {
       every y: Int {
@@ -145,19 +126,17 @@ pub fn Plate.plan(self, rack: [Int], tolerance: Tolerance, pixel_size: Length = 
     }
 
     if flaws.has_no_pixel() {
-      prove every each in rack {
-        is_out_of_reach(flaws, @lettering, each, pixel_size, @is_open())
-      } by {
-        unfold is_out_of_reach(flaws, @lettering, each, pixel_size, @is_open())
+      prove every each in rack { @is_out_of_reach(flaws, each, pixel_size) } by {
+        unfold @is_out_of_reach(flaws, each, pixel_size)
       }
 
       break
     }
 
     turn = @cut_near(flaws, diameter, pixel_size)
-    proof sweeps_flaws_in_reach(@lettering, flaws, turn, diameter, pixel_size, @is_open())
+    proof sweeps_flaws_in_reach(self, flaws, turn, diameter, pixel_size)
     if turn.centres.has_no_pixel() {
-      prove is_out_of_reach(flaws, @lettering, diameter, pixel_size, @is_open())
+      prove @is_out_of_reach(flaws, diameter, pixel_size)
       continue
     }
 
@@ -171,7 +150,7 @@ pub fn Plate.plan(self, rack: [Int], tolerance: Tolerance, pixel_size: Length = 
 
     // The cutters that have had their turn needn't come back.
     proof flaws_only_shrink(before, Stage { survey, left, cut }, tolerance, pixel_size)
-    proof stay_out_of_reach(old_flaws, flaws, @lettering, diameters, i, pixel_size, @is_open())
+    proof stay_out_of_reach(self, old_flaws, flaws, diameters, i, pixel_size)
   }
 
   is_good_enough = flaws.has_no_pixel()
@@ -220,25 +199,24 @@ fn broadest_first(rack: [Int]) -> List<Int> {
 fn Plate.cut_near(self, flaws: Bitmap, diameter: Length, pixel_size: Length) -> Cut {
   proved require flaws.width == @lettering.width and flaws.height == @lettering.height
   proved require @can_keep(flaws)
-  claim result.is_swept_from_centres(@lettering, @is_open(), diameter, pixel_size)
+  claim result.is_swept_from_centres(self, diameter, pixel_size)
   claim every u: Int {
     every v: Int {
       result.centres.pixel(u, v)
-        == (is_safe(@lettering, diameter, pixel_size, u, v, @is_open())
-          and is_covered(flaws, diameter, pixel_size, u, v))
+        == (@is_safe(diameter, pixel_size, u, v) and is_covered(flaws, diameter, pixel_size, u, v))
     }
   }
 
   rest = @keeping(flaws)
   others = rest.cut(diameter, pixel_size).centres
-  proof is_unsafe_near_flaws(@lettering, flaws, rest.lettering, diameter, pixel_size, @is_open())
+  proof is_unsafe_near_flaws(self, flaws, rest, diameter, pixel_size)
   @cut_skipping(diameter, pixel_size, others)
 }
 
 // Where nothing has to stay, a few flaws could be too far from the other pixels to measure. But
 // there the first cutter finds the whole plate flawed, and leaves nothing for the next.
 spec fn Plate.can_keep(self, flaws: Bitmap) -> Bool {
-  not keeps_nothing(@lettering, @is_open()) or keeps_nothing(flaws, is_open: true)
+  not @workpiece().keeps_nothing() or Workpiece.open(flaws).keeps_nothing()
 }
 
 // Returns a plate with the same kind of edge, on which the flaws have to stay too.

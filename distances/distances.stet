@@ -5,9 +5,8 @@ import ../bitmaps/band { Band, packed }
 import ../bitmap { Bitmap }
 import ../bitmaps/bits { bit_at }
 import ./candidates { max_tiled_width }
-import ../terms/edges {
-  can_open, can_still_open, distance_on, is_near_if_close, is_near_kept, keeps_nothing,
-  scan_gives_distance, stays,
+import ../terms/workpiece {
+  Workpiece, can_open, is_near_if_close, is_near_kept, scan_gives_distance,
 }
 import ./gaps { Gaps, Seams, is_gap_row, margin, max_gap }
 import ../terms/nearest {
@@ -34,17 +33,23 @@ pub type Distances {
 } where values.size == size.round_up(64) + 2 * padding
 
 // The distance of pixel `at`, counting row by row from the start of row `top`.
-internal spec fn distance_of(bitmap: Bitmap, top: Int, at: Int, is_open: Bool) -> Int {
+internal spec fn distance_of(workpiece: Workpiece, top: Int, at: Int) -> Int {
   opaque
 
-  if bitmap.width == 0 {
+  (bitmap, width) = (workpiece.lettering, workpiece.lettering.width)
+  if width == 0 {
     0
-  } else if is_open {
+  } else if workpiece.is_open {
     // Only a bitmap that can't be opened has a greater one.
-    min(distance_on(bitmap, true, at % bitmap.width, top + at / bitmap.width), unbounded)
+    min(workpiece.distance(at % width, top + at / width), unbounded)
   } else {
-    distance_at(bitmap, at % bitmap.width, top + at / bitmap.width)
+    distance_at(bitmap, at % width, top + at / width)
   }
+}
+
+// The plate that these were measured on, if `bitmap` is its lettering.
+pub spec fn Distances.workpiece(self, bitmap: Bitmap) -> Workpiece {
+  Workpiece { lettering: bitmap, is_open: @is_open }
 }
 
 pub spec fn Distances.are_of(self, bitmap: Bitmap) -> Bool {
@@ -54,8 +59,10 @@ pub spec fn Distances.are_of(self, bitmap: Bitmap) -> Bool {
   @size == bitmap.width * bitmap.height
     and @band_size == bitmap.full_rows() * bitmap.width
     and @spans.size == bitmap.band_count()
-    and (every at in 0..all.size { all[at] == distance_of(bitmap, 0, at, @is_open) })
-    and every band in 0..@spans.size { @spans[band].are_of(band_distances(bitmap, band, @is_open)) }
+    and (every at in 0..all.size { all[at] == distance_of(@workpiece(bitmap), 0, at) })
+    and every band in 0..@spans.size {
+      @spans[band].are_of(band_distances(@workpiece(bitmap), band))
+    }
 }
 
 // Returns the distances row by row.
@@ -68,16 +75,16 @@ pub fn Distances.farther_than(self, bitmap: ProofOnly<Bitmap>, band: Int, limit:
   claim every y in 0..bitmap.bottom(band) - bitmap.top(band) {
     every x in 0..bitmap.width {
       result.pixel(bitmap.width, x, y)
-        == (distance_on(bitmap, @is_open, x, bitmap.top(band) + y) > limit)
+        == (@workpiece(bitmap).distance(x, bitmap.top(band) + y) > limit)
     }
   } by {
-    distance_of_pixel(bitmap, bitmap.top(band), x, y, @is_open)
+    distance_of_pixel(@workpiece(bitmap), bitmap.top(band), x, y)
   }
 
-  proof has_band(bitmap, band, @is_open)
+  proof has_band(@workpiece(bitmap), band)
 
   part = @values[@padding..@values.size - @padding].chunk_up_to(band, @band_size)
-  prove part == band_distances(bitmap, band, @is_open) and part.size <= 1 << 40
+  prove part == band_distances(@workpiece(bitmap), band) and part.size <= 1 << 40
   Band.of(@spans[band].farther_than(part, limit))
 }
 
@@ -106,21 +113,21 @@ pub fn Distances.new(bitmap: Bitmap) -> Distances {
 fn measure_bands(bitmap: Bitmap, band_size: Size, edit all: [u32]) -> List<Spans> {
   proved require bitmap.is_in_bits() and has_sizes(bitmap, band_size, all.size)
   proved require every at in 0..all.size { all[at] == 0 }
-  claim every at in 0..all.size { all[at] == distance_of(bitmap, 0, at, is_open: false) }
+  claim every at in 0..all.size { all[at] == distance_of(Workpiece.closed(bitmap), 0, at) }
   claim result.size == bitmap.band_count()
   claim every band in 0..result.size {
-    result[band].are_of(band_distances(bitmap, band, is_open: false))
+    result[band].are_of(band_distances(Workpiece.closed(bitmap), band))
   }
 
   seams = Seams.new(bitmap)
   var spans = List.filled(bitmap.band_count(), Spans {})
   parallel.each_index(spans.size, band => {
     invariant every at in 0..min(band * band_size, all.size) {
-      all[at] == distance_of(bitmap, 0, at, is_open: false)
+      all[at] == distance_of(Workpiece.closed(bitmap), 0, at)
     }
 
     invariant every done in 0..band {
-      spans[done].are_of(band_distances(bitmap, done, is_open: false))
+      spans[done].are_of(band_distances(Workpiece.closed(bitmap), done))
     }
 
     proof has_chunk(bitmap, band_size, all.size, band)
@@ -151,13 +158,13 @@ fn bring_in_pages(bitmap: Bitmap, edit distances: [u32]) {
 // Writes a band's distances over zeros, and returns their spans.
 fn measure_band(bitmap: Bitmap, seams: Seams, band: Int, edit distances: [u32]) -> Spans {
   spec top = bitmap.top(band)
-  spec wanted = band_distances(bitmap, band, is_open: false)
+  spec wanted = band_distances(Workpiece.closed(bitmap), band)
   require 0 <= band < bitmap.band_count()
   proved require bitmap.is_in_bits() and seams.are_of(bitmap) and distances.size == wanted.size
   proved require every at in 0..distances.size { distances[at] == 0 }
   claim distances == wanted and result.are_of(wanted)
 
-  proof is_zero_where_clear(bitmap, band, bitmap.words(band), is_open: false)
+  proof is_zero_where_clear(Workpiece.closed(bitmap), band, bitmap.words(band))
   if bitmap.words(band).is_empty() { return Spans {} }
 
   rows = Rows.new(bitmap, band)

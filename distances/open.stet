@@ -36,7 +36,7 @@ pub fn Distances.open(bitmap: Bitmap) -> Distances fails TooFar {
 
   band_size = bitmap.band_rows() * bitmap.width
   spans = parallel.filled_by(bitmap.band_count(), band => {
-    proof has_band(bitmap, band, is_open: true)
+    proof has_band(Workpiece.open(bitmap), band)
     open_spans(bitmap, band, values.chunk_up_to(band, band_size))
   })
 
@@ -45,11 +45,11 @@ pub fn Distances.open(bitmap: Bitmap) -> Distances fails TooFar {
 
 fn open_spans(bitmap: Bitmap, band: Int, distances: [u32]) -> Spans {
   proved require bitmap.is_in_bits() and 0 <= band < bitmap.band_count()
-  proved require distances == band_distances(bitmap, band, is_open: true)
-  claim result.are_of(band_distances(bitmap, band, is_open: true))
+  proved require distances == band_distances(Workpiece.open(bitmap), band)
+  claim result.are_of(band_distances(Workpiece.open(bitmap), band))
 
   words = bitmap.words(band)
-  proof is_zero_where_clear(bitmap, band, words, is_open: true)
+  proof is_zero_where_clear(Workpiece.open(bitmap), band, words)
   if words.is_empty() { Spans {} } else { Spans.new(words, distances) }
 }
 
@@ -59,7 +59,7 @@ fn scan_bands(bitmap: Bitmap, edit all: [u32]) fails TooFar {
   proved require every at in 0..all.size { all[at] == 0 }
   claim succeeds == can_open(bitmap)
   claim if succeeds {
-    every at in 0..all.size { all[at] == distance_of(bitmap, 0, at, is_open: true) }
+    every at in 0..all.size { all[at] == distance_of(Workpiece.open(bitmap), 0, at) }
   }
 
   // A scan takes memory for each column, which a plate with no lettering shouldn't need.
@@ -104,13 +104,13 @@ fn store_row(
   proved require out.size == row.size == bitmap.width and 0 <= y < bitmap.height
   proved require every x in 0..row.size { is_distance(kept, x, y, row[x]) }
   proved require every u: Int {
-    every v: Int { kept.pixel(u, v) == stays(bitmap, true, u, v) }
+    every v: Int { kept.pixel(u, v) == Workpiece.open(bitmap).stays(u, v) }
   }
 
   claim if fails { not can_open(bitmap) }
   claim if succeeds {
     every x in 0..out.size {
-      out[x] == distance_on(bitmap, true, x, y) and is_in_range(bitmap, x, y)
+      out[x] == Workpiece.open(bitmap).distance(x, y) and is_in_range(bitmap, x, y)
     }
   }
 

@@ -2,24 +2,18 @@
 
 part of cutter
 
-spec fn Cut.is_swept_from_centres(
-  self,
-  lettering: Bitmap,
-  is_open: Bool,
-  diameter: Int,
-  pixel_size: Int,
-) -> Bool {
-  @centres.width == lettering.width
-    and @centres.height == lettering.height
-    and @swept.width == lettering.width
-    and @swept.height == lettering.height
+spec fn Cut.is_swept_from_centres(self, plate: Plate, diameter: Int, pixel_size: Int) -> Bool {
+  @centres.width == plate.lettering.width
+    and @centres.height == plate.lettering.height
+    and @swept.width == plate.lettering.width
+    and @swept.height == plate.lettering.height
     and every x: Int {
       every y: Int {
         @swept.pixel(x, y)
             == (is_covered(@centres, diameter, pixel_size, x, y)
-              and not is_air(lettering, is_open, x, y))
-          and (lettering.pixel(x, y) or not @swept.pixel(x, y))
-          and @missed.pixel(x, y) == (lettering.pixel(x, y) and not @swept.pixel(x, y))
+              and not plate.workpiece().is_air(x, y))
+          and (plate.lettering.pixel(x, y) or not @swept.pixel(x, y))
+          and @missed.pixel(x, y) == (plate.lettering.pixel(x, y) and not @swept.pixel(x, y))
       }
     }
 }
@@ -45,33 +39,24 @@ proof fn covers_its_reach(
 }
 
 // A place is safe just when its distance is more than the reach.
-proof fn is_safe_if_far(
-  lettering: Bitmap,
-  is_open: Bool,
-  diameter: Int,
-  pixel_size: Int,
-  reach: Int,
-  u: Int,
-  v: Int,
-) {
+proof fn is_safe_if_far(plate: Plate, diameter: Int, pixel_size: Int, reach: Int, u: Int, v: Int) {
   require is_reach(diameter, pixel_size, reach),
     Int.min_value() <= u <= Int.max_value(),
     Int.min_value() <= v <= Int.max_value()
-  require not keeps_nothing(lettering, is_open) or not lettering.is_inside(0, 0)
-  claim is_safe(lettering, diameter, pixel_size, u, v, is_open)
-    == (distance_on(lettering, is_open, u, v) > reach)
+  require not plate.workpiece().keeps_nothing()
+  claim plate.is_safe(diameter, pixel_size, u, v) == (plate.workpiece().distance(u, v) > reach)
 
-  if distance_on(lettering, is_open, u, v) > reach {
+  if plate.workpiece().distance(u, v) > reach {
     prove every x: Int {
       every y: Int {
-        if covers(diameter, pixel_size, u, v, x, y) { not stays(lettering, is_open, x, y) }
+        if covers(diameter, pixel_size, u, v, x, y) { not plate.workpiece().stays(x, y) }
       }
     } by {
       covers_its_reach(diameter, pixel_size, reach, u, v, x, y)
-      if stays(lettering, is_open, x, y) { none_stays_nearer(lettering, is_open, u, v, x, y) }
+      if plate.workpiece().stays(x, y) { plate.workpiece().none_stays_nearer(u, v, x, y) }
     }
-  } else if not is_air(lettering, is_open, u, v) {
-    one_stays_that_near(lettering, is_open, u, v)
+  } else if not plate.workpiece().is_air(u, v) {
+    plate.workpiece().one_stays_that_near(u, v)
     prove every x: Int {
       every y: Int {
         if apart(u, v, x, y) <= reach { covers(diameter, pixel_size, u, v, x, y) }
@@ -95,61 +80,56 @@ proof fn is_near_an_edge(lettering: Bitmap, u: Int, v: Int) {
   }
 }
 
-proof fn is_within_limit(lettering: Bitmap, is_open: Bool, x: Int, y: Int) {
-  spec (width, height) = (lettering.width, lettering.height)
-  spec limit = if is_open { min(width + height, max_gap) } else { (min(width, height) + 1) / 2 }
+proof fn is_within_limit(plate: Plate, x: Int, y: Int) {
+  spec (width, height) = (plate.lettering.width, plate.lettering.height)
+  spec limit = if plate.is_open() {
+    min(width + height, max_gap)
+  } else {
+    (min(width, height) + 1) / 2
+  }
 
-  require not is_open or can_open(lettering)
+  claim plate.workpiece().keeps_nothing()
+    or plate.workpiece().distance(x, y) <= limit * limit <= max_gap * max_gap
 
-  claim keeps_nothing(lettering, is_open) and lettering.is_inside(0, 0)
-    or distance_on(lettering, is_open, x, y) <= limit * limit <= max_gap * max_gap
-
-  if not is_open {
-    is_near_an_edge(lettering, x, y)
-  } else if lettering.pixel(x, y) and not keeps_nothing(lettering, is_open: true) {
-    is_near_if_close(lettering, x, y)
-    one_stays_that_near(lettering, true, x, y)
+  if not plate.is_open() {
+    is_near_an_edge(plate.lettering, x, y)
+  } else if plate.lettering.pixel(x, y) and not plate.workpiece().keeps_nothing() {
+    is_near_if_close(plate.lettering, x, y)
+    plate.workpiece().one_stays_that_near(x, y)
     prove every u in 0..width {
       every v in 0..height { apart(x, y, u, v) <= (width + height) * (width + height) }
     }
   }
 }
 
-proof fn fits_everywhere(lettering: Bitmap, diameter: Int, pixel_size: Int) {
-  require keeps_nothing(lettering, is_open: true)
+proof fn fits_everywhere(plate: Plate, diameter: Int, pixel_size: Int) {
+  require plate.workpiece().keeps_nothing()
   claim every u: Int {
     every v: Int {
-      is_safe(lettering, diameter, pixel_size, u, v, is_open: true) == lettering.pixel(u, v)
+      plate.is_safe(diameter, pixel_size, u, v) == plate.lettering.pixel(u, v)
     }
   }
 
   claim every x: Int {
     every y: Int {
-      if lettering.pixel(x, y) { is_covered(lettering, diameter, pixel_size, x, y) }
+      if plate.lettering.pixel(x, y) { is_covered(plate.lettering, diameter, pixel_size, x, y) }
     }
   }
 }
 
-proof fn fits_nowhere(
-  lettering: Bitmap,
-  is_open: Bool,
-  diameter: Int,
-  pixel_size: Int,
-  reach: Int,
-  blank: Bitmap,
-) {
+proof fn fits_nowhere(plate: Plate, diameter: Int, pixel_size: Int, reach: Int, blank: Bitmap) {
   require is_reach(diameter, pixel_size, reach)
-  require not keeps_nothing(lettering, is_open) or not lettering.is_inside(0, 0)
+  require not plate.workpiece().keeps_nothing()
   require every x: Int {
     every y: Int {
-      not blank.pixel(x, y) and distance_on(lettering, is_open, x, y) <= reach
+      not blank.pixel(x, y) and plate.workpiece().distance(x, y) <= reach
     }
   }
 
   claim every u: Int {
-    every v: Int { not is_safe(lettering, diameter, pixel_size, u, v, is_open) }
+    every v: Int { not plate.is_safe(diameter, pixel_size, u, v) }
   } by {
-    is_safe_if_far(lettering, is_open, diameter, pixel_size, reach, u, v)
+    is_safe_if_far(plate, diameter, pixel_size, reach, u, v)
   }
 
   claim every x: Int {
@@ -157,24 +137,33 @@ proof fn fits_nowhere(
   }
 }
 
-proof fn is_what_a_cutter_does(job: Job, diameter: Int, pixel_size: Int, outcome: sweep.Outcome) {
-  require is_reach(diameter, pixel_size, job.reach), outcome.is_of(job)
-  require not keeps_nothing(job.lettering, job.is_open) or not job.lettering.is_inside(0, 0)
+proof fn is_what_a_cutter_does(
+  plate: Plate,
+  diameter: Int,
+  pixel_size: Int,
+  reach: u32,
+  skipped: Bitmap?,
+  outcome: sweep.Outcome,
+) {
+  spec job = Job { workpiece: plate.workpiece(), reach, skipped }
+
+  require is_reach(diameter, pixel_size, reach), outcome.is_of(job)
+  require not plate.workpiece().keeps_nothing()
+
   claim every u: Int {
     every v: Int {
       outcome.centres.pixel(u, v)
-        == (is_safe(job.lettering, diameter, pixel_size, u, v, job.is_open)
-          and not is_skipped(job.skipped, u, v))
+        == (plate.is_safe(diameter, pixel_size, u, v) and not is_skipped(skipped, u, v))
     }
   } by {
-    is_safe_if_far(job.lettering, job.is_open, diameter, pixel_size, job.reach, u, v)
+    is_safe_if_far(plate, diameter, pixel_size, reach, u, v)
   }
 
   claim every x: Int {
     every y: Int {
       outcome.swept.pixel(x, y)
         == (is_covered(outcome.centres, diameter, pixel_size, x, y)
-          and not is_air(job.lettering, job.is_open, x, y))
+          and not plate.workpiece().is_air(x, y))
     }
   } by {
     is_covered_if_swept(job, diameter, pixel_size, outcome.centres, x, y)
@@ -182,9 +171,9 @@ proof fn is_what_a_cutter_does(job: Job, diameter: Int, pixel_size: Int, outcome
 
   claim every x: Int {
     every y: Int {
-      (job.lettering.pixel(x, y) or not outcome.swept.pixel(x, y))
+      (plate.lettering.pixel(x, y) or not outcome.swept.pixel(x, y))
         and outcome.missed.pixel(x, y)
-          == (job.lettering.pixel(x, y) and not outcome.swept.pixel(x, y))
+          == (plate.lettering.pixel(x, y) and not outcome.swept.pixel(x, y))
     }
   }
 }
@@ -198,8 +187,8 @@ proof fn is_covered_if_swept(
   y: Int,
 ) {
   require is_reach(diameter, pixel_size, job.reach),
-    centres.width == job.lettering.width,
-    centres.height == job.lettering.height
+    centres.width == job.lettering().width,
+    centres.height == job.lettering().height
   require every v in 0..centres.height {
     every u in 0..centres.width { centres.pixel(u, v) == job.is_centre(u, v) }
   }
@@ -225,18 +214,19 @@ proof fn is_covered_if_swept(
 
 // A centre that's safe on the closed plate is safe on the open one.
 proof fn opening_covers_more(
-  closed: Bitmap,
-  open: Bitmap,
+  closed: Plate,
+  open: Plate,
   fewer: Bitmap,
   more: Bitmap,
   diameter: Int,
   pixel_size: Int,
 ) {
+  require not closed.is_open(), open.is_open()
   require every x: Int {
     every y: Int {
-      open.pixel(x, y) == closed.pixel(x, y)
-        and fewer.pixel(x, y) == is_safe(closed, diameter, pixel_size, x, y, is_open: false)
-        and more.pixel(x, y) == is_safe(open, diameter, pixel_size, x, y, is_open: true)
+      open.lettering.pixel(x, y) == closed.lettering.pixel(x, y)
+        and fewer.pixel(x, y) == closed.is_safe(diameter, pixel_size, x, y)
+        and more.pixel(x, y) == open.is_safe(diameter, pixel_size, x, y)
     }
   }
 
@@ -253,7 +243,7 @@ proof fn opening_covers_more(
       if fewer.pixel(u, v) { more.pixel(u, v) }
     }
   } by {
-    unfold is_safe(closed, diameter, pixel_size, u, v, is_open: false)
+    unfold closed.is_safe(diameter, pixel_size, u, v)
     prove covers(diameter, pixel_size, u, v, u, v)
   }
 }
@@ -261,57 +251,56 @@ proof fn opening_covers_more(
 // A safe centre stops being safe, if the flaws have to stay, just when it covers one of their
 // pixels.
 proof fn is_unsafe_near_flaws(
-  lettering: Bitmap,
+  plate: Plate,
   flaws: Bitmap,
-  rest: Bitmap,
+  rest: Plate,
   diameter: Int,
   pixel_size: Int,
-  is_open: Bool,
 ) {
-  require rest.width == lettering.width, rest.height == lettering.height
-  require flaws.width == lettering.width, flaws.height == lettering.height
+  require rest.is_open() == plate.is_open()
+  require rest.lettering.width == plate.lettering.width,
+    rest.lettering.height == plate.lettering.height
+  require flaws.width == plate.lettering.width, flaws.height == plate.lettering.height
   require every x: Int {
     every y: Int {
-      rest.pixel(x, y) == (lettering.pixel(x, y) and not flaws.pixel(x, y))
+      rest.lettering.pixel(x, y) == (plate.lettering.pixel(x, y) and not flaws.pixel(x, y))
     }
   }
 
   claim every u: Int {
     every v: Int {
-      if is_safe(lettering, diameter, pixel_size, u, v, is_open) {
-        is_safe(rest, diameter, pixel_size, u, v, is_open)
-          != is_covered(flaws, diameter, pixel_size, u, v)
+      if plate.is_safe(diameter, pixel_size, u, v) {
+        rest.is_safe(diameter, pixel_size, u, v) != is_covered(flaws, diameter, pixel_size, u, v)
       }
     }
   } by {
-    unfold is_safe(lettering, diameter, pixel_size, u, v, is_open)
-    unfold is_safe(rest, diameter, pixel_size, u, v, is_open)
+    unfold plate.is_safe(diameter, pixel_size, u, v)
+    unfold rest.is_safe(diameter, pixel_size, u, v)
     unfold is_covered(flaws, diameter, pixel_size, u, v)
   }
 }
 
 // A cutter that goes to each safe centre near the flaws sweeps all of them that it can reach.
 proof fn sweeps_flaws_in_reach(
-  lettering: Bitmap,
+  plate: Plate,
   flaws: Bitmap,
   cut: Cut,
   diameter: Int,
   pixel_size: Int,
-  is_open: Bool,
 ) {
-  require flaws.width == lettering.width, flaws.height == lettering.height
-  require cut.is_swept_from_centres(lettering, is_open, diameter, pixel_size)
+  require flaws.width == plate.lettering.width, flaws.height == plate.lettering.height
+  require cut.is_swept_from_centres(plate, diameter, pixel_size)
   require every u: Int {
     every v: Int {
       cut.centres.pixel(u, v)
-        == (is_safe(lettering, diameter, pixel_size, u, v, is_open)
+        == (plate.is_safe(diameter, pixel_size, u, v)
           and is_covered(flaws, diameter, pixel_size, u, v))
     }
   }
 
   claim every x: Int {
     every y: Int {
-      if flaws.pixel(x, y) and can_reach(lettering, diameter, pixel_size, x, y, is_open) {
+      if flaws.pixel(x, y) and plate.can_reach(diameter, pixel_size, x, y) {
         cut.swept.pixel(x, y) and any u: Int {
           any v: Int { cut.centres.pixel(u, v) }
         }
@@ -331,55 +320,43 @@ proof fn sweeps_flaws_in_reach(
 // What's left of the flaws after turn i is out of that cutter's reach, and still out of the
 // others'.
 proof fn stay_out_of_reach(
+  plate: Plate,
   before: Bitmap,
   after: Bitmap,
-  lettering: Bitmap,
   diameters: [Int],
   i: Int,
   pixel_size: Int,
-  is_open: Bool,
 ) {
   require 0 <= i < diameters.size
-  require every j in 0..i {
-    is_out_of_reach(before, lettering, diameters[j], pixel_size, is_open)
-  }
+  require every j in 0..i { plate.is_out_of_reach(before, diameters[j], pixel_size) }
 
   require every x: Int {
     every y: Int {
       if after.pixel(x, y) {
-        before.pixel(x, y) and not can_reach(lettering, diameters[i], pixel_size, x, y, is_open)
+        before.pixel(x, y) and not plate.can_reach(diameters[i], pixel_size, x, y)
       }
     }
   }
 
-  claim every j in 0..i + 1 {
-    is_out_of_reach(after, lettering, diameters[j], pixel_size, is_open)
-  }
+  claim every j in 0..i + 1 { plate.is_out_of_reach(after, diameters[j], pixel_size) }
 }
 
 // What a pass clears is still within its cutter's reach if the edge is opened.
 proof fn clears_within_reach(
   pass: Pass,
-  lettering: Bitmap,
-  was_open: Bool,
-  same: Bitmap,
-  is_open: Bool,
+  plate: Plate,
+  freer: Plate,
   pixel_size: Int,
   x: Int,
   y: Int,
 ) {
-  require pass.is_safe_on(lettering, pixel_size, was_open), is_open or not was_open
-  require same.width == lettering.width,
-    same.height == lettering.height,
-    every u: Int {
-      every v: Int { same.pixel(u, v) == lettering.pixel(u, v) }
-    }
-
-  claim if pass.clears.pixel(x, y) { can_reach(same, pass.diameter, pixel_size, x, y, is_open) }
+  require pass.is_safe_on(plate, pixel_size)
+  require freer.lettering == plate.lettering, freer.is_open() or not plate.is_open()
+  claim if pass.clears.pixel(x, y) { freer.can_reach(pass.diameter, pixel_size, x, y) }
 
   prove every u: Int {
     every v: Int {
-      if pass.visits.pixel(u, v) { is_safe(same, pass.diameter, pixel_size, u, v, is_open) }
+      if pass.visits.pixel(u, v) { freer.is_safe(pass.diameter, pixel_size, u, v) }
     }
   }
 }
@@ -388,8 +365,8 @@ proof fn clears_within_reach(
 proof fn cuts_no_flaw_of(plan: Plan, plate: Plate, other: Plan, freer: Plate, pixel_size: Int) {
   require freer.lettering == plate.lettering, freer.is_open() or not plate.is_open()
   require every pass in plan.passes {
-    pass.is_safe_on(plate.lettering, pixel_size, plate.is_open())
-      and is_out_of_reach(other.flaws, freer.lettering, pass.diameter, pixel_size, freer.is_open())
+    pass.is_safe_on(plate, pixel_size)
+      and freer.is_out_of_reach(other.flaws, pass.diameter, pixel_size)
   }
 
   claim every x: Int {
@@ -400,16 +377,7 @@ proof fn cuts_no_flaw_of(plan: Plan, plate: Plate, other: Plan, freer: Plate, pi
     prove every pass in plan.passes {
       not (other.flaws.pixel(x, y) and pass.clears.pixel(x, y))
     } by {
-      clears_within_reach(
-        pass,
-        plate.lettering,
-        plate.is_open(),
-        freer.lettering,
-        freer.is_open(),
-        pixel_size,
-        x,
-        y,
-      )
+      clears_within_reach(pass, plate, freer, pixel_size, x, y)
     }
   }
 }

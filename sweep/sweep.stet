@@ -51,7 +51,7 @@ const max_small_radius = 64
 pub data Outcome { centres: Bitmap, swept: Bitmap, missed: Bitmap }
 
 pub spec fn Outcome.is_of(self, job: Job) -> Bool {
-  (width, height) = (job.lettering.width, job.lettering.height)
+  (width, height) = (job.lettering().width, job.lettering().height)
   @centres.width == width
     and @swept.width == width
     and @missed.width == width
@@ -74,7 +74,7 @@ pub fn cut(lettering: Bitmap, distances: Distances, reach: u32, skipped: Bitmap?
   proved require lettering.is_in_bits()
     and distances.are_of(lettering)
     and can_skip(lettering, skipped)
-  claim result.is_of(Job { lettering, is_open: distances.is_open, reach, skipped })
+  claim result.is_of(Job { workpiece: distances.workpiece(lettering), reach, skipped })
 
   if reach.isqrt() <= max_small_radius {
     cut_with(lettering, distances, Cutter<u8>.new(reach), skipped)
@@ -123,7 +123,7 @@ fn cut_with<T: Cover>(
   cutter: Cutter<T>,
   skipped: Bitmap?,
 ) -> Outcome {
-  spec job = Job { lettering, is_open: distances.is_open, reach: cutter.reach, skipped }
+  spec job = Job { workpiece: distances.workpiece(lettering), reach: cutter.reach, skipped }
   proved require lettering.is_in_bits()
     and distances.are_of(lettering)
     and can_skip(lettering, skipped)
@@ -188,7 +188,7 @@ fn start_band<T: Cover>(
   skipped: Bitmap?,
   band: Int,
 ) -> (Band, Borders<T>, List<u64>) {
-  spec job = Job { lettering, is_open: distances.is_open, reach: cutter.reach, skipped }
+  spec job = Job { workpiece: distances.workpiece(lettering), reach: cutter.reach, skipped }
   spec patch = Patch.of(job, band)
   require 0 <= band < lettering.band_count()
   proved require lettering.is_in_bits()
@@ -233,7 +233,7 @@ fn finish_bands<T: Cover>(
   borders: [Borders<T>],
   take unswept: List<List<u64>>,
 ) -> (List<Band>, List<Band>) {
-  proved require identical(job.lettering, lettering)
+  proved require identical(job.lettering(), lettering)
   proved require are_carried(job, borders) and unswept.size == lettering.band_count()
   proved require every band in 0..unswept.size { is_stowed(job, band, unswept[band]) }
   claim result.0.size == lettering.band_count() and result.1.size == lettering.band_count()
@@ -261,7 +261,7 @@ fn finish_band<T: Cover>(
 ) -> (Band, Band) {
   spec patch = Patch.of(job, band)
   require 0 <= band < lettering.band_count()
-  proved require identical(job.lettering, lettering)
+  proved require identical(job.lettering(), lettering)
   proved require are_carried(job, borders) and is_stowed(job, band, unswept)
   claim is_finished(job, band, result.0, result.1)
 
@@ -729,8 +729,8 @@ inline fn raise<T: Cover>(edit covers: [T; 64], others: [T]) {
 
 // Hands on the covers that go right across a band of this many rows.
 fn carry_across<T: Cover>(job: ProofOnly<Job>, rows: T, edit borders: [Borders<T>]) {
-  proved require rows.rows() == job.lettering.full_rows()
-    and borders.size == job.lettering.band_count()
+  proved require rows.rows() == job.lettering().full_rows()
+    and borders.size == job.lettering().band_count()
   proved require every band in 0..borders.size { borders[band].are_of(Patch.of(job, band)) }
   claim are_carried(job, borders)
 
@@ -773,8 +773,8 @@ simd fn carry<T: Cover>(
   edit to: Border<T>,
 ) {
   proved require (step == 1 or step == -1)
-    and 0 < band < job.lettering.band_count() - 1
-    and rows.rows() == job.lettering.full_rows()
+    and 0 < band < job.lettering().band_count() - 1
+    and rows.rows() == job.lettering().full_rows()
   proved require from.is_carried(job, band - step, step) and to.is_of(Patch.of(job, band), step)
   claim to.is_carried(job, band, step)
 
@@ -797,7 +797,7 @@ simd fn carry<T: Cover>(
     leaving[strip] = carried
   }
 
-  prove every x in 0..job.lettering.width {
+  prove every x in 0..job.lettering().width {
     hands_on(job, band, step, x, cover_in(to.leaving, x))
   } by {
     crosses_band(job, band, step, x)

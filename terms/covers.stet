@@ -1,20 +1,20 @@
 // What a cutter sweeps, in the words that the second transform's claims use. None of this runs.
 
 import ../bitmap { Bitmap }
-import ./edges { distance_on, none_stays_nearer, stays }
+import ./workpiece { Workpiece }
 import ./nearest { apart }
 
-// A cutter that covers the pixels within a squared distance of `reach`, on some lettering. It goes
+// A cutter that covers the pixels within a squared distance of `reach`, on some plate. It goes
 // to every safe centre that isn't in `skipped`, and here only those count as centres.
-pub spec data Job { lettering: Bitmap, is_open: Bool, reach: u32, skipped: Bitmap? }
+pub spec data Job { workpiece: Workpiece, reach: u32, skipped: Bitmap? }
+
+pub spec fn Job.lettering(self) -> Bitmap { @workpiece.lettering }
 
 pub spec fn Job.radius(self) -> Int { @reach.isqrt() }
 
 pub spec fn Job.is_centre(self, x: Int, y: Int) -> Bool {
-  distance_on(@lettering, @is_open, x, y) > @reach and not is_skipped(@skipped, x, y)
+  @workpiece.distance(x, y) > @reach and not is_skipped(@skipped, x, y)
 }
-
-internal spec fn Job.stays(self, x: Int, y: Int) -> Bool { stays(@lettering, @is_open, x, y) }
 
 pub spec fn is_skipped(skipped: Bitmap?, x: Int, y: Int) -> Bool {
   skipped is some(bitmap) and bitmap.pixel(x, y)
@@ -31,13 +31,13 @@ pub spec fn can_skip(lettering: Bitmap, skipped: Bitmap?) -> Bool {
 pub spec fn Job.is_swept(self, x: Int, y: Int) -> Bool {
   opaque
 
-  any v in 0..@lettering.height {
-    any u in 0..@lettering.width { @is_centre(u, v) and apart(u, v, x, y) <= @reach }
+  any v in 0..@lettering().height {
+    any u in 0..@lettering().width { @is_centre(u, v) and apart(u, v, x, y) <= @reach }
   }
 }
 
 pub spec fn Job.is_missed(self, x: Int, y: Int) -> Bool {
-  @lettering.pixel(x, y) and not @is_swept(x, y)
+  @lettering().pixel(x, y) and not @is_swept(x, y)
 }
 
 // In how many rows, from its own up or down, a centre covers the column at this offset.
@@ -82,7 +82,7 @@ spec fn Job.best_before(self, x: Int, y: Int, end: Int) -> Int {
   if @cover_from(end - 1, x, y) > @cover_from(best, x, y) { end - 1 } else { best }
 }
 
-pub spec fn Job.best_centre(self, x: Int, y: Int) -> Int { @best_before(x, y, @lettering.width) }
+pub spec fn Job.best_centre(self, x: Int, y: Int) -> Int { @best_before(x, y, @lettering().width) }
 
 // A pixel's cover from the centres in its own row.
 pub spec fn Job.own_cover(self, x: Int, y: Int) -> Int {
@@ -144,28 +144,28 @@ spec fn Job.source(self, x: Int, y: Int, start: Int, step: Int) -> Int {
 // A cover comes from a centre in those rows that reaches the pixel, which then needn't stay.
 pub proof fn Job.cover_has_centre(self, x: Int, y: Int, start: Int, step: Int) {
   require @cover(x, y, start, step) > 0
-  claim @is_swept(x, y) and not @stays(x, y)
+  claim @is_swept(x, y) and not @workpiece.stays(x, y)
   claim any v in min(y, start)..max(y, start) + 1 {
-    any u in 0..@lettering.width { @is_centre(u, v) }
+    any u in 0..@lettering().width { @is_centre(u, v) }
   }
 
   v = @source(x, y, start, step)
   u = @best_centre(x, v)
   @own_cover_is_longest(x, v, u)
   cover_is_within_reach(@reach, x - u, rows_past(y, v, step))
-  if @stays(x, y) { none_stays_nearer(@lettering, @is_open, u, v, x, y) }
+  if @workpiece.stays(x, y) { @workpiece.none_stays_nearer(u, v, x, y) }
 }
 
 // A pixel is swept just when a cover from above or below gets to it.
 pub proof fn Job.covers_sweep(self, x: Int, y: Int) {
-  spec last = @lettering.height - 1
+  spec last = @lettering().height - 1
   claim @is_swept(x, y) == (@cover(x, y, 0, 1) > 0 or @cover(x, y, last, -1) > 0)
-  claim not (@stays(x, y) and @is_swept(x, y))
+  claim not (@workpiece.stays(x, y) and @is_swept(x, y))
 
   if @cover(x, y, 0, 1) > 0 { @cover_has_centre(x, y, 0, 1) }
   if @cover(x, y, last, -1) > 0 { @cover_has_centre(x, y, last, -1) }
-  prove every v in 0..@lettering.height {
-    every u in 0..@lettering.width {
+  prove every v in 0..@lettering().height {
+    every u in 0..@lettering().width {
       if @is_centre(u, v) and apart(u, v, x, y) <= @reach {
         @cover(x, y, 0, 1) > 0 or @cover(x, y, last, -1) > 0
       }
@@ -199,7 +199,9 @@ pub proof fn Job.cover_splits(self, x: Int, y: Int, start: Int, middle: Int, ste
 pub proof fn Job.settles(self, x: Int, y: Int, start: Int, step: Int) {
   spec cover = if @is_centre(x, y) { @radius() + 1 } else { 0 }
 
-  require @is_centre(x, y) or @stays(x, y), step == 1 or step == -1, rows_past(y, start, step) >= 0
+  require @is_centre(x, y) or @workpiece.stays(x, y),
+    step == 1 or step == -1,
+    rows_past(y, start, step) >= 0
 
   claim @own_cover(x, y) == cover and @cover(x, y, start, step) == cover
 

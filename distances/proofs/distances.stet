@@ -20,52 +20,59 @@ spec fn band_pixels(bitmap: Bitmap, band: Int) -> Int {
 }
 
 // A band's distances, with zeros up to a whole word of pixels.
-spec fn band_distances(bitmap: Bitmap, band: Int, is_open: Bool) -> [u32] {
+spec fn band_distances(workpiece: Workpiece, band: Int) -> [u32] {
   opaque
 
-  claim result.size == (max(band_pixels(bitmap, band), 0) + 63) / 64 * 64
+  claim result.size == (max(band_pixels(workpiece.lettering, band), 0) + 63) / 64 * 64
   claim every at in 0..result.size {
-    result[at] == distance_of(bitmap, bitmap.top(band), at, is_open)
+    result[at] == distance_of(workpiece, workpiece.lettering.top(band), at)
   } by {
-    fits_in_32_bits(bitmap, bitmap.top(band), at, is_open)
+    fits_in_32_bits(workpiece, workpiece.lettering.top(band), at)
   }
 
-  range_list(0, (max(band_pixels(bitmap, band), 0) + 63) / 64 * 64).map(at => {
-    u32(distance_of(bitmap, bitmap.top(band), at, is_open).clamp(0, (1 << 32) - 1))
+  range_list(0, (max(band_pixels(workpiece.lettering, band), 0) + 63) / 64 * 64).map(at => {
+    u32(distance_of(workpiece, workpiece.lettering.top(band), at).clamp(0, (1 << 32) - 1))
   })
 }
 
-proof fn fits_in_32_bits(bitmap: Bitmap, top: Int, at: Int, is_open: Bool) {
-  claim 0 <= distance_of(bitmap, top, at, is_open) < 1 << 32
+proof fn fits_in_32_bits(workpiece: Workpiece, top: Int, at: Int) {
+  claim 0 <= distance_of(workpiece, top, at) < 1 << 32
 
+  bitmap = workpiece.lettering
   if bitmap.width > 0 {
     distance_is_least(bitmap, at % bitmap.width, top + at / bitmap.width)
   }
 }
 
-proof fn distance_of_pixel(bitmap: Bitmap, top: Int, x: Int, y: Int, is_open: Bool) {
+proof fn distance_of_pixel(workpiece: Workpiece, top: Int, x: Int, y: Int) {
+  spec bitmap = workpiece.lettering
+
   require 0 <= x < bitmap.width, 0 <= y
-  claim distance_of(bitmap, top, y * bitmap.width + x, is_open)
-    == min(distance_on(bitmap, is_open, x, top + y), unbounded)
+
+  claim distance_of(workpiece, top, y * bitmap.width + x)
+    == min(workpiece.distance(x, top + y), unbounded)
 
   distance_is_least(bitmap, x, top + y)
 }
 
 pub proof fn Distances.has_pixel(self, bitmap: Bitmap, x: Int, y: Int) {
   require @are_of(bitmap), 0 <= x < bitmap.width, 0 <= y < bitmap.height
-  require not @is_open or can_open(bitmap)
+  require @workpiece(bitmap).can_be_measured()
   claim 0 <= y * bitmap.width + x < @size
-    and @all()[y * bitmap.width + x] == distance_on(bitmap, @is_open, x, y)
+    and @all()[y * bitmap.width + x] == @workpiece(bitmap).distance(x, y)
 
   unfold @are_of(bitmap)
-  distance_of_pixel(bitmap, 0, x, y, @is_open)
-  if @is_open and not keeps_nothing(bitmap, is_open: true) { is_near_if_close(bitmap, x, y) }
+  distance_of_pixel(@workpiece(bitmap), 0, x, y)
+  if @is_open and not @workpiece(bitmap).keeps_nothing() { is_near_if_close(bitmap, x, y) }
 }
 
-proof fn counts_from_row(bitmap: Bitmap, top: Int, rows: Int, at: Int, is_open: Bool) {
+proof fn counts_from_row(workpiece: Workpiece, top: Int, rows: Int, at: Int) {
+  spec bitmap = workpiece.lettering
+
   require bitmap.width > 0, rows >= 0, at >= 0
-  claim distance_of(bitmap, top, rows * bitmap.width + at, is_open)
-    == distance_of(bitmap, top + rows, at, is_open)
+
+  claim distance_of(workpiece, top, rows * bitmap.width + at)
+    == distance_of(workpiece, top + rows, at)
 }
 
 proof fn has_few_pixels(bitmap: Bitmap) {
@@ -74,18 +81,19 @@ proof fn has_few_pixels(bitmap: Bitmap) {
 }
 
 // A band's distances are a chunk of the whole bitmap's.
-proof fn has_band(bitmap: Bitmap, band: Int, is_open: Bool) {
+proof fn has_band(workpiece: Workpiece, band: Int) {
+  spec bitmap = workpiece.lettering
   spec band_size = bitmap.full_rows() * bitmap.width
   spec (start, size) = (band * band_size, (bitmap.width * bitmap.height + 63) / 64 * 64)
-  spec wanted = band_distances(bitmap, band, is_open)
+  spec wanted = band_distances(workpiece, band)
 
   require 0 <= band < bitmap.band_count()
 
   claim band <= start < size and wanted.size == min(band_size, size - start)
   claim every at in start..start + wanted.size {
-    distance_of(bitmap, 0, at, is_open) == wanted[at - start]
+    distance_of(workpiece, 0, at) == wanted[at - start]
   } by {
-    counts_from_row(bitmap, 0, bitmap.top(band), at - start, is_open)
+    counts_from_row(workpiece, 0, bitmap.top(band), at - start)
   }
 
   prove band_pixels(bitmap, band) == min(band_size, bitmap.width * bitmap.height - start) > 0
@@ -100,16 +108,16 @@ spec fn has_sizes(bitmap: Bitmap, band_size: Int, size: Int) -> Bool {
 }
 
 proof fn has_chunk(bitmap: Bitmap, band_size: Int, size: Int, band: Int) {
-  spec (start, wanted) = (band * band_size, band_distances(bitmap, band, is_open: false))
+  spec (start, wanted) = (band * band_size, band_distances(Workpiece.closed(bitmap), band))
 
   require has_sizes(bitmap, band_size, size), 0 <= band < bitmap.band_count()
 
   claim band <= start < size and wanted.size == min(band_size, size - start)
   claim every at in start..start + wanted.size {
-    distance_of(bitmap, 0, at, is_open: false) == wanted[at - start]
+    distance_of(Workpiece.closed(bitmap), 0, at) == wanted[at - start]
   }
 
-  has_band(bitmap, band, is_open: false)
+  has_band(Workpiece.closed(bitmap), band)
 }
 
 proof fn has_all_bands(bitmap: Bitmap) {
@@ -117,8 +125,9 @@ proof fn has_all_bands(bitmap: Bitmap) {
   claim count * band_size >= (bitmap.width * bitmap.height + 63) / 64 * 64
 }
 
-proof fn is_zero_where_clear(bitmap: Bitmap, band: Int, words: [u64], is_open: Bool) {
-  spec wanted = band_distances(bitmap, band, is_open)
+proof fn is_zero_where_clear(workpiece: Workpiece, band: Int, words: [u64]) {
+  spec bitmap = workpiece.lettering
+  spec wanted = band_distances(workpiece, band)
 
   require 0 <= band < bitmap.band_count()
   require every y in bitmap.top(band)..bitmap.bottom(band) {
@@ -148,7 +157,7 @@ spec fn has_progress(
     y = at / bitmap.width
     distances[at]
       == if y < rows_end or y < keys_end and is_key(gaps, y) {
-        distance_of(bitmap, top, at, is_open: false)
+        distance_of(Workpiece.closed(bitmap), top, at)
       } else {
         0
       }
@@ -216,7 +225,7 @@ proof fn ends_key(bitmap: Bitmap, top: Int, gaps: Gaps, before: [u32], after: [u
   prove every at in 0..after.size {
     after[at]
       == if at / width < y + 1 and is_key(gaps, at / width) {
-        distance_of(bitmap, top, at, is_open: false)
+        distance_of(Workpiece.closed(bitmap), top, at)
       } else {
         0
       }
@@ -280,7 +289,7 @@ proof fn ends_tiles(bitmap: Bitmap, top: Int, gaps: Gaps, before: [u32], after: 
 }
 
 proof fn is_finished(bitmap: Bitmap, band: Int, gaps: Gaps, distances: [u32]) {
-  spec (top, wanted) = (bitmap.top(band), band_distances(bitmap, band, is_open: false))
+  spec (top, wanted) = (bitmap.top(band), band_distances(Workpiece.closed(bitmap), band))
   spec rows_end = if gaps.keys <= gaps.last_row { gaps.last_row } else { 0 }
 
   require 0 <= band < bitmap.band_count(),

@@ -3,7 +3,7 @@
 part of distances
 
 spec fn is_in_range(bitmap: Bitmap, x: Int, y: Int) -> Bool {
-  keeps_nothing(bitmap, is_open: true) or is_near_kept(bitmap, x, y)
+  Workpiece.open(bitmap).keeps_nothing() or is_near_kept(bitmap, x, y)
 }
 
 // The rows before `end` have their distances, and none is too far. The rest are still 0.
@@ -11,7 +11,7 @@ spec fn is_scanned(bitmap: Bitmap, all: [u32], end: Int) -> Bool {
   opaque
 
   (every at in 0..all.size {
-    all[at] == if at < end * bitmap.width { distance_of(bitmap, 0, at, is_open: true) } else { 0 }
+    all[at] == if at < end * bitmap.width { distance_of(Workpiece.open(bitmap), 0, at) } else { 0 }
   })
     and every y in 0..end {
       every x in 0..bitmap.width { is_in_range(bitmap, x, y) }
@@ -35,7 +35,7 @@ proof fn ends_row(bitmap: Bitmap, before: [u32], after: [u32], y: Int) {
   require every at in 0..after.size {
     after[at]
       == if start <= at < start + bitmap.width {
-        distance_on(bitmap, true, at - start, y)
+        Workpiece.open(bitmap).distance(at - start, y)
       } else {
         before[at]
       }
@@ -47,5 +47,5 @@ proof fn ends_row(bitmap: Bitmap, before: [u32], after: [u32], y: Int) {
 proof fn ends_scan(bitmap: Bitmap, all: [u32]) {
   require is_scanned(bitmap, all, bitmap.height)
   claim can_open(bitmap)
-    and every at in 0..all.size { all[at] == distance_of(bitmap, 0, at, is_open: true) }
+    and every at in 0..all.size { all[at] == distance_of(Workpiece.open(bitmap), 0, at) }
 }

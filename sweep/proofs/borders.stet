@@ -26,7 +26,7 @@ spec fn Borders.are_of(self, patch: Patch) -> Bool {
 proof fn Patch.has_no_covers(self) {
   require @count() > 0,
     every y in @top..@bottom {
-      every x in 0..@job.lettering.width { not @job.is_centre(x, y) }
+      every x in 0..@job.lettering().width { not @job.is_centre(x, y) }
     }
 
   claim every y in 0..@count() {
@@ -42,10 +42,11 @@ proof fn Patch.has_no_covers(self) {
 spec fn are_centres(job: Job, band: Int, centres: Band) -> Bool {
   opaque
 
-  job.lettering.fits(band, centres)
-    and every y in job.lettering.top(band)..job.lettering.bottom(band) {
-      every x in 0..job.lettering.width {
-        centres.pixel(job.lettering.width, x, y - job.lettering.top(band)) == job.is_centre(x, y)
+  job.lettering().fits(band, centres)
+    and every y in job.lettering().top(band)..job.lettering().bottom(band) {
+      every x in 0..job.lettering().width {
+        centres.pixel(job.lettering().width, x, y - job.lettering().top(band))
+          == job.is_centre(x, y)
       }
     }
 }
@@ -54,8 +55,8 @@ spec fn are_centres(job: Job, band: Int, centres: Band) -> Bool {
 spec fn is_stowed(job: Job, band: Int, words: [u64]) -> Bool {
   opaque
 
-  (patch, width) = (Patch.of(job, band), job.lettering.width)
-  job.lettering.is_blank(band)
+  (patch, width) = (Patch.of(job, band), job.lettering().width)
+  job.lettering().is_blank(band)
     or words.size == stowed_size(width, patch.count()) and every y in 0..patch.count() {
       every x in 0..64 * patch.strips() {
         stowed(words, width, x, y) == patch.is_left(x, y, patch.strips(), 0, 0, 0)
@@ -66,10 +67,10 @@ spec fn is_stowed(job: Job, band: Int, words: [u64]) -> Bool {
 spec fn is_finished(job: Job, band: Int, swept: Band, missed: Band) -> Bool {
   opaque
 
-  (top, width) = (job.lettering.top(band), job.lettering.width)
-  job.lettering.fits(band, swept)
-    and job.lettering.fits(band, missed)
-    and every y in top..job.lettering.bottom(band) {
+  (top, width) = (job.lettering().top(band), job.lettering().width)
+  job.lettering().fits(band, swept)
+    and job.lettering().fits(band, missed)
+    and every y in top..job.lettering().bottom(band) {
       every x in 0..width {
         swept.pixel(width, x, y - top) == job.is_swept(x, y)
           and missed.pixel(width, x, y - top) == job.is_missed(x, y)
@@ -78,8 +79,8 @@ spec fn is_finished(job: Job, band: Int, swept: Band, missed: Band) -> Bool {
 }
 
 proof fn sweeps_only_lettering(job: Job) {
-  claim every y in 0..job.lettering.height {
-    every x in 0..job.lettering.width { job.lettering.pixel(x, y) or not job.is_swept(x, y) }
+  claim every y in 0..job.lettering().height {
+    every x in 0..job.lettering().width { job.lettering().pixel(x, y) or not job.is_swept(x, y) }
   } by {
     job.covers_sweep(x, y)
   }
@@ -91,7 +92,7 @@ spec fn leaving_cover(job: Job, band: Int, step: Int, x: Int) -> Int {
   job.cover(
     x,
     patch.top + patch.end(step),
-    if step > 0 { 0 } else { job.lettering.height - 1 },
+    if step > 0 { 0 } else { job.lettering().height - 1 },
     step,
   )
 }
@@ -103,14 +104,14 @@ spec fn hands_on(job: Job, band: Int, step: Int, x: Int, cover: Int) -> Bool {
 
 spec fn Border.is_carried(self, job: Job, band: Int, step: Int) -> Bool {
   @has_own(Patch.of(job, band), step)
-    and every x in 0..job.lettering.width { hands_on(job, band, step, x, cover_in(@leaving, x)) }
+    and every x in 0..job.lettering().width { hands_on(job, band, step, x, cover_in(@leaving, x)) }
 }
 
 // Each border that faces another band hands on all that it should.
 spec fn are_carried<T: Cover>(job: Job, borders: [Borders<T>]) -> Bool {
   opaque
 
-  borders.size == job.lettering.band_count() and every band in 0..borders.size {
+  borders.size == job.lettering().band_count() and every band in 0..borders.size {
     (band == 0 or borders[band].top.is_carried(job, band, -1))
       and (band + 1 == borders.size or borders[band].bottom.is_carried(job, band, 1))
   }
@@ -119,44 +120,44 @@ spec fn are_carried<T: Cover>(job: Job, borders: [Borders<T>]) -> Bool {
 // A cover in a band is from its own centres, or is what's left of one that came in.
 proof fn enters_band(job: Job, band: Int, step: Int, x: Int, y: Int) {
   spec patch = Patch.of(job, band)
-  spec came_in = if 0 <= band - step < job.lettering.band_count() {
+  spec came_in = if 0 <= band - step < job.lettering().band_count() {
     leaving_cover(job, band - step, step, x)
   } else {
     0
   }
 
-  spec start = if step > 0 { 0 } else { job.lettering.height - 1 }
+  spec start = if step > 0 { 0 } else { job.lettering().height - 1 }
 
-  require step == 1 or step == -1, 0 <= band < job.lettering.band_count(), 0 <= y < patch.count()
+  require step == 1 or step == -1, 0 <= band < job.lettering().band_count(), 0 <= y < patch.count()
 
   claim job.cover(x, patch.top + y, start, step)
     == max(patch.cover(x, y, step), came_in - rows_past(y, patch.start(step), step) - 1)
 
-  band_has_rows(job.lettering, band + 1)
+  band_has_rows(job.lettering(), band + 1)
   job.cover_splits(x, patch.top + y, start, patch.top + patch.start(step), step)
 }
 
 proof fn crosses_band(job: Job, band: Int, step: Int, x: Int) {
   spec patch = Patch.of(job, band)
 
-  require step == 1 or step == -1, 0 < band < job.lettering.band_count() - 1
+  require step == 1 or step == -1, 0 < band < job.lettering().band_count() - 1
 
   claim leaving_cover(job, band, step, x) == max(
     patch.cover(x, patch.end(step), step),
-    leaving_cover(job, band - step, step, x) - job.lettering.full_rows(),
+    leaving_cover(job, band - step, step, x) - job.lettering().full_rows(),
   )
 
-  band_has_rows(job.lettering, band + 1)
+  band_has_rows(job.lettering(), band + 1)
   enters_band(job, band, step, x, patch.end(step))
 }
 
 // Nothing crosses a band that has none behind it, or that's at least as tall as the radius.
 proof fn Border.needs_no_carrying(self, job: Job, band: Int, step: Int) {
-  spec (patch, count) = (Patch.of(job, band), job.lettering.band_count())
+  spec (patch, count) = (Patch.of(job, band), job.lettering().band_count())
 
   require step == 1 or step == -1, 0 <= band < count, @is_of(patch, step)
   require not (0 <= band - step < count)
-    or 0 < band < count - 1 and job.radius() <= job.lettering.full_rows()
+    or 0 < band < count - 1 and job.radius() <= job.lettering().full_rows()
 
   claim @is_carried(job, band, step)
 
@@ -170,7 +171,7 @@ proof fn Border.needs_no_carrying(self, job: Job, band: Int, step: Int) {
 }
 
 proof fn need_no_carrying<T: Cover>(job: Job, borders: [Borders<T>]) {
-  require job.radius() <= job.lettering.full_rows(), borders.size == job.lettering.band_count()
+  require job.radius() <= job.lettering().full_rows(), borders.size == job.lettering().band_count()
   require every band in 0..borders.size { borders[band].are_of(Patch.of(job, band)) }
   claim are_carried(job, borders)
 

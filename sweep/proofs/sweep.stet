@@ -6,11 +6,11 @@ part of sweep
 spec data Patch { job: Job, top: Int, bottom: Int }
 
 spec fn Patch.of(job: Job, band: Int) -> Patch {
-  Patch { job, top: job.lettering.top(band), bottom: job.lettering.bottom(band) }
+  Patch { job, top: job.lettering().top(band), bottom: job.lettering().bottom(band) }
 }
 
-spec fn Patch.strips(self) -> Int { @job.lettering.width / 64 + 1 }
-spec fn Patch.width(self) -> Int { @job.lettering.width }
+spec fn Patch.strips(self) -> Int { @job.lettering().width / 64 + 1 }
+spec fn Patch.width(self) -> Int { @job.lettering().width }
 spec fn Patch.count(self) -> Int { @bottom - @top }
 
 // The rows where covers that go in this direction start, and where they leave the band.
@@ -28,7 +28,7 @@ spec fn Patch.cover(self, x: Int, y: Int, step: Int) -> Int {
 }
 
 spec fn Patch.is_rim(self, x: Int, y: Int) -> Bool {
-  @job.lettering.pixel(x, @top + y) and not @job.is_centre(x, @top + y)
+  @job.lettering().pixel(x, @top + y) and not @job.is_centre(x, @top + y)
 }
 
 spec fn Patch.fits(self, rows: Rows) -> Bool {
@@ -41,7 +41,7 @@ spec fn Patch.has_word(self, strip: Int, y: Int, i: Int) -> Bool {
 
 spec fn Patch.has_centres(self, words: [u64]) -> Bool {
   words.size == @count() * @strips()
-    and 0 <= @top < @bottom <= @job.lettering.height
+    and 0 <= @top < @bottom <= @job.lettering().height
     and every y in 0..@count() {
       every x in 0..64 * @strips() {
         padded(words, @strips(), x, y) == @job.is_centre(x, @top + y)
@@ -52,7 +52,7 @@ spec fn Patch.has_centres(self, words: [u64]) -> Bool {
 spec fn Patch.has_lettering(self, words: [u64]) -> Bool {
   every y in 0..@count() {
     every x in 0..64 * @strips() {
-      padded(words, @strips(), x, y) == @job.lettering.pixel(x, @top + y)
+      padded(words, @strips(), x, y) == @job.lettering().pixel(x, @top + y)
     }
   }
 }

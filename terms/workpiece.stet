@@ -1,0 +1,198 @@
+// What has to stay on a closed or an open plate, and how far a pixel is from it. None of this runs.
+
+import ../bitmap { Bitmap }
+import ../distances/distances { unbounded }
+import ./nearest { apart, distance_at, distance_is_least, none_is_nearer }
+import ../distances/scan { endless, is_distance }
+
+// All that the claims need to know of a plate: its lettering, and whether the outside is air.
+pub spec data Workpiece { lettering: Bitmap, is_open: Bool }
+
+pub spec fn Workpiece.closed(lettering: Bitmap) -> Workpiece {
+  Workpiece { lettering, is_open: false }
+}
+
+pub spec fn Workpiece.open(lettering: Bitmap) -> Workpiece {
+  Workpiece { lettering, is_open: true }
+}
+
+// Whether (x, y) is off the edge of an open plate.
+pub spec fn Workpiece.is_air(self, x: Int, y: Int) -> Bool {
+  @is_open and not (0 <= x < @lettering.width and 0 <= y < @lettering.height)
+}
+
+pub spec fn Workpiece.stays(self, x: Int, y: Int) -> Bool {
+  not @lettering.pixel(x, y) and not @is_air(x, y)
+}
+
+// The plate is open and all lettering, so its distances are `unbounded`. One with no pixels doesn't
+// count, since it has no distances.
+pub spec fn Workpiece.keeps_nothing(self) -> Bool {
+  (width, height) = (@lettering.width, @lettering.height)
+  @is_open and width > 0 and height > 0 and every v in 0..height {
+    every u in 0..width { @lettering.pixel(u, v) }
+  }
+}
+
+// Whether a clear pixel of the bitmap is at most 65,535 from (x, y).
+pub spec fn is_near_kept(bitmap: Bitmap, x: Int, y: Int) -> Bool {
+  opaque
+
+  any u: Int {
+    any v: Int {
+      Workpiece.open(bitmap).stays(u, v) and apart(x, y, u, v) <= 65_535 * 65_535
+    }
+  }
+}
+
+pub spec fn can_open(bitmap: Bitmap) -> Bool {
+  Workpiece.open(bitmap).keeps_nothing() or every y in 0..bitmap.height {
+    every x in 0..bitmap.width { is_near_kept(bitmap, x, y) }
+  }
+}
+
+// Whether its distances are within the limit, as a closed plate's always are.
+pub spec fn Workpiece.can_be_measured(self) -> Bool { not @is_open or can_open(@lettering) }
+
+// The least squared distance from (x, y) to a clear pixel of row v, before column `end`.
+spec fn search_row(bitmap: Bitmap, x: Int, y: Int, v: Int, end: Int) -> Int {
+  opaque
+
+  decreases end
+  claim 0 <= result <= endless
+  claim every u in 0..end { bitmap.pixel(u, v) or result <= apart(x, y, u, v) }
+  claim result == endless
+    or any u in 0..end { not bitmap.pixel(u, v) and result == apart(x, y, u, v) }
+
+  if end <= 0 { return endless }
+  least = search_row(bitmap, x, y, v, end - 1)
+  if bitmap.pixel(end - 1, v) { least } else { min(least, apart(x, y, end - 1, v)) }
+}
+
+// The same for all the rows before `end`.
+spec fn search(bitmap: Bitmap, x: Int, y: Int, end: Int) -> Int {
+  opaque
+
+  decreases end
+  claim 0 <= result <= endless
+  claim every v in 0..end { result <= search_row(bitmap, x, y, v, bitmap.width) }
+  claim result == endless or any v in 0..end { result == search_row(bitmap, x, y, v, bitmap.width) }
+
+  if end <= 0 { return endless }
+  min(search(bitmap, x, y, end - 1), search_row(bitmap, x, y, end - 1, bitmap.width))
+}
+
+// The squared distance to the nearest pixel that has to stay.
+pub spec fn Workpiece.distance(self, x: Int, y: Int) -> Int {
+  opaque
+
+  claim result >= 0 and (@lettering.pixel(x, y) or result == 0)
+  claim @is_open or result == distance_at(@lettering, x, y)
+
+  if not @is_open { return distance_at(@lettering, x, y) }
+  if not @lettering.pixel(x, y) { return 0 }
+  if @keeps_nothing() { unbounded } else { search(@lettering, x, y, @lettering.height) }
+}
+
+pub proof fn Workpiece.none_stays_nearer(self, x: Int, y: Int, u: Int, v: Int) {
+  require @stays(u, v)
+  claim @distance(x, y) <= apart(x, y, u, v)
+
+  if @is_open {
+    prove search(@lettering, x, y, @lettering.height)
+      <= search_row(@lettering, x, y, v, @lettering.width)
+  } else {
+    none_is_nearer(@lettering, x, y, u, v)
+  }
+}
+
+proof fn are_not_endlessly_apart(bitmap: Bitmap, x: Int, y: Int, u: Int, v: Int) {
+  require not Workpiece.open(bitmap).is_air(x, y), not Workpiece.open(bitmap).is_air(u, v)
+  claim apart(x, y, u, v) < endless
+}
+
+pub proof fn Workpiece.one_stays_that_near(self, x: Int, y: Int) {
+  require not @is_air(x, y)
+  claim if @keeps_nothing() {
+    @distance(x, y) == unbounded
+  } else {
+    any u: Int {
+      any v: Int { @stays(u, v) and @distance(x, y) == apart(x, y, u, v) }
+    }
+  }
+
+  if not @is_open {
+    distance_is_least(@lettering, x, y)
+  } else {
+    prove every v in 0..@lettering.height {
+      every u in 0..@lettering.width { @lettering.pixel(u, v) or @distance(x, y) < endless }
+    } by {
+      are_not_endlessly_apart(@lettering, x, y, u, v)
+    }
+  }
+}
+
+// A scan whose targets are the clear pixels gives an open plate's distances.
+pub proof fn scan_gives_distance(bitmap: Bitmap, kept: Bitmap, x: Int, y: Int, squared: Int) {
+  require is_distance(kept, x, y, squared), not Workpiece.open(bitmap).is_air(x, y)
+  require every u: Int {
+    every v: Int { kept.pixel(u, v) == Workpiece.open(bitmap).stays(u, v) }
+  }
+
+  claim (squared == endless) == Workpiece.open(bitmap).keeps_nothing() and 0 <= squared <= endless
+  claim Workpiece.open(bitmap).distance(x, y)
+    == if squared == endless { unbounded } else { squared }
+
+  unfold is_distance(kept, x, y, squared)
+  Workpiece.open(bitmap).one_stays_that_near(x, y)
+  prove every u: Int {
+    every v: Int {
+      if kept.pixel(u, v) {
+        Workpiece.open(bitmap).distance(x, y) <= apart(x, y, u, v) < endless
+      }
+    }
+  } by {
+    Workpiece.open(bitmap).none_stays_nearer(x, y, u, v)
+    are_not_endlessly_apart(bitmap, x, y, u, v)
+  }
+}
+
+pub proof fn is_near_if_close(bitmap: Bitmap, x: Int, y: Int) {
+  require not Workpiece.open(bitmap).is_air(x, y), not Workpiece.open(bitmap).keeps_nothing()
+  claim is_near_kept(bitmap, x, y) == (Workpiece.open(bitmap).distance(x, y) <= 65_535 * 65_535)
+
+  // Some pixel that stays is exactly as far as the distance, and none is nearer.
+  Workpiece.open(bitmap).one_stays_that_near(x, y)
+  prove every u: Int {
+    every v: Int {
+      if Workpiece.open(bitmap).stays(u, v) {
+        Workpiece.open(bitmap).distance(x, y) <= apart(x, y, u, v)
+      }
+    }
+  } by {
+    Workpiece.open(bitmap).none_stays_nearer(x, y, u, v)
+  }
+}
+
+// Keeping more brings no pixel farther from what stays, unless nothing did and just some of it does
+// now.
+pub proof fn can_still_open(bitmap: Bitmap, rest: Bitmap) {
+  require can_open(bitmap), rest.width == bitmap.width, rest.height == bitmap.height
+  require every x: Int {
+    every y: Int { bitmap.pixel(x, y) or not rest.pixel(x, y) }
+  }
+
+  require not Workpiece.open(bitmap).keeps_nothing()
+    or Workpiece.open(rest).keeps_nothing()
+    or every x: Int {
+      every y: Int { not rest.pixel(x, y) }
+    }
+
+  claim can_open(rest)
+
+  prove every y in 0..bitmap.height {
+    every x in 0..bitmap.width {
+      if is_near_kept(bitmap, x, y) or not rest.pixel(x, y) { is_near_kept(rest, x, y) }
+    }
+  }
+}
