@@ -12,9 +12,8 @@ pub module
 
 import ./bitmap
 import ./terms/covers { Job, can_skip, is_skipped }
-import ./distances/distances { Distances }
+import ./distances/distances { Distances, max_distance }
 import ./terms/workpiece { Workpiece, can_open, can_still_open, is_near_if_close }
-import ./distances/gaps { max_gap }
 import ./terms/nearest { apart, distance_at, none_is_nearer }
 import ./patches/patches {
   Stage, Survey, flaws_only_shrink, has_flaw_if_far, has_no_flaw_too, is_all_lost,
@@ -242,7 +241,7 @@ fn Plate.is_unbounded(self) -> Bool {
 
 // No pixel is farther than this from what has to stay, if anything does.
 fn Plate.distance_limit(self) -> Int {
-  claim 0 <= result <= max_gap
+  claim 0 <= result <= max_distance
   claim every x: Int {
     every y: Int {
       @workpiece().distance(x, y) <= result * result or @workpiece().keeps_nothing()
@@ -252,7 +251,7 @@ fn Plate.distance_limit(self) -> Int {
   }
 
   (width, height) = (@lettering.width, @lettering.height)
-  if @is_open() { min(width + height, max_gap) } else { (min(width, height) + 1) / 2 }
+  if @is_open() { min(width + height, max_distance) } else { (min(width, height) + 1) / 2 }
 }
 
 // Whether (u, v) is a pixel of the bitmap from which a cutter covers nothing that has to stay.

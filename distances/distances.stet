@@ -8,18 +8,27 @@ import ./candidates { max_tiled_width }
 import ../terms/workpiece {
   Workpiece, can_open, is_near_if_close, is_near_kept, scan_gives_distance,
 }
-import ./gaps { Gaps, Seams, is_gap_row, margin, max_gap }
+import ./gaps { Gaps, Seams, is_gap_row, margin }
 import ../terms/nearest {
   Stacked, corners_serve, distance_at, distance_is_least, neighbours_serve, row_gives_distance,
   serves,
 }
 import ./parabolas { Envelope, has_margins, lowest_height }
 import ../bitmaps/rows { Rows }
-import ./scan { Scan, endless, is_distance }
+import ./scan { Scan }
 import ./spans { Spans }
 import ./tiles { Measured, Scene, Tiles, are_distances, are_rows, tile_rows }
 
 part open, proofs/distances, proofs/open
+
+// No pixel is farther than this from what has to stay, if anything does, so its squared distance
+// fits in a u32. The limit on a bitmap's short side sees to that on a closed plate, and an open one
+// is refused otherwise.
+pub const max_distance = 65_535
+
+// The squared distance of every pixel on an open plate where nothing has to stay. It's not a sum of
+// two squares, so it can't be taken for a real one.
+pub const unbounded = (1 << 32) - 1
 
 // Each pixel's squared distance to the nearest that has to stay. They begin after `padding`,
 // and are followed by zeros up to a whole word of pixels.
@@ -36,15 +45,10 @@ pub type Distances {
 internal spec fn distance_of(workpiece: Workpiece, top: Int, at: Int) -> Int {
   opaque
 
-  (bitmap, width) = (workpiece.lettering, workpiece.lettering.width)
-  if width == 0 {
-    0
-  } else if workpiece.is_open {
-    // Only a bitmap that can't be opened has a greater one.
-    min(workpiece.distance(at % width, top + at / width), unbounded)
-  } else {
-    distance_at(bitmap, at % width, top + at / width)
-  }
+  claim 0 <= result <= unbounded
+
+  width = workpiece.lettering.width
+  if width == 0 { 0 } else { workpiece.distance(at % width, top + at / width) }
 }
 
 // The plate that these were measured on, if `bitmap` is its lettering.

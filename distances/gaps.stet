@@ -15,6 +15,7 @@ import ../bitmaps/rows { Rows, strip_count }
 
 part proofs/gaps
 
+// A counter's cap.
 pub const max_gap = 65_535
 
 // The gap of (x, y) downward if `step` is 1, or upward if it's -1.

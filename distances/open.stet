@@ -5,19 +5,12 @@
 
 part of distances
 
-// The squared distance of every pixel on an open plate where nothing has to stay. It's not a sum of
-// two squares, so it can't be taken for a real one.
-pub const unbounded = (1 << 32) - 1
-
-// The greatest squared distance that a plate can have, apart from `unbounded`.
-internal const max_distance = max_gap * max_gap
-
 // A pixel of an open plate that's too far from all that stays.
 pub data TooFar { x: Int, y: Int }
 
 TooFar is Shown {
   fn text(self) -> Text {
-    "the plate can't be open: pixel ({@x}, {@y}) is more than {max_gap} pixels from the nearest "
+    "the plate can't be open: pixel ({@x}, {@y}) is more than {max_distance} pixels from the nearest "
       + "that has to stay"
   }
 }
@@ -69,6 +62,12 @@ fn scan_bands(bitmap: Bitmap, edit all: [u32]) fails TooFar {
   }
 
   kept = bitmap.inverted()
+  if kept.has_no_pixel() {
+    all[..bitmap.width * bitmap.height].fill(unbounded)
+    proof fills_unbounded(bitmap, all)
+    return
+  }
+
   var scan = Scan.new(kept)
   for band in 0..bitmap.band_count() {
     invariant scan.can_measure(kept, bitmap.top(band))
@@ -84,9 +83,8 @@ fn scan_bands(bitmap: Bitmap, edit all: [u32]) fails TooFar {
       // The rows above are stored, and the scan hasn't gone past this one.
       invariant scan.can_measure(kept, y) and is_scanned(bitmap, all, y)
 
-      scan.measure(kept, y)
       spec before = all
-      store_row(proof_only(bitmap), proof_only(kept), scan.row, y, edit all.chunk(y, bitmap.width))
+      scan_row(proof_only(bitmap), kept, y, edit scan, edit all.chunk(y, bitmap.width))
       proof ends_row(bitmap, before, all, y)
     }
   }
@@ -94,33 +92,34 @@ fn scan_bands(bitmap: Bitmap, edit all: [u32]) fails TooFar {
   proof ends_scan(bitmap, all)
 }
 
-fn store_row(
-  bitmap: ProofOnly<Bitmap>,
-  kept: ProofOnly<Bitmap>,
-  row: [Int],
-  y: Int,
-  edit out: [u32],
-) fails TooFar {
-  proved require out.size == row.size == bitmap.width and 0 <= y < bitmap.height
-  proved require every x in 0..row.size { is_distance(kept, x, y, row[x]) }
+// Something has to stay, so a distance that the scan gives as `unbounded` is too far as well.
+fn scan_row(bitmap: ProofOnly<Bitmap>, kept: Bitmap, y: Int, edit scan: Scan, edit row: [u32])
+    fails TooFar {
+  spec workpiece = Workpiece.open(bitmap)
+  proved require kept.width == row.size == bitmap.width and 0 <= y < kept.height == bitmap.height
+  proved require scan.can_measure(kept, y) and not workpiece.keeps_nothing()
   proved require every u: Int {
-    every v: Int { kept.pixel(u, v) == Workpiece.open(bitmap).stays(u, v) }
+    every v: Int { kept.pixel(u, v) == workpiece.stays(u, v) }
   }
 
+  claim scan.can_measure(kept, y)
   claim if fails { not can_open(bitmap) }
   claim if succeeds {
-    every x in 0..out.size {
-      out[x] == Workpiece.open(bitmap).distance(x, y) and is_in_range(bitmap, x, y)
+    every x in 0..row.size {
+      row[x] == workpiece.distance(x, y) and is_near_kept(bitmap, x, y)
     }
   }
 
-  for x, distance in row {
-    proof {
-      scan_gives_distance(bitmap, kept, x, y, distance)
-      if distance != endless { is_near_if_close(bitmap, x, y) }
-    }
+  scan.measure(kept, y, edit row)
+  prove every x in 0..row.size {
+    row[x] == Workpiece.open(bitmap).distance(x, y)
+      and is_near_kept(bitmap, x, y) == (row[x] <= max_distance * max_distance)
+  } by {
+    scan_gives_distance(bitmap, kept, x, y, row[x])
+    is_near_if_close(bitmap, x, y)
+  }
 
-    if max_distance < distance < endless { fail TooFar { x, y } }
-    out[x] = if distance == endless { unbounded } else { u32(distance) }
+  if row.find_where(squared => squared > max_distance * max_distance) is some(x) {
+    fail TooFar { x, y }
   }
 }

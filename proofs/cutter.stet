@@ -83,13 +83,13 @@ proof fn is_near_an_edge(lettering: Bitmap, u: Int, v: Int) {
 proof fn is_within_limit(plate: Plate, x: Int, y: Int) {
   spec (width, height) = (plate.lettering.width, plate.lettering.height)
   spec limit = if plate.is_open() {
-    min(width + height, max_gap)
+    min(width + height, max_distance)
   } else {
     (min(width, height) + 1) / 2
   }
 
   claim plate.workpiece().keeps_nothing()
-    or plate.workpiece().distance(x, y) <= limit * limit <= max_gap * max_gap
+    or plate.workpiece().distance(x, y) <= limit * limit <= max_distance * max_distance
 
   if not plate.is_open() {
     is_near_an_edge(plate.lettering, x, y)

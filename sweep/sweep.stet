@@ -15,7 +15,7 @@ import ../bitmaps/band { Band }
 import ../bitmap { Bitmap, band_has_rows }
 import ../bitmaps/bits { bit_at, find_bit, is_bit_set, is_rest_of, words_for }
 import ../terms/covers { Job, can_skip, cover_at, cover_has_ends, nearer_covers_more, rows_past }
-import ../distances/distances { Distances }
+import ../distances/distances { Distances, max_distance }
 import ../bitmaps/rows { Rows, StripCount, padded, stowed, stowed_size }
 
 part proofs/sweep, proofs/borders
@@ -70,7 +70,7 @@ pub spec fn Outcome.is_of(self, job: Job) -> Bool {
 // Tries a cutter that covers the pixels within a squared distance of `reach` from its centre. It
 // leaves out the centres that are in `skipped`.
 pub fn cut(lettering: Bitmap, distances: Distances, reach: u32, skipped: Bitmap?) -> Outcome {
-  require reach < 65_535 * 65_535
+  require reach < max_distance * max_distance
   proved require lettering.is_in_bits()
     and distances.are_of(lettering)
     and can_skip(lettering, skipped)

@@ -3,7 +3,7 @@
 import ../bitmap { Bitmap }
 import ../distances/distances { unbounded }
 import ./nearest { apart, distance_at, distance_is_least, none_is_nearer }
-import ../distances/scan { endless, is_distance }
+import ../distances/scan { is_distance }
 
 // All that the claims need to know of a plate: its lettering, and whether the outside is air.
 pub spec data Workpiece { lettering: Bitmap, is_open: Bool }
@@ -54,17 +54,18 @@ pub spec fn can_open(bitmap: Bitmap) -> Bool {
 // Whether its distances are within the limit, as a closed plate's always are.
 pub spec fn Workpiece.can_be_measured(self) -> Bool { not @is_open or can_open(@lettering) }
 
-// The least squared distance from (x, y) to a clear pixel of row v, before column `end`.
+// The least squared distance from (x, y) to a clear pixel of row v, before column `end`. It's
+// `unbounded` if none is less than that.
 spec fn search_row(bitmap: Bitmap, x: Int, y: Int, v: Int, end: Int) -> Int {
   opaque
 
   decreases end
-  claim 0 <= result <= endless
+  claim 0 <= result <= unbounded
   claim every u in 0..end { bitmap.pixel(u, v) or result <= apart(x, y, u, v) }
-  claim result == endless
+  claim result == unbounded
     or any u in 0..end { not bitmap.pixel(u, v) and result == apart(x, y, u, v) }
 
-  if end <= 0 { return endless }
+  if end <= 0 { return unbounded }
   least = search_row(bitmap, x, y, v, end - 1)
   if bitmap.pixel(end - 1, v) { least } else { min(least, apart(x, y, end - 1, v)) }
 }
@@ -74,24 +75,26 @@ spec fn search(bitmap: Bitmap, x: Int, y: Int, end: Int) -> Int {
   opaque
 
   decreases end
-  claim 0 <= result <= endless
+  claim 0 <= result <= unbounded
   claim every v in 0..end { result <= search_row(bitmap, x, y, v, bitmap.width) }
-  claim result == endless or any v in 0..end { result == search_row(bitmap, x, y, v, bitmap.width) }
+  claim result == unbounded
+    or any v in 0..end { result == search_row(bitmap, x, y, v, bitmap.width) }
 
-  if end <= 0 { return endless }
+  if end <= 0 { return unbounded }
   min(search(bitmap, x, y, end - 1), search_row(bitmap, x, y, end - 1, bitmap.width))
 }
 
-// The squared distance to the nearest pixel that has to stay.
+// The squared distance to the nearest pixel that has to stay. `none_stays_nearer` and
+// `one_stays_that_near` show that it is.
 pub spec fn Workpiece.distance(self, x: Int, y: Int) -> Int {
   opaque
 
-  claim result >= 0 and (@lettering.pixel(x, y) or result == 0)
+  claim 0 <= result <= unbounded by { distance_is_least(@lettering, x, y) }
+  claim @lettering.pixel(x, y) or result == 0
   claim @is_open or result == distance_at(@lettering, x, y)
 
   if not @is_open { return distance_at(@lettering, x, y) }
-  if not @lettering.pixel(x, y) { return 0 }
-  if @keeps_nothing() { unbounded } else { search(@lettering, x, y, @lettering.height) }
+  if @lettering.pixel(x, y) { search(@lettering, x, y, @lettering.height) } else { 0 }
 }
 
 pub proof fn Workpiece.none_stays_nearer(self, x: Int, y: Int, u: Int, v: Int) {
@@ -106,13 +109,20 @@ pub proof fn Workpiece.none_stays_nearer(self, x: Int, y: Int, u: Int, v: Int) {
   }
 }
 
-proof fn are_not_endlessly_apart(bitmap: Bitmap, x: Int, y: Int, u: Int, v: Int) {
-  require not Workpiece.open(bitmap).is_air(x, y), not Workpiece.open(bitmap).is_air(u, v)
-  claim apart(x, y, u, v) < endless
+proof fn search_finds_one(bitmap: Bitmap, x: Int, y: Int) {
+  spec workpiece = Workpiece.open(bitmap)
+
+  require not workpiece.is_air(x, y)
+
+  claim workpiece.distance(x, y) == unbounded or any u: Int {
+    any v: Int {
+      workpiece.stays(u, v) and workpiece.distance(x, y) == apart(x, y, u, v)
+    }
+  }
 }
 
 pub proof fn Workpiece.one_stays_that_near(self, x: Int, y: Int) {
-  require not @is_air(x, y)
+  require @can_be_measured(), not @is_air(x, y)
   claim if @keeps_nothing() {
     @distance(x, y) == unbounded
   } else {
@@ -121,56 +131,51 @@ pub proof fn Workpiece.one_stays_that_near(self, x: Int, y: Int) {
     }
   }
 
-  if not @is_open {
-    distance_is_least(@lettering, x, y)
+  if @is_open {
+    search_finds_one(@lettering, x, y)
+    is_near_if_close(@lettering, x, y)
   } else {
-    prove every v in 0..@lettering.height {
-      every u in 0..@lettering.width { @lettering.pixel(u, v) or @distance(x, y) < endless }
-    } by {
-      are_not_endlessly_apart(@lettering, x, y, u, v)
-    }
+    distance_is_least(@lettering, x, y)
   }
 }
 
-// A scan whose targets are the clear pixels gives an open plate's distances.
+// A scan from the pixels that stay gives an open plate's distances.
 pub proof fn scan_gives_distance(bitmap: Bitmap, kept: Bitmap, x: Int, y: Int, squared: Int) {
-  require is_distance(kept, x, y, squared), not Workpiece.open(bitmap).is_air(x, y)
+  spec workpiece = Workpiece.open(bitmap)
+
+  require is_distance(kept, x, y, squared), not workpiece.is_air(x, y)
   require every u: Int {
-    every v: Int { kept.pixel(u, v) == Workpiece.open(bitmap).stays(u, v) }
+    every v: Int { kept.pixel(u, v) == workpiece.stays(u, v) }
   }
 
-  claim (squared == endless) == Workpiece.open(bitmap).keeps_nothing() and 0 <= squared <= endless
-  claim Workpiece.open(bitmap).distance(x, y)
-    == if squared == endless { unbounded } else { squared }
+  claim workpiece.distance(x, y) == squared
 
   unfold is_distance(kept, x, y, squared)
-  Workpiece.open(bitmap).one_stays_that_near(x, y)
+  search_finds_one(bitmap, x, y)
   prove every u: Int {
     every v: Int {
-      if kept.pixel(u, v) {
-        Workpiece.open(bitmap).distance(x, y) <= apart(x, y, u, v) < endless
-      }
+      if kept.pixel(u, v) { workpiece.distance(x, y) <= apart(x, y, u, v) }
     }
   } by {
-    Workpiece.open(bitmap).none_stays_nearer(x, y, u, v)
-    are_not_endlessly_apart(bitmap, x, y, u, v)
+    workpiece.none_stays_nearer(x, y, u, v)
   }
 }
 
 pub proof fn is_near_if_close(bitmap: Bitmap, x: Int, y: Int) {
-  require not Workpiece.open(bitmap).is_air(x, y), not Workpiece.open(bitmap).keeps_nothing()
-  claim is_near_kept(bitmap, x, y) == (Workpiece.open(bitmap).distance(x, y) <= 65_535 * 65_535)
+  spec workpiece = Workpiece.open(bitmap)
+
+  require not workpiece.is_air(x, y)
+
+  claim is_near_kept(bitmap, x, y) == (workpiece.distance(x, y) <= 65_535 * 65_535)
 
   // Some pixel that stays is exactly as far as the distance, and none is nearer.
-  Workpiece.open(bitmap).one_stays_that_near(x, y)
+  search_finds_one(bitmap, x, y)
   prove every u: Int {
     every v: Int {
-      if Workpiece.open(bitmap).stays(u, v) {
-        Workpiece.open(bitmap).distance(x, y) <= apart(x, y, u, v)
-      }
+      if workpiece.stays(u, v) { workpiece.distance(x, y) <= apart(x, y, u, v) }
     }
   } by {
-    Workpiece.open(bitmap).none_stays_nearer(x, y, u, v)
+    workpiece.none_stays_nearer(x, y, u, v)
   }
 }
 

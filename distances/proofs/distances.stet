@@ -26,44 +26,26 @@ spec fn band_distances(workpiece: Workpiece, band: Int) -> [u32] {
   claim result.size == (max(band_pixels(workpiece.lettering, band), 0) + 63) / 64 * 64
   claim every at in 0..result.size {
     result[at] == distance_of(workpiece, workpiece.lettering.top(band), at)
-  } by {
-    fits_in_32_bits(workpiece, workpiece.lettering.top(band), at)
   }
 
   range_list(0, (max(band_pixels(workpiece.lettering, band), 0) + 63) / 64 * 64).map(at => {
-    u32(distance_of(workpiece, workpiece.lettering.top(band), at).clamp(0, (1 << 32) - 1))
+    u32(distance_of(workpiece, workpiece.lettering.top(band), at))
   })
 }
 
-proof fn fits_in_32_bits(workpiece: Workpiece, top: Int, at: Int) {
-  claim 0 <= distance_of(workpiece, top, at) < 1 << 32
-
-  bitmap = workpiece.lettering
-  if bitmap.width > 0 {
-    distance_is_least(bitmap, at % bitmap.width, top + at / bitmap.width)
-  }
-}
-
 proof fn distance_of_pixel(workpiece: Workpiece, top: Int, x: Int, y: Int) {
-  spec bitmap = workpiece.lettering
-
-  require 0 <= x < bitmap.width, 0 <= y
-
-  claim distance_of(workpiece, top, y * bitmap.width + x)
-    == min(workpiece.distance(x, top + y), unbounded)
-
-  distance_is_least(bitmap, x, top + y)
+  require 0 <= x < workpiece.lettering.width, 0 <= y
+  claim distance_of(workpiece, top, y * workpiece.lettering.width + x)
+    == workpiece.distance(x, top + y)
 }
 
 pub proof fn Distances.has_pixel(self, bitmap: Bitmap, x: Int, y: Int) {
   require @are_of(bitmap), 0 <= x < bitmap.width, 0 <= y < bitmap.height
-  require @workpiece(bitmap).can_be_measured()
   claim 0 <= y * bitmap.width + x < @size
     and @all()[y * bitmap.width + x] == @workpiece(bitmap).distance(x, y)
 
   unfold @are_of(bitmap)
   distance_of_pixel(@workpiece(bitmap), 0, x, y)
-  if @is_open and not @workpiece(bitmap).keeps_nothing() { is_near_if_close(bitmap, x, y) }
 }
 
 proof fn counts_from_row(workpiece: Workpiece, top: Int, rows: Int, at: Int) {

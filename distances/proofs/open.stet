@@ -2,8 +2,17 @@
 
 part of distances
 
-spec fn is_in_range(bitmap: Bitmap, x: Int, y: Int) -> Bool {
-  Workpiece.open(bitmap).keeps_nothing() or is_near_kept(bitmap, x, y)
+proof fn fills_unbounded(bitmap: Bitmap, all: [u32]) {
+  require Workpiece.open(bitmap).keeps_nothing()
+  require every at in 0..all.size {
+    all[at] == if at < bitmap.width * bitmap.height { unbounded } else { 0 }
+  }
+
+  claim every at in 0..all.size { all[at] == distance_of(Workpiece.open(bitmap), 0, at) } by {
+    if at < bitmap.width * bitmap.height {
+      Workpiece.open(bitmap).one_stays_that_near(at % bitmap.width, at / bitmap.width)
+    }
+  }
 }
 
 // The rows before `end` have their distances, and none is too far. The rest are still 0.
@@ -14,7 +23,7 @@ spec fn is_scanned(bitmap: Bitmap, all: [u32], end: Int) -> Bool {
     all[at] == if at < end * bitmap.width { distance_of(Workpiece.open(bitmap), 0, at) } else { 0 }
   })
     and every y in 0..end {
-      every x in 0..bitmap.width { is_in_range(bitmap, x, y) }
+      every x in 0..bitmap.width { is_near_kept(bitmap, x, y) }
     }
 }
 
@@ -31,7 +40,7 @@ proof fn ends_row(bitmap: Bitmap, before: [u32], after: [u32], y: Int) {
   spec start = y * bitmap.width
 
   require is_scanned(bitmap, before, y), after.size == before.size, 0 <= y
-  require every x in 0..bitmap.width { is_in_range(bitmap, x, y) }
+  require every x in 0..bitmap.width { is_near_kept(bitmap, x, y) }
   require every at in 0..after.size {
     after[at]
       == if start <= at < start + bitmap.width {

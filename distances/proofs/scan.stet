@@ -1,47 +1,47 @@
-// Why a row's lower envelope gives the distances that a search of the targets finds.
+// Why a row's lower envelope gives the distances that a search of the kept pixels finds.
 
 part of scan
 
-spec fn Column.is_of(self, targets: Bitmap, x: Int, y: Int) -> Bool {
-  -1 <= @above <= @below <= targets.height
+spec fn Bracket.is_of(self, kept: Bitmap, x: Int, y: Int) -> Bool {
+  -1 <= @above <= @below <= kept.height
     and @above <= y
-    and (@above == -1 or targets.pixel(x, @above))
-    and (@below == -1 or @below == targets.height or targets.pixel(x, @below))
-    and every v in @above + 1..@below { not targets.pixel(x, v) }
+    and (@above == -1 or kept.pixel(x, @above))
+    and (@below == -1 or @below == kept.height or kept.pixel(x, @below))
+    and every v in @above + 1..@below { not kept.pixel(x, v) }
 }
 
 // No column has gone past row y.
-spec fn are_columns(targets: Bitmap, y: Int, columns: [Column]) -> Bool {
-  columns.size == targets.width and every x in 0..columns.size { columns[x].is_of(targets, x, y) }
+spec fn are_brackets(kept: Bitmap, y: Int, brackets: [Bracket]) -> Bool {
+  brackets.size == kept.width and every x in 0..brackets.size { brackets[x].is_of(kept, x, y) }
 }
 
-spec fn are_distances(targets: Bitmap, y: Int, row: [Int]) -> Bool {
-  every x in 0..row.size { is_distance(targets, x, y, row[x]) }
+spec fn are_distances(kept: Bitmap, y: Int, row: [u32]) -> Bool {
+  every x in 0..row.size { is_distance(kept, x, y, row[x]) }
 }
 
-spec fn Piece.height(self, x: Int) -> Int { height(@site, @gap, x) }
+spec fn Arc.height(self, x: Int) -> Int { height(@site, @gap, x) }
 
-spec fn lowest(pieces: [Piece], x: Int) -> Int {
+spec fn lowest(arcs: [Arc], x: Int) -> Int {
   opaque
 
-  claim result <= endless and every i in 0..pieces.size { result <= pieces[i].height(x) }
-  claim result == endless or any i in 0..pieces.size { result == pieces[i].height(x) }
+  claim result <= unbounded and every i in 0..arcs.size { result <= arcs[i].height(x) }
+  claim result == unbounded or any i in 0..arcs.size { result == arcs[i].height(x) }
 
-  last = pieces.last() else return endless
-  min(lowest(pieces[..pieces.size - 1], x), last.height(x))
+  last = arcs.last() else return unbounded
+  min(lowest(arcs[..arcs.size - 1], x), last.height(x))
 }
 
-// A piece is lower than the one before it from its own `from` on.
-spec fn Piece.follows(self, before: Piece) -> Bool {
+// An arc is lower than the one before it from its own `from` on.
+spec fn Arc.follows(self, before: Arc) -> Bool {
   before.from < @from and every x: Int { (@height(x) < before.height(x)) == (x >= @from) }
 }
 
-// The pieces cover a row this wide, and their sites are all before `end`.
-spec fn is_envelope(pieces: [Piece], end: Int, width: Int) -> Bool {
-  every i in 0..pieces.size {
-    pieces[i].site < end
-      and 0 <= pieces[i].from < width
-      and if i == 0 { pieces[i].from == 0 } else { pieces[i].follows(pieces[i - 1]) }
+// The arcs cover a row this wide, and their sites are all before `end`.
+spec fn is_envelope(arcs: [Arc], end: Int, width: Int) -> Bool {
+  every i in 0..arcs.size {
+    arcs[i].site < end
+      and 0 <= arcs[i].from < width
+      and if i == 0 { arcs[i].from == 0 } else { arcs[i].follows(arcs[i - 1]) }
   }
 }
 
@@ -50,95 +50,86 @@ proof fn parabolas_cross(site: Int, gap: Int, later: Int, later_gap: Int, x: Int
     == height(later, later_gap, 0) - height(site, gap, 0) - 2 * (later - site) * x
 }
 
-// If a later parabola is lower where the top piece begins, that piece is the lowest nowhere.
-proof fn top_is_hidden(pieces: [Piece], site: Int, gap: Int, width: Int) {
-  spec top = pieces[pieces.size - 1]
-  spec rest = pieces[..pieces.size - 1]
+// If a later parabola is lower where the top arc begins, that arc is the lowest nowhere.
+proof fn top_is_hidden(arcs: [Arc], site: Int, gap: Int, width: Int) {
+  spec top = arcs[arcs.size - 1]
+  spec rest = arcs[..arcs.size - 1]
 
-  require pieces.size > 0, is_envelope(pieces, site, width)
+  require arcs.size > 0, is_envelope(arcs, site, width)
   require height(site, gap, top.from) < top.height(top.from)
 
   claim every x in 0..width {
-    min(lowest(rest, x), height(site, gap, x)) == min(lowest(pieces, x), height(site, gap, x))
+    min(lowest(rest, x), height(site, gap, x)) == min(lowest(arcs, x), height(site, gap, x))
   } by {
-    unfold lowest(pieces, x)
+    unfold lowest(arcs, x)
     parabolas_cross(top.site, top.gap, site, gap, top.from)
   }
 }
 
-proof fn ends_envelope(pieces: [Piece], piece: Piece, width: Int) {
-  require if pieces.size == 0 { piece.from == 0 } else { piece.follows(pieces[pieces.size - 1]) }
+proof fn ends_envelope(arcs: [Arc], arc: Arc, width: Int) {
+  require if arcs.size == 0 { arc.from == 0 } else { arc.follows(arcs[arcs.size - 1]) }
   claim every x in 0..width {
-    lowest(if piece.from < width { pieces + [piece] } else { pieces }, x)
-      == min(lowest(pieces, x), piece.height(x))
+    lowest(if arc.from < width { arcs + [arc] } else { arcs }, x)
+      == min(lowest(arcs, x), arc.height(x))
   }
 }
 
-proof fn is_as_low(pieces: [Piece], width: Int, i: Int, j: Int, x: Int) {
-  require is_envelope(pieces, width, width), 0 <= i < pieces.size, 0 <= j < pieces.size
-  require pieces[i].from <= x, i + 1 == pieces.size or x < pieces[i + 1].from
+proof fn is_as_low(arcs: [Arc], width: Int, i: Int, j: Int, x: Int) {
+  require is_envelope(arcs, width, width), 0 <= i < arcs.size, 0 <= j < arcs.size
+  require arcs[i].from <= x, i + 1 == arcs.size or x < arcs[i + 1].from
   decreases max(i - j, j - i)
-  claim pieces[i].height(x) <= pieces[j].height(x) and (j <= i) == (pieces[j].from <= x)
+  claim arcs[i].height(x) <= arcs[j].height(x) and (j <= i) == (arcs[j].from <= x)
 
-  if j < i { is_as_low(pieces, width, i, j + 1, x) }
-  if j > i { is_as_low(pieces, width, i, j - 1, x) }
+  if j < i { is_as_low(arcs, width, i, j + 1, x) }
+  if j > i { is_as_low(arcs, width, i, j - 1, x) }
 }
 
-proof fn piece_is_lowest(pieces: [Piece], width: Int, i: Int, x: Int) {
-  require is_envelope(pieces, width, width), 0 <= i < pieces.size
-  require pieces[i].from <= x, i + 1 == pieces.size or x < pieces[i + 1].from
-  claim lowest(pieces, x) == min(pieces[i].height(x), endless)
+proof fn arc_is_lowest(arcs: [Arc], width: Int, i: Int, x: Int) {
+  require is_envelope(arcs, width, width), 0 <= i < arcs.size
+  require arcs[i].from <= x, i + 1 == arcs.size or x < arcs[i + 1].from
+  claim lowest(arcs, x) == min(arcs[i].height(x), unbounded)
 
-  prove every j in 0..pieces.size { pieces[i].height(x) <= pieces[j].height(x) } by {
-    is_as_low(pieces, width, i, j, x)
+  prove every j in 0..arcs.size { arcs[i].height(x) <= arcs[j].height(x) } by {
+    is_as_low(arcs, width, i, j, x)
   }
 }
 
-// The same as `is_distance`, for the targets in the columns before `end`.
-spec fn is_nearest_before(targets: Bitmap, x: Int, y: Int, end: Int, squared: Int) -> Bool {
+// The same as `is_distance`, for the kept pixels in the columns before `end`.
+spec fn is_nearest_before(kept: Bitmap, x: Int, y: Int, end: Int, squared: Int) -> Bool {
   opaque
 
   (every u in 0..end {
-    every v: Int { not targets.pixel(u, v) or squared <= height(u, y - v, x) }
+    every v: Int { not kept.pixel(u, v) or squared <= height(u, y - v, x) }
   })
-    and (squared == endless or any u: Int {
-      any v: Int { targets.pixel(u, v) and squared == height(u, y - v, x) }
+    and (squared == unbounded or any u: Int {
+      any v: Int { kept.pixel(u, v) and squared == height(u, y - v, x) }
     })
 }
 
-spec fn has_columns(targets: Bitmap, y: Int, pieces: [Piece], end: Int) -> Bool {
-  every x in 0..targets.width { is_nearest_before(targets, x, y, end, lowest(pieces, x)) }
+spec fn has_columns(kept: Bitmap, y: Int, arcs: [Arc], end: Int) -> Bool {
+  every x in 0..kept.width { is_nearest_before(kept, x, y, end, lowest(arcs, x)) }
 }
 
-proof fn adds_column(
-  targets: Bitmap,
-  y: Int,
-  before: [Piece],
-  after: [Piece],
-  site: Int,
-  gap: Int,
-) {
-  require has_columns(targets, y, before, site), 0 <= gap, 0 <= site < targets.width
-  require targets.pixel(site, y - gap) or targets.pixel(site, y + gap)
-  require every v in y - gap + 1..y + gap { not targets.pixel(site, v) }
-  require every x in 0..targets.width {
+proof fn adds_column(kept: Bitmap, y: Int, before: [Arc], after: [Arc], site: Int, gap: Int) {
+  require has_columns(kept, y, before, site), 0 <= gap, 0 <= site < kept.width
+  require kept.pixel(site, y - gap) or kept.pixel(site, y + gap)
+  require every v in y - gap + 1..y + gap { not kept.pixel(site, v) }
+  require every x in 0..kept.width {
     lowest(after, x) == min(lowest(before, x), height(site, gap, x))
   }
 
-  claim every x in 0..targets.width {
-    is_nearest_before(targets, x, y, site + 1, lowest(after, x))
-  } by {
+  claim every x in 0..kept.width { is_nearest_before(kept, x, y, site + 1, lowest(after, x)) } by {
     prove height(site, y - (y + gap), x) == height(site, gap, x)
     prove every v: Int {
-      not targets.pixel(site, v) or height(site, gap, x) <= height(site, y - v, x)
+      not kept.pixel(site, v) or height(site, gap, x) <= height(site, y - v, x)
     }
   }
 }
 
-proof fn lowest_are_distances(targets: Bitmap, y: Int, pieces: [Piece], row: [Int]) {
-  require has_columns(targets, y, pieces, targets.width), row.size == targets.width
-  require every x in 0..row.size { row[x] == lowest(pieces, x) }
-  claim every x in 0..row.size { is_distance(targets, x, y, row[x]) } by {
+proof fn lowest_are_distances(kept: Bitmap, y: Int, arcs: [Arc], row: [u32]) {
+  require has_columns(kept, y, arcs, kept.width), row.size == kept.width
+  require every x in 0..row.size { row[x] == lowest(arcs, x) }
+  claim every x in 0..row.size { is_distance(kept, x, y, row[x]) } by {
     prove every u: Int {
       every v: Int { height(u, y - v, x) == (x - u) * (x - u) + (y - v) * (y - v) }
     }
