@@ -134,7 +134,7 @@ fn cut_with<T: Cover>(
   var unswept = List.filled(count, List<u64>())
   parallel.each_index(count, band => {
     invariant every done in 0..band { are_centres(job, done, centres[done]) }
-    invariant every done in 0..band { borders[done].are_of(Patch.of(job, done)) }
+    invariant every done in 0..band { borders[done].are_of(Section.of(job, done)) }
     invariant every done in 0..band { is_stowed(job, done, unswept[done]) }
 
     (centres[band], borders[band], unswept[band]) =
@@ -189,19 +189,19 @@ fn start_band<T: Cover>(
   band: Int,
 ) -> (Band, Borders<T>, List<u64>) {
   spec job = Job { workpiece: distances.workpiece(lettering), reach: cutter.reach, skipped }
-  spec patch = Patch.of(job, band)
+  spec section = Section.of(job, band)
   require 0 <= band < lettering.band_count()
   proved require lettering.is_in_bits()
     and distances.are_of(lettering)
     and can_skip(lettering, skipped)
   claim are_centres(job, band, result.0)
-    and result.1.are_of(patch)
+    and result.1.are_of(section)
     and is_stowed(job, band, result.2)
 
   var borders = Borders<T> {}
   proof band_has_rows(lettering, band)
   if lettering.band(band) is :blank {
-    proof patch.has_no_covers()
+    proof section.has_no_covers()
     return (:blank, borders, [])
   }
 
@@ -213,16 +213,16 @@ fn start_band<T: Cover>(
 
   if centres is :bits(words) {
     borders = sweep_band(
-      proof_only(patch),
+      proof_only(section),
       Rows.unpack(words, lettering.width, rows.count),
       cutter,
       edit rows,
     )
   } else {
-    proof patch.has_no_covers()
+    proof section.has_no_covers()
   }
 
-  proof unfold patch.is_counted(rows.words, patch.strips(), 0, 0, 0)
+  proof unfold section.is_counted(rows.words, section.strips(), 0, 0, 0)
   (centres, borders, rows.stow(lettering.width))
 }
 
@@ -259,7 +259,7 @@ fn finish_band<T: Cover>(
   band: Int,
   take unswept: List<u64>,
 ) -> (Band, Band) {
-  spec patch = Patch.of(job, band)
+  spec section = Section.of(job, band)
   require 0 <= band < lettering.band_count()
   proved require identical(job.lettering(), lettering)
   proved require are_carried(job, borders) and is_stowed(job, band, unswept)
@@ -275,7 +275,7 @@ fn finish_band<T: Cover>(
   if band > 0 { sweep_from(borders[band - 1].bottom, top, 1, edit rows) }
   if band + 1 < borders.size { sweep_from(borders[band + 1].top, bottom, -1, edit rows) }
   prove every y in 0..rows.count {
-    every x in 0..64 * rows.strips { rows.pixel(x, y) == job.is_missed(x, patch.top + y) }
+    every x in 0..64 * rows.strips { rows.pixel(x, y) == job.is_missed(x, section.top + y) }
   } by {
     is_swept_in_three_ways(job, borders, band, x, y)
   }
@@ -286,21 +286,23 @@ fn finish_band<T: Cover>(
 
 // Clears what the band's own centres sweep.
 simd fn sweep_band<T: Cover>(
-  patch: ProofOnly<Patch>,
+  section: ProofOnly<Section>,
   centres: Rows,
   cutter: Cutter<T>,
   edit unswept: Rows,
 ) -> Borders<T> {
-  proved require patch.job.reach == cutter.reach and patch.fits(centres) and patch.fits(unswept)
-  proved require patch.has_centres(centres.words) and patch.has_lettering(unswept.words)
-  claim patch.fits(unswept)
-    and patch.is_swept_within(unswept.words, patch.strips())
-    and result.are_of(patch)
+  proved require section.job.reach == cutter.reach
+    and section.fits(centres)
+    and section.fits(unswept)
+  proved require section.has_centres(centres.words) and section.has_lettering(unswept.words)
+  claim section.fits(unswept)
+    and section.is_swept_within(unswept.words, section.strips())
+    and result.are_of(section)
 
   words = centres.words[..]
   if cutter.radius <= max_small_radius {
     sweep_strips(
-      patch,
+      section,
       words,
       Reach { table: cutter.covers, middle: max_small_radius + 65, gaps: [] },
       true,
@@ -309,7 +311,7 @@ simd fn sweep_band<T: Cover>(
   } else {
     gaps = gaps_to_centres(words, cutter.radius)
     sweep_strips(
-      patch,
+      section,
       words,
       Reach { table: cutter.covers, middle: cutter.middle, gaps },
       false,
@@ -439,7 +441,7 @@ inline fn clear_row(centres: [u64], k: masks.Lane64, edit rim: [u64], edit flags
 // Only the rim's words need counting. In any other, each pixel is a centre or is clear, which
 // settles its cover.
 inline fn sweep_strips<T: Cover>(
-  patch: ProofOnly<Patch>,
+  section: ProofOnly<Section>,
   centres: [u64],
   reach: Reach<T>,
   is_small: Bool,
@@ -448,52 +450,57 @@ inline fn sweep_strips<T: Cover>(
   require centres.size == unswept.words.size,
     reach.table.size == 2 * reach.middle + 1,
     reach.middle >= 129
-  proved require patch.fits(unswept)
-    and reach.is_of(patch, is_small, centres)
-    and patch.has_lettering(unswept.words)
-  claim patch.fits(unswept)
-    and patch.is_swept_within(unswept.words, patch.strips())
-    and result.are_of(patch)
+  proved require section.fits(unswept)
+    and reach.is_of(section, is_small, centres)
+    and section.has_lettering(unswept.words)
+  claim section.fits(unswept)
+    and section.is_swept_within(unswept.words, section.strips())
+    and result.are_of(section)
 
   (strips, count, full) = (unswept.strips, unswept.count, reach.table[reach.middle])
   spec lettering = unswept.words
   used = clear_centres(centres, edit unswept)
   spec rim = unswept.words
   proof {
-    patch.leaves_rim(lettering, centres, rim)
-    cover_has_ends(patch.job.reach, 0)
+    section.leaves_rim(lettering, centres, rim)
+    cover_has_ends(section.job.reach, 0)
   }
 
   var top = Border.of(centres[..strips], full), bottom = Border.of(centres.last_items(strips), full)
   var own = List<[T; 64]>.filled(count, [0; 64])
   edit words = unswept.words[..]
   for strip in 0..strips {
-    invariant patch.is_swept_within(words, strip) and own.size == count
-    invariant top.is_counted(patch, centres, strip, -1)
-      and bottom.is_counted(patch, centres, strip, 1)
+    invariant section.is_swept_within(words, strip) and own.size == count
+    invariant top.is_counted(section, centres, strip, -1)
+      and bottom.is_counted(section, centres, strip, 1)
 
     rows = used.chunk(strip, words_for(count))
-    proof patch.finds_rim(used, rim, strip)
+    proof section.finds_rim(used, rim, strip)
     var from = find_bit(rows, true, 0, count)
-    proof patch.skips_rows(words, strip, 0, from)
-    proof top.settles(patch, centres, strip, -1)
+    proof section.skips_rows(words, strip, 0, from)
+    proof top.settles(section, centres, strip, -1)
 
     while from < count {
-      invariant from == 0 or from == count or patch.has_no_rim(strip, from - 1)
-      invariant top.is_counted(patch, centres, if from > 0 { strip + 1 } else { strip }, -1)
-      invariant bottom.is_counted(patch, centres, if from == count { strip + 1 } else { strip }, 1)
+      invariant from == 0 or from == count or section.has_no_rim(strip, from - 1)
+      invariant top.is_counted(section, centres, if from > 0 { strip + 1 } else { strip }, -1)
+      invariant bottom.is_counted(
+        section,
+        centres,
+        if from == count { strip + 1 } else { strip },
+        1,
+      )
       decreases count - from
 
       to = find_bit(rows, false, from + 1, count)
       (down, up) =
-        sweep_run(patch, centres, reach, is_small, strips, strip, from, to, edit own, edit words)
-      if to == count { bottom.set(patch, centres, strip, 1, own[count - 1], down) }
-      if from == 0 { top.set(patch, centres, strip, -1, own[0], up) }
+        sweep_run(section, centres, reach, is_small, strips, strip, from, to, edit own, edit words)
+      if to == count { bottom.set(section, centres, strip, 1, own[count - 1], down) }
+      if from == 0 { top.set(section, centres, strip, -1, own[0], up) }
       from = find_bit(rows, true, to, count)
-      proof patch.skips_rows(words, strip, to, from)
+      proof section.skips_rows(words, strip, to, from)
     }
 
-    proof patch.ends_strip(words, strip)
+    proof section.ends_strip(words, strip)
   }
 
   Borders { top, bottom }
@@ -502,7 +509,7 @@ inline fn sweep_strips<T: Cover>(
 // Counts the covers down and then up the rows `from..to` of a strip, which have no rim beside them.
 // It leaves their own covers in `own`, and returns those that get to the last row and to the first.
 inline fn sweep_run<T: Cover>(
-  patch: ProofOnly<Patch>,
+  section: ProofOnly<Section>,
   centres: [u64],
   reach: Reach<T>,
   is_small: Bool,
@@ -513,22 +520,23 @@ inline fn sweep_run<T: Cover>(
   edit own: [[T; 64]],
   edit words: [u64],
 ) -> ([T; 64], [T; 64]) {
-  proved require reach.is_of(patch, is_small, centres)
-    and strips == patch.strips()
-    and own.size == patch.count()
+  proved require reach.is_of(section, is_small, centres)
+    and strips == section.strips()
+    and own.size == section.count()
   proved require 0 <= strip < strips
     and 0 <= from < to <= own.size
-    and patch.is_swept_up_to(words, strip, from)
-  proved require (from == 0 or patch.has_no_rim(strip, from - 1))
-    and (to == own.size or patch.has_no_rim(strip, to))
-  claim patch.is_swept_up_to(words, strip, to)
-  claim patch.are_own(own[from], strip, from) and patch.are_own(own[to - 1], strip, to - 1)
-  claim patch.are_covers(result.0, strip, to - 1, 1) and patch.are_covers(result.1, strip, from, -1)
+    and section.is_swept_up_to(words, strip, from)
+  proved require (from == 0 or section.has_no_rim(strip, from - 1))
+    and (to == own.size or section.has_no_rim(strip, to))
+  claim section.is_swept_up_to(words, strip, to)
+  claim section.are_own(own[from], strip, from) and section.are_own(own[to - 1], strip, to - 1)
+  claim section.are_covers(result.0, strip, to - 1, 1)
+    and section.are_covers(result.1, strip, from, -1)
 
   full = reach.table[reach.middle]
   var i = from * strips + strip
   var covers = covers_beside(
-    patch,
+    section,
     centres,
     strip,
     from - 1,
@@ -537,30 +545,30 @@ inline fn sweep_run<T: Cover>(
     full,
   )
   for y in from..to {
-    invariant i == y * strips + strip and patch.are_covers(covers, strip, y - 1, 1)
-    invariant patch.is_counted(words, strip, from, y, y)
-      and every v in from..y { patch.are_own(own[v], strip, v) }
+    invariant i == y * strips + strip and section.are_covers(covers, strip, y - 1, 1)
+    invariant section.is_counted(words, strip, from, y, y)
+      and every v in from..y { section.are_own(own[v], strip, v) }
 
-    row = own_covers(patch, centres, reach, is_small, strips, strip, y, i)
+    row = own_covers(section, centres, reach, is_small, strips, strip, y, i)
     own[y] = row
-    count_on(patch, strip, y, 1, row, edit covers)
+    count_on(section, strip, y, 1, row, edit covers)
     spec before = words
     clear_covered(covers, i, edit words)
-    proof patch.counts_down(before, words, covers, strip, from, y)
+    proof section.counts_down(before, words, covers, strip, from, y)
     i += strips
   }
 
   down = covers
   covers =
-    covers_beside(patch, centres, strip, to, -1, if to < own.size { centres[i] } else { 0 }, full)
+    covers_beside(section, centres, strip, to, -1, if to < own.size { centres[i] } else { 0 }, full)
   for y in reverse from..to {
-    invariant i == y * strips + strip and patch.are_covers(covers, strip, y, -1)
+    invariant i == y * strips + strip and section.are_covers(covers, strip, y, -1)
 
     i -= strips
-    count_on(patch, strip, y, -1, own[y], edit covers)
+    count_on(section, strip, y, -1, own[y], edit covers)
     spec before = words
     clear_covered(covers, i, edit words)
-    proof patch.counts_up(before, words, covers, strip, from, to, y)
+    proof section.counts_up(before, words, covers, strip, from, to, y)
   }
 
   (down, covers)
@@ -568,7 +576,7 @@ inline fn sweep_run<T: Cover>(
 
 // Returns the covers in a row that has no rim in this strip, or is just outside the band.
 inline fn covers_beside<T: Cover>(
-  patch: ProofOnly<Patch>,
+  section: ProofOnly<Section>,
   centres: [u64],
   strip: Int,
   y: Int,
@@ -576,27 +584,27 @@ inline fn covers_beside<T: Cover>(
   word: u64,
   full: T,
 ) -> [T; 64] {
-  proved require patch.has_centres(centres)
-    and 0 <= strip < patch.strips()
-    and full.rows() == patch.job.radius() + 1
+  proved require section.has_centres(centres)
+    and 0 <= strip < section.strips()
+    and full.rows() == section.job.radius() + 1
   proved require step == 1 or step == -1
-  proved require if 0 <= y < patch.count() {
-    patch.has_no_rim(strip, y) and word == centres[y * patch.strips() + strip]
+  proved require if 0 <= y < section.count() {
+    section.has_no_rim(strip, y) and word == centres[y * section.strips() + strip]
   } else {
-    word == 0 and y == patch.start(step) - step
+    word == 0 and y == section.start(step) - step
   }
 
-  claim patch.are_covers(result, strip, y, step)
+  claim section.are_covers(result, strip, y, step)
 
   covers = of_centres(word, full)
-  proof if 0 <= y < patch.count() { patch.settles(centres, covers, strip, y, step) }
+  proof if 0 <= y < section.count() { section.settles(centres, covers, strip, y, step) }
 
   covers
 }
 
 // Returns the covers of word i from the centres in its row.
 inline fn own_covers<T: Cover>(
-  patch: ProofOnly<Patch>,
+  section: ProofOnly<Section>,
   centres: [u64],
   reach: Reach<T>,
   is_small: Bool,
@@ -605,16 +613,16 @@ inline fn own_covers<T: Cover>(
   y: Int,
   i: Int,
 ) -> [T; 64] {
-  proved require reach.is_of(patch, is_small, centres) and patch.has_word(strip, y, i)
-  proved require strips == patch.strips()
-  claim patch.are_own(result, strip, y)
+  proved require reach.is_of(section, is_small, centres) and section.has_word(strip, y, i)
+  proved require strips == section.strips()
+  claim section.are_own(result, strip, y)
 
   (table, middle, word) = (reach.table, reach.middle, centres[i])
   (before, after) = reach.gaps_around(is_small, centres, strips, strip, i)
   spec gaps = reach.gaps_across_rows(is_small, centres, i)
   proof {
-    patch.bounds_covers(centres, strip, y, i, gaps.0, gaps.1, middle - 65)
-    cover_has_ends(patch.job.reach, 0)
+    section.bounds_covers(centres, strip, y, i, gaps.0, gaps.1, middle - 65)
+    cover_has_ends(section.job.reach, 0)
   }
 
   var row = of_centres(word, table[middle])
@@ -624,10 +632,10 @@ inline fn own_covers<T: Cover>(
   while ends != 0 {
     invariant is_rest_of(ends, run_ends(word))
     invariant every k in 0..64 {
-      row[k].rows() <= patch.own(64 * strip + k, y)
+      row[k].rows() <= section.own(64 * strip + k, y)
         and has_raised(
           row[k].rows(),
-          patch.job.reach,
+          section.job.reach,
           word,
           k,
           before,
@@ -644,8 +652,8 @@ inline fn own_covers<T: Cover>(
     ends = masks.clear_first_set_bit(ends)
   }
 
-  prove every k in 0..64 { row[k].rows() >= patch.own(64 * strip + k, y) } by {
-    patch.finds_best_centre(centres, strip, y, i, gaps.0, gaps.1, middle - 65, k, row[k].rows())
+  prove every k in 0..64 { row[k].rows() >= section.own(64 * strip + k, y) } by {
+    section.finds_best_centre(centres, strip, y, i, gaps.0, gaps.1, middle - 65, k, row[k].rows())
   }
 
   row
@@ -660,16 +668,17 @@ inline fn run_ends(word: u64) -> u64 {
 
 // Moves the covers on to row y, whose own are `row`.
 inline fn count_on<T: Cover>(
-  patch: ProofOnly<Patch>,
+  section: ProofOnly<Section>,
   strip: Int,
   y: Int,
   step: Int,
   row: [T; 64],
   edit covers: [T; 64],
 ) {
-  proved require (step == 1 or step == -1) and 0 <= y < patch.count()
-  proved require patch.are_own(row, strip, y) and patch.are_covers(covers, strip, y - step, step)
-  claim patch.are_covers(covers, strip, y, step)
+  proved require (step == 1 or step == -1) and 0 <= y < section.count()
+  proved require section.are_own(row, strip, y)
+    and section.are_covers(covers, strip, y - step, step)
+  claim section.are_covers(covers, strip, y, step)
 
   for k in 0..64 { covers[k] = max(covers[k].less(T.of(1)), row[k]) }
 }
@@ -705,17 +714,17 @@ inline fn Border.of(centres: [u64], full: T) -> Border<T> {
 
 inline fn Border.set(
   edit self,
-  patch: ProofOnly<Patch>,
+  section: ProofOnly<Section>,
   centres: [u64],
   strip: Int,
   step: Int,
   own: [T; 64],
   leaving: [T; 64],
 ) {
-  proved require @is_counted(patch, centres, strip, step) and 0 <= strip < patch.strips()
-  proved require patch.are_own(own, strip, patch.end(step))
-    and patch.are_covers(leaving, strip, patch.end(step), step)
-  claim @is_counted(patch, centres, strip + 1, step)
+  proved require @is_counted(section, centres, strip, step) and 0 <= strip < section.strips()
+  proved require section.are_own(own, strip, section.end(step))
+    and section.are_covers(leaving, strip, section.end(step), step)
+  claim @is_counted(section, centres, strip + 1, step)
 
   (@own[strip], @leaving[strip]) = (own, leaving)
 }
@@ -731,7 +740,7 @@ inline fn raise<T: Cover>(edit covers: [T; 64], others: [T]) {
 fn carry_across<T: Cover>(job: ProofOnly<Job>, rows: T, edit borders: [Borders<T>]) {
   proved require rows.rows() == job.lettering().full_rows()
     and borders.size == job.lettering().band_count()
-  proved require every band in 0..borders.size { borders[band].are_of(Patch.of(job, band)) }
+  proved require every band in 0..borders.size { borders[band].are_of(Section.of(job, band)) }
   claim are_carried(job, borders)
 
   last = borders.size - 1
@@ -775,7 +784,7 @@ simd fn carry<T: Cover>(
   proved require (step == 1 or step == -1)
     and 0 < band < job.lettering().band_count() - 1
     and rows.rows() == job.lettering().full_rows()
-  proved require from.is_carried(job, band - step, step) and to.is_of(Patch.of(job, band), step)
+  proved require from.is_carried(job, band - step, step) and to.is_of(Section.of(job, band), step)
   claim to.is_carried(job, band, step)
 
   to.leaving.grow_to(from.leaving.size, [0; 64])

@@ -8,22 +8,22 @@ spec fn cover_in<T: Cover>(covers: [[T; 64]], x: Int) -> Int {
 }
 
 // The border is the one where covers in this direction leave the band.
-spec fn Border.has_own(self, patch: Patch, step: Int) -> Bool {
-  @leaving.size <= patch.strips()
-    and every x in 0..patch.width() { cover_in(@own, x) == patch.own(x, patch.end(step)) }
+spec fn Border.has_own(self, section: Section, step: Int) -> Bool {
+  @leaving.size <= section.strips()
+    and every x in 0..section.width() { cover_in(@own, x) == section.own(x, section.end(step)) }
 }
 
-spec fn Border.is_of(self, patch: Patch, step: Int) -> Bool {
-  @has_own(patch, step) and every x in 0..patch.width() {
-    cover_in(@leaving, x) == patch.cover(x, patch.end(step), step)
+spec fn Border.is_of(self, section: Section, step: Int) -> Bool {
+  @has_own(section, step) and every x in 0..section.width() {
+    cover_in(@leaving, x) == section.cover(x, section.end(step), step)
   }
 }
 
-spec fn Borders.are_of(self, patch: Patch) -> Bool {
-  @top.is_of(patch, -1) and @bottom.is_of(patch, 1)
+spec fn Borders.are_of(self, section: Section) -> Bool {
+  @top.is_of(section, -1) and @bottom.is_of(section, 1)
 }
 
-proof fn Patch.has_no_covers(self) {
+proof fn Section.has_no_covers(self) {
   require @count() > 0,
     every y in @top..@bottom {
       every x in 0..@job.lettering().width { not @job.is_centre(x, y) }
@@ -55,11 +55,11 @@ spec fn are_centres(job: Job, band: Int, centres: Band) -> Bool {
 spec fn is_stowed(job: Job, band: Int, words: [u64]) -> Bool {
   opaque
 
-  (patch, width) = (Patch.of(job, band), job.lettering().width)
+  (section, width) = (Section.of(job, band), job.lettering().width)
   job.lettering().is_blank(band)
-    or words.size == stowed_size(width, patch.count()) and every y in 0..patch.count() {
-      every x in 0..64 * patch.strips() {
-        stowed(words, width, x, y) == patch.is_left(x, y, patch.strips(), 0, 0, 0)
+    or words.size == stowed_size(width, section.count()) and every y in 0..section.count() {
+      every x in 0..64 * section.strips() {
+        stowed(words, width, x, y) == section.is_left(x, y, section.strips(), 0, 0, 0)
       }
     }
 }
@@ -88,10 +88,10 @@ proof fn sweeps_only_lettering(job: Job) {
 
 // The cover that leaves a band, from all the centres in it and behind it.
 spec fn leaving_cover(job: Job, band: Int, step: Int, x: Int) -> Int {
-  patch = Patch.of(job, band)
+  section = Section.of(job, band)
   job.cover(
     x,
-    patch.top + patch.end(step),
+    section.top + section.end(step),
     if step > 0 { 0 } else { job.lettering().height - 1 },
     step,
   )
@@ -103,7 +103,7 @@ spec fn hands_on(job: Job, band: Int, step: Int, x: Int, cover: Int) -> Bool {
 }
 
 spec fn Border.is_carried(self, job: Job, band: Int, step: Int) -> Bool {
-  @has_own(Patch.of(job, band), step)
+  @has_own(Section.of(job, band), step)
     and every x in 0..job.lettering().width { hands_on(job, band, step, x, cover_in(@leaving, x)) }
 }
 
@@ -119,7 +119,7 @@ spec fn are_carried<T: Cover>(job: Job, borders: [Borders<T>]) -> Bool {
 
 // A cover in a band is from its own centres, or is what's left of one that came in.
 proof fn enters_band(job: Job, band: Int, step: Int, x: Int, y: Int) {
-  spec patch = Patch.of(job, band)
+  spec section = Section.of(job, band)
   spec came_in = if 0 <= band - step < job.lettering().band_count() {
     leaving_cover(job, band - step, step, x)
   } else {
@@ -128,51 +128,53 @@ proof fn enters_band(job: Job, band: Int, step: Int, x: Int, y: Int) {
 
   spec start = if step > 0 { 0 } else { job.lettering().height - 1 }
 
-  require step == 1 or step == -1, 0 <= band < job.lettering().band_count(), 0 <= y < patch.count()
+  require step == 1 or step == -1,
+    0 <= band < job.lettering().band_count(),
+    0 <= y < section.count()
 
-  claim job.cover(x, patch.top + y, start, step)
-    == max(patch.cover(x, y, step), came_in - rows_past(y, patch.start(step), step) - 1)
+  claim job.cover(x, section.top + y, start, step)
+    == max(section.cover(x, y, step), came_in - rows_past(y, section.start(step), step) - 1)
 
   band_has_rows(job.lettering(), band + 1)
-  job.cover_splits(x, patch.top + y, start, patch.top + patch.start(step), step)
+  job.cover_splits(x, section.top + y, start, section.top + section.start(step), step)
 }
 
 proof fn crosses_band(job: Job, band: Int, step: Int, x: Int) {
-  spec patch = Patch.of(job, band)
+  spec section = Section.of(job, band)
 
   require step == 1 or step == -1, 0 < band < job.lettering().band_count() - 1
 
   claim leaving_cover(job, band, step, x) == max(
-    patch.cover(x, patch.end(step), step),
+    section.cover(x, section.end(step), step),
     leaving_cover(job, band - step, step, x) - job.lettering().full_rows(),
   )
 
   band_has_rows(job.lettering(), band + 1)
-  enters_band(job, band, step, x, patch.end(step))
+  enters_band(job, band, step, x, section.end(step))
 }
 
 // Nothing crosses a band that has none behind it, or that's at least as tall as the radius.
 proof fn Border.needs_no_carrying(self, job: Job, band: Int, step: Int) {
-  spec (patch, count) = (Patch.of(job, band), job.lettering().band_count())
+  spec (section, count) = (Section.of(job, band), job.lettering().band_count())
 
-  require step == 1 or step == -1, 0 <= band < count, @is_of(patch, step)
+  require step == 1 or step == -1, 0 <= band < count, @is_of(section, step)
   require not (0 <= band - step < count)
     or 0 < band < count - 1 and job.radius() <= job.lettering().full_rows()
 
   claim @is_carried(job, band, step)
 
-  prove every x in 0..patch.width() { hands_on(job, band, step, x, cover_in(@leaving, x)) } by {
+  prove every x in 0..section.width() { hands_on(job, band, step, x, cover_in(@leaving, x)) } by {
     if 0 <= band - step < count {
       crosses_band(job, band, step, x)
     } else {
-      enters_band(job, band, step, x, patch.end(step))
+      enters_band(job, band, step, x, section.end(step))
     }
   }
 }
 
 proof fn need_no_carrying<T: Cover>(job: Job, borders: [Borders<T>]) {
   require job.radius() <= job.lettering().full_rows(), borders.size == job.lettering().band_count()
-  require every band in 0..borders.size { borders[band].are_of(Patch.of(job, band)) }
+  require every band in 0..borders.size { borders[band].are_of(Section.of(job, band)) }
   claim are_carried(job, borders)
 
   prove every band in 1..borders.size { borders[band].top.is_carried(job, band, -1) } by {
@@ -194,32 +196,32 @@ proof fn is_swept_in_three_ways<T: Cover>(
   x: Int,
   y: Int,
 ) {
-  spec patch = Patch.of(job, band)
+  spec section = Section.of(job, band)
 
   require are_carried(job, borders),
     0 <= band < borders.size,
-    0 <= x < 64 * patch.strips(),
-    0 <= y < patch.count()
+    0 <= x < 64 * section.strips(),
+    0 <= y < section.count()
 
-  claim job.is_missed(x, patch.top + y)
-    == (patch.is_left(x, y, patch.strips(), 0, 0, 0)
+  claim job.is_missed(x, section.top + y)
+    == (section.is_left(x, y, section.strips(), 0, 0, 0)
       and (band == 0 or entering(borders[band - 1].bottom, borders[band].top, x) <= y)
       and (band + 1 == borders.size
-        or entering(borders[band + 1].top, borders[band].bottom, x) <= patch.count() - 1 - y))
+        or entering(borders[band + 1].top, borders[band].bottom, x) <= section.count() - 1 - y))
 
   unfold are_carried(job, borders)
-  job.covers_sweep(x, patch.top + y)
+  job.covers_sweep(x, section.top + y)
   enters_band(job, band, 1, x, y)
   enters_band(job, band, -1, x, y)
-  job.cover_lasts(x, patch.top + y, patch.top, 1, patch.top)
-  job.cover_lasts(x, patch.top + y, patch.bottom - 1, -1, patch.bottom - 1)
-  if job.is_centre(x, patch.top + y) { job.settles(x, patch.top + y, patch.top, 1) }
-  if band > 0 and x < patch.width() {
+  job.cover_lasts(x, section.top + y, section.top, 1, section.top)
+  job.cover_lasts(x, section.top + y, section.bottom - 1, -1, section.bottom - 1)
+  if job.is_centre(x, section.top + y) { job.settles(x, section.top + y, section.top, 1) }
+  if band > 0 and x < section.width() {
     prove hands_on(job, band - 1, 1, x, cover_in(borders[band - 1].bottom.leaving, x))
-    prove cover_in(borders[band].top.own, x) == patch.own(x, 0)
+    prove cover_in(borders[band].top.own, x) == section.own(x, 0)
   }
 
-  if band + 1 < borders.size and x < patch.width() {
-    prove cover_in(borders[band].bottom.own, x) == patch.own(x, patch.count() - 1)
+  if band + 1 < borders.size and x < section.width() {
+    prove cover_in(borders[band].bottom.own, x) == section.own(x, section.count() - 1)
   }
 }

@@ -3,43 +3,43 @@
 part of sweep
 
 // One band of a job. Its row y is the lettering's row `top + y`.
-spec data Patch { job: Job, top: Int, bottom: Int }
+spec data Section { job: Job, top: Int, bottom: Int }
 
-spec fn Patch.of(job: Job, band: Int) -> Patch {
-  Patch { job, top: job.lettering().top(band), bottom: job.lettering().bottom(band) }
+spec fn Section.of(job: Job, band: Int) -> Section {
+  Section { job, top: job.lettering().top(band), bottom: job.lettering().bottom(band) }
 }
 
-spec fn Patch.strips(self) -> Int { @job.lettering().width / 64 + 1 }
-spec fn Patch.width(self) -> Int { @job.lettering().width }
-spec fn Patch.count(self) -> Int { @bottom - @top }
+spec fn Section.strips(self) -> Int { @job.lettering().width / 64 + 1 }
+spec fn Section.width(self) -> Int { @job.lettering().width }
+spec fn Section.count(self) -> Int { @bottom - @top }
 
 // The rows where covers that go in this direction start, and where they leave the band.
-spec fn Patch.start(self, step: Int) -> Int {
+spec fn Section.start(self, step: Int) -> Int {
   if step > 0 { 0 } else { @count() - 1 }
 }
 
-spec fn Patch.end(self, step: Int) -> Int { @start(-step) }
+spec fn Section.end(self, step: Int) -> Int { @start(-step) }
 
-spec fn Patch.own(self, x: Int, y: Int) -> Int { @job.own_cover(x, @top + y) }
+spec fn Section.own(self, x: Int, y: Int) -> Int { @job.own_cover(x, @top + y) }
 
 // A cover from the band's own centres.
-spec fn Patch.cover(self, x: Int, y: Int, step: Int) -> Int {
+spec fn Section.cover(self, x: Int, y: Int, step: Int) -> Int {
   @job.cover(x, @top + y, @top + @start(step), step)
 }
 
-spec fn Patch.is_rim(self, x: Int, y: Int) -> Bool {
+spec fn Section.is_rim(self, x: Int, y: Int) -> Bool {
   @job.lettering().pixel(x, @top + y) and not @job.is_centre(x, @top + y)
 }
 
-spec fn Patch.fits(self, rows: Rows) -> Bool {
+spec fn Section.fits(self, rows: Rows) -> Bool {
   rows.strips == @strips() and rows.count == @count() and (rows.strips == 1 or rows.count <= 64)
 }
 
-spec fn Patch.has_word(self, strip: Int, y: Int, i: Int) -> Bool {
+spec fn Section.has_word(self, strip: Int, y: Int, i: Int) -> Bool {
   0 <= strip < @strips() and 0 <= y < @count() and i == y * @strips() + strip
 }
 
-spec fn Patch.has_centres(self, words: [u64]) -> Bool {
+spec fn Section.has_centres(self, words: [u64]) -> Bool {
   words.size == @count() * @strips()
     and 0 <= @top < @bottom <= @job.lettering().height
     and every y in 0..@count() {
@@ -49,7 +49,7 @@ spec fn Patch.has_centres(self, words: [u64]) -> Bool {
     }
 }
 
-spec fn Patch.has_lettering(self, words: [u64]) -> Bool {
+spec fn Section.has_lettering(self, words: [u64]) -> Bool {
   every y in 0..@count() {
     every x in 0..64 * @strips() {
       padded(words, @strips(), x, y) == @job.lettering().pixel(x, @top + y)
@@ -58,13 +58,13 @@ spec fn Patch.has_lettering(self, words: [u64]) -> Bool {
 }
 
 // These two say nothing of the columns past the end of a row.
-spec fn Patch.are_own<T: Cover>(self, covers: [T; 64], strip: Int, y: Int) -> Bool {
+spec fn Section.are_own<T: Cover>(self, covers: [T; 64], strip: Int, y: Int) -> Bool {
   every k in 0..64 {
     64 * strip + k >= @width() or covers[k].rows() == @own(64 * strip + k, y)
   }
 }
 
-spec fn Patch.are_covers<T: Cover>(self, covers: [T; 64], strip: Int, y: Int, step: Int) -> Bool {
+spec fn Section.are_covers<T: Cover>(self, covers: [T; 64], strip: Int, y: Int, step: Int) -> Bool {
   every k in 0..64 {
     64 * strip + k >= @width() or covers[k].rows() == @cover(64 * strip + k, y, step)
   }
@@ -126,16 +126,16 @@ spec fn Reach.gaps_across_rows(self, is_small: Bool, words: [u64], i: Int) -> (I
   ((words.get(i - 1) else 0).leading_zeros(), (words.get(i + 1) else 0).trailing_zeros())
 }
 
-spec fn Reach.is_of(self, patch: Patch, is_small: Bool, centres: [u64]) -> Bool {
+spec fn Reach.is_of(self, section: Section, is_small: Bool, centres: [u64]) -> Bool {
   @table.size == 2 * @middle + 1
-    and @middle == max(patch.job.radius(), 64) + 65
-    and is_table(@table, patch.job.reach, @middle)
+    and @middle == max(section.job.radius(), 64) + 65
+    and is_table(@table, section.job.reach, @middle)
     and @has_gaps(is_small, centres)
-    and patch.has_centres(centres)
+    and section.has_centres(centres)
 }
 
 // A centre in the same row gives no more than the pixel's own cover.
-proof fn Patch.bounds_cover(self, centres: [u64], x: Int, y: Int, at: Int) {
+proof fn Section.bounds_cover(self, centres: [u64], x: Int, y: Int, at: Int) {
   spec stride = 64 * @strips()
 
   require @has_centres(centres), 0 <= x < stride, 0 <= y < @count(), bit_at(centres, at)
@@ -147,7 +147,7 @@ proof fn Patch.bounds_cover(self, centres: [u64], x: Int, y: Int, at: Int) {
 }
 
 // Nothing that `own_covers` tries is too long.
-proof fn Patch.bounds_covers(
+proof fn Section.bounds_covers(
   self,
   centres: [u64],
   strip: Int,
@@ -228,7 +228,7 @@ proof fn run_end_covers_more(
   }
 }
 
-proof fn Patch.finds_best_centre(
+proof fn Section.finds_best_centre(
   self,
   centres: [u64],
   strip: Int,
@@ -301,13 +301,13 @@ proof fn flags_row(
   claim flags_rim(used, words, strips, y + 1)
 }
 
-spec fn Patch.has_no_rim(self, strip: Int, y: Int) -> Bool {
+spec fn Section.has_no_rim(self, strip: Int, y: Int) -> Bool {
   opaque
 
   every x in 64 * strip..64 * strip + 64 { not @is_rim(x, y) }
 }
 
-proof fn Patch.leaves_rim(self, lettering: [u64], centres: [u64], rim: [u64]) {
+proof fn Section.leaves_rim(self, lettering: [u64], centres: [u64], rim: [u64]) {
   require @has_lettering(lettering),
     @has_centres(centres),
     lettering.size == centres.size,
@@ -320,7 +320,7 @@ proof fn Patch.leaves_rim(self, lettering: [u64], centres: [u64], rim: [u64]) {
   }
 }
 
-proof fn Patch.finds_rim(self, used: [u64], rim: [u64], strip: Int) {
+proof fn Section.finds_rim(self, used: [u64], rim: [u64], strip: Int) {
   spec size = (@count() + 63) / 64
 
   require @is_swept_within(rim, 0), flags_rim(used, rim, @strips(), @count()), @count() > 0
@@ -336,7 +336,7 @@ proof fn Patch.finds_rim(self, used: [u64], rim: [u64], strip: Int) {
 }
 
 // A word with no rim has the covers of its centres.
-proof fn Patch.settles<T: Cover>(
+proof fn Section.settles<T: Cover>(
   self,
   centres: [u64],
   covers: [T; 64],
@@ -361,7 +361,7 @@ proof fn Patch.settles<T: Cover>(
 
 // The rim, less what's been counted. The strips before `strip` are done, and so are its rows before
 // `from`. From there to `down` they've been counted downward, and from `up` to there upward too.
-spec fn Patch.is_left(self, x: Int, y: Int, strip: Int, from: Int, down: Int, up: Int) -> Bool {
+spec fn Section.is_left(self, x: Int, y: Int, strip: Int, from: Int, down: Int, up: Int) -> Bool {
   is_done = x < 64 * strip or x < 64 * strip + 64 and (y < from or up <= y < down)
   is_begun = is_done or x < 64 * strip + 64 and y < down
   @is_rim(x, y)
@@ -369,7 +369,7 @@ spec fn Patch.is_left(self, x: Int, y: Int, strip: Int, from: Int, down: Int, up
     and not (is_done and @cover(x, y, -1) > 0)
 }
 
-spec fn Patch.is_counted(self, words: [u64], strip: Int, from: Int, down: Int, up: Int) -> Bool {
+spec fn Section.is_counted(self, words: [u64], strip: Int, from: Int, down: Int, up: Int) -> Bool {
   opaque
 
   claim if result { words.size == @count() * @strips() }
@@ -381,20 +381,20 @@ spec fn Patch.is_counted(self, words: [u64], strip: Int, from: Int, down: Int, u
   }
 }
 
-spec fn Patch.is_swept_up_to(self, words: [u64], strip: Int, y: Int) -> Bool {
+spec fn Section.is_swept_up_to(self, words: [u64], strip: Int, y: Int) -> Bool {
   @is_counted(words, strip, y, y, y)
 }
 
-spec fn Patch.is_swept_within(self, words: [u64], strips: Int) -> Bool {
+spec fn Section.is_swept_within(self, words: [u64], strips: Int) -> Bool {
   @is_counted(words, strips, 0, 0, 0)
 }
 
-proof fn Patch.ends_strip(self, words: [u64], strip: Int) {
+proof fn Section.ends_strip(self, words: [u64], strip: Int) {
   require @is_swept_up_to(words, strip, @count())
   claim @is_swept_within(words, strip + 1)
 }
 
-proof fn Patch.skips_rows(self, words: [u64], strip: Int, from: Int, to: Int) {
+proof fn Section.skips_rows(self, words: [u64], strip: Int, from: Int, to: Int) {
   require @is_swept_up_to(words, strip, from),
     from <= to,
     every y in from..to { @has_no_rim(strip, y) }
@@ -408,7 +408,7 @@ spec fn are_cleared<T: Cover>(before: [u64], after: [u64], covers: [T; 64], i: I
   }
 }
 
-proof fn Patch.counts_down<T: Cover>(
+proof fn Section.counts_down<T: Cover>(
   self,
   before: [u64],
   after: [u64],
@@ -423,7 +423,7 @@ proof fn Patch.counts_down<T: Cover>(
   claim @is_counted(after, strip, from, row + 1, row + 1)
 }
 
-proof fn Patch.counts_up<T: Cover>(
+proof fn Section.counts_up<T: Cover>(
   self,
   before: [u64],
   after: [u64],
@@ -451,32 +451,35 @@ proof fn Patch.counts_up<T: Cover>(
 
 // The border where covers in this direction leave is right for the strips before `end`. The rest
 // have the covers of their centres.
-spec fn Border.is_counted(self, patch: Patch, centres: [u64], end: Int, step: Int) -> Bool {
-  y = patch.end(step)
-  @own.size == patch.strips()
-    and @leaving.size == patch.strips()
-    and every strip in 0..patch.strips() {
+spec fn Border.is_counted(self, section: Section, centres: [u64], end: Int, step: Int) -> Bool {
+  y = section.end(step)
+  @own.size == section.strips()
+    and @leaving.size == section.strips()
+    and every strip in 0..section.strips() {
       if strip < end {
-        patch.are_own(@own[strip], strip, y) and patch.are_covers(@leaving[strip], strip, y, step)
+        section.are_own(@own[strip], strip, y)
+          and section.are_covers(@leaving[strip], strip, y, step)
       } else {
         @leaving[strip] == @own[strip]
           and are_of_centres(
             @own[strip],
-            centres.get(y * patch.strips() + strip) else 0,
-            patch.job.radius() + 1,
+            centres.get(y * section.strips() + strip) else 0,
+            section.job.radius() + 1,
           )
       }
     }
 }
 
-proof fn Border.settles(self, patch: Patch, centres: [u64], strip: Int, step: Int) {
-  require @is_counted(patch, centres, strip, step),
-    patch.has_centres(centres),
-    0 <= strip < patch.strips(),
+proof fn Border.settles(self, section: Section, centres: [u64], strip: Int, step: Int) {
+  require @is_counted(section, centres, strip, step),
+    section.has_centres(centres),
+    0 <= strip < section.strips(),
     step == 1 or step == -1
-  claim if patch.has_no_rim(strip, patch.end(step)) { @is_counted(patch, centres, strip + 1, step) }
+  claim if section.has_no_rim(strip, section.end(step)) {
+    @is_counted(section, centres, strip + 1, step)
+  }
 
-  if patch.has_no_rim(strip, patch.end(step)) {
-    patch.settles(centres, @own[strip], strip, patch.end(step), step)
+  if section.has_no_rim(strip, section.end(step)) {
+    section.settles(centres, @own[strip], strip, section.end(step), step)
   }
 }
