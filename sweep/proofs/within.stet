@@ -1,4 +1,4 @@
-// Why the covers that the sweep counts are those that covers.stet defines.
+// Why the covers that are counted within a band are those that terms/covers.stet defines.
 
 part of sweep
 
@@ -77,10 +77,6 @@ spec fn are_of_centres<T: Cover>(covers: [T; 64], word: u64, full: Int) -> Bool 
 }
 
 // The pass along a row
-
-spec fn is_table<T: Cover>(table: [T], reach: u32, middle: Int) -> Bool {
-  every at in 0..table.size { table[at].rows() == cover_at(reach, at - middle) }
-}
 
 // The nearest set bit before word i is `gap` bits from it, or else there's none within the limit.
 spec fn is_gap_before(words: [u64], i: Int, gap: Int, limit: Int) -> Bool {
