@@ -6,6 +6,9 @@ part of sweep
 trait Cover: Number + Plain {
   most() -> Int
 
+  // Whether it's for small cutters. Each type gets its own code, so testing this costs nothing.
+  is_small() -> Bool uses nothing
+
   of(rows: Int) -> Self
     require 0 <= rows <= Self.most()
 
@@ -15,6 +18,7 @@ trait Cover: Number + Plain {
 
 u8 is Cover {
   fn most() -> Int { 255 }
+  fn is_small() -> Bool { true }
   fn of(rows: Int) -> u8 { u8(rows) }
   fn rows(self) -> Int { self }
   fn less(self, rows: u8) -> u8 { @saturating_sub(rows) }
@@ -22,6 +26,7 @@ u8 is Cover {
 
 u16 is Cover {
   fn most() -> Int { 65_535 }
+  fn is_small() -> Bool { false }
   fn of(rows: Int) -> u16 { u16(rows) }
   fn rows(self) -> Int { self }
   fn less(self, rows: u16) -> u16 { @saturating_sub(rows) }
@@ -30,18 +35,39 @@ u16 is Cover {
 // Up to this radius, a cover fits in a byte, and only centres in the next word can reach a pixel.
 const max_small_radius = 64
 
-// `covers[middle + offset]` is the cover of a pixel at that offset from a centre in its row. They
-// go on far enough for a word of pixels that's just out of reach.
-type Cutter<T: Cover> { reach: u32, radius: u16, middle: Size, covers: List<T> }
-  where middle == max(Int(radius), max_small_radius) + 65 and covers.size == 2 * middle + 1
-  claim @radius == @reach.isqrt() and @radius < T.most() and is_table(@covers, @reach, @middle)
+// The table goes on this far past the limit on each side. A word may begin one pixel past the
+// limit, and all 64 of its pixels look up their covers.
+const table_margin = 1 + 64
+
+// `covers[middle() + offset]` is the cover of a pixel at that offset from a centre in its row.
+type Cutter<T: Cover> { reach: u32, radius: u16, covers: List<T> }
+  where covers.size == 2 * (Int(limit_for<T>(radius)) + table_margin) + 1
+  claim @radius == @reach.isqrt() and @radius < T.most() and @radius <= limit_for<T>(@radius)
+  claim is_table(@covers, @reach, limit_for<T>(@radius) + table_margin)
+
+// How far the sweep looks along a row for a centre. All small cutters have the same limit, so that
+// their code has it as a constant.
+inline fn limit_for<T: Cover>(radius: u16) -> u16 {
+  if T.is_small() { max_small_radius } else { radius }
+}
+
+inline fn Cutter.limit(self) -> u16 { limit_for<T>(@radius) }
+
+inline fn Cutter.middle(self) -> Int { Int(@limit()) + table_margin }
+
+// The cover of a centre itself.
+inline fn Cutter.full(self) -> T { @covers[@middle()] }
+
+// Returns the covers from this offset on.
+inline fn Cutter.covers_from(self, offset: Int) -> [T] { @covers[@middle() + offset..] }
 
 fn Cutter.new(reach: u32) -> Cutter<T> {
   proved require reach.isqrt() < T.most()
+    and (reach.isqrt() <= max_small_radius or not T.is_small())
   claim result.reach == reach
 
   radius = u16(reach.isqrt())
-  middle = max(Int(radius), max_small_radius) + 65
+  middle = Int(limit_for<T>(radius)) + table_margin
   var covers = List<T>.filled(2 * middle + 1, 0)
   for offset in 0..Int(radius) + 1 {
     invariant every at in 0..covers.size {
@@ -55,7 +81,7 @@ fn Cutter.new(reach: u32) -> Cutter<T> {
     (covers[middle - offset], covers[middle + offset]) = (cover, cover)
   }
 
-  Cutter { reach, radius, middle, covers }
+  Cutter { reach, radius, covers }
 }
 
 spec fn is_table<T: Cover>(table: [T], reach: u32, middle: Int) -> Bool {

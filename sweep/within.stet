@@ -18,29 +18,11 @@ simd fn sweep_band<T: Cover>(
     and result.are_of(section)
 
   words = centres.words[..]
-  if cutter.radius <= max_small_radius {
-    sweep_strips(
-      section,
-      words,
-      Reach { table: cutter.covers, middle: max_small_radius + 65, gaps: [] },
-      true,
-      edit unswept,
-    )
-  } else {
-    gaps = gaps_to_centres(words, cutter.radius)
-    sweep_strips(
-      section,
-      words,
-      Reach { table: cutter.covers, middle: cutter.middle, gaps },
-      false,
-      edit unswept,
-    )
-  }
-}
 
-// A cutter's table of covers, and the gaps from each word to the centres on either side. A small
-// cutter has no list of those, since the next words show them.
-type Reach<T: Cover> { table: [T], middle: Size, gaps: [(u16, u16)] }
+  // A small cutter needs no list of gaps, since the next words show them.
+  gaps = if T.is_small() { List<(u16, u16)>() } else { gaps_to_centres(words, cutter.radius) }
+  sweep_strips(section, words, cutter, gaps, edit unswept)
+}
 
 // Returns for each word how many pixels lie between it and the nearest centre before it, and after
 // it. It stops counting at the radius, where a centre is out of reach.
@@ -73,26 +55,26 @@ fn gaps_to_centres(words: [u64], radius: u16) -> List<(u16, u16)> {
 }
 
 // Returns the gaps from word i to the nearest centres in its own row.
-inline fn Reach.gaps_around(
+inline fn Cutter.gaps_around(
   self,
-  is_small: Bool,
   words: [u64],
+  gaps: [(u16, u16)],
   strips: StripCount,
   strip: Int,
   i: Int,
 ) -> (Int, Int) {
-  spec gaps = @gaps_across_rows(is_small, words, i)
-  spec limit = @middle - 65
-  proved require @has_gaps(is_small, words) and 0 <= strip < strips
+  spec across = @gaps_across_rows(words, gaps, i)
+  spec limit = @limit()
+  proved require @has_gaps(words, gaps) and 0 <= strip < strips
   proved require strip <= i and i - strip + strips <= words.size
-  claim result.0 == gap_in_row(gaps.0, strip, limit)
-    and result.1 == gap_in_row(gaps.1, strips - 1 - strip, limit)
+  claim result.0 == gap_in_row(across.0, strip, limit)
+    and result.1 == gap_in_row(across.1, strips - 1 - strip, limit)
   claim 0 <= result.0 <= limit and 0 <= result.1 <= limit
 
-  if not is_small {
+  if not T.is_small() {
     return (
-      gap_in_row(@gaps[i].0, strip, @middle - 65),
-      gap_in_row(@gaps[i].1, strips - 1 - strip, @middle - 65),
+      gap_in_row(gaps[i].0, strip, @limit()),
+      gap_in_row(gaps[i].1, strips - 1 - strip, @limit()),
     )
   }
 
@@ -161,21 +143,19 @@ inline fn clear_row(centres: [u64], k: masks.Lane64, edit rim: [u64], edit flags
 inline fn sweep_strips<T: Cover>(
   section: ProofOnly<Section>,
   centres: [u64],
-  reach: Reach<T>,
-  is_small: Bool,
+  cutter: Cutter<T>,
+  gaps: [(u16, u16)],
   edit unswept: Rows,
 ) -> Borders<T> {
-  require centres.size == unswept.words.size,
-    reach.table.size == 2 * reach.middle + 1,
-    reach.middle >= 129
+  require centres.size == unswept.words.size
   proved require section.fits(unswept)
-    and reach.is_of(section, is_small, centres)
+    and cutter.is_for(section, centres, gaps)
     and section.has_lettering(unswept.words)
   claim section.fits(unswept)
     and section.is_swept_within(unswept.words, section.strips())
     and result.are_of(section)
 
-  (strips, count, full) = (unswept.strips, unswept.count, reach.table[reach.middle])
+  (strips, count, full) = (unswept.strips, unswept.count, cutter.full())
   spec lettering = unswept.words
   used = clear_centres(centres, edit unswept)
   spec rim = unswept.words
@@ -211,7 +191,7 @@ inline fn sweep_strips<T: Cover>(
 
       to = find_bit(rows, false, from + 1, count)
       (down, up) =
-        sweep_run(section, centres, reach, is_small, strips, strip, from, to, edit own, edit words)
+        sweep_run(section, centres, cutter, gaps, strips, strip, from, to, edit own, edit words)
       if to == count { bottom.set(section, centres, strip, 1, own[count - 1], down) }
       if from == 0 { top.set(section, centres, strip, -1, own[0], up) }
       from = find_bit(rows, true, to, count)
@@ -229,8 +209,8 @@ inline fn sweep_strips<T: Cover>(
 inline fn sweep_run<T: Cover>(
   section: ProofOnly<Section>,
   centres: [u64],
-  reach: Reach<T>,
-  is_small: Bool,
+  cutter: Cutter<T>,
+  gaps: [(u16, u16)],
   strips: StripCount,
   strip: Int,
   from: Int,
@@ -238,7 +218,7 @@ inline fn sweep_run<T: Cover>(
   edit own: [[T; 64]],
   edit words: [u64],
 ) -> ([T; 64], [T; 64]) {
-  proved require reach.is_of(section, is_small, centres)
+  proved require cutter.is_for(section, centres, gaps)
     and strips == section.strips()
     and own.size == section.count()
   proved require 0 <= strip < strips
@@ -251,7 +231,7 @@ inline fn sweep_run<T: Cover>(
   claim section.are_covers(result.0, strip, to - 1, 1)
     and section.are_covers(result.1, strip, from, -1)
 
-  full = reach.table[reach.middle]
+  full = cutter.full()
   var i = from * strips + strip
   var covers = covers_beside(
     section,
@@ -267,7 +247,7 @@ inline fn sweep_run<T: Cover>(
     invariant section.is_counted(words, strip, from, y, y)
       and every v in from..y { section.are_own(own[v], strip, v) }
 
-    row = own_covers(section, centres, reach, is_small, strips, strip, y, i)
+    row = own_covers(section, centres, cutter, gaps, strips, strip, y, i)
     own[y] = row
     count_on(section, strip, y, 1, row, edit covers)
     spec before = words
@@ -324,28 +304,28 @@ inline fn covers_beside<T: Cover>(
 inline fn own_covers<T: Cover>(
   section: ProofOnly<Section>,
   centres: [u64],
-  reach: Reach<T>,
-  is_small: Bool,
+  cutter: Cutter<T>,
+  gaps: [(u16, u16)],
   strips: StripCount,
   strip: Int,
   y: Int,
   i: Int,
 ) -> [T; 64] {
-  proved require reach.is_of(section, is_small, centres) and section.has_word(strip, y, i)
+  proved require cutter.is_for(section, centres, gaps) and section.has_word(strip, y, i)
   proved require strips == section.strips()
   claim section.are_own(result, strip, y)
 
-  (table, middle, word) = (reach.table, reach.middle, centres[i])
-  (before, after) = reach.gaps_around(is_small, centres, strips, strip, i)
-  spec gaps = reach.gaps_across_rows(is_small, centres, i)
+  word = centres[i]
+  (before, after) = cutter.gaps_around(centres, gaps, strips, strip, i)
+  spec across = cutter.gaps_across_rows(centres, gaps, i)
   proof {
-    section.bounds_covers(centres, strip, y, i, gaps.0, gaps.1, middle - 65)
+    section.bounds_covers(centres, strip, y, i, across.0, across.1, cutter.limit())
     cover_has_ends(section.job.reach, 0)
   }
 
-  var row = of_centres(word, table[middle])
-  raise(edit row, table[middle + 1 + before..])
-  raise(edit row, table[middle - 64 - after..])
+  var row = of_centres(word, cutter.full())
+  raise(edit row, cutter.covers_from(1 + before))
+  raise(edit row, cutter.covers_from(-64 - after))
   var ends = run_ends(word)
   while ends != 0 {
     invariant is_rest_of(ends, run_ends(word))
@@ -366,12 +346,22 @@ inline fn own_covers<T: Cover>(
 
     spec end = masks.first_set_bit(ends)
     prove has_bit(run_ends(word), end) and has_bit(word, end)
-    raise(edit row, table[middle - masks.first_set_bit(ends)..])
+    raise(edit row, cutter.covers_from(-masks.first_set_bit(ends)))
     ends = masks.clear_first_set_bit(ends)
   }
 
   prove every k in 0..64 { row[k].rows() >= section.own(64 * strip + k, y) } by {
-    section.finds_best_centre(centres, strip, y, i, gaps.0, gaps.1, middle - 65, k, row[k].rows())
+    section.finds_best_centre(
+      centres,
+      strip,
+      y,
+      i,
+      across.0,
+      across.1,
+      cutter.limit(),
+      k,
+      row[k].rows(),
+    )
   }
 
   row

@@ -100,34 +100,28 @@ proof fn word_has_ends(words: [u64], i: Int) {
   claim (leading == 64) == (words[i] == 0) and (trailing == 64) == (words[i] == 0)
 }
 
-spec fn Reach.has_gaps(self, is_small: Bool, words: [u64]) -> Bool {
-  if is_small { return @middle == 129 }
-  @gaps.size == words.size and every i in 0..words.size {
-    is_gap_before(words, i, @gaps[i].0, @middle - 65)
-      and is_gap_after(words, i, @gaps[i].1, @middle - 65)
-  }
+spec fn Cutter.has_gaps(self, words: [u64], gaps: [(u16, u16)]) -> Bool {
+  T.is_small()
+    or gaps.size == words.size and every i in 0..words.size {
+      is_gap_before(words, i, gaps[i].0, @limit()) and is_gap_after(words, i, gaps[i].1, @limit())
+    }
 }
 
 // The gaps from word i to the nearest centres among all the words, whichever rows they're in.
-spec fn Reach.gaps_across_rows(self, is_small: Bool, words: [u64], i: Int) -> (Int, Int) {
-  claim if @has_gaps(is_small, words) and 0 <= i < words.size {
-    is_gap_before(words, i, result.0, @middle - 65)
-      and is_gap_after(words, i, result.1, @middle - 65)
+spec fn Cutter.gaps_across_rows(self, words: [u64], gaps: [(u16, u16)], i: Int) -> (Int, Int) {
+  claim if @has_gaps(words, gaps) and 0 <= i < words.size {
+    is_gap_before(words, i, result.0, @limit()) and is_gap_after(words, i, result.1, @limit())
   }
 
-  if not is_small {
-    return if 0 <= i < @gaps.size { (Int(@gaps[i].0), Int(@gaps[i].1)) } else { (0, 0) }
+  if not T.is_small() {
+    return if 0 <= i < gaps.size { (Int(gaps[i].0), Int(gaps[i].1)) } else { (0, 0) }
   }
 
   ((words.get(i - 1) else 0).leading_zeros(), (words.get(i + 1) else 0).trailing_zeros())
 }
 
-spec fn Reach.is_of(self, section: Section, is_small: Bool, centres: [u64]) -> Bool {
-  @table.size == 2 * @middle + 1
-    and @middle == max(section.job.radius(), 64) + 65
-    and is_table(@table, section.job.reach, @middle)
-    and @has_gaps(is_small, centres)
-    and section.has_centres(centres)
+spec fn Cutter.is_for(self, section: Section, centres: [u64], gaps: [(u16, u16)]) -> Bool {
+  @reach == section.job.reach and @has_gaps(centres, gaps) and section.has_centres(centres)
 }
 
 // A centre in the same row gives no more than the pixel's own cover.
