@@ -114,7 +114,6 @@ pub fn Plate.plan(self, rack: [Int], tolerance: Tolerance, pixel_size: Length = 
     invariant flaws.width == @lettering.width and flaws.height == @lettering.height
     invariant survey.is_of(left, cut) and every pass in passes { pass.is_safe_on(self, pixel_size) }
     invariant every pass in passes { rack.has(pass.diameter) }
-    invariant are_apart(left, cut)
     invariant every j in 0..i { @is_out_of_reach(flaws, diameters[j], pixel_size) }
 
     invariant every x: Int {

@@ -1,13 +1,10 @@
 // How deep each missed run is, by the shortest ways to its pixels.
 
 import ../bitmap { Bitmap }
+import ../terms/touching { pixels_touch, runs_touch, touches_cut, touching_columns }
 import ./grid { Grid }
-import ./groups { touch }
 import ./runs { Run, have_pixels, is_listed }
-import ./ways {
-  are_apart, are_shortest, are_touching, has_way, is_shortest, shortest_ways, steps_on, touches,
-  unreached,
-}
+import ./ways { are_apart, are_shortest, has_way, is_shortest, shortest_ways, steps_on, unreached }
 
 part proofs/depths
 
@@ -25,7 +22,7 @@ internal spec fn Depth.is_of(self, run: Run, left: Bitmap, cut: Bitmap) -> Bool 
   @length > 0
     and run.from <= @x < run.to
     and if @length == unreached {
-      every x in run.from..run.to { not touches(cut, x, run.y) }
+      every x in run.from..run.to { not touches_cut(cut, x, run.y) }
     } else {
       not has_way(left, cut, @x, run.y, @length - 1)
         and every x in run.from..run.to { has_way(left, cut, x, run.y, @length - Int(x < @x)) }
@@ -36,7 +33,7 @@ internal spec fn Depth.is_of(self, run: Run, left: Bitmap, cut: Bitmap) -> Bool 
 internal spec fn are_lost_together(runs: [Run], depths: [Depth]) -> Bool {
   depths.size == runs.size and every i in 0..runs.size {
     every j in 0..runs.size {
-      if touch(runs[i], runs[j]) { depths[i].is_lost() == depths[j].is_lost() }
+      if runs_touch(runs[i], runs[j]) { depths[i].is_lost() == depths[j].is_lost() }
     }
   }
 }

@@ -1,16 +1,12 @@
 // Sorts runs into groups. Those that touch, at a side or a corner, are in one group.
 
+import ../terms/touching { runs_touch }
 import ./runs { Run, are_laid_out }
 
 // Run i is in group `labels[i]`, and the first run of group g is `firsts[g]`.
 internal data Groups { labels: List<Int>, firsts: List<Int> }
 
 const unlabelled = -1
-
-// Whether they're in adjacent rows, and meet at a side or a corner.
-internal spec fn touch(a: Run, b: Run) -> Bool {
-  (a.y == b.y + 1 or b.y == a.y + 1) and a.from <= b.to and b.from <= a.to
-}
 
 // Whether a chain of at most this many touches leads from run `first` to run i.
 internal spec fn has_chain(runs: [Run], first: Int, i: Int, steps: Int) -> Bool {
@@ -20,7 +16,7 @@ internal spec fn has_chain(runs: [Run], first: Int, i: Int, steps: Int) -> Bool 
 
   i == first
     or steps > 0 and 0 <= i < runs.size and any j in 0..runs.size {
-      touch(runs[j], runs[i]) and has_chain(runs, first, j, steps - 1)
+      runs_touch(runs[j], runs[i]) and has_chain(runs, first, j, steps - 1)
     }
 }
 
@@ -84,7 +80,7 @@ internal spec fn are_firsts(firsts: [Int], labels: [Int]) -> Bool {
 internal spec fn is_closed(runs: [Run], labels: [Int], waiting: [Int]) -> Bool {
   labels.size == runs.size and every i in 0..runs.size {
     every j in 0..runs.size {
-      if labels[i] != unlabelled and touch(runs[i], runs[j]) {
+      if labels[i] != unlabelled and runs_touch(runs[i], runs[j]) {
         labels[j] == labels[i] or labels[j] == unlabelled and waiting.has(i)
       }
     }
@@ -101,10 +97,10 @@ internal spec fn are_joined_up(runs: [Run], firsts: [Int], labels: [Int], most: 
 proof fn neighbours_are_joined(runs: [Run], first: Int, i: Int, most: Int) {
   require 0 <= i < runs.size, are_joined(runs, first, i, most)
   claim every j in 0..runs.size {
-    not touch(runs[i], runs[j]) or are_joined(runs, first, j, most + 1)
+    not runs_touch(runs[i], runs[j]) or are_joined(runs, first, j, most + 1)
   } by {
     prove every steps in 0..most + 1 {
-      if touch(runs[i], runs[j]) and has_chain(runs, first, i, steps) {
+      if runs_touch(runs[i], runs[j]) and has_chain(runs, first, i, steps) {
         has_chain(runs, first, j, steps + 1)
       }
     }
@@ -170,7 +166,7 @@ spec fn has_spread(
       if j < end
           and before[j] == unlabelled
           and runs[j].y == runs[i].y + step
-          and touch(runs[i], runs[j]) {
+          and runs_touch(runs[i], runs[j]) {
         after[j] == before[i] and waiting.has(j)
       } else {
         after[j] == before[j]

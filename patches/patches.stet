@@ -3,12 +3,11 @@
 import parallel
 import ../bitmap { Bitmap }
 import ../cutter { Length }
+import ../terms/touching { pixels_touch, runs_touch, touches_cut, touching_columns }
 import ./depths { Depth, are_lost_together, depths_of }
-import ./groups { Groups, are_firsts, are_joined, are_joined_up, has_chain, is_closed, touch }
+import ./groups { Groups, are_firsts, are_joined, are_joined_up, has_chain, is_closed }
 import ./runs { Run, are_laid_out, drawn, have_pixels, is_drawn, is_listed, runs_of }
-import ./ways {
-  are_apart, are_touching, has_way, longer_will_do, longest_within, step_length, touches,
-}
+import ./ways { are_apart, has_way, longer_will_do, longest_within, step_length }
 
 part proofs/patches, proofs/flaws
 
@@ -84,11 +83,11 @@ spec fn Survey.has_depth(self, label: Int, patch: Patch, left: Bitmap, cut: Bitm
 
   worst = patch.worst_spot
   depth = patch.depth_in_tenths else return every x: Int {
-    every y: Int { @label_at(x, y) != label or not touches(cut, x, y) }
+    every y: Int { @label_at(x, y) != label or not touches_cut(cut, x, y) }
   }
 
   (any x: Int {
-    any y: Int { @label_at(x, y) == label and touches(cut, x, y) }
+    any y: Int { @label_at(x, y) == label and touches_cut(cut, x, y) }
   })
     and @label_at(worst.x, worst.y) == label
     and not has_way(left, cut, worst.x, worst.y, depth - 1)
@@ -101,7 +100,9 @@ spec fn Survey.has_depth(self, label: Int, patch: Patch, left: Bitmap, cut: Bitm
 }
 
 pub spec fn Survey.is_of(self, left: Bitmap, cut: Bitmap) -> Bool {
-  @divides(left) and every g in 0..@patches.size { @has_depth(g, @patches[g], left, cut) }
+  are_apart(left, cut)
+    and @divides(left)
+    and every g in 0..@patches.size { @has_depth(g, @patches[g], left, cut) }
 }
 
 pub fn Survey.new(left: Bitmap, cut: Bitmap) -> Survey {

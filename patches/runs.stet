@@ -5,7 +5,7 @@ import ../bitmap { Bitmap, Side }
 import ../bitmaps/bits { bit_at, fill_bits, find_bit, words_for }
 
 // The pixels `from..to` of row y.
-internal data Run { y: Side, from: Side, to: Side } where from < to
+pub data Run { y: Side, from: Side, to: Side } where from < to
 
 internal spec fn Run.has(self, x: Int, y: Int) -> Bool { y == @y and @from <= x < @to }
 

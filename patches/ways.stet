@@ -1,23 +1,11 @@
 // Ways from what's been cut, through what's left. Their lengths are in tenths of a pixel.
 
 import ../bitmap { Bitmap, Side }
+import ../terms/touching { pixels_touch }
 import ./grid { Grid }
 import ./runs { Run, have_pixels, is_listed }
 
 part proofs/ways
-
-// Whether the two pixels meet, at a side or a corner.
-internal spec fn are_touching(u: Int, v: Int, x: Int, y: Int) -> Bool {
-  -1 <= x - u <= 1 and -1 <= y - v <= 1 and (u != x or v != y)
-}
-
-internal spec fn touches(cut: Bitmap, x: Int, y: Int) -> Bool {
-  opaque
-
-  any u: Int {
-    any v: Int { cut.pixel(u, v) and -1 <= x - u <= 1 and -1 <= y - v <= 1 }
-  }
-}
 
 internal spec fn step_length(u: Int, v: Int, x: Int, y: Int) -> Int {
   if u == x or v == y { 10 } else { 14 }
@@ -34,7 +22,7 @@ pub spec fn has_way(left: Bitmap, cut: Bitmap, x: Int, y: Int, length: Int) -> B
     and (cut.pixel(x, y)
       or left.pixel(x, y) and any u: Int {
         any v: Int {
-          are_touching(u, v, x, y) and has_way(left, cut, u, v, length - step_length(u, v, x, y))
+          pixels_touch(u, v, x, y) and has_way(left, cut, u, v, length - step_length(u, v, x, y))
         }
       })
 }
@@ -210,7 +198,7 @@ inline fn Search.step_from(edit self, way: Way) {
 }
 
 inline fn Search.step(edit self, way: Way, across: Int, down: Int) {
-  proved require @can_extend(way) and are_touching(0, 0, across, down)
+  proved require @can_extend(way) and pixels_touch(0, 0, across, down)
   claim @follows(old self) and @can_extend(way)
   claim @lengths.at(way.x + across, way.y + down) <= way.length + step_length(0, 0, across, down)
 

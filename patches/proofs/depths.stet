@@ -40,7 +40,7 @@ proof fn is_depth(depth: Depth, run: Run, lengths: Grid, left: Bitmap, cut: Bitm
     prove every x in run.from..run.to {
       every u: Int {
         every v: Int {
-          if cut.pixel(u, v) { not (-1 <= x - u <= 1 and -1 <= run.y - v <= 1) }
+          if cut.pixel(u, v) { not pixels_touch(u, v, x, run.y) }
         }
       }
     }
@@ -67,12 +67,11 @@ proof fn are_depths(runs: [Run], depths: [Depth], lengths: Grid, left: Bitmap, c
 
   prove every i in 0..runs.size {
     every j in 0..runs.size {
-      if touch(runs[i], runs[j]) { depths[i].is_lost() == depths[j].is_lost() }
+      if runs_touch(runs[i], runs[j]) { depths[i].is_lost() == depths[j].is_lost() }
     }
   } by {
     (one, other) = (runs[i], runs[j])
-    (x, u) =
-      (min(max(one.from, other.from), one.to - 1), min(max(one.from, other.from), other.to - 1))
+    (x, u) = touching_columns(one, other)
     steps_on(lengths, left, cut, x, one.y, u, other.y)
     steps_on(lengths, left, cut, u, other.y, x, one.y)
   }

@@ -5,7 +5,7 @@ part of patches
 
 // Pixels that touch, and are both left, are in one patch.
 proof fn Survey.joins_neighbours(self, left: Bitmap, x: Int, y: Int, u: Int, v: Int) {
-  require @divides(left), left.pixel(x, y), left.pixel(u, v), -1 <= x - u <= 1, -1 <= y - v <= 1
+  require @divides(left), left.pixel(x, y), left.pixel(u, v), pixels_touch(u, v, x, y)
   claim @label_at(x, y) == @label_at(u, v)
 
   @labels_pixels(left)
@@ -19,10 +19,7 @@ spec fn never_leaves(a: Survey, g: Int, b: Survey, h: Int) -> Bool {
     every y: Int {
       every u: Int {
         every v: Int {
-          if a.label_at(x, y) == g
-              and a.label_at(u, v) == g
-              and -1 <= x - u <= 1
-              and -1 <= y - v <= 1 {
+          if a.label_at(x, y) == g and a.label_at(u, v) == g and pixels_touch(u, v, x, y) {
             b.label_at(x, y) != h or b.label_at(u, v) == h
           }
         }
@@ -46,14 +43,16 @@ proof fn stays_along_run(a: Survey, left: Bitmap, b: Survey, h: Int, i: Int, x: 
 }
 
 proof fn stays_across_touch(a: Survey, left: Bitmap, b: Survey, h: Int, i: Int, j: Int) {
-  require a.divides(left), 0 <= i < a.runs.size, 0 <= j < a.runs.size, touch(a.runs[i], a.runs[j])
+  require a.divides(left),
+    0 <= i < a.runs.size,
+    0 <= j < a.runs.size,
+    runs_touch(a.runs[i], a.runs[j])
   require never_leaves(a, a.groups.labels[i], b, h)
   claim a.groups.labels[j] == a.groups.labels[i]
     and starts_in(a.runs[j], b, h) == starts_in(a.runs[i], b, h)
 
   (one, other) = (a.runs[i], a.runs[j])
-  (x, u) =
-    (min(max(one.from, other.from), one.to - 1), min(max(one.from, other.from), other.to - 1))
+  (x, u) = touching_columns(one, other)
   stays_along_run(a, left, b, h, i, x)
   stays_along_run(a, left, b, h, j, u)
   a.labels_pixels(left)
@@ -74,7 +73,7 @@ proof fn stays_along_chain(
   claim starts_in(a.runs[i], b, h) == starts_in(a.runs[first], b, h)
 
   prove every j in 0..a.runs.size {
-    if steps > 0 and touch(a.runs[j], a.runs[i]) and has_chain(a.runs, first, j, steps - 1) {
+    if steps > 0 and runs_touch(a.runs[j], a.runs[i]) and has_chain(a.runs, first, j, steps - 1) {
       starts_in(a.runs[i], b, h) == starts_in(a.runs[first], b, h)
     }
   } by {
@@ -140,10 +139,7 @@ proof fn patches_only_split(before: Stage, after: Stage, g: Int, h: Int) {
     every y: Int {
       every u: Int {
         every v: Int {
-          if after.left.pixel(x, y)
-              and after.left.pixel(u, v)
-              and -1 <= x - u <= 1
-              and -1 <= y - v <= 1 {
+          if after.left.pixel(x, y) and after.left.pixel(u, v) and pixels_touch(u, v, x, y) {
             before.survey.label_at(x, y) == before.survey.label_at(u, v)
           }
         }
@@ -226,7 +222,7 @@ proof fn way_serves_too(stage: Stage, other: Stage, x: Int, y: Int, length: Int)
   if length >= 0 {
     prove every u: Int {
       every v: Int {
-        if are_touching(u, v, x, y)
+        if pixels_touch(u, v, x, y)
             and has_way(other.left, other.cut, u, v, length - step_length(u, v, x, y)) {
           has_way(stage.left, stage.cut, u, v, length - step_length(u, v, x, y))
         }
@@ -282,9 +278,7 @@ proof fn was_flawed(
   tolerance: Tolerance,
   pixel_size: Length,
 ) {
-  require after.follows(before),
-    are_apart(before.left, before.cut),
-    after.survey.is_flawed(x, y, tolerance, pixel_size)
+  require after.follows(before), after.survey.is_flawed(x, y, tolerance, pixel_size)
   require Int.min_value() <= x <= Int.max_value(), Int.min_value() <= y <= Int.max_value()
   claim after.left.pixel(x, y) and before.survey.is_flawed(x, y, tolerance, pixel_size)
 
@@ -305,7 +299,7 @@ pub proof fn flaws_only_shrink(
   tolerance: Tolerance,
   pixel_size: Length,
 ) {
-  require after.follows(before), are_apart(before.left, before.cut)
+  require after.follows(before)
   claim every x: Int {
     every y: Int {
       if after.survey.is_flawed(x, y, tolerance, pixel_size) {

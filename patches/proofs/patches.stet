@@ -54,7 +54,7 @@ proof fn is_lost_along_chain(runs: [Run], depths: [Depth], first: Int, i: Int, s
   claim depths[i].is_lost() == depths[first].is_lost()
 
   prove every j in 0..runs.size {
-    if steps > 0 and touch(runs[j], runs[i]) and has_chain(runs, first, j, steps - 1) {
+    if steps > 0 and runs_touch(runs[j], runs[i]) and has_chain(runs, first, j, steps - 1) {
       depths[i].is_lost() == depths[first].is_lost()
     }
   } by {
@@ -64,22 +64,22 @@ proof fn is_lost_along_chain(runs: [Run], depths: [Depth], first: Int, i: Int, s
 
 spec fn Survey.is_cut_off(self, label: Int, cut: Bitmap) -> Bool {
   every x: Int {
-    every y: Int { @label_at(x, y) != label or not touches(cut, x, y) }
+    every y: Int { @label_at(x, y) != label or not touches_cut(cut, x, y) }
   }
 }
 
 // No way leads into a patch that touches no cut pixel.
 proof fn Survey.lets_no_way_in(self, left: Bitmap, cut: Bitmap, x: Int, y: Int, length: Int) {
-  require @divides(left), left.pixel(x, y), @is_cut_off(@label_at(x, y), cut)
+  require are_apart(left, cut), @divides(left), left.pixel(x, y), @is_cut_off(@label_at(x, y), cut)
   require Int.min_value() <= x <= Int.max_value(), Int.min_value() <= y <= Int.max_value()
   decreases length + 14
   claim not has_way(left, cut, x, y, length)
 
-  unfold touches(cut, x, y)
+  unfold touches_cut(cut, x, y)
   if length >= 0 {
     prove every u: Int {
       every v: Int {
-        if are_touching(u, v, x, y) {
+        if pixels_touch(u, v, x, y) {
           not has_way(left, cut, u, v, length - step_length(u, v, x, y))
         }
       }
@@ -93,7 +93,8 @@ proof fn Survey.lets_no_way_in(self, left: Bitmap, cut: Bitmap, x: Int, y: Int, 
 }
 
 proof fn Survey.has_depth_of_runs(self, left: Bitmap, cut: Bitmap, depths: [Depth], g: Int) {
-  require @divides(left), 0 <= g < @patches.size, are_lost_together(@runs, depths)
+  require are_apart(left, cut), @divides(left), 0 <= g < @patches.size
+  require are_lost_together(@runs, depths)
   require every i in 0..@runs.size { depths[i].is_of(@runs[i], left, cut) }
   require 0 <= @groups.firsts[g] < @runs.size,
     @patches[g].is_lost() == depths[@groups.firsts[g]].is_lost()

@@ -23,7 +23,7 @@ spec fn are_ways(lengths: Grid, left: Bitmap, cut: Bitmap) -> Bool {
 spec fn has_stepped(lengths: Grid, u: Int, v: Int, length: Int) -> Bool {
   every x: Int {
     every y: Int {
-      if are_touching(u, v, x, y) { lengths.at(x, y) <= length + step_length(u, v, x, y) }
+      if pixels_touch(u, v, x, y) { lengths.at(x, y) <= length + step_length(u, v, x, y) }
     }
   }
 }
@@ -145,7 +145,7 @@ proof fn none_is_shorter(lengths: Grid, left: Bitmap, cut: Bitmap, x: Int, y: In
   if length >= 0 {
     prove every u: Int {
       every v: Int {
-        if are_touching(u, v, x, y) and has_way(left, cut, u, v, length - step_length(u, v, x, y)) {
+        if pixels_touch(u, v, x, y) and has_way(left, cut, u, v, length - step_length(u, v, x, y)) {
           lengths.at(x, y) != unreached and lengths.at(x, y) <= length
         }
       }
@@ -166,7 +166,7 @@ internal proof fn steps_on(
   x: Int,
   y: Int,
 ) {
-  require are_shortest(lengths, left, cut), are_touching(u, v, x, y)
+  require are_shortest(lengths, left, cut), pixels_touch(u, v, x, y)
   claim if cut.pixel(u, v) or left.pixel(u, v) and lengths.at(u, v) != unreached {
     lengths.at(x, y) <= lengths.at(u, v) + step_length(u, v, x, y) < unreached
   }
