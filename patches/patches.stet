@@ -141,7 +141,7 @@ fn sum_up(runs: [Run], groups: Groups, depths: [Depth]) -> List<Patch> {
   for i, run in runs {
     invariant patches.size == firsts.size and every g in 0..firsts.size {
       patches[g].is_lost() == depths[firsts[g]].is_lost()
-        and patches[g].is_deepest(runs, labels, depths, g, i)
+        and patches[g].is_deepest(runs, labels, depths, g, max(i, firsts[g] + 1))
     }
 
     invariant every g in 0..firsts.size {
@@ -154,16 +154,16 @@ fn sum_up(runs: [Run], groups: Groups, depths: [Depth]) -> List<Patch> {
   patches
 }
 
-// Returns a patch that's ready for its runs, of which this is the first. Any of them is deeper
-// than -1, and a way leads to all of them or to none.
+// Returns a patch that's as deep as its first run, but has counted no pixels until that's added. A
+// way leads to all of a patch's runs or to none, so the first also shows whether it's lost.
 inline fn Patch.begun_at(run: Run, depth: Depth) -> Patch {
   first = Spot { x: run.from, y: run.y }
   Patch {
     count: 0,
     top_left: first,
     bottom_right: first,
-    worst_spot: first,
-    depth_in_tenths: if depth.is_lost() { none } else { -1 },
+    worst_spot: if depth.is_lost() { first } else { Spot { x: depth.x, y: run.y } },
+    depth_in_tenths: if depth.is_lost() { none } else { depth.length },
   }
 }
 

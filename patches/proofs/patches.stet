@@ -15,7 +15,7 @@ spec fn Patch.is_deepest(
   depth = @depth_in_tenths else return true
   end <= runs.size
     and runs.size == labels.size == depths.size
-    and (depth == -1 or any i in 0..end {
+    and (any i in 0..end {
       labels[i] == g
         and depths[i].length == depth
         and @worst_spot.x == depths[i].x
