@@ -21,7 +21,7 @@ import ./patches/patches {
 import ./sweep/sweep
 import ./patches/ways { are_apart, has_way, longest_within }
 
-part plans, proofs/cutter
+part plans, proofs/cutter, proofs/plans
 
 pub type Bitmap = bitmap.Bitmap
 pub type Side = bitmap.Side

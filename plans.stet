@@ -76,15 +76,6 @@ pub fn Plate.plan(self, rack: [Int], tolerance: Tolerance, pixel_size: Length = 
     }
   }
 
-  // It's good enough just when each pixel that it leaves has a way within the tolerance.
-  claim result.is_good_enough == every x: Int {
-    every y: Int {
-      if result.left.pixel(x, y) {
-        has_way(result.left, result.cut, x, y, longest_within(tolerance, pixel_size))
-      }
-    }
-  }
-
   // No cutter in the rack could safely reach a pixel of a flaw that's left.
   claim every diameter in rack { @is_out_of_reach(result.flaws, diameter, pixel_size) }
 
@@ -97,68 +88,39 @@ pub fn Plate.plan(self, rack: [Int], tolerance: Tolerance, pixel_size: Length = 
     }
   }
 
+  // It's good enough just when it leaves no flaw.
   claim result.is_good_enough == every y in 0..@lettering.height {
     every x in 0..@lettering.width { not result.flaws.pixel(x, y) }
   }
 
+  // That's also just when each pixel that it leaves has a way within the tolerance.
+  claim result.is_good_enough == every x: Int {
+    every y: Int {
+      if result.left.pixel(x, y) {
+        has_way(result.left, result.cut, x, y, longest_within(tolerance, pixel_size))
+      }
+    }
+  }
+
   diameters = broadest_first(rack)
-  var passes = List<Pass>(), cut = @lettering.cleared(), left = @lettering
-  var survey = Survey.new(left, cut), flaws = survey.flaws(left, tolerance, pixel_size)
-  proof is_all_lost(survey, left, cut, tolerance, pixel_size)
+  var draft = Draft.new(self, tolerance, pixel_size)
   for i, diameter in diameters {
-    invariant @can_keep(flaws) or every x: Int {
-      every y: Int { not flaws.pixel(x, y) }
-    }
+    invariant draft.is_sound(self, tolerance, pixel_size)
+    invariant every pass in draft.passes { rack.has(pass.diameter) }
+    invariant every j in 0..i { @is_out_of_reach(draft.flaws, diameters[j], pixel_size) }
 
-    invariant left.width == @lettering.width and left.height == @lettering.height
-    invariant flaws.width == @lettering.width and flaws.height == @lettering.height
-    invariant survey.is_of(left, cut) and every pass in passes { pass.is_safe_on(self, pixel_size) }
-    invariant every pass in passes { rack.has(pass.diameter) }
-    invariant every j in 0..i { @is_out_of_reach(flaws, diameters[j], pixel_size) }
-
-    invariant every x: Int {
-      every y: Int {
-        times_cleared(passes, x, y) + Int(left.pixel(x, y)) == Int(@lettering.pixel(x, y))
-          and cut.pixel(x, y) == (@lettering.pixel(x, y) and not left.pixel(x, y))
-          and flaws.pixel(x, y) == survey.is_flawed(x, y, tolerance, pixel_size)
-      }
-    }
-
-    if flaws.has_no_pixel() {
-      prove every each in rack { @is_out_of_reach(flaws, each, pixel_size) } by {
-        unfold @is_out_of_reach(flaws, each, pixel_size)
-      }
-
+    if draft.flaws.has_no_pixel() {
+      proof reaches_no_flaw(self, draft.flaws, rack, pixel_size)
       break
     }
 
-    turn = @cut_near(flaws, diameter, pixel_size)
-    proof sweeps_flaws_in_reach(self, flaws, turn, diameter, pixel_size)
-    if turn.centres.has_no_pixel() {
-      prove @is_out_of_reach(flaws, diameter, pixel_size)
-      continue
-    }
-
-    spec before = Stage { survey, left, cut }
-    spec old_flaws = flaws
-    passes.push(Pass { diameter, visits: turn.centres, clears: turn.swept.without(cut) })
-    left = left.without(turn.swept)
-    cut = @lettering.without(left)
-    survey = Survey.new(left, cut)
-    flaws = survey.flaws(left, tolerance, pixel_size)
-
-    // The cutters that have had their turn needn't come back.
-    proof flaws_only_shrink(before, Stage { survey, left, cut }, tolerance, pixel_size)
-    proof stay_out_of_reach(self, old_flaws, flaws, diameters, i, pixel_size)
+    spec before = draft.flaws
+    draft.take_turn(self, diameter, tolerance, pixel_size)
+    proof stay_out_of_reach(self, before, draft.flaws, diameters, i, pixel_size)
   }
 
-  is_good_enough = flaws.has_no_pixel()
-  spec last = Stage { survey, left, cut }
-  prove is_good_enough != last.has_far_pixel(tolerance, pixel_size) by {
-    has_flaw_if_far(last, flaws, tolerance, pixel_size)
-  }
-
-  Plan { passes, cut, left, patches: survey.worst_first(), flaws, is_good_enough }
+  proof has_flaw_if_far(draft.stage(), draft.flaws, tolerance, pixel_size)
+  draft.into_plan()
 }
 
 // Adding cutters to the rack, or opening the edge, never turns a good enough plan into one that
@@ -191,6 +153,63 @@ fn broadest_first(rack: [Int]) -> List<Int> {
   var diameters = rack.sorted()
   diameters.dedup()
   diameters.reversed()
+}
+
+// A plan that's being made: the passes so far, and what they leave.
+type Draft { passes: List<Pass>, cut: Bitmap, left: Bitmap, survey: Survey, flaws: Bitmap }
+
+// Nothing is cut yet, so all the lettering is lost, and is flawed.
+fn Draft.new(plate: Plate, tolerance: Tolerance, pixel_size: Length) -> Draft {
+  claim result.is_sound(plate, tolerance, pixel_size) and result.passes.is_empty()
+
+  (cut, left) = (plate.lettering.cleared(), plate.lettering)
+  survey = Survey.new(left, cut)
+  flaws = survey.flaws(left, tolerance, pixel_size)
+  proof is_all_lost(survey, left, cut, tolerance, pixel_size)
+  Draft { passes: [], cut, left, survey, flaws }
+}
+
+// Sends a cutter to the flaws, and finds those that are then left. If it can't reach any, it gets
+// no pass.
+fn Draft.take_turn(
+  edit self,
+  plate: Plate,
+  diameter: Length,
+  tolerance: Tolerance,
+  pixel_size: Length,
+) {
+  proved require @is_sound(plate, tolerance, pixel_size) and not @flaws.has_no_pixel()
+  claim @is_sound(plate, tolerance, pixel_size)
+  claim every i, pass in @passes {
+    pass.diameter == if i < (old @passes).size { (old @passes)[i].diameter } else { diameter }
+  }
+
+  // No flaw is new, so a cutter that has had its turn needn't come back.
+  claim every x: Int {
+    every y: Int {
+      if @flaws.pixel(x, y) {
+        (old @flaws).pixel(x, y) and not plate.can_reach(diameter, pixel_size, x, y)
+      }
+    }
+  }
+
+  turn = plate.cut_near(@flaws, diameter, pixel_size)
+  proof sweeps_flaws_in_reach(plate, @flaws, turn, diameter, pixel_size)
+  if turn.centres.has_no_pixel() { return }
+
+  spec before = @stage()
+  @passes.push(Pass { diameter, visits: turn.centres, clears: turn.swept.without(@cut) })
+  @left = @left.without(turn.swept)
+  @cut = plate.lettering.without(@left)
+  @survey = Survey.new(@left, @cut)
+  @flaws = @survey.flaws(@left, tolerance, pixel_size)
+  proof flaws_only_shrink(before, @stage(), tolerance, pixel_size)
+}
+
+fn Draft.into_plan(take self) -> Plan {
+  Draft { passes, cut, left, survey, flaws } = take self
+  is_good_enough = flaws.has_no_pixel()
+  Plan { passes, cut, left, patches: survey.worst_first(), flaws, is_good_enough }
 }
 
 // Cuts from just the safe centres that cover a pixel of `flaws`. The others are those that would
