@@ -1,14 +1,7 @@
 import cutter { Bitmap, Cut, Plate }
+import ./compare { expect_plain_cut, expect_searched_cuts }
 import ./plain
 import ./samples
-
-fn expect_plain_cut(lettering: Bitmap, diameter: Int, pixel_size: Int = 1) {
-  cut = Plate.new(lettering).cut(diameter, pixel_size)
-  expected = plain.cut(lettering, diameter, pixel_size)
-  expect cut.centres == expected.centres
-  expect cut.swept == expected.swept
-  expect cut.missed == expected.missed
-}
 
 fn pocket(width: Int, height: Int) -> Plate { Plate.new(Bitmap.new(width, height).inverted()) }
 
@@ -59,19 +52,21 @@ test "a blank plate has nothing to cut or to miss" {
 
 test "every 4 by 3 bitmap matches stamping the cutter" {
   diameter = each(1..=4)
-  for code in 0..1 << 12 { expect_plain_cut(samples.numbered(4, 3, code), diameter) }
+  for code in 0..1 << 12 {
+    expect_plain_cut(Plate.new(samples.numbered(4, 3, code)), diameter)
+  }
 }
 
 type Short = Int where 0 <= it <= 40
 type Quarters = Int where 1 <= it <= 60
 
 test "any cutter matches stamping it" (width: Short, height: Short, seed: u32, diameter: Quarters) {
-  expect_plain_cut(samples.scattered(width, height, seed), diameter, 4)
+  expect_plain_cut(Plate.new(samples.scattered(width, height, seed)), diameter, 4)
 }
 
 test "a bitmap of several words and bands matches stamping the cutter" {
   (width, height) = each((130, 21), (21, 130), (67, 67))
-  expect_plain_cut(samples.scattered(width, height, u32(each(0..6))), each(2, 3, 7, 18))
+  expect_plain_cut(Plate.new(samples.scattered(width, height, u32(each(0..6)))), each(2, 3, 7, 18))
 }
 
 test "a cutter reaches across a whole band that has no centre" {
@@ -95,7 +90,7 @@ test "a cutter that just reaches across a band misses nothing of its own disc" {
 }
 
 test "a bitmap that's marked in several parts matches stamping the cutter" {
-  expect_plain_cut(samples.scattered(601, 450, 2), 3)
+  expect_plain_cut(Plate.new(samples.scattered(601, 450, 2)), 3)
 }
 
 test "a picture shows the corners that are missed" {
@@ -135,41 +130,28 @@ test "a cut's runs, counts and picture show the pixels that it has" (seed: u32) 
   }
 }
 
-// For larger cutters and bitmaps than can be stamped in good time.
-fn expect_searched_cut(lettering: Bitmap, diameter: Int) {
-  (width, height, reach) = (lettering.width, lettering.height, diameter * diameter / 4)
-  cut = Plate.new(lettering).cut(diameter)
-  to_kept = plain.squared_distances(lettering, false)
-  expect cut.centres == Bitmap.filled_by(width, height, (x, y) => to_kept[y * width + x] > reach)
-  to_centre = plain.squared_distances(cut.centres, true)
-  expect cut.swept == Bitmap.filled_by(width, height, (x, y) => to_centre[y * width + x] <= reach)
-  expect cut.missed == Bitmap.filled_by(width, height, (x, y) => {
-    lettering.has(x, y) and not cut.swept.has(x, y)
-  })
-}
-
 type Long = Int where 1 <= it <= 160
 
 test "curves and slanted strokes match a search" (width: Long, height: Long, seed: u32) {
-  expect_searched_cut(samples.shapes(width, height, seed), 1 + Int(seed) % 50)
+  expect_searched_cuts(Plate.new(samples.shapes(width, height, seed)), [1 + Int(seed) % 50])
 }
 
 // A radius of 64 is the last that's counted in bytes, and that stays within the next word and band.
 test "cutters on both sides of a radius of 64 match a search" {
   lettering =
     Bitmap.filled_by(each(192, 205), 210, (x, y) => x + 2 * y > 70 and (x, y) != (170, 150))
-  expect_searched_cut(lettering, each(127, 129, 130, 151))
+  expect_searched_cuts(Plate.new(lettering), [each(127, 129, 130, 151)])
 }
 
 test "a narrow bitmap of several bands matches a search" {
   (width, height) = each((5, 2100), (21, 530), (40, 270))
-  expect_searched_cut(samples.scattered(width, height, u32(each(0..4))), each(3, 18))
+  expect_searched_cuts(Plate.new(samples.scattered(width, height, u32(each(0..4)))), [each(3, 18)])
 }
 
 test "what one cutter misses can be a plate for the next" {
   missed = pocket(400, 70).cut(69).missed
   expect Plate.new(missed).lettering == missed
-  expect_plain_cut(missed, 5)
+  expect_plain_cut(Plate.new(missed), 5)
 }
 
 const built_in: Cut = small_pocket_cut()

@@ -1,15 +1,7 @@
 import cutter { Bitmap, Plate }
+import ./compare { expect_searched_distances }
 import ./plain
 import ./samples
-
-fn expect_searched_distances(lettering: Bitmap) {
-  plate = Plate.new(lettering)
-  for y in -1..=lettering.height {
-    for x in -1..=lettering.width {
-      expect plate.squared_distance(x, y) == plain.squared_distance(lettering, x, y)
-    }
-  }
-}
 
 test "distances are measured to kept pixels and to the outside" {
   plate = Plate.new(Bitmap.parse("""
@@ -38,19 +30,19 @@ test "a blank plate is all 0, and one with no pixels has no distances" {
 test "every bitmap of 12 pixels matches a search" {
   (width, height) = each((3, 4), (4, 3), (12, 1), (1, 12))
   for code in 0..1 << 12 {
-    expect_searched_distances(samples.numbered(width, height, code))
+    expect_searched_distances(Plate.new(samples.numbered(width, height, code)))
   }
 }
 
 type Short = Int where 0 <= it <= 24
 
 test "a small bitmap matches a search" (width: Short, height: Short, seed: u32) {
-  expect_searched_distances(samples.scattered(width, height, seed))
+  expect_searched_distances(Plate.new(samples.scattered(width, height, seed)))
 }
 
 test "a bitmap of several words and bands matches a search" {
   (width, height) = each((130, 13), (13, 130), (35, 67))
-  expect_searched_distances(samples.scattered(width, height, u32(each(0..6))))
+  expect_searched_distances(Plate.new(samples.scattered(width, height, u32(each(0..6)))))
 }
 
 test "a row whose offsets squared pass 32 bits is still exact" {

@@ -2,7 +2,9 @@
 
 import cutter { Bitmap, Plate, TooFar, unbounded }
 import random
-import ./plain
+import ./compare {
+  expect_plain_cut, expect_plain_patches, expect_searched_cuts, expect_searched_distances,
+}
 import ./samples { patch, raised_dot }
 
 test "a plate is closed unless the caller asks" {
@@ -105,35 +107,15 @@ test "the limit on a distance holds on a slant too" {
       + "that has to stay"
 }
 
-fn expect_plain_answers(lettering: Bitmap, diameters: [Int], pixel_size: Int = 1) {
-  plate = Plate.open(lettering)
-  for diameter in diameters {
-    cut = plate.cut(diameter, pixel_size)
-    expected = plain.cut(lettering, diameter, pixel_size, is_open: true)
-    expect cut.centres == expected.centres
-    expect cut.swept == expected.swept and cut.missed == expected.missed
-    expect cut.patches() == plain.patches(expected.missed, expected.swept)
-
-    // These are the ticket's rules that must hold, which don't rest on the plain cut.
-    expect cut.swept.without(lettering).count() == 0
-    expect Plate.new(lettering).cut(diameter, pixel_size).swept.without(cut.swept).count() == 0
-  }
-}
-
-fn expect_searched_distances(lettering: Bitmap) {
-  plate = Plate.open(lettering)
-  for y in -1..=lettering.height {
-    for x in -1..=lettering.width {
-      expect plate.squared_distance(x, y) == plain.squared_distance(lettering, x, y, is_open: true)
-    }
-  }
-}
-
 test "every open bitmap of 12 pixels matches a search, and stamping the cutter" {
   (width, height) = each((4, 3), (12, 1), (1, 12))
   for code in 0..1 << 12 {
-    expect_searched_distances(samples.numbered(width, height, code))
-    expect_plain_answers(samples.numbered(width, height, code), [2, 3, 5])
+    plate = Plate.open(samples.numbered(width, height, code))
+    expect_searched_distances(plate)
+    for diameter in [2, 3, 5] {
+      expect_plain_cut(plate, diameter)
+      expect_plain_patches(plate.cut(diameter))
+    }
   }
 }
 
@@ -141,23 +123,10 @@ type Short = Int where 0 <= it <= 24
 type Halves = Int where 1 <= it <= 60
 
 test "any open plate matches too" (width: Short, height: Short, seed: u32, diameter: Halves) {
-  expect_searched_distances(samples.mixed(width, height, seed))
-  expect_plain_answers(samples.mixed(width, height, seed), [diameter], 2)
-}
-
-// For larger cutters and bitmaps than can be stamped in good time. Something has to stay.
-fn expect_searched_cuts(lettering: Bitmap, diameters: [Int]) {
-  (width, height) = (lettering.width, lettering.height)
-  plate = Plate.open(lettering)
-  to_kept = plain.squared_distances(lettering.inverted(), true)
-  expect plate.squared_distances().map(distance => Int(distance)) == to_kept
-  for diameter in diameters {
-    (cut, reach) = (plate.cut(diameter), diameter * diameter / 4)
-    expect cut.centres == Bitmap.filled_by(width, height, (x, y) => to_kept[y * width + x] > reach)
-    to_centre = plain.squared_distances(cut.centres, true)
-    expect cut.swept == Bitmap.filled_by(width, height, (x, y) => to_centre[y * width + x] <= reach)
-    expect cut.missed == lettering.without(cut.swept)
-  }
+  plate = Plate.open(samples.mixed(width, height, seed))
+  expect_searched_distances(plate)
+  expect_plain_cut(plate, diameter, 2)
+  expect_plain_patches(plate.cut(diameter, 2))
 }
 
 // The widths are around the end of a word, and the cutters on both sides of a radius of 64.
@@ -166,7 +135,7 @@ test "open plates of several words and bands match a search" {
   var rng = random.new(each(0..3))
   specks = List.filled_by(3, _ => (rng.below(width), rng.below(height)))
   lettering = Bitmap.filled_by(width, height, (x, y) => not specks.has((x, y)))
-  expect_searched_cuts(lettering, [7, 50, 129, 130, 190])
+  expect_searched_cuts(Plate.open(lettering), [7, 50, 129, 130, 190])
 }
 
 fn expect_same_open_or_closed(lettering: Bitmap, rack: [Int]) {

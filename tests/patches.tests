@@ -1,5 +1,5 @@
 import cutter { Bitmap, Plate }
-import ./plain
+import ./compare { expect_plain_patches }
 import ./samples { corners, hairline, patch, plaque, speck }
 
 test "lost patches come first, then the deepest, and ties go in reading order" {
@@ -72,24 +72,21 @@ test "a blank plate has no patches" {
   expect Plate.new(Bitmap.new(width, height)).cut(3).patches().is_empty()
 }
 
-fn expect_plain_patches(lettering: Bitmap, diameter: Int) {
-  cut = Plate.new(lettering).cut(diameter)
-  expect cut.patches() == plain.patches(cut.missed, cut.swept)
-}
-
 test "every 4 by 3 bitmap has the patches that a search finds" {
-  for code in 0..1 << 12 { expect_plain_patches(samples.numbered(4, 3, code), 2) }
+  for code in 0..1 << 12 {
+    expect_plain_patches(Plate.new(samples.numbered(4, 3, code)).cut(2))
+  }
 }
 
 type Short = Int where 0 <= it <= 36
 type Diameter = Int where 1 <= it <= 12
 
 test "patches match a search" (width: Short, height: Short, seed: u32, diameter: Diameter) {
-  expect_plain_patches(samples.scattered(width, height, seed), diameter)
-  expect_plain_patches(samples.shapes(width, height, seed), diameter)
+  expect_plain_patches(Plate.new(samples.scattered(width, height, seed)).cut(diameter))
+  expect_plain_patches(Plate.new(samples.shapes(width, height, seed)).cut(diameter))
 }
 
 test "patches over several words and bands match a search" {
   (width, height) = each((5, 1100), (21, 270), (70, 130))
-  expect_plain_patches(samples.scattered(width, height, u32(each(0..3))), each(3, 9))
+  expect_plain_patches(Plate.new(samples.scattered(width, height, u32(each(0..3)))).cut(each(3, 9)))
 }

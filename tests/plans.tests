@@ -1,4 +1,5 @@
 import cutter { Bitmap, Plan, Plate }
+import ./compare { expect_plain_plan }
 import ./plain
 import ./samples { corners, hairline, patch, plaque, raised_dot, raised_letter, speck }
 
@@ -138,59 +139,6 @@ test "the largest lengths make a plan" {
   expect counts(Plate.new(plaque()).plan([1, most], most, pixel_size: most)) == [(most, 37, 37)]
 }
 
-fn expect_plain_plan(lettering: Bitmap, diameters: [Int], tolerance: Int, pixel_size: Int = 1) {
-  expect_plain_plan_on(Plate.new(lettering), diameters, tolerance, pixel_size)
-}
-
-fn expect_plain_plan_on(plate: Plate, diameters: [Int], tolerance: Int, pixel_size: Int = 1) {
-  lettering = plate.lettering
-  plan = plate.plan(diameters, tolerance, pixel_size)
-  expected = plain.plan(lettering, diameters, tolerance, pixel_size, plate.is_open())
-  expect plan.passes.map(pass => plain.Pass {
-    diameter: pass.diameter,
-    visits: pass.visits,
-    clears: pass.clears,
-  }) == expected.passes
-
-  expect plan.cut == expected.cut and plan.left == expected.left and plan.flaws == expected.flaws
-  expect plan.patches == plain.patches(expected.left, expected.cut)
-  expect plan.is_good_enough == not plan.patches.any(left => left.is_flaw(tolerance, pixel_size))
-
-  // These are the ticket's rules that must hold, which don't rest on the plain plan.
-  for pass in plan.passes { expect pass.clears.without(lettering).count() == 0 }
-  expect plan.passes.sum(pass => pass.clears.count()) + plan.patches.sum(left => left.count)
-    == lettering.count()
-  for diameter in diameters {
-    expect plan.flaws.without(plate.cut(diameter, pixel_size).swept) == plan.flaws
-  }
-}
-
-test "every 4 by 3 bitmap has the plan that stamping gives" {
-  tolerance = each(0..3)
-  for code in 0..1 << 12 {
-    expect_plain_plan(samples.numbered(4, 3, code), [1, 2], tolerance)
-  }
-}
-
-type Short = Int where 0 <= it <= 30
-type Halves = Int where 1 <= it <= 24
-type Slack = Int where 0 <= it <= 9
-
-test "any rack matches stamping" (
-  width: Short,
-  height: Short,
-  seed: u32,
-  halves: [Halves; 4],
-  tolerance: Slack,
-) {
-  expect_plain_plan(samples.mixed(width, height, seed), halves.map(each => Int(each)), tolerance, 2)
-}
-
-test "a plan over several words and bands matches stamping" {
-  (width, height) = each((5, 1100), (21, 270), (70, 130))
-  expect_plain_plan(samples.scattered(width, height, u32(each(0..3))), [2, 9, 4], 1)
-}
-
 test "a broad cutter clears an open plate's border alone" {
   (open, closed) =
     (Plate.open(raised_dot()).plan([5, 3, 1], 0), Plate.new(raised_dot()).plan([5, 3, 1], 0))
@@ -249,24 +197,32 @@ test "if nothing has to stay, the broadest cutter clears it all" {
   expect counts(plan) == [(broadest, 2 * width, 2 * width)] and plan.is_good_enough
 }
 
-test "every open 4 by 3 bitmap has the plan that stamping gives" {
+test "every 4 by 3 bitmap has the plan that stamping gives" {
+  (is_open, tolerance) = (each(false, true), each(0..3))
   for code in 0..1 << 12 {
-    expect_plain_plan_on(Plate.open(samples.numbered(4, 3, code)), [1, 2, 4], code % 2)
+    expect_plain_plan(samples.plate(samples.numbered(4, 3, code), is_open), [1, 2, 4], tolerance)
   }
 }
 
-test "any rack matches stamping on an open plate" (
+type Short = Int where 0 <= it <= 30
+type Halves = Int where 1 <= it <= 24
+type Slack = Int where 0 <= it <= 9
+
+test "any rack matches stamping" (
   width: Short,
   height: Short,
   seed: u32,
   halves: [Halves; 4],
   tolerance: Slack,
 ) {
-  plate = Plate.open(samples.mixed(width, height, seed))
-  expect_plain_plan_on(plate, halves.map(each => Int(each)), tolerance, 2)
+  for is_open in [false, true] {
+    plate = samples.plate(samples.mixed(width, height, seed), is_open)
+    expect_plain_plan(plate, halves.map(each => Int(each)), tolerance, 2)
+  }
 }
 
-test "an open plate's plan over several words and bands matches stamping" {
-  (width, height) = each((5, 1100), (63, 70), (70, 130))
-  expect_plain_plan_on(Plate.open(samples.scattered(width, height, u32(each(0..3)))), [2, 9, 4], 1)
+test "a plan over several words and bands matches stamping" {
+  (width, height) = each((5, 1100), (21, 270), (63, 70), (70, 130))
+  lettering = samples.scattered(width, height, u32(each(0..3)))
+  expect_plain_plan(samples.plate(lettering, each(false, true)), [2, 9, 4], 1)
 }

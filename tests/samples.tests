@@ -1,7 +1,11 @@
 // Lettering to test with.
 
-import cutter { Bitmap, Patch, Spot }
+import cutter { Bitmap, Patch, Plate, Spot }
 import random
+
+pub fn plate(take lettering: Bitmap, is_open: Bool) -> Plate {
+  if is_open { Plate.open(lettering) } else { Plate.new(lettering) }
+}
 
 // The bitmap whose pixels are the bits of `code`.
 pub fn numbered(width: Int, height: Int, code: Int) -> Bitmap {

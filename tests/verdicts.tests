@@ -23,8 +23,7 @@ test "a plan is good enough just when all that it leaves has a way within the to
   halves: [Halves; 2],
   is_open: Bool,
 ) {
-  lettering = samples.walled(width, height, seed)
-  plate = if is_open { Plate.open(lettering) } else { Plate.new(lettering) }
+  plate = samples.plate(samples.walled(width, height, seed), is_open)
   for tolerance in 0..12 {
     plan = plate.plan(halves.map(each => Int(each)), tolerance, 2)
     expect plan.is_good_enough == is_finished(plan, tolerance, 2)
@@ -77,7 +76,7 @@ test "an open edge that leaves the same flaw doesn't change the verdict" {
     ........
     """)
 
-  plate = if each(false, true) { Plate.open(lettering) } else { Plate.new(lettering) }
+  plate = samples.plate(lettering, each(false, true))
   for tolerance in 3..=5 {
     plan = plate.plan([5, 3], tolerance)
     expect plan.is_good_enough == (tolerance == 5)
