@@ -1,19 +1,5 @@
-import random
+import ../test/support/patterns { Pattern, drawn }
 import ./gaps { Seams }
-
-type Pattern = checkerboard | stripes | noise | specks | steep_wall | saw
-
-fn drawn(pattern: Pattern, width: Int, height: Int) -> Bitmap {
-  var rng = random.new(1)
-  Bitmap.filled_by(width, height, (x, y) => match pattern {
-    :checkerboard => (x + y) % 2 == 0
-    :stripes => x % 3 != 0
-    :noise => rng.below(2) != 0
-    :specks => rng.below(200) != 0
-    :steep_wall => (x + y / 9) % 100 > 5
-    :saw => y > x % 40
-  })
-}
 
 // Returns the most parabolas that any row of tiles has to try, in a bitmap of one band.
 fn most_links(bitmap: Bitmap) -> Int {

@@ -5,28 +5,10 @@
 // several times over.
 
 import cutter { Bitmap, Plate }
-import random
+import ./support/patterns { Pattern, drawn }
 
 // How many times as long a pixel may take on the larger plate, where the caches help less.
 const max_slowdown = 6.0
-
-type Pattern = checkerboard | stripes | noise | specks | slanted | pocket | winding | mesh
-
-fn drawn(pattern: Pattern, width: Int, height: Int) -> Bitmap {
-  var rng = random.new(1)
-  Bitmap.filled_by(width, height, (x, y) => match pattern {
-    :checkerboard => (x + y) % 2 == 0
-    :stripes => x % 3 != 0
-    :noise => rng.below(2) != 0
-    :specks => rng.below(1000) != 0
-    :slanted => (x + y / 9) % 200 > 5
-    :pocket => true
-
-    // A cutter only fits the corner of these, and ways lead from there over the whole plate.
-    :winding => max(x, y) < 24 or y % 2 == 0 or x == if y % 4 == 3 { width - 1 } else { 0 }
-    :mesh => max(x, y) < 24 or (x + 2 * y) % 5 != 0 and rng.below(8) != 0
-  })
-}
 
 fn measured(lettering: Bitmap, is_open: Bool) -> Plate {
   if is_open {

@@ -5,6 +5,7 @@ import cutter { Bitmap, Plate }
 import parallel
 import random
 import ../bench/signs
+import ./support/check { check_pixel, check_whole }
 
 const far = 1 << 40
 
@@ -40,26 +41,24 @@ fn plain_distances(bitmap: Bitmap, target: Bool) -> List<List<Int>> {
   parallel.filled_by(bitmap.height + 2, y => lowest(columns.map(column => column[y])))
 }
 
-fn check(holds: Bool, what: Str, x: Int, y: Int) {
-  if not holds { panic("{what} is wrong at ({x}, {y})") }
-}
-
 // The runs and the count have to tell the same story as `has`.
 fn check_runs(bitmap: Bitmap) {
   var count = 0
   for y in 0..bitmap.height {
     var walked = List.filled(bitmap.width, false), last_end = -1
     bitmap.each_run(y, (from, to) => {
-      check(last_end < from < to, "a run", from, y)
+      check_pixel(last_end < from < to, "a run", from, y)
       walked[from..to].fill(true)
       count += to - from
       last_end = to
     })
 
-    for x, is_set in walked { check(bitmap.has(x, y) == is_set, "a run's pixel", x, y) }
+    for x, is_set in walked {
+      check_pixel(bitmap.has(x, y) == is_set, "a run's pixel", x, y)
+    }
   }
 
-  check(bitmap.count() == count, "a count", bitmap.width, bitmap.height)
+  check_whole(bitmap.count() == count, "a count", bitmap)
 }
 
 fn check_plate(plate: Plate, diameters: [Int]) {
@@ -72,7 +71,7 @@ fn check_plate(plate: Plate, diameters: [Int]) {
 
   for y in 0..height {
     for x, distance in plate.squared_distances().chunk(y, width) {
-      check(distance == distances[y + 1][x + 1], "a distance", x, y)
+      check_pixel(distance == distances[y + 1][x + 1], "a distance", x, y)
     }
   }
 
@@ -83,9 +82,14 @@ fn check_plate(plate: Plate, diameters: [Int]) {
     parallel.each_index(height, y => {
       for x in 0..width {
         is_swept = to_centre[y + 1][x + 1] <= reach
-        check(cut.centres.has(x, y) == (distances[y + 1][x + 1] > reach), "a centre", x, y)
-        check(cut.swept.has(x, y) == is_swept, "the sweep", x, y)
-        check(cut.missed.has(x, y) == (plate.lettering.has(x, y) and not is_swept), "a miss", x, y)
+        check_pixel(cut.centres.has(x, y) == (distances[y + 1][x + 1] > reach), "a centre", x, y)
+        check_pixel(cut.swept.has(x, y) == is_swept, "the sweep", x, y)
+        check_pixel(
+          cut.missed.has(x, y) == (plate.lettering.has(x, y) and not is_swept),
+          "a miss",
+          x,
+          y,
+        )
       }
     })
 
@@ -99,7 +103,7 @@ fn check_sign(number: Int, diameters: [Int], is_open: Bool = false) {
   lettering = if sign.is_raised { letters.inverted() } else { letters }
   for at, gray in sign.gray {
     (x, y) = (at % sign.width, at / sign.width)
-    check(lettering.has(x, y) == ((gray < 128) != sign.is_raised), "the lettering", x, y)
+    check_pixel(lettering.has(x, y) == ((gray < 128) != sign.is_raised), "the lettering", x, y)
   }
 
   check_plate(if is_open { Plate.open(lettering) } else { Plate.new(lettering) }, diameters)

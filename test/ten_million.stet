@@ -2,10 +2,7 @@
 
 import cutter { Bitmap, Plan, Plate, Spot }
 import random
-
-fn check(holds: Bool, what: Str, x: Int, y: Int) {
-  if not holds { panic("{what} is wrong at ({x}, {y})") }
-}
+import ./support/check { check_pixel, check_whole }
 
 // Whether any pixel within a squared distance of `reach` from (x, y) passes the test.
 fn any_near(x: Int, y: Int, reach: Int, passes: fn(Int, Int) -> Bool) -> Bool {
@@ -26,13 +23,13 @@ fn check_pocket(width: Int, height: Int) {
   for y in 0..height {
     for x in 0..width {
       gap = min(min(x + 1, width - x), min(y + 1, height - y))
-      check(plate.squared_distance(x, y) == gap * gap, "a pocket's distance", x, y)
+      check_pixel(plate.squared_distance(x, y) == gap * gap, "a pocket's distance", x, y)
     }
   }
 
   // This cutter covers 3 by 3 pixels without their corners.
   missed = if min(width, height) >= 3 { 4 } else { width * height }
-  check(plate.cut(2).missed.count() == missed, "the count of missed pixels", width, height)
+  check_whole(plate.cut(2).missed.count() == missed, "the count of missed pixels", plate.lettering)
 }
 
 // The widest cutter that fits has one centre, and sweeps one disc.
@@ -41,8 +38,8 @@ fn check_widest_cutter(side: Int) {
   for y in 0..side {
     for x in 0..side {
       distance = (x - side / 2).pow(2) + (y - side / 2).pow(2)
-      check(cut.centres.has(x, y) == (distance == 0), "the widest cutter's centre", x, y)
-      check(cut.swept.has(x, y) == (4 * distance <= side * side), "the widest sweep", x, y)
+      check_pixel(cut.centres.has(x, y) == (distance == 0), "the widest cutter's centre", x, y)
+      check_pixel(cut.swept.has(x, y) == (4 * distance <= side * side), "the widest sweep", x, y)
     }
   }
 }
@@ -56,17 +53,22 @@ fn check_specks(width: Int, height: Int) {
     distance = plate.squared_distance(x, y)
     is_enough = any_near(x, y, distance, (u, v) => not plate.lettering.has(u, v))
     is_too_much = any_near(x, y, distance - 1, (u, v) => not plate.lettering.has(u, v))
-    check(is_enough and not is_too_much, "a distance", x, y)
+    check_pixel(is_enough and not is_too_much, "a distance", x, y)
   }
 
   for diameter in [5, 24, 61, 110] {
     cut = plate.cut(diameter)
     reach = diameter * diameter / 4
     for (x, y) in sample {
-      check(cut.centres.has(x, y) == (plate.squared_distance(x, y) > reach), "a centre", x, y)
+      check_pixel(cut.centres.has(x, y) == (plate.squared_distance(x, y) > reach), "a centre", x, y)
       is_swept = any_near(x, y, reach, (u, v) => cut.centres.has(u, v))
-      check(cut.swept.has(x, y) == is_swept, "the sweep", x, y)
-      check(cut.missed.has(x, y) == (plate.lettering.has(x, y) and not is_swept), "a miss", x, y)
+      check_pixel(cut.swept.has(x, y) == is_swept, "the sweep", x, y)
+      check_pixel(
+        cut.missed.has(x, y) == (plate.lettering.has(x, y) and not is_swept),
+        "a miss",
+        x,
+        y,
+      )
     }
   }
 }
@@ -75,19 +77,23 @@ fn check_specks(width: Int, height: Int) {
 fn check_dots() {
   plate = Plate.new(Bitmap.filled_by(4000, 2500, (x, y) => x % 2 == 0 and y % 2 == 0))
   patches = plate.cut(3).patches()
-  check(patches.size == 2_500_000, "the count of dots", 4000, 2500)
+  check_whole(patches.size == 2_500_000, "the count of dots", plate.lettering)
   for i, patch in patches {
     (x, y) = (2 * (i % 2000), 2 * (i / 2000))
-    check(patch.is_lost() and patch.count == 1 and patch.worst_spot == Spot { x, y }, "a dot", x, y)
+    check_pixel(
+      patch.is_lost() and patch.count == 1 and patch.worst_spot == Spot { x, y },
+      "a dot",
+      x,
+      y,
+    )
   }
 
   plan = plate.plan([3, 1], 100)
-  check(plan.passes.map(pass => pass.diameter) == [1], "the dots' passes", 4000, 2500)
-  check(
+  check_whole(plan.passes.map(pass => pass.diameter) == [1], "the dots' passes", plate.lettering)
+  check_whole(
     plan.passes[0].clears == plate.lettering and plan.is_good_enough,
     "the dots' plan",
-    4000,
-    2500,
+    plate.lettering,
   )
 }
 
@@ -113,39 +119,36 @@ fn check_plan(take lettering: Bitmap, rack: [Int], tolerance: Int) {
   (width, height) = (lettering.width, lettering.height)
   plate = Plate.new(lettering)
   plan = plate.plan(rack, tolerance)
-  check(
+  check_whole(
     plan.passes.size == rack.size and not plan.is_good_enough,
     "a plan's outcome",
-    width,
-    height,
+    plate.lettering,
   )
   for y in 0..height {
     for x in 0..width {
       times = plan.passes.count(pass => pass.clears.has(x, y)) + Int(plan.left.has(x, y))
-      check(times == Int(plate.lettering.has(x, y)), "what's cleared or left", x, y)
+      check_pixel(times == Int(plate.lettering.has(x, y)), "what's cleared or left", x, y)
     }
   }
 
-  check(
+  check_whole(
     plan.patches.sum(patch => patch.count) == plan.left.count(),
     "what's in patches",
-    width,
-    height,
+    plate.lettering,
   )
   for diameter in rack {
-    check(
+    check_whole(
       plan.flaws.without(plate.cut(diameter).swept) == plan.flaws,
       "what's out of reach",
-      width,
-      height,
+      plate.lettering,
     )
   }
 
   for patch in plan.patches {
     Spot { x, y } = patch.worst_spot
-    check(plan.flaws.has(x, y) == patch.is_flaw(tolerance, 1), "a flaw", x, y)
+    check_pixel(plan.flaws.has(x, y) == patch.is_flaw(tolerance, 1), "a flaw", x, y)
     depth = patch.depth_in_tenths else continue
-    check(depth == way_back(plan, patch.worst_spot), "a depth", x, y)
+    check_pixel(depth == way_back(plan, patch.worst_spot), "a depth", x, y)
   }
 }
 
@@ -163,20 +166,18 @@ fn check_border() {
   rack = [6350, 3175, 1000]
   open = Plate.open(border).plan(rack, 150, pixel_size: 50)
   passes = open.passes.map(pass => (pass.diameter, pass.visits.count(), pass.clears.count()))
-  check(
+  check_whole(
     passes == [(6350, 479_008, 1_260_000)] and open.is_good_enough,
     "an open border",
-    4000,
-    2500,
+    border,
   )
 
   closed = Plate.new(border).plan(rack, 150, pixel_size: 50)
   flaws = closed.patches.count(patch => patch.is_flaw(150, 50))
-  check(
+  check_whole(
     closed.passes.map(pass => pass.diameter) == [3175, 1000] and flaws == 4,
     "a closed border",
-    4000,
-    2500,
+    border,
   )
 }
 
@@ -192,10 +193,18 @@ fn check_winding() {
 
   patches =
     plate.cut(3).patches().map(patch => (patch.count, patch.depth_in_tenths, patch.worst_spot))
-  check(patches == [(5_001_246, some(49_997_472), Spot { x: 0, y: 2500 })], "a long way", 0, 2500)
+  check_whole(
+    patches == [(5_001_246, some(49_997_472), Spot { x: 0, y: 2500 })],
+    "a long way",
+    plate.lettering,
+  )
 
   plan = plate.plan([3, 1], 5000)
-  check(plan.passes.size == 2 and plan.left.count() == 0, "a winding hairline's plan", 4000, 2501)
+  check_whole(
+    plan.passes.size == 2 and plan.left.count() == 0,
+    "a winding hairline's plan",
+    plate.lettering,
+  )
 }
 
 fn main() {
