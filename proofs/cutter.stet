@@ -245,5 +245,14 @@ proof fn opening_covers_more(
   } by {
     unfold closed.is_safe(diameter, pixel_size, u, v)
     prove covers(diameter, pixel_size, u, v, u, v)
+    prove every x: Int {
+      every y: Int {
+        if covers(diameter, pixel_size, u, v, x, y) { open.lettering.pixel(x, y) }
+      }
+    }
+
+    prove open.is_safe(diameter, pixel_size, u, v) by {
+      unfold open.is_safe(diameter, pixel_size, u, v)
+    }
   }
 }
