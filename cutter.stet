@@ -212,7 +212,6 @@ fn Plate.cut_skipping(self, diameter: Length, pixel_size: Length, skipped: Bitma
   }
 
   if @is_unbounded() {
-    proof fits_everywhere(self, diameter, pixel_size)
     return Cut { centres: @lettering, swept: @lettering, missed: @lettering.cleared() }
   }
 

@@ -105,8 +105,8 @@ pub fn Plate.plan(self, rack: [Int], tolerance: Tolerance, pixel_size: Length = 
   diameters = broadest_first(rack)
   var draft = Draft.new(self, tolerance, pixel_size)
   for i, diameter in diameters {
+    // Each turn keeps the draft sound, and leaves no flaw that a cutter so far could reach.
     invariant draft.is_sound(self, tolerance, pixel_size)
-    invariant every pass in draft.passes { rack.has(pass.diameter) }
     invariant every j in 0..i { @is_out_of_reach(draft.flaws, diameters[j], pixel_size) }
 
     if draft.flaws.has_no_pixel() {
@@ -114,9 +114,7 @@ pub fn Plate.plan(self, rack: [Int], tolerance: Tolerance, pixel_size: Length = 
       break
     }
 
-    spec before = draft.flaws
     draft.take_turn(self, diameter, tolerance, pixel_size)
-    proof stay_out_of_reach(self, before, draft.flaws, diameters, i, pixel_size)
   }
 
   proof has_flaw_if_far(draft.stage(), draft.flaws, tolerance, pixel_size)

@@ -116,7 +116,6 @@ fn scan_row(bitmap: ProofOnly<Bitmap>, kept: Bitmap, y: Int, edit scan: Scan, ed
       and is_near_kept(bitmap, x, y) == (row[x] <= max_distance * max_distance)
   } by {
     scan_gives_distance(bitmap, kept, x, y, row[x])
-    is_near_if_close(bitmap, x, y)
   }
 
   if row.find_where(squared => squared > max_distance * max_distance) is some(x) {

@@ -102,21 +102,6 @@ proof fn is_within_limit(plate: Plate, x: Int, y: Int) {
   }
 }
 
-proof fn fits_everywhere(plate: Plate, diameter: Int, pixel_size: Int) {
-  require plate.workpiece().keeps_nothing()
-  claim every u: Int {
-    every v: Int {
-      plate.is_safe(diameter, pixel_size, u, v) == plate.lettering.pixel(u, v)
-    }
-  }
-
-  claim every x: Int {
-    every y: Int {
-      if plate.lettering.pixel(x, y) { is_covered(plate.lettering, diameter, pixel_size, x, y) }
-    }
-  }
-}
-
 proof fn fits_nowhere(plate: Plate, diameter: Int, pixel_size: Int, reach: Int, blank: Bitmap) {
   require is_reach(diameter, pixel_size, reach)
   require not plate.workpiece().keeps_nothing()
@@ -244,15 +229,10 @@ proof fn opening_covers_more(
     }
   } by {
     unfold closed.is_safe(diameter, pixel_size, u, v)
-    prove covers(diameter, pixel_size, u, v, u, v)
     prove every x: Int {
       every y: Int {
         if covers(diameter, pixel_size, u, v, x, y) { open.lettering.pixel(x, y) }
       }
-    }
-
-    prove open.is_safe(diameter, pixel_size, u, v) by {
-      unfold open.is_safe(diameter, pixel_size, u, v)
     }
   }
 }

@@ -31,9 +31,7 @@ proof fn reaches_no_flaw(plate: Plate, flaws: Bitmap, rack: [Int], pixel_size: I
     every y: Int { not flaws.pixel(x, y) }
   }
 
-  claim every diameter in rack { plate.is_out_of_reach(flaws, diameter, pixel_size) } by {
-    unfold plate.is_out_of_reach(flaws, diameter, pixel_size)
-  }
+  claim every diameter in rack { plate.is_out_of_reach(flaws, diameter, pixel_size) }
 }
 
 // A safe centre stops being safe, if the flaws have to stay, just when it covers one of their
@@ -103,30 +101,6 @@ proof fn sweeps_flaws_in_reach(
       }
     }
   }
-}
-
-// What's left of the flaws after turn i is out of that cutter's reach, and still out of the
-// others'.
-proof fn stay_out_of_reach(
-  plate: Plate,
-  before: Bitmap,
-  after: Bitmap,
-  diameters: [Int],
-  i: Int,
-  pixel_size: Int,
-) {
-  require 0 <= i < diameters.size
-  require every j in 0..i { plate.is_out_of_reach(before, diameters[j], pixel_size) }
-
-  require every x: Int {
-    every y: Int {
-      if after.pixel(x, y) {
-        before.pixel(x, y) and not plate.can_reach(diameters[i], pixel_size, x, y)
-      }
-    }
-  }
-
-  claim every j in 0..i + 1 { plate.is_out_of_reach(after, diameters[j], pixel_size) }
 }
 
 // What a pass clears is still within its cutter's reach if the edge is opened.

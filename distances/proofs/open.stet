@@ -8,11 +8,7 @@ proof fn fills_unbounded(bitmap: Bitmap, all: [u32]) {
     all[at] == if at < bitmap.width * bitmap.height { unbounded } else { 0 }
   }
 
-  claim every at in 0..all.size { all[at] == distance_of(Workpiece.open(bitmap), 0, at) } by {
-    if at < bitmap.width * bitmap.height {
-      Workpiece.open(bitmap).one_stays_that_near(at % bitmap.width, at / bitmap.width)
-    }
-  }
+  claim every at in 0..all.size { all[at] == distance_of(Workpiece.open(bitmap), 0, at) }
 }
 
 // The rows before `end` have their distances, and none is too far. The rest are still 0.
