@@ -11,15 +11,15 @@
 pub module
 
 import ./bitmap
-import ./terms/covers { Job, can_skip, is_skipped }
 import ./distances/distances { Distances, max_distance }
-import ./terms/workpiece { Workpiece, can_open, can_still_open, is_near_if_close }
-import ./terms/nearest { apart, distance_at, none_is_nearer }
 import ./patches/patches {
   Stage, Survey, flaws_only_shrink, has_flaw_if_far, has_no_flaw_too, is_all_lost,
 }
-import ./sweep/sweep
 import ./patches/ways { are_apart, has_way, longest_within }
+import ./sweep/sweep
+import ./terms/covers { Job, can_skip, is_skipped }
+import ./terms/nearest { apart, distance_at, none_is_nearer }
+import ./terms/workpiece { Workpiece, can_open, can_still_open, is_near_if_close }
 
 part plans, proofs/cutter, proofs/plans
 

@@ -1,8 +1,8 @@
 // A working copy of one band of a bitmap, in which each row begins on a word.
 
 import masks
-import ./band { Band, RowCount, Runs, are_sized, is_in_a_run, is_row, max_words, packed }
 import ../bitmap { Bitmap, Side }
+import ./band { Band, RowCount, Runs, are_sized, is_in_a_run, is_row, max_words, packed }
 import ./bits { bit_at, bits_from, lists_used, used_words, words_for }
 
 part proofs/rows

@@ -1,20 +1,17 @@
 // The exact squared distance transform: a pass down the columns, and then one along the rows.
 
 import parallel
-import ../bitmaps/band { Band, packed }
 import ../bitmap { Bitmap }
+import ../bitmaps/band { Band, packed }
 import ../bitmaps/bits { bit_at }
-import ./candidates { max_tiled_width }
-import ../terms/workpiece {
-  Workpiece, can_open, is_near_if_close, is_near_kept, scan_gives_distance,
-}
-import ./gaps { Gaps, Seams, is_gap_row, margin }
-import ../terms/nearest {
-  Stacked, corners_serve, distance_at, distance_is_least, neighbours_serve, row_gives_distance,
-  serves,
-}
-import ./parabolas { Envelope, has_margins, lowest_height }
 import ../bitmaps/rows { Rows }
+import ../terms/nearest {
+  Stacked, corners_serve, distance_at, neighbours_serve, row_gives_distance, serves,
+}
+import ../terms/workpiece { Workpiece, can_open, is_near_kept, scan_gives_distance }
+import ./candidates { max_tiled_width }
+import ./gaps { Gaps, Seams, is_gap_row, margin }
+import ./parabolas { Envelope, has_margins, lowest_height }
 import ./scan { Scan }
 import ./spans { Spans }
 import ./tiles { Measured, Scene, Tiles, are_distances, are_rows, tile_rows }

@@ -9,8 +9,8 @@
 
 import parallel
 import ../bitmap { Bitmap, Side, band_has_rows }
-import ../bitmaps/bits { bits_from, is_bit_set }
 import ../bitmaps/band { RowCount }
+import ../bitmaps/bits { bits_from, is_bit_set }
 import ../bitmaps/rows { Rows, strip_count }
 
 part proofs/gaps

@@ -10,8 +10,8 @@ pub data TooFar { x: Int, y: Int }
 
 TooFar is Shown {
   fn text(self) -> Text {
-    "the plate can't be open: pixel ({@x}, {@y}) is more than {max_distance} pixels from the nearest "
-      + "that has to stay"
+    "the plate can't be open: pixel ({@x}, {@y}) is more than {max_distance} pixels from the "
+      + "nearest that has to stay"
   }
 }
 

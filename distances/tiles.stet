@@ -12,16 +12,16 @@
 
 import ../bitmap { Bitmap }
 import ../bitmaps/bits { bit_at, set_bits }
-import ./candidates { Candidates, Column, Height, Link, Parabolas, least_from, max_tiled_width }
-import ./gaps {
-  Gaps, advance, gap_at, gap_changes_slowly, gap_is_least, is_gap_row, margin, max_gap, one_way_gap,
-}
+import ../bitmaps/rows { Rows, padded }
 import ../terms/nearest {
   distance_at, looks_across, looks_farther, nearest_column, nearest_is_lowest, serves,
   square_is_within, wins_across,
 }
+import ./candidates { Candidates, Column, Height, Link, Parabolas, least_from, max_tiled_width }
+import ./gaps {
+  Gaps, advance, gap_at, gap_changes_slowly, gap_is_least, is_gap_row, margin, max_gap, one_way_gap,
+}
 import ./parabolas { Envelope, crosses_after, crosses_before, height, nearer_is_lower }
-import ../bitmaps/rows { Rows, padded }
 
 part proofs/tiles
 

@@ -3,7 +3,7 @@
 import ../bitmap { Bitmap }
 import ../terms/touching { pixels_touch, runs_touch, touches_cut, touching_columns }
 import ./grid { Grid }
-import ./runs { Run, have_pixels, is_listed }
+import ./runs { Run, have_pixels }
 import ./ways { are_apart, are_shortest, has_way, is_shortest, shortest_ways, steps_on, unreached }
 
 part proofs/depths

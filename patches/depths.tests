@@ -1,7 +1,7 @@
 import random
+import ../tests/plain
 import ./patches { Spot }
 import ./runs { runs_of }
-import ../tests/plain
 
 type Short = Int where 0 <= it <= 30
 

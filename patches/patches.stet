@@ -5,8 +5,8 @@ import ../bitmap { Bitmap }
 import ../cutter { Length }
 import ../terms/touching { pixels_touch, runs_touch, touches_cut, touching_columns }
 import ./depths { Depth, are_lost_together, depths_of }
-import ./groups { Groups, are_firsts, are_joined, are_joined_up, has_chain, is_closed }
-import ./runs { Run, are_laid_out, drawn, have_pixels, is_drawn, is_listed, runs_of }
+import ./groups { Groups, are_firsts, are_joined_up, has_chain, is_closed }
+import ./runs { Run, are_laid_out, drawn, have_pixels, is_listed, runs_of }
 import ./ways { are_apart, has_way, longer_will_do, longest_within, step_length }
 
 part proofs/patches, proofs/flaws

@@ -1,7 +1,7 @@
 // A bitmap as a list of its runs, in reading order: by row, and then by column.
 
-import ../bitmaps/band { Band, are_sized, packed }
 import ../bitmap { Bitmap, Side }
+import ../bitmaps/band { Band, are_sized, packed }
 import ../bitmaps/bits { bit_at, fill_bits, find_bit, words_for }
 
 // The pixels `from..to` of row y.

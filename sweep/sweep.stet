@@ -14,12 +14,12 @@
 
 import masks
 import parallel
-import ../bitmaps/band { Band }
 import ../bitmap { Bitmap, band_has_rows }
+import ../bitmaps/band { Band }
 import ../bitmaps/bits { bit_at, find_bit, is_bit_set, is_rest_of, words_for }
-import ../terms/covers { Job, can_skip, cover_at, cover_has_ends, nearer_covers_more, rows_past }
-import ../distances/distances { Distances, max_distance }
 import ../bitmaps/rows { Rows, StripCount, padded, stowed, stowed_size }
+import ../distances/distances { Distances, max_distance }
+import ../terms/covers { Job, can_skip, cover_at, cover_has_ends, nearer_covers_more, rows_past }
 
 part table, within, borders, proofs/within, proofs/borders
 

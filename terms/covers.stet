@@ -1,8 +1,8 @@
 // What a cutter sweeps, in the words that the second transform's claims use. None of this runs.
 
 import ../bitmap { Bitmap }
-import ./workpiece { Workpiece }
 import ./nearest { apart }
+import ./workpiece { Workpiece }
 
 // A cutter that covers the pixels within a squared distance of `reach`, on some plate. It goes
 // to every safe centre that isn't in `skipped`, and here only those count as centres.

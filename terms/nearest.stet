@@ -115,7 +115,7 @@ internal spec fn nearest_pixel(bitmap: Bitmap, x: Int, y: Int) -> (Int, Int) {
   if bitmap.width - x <= max_gap { (bitmap.width, y) } else { (x, bitmap.height) }
 }
 
-pub proof fn distance_is_least(bitmap: Bitmap, x: Int, y: Int) {
+internal proof fn distance_is_least(bitmap: Bitmap, x: Int, y: Int) {
   spec (u, v) = (nearest_pixel(bitmap, x, y).0, nearest_pixel(bitmap, x, y).1)
   claim not bitmap.pixel(u, v) and distance_at(bitmap, x, y) == apart(x, y, u, v)
   claim (u, v) == (x, y) or -1 <= u <= bitmap.width and -max_gap <= v <= bitmap.height + max_gap

@@ -2,8 +2,8 @@
 
 import ../bitmap { Bitmap }
 import ../distances/distances { unbounded }
-import ./nearest { apart, distance_at, distance_is_least, none_is_nearer }
 import ../distances/scan { is_distance }
+import ./nearest { apart, distance_at, distance_is_least, none_is_nearer }
 
 // All that the claims need to know of a plate: its lettering, and whether the outside is air.
 pub spec data Workpiece { lettering: Bitmap, is_open: Bool }

@@ -313,7 +313,7 @@ pub proof fn flaws_only_shrink(
   }
 }
 
-pub spec fn Stage.has_far_pixel(self, tolerance: Tolerance, pixel_size: Length) -> Bool {
+internal spec fn Stage.has_far_pixel(self, tolerance: Tolerance, pixel_size: Length) -> Bool {
   any x: Int {
     any y: Int { @is_far(x, y, tolerance, pixel_size) }
   }
