@@ -459,9 +459,20 @@ pub fn Bitmap.without(self, other: Bitmap) -> Bitmap {
     every y: Int { result.has(x, y) == (@has(x, y) and not other.has(x, y)) }
   }
 
-  @with_bands(parallel.filled_by(@bands.size, i => {
+  rest = @with_bands(parallel.filled_by(@bands.size, i => {
     @bands[i].without(other.bands[i], @width, @rows_in(i))
   }))
+
+  // Both bitmaps have row y in the same band.
+  prove every y in 0..@height {
+    every x in 0..@width { rest.pixel(x, y) == (@pixel(x, y) and not other.pixel(x, y)) }
+  } by {
+    row_has_band(self, y)
+    unfold @pixel(x, y)
+    unfold other.pixel(x, y)
+  }
+
+  rest
 }
 
 // Calls `visit(from, to)` for each run `from..to` of set pixels in row y, from left to right.

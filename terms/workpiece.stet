@@ -123,6 +123,7 @@ proof fn search_finds_one(bitmap: Bitmap, x: Int, y: Int) {
 
 pub proof fn Workpiece.one_stays_that_near(self, x: Int, y: Int) {
   require @can_be_measured(), not @is_air(x, y)
+  require Int.min_value() <= x <= Int.max_value(), Int.min_value() <= y <= Int.max_value()
   claim if @keeps_nothing() {
     @distance(x, y) == unbounded
   } else {

@@ -76,7 +76,7 @@ proof fn ends_envelope(arcs: [Arc], arc: Arc, width: Int) {
 
 proof fn is_as_low(arcs: [Arc], width: Int, i: Int, j: Int, x: Int) {
   require is_envelope(arcs, width, width), 0 <= i < arcs.size, 0 <= j < arcs.size
-  require arcs[i].from <= x, i + 1 == arcs.size or x < arcs[i + 1].from
+  require arcs[i].from <= x <= Int.max_value(), i + 1 == arcs.size or x < arcs[i + 1].from
   decreases max(i - j, j - i)
   claim arcs[i].height(x) <= arcs[j].height(x) and (j <= i) == (arcs[j].from <= x)
 
@@ -86,7 +86,7 @@ proof fn is_as_low(arcs: [Arc], width: Int, i: Int, j: Int, x: Int) {
 
 proof fn arc_is_lowest(arcs: [Arc], width: Int, i: Int, x: Int) {
   require is_envelope(arcs, width, width), 0 <= i < arcs.size
-  require arcs[i].from <= x, i + 1 == arcs.size or x < arcs[i + 1].from
+  require arcs[i].from <= x <= Int.max_value(), i + 1 == arcs.size or x < arcs[i + 1].from
   claim lowest(arcs, x) == min(arcs[i].height(x), unbounded)
 
   prove every j in 0..arcs.size { arcs[i].height(x) <= arcs[j].height(x) } by {

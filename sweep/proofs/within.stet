@@ -151,7 +151,7 @@ proof fn Section.bounds_covers(
   spec (left, right) =
     (gap_in_row(before, strip, limit), gap_in_row(after, @strips() - 1 - strip, limit))
 
-  require @has_centres(centres), @has_word(strip, y, i), limit >= @job.radius()
+  require @has_centres(centres), @has_word(strip, y, i), @job.radius() <= limit <= u16.max_value()
   require is_gap_before(centres, i, before, limit), is_gap_after(centres, i, after, limit)
 
   claim 0 <= i < centres.size
