@@ -2,8 +2,9 @@
 
 import masks
 import parallel
-import ./bitmaps/band { Band, RowCount, are_sized, packed, pixels_settle_words }
-import ./bitmaps/bits { bit_at, words_for }
+
+part bitmap/band, bitmap/bits, bitmap/rows
+part bitmap/proofs/rows
 
 // Within this limit, the square of any offset along a row or a column fits in an Int.
 pub const max_long_side = 1 << 31
@@ -305,7 +306,7 @@ internal proof fn band_has_rows(bitmap: Bitmap, band: Int) {
 }
 
 // Each row is in just one band.
-internal proof fn row_has_band(bitmap: Bitmap, y: Int) {
+proof fn row_has_band(bitmap: Bitmap, y: Int) {
   spec band = bitmap.band_of(y)
 
   require 0 <= y < bitmap.height, bitmap.width > 0

@@ -11,12 +11,12 @@
 pub module
 
 import ./bitmap
-import ./distances/distances { Distances, max_distance }
-import ./patches/patches {
-  Stage, Survey, flaws_only_shrink, has_flaw_if_far, has_no_flaw_too, is_all_lost,
+import ./distances { Distances, max_distance }
+import ./patches {
+  Stage, Survey, are_apart, flaws_only_shrink, has_flaw_if_far, has_no_flaw_too, has_way,
+  is_all_lost, longest_within,
 }
-import ./patches/ways { are_apart, has_way, longest_within }
-import ./sweep/sweep
+import ./sweep
 import ./terms/covers { Job, can_skip, is_skipped }
 import ./terms/nearest { apart, distance_at, none_is_nearer }
 import ./terms/workpiece { Workpiece, can_open, can_still_open, is_near_if_close }

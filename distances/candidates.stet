@@ -1,30 +1,30 @@
 // The parabolas that each tile in a row of tiles has to try.
 
-import ./parabolas { height }
+part of distances
 
 // In a bitmap up to this wide, a squared offset and a squared gap add up within a u32. No pixel of
 // it is this far from the edge, so a longer gap can be cut off here.
-internal const max_tiled_width = 46_000
+const max_tiled_width = 46_000
 
-internal type Column = i32 where -1 <= it <= max_tiled_width + 64
-internal type Height = u32 where it <= max_tiled_width * max_tiled_width
+type Column = i32 where -1 <= it <= max_tiled_width + 64
+type Height = u32 where it <= max_tiled_width * max_tiled_width
 
 // One column's parabola in each row. There's room for one more row, to fill a vector.
-internal data Parabolas { column: Column, heights: [Height; 8] }
+data Parabolas { column: Column, heights: [Height; 8] }
 
-internal spec fn Parabolas.at(self, x: Int, y: Int) -> Int {
+spec fn Parabolas.at(self, x: Int, y: Int) -> Int {
   opaque
 
   height(@column, 0, x) + @heights[y.clamp(0, 7)]
 }
 
 // Each tile has a linked list of the parabolas to try, which ends at link 0.
-internal data Link { parabolas: u32, next: u32 }
+data Link { parabolas: u32, next: u32 }
 
-internal type Candidates {
-  internal readonly parabolas: List<Parabolas> = [],
-  internal readonly links: List<Link> = [Link { parabolas: 0, next: 0 }],
-  internal readonly first_links: List<u32>,
+type Candidates {
+  parabolas: List<Parabolas> = [],
+  links: List<Link> = [Link { parabolas: 0, next: 0 }],
+  first_links: List<u32>,
 }
   claim @links.size > 0 and every tile in 0..@first_links.size { @first_links[tile] < @links.size }
   claim every link in 1..@links.size {
@@ -32,13 +32,7 @@ internal type Candidates {
   }
 
 // The least height at (x, y) among a list's parabolas, which is huge if it's empty.
-internal spec fn least_from(
-  links: [Link],
-  parabolas: [Parabolas],
-  link: Int,
-  x: Int,
-  y: Int,
-) -> Int {
+spec fn least_from(links: [Link], parabolas: [Parabolas], link: Int, x: Int, y: Int) -> Int {
   opaque
 
   decreases link
@@ -50,7 +44,7 @@ internal spec fn least_from(
 }
 
 // The least height at (x, y) among the parabolas of its tile.
-internal spec fn Candidates.least(self, x: Int, y: Int) -> Int {
+spec fn Candidates.least(self, x: Int, y: Int) -> Int {
   opaque
 
   if 0 <= x < 16 * @first_links.size {
@@ -61,15 +55,15 @@ internal spec fn Candidates.least(self, x: Int, y: Int) -> Int {
 }
 
 // How much is stored, which has to stay within what a link can name.
-internal spec fn Candidates.load(self) -> Int { @links.size + @parabolas.size }
+spec fn Candidates.load(self) -> Int { @links.size + @parabolas.size }
 
-internal fn Candidates.new(tiles: Size) -> Candidates {
+fn Candidates.new(tiles: Size) -> Candidates {
   claim result.first_links.size == tiles
 
   Candidates { first_links: List.filled(tiles, u32(0)) }
 }
 
-internal fn Candidates.clear(edit self) {
+fn Candidates.clear(edit self) {
   claim @parabolas.is_empty() and @load() == 1 and @first_links.size == (old @first_links).size
 
   @parabolas.clear()
@@ -77,7 +71,7 @@ internal fn Candidates.clear(edit self) {
   @first_links.fill(0)
 }
 
-internal inline fn Candidates.add(edit self, added: Parabolas) {
+inline fn Candidates.add(edit self, added: Parabolas) {
   claim @parabolas == old @parabolas + [added]
     and @links == old @links
     and @first_links == old @first_links
@@ -89,7 +83,7 @@ internal inline fn Candidates.add(edit self, added: Parabolas) {
 }
 
 // Has the tile try the parabolas that were added last.
-internal inline fn Candidates.link(edit self, tile: Int) {
+inline fn Candidates.link(edit self, tile: Int) {
   spec last = (old @parabolas)[(old @parabolas).size - 1]
   proved require 0 <= tile < @first_links.size and @parabolas.size > 0 and @load() < 1 << 32
   claim @parabolas == old @parabolas

@@ -7,19 +7,13 @@
 // A counter stops at 65,535. No pixel is farther than that from the bitmap's edge, so a longer gap
 // never gives its distance.
 
-import parallel
-import ../bitmap { Bitmap, Side, band_has_rows }
-import ../bitmaps/band { RowCount }
-import ../bitmaps/bits { bits_from, is_bit_set }
-import ../bitmaps/rows { Rows, strip_count }
-
-part proofs/gaps
+part of distances
 
 // A counter's cap.
-pub const max_gap = 65_535
+internal const max_gap = 65_535
 
 // The gap of (x, y) downward if `step` is 1, or upward if it's -1.
-internal spec fn one_way_gap(bitmap: Bitmap, x: Int, y: Int, step: Int) -> Int {
+spec fn one_way_gap(bitmap: Bitmap, x: Int, y: Int, step: Int) -> Int {
   opaque
 
   decreases if step > 0 { bitmap.height - y } else { y + 1 }
@@ -29,7 +23,7 @@ internal spec fn one_way_gap(bitmap: Bitmap, x: Int, y: Int, step: Int) -> Int {
   min(one_way_gap(bitmap, x, if step > 0 { y + 1 } else { y - 1 }, step) + 1, max_gap)
 }
 
-pub spec fn gap_at(bitmap: Bitmap, x: Int, y: Int) -> Int {
+internal spec fn gap_at(bitmap: Bitmap, x: Int, y: Int) -> Int {
   opaque
 
   claim 0 <= result <= max_gap and (result > 0) == bitmap.pixel(x, y)
@@ -54,9 +48,9 @@ spec fn Outside.is_of(self, bitmap: Bitmap, x: Int, band: Int) -> Bool {
 
 // The gaps just outside each band, from which a band can work out its own without the others. That
 // way the gaps of a whole bitmap are never in memory at once.
-internal type Seams { bands: Size, by_strip: List<Outside> }
+type Seams { bands: Size, by_strip: List<Outside> }
 
-internal spec fn Seams.are_of(self, bitmap: Bitmap) -> Bool {
+spec fn Seams.are_of(self, bitmap: Bitmap) -> Bool {
   opaque
 
   @bands == bitmap.band_count()
@@ -66,7 +60,7 @@ internal spec fn Seams.are_of(self, bitmap: Bitmap) -> Bool {
       })
 }
 
-internal fn Seams.new(bitmap: Bitmap) -> Seams {
+fn Seams.new(bitmap: Bitmap) -> Seams {
   proved require bitmap.is_in_bits()
   claim result.are_of(bitmap)
 
@@ -200,24 +194,24 @@ inline fn cross_band(bitmap: Bitmap, x: Int, band: Int, step: Int, beyond: Count
 }
 
 // A row of gaps has this many zeros on each side, which stand for what's outside the bitmap.
-pub const margin = 32
+internal const margin = 32
 
 // `gaps` is row y of the bitmap's, with its margins.
-pub spec fn is_gap_row(gaps: [u16], bitmap: Bitmap, y: Int) -> Bool {
+internal spec fn is_gap_row(gaps: [u16], bitmap: Bitmap, y: Int) -> Bool {
   opaque
 
   gaps.size == 64 * strip_count(bitmap.width) + 2 * margin
     and every site in 0..gaps.size { gaps[site] == gap_at(bitmap, site - margin, y) }
 }
 
-internal type Spacing = Int where it == 1 or it == 8
+type Spacing = Int where it == 1 or it == 8
 
 // The gaps of a band's key rows, which are its first, its last, and those at each multiple of
 // `spacing`.
-internal type Gaps {
-  internal readonly keys: RowCount,
-  internal readonly spacing: Spacing,
-  internal readonly last_row: Int where 0 <= it < 8192,
+type Gaps {
+  keys: RowCount,
+  spacing: Spacing,
+  last_row: Int where 0 <= it < 8192,
   stride: Int where 64 <= it <= 1 << 32,
   values: List<u16>,
 }
@@ -225,27 +219,27 @@ internal type Gaps {
     and (keys - 2) * spacing < last_row <= (keys - 1) * spacing
 
 // Returns which row of the band a key row is.
-internal fn Gaps.y(self, key: Int) -> Int {
+fn Gaps.y(self, key: Int) -> Int {
   require 0 <= key < @keys
 
   min(key * @spacing, @last_row)
 }
 
 // Returns the gaps of a key row. That of column x is at `margin + x`.
-internal fn Gaps.row(self, key: Int) -> [u16] {
+fn Gaps.row(self, key: Int) -> [u16] {
   require 0 <= key < @keys
 
   @values[key * @stride..][..@stride + margin]
 }
 
 // These are the key rows of the band that begins at row `top`.
-internal spec fn Gaps.are_of(self, bitmap: Bitmap, top: Int) -> Bool {
+spec fn Gaps.are_of(self, bitmap: Bitmap, top: Int) -> Bool {
   opaque
 
   every key in 0..@keys { is_gap_row(@row(key), bitmap, top + @y(key)) }
 }
 
-internal simd fn Gaps.new(
+simd fn Gaps.new(
   bitmap: ProofOnly<Bitmap>,
   rows: Rows,
   seams: Seams,
@@ -316,7 +310,7 @@ internal simd fn Gaps.new(
 }
 
 // Moves one-way gaps on to a row with these pixels.
-internal inline fn advance(edit gaps: [u16; 64], word: u64) {
+inline fn advance(edit gaps: [u16; 64], word: u64) {
   claim every k in 0..64 {
     gaps[k] == if has_bit(word, k) { min((old gaps)[k] + 1, max_gap) } else { 0 }
   }

@@ -15,7 +15,7 @@ TooFar is Shown {
   }
 }
 
-pub fn Distances.open(bitmap: Bitmap) -> Distances fails TooFar {
+internal fn Distances.open(bitmap: Bitmap) -> Distances fails TooFar {
   proved require bitmap.is_in_bits()
   claim succeeds == can_open(bitmap)
   claim if succeeds {

@@ -11,24 +11,19 @@
 //   there. So if it lies beyond another row, it has to be in that row's envelope. For that to hold,
 //   an envelope keeps a parabola that's the lowest only between two pixels.
 
-import masks
-import ../bitmap { max_long_side }
-import ../bitmaps/bits { bit_at, set_bits }
-import ./gaps { margin, max_gap }
-
-part proofs/parabolas
+part of distances
 
 // A place in a row of gaps, which is a column plus the margin.
-internal type Site = u32 where it <= (1 << 31) + 128
+type Site = u32 where it <= (1 << 31) + 128
 
 // A parabola that's the lowest from just past `after`, up to the next piece's `after`.
-internal data Piece { site: Site, after: u32 where it <= (1 << 32) - 1024, gap: u16 }
+data Piece { site: Site, after: u32 where it <= (1 << 32) - 1024, gap: u16 }
 
 // The pieces run from the clear pixel before the row to the one that ends its last run. `columns`
 // has a bit for each of the later ones.
-pub data Envelope { pieces: List<Piece> = [], columns: List<u64> = [] }
+internal data Envelope { pieces: List<Piece> = [], columns: List<u64> = [] }
 
-pub spec fn height(site: Int, gap: Int, x: Int) -> Int {
+internal spec fn height(site: Int, gap: Int, x: Int) -> Int {
   opaque
 
   claim result >= 0
@@ -38,14 +33,14 @@ pub spec fn height(site: Int, gap: Int, x: Int) -> Int {
 
 // Whether a site's parabola is the lowest at x, if every gap is made longer by `rise`. Of those
 // that tie, the leftmost wins.
-pub spec fn wins(gaps: [u16], site: Int, x: Int, rise: Int) -> Bool {
+internal spec fn wins(gaps: [u16], site: Int, x: Int, rise: Int) -> Bool {
   0 <= site < gaps.size and rise >= 0 and every other in 0..gaps.size {
     height(site, gaps[site] + rise, x) + Int(other < site) <= height(other, gaps[other] + rise, x)
   }
 }
 
 // Whether the site wins anywhere, on its row or off it.
-pub spec fn is_exposed(gaps: [u16], site: Int) -> Bool {
+internal spec fn is_exposed(gaps: [u16], site: Int) -> Bool {
   opaque
 
   any x: Int {
@@ -53,28 +48,28 @@ pub spec fn is_exposed(gaps: [u16], site: Int) -> Bool {
   }
 }
 
-pub spec fn is_corner(gaps: [u16], site: Int) -> Bool {
+internal spec fn is_corner(gaps: [u16], site: Int) -> Bool {
   0 < site < gaps.size - 1 and max(gaps[site - 1], gaps[site + 1]) > gaps[site]
 }
 
 // The gaps are those of a row this wide, with its margins.
-pub spec fn has_margins(gaps: [u16], width: Int) -> Bool {
+internal spec fn has_margins(gaps: [u16], width: Int) -> Bool {
   0 <= width <= max_long_side
     and gaps.size == 64 * (width / 64 + 1) + 2 * margin
     and every site in 0..gaps.size { margin <= site < margin + width or gaps[site] == 0 }
 }
 
 // The gaps fill whole strips, and begin after a clear pixel.
-pub spec fn has_strips(gaps: [u16]) -> Bool {
+internal spec fn has_strips(gaps: [u16]) -> Bool {
   gaps.size % 64 == 0 and 128 <= gaps.size <= max_long_side + 128 and gaps[margin - 1] == 0
 }
 
-pub spec fn Envelope.keeps(self, site: Int) -> Bool {
+internal spec fn Envelope.keeps(self, site: Int) -> Bool {
   site == margin - 1 or bit_at(@columns, site - margin)
 }
 
 // Returns the envelope of a row from all of its corners.
-internal simd fn Envelope.of_row(gaps: [u16]) -> Envelope {
+simd fn Envelope.of_row(gaps: [u16]) -> Envelope {
   proved require has_strips(gaps)
   claim result.is_of(gaps)
   claim every site in margin..gaps.size - margin {
@@ -85,12 +80,7 @@ internal simd fn Envelope.of_row(gaps: [u16]) -> Envelope {
 }
 
 // Returns the envelope of a row that lies between two others, at most `near` + 1 rows from each.
-internal simd fn Envelope.between(
-  gaps: [u16],
-  above: Envelope,
-  below: Envelope,
-  near: u16,
-) -> Envelope {
+simd fn Envelope.between(gaps: [u16], above: Envelope, below: Envelope, near: u16) -> Envelope {
   require above.columns.size == (gaps.size - 2 * margin) / 64,
     below.columns.size == above.columns.size
   proved require has_strips(gaps)
@@ -143,14 +133,14 @@ simd fn stack(gaps: [u16], take columns: List<u64>) -> Envelope {
     spec next = if n < xs.size { xs[n] } else { 64 * given.size }
 
     invariant 1 <= count <= n + 1 and top == pieces[count - 1] and top.site < margin + next
-    invariant is_chain(gaps, pieces[..count]) and are_marked(pieces[..count], columns, next)
+    invariant is_chain(gaps, pieces[..count]) and are_piece_columns(pieces[..count], columns, next)
     invariant only_hidden_are_dropped(gaps, given, columns, next)
 
     site: Site = u32(margin + x)
     gap = gaps[site]
     loop {
       invariant 1 <= count <= n + 1 and top == pieces[count - 1] and top.site < site
-      invariant is_chain(gaps, pieces[..count]) and are_marked(pieces[..count], columns, x)
+      invariant is_chain(gaps, pieces[..count]) and are_piece_columns(pieces[..count], columns, x)
       invariant only_hidden_are_dropped(gaps, given, columns, x)
       decreases count
 
@@ -201,7 +191,7 @@ inline fn takeover(piece: Piece, site: Site, gap: u16) -> u32? {
 inline fn at_zero(site: Site, gap: u16) -> Int { Int(site) * Int(site) + Int(gap) * Int(gap) }
 
 // The site whose parabola is the lowest at x.
-pub spec fn lowest_site(gaps: [u16], x: Int) -> Int {
+internal spec fn lowest_site(gaps: [u16], x: Int) -> Int {
   opaque
 
   claim gaps.size == 0 or wins(gaps, result, x, 0)
@@ -212,13 +202,13 @@ pub spec fn lowest_site(gaps: [u16], x: Int) -> Int {
 }
 
 // The height of the lowest parabola at x.
-pub spec fn lowest_height(gaps: [u16], x: Int) -> Int {
+internal spec fn lowest_height(gaps: [u16], x: Int) -> Int {
   if gaps.size == 0 { 0 } else { height(lowest_site(gaps, x), gaps[lowest_site(gaps, x)], x) }
 }
 
 // The envelope has all that `measure` needs: each pixel's lowest parabola unless that's its own,
 // and the clear pixels at the ends of the runs.
-pub spec fn Envelope.is_complete(self, gaps: [u16], width: Int) -> Bool {
+internal spec fn Envelope.is_complete(self, gaps: [u16], width: Int) -> Bool {
   (every x in margin..margin + width { lowest_site(gaps, x) == x or @keeps(lowest_site(gaps, x)) })
     and (every site in margin - 1..margin + width + 1 {
       if is_corner(gaps, site) and gaps[site] == 0 { @keeps(site) }
@@ -226,7 +216,7 @@ pub spec fn Envelope.is_complete(self, gaps: [u16], width: Int) -> Bool {
 }
 
 // Writes the row's squared distances. It may skip clear pixels, which have to be 0 already.
-internal simd fn Envelope.measure(self, gaps: [u16], edit distances: [u32]) {
+simd fn Envelope.measure(self, gaps: [u16], edit distances: [u32]) {
   spec width = (old distances).size
   require gaps.size > distances.size + margin
   proved require has_margins(gaps, width) and @is_of(gaps) and @is_complete(gaps, width)

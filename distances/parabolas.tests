@@ -1,5 +1,5 @@
 // Returns a row of gaps with its margins.
-fn padded(gaps: [u16]) -> List<u16> {
+fn with_margins(gaps: [u16]) -> List<u16> {
   var row = List.filled(64 * (gaps.size / 64 + 1) + 2 * margin, u16(0))
   row[margin..margin + gaps.size].copy_from(gaps)
   row
@@ -7,7 +7,7 @@ fn padded(gaps: [u16]) -> List<u16> {
 
 fn lowest(gaps: [u16]) -> List<Int> {
   var distances = List.filled(gaps.size, u32(0))
-  Envelope.of_row(padded(gaps)).measure(padded(gaps), edit distances)
+  Envelope.of_row(with_margins(gaps)).measure(with_margins(gaps), edit distances)
   distances.map(distance => Int(distance))
 }
 

@@ -3,15 +3,11 @@
 // It's the same transform as a closed plate's, but that one relies on the edge being near. Here a
 // gap can be as long as the bitmap, so the sums are in Ints, and only the answer is in 32 bits.
 
-import ../bitmap { Bitmap, Side }
-import ./distances { unbounded }
-import ./parabolas { height }
-
-part proofs/scan
+part of distances
 
 // Whether this is what a search of every pixel gives: no kept pixel is nearer to (x, y), and one is
 // that near. A search that finds none within 32 bits gives `unbounded`.
-pub spec fn is_distance(kept: Bitmap, x: Int, y: Int, squared: Int) -> Bool {
+internal spec fn is_distance(kept: Bitmap, x: Int, y: Int, squared: Int) -> Bool {
   opaque
 
   squared <= unbounded
@@ -28,26 +24,24 @@ pub spec fn is_distance(kept: Bitmap, x: Int, y: Int, squared: Int) -> Bool {
 }
 
 // A bracket for each column, and the lower envelope of the row that was measured last.
-internal type Scan { brackets: List<Bracket>, arcs: List<Arc> }
+type Scan { brackets: List<Bracket>, arcs: List<Arc> }
 
 // The scan hasn't gone past row y, so it can measure that one or any below it.
-internal spec fn Scan.can_measure(self, kept: Bitmap, y: Int) -> Bool {
-  are_brackets(kept, y, @brackets)
-}
+spec fn Scan.can_measure(self, kept: Bitmap, y: Int) -> Bool { are_brackets(kept, y, @brackets) }
 
-internal fn Scan.new(kept: Bitmap) -> Scan {
+fn Scan.new(kept: Bitmap) -> Scan {
   claim result.can_measure(kept, 0)
 
   Scan { brackets: List.filled(kept.width, Bracket { above: -1, below: -1 }), arcs: [] }
 }
 
-internal fn Scan.measure(edit self, kept: Bitmap, y: Int, edit row: [u32]) {
+fn Scan.measure(edit self, kept: Bitmap, y: Int, edit row: [u32]) {
   proved require @can_measure(kept, y) and 0 <= y < kept.height and row.size == kept.width
-  claim @can_measure(kept, y) and are_distances(kept, y, row)
+  claim @can_measure(kept, y) and is_scanned_row(kept, y, row)
 
-  find_envelope(kept, y, edit @brackets, edit @arcs)
+  find_arcs(kept, y, edit @brackets, edit @arcs)
   write_lowest(@arcs, edit row)
-  prove are_distances(kept, y, row) by { lowest_are_distances(kept, y, @arcs, row) }
+  prove is_scanned_row(kept, y, row) by { lowest_arcs_are_distances(kept, y, @arcs, row) }
 }
 
 // The rows of two kept pixels in a column, with none between them. Each may be just outside the
@@ -97,9 +91,9 @@ inline fn Arc.at(self, x: Offset) -> Int {
 }
 
 // Finds the lower envelope of row y. Each column is pushed and popped at most once.
-fn find_envelope(kept: Bitmap, y: Int, edit brackets: [Bracket], edit arcs: List<Arc>) {
+fn find_arcs(kept: Bitmap, y: Int, edit brackets: [Bracket], edit arcs: List<Arc>) {
   proved require are_brackets(kept, y, brackets) and 0 <= y < kept.height
-  claim are_brackets(kept, y, brackets) and is_envelope(arcs, kept.width, kept.width)
+  claim are_brackets(kept, y, brackets) and are_arcs(arcs, kept.width, kept.width)
   claim has_columns(kept, y, arcs, kept.width)
 
   arcs.clear()
@@ -117,16 +111,17 @@ fn find_envelope(kept: Bitmap, y: Int, edit brackets: [Bracket], edit arcs: List
 
 // Adds a parabola whose site is to the right of all the others.
 inline fn add_parabola(site: Offset, gap: Offset, width: Side, edit arcs: List<Arc>) {
-  proved require is_envelope(arcs, site, width) and site < width
-  claim is_envelope(arcs, site + 1, width)
+  proved require are_arcs(arcs, site, width) and site < width
+  claim are_arcs(arcs, site + 1, width)
   claim every x in 0..width {
-    lowest(arcs, x) == min(lowest(old arcs, x), height(site, gap, x))
+    lowest_arc(arcs, x) == min(lowest_arc(old arcs, x), height(site, gap, x))
   }
 
   arc = Arc { site, gap, from: 0 }
   while arcs.last() is some(top) and arc.at(top.from) < top.at(top.from) {
     invariant every x in 0..width {
-      min(lowest(arcs, x), height(site, gap, x)) == min(lowest(old arcs, x), height(site, gap, x))
+      min(lowest_arc(arcs, x), height(site, gap, x))
+        == min(lowest_arc(old arcs, x), height(site, gap, x))
     }
 
     decreases arcs.size
@@ -152,14 +147,14 @@ inline fn Arc.last_as_low_as(self, later: Arc) -> Int {
 }
 
 fn write_lowest(arcs: [Arc], edit row: [u32]) {
-  proved require row.size <= 1 << 31 and is_envelope(arcs, row.size, row.size)
-  claim every x in 0..row.size { row[x] == lowest(arcs, x) }
+  proved require row.size <= 1 << 31 and are_arcs(arcs, row.size, row.size)
+  claim every x in 0..row.size { row[x] == lowest_arc(arcs, x) }
 
   if arcs.is_empty() { row.fill(unbounded) }
   for i, arc in arcs {
     spec done = if i < arcs.size { arcs[i].from } else { row.size }
 
-    invariant every x in 0..done { row[x] == lowest(arcs, x) }
+    invariant every x in 0..done { row[x] == lowest_arc(arcs, x) }
 
     to = if i + 1 < arcs.size { arcs[i + 1].from } else { row.size }
     for x in arc.from..to {

@@ -1,12 +1,11 @@
 // The span of the distances in each block of 16 pixels, which is a cache line of them. A cutter
 // only has to read the distances of the few blocks whose span has its radius in it.
 
-import masks
-import ../bitmaps/bits { bit_at, set_bits }
+part of distances
 
 // The least and greatest distance in each of a band's blocks, in whole pixels and at most 255.
 // Blocks past the band's end, up to a multiple of 64, are clear.
-internal data Spans { least: List<u8> = [], most: List<u8> = [] }
+data Spans { least: List<u8> = [], most: List<u8> = [] }
 
 // The whole square root, up to 255.
 spec fn root_of(squared: u32) -> Int {
@@ -28,7 +27,7 @@ spec fn has_spans(least: [u8], most: [u8], distances: [u32], word: Int) -> Bool 
   every at in 64 * word..64 * word + 64 { has_span(least, most, distances, at) }
 }
 
-internal spec fn Spans.are_of(self, distances: [u32]) -> Bool {
+spec fn Spans.are_of(self, distances: [u32]) -> Bool {
   @least.size == @most.size
     and distances.size % 64 == 0
     and if @least.size == 0 {
@@ -41,7 +40,7 @@ internal spec fn Spans.are_of(self, distances: [u32]) -> Bool {
 }
 
 // Returns the spans of a band that has these words, and 64 squared distances for each.
-internal simd fn Spans.new(words: [u64], distances: [u32]) -> Spans {
+simd fn Spans.new(words: [u64], distances: [u32]) -> Spans {
   require distances.size == 64 * words.size
   proved require every at in 0..distances.size { words[at / 64] != 0 or distances[at] == 0 }
   claim result.are_of(distances)
@@ -207,7 +206,7 @@ proof fn roots_grow(a: u32, b: u32) {
 }
 
 // Returns words with a bit for each of the band's squared distances that's more than `limit`.
-internal simd fn Spans.farther_than(self, distances: [u32], limit: u32) -> List<u64> {
+simd fn Spans.farther_than(self, distances: [u32], limit: u32) -> List<u64> {
   proved require @are_of(distances) and distances.size <= 1 << 40
   claim result.is_empty() or 64 * result.size == distances.size
   claim every at in 0..distances.size { bit_at(result, at) == (distances[at] > limit) }

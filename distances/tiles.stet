@@ -10,26 +10,13 @@
 // piece spreads far only if it's seen at a shallow angle, and the shallower that is, the fewer such
 // pieces fit beside each other.
 
-import ../bitmap { Bitmap }
-import ../bitmaps/bits { bit_at, set_bits }
-import ../bitmaps/rows { Rows, padded }
-import ../terms/nearest {
-  distance_at, looks_across, looks_farther, nearest_column, nearest_is_lowest, serves,
-  square_is_within, wins_across,
-}
-import ./candidates { Candidates, Column, Height, Link, Parabolas, least_from, max_tiled_width }
-import ./gaps {
-  Gaps, advance, gap_at, gap_changes_slowly, gap_is_least, is_gap_row, margin, max_gap, one_way_gap,
-}
-import ./parabolas { Envelope, crosses_after, crosses_before, height, nearer_is_lower }
-
-part proofs/tiles
+part of distances
 
 // A tile is 16 pixels wide, and up to this many rows tall.
-internal const tile_rows = 7
+const tile_rows = 7
 
 // The rows of a bitmap that a row of tiles lies between. In a tile, row y is `above + 1 + y`.
-internal spec data Scene { bitmap: Bitmap, above: Int, below: Int }
+spec data Scene { bitmap: Bitmap, above: Int, below: Int }
   where 0 <= above
     and below < bitmap.height
     and 2 <= below - above <= tile_rows + 1
@@ -38,15 +25,15 @@ internal spec data Scene { bitmap: Bitmap, above: Int, below: Int }
 type StripGaps = [[u16; 64]; tile_rows]
 
 // Scratch space, which is kept from one row of tiles to the next to save allocating it.
-internal type Tiles {
-  internal readonly width: Size where it <= max_tiled_width,
+type Tiles {
+  width: Size where it <= max_tiled_width,
   gaps: List<StripGaps>,
   bits: List<u64>,
   candidates: Candidates,
 } where gaps.size == width / 64 + 1 and bits.size == gaps.size
   claim @candidates.first_links.size == 4 * @gaps.size
 
-internal fn Tiles.new(width: Size) -> Tiles {
+fn Tiles.new(width: Size) -> Tiles {
   require width <= max_tiled_width
   claim result.width == width
 
@@ -60,30 +47,25 @@ internal fn Tiles.new(width: Size) -> Tiles {
 }
 
 // A key row that's been measured already.
-internal data Measured { y: Int, gaps: [u16], envelope: read Envelope, distances: [u32] }
+data Measured { y: Int, gaps: [u16], envelope: read Envelope, distances: [u32] }
 
-internal inline fn Measured.new(
-  gaps: Gaps,
-  envelopes: [Envelope],
-  key: Int,
-  distances: [u32],
-) -> Measured {
+inline fn Measured.new(gaps: Gaps, envelopes: [Envelope], key: Int, distances: [u32]) -> Measured {
   require 0 <= key < gaps.keys and key < envelopes.size
 
   Measured { y: gaps.y(key), gaps: gaps.row(key), envelope: envelopes[key], distances }
 }
 
-internal spec fn Measured.is_of(self, bitmap: Bitmap, row: Int) -> Bool {
+spec fn Measured.is_of(self, bitmap: Bitmap, row: Int) -> Bool {
   serves(@envelope, @gaps, bitmap, row) and are_distances(@distances, bitmap, row)
 }
 
-internal spec fn are_distances(distances: [u32], bitmap: Bitmap, row: Int) -> Bool {
+spec fn are_distances(distances: [u32], bitmap: Bitmap, row: Int) -> Bool {
   distances.size == bitmap.width
     and every x in 0..bitmap.width { distances[x] == distance_at(bitmap, x, row) }
 }
 
 // No parabola of a tile is too low, and each pixel has one that's right, unless its own gap is.
-internal spec fn Tiles.are_ready(self, scene: Scene) -> Bool {
+spec fn Tiles.are_ready(self, scene: Scene) -> Bool {
   opaque
 
   @width == scene.bitmap.width
@@ -96,13 +78,7 @@ internal spec fn Tiles.are_ready(self, scene: Scene) -> Bool {
 }
 
 // Finds the parabolas to try in each tile between the two rows.
-internal fn Tiles.gather(
-  edit self,
-  scene: ProofOnly<Scene>,
-  rows: Rows,
-  above: Measured,
-  below: Measured,
-) {
+fn Tiles.gather(edit self, scene: ProofOnly<Scene>, rows: Rows, above: Measured, below: Measured) {
   require 0 <= above.y < below.y < rows.count and rows.strips == @width / 64 + 1
   proved require @width == scene.bitmap.width and below.y - above.y == scene.below - scene.above
   proved require above.is_of(scene.bitmap, scene.above) and below.is_of(scene.bitmap, scene.below)
@@ -535,7 +511,7 @@ inline fn marks(mark: Mark, row: [u64], strip: Int) -> u64 {
 
 // Writes the distances of the `count` rows that were gathered. It skips tiles that are all clear,
 // which have to be 0 already.
-internal simd fn Tiles.measure(self, scene: ProofOnly<Scene>, count: Int, edit out: [u32]) {
+simd fn Tiles.measure(self, scene: ProofOnly<Scene>, count: Int, edit out: [u32]) {
   require out.size == count * @width, 0 < count <= tile_rows
   proved require @are_ready(scene)
     and count == scene.below - scene.above - 1

@@ -1,5 +1,4 @@
 import ../test/support/patterns { Pattern, drawn }
-import ./gaps { Seams }
 
 // Returns the most parabolas that any row of tiles has to try, in a bitmap of one band.
 fn most_links(bitmap: Bitmap) -> Int {

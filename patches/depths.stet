@@ -1,20 +1,14 @@
 // How deep each missed run is, by the shortest ways to its pixels.
 
-import ../bitmap { Bitmap }
-import ../terms/touching { pixels_touch, runs_touch, touches_cut, touching_columns }
-import ./grid { Grid }
-import ./runs { Run, have_pixels }
-import ./ways { are_apart, are_shortest, has_way, is_shortest, shortest_ways, steps_on, unreached }
-
-part proofs/depths
+part of patches
 
 // The longest of the shortest ways to a run's pixels, and the first column that has it.
-internal data Depth { length: Int, x: Int }
+data Depth { length: Int, x: Int }
 
 // Whether no way leads to the run.
-internal fn Depth.is_lost(self) -> Bool { @length == unreached }
+fn Depth.is_lost(self) -> Bool { @length == unreached }
 
-internal spec fn Depth.is_of(self, run: Run, left: Bitmap, cut: Bitmap) -> Bool {
+spec fn Depth.is_of(self, run: Run, left: Bitmap, cut: Bitmap) -> Bool {
   opaque
 
   claim if result { @length > 0 and run.from <= @x < run.to }
@@ -30,7 +24,7 @@ internal spec fn Depth.is_of(self, run: Run, left: Bitmap, cut: Bitmap) -> Bool 
 }
 
 // Of two runs that touch, both are lost or neither is.
-internal spec fn are_lost_together(runs: [Run], depths: [Depth]) -> Bool {
+spec fn are_lost_together(runs: [Run], depths: [Depth]) -> Bool {
   depths.size == runs.size and every i in 0..runs.size {
     every j in 0..runs.size {
       if runs_touch(runs[i], runs[j]) { depths[i].is_lost() == depths[j].is_lost() }
@@ -38,7 +32,7 @@ internal spec fn are_lost_together(runs: [Run], depths: [Depth]) -> Bool {
   }
 }
 
-internal fn depths_of(runs: [Run], left: Bitmap, cut: Bitmap) -> List<Depth> {
+fn depths_of(runs: [Run], left: Bitmap, cut: Bitmap) -> List<Depth> {
   proved require are_apart(left, cut) and have_pixels(runs, left, left.height)
   claim are_lost_together(runs, result)
   claim every i in 0..runs.size { result[i].is_of(runs[i], left, cut) }

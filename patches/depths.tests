@@ -1,7 +1,5 @@
 import random
 import ../tests/plain
-import ./patches { Spot }
-import ./runs { runs_of }
 
 type Short = Int where 0 <= it <= 30
 

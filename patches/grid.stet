@@ -1,20 +1,15 @@
 // A number for each pixel of a bitmap, which is 0 until it's set. It takes memory only near the
 // pixels that are set.
 
-import ../bitmap { Bitmap, Side }
+part of patches
 
 const block_size = 256
 
-internal type Value = Int where it >= 0
+type Value = Int where it >= 0
 
 // The pixels are in reading order, in blocks. Block b is chunk `slots[b]` of the values. Those in
 // which nothing is set all share chunk 0, so reading one needs no test.
-internal type Grid {
-  internal readonly width: Side,
-  internal readonly height: Side,
-  slots: List<Size>,
-  values: List<Value>,
-}
+type Grid { width: Side, height: Side, slots: List<Size>, values: List<Value> }
   claim @width * @height <= block_size * @slots.size and @width * @height <= 1 << 48
   claim @values.size % block_size == 0 and @values.size >= block_size
   claim every i in 0..block_size { @values[i] == 0 }
@@ -24,7 +19,7 @@ internal type Grid {
   }
 
 // What a pixel holds, which is 0 outside the bitmap. `get` is proved to agree with this.
-internal spec fn Grid.at(self, x: Int, y: Int) -> Int {
+spec fn Grid.at(self, x: Int, y: Int) -> Int {
   opaque
 
   claim 0 <= result <= Int.max_value()
@@ -35,7 +30,7 @@ internal spec fn Grid.at(self, x: Int, y: Int) -> Int {
   @values[@slots[at / block_size] * block_size + at % block_size]
 }
 
-internal spec fn Grid.total(self) -> Int {
+spec fn Grid.total(self) -> Int {
   opaque
 
   claim result >= 0
@@ -44,7 +39,7 @@ internal spec fn Grid.total(self) -> Int {
 }
 
 // How many pixels hold this value, if it isn't 0.
-internal spec fn Grid.count_of(self, value: Int) -> Int {
+spec fn Grid.count_of(self, value: Int) -> Int {
   opaque
 
   claim 0 <= result <= 1 << 56
@@ -52,7 +47,7 @@ internal spec fn Grid.count_of(self, value: Int) -> Int {
   @values.count(each => each == value)
 }
 
-internal fn Grid.new(bitmap: Bitmap) -> Grid {
+fn Grid.new(bitmap: Bitmap) -> Grid {
   claim result.width == bitmap.width and result.height == bitmap.height
   claim every x: Int {
     every y: Int { result.at(x, y) == 0 }
@@ -63,7 +58,7 @@ internal fn Grid.new(bitmap: Bitmap) -> Grid {
   Grid { width, height, slots, values: List.filled(block_size, 0) }
 }
 
-internal inline fn Grid.get(self, x: Int, y: Int) -> Int {
+inline fn Grid.get(self, x: Int, y: Int) -> Int {
   claim result == @at(x, y)
 
   if not (0 <= x < @width and 0 <= y < @height) { return 0 }
@@ -71,7 +66,7 @@ internal inline fn Grid.get(self, x: Int, y: Int) -> Int {
   @values[@slots[at / block_size] * block_size + at % block_size]
 }
 
-internal inline fn Grid.set(edit self, x: Int, y: Int, value: Value) {
+inline fn Grid.set(edit self, x: Int, y: Int, value: Value) {
   proved require 0 <= x < @width and 0 <= y < @height
   claim @width == old @width and @height == old @height
   claim every u: Int {

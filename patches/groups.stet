@@ -1,15 +1,14 @@
 // Sorts runs into groups. Those that touch, at a side or a corner, are in one group.
 
-import ../terms/touching { runs_touch }
-import ./runs { Run, are_laid_out }
+part of patches
 
 // Run i is in group `labels[i]`, and the first run of group g is `firsts[g]`.
-internal data Groups { labels: List<Int>, firsts: List<Int> }
+data Groups { labels: List<Int>, firsts: List<Int> }
 
 const unlabelled = -1
 
 // Whether a chain of at most this many touches leads from run `first` to run i.
-internal spec fn has_chain(runs: [Run], first: Int, i: Int, steps: Int) -> Bool {
+spec fn has_chain(runs: [Run], first: Int, i: Int, steps: Int) -> Bool {
   opaque
 
   decreases steps
@@ -20,11 +19,11 @@ internal spec fn has_chain(runs: [Run], first: Int, i: Int, steps: Int) -> Bool 
     }
 }
 
-internal spec fn are_joined(runs: [Run], first: Int, i: Int, most: Int) -> Bool {
+spec fn are_joined(runs: [Run], first: Int, i: Int, most: Int) -> Bool {
   any steps in 0..most + 1 { has_chain(runs, first, i, steps) }
 }
 
-internal fn Groups.new(runs: [Run]) -> Groups {
+fn Groups.new(runs: [Run]) -> Groups {
   proved require are_laid_out(runs, 1 << 31, 1 << 31)
   claim result.labels.size == runs.size
   claim every i in 0..runs.size { 0 <= result.labels[i] < result.firsts.size }
@@ -71,13 +70,13 @@ internal fn Groups.new(runs: [Run]) -> Groups {
   Groups { labels, firsts }
 }
 
-internal spec fn are_firsts(firsts: [Int], labels: [Int]) -> Bool {
+spec fn are_firsts(firsts: [Int], labels: [Int]) -> Bool {
   (every g in 0..firsts.size { 0 <= firsts[g] < labels.size and labels[firsts[g]] == g })
     and every i in 0..labels.size { not (0 <= labels[i] < firsts.size) or firsts[labels[i]] <= i }
 }
 
 // A run that has a label shares it with all that touch it, unless it's still waiting to pass it on.
-internal spec fn is_closed(runs: [Run], labels: [Int], waiting: [Int]) -> Bool {
+spec fn is_closed(runs: [Run], labels: [Int], waiting: [Int]) -> Bool {
   labels.size == runs.size and every i in 0..runs.size {
     every j in 0..runs.size {
       if labels[i] != unlabelled and runs_touch(runs[i], runs[j]) {
@@ -88,7 +87,7 @@ internal spec fn is_closed(runs: [Run], labels: [Int], waiting: [Int]) -> Bool {
 }
 
 // A chain of at most `most` touches leads to each run that has a label, from its group's first.
-internal spec fn are_joined_up(runs: [Run], firsts: [Int], labels: [Int], most: Int) -> Bool {
+spec fn are_joined_up(runs: [Run], firsts: [Int], labels: [Int], most: Int) -> Bool {
   every i in 0..labels.size {
     not (0 <= labels[i] < firsts.size) or are_joined(runs, firsts[labels[i]], i, most)
   }

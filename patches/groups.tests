@@ -1,5 +1,4 @@
 import ../bitmap { Bitmap }
-import ./runs { runs_of }
 
 // Draws each pixel of a picture as the number of its group.
 fn labelled(picture: Str) -> Text {

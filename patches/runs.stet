@@ -1,27 +1,25 @@
 // A bitmap as a list of its runs, in reading order: by row, and then by column.
 
-import ../bitmap { Bitmap, Side }
-import ../bitmaps/band { Band, are_sized, packed }
-import ../bitmaps/bits { bit_at, fill_bits, find_bit, words_for }
+part of patches
 
 // The pixels `from..to` of row y.
-pub data Run { y: Side, from: Side, to: Side } where from < to
+internal data Run { y: Side, from: Side, to: Side } where from < to
 
 internal spec fn Run.has(self, x: Int, y: Int) -> Bool { y == @y and @from <= x < @to }
 
-internal spec fn is_listed(runs: [Run], x: Int, y: Int) -> Bool {
+spec fn is_listed(runs: [Run], x: Int, y: Int) -> Bool {
   any i in 0..runs.size { runs[i].has(x, y) }
 }
 
 // The runs have just the bitmap's pixels that are above row `end`.
-internal spec fn have_pixels(runs: [Run], bitmap: Bitmap, end: Int) -> Bool {
+spec fn have_pixels(runs: [Run], bitmap: Bitmap, end: Int) -> Bool {
   every x: Int {
     every y: Int { is_listed(runs, x, y) == (y < end and bitmap.pixel(x, y)) }
   }
 }
 
 // The runs are in reading order, with a gap between any two, and are within a bitmap of this size.
-internal spec fn are_laid_out(runs: [Run], width: Int, height: Int) -> Bool {
+spec fn are_laid_out(runs: [Run], width: Int, height: Int) -> Bool {
   every j in 0..runs.size {
     runs[j].y < height and runs[j].to <= width and every i in 0..j {
       runs[i].y < runs[j].y or runs[i].y == runs[j].y and runs[i].to < runs[j].from
@@ -29,7 +27,7 @@ internal spec fn are_laid_out(runs: [Run], width: Int, height: Int) -> Bool {
   }
 }
 
-internal fn runs_of(bitmap: Bitmap) -> List<Run> {
+fn runs_of(bitmap: Bitmap) -> List<Run> {
   claim are_laid_out(result, bitmap.width, bitmap.height)
     and have_pixels(result, bitmap, bitmap.height)
 
@@ -84,12 +82,12 @@ inline fn add_row(words: [u64], start: Int, width: Side, y: Side, edit runs: Lis
   }
 }
 
-internal spec fn is_drawn(runs: [Run], is_chosen: [Bool], end: Int, x: Int, y: Int) -> Bool {
+spec fn is_drawn(runs: [Run], is_chosen: [Bool], end: Int, x: Int, y: Int) -> Bool {
   any i in 0..min(end, min(runs.size, is_chosen.size)) { is_chosen[i] and runs[i].has(x, y) }
 }
 
 // Returns a bitmap with just the chosen ones of its runs.
-internal fn drawn(runs: [Run], is_chosen: [Bool], bitmap: Bitmap) -> Bitmap {
+fn drawn(runs: [Run], is_chosen: [Bool], bitmap: Bitmap) -> Bitmap {
   proved require are_laid_out(runs, bitmap.width, bitmap.height) and is_chosen.size == runs.size
   claim result.width == bitmap.width and result.height == bitmap.height
   claim every y in 0..bitmap.height {

@@ -1,19 +1,14 @@
 // Ways from what's been cut, through what's left. Their lengths are in tenths of a pixel.
 
-import ../bitmap { Bitmap, Side }
-import ../terms/touching { pixels_touch }
-import ./grid { Grid }
-import ./runs { Run, have_pixels, is_listed }
+part of patches
 
-part proofs/ways
-
-internal spec fn step_length(u: Int, v: Int, x: Int, y: Int) -> Int {
+spec fn step_length(u: Int, v: Int, x: Int, y: Int) -> Int {
   if u == x or v == y { 10 } else { 14 }
 }
 
 // Whether a way of at most this length leads to (x, y). It starts on any cut pixel, and steps from
 // each pixel to one that touches it, over those that are left.
-pub spec fn has_way(left: Bitmap, cut: Bitmap, x: Int, y: Int, length: Int) -> Bool {
+internal spec fn has_way(left: Bitmap, cut: Bitmap, x: Int, y: Int, length: Int) -> Bool {
   opaque
 
   decreases length + 14
@@ -28,7 +23,7 @@ pub spec fn has_way(left: Bitmap, cut: Bitmap, x: Int, y: Int, length: Int) -> B
 }
 
 // The longest way that's within the tolerance. Lengths are whole, so nothing is lost by dividing.
-pub spec fn longest_within(tolerance: Int, pixel_size: Int) -> Int {
+internal spec fn longest_within(tolerance: Int, pixel_size: Int) -> Int {
   claim if pixel_size > 0 and tolerance >= 0 {
     every length: Int {
       (length <= result) == (length * pixel_size <= 10 * tolerance)
@@ -39,10 +34,10 @@ pub spec fn longest_within(tolerance: Int, pixel_size: Int) -> Int {
 }
 
 // The length for a pixel that's left, and has no way.
-internal const unreached = Int.max_value()
+const unreached = Int.max_value()
 
 // The pixels that are left and those that are cut are two parts of one plate.
-pub spec fn are_apart(left: Bitmap, cut: Bitmap) -> Bool {
+internal spec fn are_apart(left: Bitmap, cut: Bitmap) -> Bool {
   left.width == cut.width and left.height == cut.height and every x: Int {
     every y: Int { not (left.pixel(x, y) and cut.pixel(x, y)) }
   }
@@ -50,7 +45,7 @@ pub spec fn are_apart(left: Bitmap, cut: Bitmap) -> Bool {
 
 // Each length is that of a way, and no step from the cut or from another pixel would shorten one.
 // `is_shortest` shows that no way is then shorter.
-internal spec fn are_shortest(lengths: Grid, left: Bitmap, cut: Bitmap) -> Bool {
+spec fn are_shortest(lengths: Grid, left: Bitmap, cut: Bitmap) -> Bool {
   opaque
 
   are_apart(left, cut) and are_ways(lengths, left, cut) and every u: Int {
@@ -64,7 +59,7 @@ internal spec fn are_shortest(lengths: Grid, left: Bitmap, cut: Bitmap) -> Bool 
 
 // Returns the length of the shortest way to each pixel of the runs, which are those of `left`. Any
 // other pixel has 0, so that no step ever looks shorter there.
-internal fn shortest_ways(runs: [Run], left: ProofOnly<Bitmap>, cut: Bitmap) -> Grid {
+fn shortest_ways(runs: [Run], left: ProofOnly<Bitmap>, cut: Bitmap) -> Grid {
   proved require are_apart(left, cut) and have_pixels(runs, left, left.height)
   claim are_shortest(result, left, cut)
 

@@ -1,6 +1,5 @@
 import random
 import ../tests/plain
-import ./runs { runs_of }
 
 // Returns the lengths, in a picture where '#' is cut and 'x' is left. "??" has no way.
 fn lengths_in(picture: Str) -> Text {

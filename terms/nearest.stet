@@ -4,12 +4,10 @@
 // it's the one that a search of every pixel finds.
 
 import ../bitmap { Bitmap }
-import ../distances/gaps {
-  gap_at, gap_changes_slowly, gap_ends, gap_is_least, is_gap_row, margin, max_gap,
-}
-import ../distances/parabolas {
-  Envelope, clear_pixel_is_exposed, has_margins, has_strips, height, is_corner, is_exposed,
-  lowest_height, lowest_site, nearer_is_lower, winner_is_corner, wins,
+import ../distances {
+  Envelope, clear_pixel_is_exposed, gap_at, gap_changes_slowly, gap_ends, gap_is_least, has_margins,
+  has_strips, height, is_corner, is_exposed, is_gap_row, lowest_height, lowest_site, margin,
+  max_gap, nearer_is_lower, winner_is_corner, wins,
 }
 
 // The squared distance between two pixels.

@@ -1,7 +1,7 @@
 // What it means to touch, at a side or a corner. None of this runs.
 
 import ../bitmap { Bitmap }
-import ../patches/runs { Run }
+import ../patches { Run }
 
 // Whether (u, v) is one of the eight pixels around (x, y).
 pub spec fn pixels_touch(u: Int, v: Int, x: Int, y: Int) -> Bool {

@@ -1,8 +1,7 @@
 // What has to stay on a closed or an open plate, and how far a pixel is from it. None of this runs.
 
 import ../bitmap { Bitmap }
-import ../distances/distances { unbounded }
-import ../distances/scan { is_distance }
+import ../distances { is_distance, unbounded }
 import ./nearest { apart, distance_at, distance_is_least, none_is_nearer }
 
 // All that the claims need to know of a plate: its lettering, and whether the outside is air.

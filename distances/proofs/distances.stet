@@ -39,7 +39,7 @@ proof fn distance_of_pixel(workpiece: Workpiece, top: Int, x: Int, y: Int) {
     == workpiece.distance(x, top + y)
 }
 
-pub proof fn Distances.has_pixel(self, bitmap: Bitmap, x: Int, y: Int) {
+internal proof fn Distances.has_pixel(self, bitmap: Bitmap, x: Int, y: Int) {
   require @are_of(bitmap), 0 <= x < bitmap.width, 0 <= y < bitmap.height
   claim 0 <= y * bitmap.width + x < @size
     and @all()[y * bitmap.width + x] == @workpiece(bitmap).distance(x, y)

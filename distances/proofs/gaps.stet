@@ -1,9 +1,9 @@
 // What a gap means, and how far the column pass has got.
 
-part of gaps
+part of distances
 
 // A row's one-way gaps follow from those of the next row in that direction.
-internal proof fn gaps_count_on(bitmap: Bitmap, x: Int, y: Int, step: Int) {
+proof fn gaps_count_on(bitmap: Bitmap, x: Int, y: Int, step: Int) {
   require step == 1 or step == -1
   claim every k in 0..64 {
     one_way_gap(bitmap, x + k, y, step)
@@ -30,7 +30,7 @@ proof fn one_way_gap_is_a_run(bitmap: Bitmap, x: Int, y: Int, step: Int) {
 }
 
 // Unless it's cut off, a gap ends at a clear pixel.
-pub proof fn gap_ends(bitmap: Bitmap, x: Int, y: Int) {
+internal proof fn gap_ends(bitmap: Bitmap, x: Int, y: Int) {
   spec gap = gap_at(bitmap, x, y)
   claim gap == max_gap or not bitmap.pixel(x, y - gap) or not bitmap.pixel(x, y + gap)
 
@@ -39,7 +39,7 @@ pub proof fn gap_ends(bitmap: Bitmap, x: Int, y: Int) {
 }
 
 // No clear pixel of the column is nearer than its gap.
-pub proof fn gap_is_least(bitmap: Bitmap, x: Int, y: Int, v: Int) {
+internal proof fn gap_is_least(bitmap: Bitmap, x: Int, y: Int, v: Int) {
   require not bitmap.pixel(x, v)
   claim gap_at(bitmap, x, y) <= max(v - y, y - v)
 
@@ -48,7 +48,7 @@ pub proof fn gap_is_least(bitmap: Bitmap, x: Int, y: Int, v: Int) {
 }
 
 // A gap changes by at most 1 from row to row.
-pub proof fn gap_changes_slowly(bitmap: Bitmap, x: Int, y: Int, v: Int) {
+internal proof fn gap_changes_slowly(bitmap: Bitmap, x: Int, y: Int, v: Int) {
   spec gap = gap_at(bitmap, x, v)
   claim gap_at(bitmap, x, y) <= gap + max(v - y, y - v)
 
@@ -57,7 +57,7 @@ pub proof fn gap_changes_slowly(bitmap: Bitmap, x: Int, y: Int, v: Int) {
   if not bitmap.pixel(x, v + gap) { gap_is_least(bitmap, x, y, v + gap) }
 }
 
-internal proof fn Gaps.has_row(self, bitmap: Bitmap, top: Int, key: Int) {
+proof fn Gaps.has_row(self, bitmap: Bitmap, top: Int, key: Int) {
   require @are_of(bitmap, top), 0 <= key < @keys
   claim is_gap_row(@row(key), bitmap, top + @y(key))
 

@@ -1,9 +1,9 @@
 // Why an envelope's pieces give the lowest parabola, on its row and beyond it.
 
-part of parabolas
+part of distances
 
 // The pieces are in order, and each takes over from the one before it just past its `after`.
-internal spec fn is_chain(gaps: [u16], pieces: [Piece]) -> Bool {
+spec fn is_chain(gaps: [u16], pieces: [Piece]) -> Bool {
   opaque
 
   pieces.size > 0
@@ -27,7 +27,7 @@ spec fn follows(a: Piece, b: Piece) -> Bool {
 }
 
 // Each column before `end` that has a bit is a piece's.
-spec fn are_marked(pieces: [Piece], columns: [u64], end: Int) -> Bool {
+spec fn are_piece_columns(pieces: [Piece], columns: [u64], end: Int) -> Bool {
   every x in 0..end {
     if bit_at(columns, x) {
       any i in 0..pieces.size { pieces[i].site == margin + x }
@@ -42,19 +42,19 @@ spec fn only_hidden_are_dropped(gaps: [u16], given: [u64], columns: [u64], end: 
   }
 }
 
-pub spec fn Envelope.is_of(self, gaps: [u16]) -> Bool {
+internal spec fn Envelope.is_of(self, gaps: [u16]) -> Bool {
   @columns.size == (gaps.size - 2 * margin) / 64
     and is_chain(gaps, @pieces)
-    and are_marked(@pieces, @columns, 64 * @columns.size)
+    and are_piece_columns(@pieces, @columns, 64 * @columns.size)
 }
 
 // Take the line from a site's clear pixel to the point that's `rise` rows past the row at x. These
 // say on which side of `edge` it crosses the row.
-internal spec fn crosses_after(site: Int, gap: Int, x: Int, rise: Int, edge: Int) -> Bool {
+spec fn crosses_after(site: Int, gap: Int, x: Int, rise: Int, edge: Int) -> Bool {
   if rise == 0 { x > edge } else { gap * (x - site) > (edge - site) * (gap + rise) }
 }
 
-internal spec fn crosses_before(site: Int, gap: Int, x: Int, rise: Int, edge: Int) -> Bool {
+spec fn crosses_before(site: Int, gap: Int, x: Int, rise: Int, edge: Int) -> Bool {
   if rise == 0 { x < edge } else { gap * (x - site) < (edge - site) * (gap + rise) }
 }
 
@@ -118,7 +118,7 @@ proof fn pops(gaps: [u16], pieces: [Piece], site: Int) {
   }
 }
 
-internal proof fn Envelope.sites_grow(self, gaps: [u16], i: Int) {
+proof fn Envelope.sites_grow(self, gaps: [u16], i: Int) {
   require @is_of(gaps), 0 <= i < @pieces.size
   decreases i
   claim @pieces[i].site >= margin - 1 + i
@@ -127,12 +127,12 @@ internal proof fn Envelope.sites_grow(self, gaps: [u16], i: Int) {
 }
 
 // The piece that has this site, if there is one.
-internal spec fn Envelope.piece_of(self, site: Int) -> Int {
+spec fn Envelope.piece_of(self, site: Int) -> Int {
   @pieces.find_where(piece => piece.site == site) else 0
 }
 
 // The way from a winner's clear pixel crosses the row within its piece.
-internal proof fn Envelope.crosses_piece(self, gaps: [u16], site: Int, x: Int, rise: Int) {
+proof fn Envelope.crosses_piece(self, gaps: [u16], site: Int, x: Int, rise: Int) {
   spec i = @piece_of(site)
 
   require @is_of(gaps), @keeps(site), wins(gaps, site, x, rise)
@@ -159,7 +159,7 @@ internal proof fn Envelope.crosses_piece(self, gaps: [u16], site: Int, x: Int, r
 }
 
 // A site that wins at another column is a corner: its neighbour on that side has a longer gap.
-pub proof fn winner_is_corner(gaps: [u16], site: Int, x: Int, rise: Int) {
+internal proof fn winner_is_corner(gaps: [u16], site: Int, x: Int, rise: Int) {
   spec neighbour = if x > site { site + 1 } else { site - 1 }
 
   require wins(gaps, site, x, rise), site != x, 0 <= x < gaps.size
@@ -167,7 +167,7 @@ pub proof fn winner_is_corner(gaps: [u16], site: Int, x: Int, rise: Int) {
   claim gaps[neighbour] > gaps[site]
 }
 
-pub proof fn nearer_is_lower(site: Int, gap: Int, other: Int, other_gap: Int, x: Int) {
+internal proof fn nearer_is_lower(site: Int, gap: Int, other: Int, other_gap: Int, x: Int) {
   spec (offset, other_offset) = (max(x - site, site - x), max(x - other, other - x))
 
   require 0 <= gap <= other_gap, offset <= other_offset
@@ -176,13 +176,13 @@ pub proof fn nearer_is_lower(site: Int, gap: Int, other: Int, other_gap: Int, x:
     <= height(other, other_gap, x)
 }
 
-internal proof fn own_gap_is_tried(gaps: [u16], x: Int) {
+proof fn own_gap_is_tried(gaps: [u16], x: Int) {
   require 0 <= x < gaps.size
   claim 0 <= lowest_height(gaps, x) <= gaps[x] * gaps[x]
     and height(x, gaps[x], x) == gaps[x] * gaps[x]
 }
 
-pub proof fn clear_pixel_is_exposed(gaps: [u16], site: Int) {
+internal proof fn clear_pixel_is_exposed(gaps: [u16], site: Int) {
   require 0 <= site < gaps.size <= 1 << 32, gaps[site] == 0
   claim is_exposed(gaps, site)
 
@@ -234,7 +234,7 @@ proof fn Envelope.has_run(self, gaps: [u16], width: Int, site: Int) {
 }
 
 // Nothing past the last piece is lettering.
-internal proof fn Envelope.ends_clear(self, gaps: [u16], width: Int) {
+proof fn Envelope.ends_clear(self, gaps: [u16], width: Int) {
   require has_margins(gaps, width), @is_of(gaps), @is_complete(gaps, width)
   claim @pieces.size > 0 and @pieces[0].site == margin - 1
   claim every i in 0..@pieces.size {

@@ -1,6 +1,6 @@
 // Why a row's lower envelope gives the distances that a search of the kept pixels finds.
 
-part of scan
+part of distances
 
 spec fn Bracket.is_of(self, kept: Bitmap, x: Int, y: Int) -> Bool {
   -1 <= @above <= @below <= kept.height
@@ -15,20 +15,20 @@ spec fn are_brackets(kept: Bitmap, y: Int, brackets: [Bracket]) -> Bool {
   brackets.size == kept.width and every x in 0..brackets.size { brackets[x].is_of(kept, x, y) }
 }
 
-spec fn are_distances(kept: Bitmap, y: Int, row: [u32]) -> Bool {
+spec fn is_scanned_row(kept: Bitmap, y: Int, row: [u32]) -> Bool {
   every x in 0..row.size { is_distance(kept, x, y, row[x]) }
 }
 
 spec fn Arc.height(self, x: Int) -> Int { height(@site, @gap, x) }
 
-spec fn lowest(arcs: [Arc], x: Int) -> Int {
+spec fn lowest_arc(arcs: [Arc], x: Int) -> Int {
   opaque
 
   claim result <= unbounded and every i in 0..arcs.size { result <= arcs[i].height(x) }
   claim result == unbounded or any i in 0..arcs.size { result == arcs[i].height(x) }
 
   last = arcs.last() else return unbounded
-  min(lowest(arcs[..arcs.size - 1], x), last.height(x))
+  min(lowest_arc(arcs[..arcs.size - 1], x), last.height(x))
 }
 
 // An arc is lower than the one before it from its own `from` on.
@@ -37,7 +37,7 @@ spec fn Arc.follows(self, before: Arc) -> Bool {
 }
 
 // The arcs cover a row this wide, and their sites are all before `end`.
-spec fn is_envelope(arcs: [Arc], end: Int, width: Int) -> Bool {
+spec fn are_arcs(arcs: [Arc], end: Int, width: Int) -> Bool {
   every i in 0..arcs.size {
     arcs[i].site < end
       and 0 <= arcs[i].from < width
@@ -55,13 +55,13 @@ proof fn top_is_hidden(arcs: [Arc], site: Int, gap: Int, width: Int) {
   spec top = arcs[arcs.size - 1]
   spec rest = arcs[..arcs.size - 1]
 
-  require arcs.size > 0, is_envelope(arcs, site, width)
+  require arcs.size > 0, are_arcs(arcs, site, width)
   require height(site, gap, top.from) < top.height(top.from)
 
   claim every x in 0..width {
-    min(lowest(rest, x), height(site, gap, x)) == min(lowest(arcs, x), height(site, gap, x))
+    min(lowest_arc(rest, x), height(site, gap, x)) == min(lowest_arc(arcs, x), height(site, gap, x))
   } by {
-    unfold lowest(arcs, x)
+    unfold lowest_arc(arcs, x)
     parabolas_cross(top.site, top.gap, site, gap, top.from)
   }
 }
@@ -69,13 +69,13 @@ proof fn top_is_hidden(arcs: [Arc], site: Int, gap: Int, width: Int) {
 proof fn ends_envelope(arcs: [Arc], arc: Arc, width: Int) {
   require if arcs.size == 0 { arc.from == 0 } else { arc.follows(arcs[arcs.size - 1]) }
   claim every x in 0..width {
-    lowest(if arc.from < width { arcs + [arc] } else { arcs }, x)
-      == min(lowest(arcs, x), arc.height(x))
+    lowest_arc(if arc.from < width { arcs + [arc] } else { arcs }, x)
+      == min(lowest_arc(arcs, x), arc.height(x))
   }
 }
 
 proof fn is_as_low(arcs: [Arc], width: Int, i: Int, j: Int, x: Int) {
-  require is_envelope(arcs, width, width), 0 <= i < arcs.size, 0 <= j < arcs.size
+  require are_arcs(arcs, width, width), 0 <= i < arcs.size, 0 <= j < arcs.size
   require arcs[i].from <= x <= Int.max_value(), i + 1 == arcs.size or x < arcs[i + 1].from
   decreases max(i - j, j - i)
   claim arcs[i].height(x) <= arcs[j].height(x) and (j <= i) == (arcs[j].from <= x)
@@ -85,9 +85,9 @@ proof fn is_as_low(arcs: [Arc], width: Int, i: Int, j: Int, x: Int) {
 }
 
 proof fn arc_is_lowest(arcs: [Arc], width: Int, i: Int, x: Int) {
-  require is_envelope(arcs, width, width), 0 <= i < arcs.size
+  require are_arcs(arcs, width, width), 0 <= i < arcs.size
   require arcs[i].from <= x <= Int.max_value(), i + 1 == arcs.size or x < arcs[i + 1].from
-  claim lowest(arcs, x) == min(arcs[i].height(x), unbounded)
+  claim lowest_arc(arcs, x) == min(arcs[i].height(x), unbounded)
 
   prove every j in 0..arcs.size { arcs[i].height(x) <= arcs[j].height(x) } by {
     is_as_low(arcs, width, i, j, x)
@@ -107,7 +107,7 @@ spec fn is_nearest_before(kept: Bitmap, x: Int, y: Int, end: Int, squared: Int) 
 }
 
 spec fn has_columns(kept: Bitmap, y: Int, arcs: [Arc], end: Int) -> Bool {
-  every x in 0..kept.width { is_nearest_before(kept, x, y, end, lowest(arcs, x)) }
+  every x in 0..kept.width { is_nearest_before(kept, x, y, end, lowest_arc(arcs, x)) }
 }
 
 proof fn adds_column(kept: Bitmap, y: Int, before: [Arc], after: [Arc], site: Int, gap: Int) {
@@ -115,10 +115,12 @@ proof fn adds_column(kept: Bitmap, y: Int, before: [Arc], after: [Arc], site: In
   require kept.pixel(site, y - gap) or kept.pixel(site, y + gap)
   require every v in y - gap + 1..y + gap { not kept.pixel(site, v) }
   require every x in 0..kept.width {
-    lowest(after, x) == min(lowest(before, x), height(site, gap, x))
+    lowest_arc(after, x) == min(lowest_arc(before, x), height(site, gap, x))
   }
 
-  claim every x in 0..kept.width { is_nearest_before(kept, x, y, site + 1, lowest(after, x)) } by {
+  claim every x in 0..kept.width {
+    is_nearest_before(kept, x, y, site + 1, lowest_arc(after, x))
+  } by {
     prove height(site, y - (y + gap), x) == height(site, gap, x)
     prove every v: Int {
       not kept.pixel(site, v) or height(site, gap, x) <= height(site, y - v, x)
@@ -126,9 +128,9 @@ proof fn adds_column(kept: Bitmap, y: Int, before: [Arc], after: [Arc], site: In
   }
 }
 
-proof fn lowest_are_distances(kept: Bitmap, y: Int, arcs: [Arc], row: [u32]) {
+proof fn lowest_arcs_are_distances(kept: Bitmap, y: Int, arcs: [Arc], row: [u32]) {
   require has_columns(kept, y, arcs, kept.width), row.size == kept.width
-  require every x in 0..row.size { row[x] == lowest(arcs, x) }
+  require every x in 0..row.size { row[x] == lowest_arc(arcs, x) }
   claim every x in 0..row.size { is_distance(kept, x, y, row[x]) } by {
     prove every u: Int {
       every v: Int { height(u, y - v, x) == (x - u) * (x - u) + (y - v) * (y - v) }

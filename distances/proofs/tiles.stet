@@ -1,6 +1,6 @@
 // Why a tile's parabolas are never too low, and include each pixel's nearest.
 
-part of tiles
+part of distances
 
 spec fn Scene.count(self) -> Int { @below - @above - 1 }
 spec fn Scene.strips(self) -> Int { @bitmap.width / 64 + 1 }
@@ -9,7 +9,7 @@ spec fn Scene.nearest(self, x: Int, y: Int) -> Int { nearest_column(@bitmap, x, 
 spec fn Scene.distance(self, x: Int, y: Int) -> Int { distance_at(@bitmap, x, @above + 1 + y) }
 
 // The words are `count` rows of the bitmap from row `top` on, laid out as those of `Rows`.
-internal spec fn are_rows(words: [u64], bitmap: Bitmap, top: Int, count: Int) -> Bool {
+spec fn are_rows(words: [u64], bitmap: Bitmap, top: Int, count: Int) -> Bool {
   opaque
 
   strips = bitmap.width / 64 + 1
@@ -508,4 +508,4 @@ spec fn is_stored(before: [u32], after: [u32], tile: Tile, x: Int, width: Int, c
 }
 
 // Shows the prover that there is such a thing as a Scene.
-internal spec fn some_scene() -> Scene { Scene { bitmap: Bitmap.sample(), above: 0, below: 2 } }
+spec fn some_scene() -> Scene { Scene { bitmap: Bitmap.sample(), above: 0, below: 2 } }

@@ -1,6 +1,6 @@
 // From the lengths in a grid to the depths of runs.
 
-part of depths
+part of patches
 
 // It's the first of the run's pixels before `end` that has the greatest length.
 spec fn Depth.is_longest(self, lengths: Grid, run: Run, end: Int) -> Bool {

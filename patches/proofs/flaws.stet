@@ -116,10 +116,10 @@ proof fn stays_in_patch(a: Survey, left: Bitmap, g: Int, b: Survey, h: Int) {
 }
 
 // A survey, with what was left and what was cut when it was made.
-pub spec data Stage { survey: Survey, left: Bitmap, cut: Bitmap }
+internal spec data Stage { survey: Survey, left: Bitmap, cut: Bitmap }
 
 // Some more of what was left has been cut.
-pub spec fn Stage.follows(self, before: Stage) -> Bool {
+internal spec fn Stage.follows(self, before: Stage) -> Bool {
   @survey.is_of(@left, @cut) and before.survey.is_of(before.left, before.cut) and every x: Int {
     every y: Int {
       (before.left.pixel(x, y) or not @left.pixel(x, y))
@@ -129,7 +129,7 @@ pub spec fn Stage.follows(self, before: Stage) -> Bool {
   }
 }
 
-// Each new patch is a part of an old one.
+// Each new patch is a part of patches old one.
 proof fn patches_only_split(before: Stage, after: Stage, g: Int, h: Int) {
   require after.follows(before)
   claim never_leaves(after.survey, h, before.survey, g) or h < 0
@@ -151,7 +151,7 @@ proof fn patches_only_split(before: Stage, after: Stage, g: Int, h: Int) {
 }
 
 // Whether a pixel is left, and has no way within the tolerance.
-internal spec fn Stage.is_far(self, x: Int, y: Int, tolerance: Int, pixel_size: Int) -> Bool {
+spec fn Stage.is_far(self, x: Int, y: Int, tolerance: Int, pixel_size: Int) -> Bool {
   @left.pixel(x, y) and not has_way(@left, @cut, x, y, longest_within(tolerance, pixel_size))
 }
 
@@ -196,7 +196,7 @@ proof fn is_flaw_if_far(stage: Stage, g: Int, tolerance: Tolerance, pixel_size: 
 }
 
 // The two stages are of the same lettering.
-internal spec fn Stage.matches(self, other: Stage) -> Bool {
+spec fn Stage.matches(self, other: Stage) -> Bool {
   every x: Int {
     every y: Int {
       (@left.pixel(x, y) or @cut.pixel(x, y)) == (other.left.pixel(x, y) or other.cut.pixel(x, y))
@@ -286,14 +286,14 @@ proof fn was_flawed(
   before.survey.labels_pixels(before.left)
   after.survey.labels_pixels(after.left)
 
-  // The flaw is a part of one old patch, and has a pixel that was already far.
+  // The flaw is a part of patches old patch, and has a pixel that was already far.
   patches_only_split(before, after, g, h)
   stays_in_patch(after.survey, after.left, h, before.survey, g)
   is_far_elsewhere(after, before, h, tolerance, pixel_size)
   is_flaw_if_far(before, g, tolerance, pixel_size)
 }
 
-pub proof fn flaws_only_shrink(
+internal proof fn flaws_only_shrink(
   before: Stage,
   after: Stage,
   tolerance: Tolerance,
@@ -313,14 +313,14 @@ pub proof fn flaws_only_shrink(
   }
 }
 
-internal spec fn Stage.has_far_pixel(self, tolerance: Tolerance, pixel_size: Length) -> Bool {
+spec fn Stage.has_far_pixel(self, tolerance: Tolerance, pixel_size: Length) -> Bool {
   any x: Int {
     any y: Int { @is_far(x, y, tolerance, pixel_size) }
   }
 }
 
 // There's a flaw just when a pixel is far.
-pub proof fn has_flaw_if_far(
+internal proof fn has_flaw_if_far(
   stage: Stage,
   flaws: Bitmap,
   tolerance: Tolerance,
@@ -353,7 +353,12 @@ pub proof fn has_flaw_if_far(
 }
 
 // If another stage leaves nothing far, and has cut none of this one's flaws, there are none.
-pub proof fn has_no_flaw_too(stage: Stage, other: Stage, tolerance: Tolerance, pixel_size: Length) {
+internal proof fn has_no_flaw_too(
+  stage: Stage,
+  other: Stage,
+  tolerance: Tolerance,
+  pixel_size: Length,
+) {
   require stage.survey.is_of(stage.left, stage.cut), stage.matches(other)
   require not other.has_far_pixel(tolerance, pixel_size)
   require every x: Int {
@@ -372,7 +377,7 @@ pub proof fn has_no_flaw_too(stage: Stage, other: Stage, tolerance: Tolerance, p
 }
 
 // Until something is cut, every patch is lost.
-pub proof fn is_all_lost(
+internal proof fn is_all_lost(
   survey: Survey,
   left: Bitmap,
   cut: Bitmap,

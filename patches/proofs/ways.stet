@@ -1,6 +1,6 @@
 // Why a search that has nothing left waiting has found the shortest ways.
 
-part of ways
+part of patches
 
 // A way gets at most 14 longer for each pixel that it's the first to reach, so none overflows.
 spec fn has_room(lengths: Grid, length: Int) -> Bool {
@@ -85,14 +85,7 @@ spec fn Search.follows(self, before: Search) -> Bool {
   }
 }
 
-internal proof fn longer_will_do(
-  left: Bitmap,
-  cut: Bitmap,
-  x: Int,
-  y: Int,
-  length: Int,
-  longer: Int,
-) {
+proof fn longer_will_do(left: Bitmap, cut: Bitmap, x: Int, y: Int, length: Int, longer: Int) {
   require length <= longer
   decreases length + 14
   claim if has_way(left, cut, x, y, length) { has_way(left, cut, x, y, longer) }
@@ -118,14 +111,7 @@ internal proof fn longer_will_do(
 }
 
 // A pixel has a way of at most this length just when the search says so.
-internal proof fn is_shortest(
-  lengths: Grid,
-  left: Bitmap,
-  cut: Bitmap,
-  x: Int,
-  y: Int,
-  length: Int,
-) {
+proof fn is_shortest(lengths: Grid, left: Bitmap, cut: Bitmap, x: Int, y: Int, length: Int) {
   require are_shortest(lengths, left, cut), left.pixel(x, y)
   claim lengths.at(x, y) > 0
   claim has_way(left, cut, x, y, length)
@@ -157,15 +143,7 @@ proof fn none_is_shorter(lengths: Grid, left: Bitmap, cut: Bitmap, x: Int, y: In
 }
 
 // A pixel is reached if it touches one that's cut or reached.
-internal proof fn steps_on(
-  lengths: Grid,
-  left: Bitmap,
-  cut: Bitmap,
-  u: Int,
-  v: Int,
-  x: Int,
-  y: Int,
-) {
+proof fn steps_on(lengths: Grid, left: Bitmap, cut: Bitmap, u: Int, v: Int, x: Int, y: Int) {
   require are_shortest(lengths, left, cut), pixels_touch(u, v, x, y)
   claim if cut.pixel(u, v) or left.pixel(u, v) and lengths.at(u, v) != unreached {
     lengths.at(x, y) <= lengths.at(u, v) + step_length(u, v, x, y) < unreached

@@ -3,7 +3,7 @@
 // Read as one line of bits, the words change at each bound of a run. Bound n is the nth change, so
 // a pixel is set if an odd number of changes come at or before it.
 
-part of rows
+part of bitmap
 
 spec fn is_change(words: [u64], at: Int) -> Bool { bit_at(words, at) != bit_at(words, at - 1) }
 

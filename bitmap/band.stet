@@ -1,62 +1,56 @@
 // Some rows of a bitmap. A band doesn't know its own size, so that's passed in.
 
-import ../bitmap { Side }
-import ./bits { bit_at, bits_settle_word, fill_bits, find_bit, is_bit_set, words_for }
+part of bitmap
 
 // In `bits`, pixel x of row y is bit `y * width + x`. Rows aren't padded, so a narrow bitmap wastes
 // no memory, and the bits past the last pixel are clear.
 //
 // What a cutter misses is kept as `runs` where that's no larger, since they're quicker to walk.
 // Only a `blank` band has no pixel set.
-pub type Band = blank | bits(List<u64>) | runs(Runs)
+internal type Band = blank | bits(List<u64>) | runs(Runs)
 
 // A number of rows in a band.
-pub type RowCount = Int where 1 <= it <= 8192
+internal type RowCount = Int where 1 <= it <= 8192
 
 // No band has more words than this, even if each row is padded.
-internal const max_words = 64 * ((1 << 25) + 1)
+const max_words = 64 * ((1 << 25) + 1)
 
 // The runs of row y are `bounds[starts[y]..starts[y + 1]]`, in pairs: the first pixel of each, and
 // the pixel after its last. `count` is the number of pixels in all of them.
-internal type Runs { width: Side, bounds: List<u32>, starts: List<Int>, count: Int }
+type Runs { width: Side, bounds: List<u32>, starts: List<Int>, count: Int }
   where 0 <= count <= 64 * max_words
   claim are_runs(@width, @bounds, @starts)
 
-internal fn Runs.new(
-  width: Side,
-  take bounds: List<u32>,
-  take starts: List<Int>,
-  count: Int,
-) -> Runs {
+fn Runs.new(width: Side, take bounds: List<u32>, take starts: List<Int>, count: Int) -> Runs {
   proved require are_runs(width, bounds, starts) and 0 <= count <= 64 * max_words
 
   Runs { width, bounds, starts, count }
 }
 
-internal spec fn are_runs(width: Int, bounds: [u32], starts: [Int]) -> Bool {
+spec fn are_runs(width: Int, bounds: [u32], starts: [Int]) -> Bool {
   every y in 0..starts.size - 1 {
     0 <= starts[y] <= starts[y + 1] <= bounds.size
       and is_row(width, bounds[starts[y]..starts[y + 1]])
   }
 }
 
-internal spec fn is_row(width: Int, bounds: [u32]) -> Bool {
+spec fn is_row(width: Int, bounds: [u32]) -> Bool {
   bounds.size % 2 == 0 and every j in 0..bounds.size {
     bounds[j] <= width and every i in 0..j { bounds[i] < bounds[j] }
   }
 }
 
-internal spec fn is_in_a_run(bounds: [u32], x: Int) -> Bool {
+spec fn is_in_a_run(bounds: [u32], x: Int) -> Bool {
   any i in 0..bounds.size / 2 { bounds[2 * i] <= x < bounds[2 * i + 1] }
 }
 
 // Whether a pixel is set in the words of a `bits` band.
-pub spec fn packed(words: [u64], width: Int, x: Int, y: Int) -> Bool {
+internal spec fn packed(words: [u64], width: Int, x: Int, y: Int) -> Bool {
   bit_at(words, y * width + x)
 }
 
 // Whether a pixel is set, if it's within the band. The claims on bands all speak of this.
-pub spec fn Band.pixel(self, width: Int, x: Int, y: Int) -> Bool {
+internal spec fn Band.pixel(self, width: Int, x: Int, y: Int) -> Bool {
   match self {
     :blank => false
     :bits(words) => packed(words, width, x, y)
@@ -69,12 +63,12 @@ spec fn Runs.pixel(self, x: Int, y: Int) -> Bool {
 }
 
 // Whether the words hold this many pixels, and have no bit set past the last.
-pub spec fn are_sized(words: [u64], pixels: Int) -> Bool {
+internal spec fn are_sized(words: [u64], pixels: Int) -> Bool {
   words.size == (pixels + 63) / 64 and every at in pixels..64 * words.size { not bit_at(words, at) }
 }
 
 // There's just one way to hold some pixels in words.
-pub proof fn pixels_settle_words(a: [u64], b: [u64], width: Int, rows: Int) {
+proof fn pixels_settle_words(a: [u64], b: [u64], width: Int, rows: Int) {
   require width > 0, rows >= 0, are_sized(a, width * rows), are_sized(b, width * rows)
   claim a == b or any y in 0..rows {
     any x in 0..width { packed(a, width, x, y) != packed(b, width, x, y) }
@@ -92,7 +86,7 @@ pub proof fn pixels_settle_words(a: [u64], b: [u64], width: Int, rows: Int) {
 }
 
 // Whether the band has this size.
-pub spec fn Band.fits(self, width: Int, rows: Int) -> Bool {
+internal spec fn Band.fits(self, width: Int, rows: Int) -> Bool {
   match self {
     :blank => true
     :bits(words) => are_sized(words, width * rows)
@@ -100,7 +94,7 @@ pub spec fn Band.fits(self, width: Int, rows: Int) -> Bool {
   }
 }
 
-pub spec fn Band.has_row(self, width: Int, y: Int) -> Bool {
+internal spec fn Band.has_row(self, width: Int, y: Int) -> Bool {
   0 <= y < 8192 and match self {
     :blank => true
     :bits(words) => (y + 1) * width <= 64 * words.size
@@ -158,14 +152,14 @@ inline fn fill_row(edit words: [u64], width: Side, y: Int, bounds: [u32], value:
   }
 }
 
-pub simd fn Band.of(take words: List<u64>) -> Band {
+internal simd fn Band.of(take words: List<u64>) -> Band {
   claim result == :bits(words) or result is :blank and every at: Int { not bit_at(words, at) }
 
   if words.any(word => word != 0) { :bits(words) } else { :blank }
 }
 
 // Returns the pixels as `bits` would hold them.
-pub fn Band.words(self, width: Side, rows: RowCount) -> List<u64> {
+internal fn Band.words(self, width: Side, rows: RowCount) -> List<u64> {
   proved require @fits(width, rows)
   claim are_sized(result, width * rows)
   claim every y in 0..rows {
@@ -178,7 +172,7 @@ pub fn Band.words(self, width: Side, rows: RowCount) -> List<u64> {
   words
 }
 
-pub inline fn Band.has(self, width: Side, x: Int, y: Int) -> Bool {
+internal inline fn Band.has(self, width: Side, x: Int, y: Int) -> Bool {
   proved require @has_row(width, y) and 0 <= x < width
   claim result == @pixel(width, x, y)
 
@@ -197,7 +191,7 @@ inline fn is_past_odd_bounds(bounds: [u32], x: Int) -> Bool {
   passed % 2 == 1
 }
 
-pub simd fn Band.count(self) -> Int {
+internal simd fn Band.count(self) -> Int {
   proved require if self is :bits(words) { words.size <= max_words }
   claim 0 <= result <= 64 * max_words
 
@@ -208,7 +202,7 @@ pub simd fn Band.count(self) -> Int {
   }
 }
 
-pub inline fn Band.each_run(self, width: Side, y: Int, visit: fn(Int, Int)) {
+internal inline fn Band.each_run(self, width: Side, y: Int, visit: fn(Int, Int)) {
   proved require @has_row(width, y)
 
   match self {
@@ -232,7 +226,7 @@ pub inline fn Band.each_run(self, width: Side, y: Int, visit: fn(Int, Int)) {
   }
 }
 
-pub simd fn Band.inverted(self, width: Side, rows: RowCount) -> Band {
+internal simd fn Band.inverted(self, width: Side, rows: RowCount) -> Band {
   proved require @fits(width, rows) and width > 0
   claim result.fits(width, rows)
   claim every y in 0..rows {
@@ -247,7 +241,7 @@ pub simd fn Band.inverted(self, width: Side, rows: RowCount) -> Band {
   Band.of(words)
 }
 
-pub simd fn Band.without(self, other: Band, width: Side, rows: RowCount) -> Band {
+internal simd fn Band.without(self, other: Band, width: Side, rows: RowCount) -> Band {
   proved require @fits(width, rows) and other.fits(width, rows)
   claim result.fits(width, rows) and result is not :runs(_)
   claim every y in 0..rows {

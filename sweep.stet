@@ -14,18 +14,19 @@
 
 import masks
 import parallel
-import ../bitmap { Bitmap, band_has_rows }
-import ../bitmaps/band { Band }
-import ../bitmaps/bits { bit_at, find_bit, is_bit_set, is_rest_of, words_for }
-import ../bitmaps/rows { Rows, StripCount, padded, stowed, stowed_size }
-import ../distances/distances { Distances, max_distance }
-import ../terms/covers { Job, can_skip, cover_at, cover_has_ends, nearer_covers_more, rows_past }
+import ./bitmap {
+  Band, Bitmap, Rows, StripCount, band_has_rows, bit_at, find_bit, is_bit_set, is_rest_of, padded,
+  stowed, stowed_size, words_for,
+}
+import ./distances { Distances, max_distance }
+import ./terms/covers { Job, can_skip, cover_at, cover_has_ends, nearer_covers_more, rows_past }
 
-part table, within, borders, proofs/within, proofs/borders
+part sweep/table, sweep/within, sweep/borders
+part sweep/proofs/borders, sweep/proofs/within
 
-pub data Outcome { centres: Bitmap, swept: Bitmap, missed: Bitmap }
+internal data Outcome { centres: Bitmap, swept: Bitmap, missed: Bitmap }
 
-pub spec fn Outcome.is_of(self, job: Job) -> Bool {
+internal spec fn Outcome.is_of(self, job: Job) -> Bool {
   (width, height) = (job.lettering().width, job.lettering().height)
   @centres.width == width
     and @swept.width == width
@@ -44,7 +45,7 @@ pub spec fn Outcome.is_of(self, job: Job) -> Bool {
 
 // Tries a cutter that covers the pixels within a squared distance of `reach` from its centre. It
 // leaves out the centres that are in `skipped`.
-pub fn cut(lettering: Bitmap, distances: Distances, reach: u32, skipped: Bitmap?) -> Outcome {
+internal fn cut(lettering: Bitmap, distances: Distances, reach: u32, skipped: Bitmap?) -> Outcome {
   require reach < max_distance * max_distance
   proved require lettering.is_in_bits()
     and distances.are_of(lettering)

@@ -1,37 +1,36 @@
 // The exact squared distance transform: a pass down the columns, and then one along the rows.
 
+import masks
 import parallel
-import ../bitmap { Bitmap }
-import ../bitmaps/band { Band, packed }
-import ../bitmaps/bits { bit_at }
-import ../bitmaps/rows { Rows }
-import ../terms/nearest {
-  Stacked, corners_serve, distance_at, neighbours_serve, row_gives_distance, serves,
+import ./bitmap {
+  Band, Bitmap, RowCount, Rows, Side, band_has_rows, bit_at, bits_from, is_bit_set, max_long_side,
+  packed, padded, set_bits, strip_count,
 }
-import ../terms/workpiece { Workpiece, can_open, is_near_kept, scan_gives_distance }
-import ./candidates { max_tiled_width }
-import ./gaps { Gaps, Seams, is_gap_row, margin }
-import ./parabolas { Envelope, has_margins, lowest_height }
-import ./scan { Scan }
-import ./spans { Spans }
-import ./tiles { Measured, Scene, Tiles, are_distances, are_rows, tile_rows }
+import ./terms/nearest {
+  Stacked, corners_serve, distance_at, looks_across, looks_farther, nearest_column,
+  nearest_is_lowest, neighbours_serve, row_gives_distance, serves, square_is_within, wins_across,
+}
+import ./terms/workpiece { Workpiece, can_open, is_near_kept, scan_gives_distance }
 
-part open, proofs/distances, proofs/open
+part distances/gaps, distances/parabolas, distances/tiles, distances/candidates
+part distances/open, distances/scan, distances/spans
+part distances/proofs/distances, distances/proofs/gaps, distances/proofs/open
+part distances/proofs/parabolas, distances/proofs/scan, distances/proofs/tiles
 
 // No pixel is farther than this from what has to stay, if anything does, so its squared distance
 // fits in a u32. The limit on a bitmap's short side sees to that on a closed plate, and an open one
 // is refused otherwise.
-pub const max_distance = 65_535
+internal const max_distance = 65_535
 
 // The squared distance of every pixel on an open plate where nothing has to stay. It's not a sum of
 // two squares, so it can't be taken for a real one.
-pub const unbounded = (1 << 32) - 1
+internal const unbounded = (1 << 32) - 1
 
 // Each pixel's squared distance to the nearest that has to stay. They begin after `padding`,
 // and are followed by zeros up to a whole word of pixels.
-pub type Distances {
-  pub readonly size: Size,
-  pub readonly is_open: Bool,
+internal type Distances {
+  internal readonly size: Size,
+  internal readonly is_open: Bool,
   padding: Size,
   band_size: Size,
   values: List<u32>,
@@ -39,7 +38,7 @@ pub type Distances {
 } where values.size == size.round_up(64) + 2 * padding
 
 // The distance of pixel `at`, counting row by row from the start of row `top`.
-internal spec fn distance_of(workpiece: Workpiece, top: Int, at: Int) -> Int {
+spec fn distance_of(workpiece: Workpiece, top: Int, at: Int) -> Int {
   opaque
 
   claim 0 <= result <= unbounded
@@ -49,11 +48,11 @@ internal spec fn distance_of(workpiece: Workpiece, top: Int, at: Int) -> Int {
 }
 
 // The plate that these were measured on, if `bitmap` is its lettering.
-pub spec fn Distances.workpiece(self, bitmap: Bitmap) -> Workpiece {
+internal spec fn Distances.workpiece(self, bitmap: Bitmap) -> Workpiece {
   Workpiece { lettering: bitmap, is_open: @is_open }
 }
 
-pub spec fn Distances.are_of(self, bitmap: Bitmap) -> Bool {
+internal spec fn Distances.are_of(self, bitmap: Bitmap) -> Bool {
   opaque
 
   all = @values[@padding..@values.size - @padding]
@@ -67,10 +66,10 @@ pub spec fn Distances.are_of(self, bitmap: Bitmap) -> Bool {
 }
 
 // Returns the distances row by row.
-pub fn Distances.all(self) -> [u32] { @values[@padding..@padding + @size] }
+internal fn Distances.all(self) -> [u32] { @values[@padding..@padding + @size] }
 
 // Returns the pixels of a band whose squared distance is more than `limit`.
-pub fn Distances.farther_than(self, bitmap: ProofOnly<Bitmap>, band: Int, limit: u32) -> Band {
+internal fn Distances.farther_than(self, bitmap: ProofOnly<Bitmap>, band: Int, limit: u32) -> Band {
   proved require @are_of(bitmap) and 0 <= band < bitmap.band_count() and limit < unbounded
   claim bitmap.fits(band, result) and result is not :runs(_)
   claim every y in 0..bitmap.bottom(band) - bitmap.top(band) {
@@ -92,7 +91,7 @@ pub fn Distances.farther_than(self, bitmap: ProofOnly<Bitmap>, band: Int, limit:
 // The number of distances in a huge page of 2 MB.
 const page = 1 << 19
 
-pub fn Distances.new(bitmap: Bitmap) -> Distances {
+internal fn Distances.new(bitmap: Bitmap) -> Distances {
   proved require bitmap.is_in_bits()
   claim result.size == bitmap.width * bitmap.height and result.are_of(bitmap) and not result.is_open
 

@@ -1,35 +1,30 @@
 // A working copy of one band of a bitmap, in which each row begins on a word.
 
-import masks
-import ../bitmap { Bitmap, Side }
-import ./band { Band, RowCount, Runs, are_sized, is_in_a_run, is_row, max_words, packed }
-import ./bits { bit_at, bits_from, lists_used, used_words, words_for }
+part of bitmap
 
-part proofs/rows
-
-pub type StripCount = Int where 1 <= it <= (1 << 25) + 1
+internal type StripCount = Int where 1 <= it <= (1 << 25) + 1
 
 // Word `strip` of a row has its pixels from x = 64·strip on. Each row has room for a clear pixel
 // past its end.
-pub data Rows { strips: StripCount, count: RowCount, words: List<u64> }
+internal data Rows { strips: StripCount, count: RowCount, words: List<u64> }
   where words.size == count * strips and words.size <= max_words
 
 // Whether a pixel is set in words that are laid out as those of `Rows`.
-pub spec fn padded(words: [u64], strips: Int, x: Int, y: Int) -> Bool {
+internal spec fn padded(words: [u64], strips: Int, x: Int, y: Int) -> Bool {
   bit_at(words, 64 * strips * y + x)
 }
 
-pub spec fn Rows.pixel(self, x: Int, y: Int) -> Bool { padded(@words, @strips, x, y) }
+internal spec fn Rows.pixel(self, x: Int, y: Int) -> Bool { padded(@words, @strips, x, y) }
 
 // The rows are this wide, and clear past that.
-internal spec fn Rows.has_width(self, width: Int) -> Bool {
+spec fn Rows.has_width(self, width: Int) -> Bool {
   @strips == width / 64 + 1 and every y in 0..@count {
     every x in width..64 * @strips { not @pixel(x, y) }
   }
 }
 
 // The rows are those of this band.
-pub spec fn Rows.are_of(self, bitmap: Bitmap, band: Int) -> Bool {
+internal spec fn Rows.are_of(self, bitmap: Bitmap, band: Int) -> Bool {
   @strips == bitmap.width / 64 + 1
     and @count == bitmap.bottom(band) - bitmap.top(band)
     and every y in 0..@count {
@@ -37,16 +32,16 @@ pub spec fn Rows.are_of(self, bitmap: Bitmap, band: Int) -> Bool {
     }
 }
 
-pub fn strip_count(width: Side) -> StripCount { width / 64 + 1 }
+internal fn strip_count(width: Side) -> StripCount { width / 64 + 1 }
 
-pub inline fn Rows.word(self, strip: Int, y: Int) -> u64 {
+internal inline fn Rows.word(self, strip: Int, y: Int) -> u64 {
   proved require 0 <= strip < @strips and 0 <= y < @count
   claim every k in 0..64 { has_bit(result, k) == @pixel(64 * strip + k, y) }
 
   @words[y * @strips + strip]
 }
 
-pub fn Rows.new(bitmap: Bitmap, band: Int) -> Rows {
+internal fn Rows.new(bitmap: Bitmap, band: Int) -> Rows {
   require 0 <= band < bitmap.band_count()
   proved require bitmap.is_in_bits()
   claim result.are_of(bitmap, band)
@@ -55,7 +50,7 @@ pub fn Rows.new(bitmap: Bitmap, band: Int) -> Rows {
 }
 
 // Copies the words of a band that has `count` rows.
-pub simd fn Rows.unpack(band: [u64], width: Side, count: RowCount) -> Rows {
+internal simd fn Rows.unpack(band: [u64], width: Side, count: RowCount) -> Rows {
   require band.is_empty() or band.size == (width * count + 63) / 64
   require width < 64 or count <= 64
   claim result.count == count and result.has_width(width)
@@ -120,7 +115,7 @@ inline fn joined(low: u64, high: u64, shift: masks.Lane64) -> u64 {
 
 // The words of some rows, as they're kept while other bands are worked on. Narrow rows are packed,
 // since their padding could take more room than their distances do.
-pub spec fn stowed(words: [u64], width: Int, x: Int, y: Int) -> Bool {
+internal spec fn stowed(words: [u64], width: Int, x: Int, y: Int) -> Bool {
   if width < 64 {
     x < width and packed(words, width, x, y)
   } else {
@@ -128,11 +123,11 @@ pub spec fn stowed(words: [u64], width: Int, x: Int, y: Int) -> Bool {
   }
 }
 
-pub spec fn stowed_size(width: Int, count: Int) -> Int {
+internal spec fn stowed_size(width: Int, count: Int) -> Int {
   if width < 64 { (width * count + 63) / 64 } else { count * (width / 64 + 1) }
 }
 
-pub fn Rows.stow(take self, width: Side) -> List<u64> {
+internal fn Rows.stow(take self, width: Side) -> List<u64> {
   proved require width > 0 and @has_width(width)
   claim result.size == stowed_size(width, @count)
   claim every y in 0..@count {
@@ -142,7 +137,7 @@ pub fn Rows.stow(take self, width: Side) -> List<u64> {
   if @strips == 1 { @pack(width) } else { take @words }
 }
 
-pub fn Rows.unstow(take words: List<u64>, width: Side, count: RowCount) -> Rows {
+internal fn Rows.unstow(take words: List<u64>, width: Side, count: RowCount) -> Rows {
   proved require words.size == stowed_size(width, count) and (width < 64 or count <= 64)
   claim result.count == count and result.strips == width / 64 + 1
   claim every y in 0..count {
@@ -154,7 +149,7 @@ pub fn Rows.unstow(take words: List<u64>, width: Side, count: RowCount) -> Rows 
 }
 
 // Returns the pixels as a band of a bitmap, in runs unless those would take more room than bits.
-pub simd fn Rows.to_band(self, width: Side) -> Band {
+internal simd fn Rows.to_band(self, width: Side) -> Band {
   proved require width > 0 and @has_width(width)
   claim result.fits(width, @count)
   claim every y in 0..@count {

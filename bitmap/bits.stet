@@ -1,27 +1,27 @@
 // Reading and writing bits in a list of words. Bit `at` is bit `at % 64` of word `at / 64`.
 
-import masks
+part of bitmap
 
 // Whether bit `at` is set. No bit outside the words is.
-pub spec fn bit_at(words: [u64], at: Int) -> Bool {
+internal spec fn bit_at(words: [u64], at: Int) -> Bool {
   0 <= at < 64 * words.size and has_bit(words[at / 64], at % 64)
 }
 
-internal proof fn bits_settle_word(a: u64, b: u64) {
+proof fn bits_settle_word(a: u64, b: u64) {
   require every k in 0..64 { has_bit(a, k) == has_bit(b, k) }
   claim a == b by bits
 }
 
-pub fn words_for(bits: Size) -> Int { (bits + 63) / 64 }
+internal fn words_for(bits: Size) -> Int { (bits + 63) / 64 }
 
-pub inline fn is_bit_set(word: u64, k: masks.Lane64) -> Bool {
+internal inline fn is_bit_set(word: u64, k: masks.Lane64) -> Bool {
   claim result == has_bit(word, k)
 
   ((word >> k) & 1) != 0
 }
 
 // Returns the 64 bits that begin at any bit `at`. Those past the last word are clear.
-pub inline fn bits_from(words: [u64], at: Int) -> u64 {
+internal inline fn bits_from(words: [u64], at: Int) -> u64 {
   proved require 0 <= at < 64 * words.size
   claim every k in 0..64 { has_bit(result, k) == bit_at(words, at + k) }
 
@@ -35,7 +35,7 @@ pub inline fn bits_from(words: [u64], at: Int) -> u64 {
 }
 
 // Returns the first bit in `start..end` that has this value, or else `end`.
-pub inline fn find_bit(words: [u64], value: Bool, start: Int, end: Int) -> Int {
+internal inline fn find_bit(words: [u64], value: Bool, start: Int, end: Int) -> Int {
   proved require 0 <= start <= end <= 64 * words.size
   claim start <= result <= end
   claim result == end or bit_at(words, result) == value
@@ -56,7 +56,7 @@ pub inline fn find_bit(words: [u64], value: Bool, start: Int, end: Int) -> Int {
 }
 
 // Sets or clears the bits `from..to`.
-pub inline fn fill_bits(edit words: [u64], from: Int, to: Int, value: Bool) {
+internal inline fn fill_bits(edit words: [u64], from: Int, to: Int, value: Bool) {
   proved require 0 <= from < to <= 64 * words.size
   claim every at: Int {
     bit_at(words, at) == if from <= at < to { value } else { bit_at(old words, at) }
@@ -85,7 +85,7 @@ inline fn filled(word: u64, bits: u64, value: Bool) -> u64 {
 }
 
 // `positions` has each bit that's set before `end`, in order, and no other.
-internal spec fn lists_bits(positions: [Int], words: [u64], end: Int) -> Bool {
+spec fn lists_bits(positions: [Int], words: [u64], end: Int) -> Bool {
   (every i in 0..positions.size { positions[i] < end and bit_at(words, positions[i]) })
     and (every j in 0..positions.size {
       every i in 0..j { positions[i] < positions[j] }
@@ -96,7 +96,7 @@ internal spec fn lists_bits(positions: [Int], words: [u64], end: Int) -> Bool {
 }
 
 // Returns the position of each bit that's set, in order.
-pub simd fn set_bits(words: [u64]) -> List<Int> {
+internal simd fn set_bits(words: [u64]) -> List<Int> {
   proved require words.size <= 1 << 40
   claim lists_bits(result, words, 64 * words.size)
 
@@ -141,14 +141,14 @@ pub simd fn set_bits(words: [u64]) -> List<Int> {
 }
 
 // `rest` is what's left of `word` after clearing some of its first bits.
-pub spec fn is_rest_of(rest: u64, word: u64) -> Bool {
+internal spec fn is_rest_of(rest: u64, word: u64) -> Bool {
   every k in 0..64 {
     has_bit(rest, k) == (has_bit(word, k) and k >= masks.first_set_bit(rest))
   }
 }
 
 // `used` has the index of each word that has a bit set, in order.
-internal spec fn lists_used(used: [Int], words: [u64]) -> Bool {
+spec fn lists_used(used: [Int], words: [u64]) -> Bool {
   (every i in 0..used.size { 0 <= used[i] < words.size })
     and (every j in 0..used.size {
       every i in 0..j { used[i] < used[j] }
@@ -157,7 +157,7 @@ internal spec fn lists_used(used: [Int], words: [u64]) -> Bool {
 }
 
 // Returns the index of each word that has a bit set, in order.
-internal simd fn used_words(words: [u64]) -> List<Int> {
+simd fn used_words(words: [u64]) -> List<Int> {
   proved require words.size <= 1 << 40
   claim lists_used(result, words)
 

@@ -1,15 +1,12 @@
 // What's left uncut, as patches of pixels that touch.
 
 import parallel
-import ../bitmap { Bitmap }
-import ../cutter { Length }
-import ../terms/touching { pixels_touch, runs_touch, touches_cut, touching_columns }
-import ./depths { Depth, are_lost_together, depths_of }
-import ./groups { Groups, are_firsts, are_joined_up, has_chain, is_closed }
-import ./runs { Run, are_laid_out, drawn, have_pixels, is_listed, runs_of }
-import ./ways { are_apart, has_way, longer_will_do, longest_within, step_length }
+import ./bitmap { Band, Bitmap, Side, are_sized, bit_at, fill_bits, find_bit, packed, words_for }
+import ./cutter { Length }
+import ./terms/touching { pixels_touch, runs_touch, touches_cut, touching_columns }
 
-part proofs/patches, proofs/flaws
+part patches/runs, patches/groups, patches/depths, patches/ways, patches/grid
+part patches/proofs/depths, patches/proofs/flaws, patches/proofs/patches, patches/proofs/ways
 
 // A pixel's place. (0, 0) is at the top left.
 pub data Spot { x: Int, y: Int }
@@ -44,10 +41,10 @@ pub fn Patch.is_flaw(self, tolerance: Tolerance, pixel_size: Length) -> Bool {
 }
 
 // The patches of what's left, in the order of their first pixels. Each is one group of runs.
-pub type Survey { runs: List<Run>, groups: Groups, patches: List<Patch> }
+internal type Survey { runs: List<Run>, groups: Groups, patches: List<Patch> }
 
 // Which patch a pixel lies in, or -1 if it's in none.
-internal spec fn Survey.label_at(self, x: Int, y: Int) -> Int {
+spec fn Survey.label_at(self, x: Int, y: Int) -> Int {
   opaque
 
   i = @runs.find_where(run => run.has(x, y)) else return -1
@@ -55,7 +52,7 @@ internal spec fn Survey.label_at(self, x: Int, y: Int) -> Int {
 }
 
 // Each pixel that's left lies in one patch, with all that touch it, and each patch is joined up.
-internal spec fn Survey.divides(self, left: Bitmap) -> Bool {
+spec fn Survey.divides(self, left: Bitmap) -> Bool {
   opaque
 
   claim if result {
@@ -99,13 +96,13 @@ spec fn Survey.has_depth(self, label: Int, patch: Patch, left: Bitmap, cut: Bitm
     }
 }
 
-pub spec fn Survey.is_of(self, left: Bitmap, cut: Bitmap) -> Bool {
+internal spec fn Survey.is_of(self, left: Bitmap, cut: Bitmap) -> Bool {
   are_apart(left, cut)
     and @divides(left)
     and every g in 0..@patches.size { @has_depth(g, @patches[g], left, cut) }
 }
 
-pub fn Survey.new(left: Bitmap, cut: Bitmap) -> Survey {
+internal fn Survey.new(left: Bitmap, cut: Bitmap) -> Survey {
   proved require are_apart(left, cut)
   claim result.is_of(left, cut)
 
@@ -178,7 +175,7 @@ inline fn Patch.add(edit self, run: Run, depth: Depth) {
 }
 
 // Whether a pixel lies in a flaw.
-pub spec fn Survey.is_flawed(
+internal spec fn Survey.is_flawed(
   self,
   x: Int,
   y: Int,
@@ -189,7 +186,7 @@ pub spec fn Survey.is_flawed(
 }
 
 // Returns the pixels of the patches that are flaws. `left` is what was surveyed.
-pub fn Survey.flaws(self, left: Bitmap, tolerance: Tolerance, pixel_size: Length) -> Bitmap {
+internal fn Survey.flaws(self, left: Bitmap, tolerance: Tolerance, pixel_size: Length) -> Bitmap {
   proved require @divides(left)
   claim result.width == left.width and result.height == left.height
   claim every x: Int {
@@ -204,9 +201,11 @@ pub fn Survey.flaws(self, left: Bitmap, tolerance: Tolerance, pixel_size: Length
   drawn(@runs, @groups.labels.map(label => are_flaws[label]), left)
 }
 
-pub spec fn Survey.has_patches(self, patches: [Patch]) -> Bool { is_permutation(patches, @patches) }
+internal spec fn Survey.has_patches(self, patches: [Patch]) -> Bool {
+  is_permutation(patches, @patches)
+}
 
-pub fn Survey.worst_first(take self) -> List<Patch> {
+internal fn Survey.worst_first(take self) -> List<Patch> {
   claim @has_patches(result)
 
   var patches = take @patches
