@@ -508,4 +508,4 @@ spec fn is_stored(before: [u32], after: [u32], tile: Tile, x: Int, width: Int, c
 }
 
 // Shows the prover that there is such a thing as a Scene.
-spec fn some_scene() -> Scene { Scene { bitmap: Bitmap.sample(), above: 0, below: 2 } }
+internal spec fn some_scene() -> Scene { Scene { bitmap: Bitmap.sample(), above: 0, below: 2 } }
