@@ -85,7 +85,7 @@ type Offset = Int where 0 <= it < 1 << 31
 data Arc { site: Offset, gap: Offset, from: Int }
 
 inline fn Arc.at(self, x: Offset) -> Int {
-  claim result == height(@site, @gap, x)
+  claim result == height(@site, @gap, x) and result >= 0
 
   (x - @site) * (x - @site) + @gap * @gap
 }
