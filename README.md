@@ -76,11 +76,10 @@ the top left. Diameters, tolerances and pixel sizes are whole numbers in any one
   pixel, and one to a corner counts 14, even between two pixels that stay. With nothing in between,
   that's from about 1% less to 8% more than the straight line.
 - The *depth* of a patch that isn't lost is the longest of the shortest ways to its pixels, and its
-  worst spot is where that way ends.
+  worst spot is where that way ends, or the first such pixel in reading order.
 - A patch is a *flaw* if it's lost, or if its depth times the pixel size is more than ten times the
   tolerance.
-- Lost patches are listed first, and then the deepest. Ties go by worst spot, and tied pixels go in
-  reading order.
+- Lost patches are listed first, and then the deepest. Ties go by worst spot, in reading order.
 
 **Plans.** A plan tries each diameter once, broadest first. A cutter `visits` the safe centres from
 which it covers a pixel of a flaw, as the flaws are when its turn begins. It `clears` all that it
